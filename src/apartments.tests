@@ -1,0 +1,26 @@
+import server/scenarios { anonymous }
+import ./scene { log_in, sign_up, with_server }
+
+with scenarios
+
+const two_rooms = `{"address":"Lindenweg 4","rooms":["kitchen","hall"]}`
+
+test "only the office adds an apartment" {
+  with_server(() => {
+    expect anonymous().post("/apartments", two_rooms).status() == 401
+    expect sign_up("ann").post("/apartments", two_rooms).status() == 403
+
+    added = log_in("office").post("/apartments", two_rooms)
+    expect added.status() == 201 and added.text_at("rooms.1") == "hall"
+  })
+}
+
+test "an apartment needs rooms that can be told apart in a path" {
+  with_server(() => {
+    office = log_in("office")
+    for rooms in [`[]`, `["hall","hall"]`, `["bath/wc"]`, `[".."]`, `[" "]`] {
+      refused = office.post("/apartments", `{"address":"Lindenweg 4","rooms":` + rooms + "}")
+      expect refused.status() == 400 and refused.text_at("field").starts_with("rooms")
+    }
+  })
+}
