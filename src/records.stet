@@ -1,4 +1,5 @@
 // The rows that the cooperative keeps. state.stet has their tables.
+import time { Date }
 
 pub type Name = Text
   where not it.is_blank() and it.char_count() <= 200, "must have 1 to 200 characters"
@@ -13,3 +14,38 @@ pub type Rooms = List<Room>
     Set.of(it).size == it.size, "can't list a room twice"
 
 pub data Apartment { address: Name, rooms: Rooms }
+
+pub type Cents = Int where 0 <= it <= 100_000_000  // up to a million euros
+pub type Note = Text where it.char_count() <= 1_000, "can't have over 1,000 characters"
+
+// What can be wrong with a fixture. Wear comes from normal use, which the rent has paid for.
+pub table Kind | is_wear: Bool {
+  scuff    | true
+  fading   | true
+  scratch  | false
+  stain    | false
+  burn     | false
+  hole     | false
+  crack    | false
+  breakage | false
+  loss     | false
+}
+
+pub type Count = Int where 1 <= it <= 1_000
+
+// All of a fixture's spots of one kind. `repair_cents` is the estimate for all of them together,
+// and is 0 if they need no repair.
+pub data Defect { count: Count, repair_cents: Cents, note: Note = "" }
+pub type Defects = Map<Kind, Defect>
+
+pub type LifeYears = Int where 1 <= it <= 100
+
+// Something that the cooperative has put in a room, such as a floor, a door or the paint.
+pub data Fixture {
+  room: Room,
+  name: Name,
+  installed_on: Date,
+  life_years: LifeYears,
+  replacement_cents: Cents,
+  defects: Defects = Map(),
+}
