@@ -1,17 +1,31 @@
 // Who may do what. Handlers don't test the caller themselves.
 import error
+import server/http { SignedIn }
 import server/saved_state { Tx }
-
-// The account library's role for the office, whose account comes from the server's settings.
-pub const office_rank = 1
+import ./state { office_rank, Role, State }
 
 // Who is asking.
-pub check Viewer { is_office: Bool }
+pub check Viewer { pub readonly id: Text, pub readonly role: Role }
 
-pub fn writer_for(tx: Tx) -> Viewer { Viewer { is_office: tx.role >= office_rank } }
+pub fn viewer_for(state: State, caller: SignedIn<Text>) -> Viewer {
+  Viewer { id: caller.id, role: state.role_of(caller.id, caller.role) }
+}
 
-pub fn Viewer.must_be_office(self) {
-  if not @is_office {
-    fail error.forbidden("only the office may do that", code: "not_allowed")
+// Use this inside a change, so that the proofs of the rules know who it's for.
+pub fn writer_for(state: State, tx: Tx) -> Viewer {
+  Viewer { id: tx.user_id, role: state.role_of(tx.user_id, tx.role) }
+}
+
+pub fn Viewer.must_be(self, role: Role) {
+  if @role != role {
+    fail error.forbidden("your role doesn't allow that", code: "not_allowed")
+  }
+}
+
+// The office speaks for the cooperative, so its account can't also hold a post or rent a home.
+pub fn must_name_a_member(tx: Tx, id: Str) {
+  account = tx.members.get(id) else fail error.not_found("there's no such member")
+  if account.role >= office_rank {
+    fail error.conflict("that's the office's account", code: "not_a_member")
   }
 }

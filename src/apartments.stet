@@ -13,7 +13,7 @@ data Summary is Json { id: Text, address: Text, rooms: List<Text> }
 
 fn create(caller: SignedIn<Text>, request: Request, new: NewApartment) -> Response {
   database.write(request, caller, (state, tx) => {
-    access.writer_for(tx).must_be_office()
+    access.writer_for(state, tx).must_be(:office)
     id = tx.new_id()
     state.apartments.insert(id, Apartment { address: new.address, rooms: new.rooms })
     Created(Summary { id, address: new.address, rooms: new.rooms }).respond()

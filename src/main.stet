@@ -9,13 +9,14 @@ import server/config
 import server/http
 import server/members
 import server/saved_state
-import ./access
 import ./accounts
 import ./apartments
-import ./state { database }
+import ./people
+import ./state { database, office_rank }
 
 fn add_routes(edit router: http.Router<Text>) {
   accounts.add_routes(edit router)
+  people.add_routes(edit router)
   apartments.add_routes(edit router)
   router.health("/healthz", () => true)
 }
@@ -33,7 +34,7 @@ pub fn main() {
   // Check the settings first, since opening the data may upgrade it, and that can't be undone.
   http_config.validate(host)
   with saved_state.Store = database.open() {
-    members.add_admin_from_env("OFFICE_NAME", "OFFICE_PASSWORD", database, role: access.office_rank)
+    members.add_admin_from_env("OFFICE_NAME", "OFFICE_PASSWORD", database, role: office_rank)
     cores.each(config.core_count(port), _ => {
       http.serve(
         host,

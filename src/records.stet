@@ -20,15 +20,15 @@ pub type Note = Text where it.char_count() <= 1_000, "can't have over 1,000 char
 
 // What can be wrong with a fixture. Wear comes from normal use, which the rent has paid for.
 pub table Kind | is_wear: Bool {
-  scuff    | true
-  fading   | true
-  scratch  | false
-  stain    | false
-  burn     | false
-  hole     | false
-  crack    | false
-  breakage | false
-  loss     | false
+  scuff        | true
+  fading       | true
+  scratch      | false
+  stain        | false
+  burn         | false
+  hole         | false
+  crack        | false
+  breakage     | false
+  loss         | false
 }
 
 pub type Count = Int where 1 <= it <= 1_000
@@ -49,3 +49,6 @@ pub data Fixture {
   replacement_cents: Cents,
   defects: Defects = Map(),
 }
+
+// A member holds at most one post, so an inspector never sits on the committee.
+pub type Post = inspector | committee

@@ -1,0 +1,35 @@
+// These tests break each rule on purpose. The routes never do, so nothing else would notice if a
+// rule were weakened or removed.
+
+// Ines inspects, and Kai is on the committee.
+fn cooperative() -> State {
+  var state = State {}
+  state.posts.put("ines", :inspector)
+  state.posts.put("kai", :committee)
+  state.apartments.put("flat", Apartment { address: "Lindenweg 4", rooms: ["hall"] })
+  state
+}
+
+// Returns who of everyone the rules would let make this edit.
+fn who_may(before: State, make_edit: fn(edit State)) -> List<Text> {
+  var after = copy before
+  make_edit(edit after)
+  everyone: List<Text> = ["ann", "bo", "ines", "kai", "office"]
+  everyone.filter(user => {
+    rank = if user == "office" { office_rank } else { 0 }
+    var tx = saved_state.fake_tx(user, Moment.epoch(), rank)
+    saved_state.run_rules(before, after, edit tx)
+    tx.broken_rule is none
+  })
+}
+
+test "only the office gives out posts" {
+  expect who_may(cooperative(), state => state.posts.put("ann", :committee)) == ["office"]
+  expect who_may(cooperative(), state => state.posts.remove("kai")) == ["office"]
+}
+
+test "an apartment keeps its rooms" {
+  expect who_may(cooperative(), state => state.apartments.remove("flat")) == []
+  rebuilt = Apartment { address: "Lindenweg 4", rooms: ["bath"] }
+  expect who_may(cooperative(), state => state.apartments.put("flat", rebuilt)) == []
+}
