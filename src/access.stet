@@ -17,9 +17,17 @@ pub fn writer_for(state: State, tx: Tx) -> Viewer {
 }
 
 pub fn Viewer.must_be(self, role: Role) {
-  if @role != role {
-    fail error.forbidden("your role doesn't allow that", code: "not_allowed")
-  }
+  if @role != role { fail not_allowed() }
+}
+
+pub fn Viewer.is_staff(self) -> Bool { @role != :member }
+
+pub fn Viewer.must_be_staff(self) {
+  if not @is_staff() { fail not_allowed() }
+}
+
+fn not_allowed() -> error.Error {
+  error.forbidden("your role doesn't allow that", code: "not_allowed")
 }
 
 // The office speaks for the cooperative, so its account can't also hold a post or rent a home.

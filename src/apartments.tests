@@ -15,6 +15,15 @@ test "only the office adds an apartment" {
   })
 }
 
+test "staff list the apartments, and other members can't" {
+  with_server(() => {
+    home = scene.home()
+    expect home.ines.get("/apartments").text_at("apartments.0.address") == "Lindenweg 4"
+    expect home.ann.get("/apartments").status() == 403
+    expect home.ann.get(home.path).status() == 403
+  })
+}
+
 test "an apartment needs rooms that can be told apart in a path" {
   with_server(() => {
     office = log_in("office")

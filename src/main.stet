@@ -11,6 +11,7 @@ import server/members
 import server/saved_state
 import ./accounts
 import ./apartments
+import ./fixtures
 import ./people
 import ./state { database, office_rank }
 
@@ -18,6 +19,7 @@ fn add_routes(edit router: http.Router<Text>) {
   accounts.add_routes(edit router)
   people.add_routes(edit router)
   apartments.add_routes(edit router)
+  fixtures.add_routes(edit router)
   router.health("/healthz", () => true)
 }
 

@@ -1,4 +1,5 @@
 // The rows that the cooperative keeps. state.stet has their tables.
+import json { Json }
 import time { Date }
 
 pub type Name = Text
@@ -31,6 +32,8 @@ pub table Kind | is_wear: Bool {
   loss         | false
 }
 
+pub Kind is Json
+
 pub type Count = Int where 1 <= it <= 1_000
 
 // All of a fixture's spots of one kind. `repair_cents` is the estimate for all of them together,
@@ -49,6 +52,16 @@ pub data Fixture {
   replacement_cents: Cents,
   defects: Defects = Map(),
 }
+
+// Damage doesn't go away by itself, so a report of fewer spots leaves the record as it is.
+pub fn Fixture.record(edit self, kind: Kind, take defect: Defect) {
+  claim @spots(kind) == max((old self).spots(kind), old defect.count)
+  claim every other: Kind { other == kind or @spots(other) == (old self).spots(other) }
+
+  if defect.count >= @spots(kind) { @defects[kind] = defect }
+}
+
+pub fn Fixture.spots(self, kind: Kind) -> Int { @defects.get(kind)?.count else 0 }
 
 // A member holds at most one post, so an inspector never sits on the committee.
 pub type Post = inspector | committee

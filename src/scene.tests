@@ -35,3 +35,46 @@ pub fn give_post(office: TestClient, person: TestClient, post: Str) {
   body = json.object().put("post", post).finish()
   expect office.put("/members/{id_of(person)}/post", body).status() == 204
 }
+
+// One apartment, and the people who deal with it. Ines inspects, and Kai is on the committee.
+pub data Home {
+  office: TestClient,
+  ines: TestClient,
+  kai: TestClient,
+  ann: TestClient,
+  bo: TestClient,
+  path: Text,
+  floor: Text = "",  // It's in the hall, and has a quarter of its life left on 2027-03-01.
+  sink: Text = "",   // It's in the kitchen, and has half left.
+}
+
+pub fn home() -> Home {
+  office = log_in("office")
+  id = created(office.post("/apartments", `{"address":"Lindenweg 4","rooms":["kitchen","hall"]}`))
+  var made = Home {
+    office,
+    ines: appointed(office, "ines", "inspector"),
+    kai: appointed(office, "kai", "committee"),
+    ann: sign_up("ann"),
+    bo: sign_up("bo"),
+    path: "/apartments/{id}",
+  }
+
+  made.floor = created(made.install("hall", "Parquet", "2012-03-01"))
+  made.sink = created(made.install("kitchen", "Sink", "2017-03-01"))
+  made
+}
+
+// Each fixture costs 2,400 euros and lasts 20 years.
+pub fn Home.install(self, room: Str, name: Str, on: Str) -> Reply {
+  body = json.object().put("room", room).put("name", name).put("installed_on", on)
+  @office.post(
+    "{@path}/fixtures",
+    body.put("life_years", 20).put("replacement_cents", 240_000).finish(),
+  )
+}
+
+pub fn Home.record_defect(self, fixture: Str, kind: Str, count: Int) -> Reply {
+  body = json.object().put("kind", kind).put("count", count).put("repair_cents", 3_000)
+  @ines.post("{@path}/fixtures/{fixture}/defects", body.finish())
+}

@@ -1,11 +1,12 @@
 // The stored data, and the rules that every change to it has to follow.
 import server/saved_state { Tx }
 import server/store { Table }
-import ./records { Apartment, Post }
+import ./records { Apartment, Fixture, Post }
 
 pub type State {
   pub posts: Table<Text, Post> = Table(),  // by member
   pub apartments: Table<Text, Apartment> = Table(),
+  pub fixtures: Table<(Text, Text), Fixture> = Table(),  // by apartment and id
 }
 
 pub State is store.Tables
@@ -36,7 +37,7 @@ pub State is saved_state.Stored {
 
   fn rules(before: State, after: State, edit tx: Tx) {
     // A new table won't compile until it's listed here.
-    State { posts, apartments } = after
+    State { posts, apartments, fixtures } = after
     role = before.role_of(tx.user_id, tx.role)
 
     office_appoints = posts.all_changes(before.posts, (_, _, _) => role == :office)
@@ -49,5 +50,15 @@ pub State is saved_state.Stored {
 
     kept_rooms_stay = tx.keeps_rule("an apartment keeps its rooms", rooms_stay)
     proved require kept_rooms_stay
+
+    age_stays = fixtures.all_changes(before.fixtures, (_, was, now) => match (was, now) {
+      (some(first), some(second)) => first.installed_on == second.installed_on
+        and first.life_years == second.life_years
+        and first.replacement_cents == second.replacement_cents
+      else => true
+    })
+
+    kept_age_stays = tx.keeps_rule("a fixture keeps its age, life and price", age_stays)
+    proved require kept_age_stays
   }
 }

@@ -1,5 +1,18 @@
 // These tests break each rule on purpose. The routes never do, so nothing else would notice if a
 // rule were weakened or removed.
+import time { Date }
+
+fn date(text: Str) -> Date { Date.parse(text) else panic("not a date") }
+
+fn floor() -> Fixture {
+  Fixture {
+    room: "hall",
+    name: "Parquet",
+    installed_on: date("2012-03-01"),
+    life_years: 20,
+    replacement_cents: 240_000,
+  }
+}
 
 // Ines inspects, and Kai is on the committee.
 fn cooperative() -> State {
@@ -7,6 +20,7 @@ fn cooperative() -> State {
   state.posts.put("ines", :inspector)
   state.posts.put("kai", :committee)
   state.apartments.put("flat", Apartment { address: "Lindenweg 4", rooms: ["hall"] })
+  state.fixtures.put(("flat", "floor"), floor())
   state
 }
 
@@ -32,4 +46,14 @@ test "an apartment keeps its rooms" {
   expect who_may(cooperative(), state => state.apartments.remove("flat")) == []
   rebuilt = Apartment { address: "Lindenweg 4", rooms: ["bath"] }
   expect who_may(cooperative(), state => state.apartments.put("flat", rebuilt)) == []
+}
+
+test "a fixture keeps its age, life and price" {
+  for changed in [
+    Fixture { ..floor(), installed_on: date("2026-03-01") },
+    Fixture { ..floor(), life_years: 40 },
+    Fixture { ..floor(), replacement_cents: 900_000 },
+  ] {
+    expect who_may(cooperative(), state => state.fixtures.put(("flat", "floor"), changed)) == []
+  }
 }

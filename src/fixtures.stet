@@ -1,0 +1,126 @@
+// What's in each room, and what's wrong with it.
+import error
+import json { Json }
+import time { Date }
+import server/http { Created, Reply, Request, Response, SignedIn }
+import server/verbs { Verbs }
+import ./access
+import ./calendar
+import ./records { Cents, Count, Defect, Defects, Fixture, Kind, LifeYears, Name, Note, Room }
+import ./refuse
+import ./state { database }
+
+const max_per_apartment = 500
+
+pub fn add_routes(edit router: http.Router<Text>) {
+  router.write("POST /apartments/:apartment/fixtures", install)
+  router.write("DELETE /apartments/:apartment/fixtures/:fixture", retire)
+  router.write("POST /apartments/:apartment/fixtures/:fixture/defects", record_defect)
+  router.write("DELETE /apartments/:apartment/fixtures/:fixture/defects/:kind", record_repair)
+}
+
+pub data DefectJson is Json { kind: Kind, count: Count, repair_cents: Cents, note: Note = "" }
+
+pub fn defects_json(defects: Defects) -> List<DefectJson> {
+  defects.map((kind, defect) => {
+    DefectJson { kind, count: defect.count, repair_cents: defect.repair_cents, note: defect.note }
+  })
+}
+
+pub data FixtureJson is Json {
+  id: Text,
+  room: Text,
+  name: Text,
+  installed_on: Date,
+  life_years: Int,
+  replacement_cents: Int,
+  defects: List<DefectJson>,
+}
+
+pub fn to_json(id: Str, fixture: Fixture) -> FixtureJson {
+  FixtureJson {
+    id,
+    room: fixture.room,
+    name: fixture.name,
+    installed_on: fixture.installed_on,
+    life_years: fixture.life_years,
+    replacement_cents: fixture.replacement_cents,
+    defects: defects_json(fixture.defects),
+  }
+}
+
+data NewFixture is Json {
+  room: Room,
+  name: Name,
+  installed_on: Date,
+  life_years: LifeYears,
+  replacement_cents: Cents,
+}
+
+fn install(caller: SignedIn<Text>, request: Request, apartment: Str, new: NewFixture) -> Response {
+  database.write(request, caller, (state, tx) => {
+    access.writer_for(state, tx).must_be(:office)
+    if not error.found(state.apartments.get(apartment)).rooms.has(new.room) {
+      fail refuse.field("room", "isn't in this apartment")
+    }
+
+    if new.installed_on > calendar.date_of(tx.now) {
+      fail refuse.field("installed_on", "can't be in the future")
+    }
+
+    if state.fixtures.count_under(apartment) >= max_per_apartment {
+      fail error.conflict("this apartment has too many fixtures", code: "too_many")
+    }
+
+    NewFixture { room, name, installed_on, life_years, replacement_cents } = new
+    (id, fixture) =
+      (tx.new_id(), Fixture { room, name, installed_on, life_years, replacement_cents })
+    state.fixtures.insert((apartment, id), fixture)
+    Created(to_json(id, fixture)).respond()
+  })
+}
+
+// A fixture is never edited, so that it can't be made to look younger. To replace one, retire it
+// and install another.
+fn retire(caller: SignedIn<Text>, request: Request, apartment: Str, fixture: Str) -> Response {
+  database.write(request, caller, (state, tx) => {
+    access.writer_for(state, tx).must_be(:office)
+    _ = error.found(state.fixtures.get((apartment, fixture)))
+    state.fixtures.remove((apartment, fixture))
+    http.empty(204)
+  })
+}
+
+// Records a defect outside a move-out, so that no resident is charged for it.
+fn record_defect(
+  caller: SignedIn<Text>,
+  request: Request,
+  apartment: Str,
+  fixture: Str,
+  seen: DefectJson,
+) -> Response {
+  database.write(request, caller, (state, tx) => {
+    access.writer_for(state, tx).must_be(:inspector)
+    var current = error.found(state.fixtures.get((apartment, fixture)))
+    defect = Defect { count: seen.count, repair_cents: seen.repair_cents, note: seen.note }
+    current.record(seen.kind, defect)
+    state.fixtures.put((apartment, fixture), current)
+    http.json_of(200, to_json(fixture, current))
+  })
+}
+
+fn record_repair(
+  caller: SignedIn<Text>,
+  request: Request,
+  apartment: Str,
+  fixture: Str,
+  kind: Kind,
+) -> Response {
+  database.write(request, caller, (state, tx) => {
+    access.writer_for(state, tx).must_be(:inspector)
+    var current = error.found(state.fixtures.get((apartment, fixture)))
+    _ = error.found(current.defects.swap_remove(kind))
+    state.fixtures.put((apartment, fixture), current)
+    http.empty(204)
+  })
+}
