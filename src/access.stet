@@ -2,6 +2,7 @@
 import error
 import server/http { SignedIn }
 import server/saved_state { Tx }
+import ./records { Tenancy }
 import ./state { office_rank, Role, State }
 
 // Who is asking.
@@ -28,6 +29,27 @@ pub fn Viewer.must_be_staff(self) {
 
 fn not_allowed() -> error.Error {
   error.forbidden("your role doesn't allow that", code: "not_allowed")
+}
+
+// Someone else's tenancy gets 404, as if it didn't exist.
+pub fn Viewer.tenancy_to_read(self, state: State, id: Str) -> Tenancy {
+  claim succeeds
+    == (state.tenancies.row(id) is some(row) and (@role != :member or row.member == @id))
+
+  tenancy = error.found(state.tenancies.get(id))
+  if tenancy.member != @id and not @is_staff() { fail error.not_found() }
+  tenancy
+}
+
+pub fn Viewer.must_be_inspector_of(self, state: State, apartment: Str) {
+  @must_be(:inspector)
+  if state.current_tenancies.get(apartment) is some(tenancy) and state.is_party(@id, tenancy) {
+    fail conflict_of_interest()
+  }
+}
+
+fn conflict_of_interest() -> error.Error {
+  error.forbidden("you're involved in this tenancy", code: "conflict_of_interest")
 }
 
 // The office speaks for the cooperative, so its account can't also hold a post or rent a home.

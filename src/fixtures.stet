@@ -64,9 +64,8 @@ fn install(caller: SignedIn<Text>, request: Request, apartment: Str, new: NewFix
       fail refuse.field("room", "isn't in this apartment")
     }
 
-    if new.installed_on > calendar.date_of(tx.now) {
-      fail refuse.field("installed_on", "can't be in the future")
-    }
+    today = calendar.date_of(tx.now)
+    if new.installed_on > today { fail refuse.field("installed_on", "can't be in the future") }
 
     if state.fixtures.count_under(apartment) >= max_per_apartment {
       fail error.conflict("this apartment has too many fixtures", code: "too_many")
@@ -76,6 +75,20 @@ fn install(caller: SignedIn<Text>, request: Request, apartment: Str, new: NewFix
     (id, fixture) =
       (tx.new_id(), Fixture { room, name, installed_on, life_years, replacement_cents })
     state.fixtures.insert((apartment, id), fixture)
+
+    // What was there before the member has to be in their starting record, so that they can check
+    // it. Adding it later would let an old fixture come back without its damage.
+    if state.occupancy(apartment) is some(tenancy) {
+      moved_in_on = state.tenancy(tenancy).moved_in_on
+      if installed_on < moved_in_on {
+        if today > moved_in_on {
+          fail error.conflict("the resident moved in after that date", code: "predates_tenancy")
+        }
+
+        state.starting_fixtures.insert((tenancy, id), fixture)
+      }
+    }
+
     Created(to_json(id, fixture)).respond()
   })
 }
@@ -100,11 +113,17 @@ fn record_defect(
   seen: DefectJson,
 ) -> Response {
   database.write(request, caller, (state, tx) => {
-    access.writer_for(state, tx).must_be(:inspector)
+    access.writer_for(state, tx).must_be_inspector_of(state, apartment)
     var current = error.found(state.fixtures.get((apartment, fixture)))
     defect = Defect { count: seen.count, repair_cents: seen.repair_cents, note: seen.note }
     current.record(seen.kind, defect)
     state.fixtures.put((apartment, fixture), current)
+    if state.occupancy(apartment) is some(tenancy) {
+      var at_start = state.starting_fixtures.get((tenancy, fixture)) else current
+      at_start.record(seen.kind, defect)
+      state.starting_fixtures.put((tenancy, fixture), at_start)
+    }
+
     http.json_of(200, to_json(fixture, current))
   })
 }
@@ -117,7 +136,7 @@ fn record_repair(
   kind: Kind,
 ) -> Response {
   database.write(request, caller, (state, tx) => {
-    access.writer_for(state, tx).must_be(:inspector)
+    access.writer_for(state, tx).must_be_inspector_of(state, apartment)
     var current = error.found(state.fixtures.get((apartment, fixture)))
     _ = error.found(current.defects.swap_remove(kind))
     state.fixtures.put((apartment, fixture), current)

@@ -14,12 +14,14 @@ import ./apartments
 import ./fixtures
 import ./people
 import ./state { database, office_rank }
+import ./tenancies
 
 fn add_routes(edit router: http.Router<Text>) {
   accounts.add_routes(edit router)
   people.add_routes(edit router)
   apartments.add_routes(edit router)
   fixtures.add_routes(edit router)
+  tenancies.add_routes(edit router)
   router.health("/healthz", () => true)
 }
 

@@ -63,5 +63,7 @@ pub fn Fixture.record(edit self, kind: Kind, take defect: Defect) {
 
 pub fn Fixture.spots(self, kind: Kind) -> Int { @defects.get(kind)?.count else 0 }
 
+pub data Tenancy { apartment: Text, member: Text, moved_in_on: Date }
+
 // A member holds at most one post, so an inspector never sits on the committee.
 pub type Post = inspector | committee

@@ -78,3 +78,8 @@ pub fn Home.record_defect(self, fixture: Str, kind: Str, count: Int) -> Reply {
   body = json.object().put("kind", kind).put("count", count).put("repair_cents", 3_000)
   @ines.post("{@path}/fixtures/{fixture}/defects", body.finish())
 }
+
+pub fn Home.let_to(self, member: TestClient, on: Str) -> Reply {
+  body = json.object().put("member", id_of(member)).put("moved_in_on", on)
+  @office.post("{@path}/tenancies", body.finish())
+}

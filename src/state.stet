@@ -1,15 +1,31 @@
 // The stored data, and the rules that every change to it has to follow.
 import server/saved_state { Tx }
 import server/store { Table }
-import ./records { Apartment, Fixture, Post }
+import ./records { Apartment, Fixture, Kind, Post, Tenancy }
 
 pub type State {
   pub posts: Table<Text, Post> = Table(),  // by member
   pub apartments: Table<Text, Apartment> = Table(),
   pub fixtures: Table<(Text, Text), Fixture> = Table(),  // by apartment and id
+  pub tenancies: Table<Text, Tenancy, store.InMemory, TenancyIndexes> = Table(),
+
+  // By apartment, the id of its tenancy that hasn't been settled yet.
+  pub current_tenancies: Table<Text, Text> = Table(),
+
+  // By tenancy and fixture, each fixture as the member found it.
+  pub starting_fixtures: Table<(Text, Text), Fixture> = Table(),
 }
 
 pub State is store.Tables
+
+pub data TenancyIndexes { apartment: store.Index<Text>, member: store.Index<Text> }
+
+pub TenancyIndexes is store.Indexes<Text, Tenancy> {
+  fn add_keys(edit self, _id: Text, tenancy: Tenancy) {
+    @apartment.add(tenancy.apartment)
+    @member.add(tenancy.member)
+  }
+}
 
 pub const database = saved_state.Database<State>.new()
 
@@ -32,12 +48,30 @@ pub fn State.role_of(self, member: Str, rank: Int) -> Role {
   }
 }
 
+// These two are for an id that came from another row, and not from a request.
+pub fn State.apartment(self, id: Str) -> Apartment {
+  @apartments.get(id) else panic("apartments are never removed")
+}
+
+pub fn State.tenancy(self, id: Str) -> Tenancy {
+  @tenancies.get(id) else panic("tenancies are never removed")
+}
+
+// The id of the tenancy whose member answers for the apartment now.
+pub fn State.occupancy(self, apartment: Str) -> Text? { @current_tenancies.get(apartment) }
+
+// Whether someone has a stake in how a tenancy ends.
+pub fn State.is_party(self, member: Str, tenancy: Str) -> Bool {
+  @tenancies.get(tenancy)?.member == member
+}
+
 pub State is saved_state.Stored {
   keeps_members = true
 
   fn rules(before: State, after: State, edit tx: Tx) {
     // A new table won't compile until it's listed here.
-    State { posts, apartments, fixtures } = after
+    State { posts, apartments, fixtures, tenancies, current_tenancies: _, starting_fixtures } =
+      after
     role = before.role_of(tx.user_id, tx.role)
 
     office_appoints = posts.all_changes(before.posts, (_, _, _) => role == :office)
@@ -60,5 +94,27 @@ pub State is saved_state.Stored {
 
     kept_age_stays = tx.keeps_rule("a fixture keeps its age, life and price", age_stays)
     proved require kept_age_stays
+
+    tenancy_stays = tenancies.all_old_rows(before.tenancies, _ => false)
+    kept_tenancy_stays = tx.keeps_rule("a tenancy is never rewritten", tenancy_stays)
+    proved require kept_tenancy_stays
+
+    starts_whole = tenancies.all_changes(before.tenancies, (id, _, now) => {
+      tenancy = now else return true
+      before.fixtures.all()
+        .under(tenancy.apartment)
+        .to_list()
+        .all((((_, fixture_id), fixture)) => { starting_fixtures.get((id, fixture_id)) == fixture })
+    })
+
+    tx.guard_rule("a starting record has all that was on record", starts_whole)
+
+    record_stays = starting_fixtures.all_changes(before.starting_fixtures, (_, was, now) => {
+      first = was else return true
+      now is some(second) and Kind.all.all(kind => second.spots(kind) >= first.spots(kind))
+    })
+
+    kept_record_stays = tx.keeps_rule("a starting record never loses damage", record_stays)
+    proved require kept_record_stays
   }
 }

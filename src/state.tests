@@ -1,6 +1,7 @@
 // These tests break each rule on purpose. The routes never do, so nothing else would notice if a
 // rule were weakened or removed.
 import time { Date }
+import ./records { Defect }
 
 fn date(text: Str) -> Date { Date.parse(text) else panic("not a date") }
 
@@ -11,16 +12,24 @@ fn floor() -> Fixture {
     installed_on: date("2012-03-01"),
     life_years: 20,
     replacement_cents: 240_000,
+    defects: Map.of_pairs([(:scratch, Defect { count: 3, repair_cents: 0 })]),
   }
 }
 
-// Ines inspects, and Kai is on the committee.
+fn tenancy_of(member: Str) -> Tenancy {
+  Tenancy { apartment: "flat", member, moved_in_on: date("2020-01-01") }
+}
+
+// Ann lives in the flat, Ines inspects, and Kai is on the committee.
 fn cooperative() -> State {
   var state = State {}
   state.posts.put("ines", :inspector)
   state.posts.put("kai", :committee)
   state.apartments.put("flat", Apartment { address: "Lindenweg 4", rooms: ["hall"] })
   state.fixtures.put(("flat", "floor"), floor())
+  state.tenancies.put("anns", tenancy_of("ann"))
+  state.current_tenancies.put("flat", "anns")
+  state.starting_fixtures.put(("anns", "floor"), floor())
   state
 }
 
@@ -56,4 +65,27 @@ test "a fixture keeps its age, life and price" {
   ] {
     expect who_may(cooperative(), state => state.fixtures.put(("flat", "floor"), changed)) == []
   }
+}
+
+test "a tenancy is never rewritten" {
+  expect who_may(cooperative(), state => state.tenancies.put("anns", tenancy_of("bo"))) == []
+}
+
+test "a starting record has all that was on record" {
+  for (fixture, is_allowed) in [(floor(), true), (Fixture { ..floor(), defects: Map() }, false)] {
+    allowed = who_may(cooperative(), state => {
+      state.tenancies.put("bos", tenancy_of("bo"))
+      state.starting_fixtures.put(("bos", "floor"), fixture)
+    })
+
+    expect allowed.has("office") == is_allowed
+  }
+}
+
+test "a starting record never loses damage" {
+  key = ("anns", "floor")
+  var fewer = floor()
+  fewer.defects[:scratch] = Defect { count: 2, repair_cents: 0 }
+  expect who_may(cooperative(), state => state.starting_fixtures.put(key, fewer)) == []
+  expect who_may(cooperative(), state => state.starting_fixtures.remove(key)) == []
 }

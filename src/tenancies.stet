@@ -1,0 +1,87 @@
+// Who lives where, and the record of each apartment as they found it.
+import error
+import json { Json }
+import time { Date }
+import server/http { Created, Reply, Request, Response, SignedIn }
+import server/verbs { Verbs }
+import ./access
+import ./fixtures { FixtureJson }
+import ./records { Tenancy }
+import ./state { database, State }
+
+pub fn add_routes(edit router: http.Router<Text>) {
+  router.write("POST /apartments/:apartment/tenancies", let_apartment)
+  router.read("GET /apartments/:apartment/tenancies", list_for_apartment)
+  router.read("GET /me/tenancies", list_own)
+  router.read("GET /tenancies/:tenancy/starting-record", show_starting_record)
+}
+
+// Begins a tenancy, whose starting record is what's on record for the apartment now.
+pub fn begin(edit state: State, id: Str, take tenancy: Tenancy) {
+  for ((_, fixture_id), fixture) in state.fixtures.all().under(tenancy.apartment).to_list() {
+    state.starting_fixtures.insert((id, fixture_id), fixture)
+  }
+
+  state.current_tenancies.insert(tenancy.apartment, id)
+  state.tenancies.insert(id, tenancy)
+}
+
+data Summary is Json { id: Text, apartment: Text, address: Text, member: Text, moved_in_on: Date }
+
+fn summary(state: State, id: Str) -> Summary {
+  Tenancy { apartment, member, moved_in_on } = state.tenancy(id)
+  Summary { id, apartment, address: state.apartment(apartment).address, member, moved_in_on }
+}
+
+data NewTenancy is Json { member: Text, moved_in_on: Date }
+
+fn let_apartment(
+  caller: SignedIn<Text>,
+  request: Request,
+  apartment: Str,
+  new: NewTenancy,
+) -> Response {
+  database.write(request, caller, (state, tx) => {
+    access.writer_for(state, tx).must_be(:office)
+    _ = error.found(state.apartments.get(apartment))
+    access.must_name_a_member(tx, new.member)
+    if state.current_tenancies.has(apartment) {
+      fail error.conflict("the last tenancy hasn't been settled", code: "occupied")
+    }
+
+    id = tx.new_id()
+    begin(edit state, id, Tenancy { apartment, member: new.member, moved_in_on: new.moved_in_on })
+    Created(summary(state, id)).respond()
+  })
+}
+
+data Tenancies is Json { tenancies: List<Summary> }
+
+fn list_for_apartment(caller: SignedIn<Text>, request: Request, apartment: Str) -> Tenancies {
+  database.read(request, state => {
+    access.viewer_for(state, caller).must_be_staff()
+    _ = error.found(state.apartments.get(apartment))
+    ids = state.tenancies.all_with_key(it => it.apartment, apartment).keys()
+    Tenancies { tenancies: ids.map(id => summary(state, id)) }
+  })
+}
+
+fn list_own(caller: SignedIn<Text>, request: Request) -> Tenancies {
+  database.read(request, state => {
+    ids = state.tenancies.all_with_key(it => it.member, caller.id).keys()
+    Tenancies { tenancies: ids.map(id => summary(state, id)) }
+  })
+}
+
+data StartingRecord is Json { tenancy: Summary, fixtures: List<FixtureJson> }
+
+fn show_starting_record(caller: SignedIn<Text>, request: Request, tenancy: Str) -> StartingRecord {
+  database.read(request, state => {
+    _ = access.viewer_for(state, caller).tenancy_to_read(state, tenancy)
+    rows = state.starting_fixtures.all().under(tenancy)
+    StartingRecord {
+      tenancy: summary(state, tenancy),
+      fixtures: rows.map(row => fixtures.to_json(row.key().1, row.value())),
+    }
+  })
+}
