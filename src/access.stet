@@ -48,6 +48,17 @@ pub fn Viewer.must_be_inspector_of(self, state: State, apartment: Str) {
   }
 }
 
+pub fn Viewer.must_live_in_or_inspect(self, state: State, apartment: Str) {
+  if state.resident(apartment) == @id { return }
+  @must_rent_or_be_staff(state, apartment)
+  @must_be_inspector_of(state, apartment)
+}
+
+pub fn Viewer.must_rent_or_be_staff(self, state: State, apartment: Str) {
+  if @is_staff() { return }
+  _ = @tenancy_to_read(state, error.found(state.current_tenancies.get(apartment)))
+}
+
 fn conflict_of_interest() -> error.Error {
   error.forbidden("you're involved in this tenancy", code: "conflict_of_interest")
 }

@@ -10,6 +10,7 @@ import server/http
 import server/members
 import server/saved_state
 import ./accounts
+import ./alterations
 import ./apartments
 import ./fixtures
 import ./people
@@ -22,6 +23,7 @@ fn add_routes(edit router: http.Router<Text>) {
   apartments.add_routes(edit router)
   fixtures.add_routes(edit router)
   tenancies.add_routes(edit router)
+  alterations.add_routes(edit router)
   router.health("/healthz", () => true)
 }
 

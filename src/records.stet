@@ -65,5 +65,13 @@ pub fn Fixture.spots(self, kind: Kind) -> Int { @defects.get(kind)?.count else 0
 
 pub data Tenancy { apartment: Text, member: Text, moved_in_on: Date }
 
+pub type Party = cooperative | member(Text)
+
+// With `may_stay`, the cooperative also takes on the duty to remove the alteration.
+pub type Approval = pending | refused | approved | may_stay
+
+// Something that a member built in, such as a kitchen. `responsible` has to remove it.
+pub data Alteration { room: Room, name: Name, approval: Approval, responsible: Party }
+
 // A member holds at most one post, so an inspector never sits on the committee.
 pub type Post = inspector | committee

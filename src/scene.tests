@@ -83,3 +83,12 @@ pub fn Home.let_to(self, member: TestClient, on: Str) -> Reply {
   body = json.object().put("member", id_of(member)).put("moved_in_on", on)
   @office.post("{@path}/tenancies", body.finish())
 }
+
+pub fn Home.declare(self, person: TestClient, room: Str, name: Str) -> Reply {
+  person.post("{@path}/alterations", json.object().put("room", room).put("name", name).finish())
+}
+
+pub fn Home.rule_on(self, alteration: Str, approval: Str) -> Reply {
+  body = json.object().put("approval", approval).finish()
+  @office.put("{@path}/alterations/{alteration}/approval", body)
+}

@@ -1,19 +1,21 @@
 // The stored data, and the rules that every change to it has to follow.
 import server/saved_state { Tx }
 import server/store { Table }
-import ./records { Apartment, Fixture, Kind, Post, Tenancy }
+import ./records { Alteration, Apartment, Fixture, Kind, Post, Tenancy }
 
 pub type State {
   pub posts: Table<Text, Post> = Table(),  // by member
   pub apartments: Table<Text, Apartment> = Table(),
-  pub fixtures: Table<(Text, Text), Fixture> = Table(),  // by apartment and id
+  pub fixtures: Table<(Text, Text), Fixture> = Table(),        // by apartment and id
+  pub alterations: Table<(Text, Text), Alteration> = Table(),  // the same
   pub tenancies: Table<Text, Tenancy, store.InMemory, TenancyIndexes> = Table(),
 
   // By apartment, the id of its tenancy that hasn't been settled yet.
   pub current_tenancies: Table<Text, Text> = Table(),
 
-  // By tenancy and fixture, each fixture as the member found it.
+  // By tenancy and id, each fixture and alteration as the member found it.
   pub starting_fixtures: Table<(Text, Text), Fixture> = Table(),
+  pub starting_alterations: Table<(Text, Text), Alteration> = Table(),
 }
 
 pub State is store.Tables
@@ -60,6 +62,8 @@ pub fn State.tenancy(self, id: Str) -> Tenancy {
 // The id of the tenancy whose member answers for the apartment now.
 pub fn State.occupancy(self, apartment: Str) -> Text? { @current_tenancies.get(apartment) }
 
+pub fn State.resident(self, apartment: Str) -> Text? { @tenancy(try @occupancy(apartment)).member }
+
 // Whether someone has a stake in how a tenancy ends.
 pub fn State.is_party(self, member: Str, tenancy: Str) -> Bool {
   @tenancies.get(tenancy)?.member == member
@@ -70,8 +74,17 @@ pub State is saved_state.Stored {
 
   fn rules(before: State, after: State, edit tx: Tx) {
     // A new table won't compile until it's listed here.
-    State { posts, apartments, fixtures, tenancies, current_tenancies: _, starting_fixtures } =
-      after
+    State {
+      posts,
+      apartments,
+      fixtures,
+      alterations,
+      tenancies,
+      current_tenancies: _,
+      starting_fixtures,
+      starting_alterations,
+    } = after
+
     role = before.role_of(tx.user_id, tx.role)
 
     office_appoints = posts.all_changes(before.posts, (_, _, _) => role == :office)
@@ -112,9 +125,20 @@ pub State is saved_state.Stored {
     record_stays = starting_fixtures.all_changes(before.starting_fixtures, (_, was, now) => {
       first = was else return true
       now is some(second) and Kind.all.all(kind => second.spots(kind) >= first.spots(kind))
+    }) and starting_alterations.all_old_rows(before.starting_alterations, _ => false)
+
+    kept_record_stays = tx.keeps_rule("a starting record never loses anything", record_stays)
+    proved require kept_record_stays
+
+    // An alteration's row names one party, so it has exactly one for as long as the row is there.
+    duty_is_agreed = alterations.all_changes(before.alterations, (_, was, now) => match (was, now) {
+      (none, _) => true
+      (some(_), none) => role == :inspector
+      (some(first), some(second)) => first.responsible == second.responsible
+        or (second.responsible == :cooperative and role == :office)
     })
 
-    kept_record_stays = tx.keeps_rule("a starting record never loses damage", record_stays)
-    proved require kept_record_stays
+    kept_duty_is_agreed = tx.keeps_rule("a duty passes only by consent", duty_is_agreed)
+    proved require kept_duty_is_agreed
   }
 }

@@ -1,7 +1,7 @@
 // These tests break each rule on purpose. The routes never do, so nothing else would notice if a
 // rule were weakened or removed.
 import time { Date }
-import ./records { Defect }
+import ./records { Defect, Party }
 
 fn date(text: Str) -> Date { Date.parse(text) else panic("not a date") }
 
@@ -14,6 +14,10 @@ fn floor() -> Fixture {
     replacement_cents: 240_000,
     defects: Map.of_pairs([(:scratch, Defect { count: 3, repair_cents: 0 })]),
   }
+}
+
+fn shelf(responsible: Party) -> Alteration {
+  Alteration { room: "hall", name: "Shelf", approval: :approved, responsible }
 }
 
 fn tenancy_of(member: Str) -> Tenancy {
@@ -30,6 +34,8 @@ fn cooperative() -> State {
   state.tenancies.put("anns", tenancy_of("ann"))
   state.current_tenancies.put("flat", "anns")
   state.starting_fixtures.put(("anns", "floor"), floor())
+  state.alterations.put(("flat", "shelf"), shelf(:member("ann")))
+  state.starting_alterations.put(("anns", "shelf"), shelf(:member("ann")))
   state
 }
 
@@ -82,10 +88,19 @@ test "a starting record has all that was on record" {
   }
 }
 
-test "a starting record never loses damage" {
+test "a starting record never loses anything" {
   key = ("anns", "floor")
   var fewer = floor()
   fewer.defects[:scratch] = Defect { count: 2, repair_cents: 0 }
   expect who_may(cooperative(), state => state.starting_fixtures.put(key, fewer)) == []
   expect who_may(cooperative(), state => state.starting_fixtures.remove(key)) == []
+  expect who_may(cooperative(), state => state.starting_alterations.remove(("anns", "shelf"))) == []
+}
+
+test "a duty passes only by consent" {
+  key = ("flat", "shelf")
+  expect who_may(cooperative(), state => state.alterations.put(key, shelf(:member("bo")))) == []
+  expect who_may(cooperative(), state => state.alterations.put(key, shelf(:cooperative)))
+    == ["office"]
+  expect who_may(cooperative(), state => state.alterations.remove(key)) == ["ines"]
 }

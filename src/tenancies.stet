@@ -5,6 +5,7 @@ import time { Date }
 import server/http { Created, Reply, Request, Response, SignedIn }
 import server/verbs { Verbs }
 import ./access
+import ./alterations { AlterationJson }
 import ./fixtures { FixtureJson }
 import ./records { Tenancy }
 import ./state { database, State }
@@ -20,6 +21,12 @@ pub fn add_routes(edit router: http.Router<Text>) {
 pub fn begin(edit state: State, id: Str, take tenancy: Tenancy) {
   for ((_, fixture_id), fixture) in state.fixtures.all().under(tenancy.apartment).to_list() {
     state.starting_fixtures.insert((id, fixture_id), fixture)
+  }
+
+  for ((_, alteration_id), alteration) in state.alterations.all()
+      .under(tenancy.apartment)
+      .to_list() {
+    state.starting_alterations.insert((id, alteration_id), alteration)
   }
 
   state.current_tenancies.insert(tenancy.apartment, id)
@@ -73,15 +80,21 @@ fn list_own(caller: SignedIn<Text>, request: Request) -> Tenancies {
   })
 }
 
-data StartingRecord is Json { tenancy: Summary, fixtures: List<FixtureJson> }
+data StartingRecord is Json {
+  tenancy: Summary,
+  fixtures: List<FixtureJson>,
+  alterations: List<AlterationJson>,
+}
 
 fn show_starting_record(caller: SignedIn<Text>, request: Request, tenancy: Str) -> StartingRecord {
   database.read(request, state => {
     _ = access.viewer_for(state, caller).tenancy_to_read(state, tenancy)
-    rows = state.starting_fixtures.all().under(tenancy)
+    fixture_rows = state.starting_fixtures.all().under(tenancy)
+    alteration_rows = state.starting_alterations.all().under(tenancy)
     StartingRecord {
       tenancy: summary(state, tenancy),
-      fixtures: rows.map(row => fixtures.to_json(row.key().1, row.value())),
+      fixtures: fixture_rows.map(row => fixtures.to_json(row.key().1, row.value())),
+      alterations: alteration_rows.map(row => alterations.to_json(row.key().1, row.value())),
     }
   })
 }

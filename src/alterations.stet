@@ -1,0 +1,118 @@
+// What members have built in themselves, and who has to remove it.
+import error
+import json { Json }
+import server/http { Created, Reply, Request, Response, SignedIn }
+import server/verbs { Verbs }
+import ./access
+import ./records { Alteration, Approval, Name, Party, Room }
+import ./refuse
+import ./state { database }
+
+const max_per_apartment = 200
+
+pub fn add_routes(edit router: http.Router<Text>) {
+  router.write("POST /apartments/:apartment/alterations", declare)
+  router.read("GET /apartments/:apartment/alterations", list)
+  router.write("PUT /apartments/:apartment/alterations/:alteration/approval", rule_on)
+  router.write("DELETE /apartments/:apartment/alterations/:alteration", record_removal)
+}
+
+pub data AlterationJson is Json {
+  id: Text,
+  room: Text,
+  name: Text,
+  approval: Approval,
+  responsible: Party,
+}
+
+pub fn to_json(id: Str, alteration: Alteration) -> AlterationJson {
+  Alteration { room, name, approval, responsible, .. } = alteration
+  AlterationJson { id, room, name, approval, responsible }
+}
+
+data NewAlteration is Json { room: Room, name: Name }
+
+// The resident declares an alteration, or an inspector records one that they didn't. One that turns
+// up while nobody lives there is the cooperative's.
+fn declare(
+  caller: SignedIn<Text>,
+  request: Request,
+  apartment: Str,
+  new: NewAlteration,
+) -> Response {
+  database.write(request, caller, (state, tx) => {
+    access.writer_for(state, tx).must_live_in_or_inspect(state, apartment)
+    if not error.found(state.apartments.get(apartment)).rooms.has(new.room) {
+      fail refuse.field("room", "isn't in this apartment")
+    }
+
+    if state.alterations.count_under(apartment) >= max_per_apartment {
+      fail error.conflict("this apartment has too many alterations", code: "too_many")
+    }
+
+    NewAlteration { room, name } = new
+    alteration = match state.resident(apartment) {
+      some(member) => Alteration { room, name, approval: :pending, responsible: :member(member) }
+      none => Alteration { room, name, approval: :may_stay, responsible: :cooperative }
+    }
+
+    id = tx.new_id()
+    state.alterations.insert((apartment, id), alteration)
+    Created(to_json(id, alteration)).respond()
+  })
+}
+
+data Alterations is Json { alterations: List<AlterationJson> }
+
+fn list(caller: SignedIn<Text>, request: Request, apartment: Str) -> Alterations {
+  database.read(request, state => {
+    access.viewer_for(state, caller).must_rent_or_be_staff(state, apartment)
+    _ = error.found(state.apartments.get(apartment))
+    rows = state.alterations.all().under(apartment)
+    Alterations { alterations: rows.map(row => to_json(row.key().1, row.value())) }
+  })
+}
+
+type Verdict = Approval where it != :pending, "must be refused, approved or may_stay"
+data Ruling is Json { approval: Verdict }
+
+fn rule_on(
+  caller: SignedIn<Text>,
+  request: Request,
+  apartment: Str,
+  alteration: Str,
+  ruling: Ruling,
+) -> Response {
+  database.write(request, caller, (state, tx) => {
+    access.writer_for(state, tx).must_be(:office)
+    var row = error.found(state.alterations.get((apartment, alteration)))
+    if row.responsible == :cooperative {
+      fail error.conflict("that's already the cooperative's", code: "already_taken_over")
+    }
+
+    // Members build, and adopt, on the strength of an approval.
+    if row.approval == :approved and ruling.approval == :refused {
+      fail error.conflict("an approval can't be taken back", code: "already_approved")
+    }
+
+    row.approval = ruling.approval
+    if ruling.approval == :may_stay { row.responsible = :cooperative }
+    state.alterations.put((apartment, alteration), row)
+    http.json_of(200, to_json(alteration, row))
+  })
+}
+
+// An inspector has seen that it's gone, or that it was never built.
+fn record_removal(
+  caller: SignedIn<Text>,
+  request: Request,
+  apartment: Str,
+  alteration: Str,
+) -> Response {
+  database.write(request, caller, (state, tx) => {
+    access.writer_for(state, tx).must_be_inspector_of(state, apartment)
+    _ = error.found(state.alterations.get((apartment, alteration)))
+    state.alterations.remove((apartment, alteration))
+    http.empty(204)
+  })
+}

@@ -1,0 +1,54 @@
+import server/scenarios
+import ./scene { created, id_of, with_server }
+
+with scenarios
+
+test "an alteration is the resident's, whether they declare it or an inspector finds it" {
+  with_server(() => {
+    home = scene.home()
+    expect home.declare(home.ines, "hall", "Mirror").text_at("responsible") == "cooperative"
+
+    id = created(home.let_to(home.ann, "2020-01-01"))
+    for person in [home.ann, home.ines] {
+      expect home.declare(person, "hall", "Shelf").text_at("responsible.member") == id_of(home.ann)
+    }
+
+    expect home.declare(home.ann, "attic", "Shelf").text_at("field") == "room"
+    expect home.declare(home.bo, "hall", "Shelf").status() == 404
+    expect home.declare(home.kai, "hall", "Shelf").status() == 403
+    expect home.bo.get("{home.path}/alterations").status() == 404
+    expect home.ann.get("{home.path}/alterations").int_at("alterations.size") == 3
+
+    record = home.ann.get("/tenancies/{id}/starting-record")
+    expect record.int_at("alterations.size") == 1
+    expect record.text_at("alterations.0.responsible") == "cooperative"
+  })
+}
+
+test "approval leaves the duty with the member, until the office lets the alteration stay" {
+  with_server(() => {
+    home = scene.home()
+    _ = home.let_to(home.ann, "2020-01-01")
+    shelf = created(home.declare(home.ann, "hall", "Shelf"))
+    approval = "{home.path}/alterations/{shelf}/approval"
+    expect home.ann.put(approval, `{"approval":"may_stay"}`).status() == 403
+    expect home.rule_on(shelf, "pending").status() == 400
+
+    expect home.rule_on(shelf, "refused").text_at("approval") == "refused"
+    expect home.rule_on(shelf, "approved").text_at("responsible.member") == id_of(home.ann)
+    expect home.rule_on(shelf, "refused").text_at("error") == "already_approved"
+    expect home.rule_on(shelf, "may_stay").text_at("responsible") == "cooperative"
+    expect home.rule_on(shelf, "approved").text_at("error") == "already_taken_over"
+  })
+}
+
+test "only an inspector can say that an alteration is gone" {
+  with_server(() => {
+    home = scene.home()
+    _ = home.let_to(home.ann, "2020-01-01")
+    shelf = "{home.path}/alterations/{created(home.declare(home.ann, "hall", "Shelf"))}"
+    expect home.ann.delete(shelf).status() == 403
+    expect home.ines.delete(shelf).status() == 204
+    expect home.ann.get("{home.path}/alterations").int_at("alterations.size") == 0
+  })
+}
