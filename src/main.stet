@@ -1,5 +1,5 @@
 // Settles a housing cooperative's move-outs. NOTES.md lists what must never happen, and
-// `State.rules` in state.stet holds every route to it.
+// `State.rules` in rules.stet holds every route to it.
 
 import cores
 import settings

@@ -1,4 +1,6 @@
-// The stored data, and the rules that every change to it has to follow.
+// The stored data. rules.stet has the rules that every change to it has to follow.
+part rules
+
 import server/saved_state { Tx }
 import server/store { Table }
 import ./records { Alteration, Apartment, Fixture, Kind, Post, Tenancy }
@@ -67,78 +69,4 @@ pub fn State.resident(self, apartment: Str) -> Text? { @tenancy(try @occupancy(a
 // Whether someone has a stake in how a tenancy ends.
 pub fn State.is_party(self, member: Str, tenancy: Str) -> Bool {
   @tenancies.get(tenancy)?.member == member
-}
-
-pub State is saved_state.Stored {
-  keeps_members = true
-
-  fn rules(before: State, after: State, edit tx: Tx) {
-    // A new table won't compile until it's listed here.
-    State {
-      posts,
-      apartments,
-      fixtures,
-      alterations,
-      tenancies,
-      current_tenancies: _,
-      starting_fixtures,
-      starting_alterations,
-    } = after
-
-    role = before.role_of(tx.user_id, tx.role)
-
-    office_appoints = posts.all_changes(before.posts, (_, _, _) => role == :office)
-    kept_office_appoints = tx.keeps_rule("only the office gives out posts", office_appoints)
-    proved require kept_office_appoints
-
-    rooms_stay = apartments.all_changes(before.apartments, (_, was, now) => {
-      was is none or was?.rooms == now?.rooms
-    })
-
-    kept_rooms_stay = tx.keeps_rule("an apartment keeps its rooms", rooms_stay)
-    proved require kept_rooms_stay
-
-    age_stays = fixtures.all_changes(before.fixtures, (_, was, now) => match (was, now) {
-      (some(first), some(second)) => first.installed_on == second.installed_on
-        and first.life_years == second.life_years
-        and first.replacement_cents == second.replacement_cents
-      else => true
-    })
-
-    kept_age_stays = tx.keeps_rule("a fixture keeps its age, life and price", age_stays)
-    proved require kept_age_stays
-
-    tenancy_stays = tenancies.all_old_rows(before.tenancies, _ => false)
-    kept_tenancy_stays = tx.keeps_rule("a tenancy is never rewritten", tenancy_stays)
-    proved require kept_tenancy_stays
-
-    starts_whole = tenancies.all_changes(before.tenancies, (id, _, now) => {
-      tenancy = now else return true
-      before.fixtures.all()
-        .under(tenancy.apartment)
-        .to_list()
-        .all((((_, fixture_id), fixture)) => { starting_fixtures.get((id, fixture_id)) == fixture })
-    })
-
-    tx.guard_rule("a starting record has all that was on record", starts_whole)
-
-    record_stays = starting_fixtures.all_changes(before.starting_fixtures, (_, was, now) => {
-      first = was else return true
-      now is some(second) and Kind.all.all(kind => second.spots(kind) >= first.spots(kind))
-    }) and starting_alterations.all_old_rows(before.starting_alterations, _ => false)
-
-    kept_record_stays = tx.keeps_rule("a starting record never loses anything", record_stays)
-    proved require kept_record_stays
-
-    // An alteration's row names one party, so it has exactly one for as long as the row is there.
-    duty_is_agreed = alterations.all_changes(before.alterations, (_, was, now) => match (was, now) {
-      (none, _) => true
-      (some(_), none) => role == :inspector
-      (some(first), some(second)) => first.responsible == second.responsible
-        or (second.responsible == :cooperative and role == :office)
-    })
-
-    kept_duty_is_agreed = tx.keeps_rule("a duty passes only by consent", duty_is_agreed)
-    proved require kept_duty_is_agreed
-  }
 }

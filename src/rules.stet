@@ -1,0 +1,88 @@
+// The rules that every change has to follow, whichever route makes it. Routes refuse a bad request
+// themselves, so a change that breaks one of these is a bug, and isn't saved.
+part of state
+
+pub State is saved_state.Stored {
+  keeps_members = true
+
+  fn rules(before: State, after: State, edit tx: Tx) {
+    // A new table won't compile until it's listed here, as a reminder to give it a rule.
+    State {
+      posts,
+      apartments: _,
+      fixtures: _,
+      alterations: _,
+      tenancies,
+      current_tenancies: _,
+      starting_fixtures: _,
+      starting_alterations: _,
+    } = after
+
+    role = before.role_of(tx.user_id, tx.role)
+
+    office_appoints = posts.all_changes(before.posts, (_, _, _) => role == :office)
+    kept_posts = tx.keeps_rule("only the office gives out posts", office_appoints)
+    proved require kept_posts
+
+    kept_rooms = tx.keeps_rule("an apartment keeps its rooms", rooms_stay(before, after))
+    proved require kept_rooms
+
+    kept_age = tx.keeps_rule("a fixture keeps its age, life and price", age_stays(before, after))
+    proved require kept_age
+
+    tenancy_stays = tenancies.all_old_rows(before.tenancies, _ => false)
+    kept_tenancy = tx.keeps_rule("a tenancy is never rewritten", tenancy_stays)
+    proved require kept_tenancy
+
+    tx.guard_rule("a starting record has all that was on record", starts_whole(before, after))
+
+    kept_record =
+      tx.keeps_rule("a starting record never loses anything", record_stays(before, after))
+    proved require kept_record
+
+    kept_duty = tx.keeps_rule("a duty passes only by consent", duty_is_agreed(before, after, role))
+    proved require kept_duty
+  }
+}
+
+fn rooms_stay(before: State, after: State) -> Bool {
+  after.apartments.all_changes(before.apartments, (_, was, now) => {
+    was is none or was?.rooms == now?.rooms
+  })
+}
+
+fn age_stays(before: State, after: State) -> Bool {
+  after.fixtures.all_changes(before.fixtures, (_, was, now) => match (was, now) {
+    (some(first), some(second)) => first.installed_on == second.installed_on
+      and first.life_years == second.life_years
+      and first.replacement_cents == second.replacement_cents
+    else => true
+  })
+}
+
+fn starts_whole(before: State, after: State) -> Bool {
+  after.tenancies.all_changes(before.tenancies, (id, _, now) => {
+    tenancy = now else return true
+    on_record = before.fixtures.all().under(tenancy.apartment).to_list()
+    on_record.all(((key, fixture)) => after.starting_fixtures.get((id, key.1)) == fixture)
+  })
+}
+
+fn record_stays(before: State, after: State) -> Bool {
+  damage_stays = after.starting_fixtures.all_changes(before.starting_fixtures, (_, was, now) => {
+    first = was else return true
+    now is some(second) and Kind.all.all(kind => second.spots(kind) >= first.spots(kind))
+  })
+
+  damage_stays and after.starting_alterations.all_old_rows(before.starting_alterations, _ => false)
+}
+
+// An alteration's row names one party, so it has exactly one for as long as the row is there.
+fn duty_is_agreed(before: State, after: State, role: Role) -> Bool {
+  after.alterations.all_changes(before.alterations, (_, was, now) => match (was, now) {
+    (none, _) => true
+    (some(_), none) => role == :inspector
+    (some(first), some(second)) => first.responsible == second.responsible
+      or (second.responsible == :cooperative and role == :office)
+  })
+}
