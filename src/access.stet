@@ -48,6 +48,12 @@ pub fn Viewer.must_be_inspector_of(self, state: State, apartment: Str) {
   }
 }
 
+pub fn Viewer.tenancy_to_inspect(self, state: State, id: Str) -> Tenancy {
+  @must_be(:inspector)
+  if state.is_party(@id, id) { fail conflict_of_interest() }
+  error.found(state.tenancies.get(id))
+}
+
 pub fn Viewer.must_live_in_or_inspect(self, state: State, apartment: Str) {
   if state.resident(apartment) == @id { return }
   @must_rent_or_be_staff(state, apartment)

@@ -98,7 +98,13 @@ fn install(caller: SignedIn<Text>, request: Request, apartment: Str, new: NewFix
 fn retire(caller: SignedIn<Text>, request: Request, apartment: Str, fixture: Str) -> Response {
   database.write(request, caller, (state, tx) => {
     access.writer_for(state, tx).must_be(:office)
-    _ = error.found(state.fixtures.get((apartment, fixture)))
+    room = error.found(state.fixtures.get((apartment, fixture))).room
+    if state.occupancy(apartment) is some(tenancy)
+        and state.room_reports.get((tenancy, room)) is some(report)
+        and report.findings.has(fixture) {
+      fail error.conflict("an open inspection has findings on it", code: "in_report")
+    }
+
     state.fixtures.remove((apartment, fixture))
     http.empty(204)
   })

@@ -13,6 +13,8 @@ import ./accounts
 import ./alterations
 import ./apartments
 import ./fixtures
+import ./inspection
+import ./move_outs
 import ./people
 import ./state { database, office_rank }
 import ./tenancies
@@ -24,6 +26,8 @@ fn add_routes(edit router: http.Router<Text>) {
   fixtures.add_routes(edit router)
   tenancies.add_routes(edit router)
   alterations.add_routes(edit router)
+  move_outs.add_routes(edit router)
+  inspection.add_routes(edit router)
   router.health("/healthz", () => true)
 }
 

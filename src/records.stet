@@ -17,7 +17,7 @@ pub type Rooms = List<Room>
 pub data Apartment { address: Name, rooms: Rooms }
 
 pub type Cents = Int where 0 <= it <= 100_000_000  // up to a million euros
-pub type Note = Text where it.char_count() <= 1_000, "can't have over 1,000 characters"
+pub type Note = Text where it.char_count() <= 200, "can't have over 200 characters"
 
 // What can be wrong with a fixture. Wear comes from normal use, which the rent has paid for.
 pub table Kind | is_wear: Bool {
@@ -72,6 +72,14 @@ pub type Approval = pending | refused | approved | may_stay
 
 // Something that a member built in, such as a kitchen. `responsible` has to remove it.
 pub data Alteration { room: Room, name: Name, approval: Approval, responsible: Party }
+
+pub data MoveOut {
+  moves_out_on: Date,
+  inspectors: List<Text> = [],  // everyone who has had a hand in the inspection
+}
+
+// The defects on each fixture, and what it would cost to remove each alteration, by their ids.
+pub data RoomReport { findings: Map<Text, Defects>, removal_cents: Map<Text, Cents> }
 
 // A member holds at most one post, so an inspector never sits on the committee.
 pub type Post = inspector | committee

@@ -16,6 +16,8 @@ pub State is saved_state.Stored {
       current_tenancies: _,
       starting_fixtures: _,
       starting_alterations: _,
+      move_outs: _,
+      room_reports,
     } = after
 
     role = before.role_of(tx.user_id, tx.role)
@@ -42,6 +44,13 @@ pub State is saved_state.Stored {
 
     kept_duty = tx.keeps_rule("a duty passes only by consent", duty_is_agreed(before, after, role))
     proved require kept_duty
+
+    is_impartial = room_reports.all_changes(before.room_reports, ((tenancy, _), _, now) => {
+      now is none or (role == :inspector and not before.is_party(tx.user_id, tenancy))
+    })
+
+    kept_impartial = tx.keeps_rule("nobody inspects their own home", is_impartial)
+    proved require kept_impartial
   }
 }
 

@@ -1,6 +1,6 @@
 // Helpers for the tests that run the real server on a simulated network, disk and clock. Its date
 // begins as 2027-03-01.
-import json
+import json { Json }
 import server/scenarios { Reply, TestClient, anonymous, as_user }
 import ./main
 
@@ -91,4 +91,45 @@ pub fn Home.declare(self, person: TestClient, room: Str, name: Str) -> Reply {
 pub fn Home.rule_on(self, alteration: Str, approval: Str) -> Reply {
   body = json.object().put("approval", approval).finish()
   @office.put("{@path}/alterations/{alteration}/approval", body)
+}
+
+// One tenancy's move-out.
+pub data Case { home: Home, path: Text }
+
+// The member has lived there since 2020, and leaves today.
+pub fn Home.move_out_of(self, member: TestClient) -> Case {
+  case = Case { home: self, path: "/tenancies/{created(@let_to(member, "2020-01-01"))}" }
+  expect case.schedule("2027-03-01").status() == 200
+  case
+}
+
+pub fn Case.schedule(self, on: Str) -> Reply {
+  @home.office.put("{@path}/move-out", json.object().put("moves_out_on", on).finish())
+}
+
+// These allow values that the server doesn't.
+pub data SentDefect is Json { kind: Text, count: Int, repair_cents: Int }
+pub data SentFinding is Json { fixture: Text, defects: List<SentDefect> }
+pub data SentEstimate is Json { alteration: Text, removal_cents: Int }
+
+pub fn defect(kind: Str, count: Int, repair_cents: Int) -> SentDefect {
+  SentDefect { kind, count, repair_cents }
+}
+
+pub fn finding(fixture: Str, defects: [SentDefect]) -> SentFinding {
+  SentFinding { fixture, defects }
+}
+
+pub fn estimate(alteration: Str, removal_cents: Int) -> SentEstimate {
+  SentEstimate { alteration, removal_cents }
+}
+
+pub fn Case.inspect(
+  self,
+  room: Str,
+  findings: [SentFinding],
+  removals: [SentEstimate] = [],
+) -> Reply {
+  body = json.object().put("findings", findings).put("removals", removals).finish()
+  @home.ines.put("{@path}/move-out/rooms/{room}", body)
 }

@@ -3,7 +3,7 @@ part rules
 
 import server/saved_state { Tx }
 import server/store { Table }
-import ./records { Alteration, Apartment, Fixture, Kind, Post, Tenancy }
+import ./records { Alteration, Apartment, Fixture, Kind, MoveOut, Post, RoomReport, Tenancy }
 
 pub type State {
   pub posts: Table<Text, Post> = Table(),  // by member
@@ -18,6 +18,9 @@ pub type State {
   // By tenancy and id, each fixture and alteration as the member found it.
   pub starting_fixtures: Table<(Text, Text), Fixture> = Table(),
   pub starting_alterations: Table<(Text, Text), Alteration> = Table(),
+
+  pub move_outs: Table<Text, MoveOut> = Table(),                // by tenancy
+  pub room_reports: Table<(Text, Text), RoomReport> = Table(),  // by tenancy and room
 }
 
 pub State is store.Tables
@@ -59,6 +62,17 @@ pub fn State.apartment(self, id: Str) -> Apartment {
 
 pub fn State.tenancy(self, id: Str) -> Tenancy {
   @tenancies.get(id) else panic("tenancies are never removed")
+}
+
+pub type Stage = living | inspecting
+
+pub fn State.stage(self, tenancy: Str) -> Stage {
+  if @move_outs.has(tenancy) { :inspecting } else { :living }
+}
+
+pub fn State.rooms_to_inspect(self, tenancy: Str) -> List<Text> {
+  rooms = @apartment(@tenancy(tenancy).apartment).rooms
+  rooms.filter(room => not @room_reports.has((tenancy, room)))
 }
 
 // The id of the tenancy whose member answers for the apartment now.

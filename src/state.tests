@@ -104,3 +104,11 @@ test "a duty passes only by consent" {
     == ["office"]
   expect who_may(cooperative(), state => state.alterations.remove(key)) == ["ines"]
 }
+
+test "nobody inspects their own home" {
+  report = RoomReport { findings: Map(), removal_cents: Map() }
+  var before = cooperative()
+  expect who_may(before, state => state.room_reports.put(("anns", "hall"), report)) == ["ines"]
+  before.posts.put("ann", :inspector)
+  expect who_may(before, state => state.room_reports.put(("anns", "hall"), report)) == ["ines"]
+}

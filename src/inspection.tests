@@ -1,0 +1,63 @@
+import server/scenarios
+import ./scene { created, defect, estimate, finding, with_server }
+
+with scenarios
+
+test "a move-out can be opened, moved and canceled" {
+  with_server(() => {
+    home = scene.home()
+    case = home.move_out_of(home.ann)
+    expect case.schedule("2019-12-31").text_at("field") == "moves_out_on"
+    expect case.inspect("hall", []).status() == 204
+    expect case.schedule("2027-04-30").json_at("rooms_to_inspect") == `["kitchen"]`
+    expect home.ann.get("{case.path}/move-out").text_at("moves_out_on") == "2027-04-30"
+
+    expect home.office.delete("{case.path}/move-out").status() == 204
+    expect case.inspect("hall", []).status() == 404
+    expect case.schedule("2027-05-31").int_at("rooms_to_inspect.size") == 2
+  })
+}
+
+test "a room's second report replaces its first, and the member can read it" {
+  with_server(() => {
+    home = scene.home()
+    case = home.move_out_of(home.ann)
+    for kind in ["burn", "stain"] {
+      expect case.inspect("hall", [finding(home.floor, [defect(kind, 1, 900)])]).status() == 204
+    }
+
+    report = home.ann.get("{case.path}/move-out/rooms/hall")
+    expect report.int_at("findings.0.defects.size") == 1
+    expect report.text_at("findings.0.defects.0.kind") == "stain"
+    expect home.bo.get("{case.path}/move-out/rooms/hall").status() == 404
+    expect home.office.delete("{home.path}/fixtures/{home.floor}").text_at("error") == "in_report"
+    expect home.office.delete("{home.path}/fixtures/{home.sink}").status() == 204
+  })
+}
+
+test "a report covers its own room, and lists nothing twice" {
+  with_server(() => {
+    home = scene.home()
+    case = home.move_out_of(home.ann)
+    burn = defect("burn", 1, 900)
+    floor = finding(home.floor, [burn])
+    shelf = estimate(created(home.declare(home.ann, "hall", "Shelf")), 5_000)
+
+    expect case.inspect("attic", []).status() == 404
+    expect case.inspect("kitchen", [floor]).text_at("field") == "findings[0].fixture"
+    expect case.inspect("hall", [floor, floor]).text_at("field") == "findings[1].fixture"
+    expect case.inspect("hall", [finding(home.floor, [burn, burn])]).status() == 400
+    expect case.inspect("hall", [finding(home.floor, [defect("burn", 0, 1)])]).status() == 400
+    expect case.inspect("hall", [finding(home.floor, [defect("burn", 1, -1)])]).status() == 400
+    expect case.inspect("kitchen", [], [shelf]).text_at("field") == "removals[0].alteration"
+    expect case.inspect("hall", [], [shelf, shelf]).text_at("field") == "removals[1].alteration"
+  })
+}
+
+test "an inspector doesn't inspect their own move-out" {
+  with_server(() => {
+    home = scene.home()
+    expect home.move_out_of(home.ines).inspect("hall", []).text_at("error")
+      == "conflict_of_interest"
+  })
+}

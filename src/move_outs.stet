@@ -1,0 +1,80 @@
+// Opening a move-out, and following its progress.
+import error
+import json { Json }
+import time { Date }
+import server/http { Request, Response, SignedIn }
+import server/verbs { Verbs }
+import ./access
+import ./records { MoveOut }
+import ./refuse
+import ./state { database, Stage, State }
+
+pub fn add_routes(edit router: http.Router<Text>) {
+  router.write("PUT /tenancies/:tenancy/move-out", schedule)
+  router.read("GET /tenancies/:tenancy/move-out", show)
+  router.write("DELETE /tenancies/:tenancy/move-out", cancel)
+}
+
+// Returns a tenancy's move-out, and fails unless it has reached just this stage.
+pub fn at_stage(state: State, tenancy: Str, wanted: Stage) -> MoveOut {
+  move_out = error.found(state.move_outs.get(tenancy))
+  stage = state.stage(tenancy)
+  if stage != wanted { fail wrong_stage(stage) }
+  move_out
+}
+
+table wrong_stage(stage: Stage) -> error.Error {
+  :living     => error.conflict("no move-out has been opened", code: "wrong_stage")
+  :inspecting => error.conflict("the inspection hasn't been closed yet", code: "wrong_stage")
+}
+
+data Progress is Json { stage: Stage, moves_out_on: Date, rooms_to_inspect: List<Text> }
+
+fn progress(state: State, tenancy: Str) -> Progress {
+  move_out = error.found(state.move_outs.get(tenancy))
+  Progress {
+    stage: state.stage(tenancy),
+    moves_out_on: move_out.moves_out_on,
+    rooms_to_inspect: state.rooms_to_inspect(tenancy),
+  }
+}
+
+data Notice is Json { moves_out_on: Date }
+
+// Opens a move-out, or changes its date.
+fn schedule(caller: SignedIn<Text>, request: Request, tenancy: Str, notice: Notice) -> Response {
+  database.write(request, caller, (state, tx) => {
+    access.writer_for(state, tx).must_be(:office)
+    if notice.moves_out_on < error.found(state.tenancies.get(tenancy)).moved_in_on {
+      fail refuse.field("moves_out_on", "can't be before the member moved in")
+    }
+
+    var move_out = if state.stage(tenancy) == :living {
+      MoveOut { moves_out_on: notice.moves_out_on }
+    } else {
+      at_stage(state, tenancy, :inspecting)
+    }
+
+    move_out.moves_out_on = notice.moves_out_on
+    state.move_outs.put(tenancy, move_out)
+    http.json_of(200, progress(state, tenancy))
+  })
+}
+
+fn show(caller: SignedIn<Text>, request: Request, tenancy: Str) -> Progress {
+  database.read(request, state => {
+    _ = access.viewer_for(state, caller).tenancy_to_read(state, tenancy)
+    progress(state, tenancy)
+  })
+}
+
+// The member is staying after all, so what the inspector has recorded is dropped.
+fn cancel(caller: SignedIn<Text>, request: Request, tenancy: Str) -> Response {
+  database.write(request, caller, (state, tx) => {
+    access.writer_for(state, tx).must_be(:office)
+    _ = at_stage(state, tenancy, :inspecting)
+    state.move_outs.remove(tenancy)
+    _ = state.room_reports.remove_range(:under(tenancy))
+    http.empty(204)
+  })
+}
