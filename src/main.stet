@@ -12,6 +12,7 @@ import server/saved_state
 import ./accounts
 import ./alterations
 import ./apartments
+import ./charges
 import ./fixtures
 import ./inspection
 import ./move_outs
@@ -28,6 +29,7 @@ fn add_routes(edit router: http.Router<Text>) {
   alterations.add_routes(edit router)
   move_outs.add_routes(edit router)
   inspection.add_routes(edit router)
+  charges.add_routes(edit router)
   router.health("/healthz", () => true)
 }
 

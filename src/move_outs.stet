@@ -26,6 +26,7 @@ pub fn at_stage(state: State, tenancy: Str, wanted: Stage) -> MoveOut {
 table wrong_stage(stage: Stage) -> error.Error {
   :living     => error.conflict("no move-out has been opened", code: "wrong_stage")
   :inspecting => error.conflict("the inspection hasn't been closed yet", code: "wrong_stage")
+  :reviewing  => error.conflict("the inspection has been closed", code: "wrong_stage")
 }
 
 data Progress is Json { stage: Stage, moves_out_on: Date, rooms_to_inspect: List<Text> }

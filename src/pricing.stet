@@ -1,18 +1,7 @@
 // Works out how much of a fixture's repair falls to the departing member. Every fraction of a month
 // or a cent goes in the member's favor.
 import time { Date }
-import ./records { Cents, Defect, Defects, Fixture, Kind }
-
-// A repair estimate, split by who bears it. The member bears only `charge_cents`.
-pub data Split {
-  repair_cents: Int,
-  wear_cents: Int,
-  earlier_damage_cents: Int,
-  depreciation_cents: Int,
-  charge_cents: Cents,
-  life_months: Int,
-  months_left: Int,
-}
+import ./records { Cents, Defect, Defects, Fixture, Kind, Split }
 
 // `earlier` is what the member's starting record says of this fixture, and `found` is what the
 // inspector saw at the move-out.

@@ -76,10 +76,27 @@ pub data Alteration { room: Room, name: Name, approval: Approval, responsible: P
 pub data MoveOut {
   moves_out_on: Date,
   inspectors: List<Text> = [],  // everyone who has had a hand in the inspection
+  closed_at: Moment? = none,    // when the inspection was closed
 }
 
 // The defects on each fixture, and what it would cost to remove each alteration, by their ids.
 pub data RoomReport { findings: Map<Text, Defects>, removal_cents: Map<Text, Cents> }
+
+// A repair estimate, split by who bears it. The member bears only `charge_cents`.
+pub data Split {
+  repair_cents: Int,
+  wear_cents: Int,
+  earlier_damage_cents: Int,
+  depreciation_cents: Int,
+  charge_cents: Cents,
+  life_months: Int,
+  months_left: Int,
+}
+
+pub type Basis = damage(found: Defects, split: Split) | removal
+
+// What a departing member is asked to pay for one fixture or one alteration.
+pub data Charge { room: Room, name: Name, basis: Basis, assessed_cents: Cents }
 
 // A member holds at most one post, so an inspector never sits on the committee.
 pub type Post = inspector | committee

@@ -18,6 +18,7 @@ pub State is saved_state.Stored {
       starting_alterations: _,
       move_outs: _,
       room_reports,
+      charges: _,
     } = after
 
     role = before.role_of(tx.user_id, tx.role)
@@ -51,6 +52,9 @@ pub State is saved_state.Stored {
 
     kept_impartial = tx.keeps_rule("nobody inspects their own home", is_impartial)
     proved require kept_impartial
+
+    kept_fair = tx.keeps_rule("a charge is only for what's the member's", is_fair(before, after))
+    proved require kept_fair
   }
 }
 
@@ -93,5 +97,28 @@ fn duty_is_agreed(before: State, after: State, role: Role) -> Bool {
     (some(_), none) => role == :inspector
     (some(first), some(second)) => first.responsible == second.responsible
       or (second.responsible == :cooperative and role == :office)
+  })
+}
+
+// Damage is priced against the member's own starting record and the fixture's age when they left.
+// A removal is only charged to the one who's responsible for it.
+fn is_fair(before: State, after: State) -> Bool {
+  after.charges.all_changes(before.charges, ((tenancy_id, id), was, now) => {
+    charge = now else return false
+    if was is some(first) { return charge.assessed_cents == first.assessed_cents }
+
+    tenancy = before.tenancies.get(tenancy_id) else return false
+    match charge.basis {
+      :damage(found, _) => {
+        fixture = before.fixtures.get((tenancy.apartment, id)) else return false
+        move_out = before.move_outs.get(tenancy_id) else return false
+        earlier: Defects = before.starting_fixtures.get((tenancy_id, id))?.defects else Map()
+        split = pricing.split(fixture, earlier, found, move_out.moves_out_on)
+        charge.assessed_cents == split.charge_cents
+      }
+      :removal => {
+        before.alterations.get((tenancy.apartment, id))?.responsible == :member(tenancy.member)
+      }
+    }
   })
 }

@@ -133,3 +133,5 @@ pub fn Case.inspect(
   body = json.object().put("findings", findings).put("removals", removals).finish()
   @home.ines.put("{@path}/move-out/rooms/{room}", body)
 }
+
+pub fn Case.close(self) -> Reply { @home.ines.post("{@path}/move-out/close", "") }

@@ -3,7 +3,10 @@ part rules
 
 import server/saved_state { Tx }
 import server/store { Table }
-import ./records { Alteration, Apartment, Fixture, Kind, MoveOut, Post, RoomReport, Tenancy }
+import ./pricing
+import ./records {
+  Alteration, Apartment, Charge, Defects, Fixture, Kind, MoveOut, Post, RoomReport, Tenancy,
+}
 
 pub type State {
   pub posts: Table<Text, Post> = Table(),  // by member
@@ -21,6 +24,9 @@ pub type State {
 
   pub move_outs: Table<Text, MoveOut> = Table(),                // by tenancy
   pub room_reports: Table<(Text, Text), RoomReport> = Table(),  // by tenancy and room
+
+  // By tenancy and the id of a fixture or an alteration, so that nothing is charged twice.
+  pub charges: Table<(Text, Text), Charge> = Table(),
 }
 
 pub State is store.Tables
@@ -64,10 +70,11 @@ pub fn State.tenancy(self, id: Str) -> Tenancy {
   @tenancies.get(id) else panic("tenancies are never removed")
 }
 
-pub type Stage = living | inspecting
+pub type Stage = living | inspecting | reviewing
 
 pub fn State.stage(self, tenancy: Str) -> Stage {
-  if @move_outs.has(tenancy) { :inspecting } else { :living }
+  move_out = @move_outs.get(tenancy) else return :living
+  if move_out.closed_at is none { :inspecting } else { :reviewing }
 }
 
 pub fn State.rooms_to_inspect(self, tenancy: Str) -> List<Text> {
@@ -75,8 +82,12 @@ pub fn State.rooms_to_inspect(self, tenancy: Str) -> List<Text> {
   rooms.filter(room => not @room_reports.has((tenancy, room)))
 }
 
-// The id of the tenancy whose member answers for the apartment now.
-pub fn State.occupancy(self, apartment: Str) -> Text? { @current_tenancies.get(apartment) }
+// The id of the tenancy whose member answers for the apartment now. That ends when their
+// inspection is closed.
+pub fn State.occupancy(self, apartment: Str) -> Text? {
+  tenancy = try @current_tenancies.get(apartment)
+  if @stage(tenancy) is :living | :inspecting { tenancy } else { none }
+}
 
 pub fn State.resident(self, apartment: Str) -> Text? { @tenancy(try @occupancy(apartment)).member }
 

@@ -112,3 +112,33 @@ test "nobody inspects their own home" {
   before.posts.put("ann", :inspector)
   expect who_may(before, state => state.room_reports.put(("anns", "hall"), report)) == ["ines"]
 }
+
+fn inspected() -> State {
+  var state = cooperative()
+  state.move_outs.put("anns", MoveOut { moves_out_on: date("2027-03-01"), inspectors: ["ines"] })
+  state
+}
+
+fn removal(assessed_cents: records.Cents) -> Charge {
+  Charge { room: "hall", name: "Shelf", basis: :removal, assessed_cents }
+}
+
+test "damage is charged neither for earlier scratches nor for age" {
+  found: Defects = Map.of_pairs([(:scratch, Defect { count: 4, repair_cents: 1_600 })])
+  split = pricing.split(floor(), floor().defects, found, date("2027-03-01"))
+  for (cents, is_allowed) in [(100, true), (400, false), (1_600, false)] {
+    charge = Charge { ..removal(cents), basis: :damage(found, split) }
+    allowed = who_may(inspected(), state => state.charges.put(("anns", "floor"), charge))
+    expect allowed.has("ines") == is_allowed
+  }
+}
+
+test "a removal is only charged to the one who's responsible, and its amount then stays" {
+  key = ("anns", "shelf")
+  var before = inspected()
+  expect who_may(before, state => state.charges.put(key, removal(700))).has("ines")
+  before.alterations.put(("flat", "shelf"), shelf(:cooperative))
+  expect who_may(before, state => state.charges.put(key, removal(700))) == []
+  before.charges.put(key, removal(700))
+  expect who_may(before, state => state.charges.put(key, removal(701))) == []
+}

@@ -1,0 +1,138 @@
+// Closing an inspection turns its findings into charges.
+import error
+import json { Json }
+import time { Date }
+import server/http { Request, Response, SignedIn }
+import server/verbs { Verbs }
+import ./access
+import ./calendar
+import ./fixtures { DefectJson }
+import ./move_outs
+import ./pricing
+import ./records { Charge, Defects, Split, Tenancy }
+import ./state { database, State }
+
+pub fn add_routes(edit router: http.Router<Text>) {
+  router.write("POST /tenancies/:tenancy/move-out/close", close)
+  router.read("GET /tenancies/:tenancy/charges", list)
+}
+
+fn close(caller: SignedIn<Text>, request: Request, tenancy: Str) -> Response {
+  database.write(request, caller, (state, tx) => {
+    row = access.writer_for(state, tx).tenancy_to_inspect(state, tenancy)
+    var move_out = move_outs.at_stage(state, tenancy, :inspecting)
+    if calendar.date_of(tx.now) < move_out.moves_out_on {
+      fail error.conflict("the member hasn't moved out yet", code: "too_early")
+    }
+
+    if not state.rooms_to_inspect(tenancy).is_empty() {
+      fail error.conflict("some rooms haven't been recorded", code: "rooms_missing")
+    }
+
+    charge_for_damage(edit state, tenancy, row.apartment, move_out.moves_out_on)
+    charge_for_removals(edit state, tenancy, row)
+    put_findings_on_record(edit state, tenancy, row.apartment)
+
+    move_out.closed_at = tx.now
+    move_out.inspectors.push_unique(tx.user_id)
+    state.move_outs.put(tenancy, move_out)
+    http.json_of(200, charges_json(state, tenancy))
+  })
+}
+
+// A fixture with only wear or earlier damage gets a charge of 0, which shows the member why.
+fn charge_for_damage(edit state: State, tenancy: Str, apartment: Str, moves_out_on: Date) {
+  for (_, id) in state.fixtures.all().under(apartment).keys() {
+    fixture = state.fixtures.get((apartment, id)) else panic("it was just listed")
+    found = report_of(state, tenancy, fixture.room).findings.get(id) else continue
+    earlier: Defects = state.starting_fixtures.get((tenancy, id))?.defects else Map()
+    split = pricing.split(fixture, earlier, found, moves_out_on)
+    charge = Charge {
+      room: fixture.room,
+      name: fixture.name,
+      basis: :damage(found, split),
+      assessed_cents: split.charge_cents,
+    }
+
+    state.charges.insert((tenancy, id), charge)
+  }
+}
+
+fn charge_for_removals(edit state: State, tenancy: Str, row: Tenancy) {
+  for (_, id) in state.alterations.all().under(row.apartment).keys() {
+    alteration = state.alterations.get((row.apartment, id)) else panic("it was just listed")
+    if alteration.responsible != :member(row.member) { continue }
+    assessed_cents = report_of(state, tenancy, alteration.room).removal_cents.get(id) else {
+      missing = error.conflict("an alteration's removal has no estimate", code: "estimate_missing")
+      fail error.with_field(missing, id)
+    }
+
+    charge = Charge {
+      room: alteration.room,
+      name: alteration.name,
+      basis: :removal,
+      assessed_cents,
+    }
+
+    state.charges.insert((tenancy, id), charge)
+  }
+}
+
+// What was found protects the next member, whoever ends up paying for it.
+fn put_findings_on_record(edit state: State, tenancy: Str, apartment: Str) {
+  for report in state.room_reports.all().under(tenancy).values() {
+    for id, found in report.findings {
+      var fixture =
+        state.fixtures.get((apartment, id)) else panic("a reported fixture isn't retired")
+      for kind, defect in found { fixture.record(kind, defect) }
+      state.fixtures.put((apartment, id), fixture)
+    }
+  }
+}
+
+fn report_of(state: State, tenancy: Str, room: Str) -> records.RoomReport {
+  state.room_reports.get((tenancy, room)) else panic("every room has been recorded")
+}
+
+data DamageJson is Json { defects: List<DefectJson>, split: Split }
+type Subject = damage | removal
+
+data ChargeJson is Json {
+  id: Text,
+  subject: Subject,
+  room: Text,
+  name: Text,
+  damage: DamageJson?,
+  assessed_cents: Int,
+}
+
+fn to_json(id: Str, charge: Charge) -> ChargeJson {
+  (subject, damage): (Subject, DamageJson?) = match charge.basis {
+    :damage(found, split) => (:damage, DamageJson { defects: fixtures.defects_json(found), split })
+    :removal => (:removal, none)
+  }
+
+  ChargeJson {
+    id,
+    subject,
+    room: charge.room,
+    name: charge.name,
+    damage,
+    assessed_cents: charge.assessed_cents,
+  }
+}
+
+data Charges is Json { charges: List<ChargeJson> }
+
+fn charges_json(state: State, tenancy: Str) -> Charges {
+  Charges {
+    charges: state.charges.all().under(tenancy).map(row => to_json(row.key().1, row.value())),
+  }
+}
+
+fn list(caller: SignedIn<Text>, request: Request, tenancy: Str) -> Charges {
+  database.read(request, state => {
+    _ = access.viewer_for(state, caller).tenancy_to_read(state, tenancy)
+    charges_json(state, tenancy)
+  })
+}
