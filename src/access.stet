@@ -41,6 +41,17 @@ pub fn Viewer.tenancy_to_read(self, state: State, id: Str) -> Tenancy {
   tenancy
 }
 
+pub fn Viewer.must_be_member_of(self, state: State, tenancy: Str) {
+  if @tenancy_to_read(state, tenancy).member != @id { fail not_allowed() }
+}
+
+pub fn Viewer.must_be_judge_of(self, state: State, tenancy: Str) {
+  @must_be(:committee)
+  if state.is_party(@id, tenancy) or state.has_inspected(@id, tenancy) {
+    fail conflict_of_interest()
+  }
+}
+
 pub fn Viewer.must_be_inspector_of(self, state: State, apartment: Str) {
   @must_be(:inspector)
   if state.current_tenancies.get(apartment) is some(tenancy) and state.is_party(@id, tenancy) {

@@ -9,7 +9,8 @@ import ./calendar
 import ./fixtures { DefectJson }
 import ./move_outs
 import ./pricing
-import ./records { Charge, Defects, Split, Tenancy }
+import ./records { Charge, Decision, Defects, RoomReport, Split, Status, Tenancy }
+import ./standing
 import ./state { database, State }
 
 pub fn add_routes(edit router: http.Router<Text>) {
@@ -90,28 +91,33 @@ fn put_findings_on_record(edit state: State, tenancy: Str, apartment: Str) {
   }
 }
 
-fn report_of(state: State, tenancy: Str, room: Str) -> records.RoomReport {
+fn report_of(state: State, tenancy: Str, room: Str) -> RoomReport {
   state.room_reports.get((tenancy, room)) else panic("every room has been recorded")
 }
 
-data DamageJson is Json { defects: List<DefectJson>, split: Split }
-type Subject = damage | removal
+pub data DamageJson is Json { defects: List<DefectJson>, split: Split }
+pub type Subject = damage | removal
 
-data ChargeJson is Json {
+pub data ChargeJson is Json {
   id: Text,
   subject: Subject,
   room: Text,
   name: Text,
   damage: DamageJson?,
   assessed_cents: Int,
+  status: Status,
+  objection: Text?,
+  decision: Decision?,
+  owed_cents: Int?,
 }
 
-fn to_json(id: Str, charge: Charge) -> ChargeJson {
+pub fn to_json(state: State, tenancy: Str, id: Str, charge: Charge) -> ChargeJson {
   (subject, damage): (Subject, DamageJson?) = match charge.basis {
     :damage(found, split) => (:damage, DamageJson { defects: fixtures.defects_json(found), split })
     :removal => (:removal, none)
   }
 
+  status = state.status(tenancy, id, charge)
   ChargeJson {
     id,
     subject,
@@ -119,6 +125,10 @@ fn to_json(id: Str, charge: Charge) -> ChargeJson {
     name: charge.name,
     damage,
     assessed_cents: charge.assessed_cents,
+    status,
+    objection: if charge.answer is :contested(reason) { reason } else { none },
+    decision: charge.decision,
+    owed_cents: standing.owed(charge, status),
   }
 }
 
@@ -126,7 +136,9 @@ data Charges is Json { charges: List<ChargeJson> }
 
 fn charges_json(state: State, tenancy: Str) -> Charges {
   Charges {
-    charges: state.charges.all().under(tenancy).map(row => to_json(row.key().1, row.value())),
+    charges: state.charges.all()
+      .under(tenancy)
+      .map(row => to_json(state, tenancy, row.key().1, row.value())),
   }
 }
 

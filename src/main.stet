@@ -13,6 +13,7 @@ import ./accounts
 import ./alterations
 import ./apartments
 import ./charges
+import ./disputes
 import ./fixtures
 import ./inspection
 import ./move_outs
@@ -30,6 +31,7 @@ fn add_routes(edit router: http.Router<Text>) {
   move_outs.add_routes(edit router)
   inspection.add_routes(edit router)
   charges.add_routes(edit router)
+  disputes.add_routes(edit router)
   router.health("/healthz", () => true)
 }
 

@@ -7,6 +7,7 @@ import server/verbs { Verbs }
 import ./access
 import ./records { MoveOut }
 import ./refuse
+import ./standing
 import ./state { database, Stage, State }
 
 pub fn add_routes(edit router: http.Router<Text>) {
@@ -29,7 +30,12 @@ table wrong_stage(stage: Stage) -> error.Error {
   :reviewing  => error.conflict("the inspection has been closed", code: "wrong_stage")
 }
 
-data Progress is Json { stage: Stage, moves_out_on: Date, rooms_to_inspect: List<Text> }
+data Progress is Json {
+  stage: Stage,
+  moves_out_on: Date,
+  rooms_to_inspect: List<Text>,
+  answer_by: Moment?,
+}
 
 fn progress(state: State, tenancy: Str) -> Progress {
   move_out = error.found(state.move_outs.get(tenancy))
@@ -37,6 +43,7 @@ fn progress(state: State, tenancy: Str) -> Progress {
     stage: state.stage(tenancy),
     moves_out_on: move_out.moves_out_on,
     rooms_to_inspect: state.rooms_to_inspect(tenancy),
+    answer_by: move_out.closed_at.map(moment => standing.answer_by(moment)),
   }
 }
 

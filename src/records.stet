@@ -95,8 +95,27 @@ pub data Split {
 
 pub type Basis = damage(found: Defects, split: Split) | removal
 
+pub type Reason = Text
+  where not it.is_blank() and it.char_count() <= 2_000, "must have 1 to 2,000 characters"
+
+pub type Answer = unanswered | accepted | contested(Reason)
+pub data Decision { by: Text, cents: Cents, reason: Reason }
+
 // What a departing member is asked to pay for one fixture or one alteration.
-pub data Charge { room: Room, name: Name, basis: Basis, assessed_cents: Cents }
+pub data Charge {
+  room: Room,
+  name: Name,
+  basis: Basis,
+  assessed_cents: Cents,
+  answer: Answer = :unanswered,
+  decision: Decision? = none,
+} where (decision?.cents else 0) <= assessed_cents
+
+pub fn Charge.is_final(self) -> Bool {
+  @assessed_cents == 0 or @answer == :accepted or @decision is not none
+}
+
+pub type Status = nothing_owed | unanswered | accepted | contested | decided | removed | may_stay
 
 // A member holds at most one post, so an inspector never sits on the committee.
 pub type Post = inspector | committee

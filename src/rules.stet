@@ -55,6 +55,14 @@ pub State is saved_state.Stored {
 
     kept_fair = tx.keeps_rule("a charge is only for what's the member's", is_fair(before, after))
     proved require kept_fair
+
+    is_own_answer = member_answers(before, after, tx.user_id)
+    kept_answer = tx.keeps_rule("only the departing member answers a charge", is_own_answer)
+    proved require kept_answer
+
+    is_heard = committee_decides(before, after, tx.user_id, role)
+    kept_decision = tx.keeps_rule("an uninvolved committee member decides, once", is_heard)
+    proved require kept_decision
   }
 }
 
@@ -120,5 +128,24 @@ fn is_fair(before: State, after: State) -> Bool {
         before.alterations.get((tenancy.apartment, id))?.responsible == :member(tenancy.member)
       }
     }
+  })
+}
+
+fn member_answers(before: State, after: State, user: Str) -> Bool {
+  after.charges.all_changes(before.charges, ((tenancy, _), was, now) => {
+    (was?.answer else :unanswered) == (now?.answer else :unanswered)
+      or before.tenancies.get(tenancy)?.member == user
+  })
+}
+
+fn committee_decides(before: State, after: State, user: Str, role: Role) -> Bool {
+  after.charges.all_changes(before.charges, ((tenancy, _), was, now) => {
+    if was?.decision == now?.decision { return true }
+    was is some(open)
+      and open.decision is none
+      and open.answer != :accepted
+      and role == :committee
+      and not before.is_party(user, tenancy)
+      and not before.has_inspected(user, tenancy)
   })
 }

@@ -94,7 +94,7 @@ pub fn Home.rule_on(self, alteration: Str, approval: Str) -> Reply {
 }
 
 // One tenancy's move-out.
-pub data Case { home: Home, path: Text }
+pub data Case { home: Home, path: Text, shelf: Text = "" }
 
 // The member has lived there since 2020, and leaves today.
 pub fn Home.move_out_of(self, member: TestClient) -> Case {
@@ -135,3 +135,27 @@ pub fn Case.inspect(
 }
 
 pub fn Case.close(self) -> Reply { @home.ines.post("{@path}/move-out/close", "") }
+
+// A closed inspection, with 100 euros charged for a burn in the floor and 70 for removing a shelf.
+pub fn Home.review_of(self, member: TestClient) -> Case {
+  var case = @move_out_of(member)
+  case.shelf = created(@declare(member, "hall", "Shelf"))
+  burn = finding(@floor, [defect("burn", 1, 40_000)])
+  _ = case.inspect("hall", [burn], [estimate(case.shelf, 7_000)])
+  _ = case.inspect("kitchen", [])
+  expect case.close().status() == 200
+  case
+}
+
+pub fn Case.accept(self, person: TestClient, charge: Str) -> Reply {
+  person.post("{@path}/charges/{charge}/accept", "")
+}
+
+pub fn Case.contest(self, person: TestClient, charge: Str) -> Reply {
+  person.post("{@path}/charges/{charge}/contest", `{"reason":"It wasn't me."}`)
+}
+
+pub fn Case.decide(self, person: TestClient, charge: Str, cents: Int) -> Reply {
+  body = json.object().put("cents", cents).put("reason", "We heard both sides.")
+  person.post("{@path}/charges/{charge}/decision", body.finish())
+}

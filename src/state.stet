@@ -5,8 +5,9 @@ import server/saved_state { Tx }
 import server/store { Table }
 import ./pricing
 import ./records {
-  Alteration, Apartment, Charge, Defects, Fixture, Kind, MoveOut, Post, RoomReport, Tenancy,
+  Alteration, Apartment, Charge, Defects, Fixture, Kind, MoveOut, Post, RoomReport, Status, Tenancy,
 }
+import ./standing
 
 pub type State {
   pub posts: Table<Text, Post> = Table(),  // by member
@@ -91,7 +92,15 @@ pub fn State.occupancy(self, apartment: Str) -> Text? {
 
 pub fn State.resident(self, apartment: Str) -> Text? { @tenancy(try @occupancy(apartment)).member }
 
+pub fn State.status(self, tenancy: Str, id: Str, charge: Charge) -> Status {
+  standing.status_of(charge, @alterations.get((@tenancy(tenancy).apartment, id)))
+}
+
 // Whether someone has a stake in how a tenancy ends.
 pub fn State.is_party(self, member: Str, tenancy: Str) -> Bool {
   @tenancies.get(tenancy)?.member == member
+}
+
+pub fn State.has_inspected(self, member: Str, tenancy: Str) -> Bool {
+  @move_outs.get(tenancy) is some(move_out) and move_out.inspectors.any(id => id == member)
 }

@@ -142,3 +142,29 @@ test "a removal is only charged to the one who's responsible, and its amount the
   before.charges.put(key, removal(700))
   expect who_may(before, state => state.charges.put(key, removal(701))) == []
 }
+
+// Returns who may replace a charge for Ann's shelf.
+fn who_may_change(start: State, was: Charge, now: Charge) -> List<Text> {
+  var before = copy start
+  before.charges.put(("anns", "shelf"), was)
+  who_may(before, state => state.charges.put(("anns", "shelf"), now))
+}
+
+test "only the departing member answers a charge" {
+  accepted = Charge { ..removal(700), answer: :accepted }
+  expect who_may_change(inspected(), removal(700), accepted) == ["ann"]
+  expect who_may(inspected(), state => state.charges.put(("anns", "shelf"), accepted)) == ["ann"]
+}
+
+fn decided(charge: Charge, cents: records.Cents) -> Charge {
+  Charge { ..charge, decision: records.Decision { by: "kai", cents, reason: "Fair." } }
+}
+
+test "an uninvolved committee member decides, once" {
+  var start = inspected()
+  for member in ["ann", "ines"] { start.posts.put(member, :committee) }
+  (open, accepted) = (removal(700), Charge { ..removal(700), answer: :accepted })
+  expect who_may_change(start, open, decided(open, 1)) == ["kai"]
+  expect who_may_change(start, decided(open, 1), decided(open, 2)) == []
+  expect who_may_change(start, accepted, decided(accepted, 1)) == []
+}

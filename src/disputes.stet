@@ -1,0 +1,111 @@
+// The departing member answers each charge, and the committee decides those they don't accept.
+import error
+import json { Json }
+import server/http { Request, Response, SignedIn }
+import server/verbs { Verbs }
+import ./access
+import ./charges
+import ./move_outs
+import ./paging { Paging }
+import ./records { Answer, Cents, Decision, Reason }
+import ./refuse
+import ./standing
+import ./state { database, State }
+
+pub fn add_routes(edit router: http.Router<Text>) {
+  router.write("POST /tenancies/:tenancy/charges/:charge/accept", accept)
+  router.write("POST /tenancies/:tenancy/charges/:charge/contest", contest)
+  router.write("POST /tenancies/:tenancy/charges/:charge/decision", decide)
+  router.read("GET /disputes", list)
+}
+
+fn accept(caller: SignedIn<Text>, request: Request, tenancy: Str, charge: Str) -> Response {
+  answer(caller, request, tenancy, charge, :accepted)
+}
+
+data Objection is Json { reason: Reason }
+
+fn contest(
+  caller: SignedIn<Text>,
+  request: Request,
+  tenancy: Str,
+  charge: Str,
+  objection: Objection,
+) -> Response {
+  answer(caller, request, tenancy, charge, :contested(objection.reason))
+}
+
+// A member may reword or give up an objection until the committee decides. Acceptance is final.
+fn answer(
+  caller: SignedIn<Text>,
+  request: Request,
+  tenancy: Str,
+  id: Str,
+  new: Answer,
+) -> Response {
+  database.write(request, caller, (state, tx) => {
+    access.writer_for(state, tx).must_be_member_of(state, tenancy)
+    _ = move_outs.at_stage(state, tenancy, :reviewing)
+    var charge = error.found(state.charges.get((tenancy, id)))
+    if charge.is_final() {
+      fail error.conflict("that charge is closed", code: "already_final")
+    }
+
+    charge.answer = new
+    state.charges.put((tenancy, id), charge)
+    http.json_of(200, charges.to_json(state, tenancy, id, charge))
+  })
+}
+
+data Ruling is Json { cents: Cents, reason: Reason }
+
+fn decide(
+  caller: SignedIn<Text>,
+  request: Request,
+  tenancy: Str,
+  charge: Str,
+  ruling: Ruling,
+) -> Response {
+  database.write(request, caller, (state, tx) => {
+    access.writer_for(state, tx).must_be_judge_of(state, tenancy)
+    closed_at = move_outs.at_stage(state, tenancy, :reviewing).closed_at
+      else panic("a review follows a closed inspection")
+    var row = error.found(state.charges.get((tenancy, charge)))
+    if not standing.is_disputed(state.status(tenancy, charge, row), closed_at, tx.now) {
+      fail error.conflict("that charge isn't in dispute", code: "not_disputed")
+    }
+
+    if ruling.cents > row.assessed_cents {
+      fail refuse.field("cents", "can't be more than was assessed")
+    }
+
+    row.decision = Decision { by: tx.user_id, cents: ruling.cents, reason: ruling.reason }
+    state.charges.put((tenancy, charge), row)
+    http.json_of(200, charges.to_json(state, tenancy, charge, row))
+  })
+}
+
+data Dispute is Json { tenancy: Text, address: Text, charges: List<Text> }
+data Disputes is Json { disputes: List<Dispute>, next: Text? }
+
+// The committee's agenda, with the ids of the charges that it may decide now.
+fn list(caller: SignedIn<Text>, request: Request, paging: Paging) -> Disputes {
+  now = Clock.now()
+  database.read(request, state => {
+    access.viewer_for(state, caller).must_be_staff()
+    page = state.current_tenancies.all().page(paging.from, paging.limit, (apartment, tenancy) => {
+      disputed = disputed_charges(state, tenancy, now)
+      if disputed.is_empty() { return none }
+      Dispute { tenancy, address: state.apartment(apartment).address, charges: disputed }
+    })
+
+    Disputes { disputes: page.items, next: page.next }
+  })
+}
+
+fn disputed_charges(state: State, tenancy: Str, now: Moment) -> List<Text> {
+  closed_at = state.move_outs.get(tenancy)?.closed_at else return []
+  state.charges.all().under(tenancy).to_list().filter_map((((_, id), charge)) => {
+    if standing.is_disputed(state.status(tenancy, id, charge), closed_at, now) { id } else { none }
+  })
+}

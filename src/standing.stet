@@ -1,0 +1,53 @@
+// Where a charge stands, and what the member owes for it.
+import ./records { Alteration, Cents, Charge, Status }
+
+// The member has this long to answer before the committee may decide without them.
+const time_to_answer = 24h * 14
+
+// `alteration` is the one that a removal charge is for, or none if it's gone.
+pub fn status_of(charge: Charge, alteration: Alteration?) -> Status {
+  if charge.basis is :removal {
+    remaining = alteration else return :removed
+    if remaining.responsible == :cooperative { return :may_stay }
+  }
+
+  if charge.assessed_cents == 0 { return :nothing_owed }
+  if charge.decision is not none { return :decided }
+  match charge.answer {
+    :unanswered => :unanswered
+    :accepted => :accepted
+    :contested(_) => :contested
+  }
+}
+
+// Returns none while the charge is still open.
+pub fn owed(charge: Charge, status: Status) -> Cents? {
+  match status {
+    :unanswered | :contested => none
+    :nothing_owed | :removed | :may_stay => 0
+    :accepted => charge.assessed_cents
+    :decided => (charge.decision else panic("a decided charge has a decision")).cents
+  }
+}
+
+pub proof fn only_what_was_agreed_is_owed(charge: Charge, alteration: Alteration?) {
+  claim if owed(charge, status_of(charge, alteration)) is some(cents) and cents > 0 {
+    cents <= charge.assessed_cents and match charge.decision {
+      some(decision) => cents == decision.cents
+      none => charge.answer == :accepted
+    }
+  }
+}
+
+pub proof fn nobody_pays_to_remove_what_stays_or_is_gone(charge: Charge, alteration: Alteration?) {
+  require charge.basis is :removal
+  require alteration is none or alteration?.responsible == :cooperative
+
+  claim owed(charge, status_of(charge, alteration)) == 0
+}
+
+pub fn is_disputed(status: Status, closed_at: Moment, now: Moment) -> Bool {
+  status == :contested or (status == :unanswered and now >= answer_by(closed_at))
+}
+
+pub fn answer_by(closed_at: Moment) -> Moment { closed_at + time_to_answer }
