@@ -45,6 +45,12 @@ pub fn Viewer.must_be_member_of(self, state: State, tenancy: Str) {
   if @tenancy_to_read(state, tenancy).member != @id { fail not_allowed() }
 }
 
+pub fn Viewer.must_be_incoming_after(self, state: State, tenancy: Str) {
+  if state.incoming_member(tenancy) == @id { return }
+  _ = @tenancy_to_read(state, tenancy)
+  fail not_allowed()
+}
+
 pub fn Viewer.must_be_judge_of(self, state: State, tenancy: Str) {
   @must_be(:committee)
   if state.is_party(@id, tenancy) or state.has_inspected(@id, tenancy) {

@@ -96,7 +96,11 @@ fn rule_on(
     }
 
     row.approval = ruling.approval
-    if ruling.approval == :may_stay { row.responsible = :cooperative }
+    if ruling.approval == :may_stay {
+      row.responsible = :cooperative
+      row.adopter = none
+    }
+
     state.alterations.put((apartment, alteration), row)
     http.json_of(200, to_json(alteration, row))
   })

@@ -10,6 +10,7 @@ import server/http
 import server/members
 import server/saved_state
 import ./accounts
+import ./adoptions
 import ./alterations
 import ./apartments
 import ./charges
@@ -32,6 +33,7 @@ fn add_routes(edit router: http.Router<Text>) {
   inspection.add_routes(edit router)
   charges.add_routes(edit router)
   disputes.add_routes(edit router)
+  adoptions.add_routes(edit router)
   router.health("/healthz", () => true)
 }
 

@@ -5,7 +5,7 @@ import time { Date }
 import server/http { Request, Response, SignedIn }
 import server/verbs { Verbs }
 import ./access
-import ./records { MoveOut }
+import ./records { Incoming, MoveOut }
 import ./refuse
 import ./standing
 import ./state { database, Stage, State }
@@ -24,6 +24,10 @@ pub fn at_stage(state: State, tenancy: Str, wanted: Stage) -> MoveOut {
   move_out
 }
 
+pub fn unsettled(state: State, tenancy: Str) -> MoveOut {
+  error.found(state.move_outs.get(tenancy))
+}
+
 table wrong_stage(stage: Stage) -> error.Error {
   :living     => error.conflict("no move-out has been opened", code: "wrong_stage")
   :inspecting => error.conflict("the inspection hasn't been closed yet", code: "wrong_stage")
@@ -35,6 +39,7 @@ data Progress is Json {
   moves_out_on: Date,
   rooms_to_inspect: List<Text>,
   answer_by: Moment?,
+  incoming: Incoming?,
 }
 
 fn progress(state: State, tenancy: Str) -> Progress {
@@ -44,6 +49,7 @@ fn progress(state: State, tenancy: Str) -> Progress {
     moves_out_on: move_out.moves_out_on,
     rooms_to_inspect: state.rooms_to_inspect(tenancy),
     answer_by: move_out.closed_at.map(moment => standing.answer_by(moment)),
+    incoming: move_out.incoming,
   }
 }
 
@@ -61,6 +67,10 @@ fn schedule(caller: SignedIn<Text>, request: Request, tenancy: Str, notice: Noti
       MoveOut { moves_out_on: notice.moves_out_on }
     } else {
       at_stage(state, tenancy, :inspecting)
+    }
+
+    if move_out.incoming is some(incoming) and notice.moves_out_on > incoming.moves_in_on {
+      fail refuse.field("moves_out_on", "can't be after the next member moves in")
     }
 
     move_out.moves_out_on = notice.moves_out_on

@@ -71,10 +71,19 @@ pub type Party = cooperative | member(Text)
 pub type Approval = pending | refused | approved | may_stay
 
 // Something that a member built in, such as a kitchen. `responsible` has to remove it.
-pub data Alteration { room: Room, name: Name, approval: Approval, responsible: Party }
+pub data Alteration {
+  room: Room,
+  name: Name,
+  approval: Approval,
+  responsible: Party,
+  adopter: Text? = none,  // the incoming member, while they consent to taking it over
+}
+
+pub data Incoming { member: Text, moves_in_on: Date }
 
 pub data MoveOut {
   moves_out_on: Date,
+  incoming: Incoming? = none,
   inspectors: List<Text> = [],  // everyone who has had a hand in the inspection
   closed_at: Moment? = none,    // when the inspection was closed
 }
@@ -115,7 +124,15 @@ pub fn Charge.is_final(self) -> Bool {
   @assessed_cents == 0 or @answer == :accepted or @decision is not none
 }
 
-pub type Status = nothing_owed | unanswered | accepted | contested | decided | removed | may_stay
+pub type Status =
+  | nothing_owed
+  | unanswered
+  | accepted
+  | contested
+  | decided
+  | removed
+  | may_stay
+  | adopted
 
 // A member holds at most one post, so an inspector never sits on the committee.
 pub type Post = inspector | committee

@@ -46,6 +46,10 @@ pub State is saved_state.Stored {
     kept_duty = tx.keeps_rule("a duty passes only by consent", duty_is_agreed(before, after, role))
     proved require kept_duty
 
+    is_own_consent = consent_is_own(before, after, tx.user_id)
+    kept_consent = tx.keeps_rule("nobody consents for someone else", is_own_consent)
+    proved require kept_consent
+
     is_impartial = room_reports.all_changes(before.room_reports, ((tenancy, _), _, now) => {
       now is none or (role == :inspector and not before.is_party(tx.user_id, tenancy))
     })
@@ -99,12 +103,27 @@ fn record_stays(before: State, after: State) -> Bool {
 }
 
 // An alteration's row names one party, so it has exactly one for as long as the row is there.
+// The office consents for the cooperative, and a member by becoming the row's adopter.
 fn duty_is_agreed(before: State, after: State, role: Role) -> Bool {
-  after.alterations.all_changes(before.alterations, (_, was, now) => match (was, now) {
-    (none, _) => true
-    (some(_), none) => role == :inspector
-    (some(first), some(second)) => first.responsible == second.responsible
-      or (second.responsible == :cooperative and role == :office)
+  after.alterations.all_changes(before.alterations, ((apartment, _), was, now) => {
+    second = now else return role == :inspector
+    match (was, second.responsible) {
+      (none, :cooperative) => true
+      (none, :member(member)) => {
+        tenancy = before.current_tenancies.get(apartment) else return false
+        before.tenancies.get(tenancy)?.member == member
+      }
+      (some(first), :cooperative) => first.responsible == :cooperative or role == :office
+      (some(first), :member(member)) =>
+        first.responsible == :member(member) or first.adopter == member
+    }
+  })
+}
+
+fn consent_is_own(before: State, after: State, user: Str) -> Bool {
+  after.alterations.all_changes(before.alterations, (_, was, now) => {
+    adopter = now?.adopter else return true
+    adopter == user or was?.adopter == adopter
   })
 }
 

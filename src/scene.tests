@@ -159,3 +159,12 @@ pub fn Case.decide(self, person: TestClient, charge: Str, cents: Int) -> Reply {
   body = json.object().put("cents", cents).put("reason", "We heard both sides.")
   person.post("{@path}/charges/{charge}/decision", body.finish())
 }
+
+pub fn Case.name_incoming(self, member: TestClient, on: Str = "2027-04-01") -> Reply {
+  body = json.object().put("member", id_of(member)).put("moves_in_on", on)
+  @home.office.put("{@path}/incoming", body.finish())
+}
+
+pub fn Case.adopt(self, person: TestClient, alteration: Str) -> Reply {
+  person.put("{@path}/adoptions/{alteration}", "")
+}

@@ -9,6 +9,7 @@ pub fn status_of(charge: Charge, alteration: Alteration?) -> Status {
   if charge.basis is :removal {
     remaining = alteration else return :removed
     if remaining.responsible == :cooperative { return :may_stay }
+    if remaining.adopter is not none { return :adopted }
   }
 
   if charge.assessed_cents == 0 { return :nothing_owed }
@@ -24,7 +25,7 @@ pub fn status_of(charge: Charge, alteration: Alteration?) -> Status {
 pub fn owed(charge: Charge, status: Status) -> Cents? {
   match status {
     :unanswered | :contested => none
-    :nothing_owed | :removed | :may_stay => 0
+    :nothing_owed | :removed | :may_stay | :adopted => 0
     :accepted => charge.assessed_cents
     :decided => (charge.decision else panic("a decided charge has a decision")).cents
   }
@@ -41,7 +42,9 @@ pub proof fn only_what_was_agreed_is_owed(charge: Charge, alteration: Alteration
 
 pub proof fn nobody_pays_to_remove_what_stays_or_is_gone(charge: Charge, alteration: Alteration?) {
   require charge.basis is :removal
-  require alteration is none or alteration?.responsible == :cooperative
+  require alteration is none
+    or alteration?.responsible == :cooperative
+    or alteration?.adopter is not none
 
   claim owed(charge, status_of(charge, alteration)) == 0
 }

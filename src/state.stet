@@ -23,7 +23,7 @@ pub type State {
   pub starting_fixtures: Table<(Text, Text), Fixture> = Table(),
   pub starting_alterations: Table<(Text, Text), Alteration> = Table(),
 
-  pub move_outs: Table<Text, MoveOut> = Table(),                // by tenancy
+  pub move_outs: Table<Text, MoveOut, store.InMemory, MoveOutIndexes> = Table(),  // by tenancy
   pub room_reports: Table<(Text, Text), RoomReport> = Table(),  // by tenancy and room
 
   // By tenancy and the id of a fixture or an alteration, so that nothing is charged twice.
@@ -38,6 +38,14 @@ pub TenancyIndexes is store.Indexes<Text, Tenancy> {
   fn add_keys(edit self, _id: Text, tenancy: Tenancy) {
     @apartment.add(tenancy.apartment)
     @member.add(tenancy.member)
+  }
+}
+
+pub data MoveOutIndexes { incoming: store.Index<Text> }
+
+pub MoveOutIndexes is store.Indexes<Text, MoveOut> {
+  fn add_keys(edit self, _tenancy: Text, move_out: MoveOut) {
+    if move_out.incoming is some(incoming) { @incoming.add(incoming.member) }
   }
 }
 
@@ -98,7 +106,11 @@ pub fn State.status(self, tenancy: Str, id: Str, charge: Charge) -> Status {
 
 // Whether someone has a stake in how a tenancy ends.
 pub fn State.is_party(self, member: Str, tenancy: Str) -> Bool {
-  @tenancies.get(tenancy)?.member == member
+  @tenancies.get(tenancy)?.member == member or @incoming_member(tenancy) == member
+}
+
+pub fn State.incoming_member(self, tenancy: Str) -> Text? {
+  @move_outs.get(tenancy)?.incoming?.member
 }
 
 pub fn State.has_inspected(self, member: Str, tenancy: Str) -> Bool {

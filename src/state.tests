@@ -168,3 +168,16 @@ test "an uninvolved committee member decides, once" {
   expect who_may_change(start, decided(open, 1), decided(open, 2)) == []
   expect who_may_change(start, accepted, decided(accepted, 1)) == []
 }
+
+test "a duty passes to a member only after their own consent" {
+  key = ("flat", "shelf")
+  adopted = Alteration { ..shelf(:member("ann")), adopter: "bo" }
+  var before = cooperative()
+  expect who_may(before, state => state.alterations.put(key, adopted)) == ["bo"]
+  expect who_may(before, state => state.alterations.put(("flat", "new"), shelf(:member("bo"))))
+    == []
+
+  before.alterations.put(key, adopted)
+  expect who_may(before, state => state.alterations.put(key, shelf(:member("bo")))).has("office")
+  expect who_may(before, state => state.alterations.put(key, shelf(:member("kai")))) == []
+}

@@ -1,0 +1,140 @@
+// The incoming member, and the alterations that they agree to take over. Their consent is only
+// recorded here. The duty passes when the move-out is settled.
+import error
+import json { Json }
+import time { Date }
+import server/http { Request, Response, SignedIn }
+import server/verbs { Verbs }
+import ./access
+import ./move_outs
+import ./records { Alteration, Incoming }
+import ./refuse
+import ./state { database, State }
+
+pub fn add_routes(edit router: http.Router<Text>) {
+  router.write("PUT /tenancies/:tenancy/incoming", name_incoming)
+  router.write("DELETE /tenancies/:tenancy/incoming", drop_incoming)
+  router.read("GET /me/move-ins", list_move_ins)
+  router.write("PUT /tenancies/:tenancy/adoptions/:alteration", adopt)
+  router.write("DELETE /tenancies/:tenancy/adoptions/:alteration", withdraw)
+}
+
+data Newcomer is Json { member: Text, moves_in_on: Date }
+
+fn name_incoming(
+  caller: SignedIn<Text>,
+  request: Request,
+  tenancy: Str,
+  new: Newcomer,
+) -> Response {
+  database.write(request, caller, (state, tx) => {
+    access.writer_for(state, tx).must_be(:office)
+    move_out = move_outs.unsettled(state, tenancy)
+    access.must_name_a_member(tx, new.member)
+    if new.member == state.tenancy(tenancy).member {
+      fail refuse.field("member", "is the one who's moving out")
+    }
+
+    if new.moves_in_on < move_out.moves_out_on {
+      fail refuse.field("moves_in_on", "can't be before the move-out")
+    }
+
+    set_incoming(edit state, tenancy, Incoming { member: new.member, moves_in_on: new.moves_in_on })
+    http.empty(204)
+  })
+}
+
+fn drop_incoming(caller: SignedIn<Text>, request: Request, tenancy: Str) -> Response {
+  database.write(request, caller, (state, tx) => {
+    access.writer_for(state, tx).must_be(:office)
+    set_incoming(edit state, tenancy, none)
+    http.empty(204)
+  })
+}
+
+// A consent ends when the one who gave it is no longer moving in.
+fn set_incoming(edit state: State, tenancy: Str, incoming: Incoming?) {
+  var move_out = move_outs.unsettled(state, tenancy)
+  if move_out.incoming?.member != incoming?.member {
+    for key in state.alterations.all().under(state.tenancy(tenancy).apartment).keys() {
+      _ = state.alterations.update(key, alteration => { alteration.adopter = none })
+    }
+  }
+
+  move_out.incoming = incoming
+  state.move_outs.put(tenancy, move_out)
+}
+
+// An approved alteration that the departing member would otherwise pay to have removed.
+fn is_on_offer(alteration: Alteration) -> Bool {
+  alteration.approval == :approved and alteration.responsible is :member(_)
+}
+
+data Offer is Json { id: Text, room: Text, name: Text, removal_cents: Int, is_adopted: Bool }
+data MoveIn is Json { tenancy: Text, address: Text, moves_in_on: Date, offers: List<Offer> }
+data MoveIns is Json { move_ins: List<MoveIn> }
+
+// This is all that an incoming member sees of the move-out before theirs.
+fn list_move_ins(caller: SignedIn<Text>, request: Request) -> MoveIns {
+  database.read(request, state => {
+    rows = state.move_outs.all_with_key(it => it.incoming, caller.id).to_list()
+    move_ins = rows.map(((tenancy, move_out)) => {
+      apartment = state.tenancy(tenancy).apartment
+      MoveIn {
+        tenancy,
+        address: state.apartment(apartment).address,
+        moves_in_on: (move_out.incoming else panic("it's indexed by that")).moves_in_on,
+        offers: offers(state, tenancy, apartment),
+      }
+    })
+
+    MoveIns { move_ins }
+  })
+}
+
+// There are none until the inspection is closed, so that nobody consents without the estimate.
+fn offers(state: State, tenancy: Str, apartment: Str) -> List<Offer> {
+  state.alterations.all().under(apartment).to_list().filter_map((((_, id), alteration)) => {
+    if not is_on_offer(alteration) { return none }
+    Offer {
+      id,
+      room: alteration.room,
+      name: alteration.name,
+      removal_cents: (try state.charges.get((tenancy, id))).assessed_cents,
+      is_adopted: alteration.adopter is not none,
+    }
+  })
+}
+
+fn adopt(caller: SignedIn<Text>, request: Request, tenancy: Str, alteration: Str) -> Response {
+  set_consent(caller, request, tenancy, alteration, true)
+}
+
+fn withdraw(caller: SignedIn<Text>, request: Request, tenancy: Str, alteration: Str) -> Response {
+  set_consent(caller, request, tenancy, alteration, false)
+}
+
+fn set_consent(
+  caller: SignedIn<Text>,
+  request: Request,
+  tenancy: Str,
+  id: Str,
+  consents: Bool,
+) -> Response {
+  database.write(request, caller, (state, tx) => {
+    access.writer_for(state, tx).must_be_incoming_after(state, tenancy)
+    _ = move_outs.at_stage(state, tenancy, :reviewing)
+    apartment = state.tenancy(tenancy).apartment
+    var alteration = error.found(state.alterations.get((apartment, id)))
+    if not is_on_offer(alteration) {
+      fail error.conflict(
+        "only a member's approved alteration can be adopted",
+        code: "not_on_offer",
+      )
+    }
+
+    alteration.adopter = if consents { tx.user_id } else { none }
+    state.alterations.put((apartment, id), alteration)
+    http.empty(204)
+  })
+}

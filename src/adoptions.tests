@@ -1,0 +1,78 @@
+import server/scenarios
+import ./scene { Case, id_of, sign_up, with_server }
+
+with scenarios
+
+fn shelf_status(case: Case) -> Text {
+  case.home.ann.get("{case.path}/charges").text_at("charges.1.status")
+}
+
+test "the incoming member adopts an approved alteration, and may change their mind" {
+  with_server(() => {
+    home = scene.home()
+    case = home.review_of(home.ann)
+    expect case.name_incoming(home.bo).status() == 204
+    expect home.bo.get("/me/move-ins").int_at("move_ins.0.offers.size") == 0
+    expect case.adopt(home.bo, case.shelf).text_at("error") == "not_on_offer"
+
+    _ = home.rule_on(case.shelf, "approved")
+    expect home.bo.get("/me/move-ins").int_at("move_ins.0.offers.0.removal_cents") == 7_000
+    expect case.adopt(home.bo, case.shelf).status() == 204
+    expect shelf_status(case) == "adopted"
+    expect home.bo.get("{case.path}/charges").status() == 404
+
+    // The duty hasn't passed yet.
+    listed = home.ann.get("{home.path}/alterations")
+    expect listed.text_at("alterations.0.responsible.member") == id_of(home.ann)
+
+    expect home.bo.delete("{case.path}/adoptions/{case.shelf}").status() == 204
+    expect shelf_status(case) == "unanswered"
+  })
+}
+
+test "nobody consents for the incoming member, and their consent doesn't bind another" {
+  with_server(() => {
+    home = scene.home()
+    case = home.review_of(home.ann)
+    _ = home.rule_on(case.shelf, "approved")
+    _ = case.name_incoming(home.bo)
+    for person in [home.ann, home.office, home.ines, home.kai] {
+      expect case.adopt(person, case.shelf).status() == 403
+    }
+
+    _ = case.adopt(home.bo, case.shelf)
+    _ = case.name_incoming(home.bo, "2027-05-01")
+    expect shelf_status(case) == "adopted"
+
+    _ = case.name_incoming(sign_up("cem"))
+    expect shelf_status(case) == "unanswered"
+    expect case.adopt(home.bo, case.shelf).status() == 404
+    expect home.bo.get("/me/move-ins").int_at("move_ins.size") == 0
+  })
+}
+
+test "the incoming member is someone else, who moves in after the move-out" {
+  with_server(() => {
+    home = scene.home()
+    case = home.move_out_of(home.ann)
+    expect case.name_incoming(home.ann).text_at("field") == "member"
+    expect case.name_incoming(home.bo, "2027-02-28").text_at("field") == "moves_in_on"
+    expect case.name_incoming(home.bo).status() == 204
+    expect case.schedule("2027-04-02").text_at("field") == "moves_out_on"
+
+    expect home.office.delete("{case.path}/incoming").status() == 204
+    expect case.schedule("2027-04-02").status() == 200
+  })
+}
+
+test "the incoming member neither inspects nor decides" {
+  with_server(() => {
+    home = scene.home()
+    case = home.review_of(home.ann)
+    _ = case.contest(home.ann, home.floor)
+    _ = case.name_incoming(home.kai)
+    expect case.decide(home.kai, home.floor, 0).text_at("error") == "conflict_of_interest"
+    _ = case.name_incoming(home.ines)
+    expect home.record_defect(home.sink, "crack", 1).text_at("error") == "conflict_of_interest"
+  })
+}
