@@ -78,7 +78,8 @@ data MoveIns is Json { move_ins: List<MoveIn> }
 fn list_move_ins(caller: SignedIn<Text>, request: Request) -> MoveIns {
   database.read(request, state => {
     rows = state.move_outs.all_with_key(it => it.incoming, caller.id).to_list()
-    move_ins = rows.map(((tenancy, move_out)) => {
+    move_ins = rows.filter_map(((tenancy, move_out)) => {
+      if state.stage(tenancy) == :settled { return none }
       apartment = state.tenancy(tenancy).apartment
       MoveIn {
         tenancy,

@@ -71,7 +71,7 @@ fn decide(
     closed_at = move_outs.at_stage(state, tenancy, :reviewing).closed_at
       else panic("a review follows a closed inspection")
     var row = error.found(state.charges.get((tenancy, charge)))
-    if not standing.is_disputed(state.status(tenancy, charge, row), closed_at, tx.now) {
+    if not standing.is_disputed(state.status_now(tenancy, charge, row), closed_at, tx.now) {
       fail error.conflict("that charge isn't in dispute", code: "not_disputed")
     }
 
@@ -106,6 +106,10 @@ fn list(caller: SignedIn<Text>, request: Request, paging: Paging) -> Disputes {
 fn disputed_charges(state: State, tenancy: Str, now: Moment) -> List<Text> {
   closed_at = state.move_outs.get(tenancy)?.closed_at else return []
   state.charges.all().under(tenancy).to_list().filter_map((((_, id), charge)) => {
-    if standing.is_disputed(state.status(tenancy, id, charge), closed_at, now) { id } else { none }
+    if standing.is_disputed(state.status_now(tenancy, id, charge), closed_at, now) {
+      id
+    } else {
+      none
+    }
   })
 }

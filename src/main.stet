@@ -19,6 +19,7 @@ import ./fixtures
 import ./inspection
 import ./move_outs
 import ./people
+import ./settlements
 import ./state { database, office_rank }
 import ./tenancies
 
@@ -34,6 +35,7 @@ fn add_routes(edit router: http.Router<Text>) {
   charges.add_routes(edit router)
   disputes.add_routes(edit router)
   adoptions.add_routes(edit router)
+  settlements.add_routes(edit router)
   router.health("/healthz", () => true)
 }
 

@@ -25,6 +25,7 @@ pub fn at_stage(state: State, tenancy: Str, wanted: Stage) -> MoveOut {
 }
 
 pub fn unsettled(state: State, tenancy: Str) -> MoveOut {
+  if state.stage(tenancy) == :settled { fail wrong_stage(:settled) }
   error.found(state.move_outs.get(tenancy))
 }
 
@@ -32,6 +33,7 @@ table wrong_stage(stage: Stage) -> error.Error {
   :living     => error.conflict("no move-out has been opened", code: "wrong_stage")
   :inspecting => error.conflict("the inspection hasn't been closed yet", code: "wrong_stage")
   :reviewing  => error.conflict("the inspection has been closed", code: "wrong_stage")
+  :settled    => error.conflict("the move-out has been settled", code: "wrong_stage")
 }
 
 data Progress is Json {

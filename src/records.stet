@@ -77,6 +77,8 @@ pub data Alteration {
   approval: Approval,
   responsible: Party,
   adopter: Text? = none,  // the incoming member, while they consent to taking it over
+  // the estimate, once it's left behind for the cooperative to remove
+  removal_cents: Cents? = none,
 }
 
 pub data Incoming { member: Text, moves_in_on: Date }
@@ -133,6 +135,11 @@ pub type Status =
   | removed
   | may_stay
   | adopted
+
+// How one charge ended.
+pub data Line { status: Status, owed_cents: Cents }
+
+pub data Settlement { settled_at: Moment, next_tenancy: Text? = none }
 
 // A member holds at most one post, so an inspector never sits on the committee.
 pub type Post = inspector | committee

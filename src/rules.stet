@@ -19,6 +19,8 @@ pub State is saved_state.Stored {
       move_outs: _,
       room_reports,
       charges: _,
+      lines: _,
+      settlements: _,
     } = after
 
     role = before.role_of(tx.user_id, tx.role)
@@ -67,6 +69,12 @@ pub State is saved_state.Stored {
     is_heard = committee_decides(before, after, tx.user_id, role)
     kept_decision = tx.keeps_rule("an uninvolved committee member decides, once", is_heard)
     proved require kept_decision
+
+    kept_owed = tx.keeps_rule("a member owes only what was agreed", owes_agreed(before, after))
+    proved require kept_owed
+
+    kept_settled = tx.keeps_rule("a settlement never changes", settlement_stays(before, after))
+    proved require kept_settled
   }
 }
 
@@ -167,4 +175,23 @@ fn committee_decides(before: State, after: State, user: Str, role: Role) -> Bool
       and not before.is_party(user, tenancy)
       and not before.has_inspected(user, tenancy)
   })
+}
+
+fn owes_agreed(before: State, after: State) -> Bool {
+  after.lines.all_changes(before.lines, (key, _, now) => {
+    line = now else return true
+    charge = before.charges.get(key) else return false
+    agreed = match charge.decision {
+      some(decision) => decision.cents
+      none => if charge.answer == :accepted { charge.assessed_cents } else { 0 }
+    }
+
+    line.owed_cents == 0 or (line.owed_cents == agreed and agreed <= charge.assessed_cents)
+  })
+}
+
+fn settlement_stays(before: State, after: State) -> Bool {
+  after.settlements.all_old_rows(before.settlements, _ => false)
+    and after.lines.all_changes(before.lines, (key, _, _) => not before.settlements.has(key.0))
+    and after.charges.all_changes(before.charges, (key, _, _) => not before.settlements.has(key.0))
 }

@@ -168,3 +168,15 @@ pub fn Case.name_incoming(self, member: TestClient, on: Str = "2027-04-01") -> R
 pub fn Case.adopt(self, person: TestClient, alteration: Str) -> Reply {
   person.put("{@path}/adoptions/{alteration}", "")
 }
+
+// Ann has accepted the floor, and Bo has adopted her shelf, so it's ready to be settled.
+pub fn Home.adoption(self) -> Case {
+  case = @review_of(@ann)
+  _ = case.accept(@ann, @floor)
+  _ = @rule_on(case.shelf, "approved")
+  _ = case.name_incoming(@bo)
+  expect case.adopt(@bo, case.shelf).status() == 204
+  case
+}
+
+pub fn Case.settle(self) -> Reply { @home.office.post("{@path}/settlement", "") }

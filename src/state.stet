@@ -5,7 +5,8 @@ import server/saved_state { Tx }
 import server/store { Table }
 import ./pricing
 import ./records {
-  Alteration, Apartment, Charge, Defects, Fixture, Kind, MoveOut, Post, RoomReport, Status, Tenancy,
+  Alteration, Apartment, Charge, Defects, Fixture, Kind, Line, MoveOut, Post, RoomReport,
+  Settlement, Status, Tenancy,
 }
 import ./standing
 
@@ -28,6 +29,8 @@ pub type State {
 
   // By tenancy and the id of a fixture or an alteration, so that nothing is charged twice.
   pub charges: Table<(Text, Text), Charge> = Table(),
+  pub lines: Table<(Text, Text), Line> = Table(),      // under their charges' keys
+  pub settlements: Table<Text, Settlement> = Table(),  // by tenancy
 }
 
 pub State is store.Tables
@@ -79,9 +82,10 @@ pub fn State.tenancy(self, id: Str) -> Tenancy {
   @tenancies.get(id) else panic("tenancies are never removed")
 }
 
-pub type Stage = living | inspecting | reviewing
+pub type Stage = living | inspecting | reviewing | settled
 
 pub fn State.stage(self, tenancy: Str) -> Stage {
+  if @settlements.has(tenancy) { return :settled }
   move_out = @move_outs.get(tenancy) else return :living
   if move_out.closed_at is none { :inspecting } else { :reviewing }
 }
@@ -100,7 +104,12 @@ pub fn State.occupancy(self, apartment: Str) -> Text? {
 
 pub fn State.resident(self, apartment: Str) -> Text? { @tenancy(try @occupancy(apartment)).member }
 
+// A settled charge keeps its status, whatever then happens to the alteration.
 pub fn State.status(self, tenancy: Str, id: Str, charge: Charge) -> Status {
+  @lines.get((tenancy, id))?.status else @status_now(tenancy, id, charge)
+}
+
+pub fn State.status_now(self, tenancy: Str, id: Str, charge: Charge) -> Status {
   standing.status_of(charge, @alterations.get((@tenancy(tenancy).apartment, id)))
 }
 

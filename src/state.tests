@@ -181,3 +181,28 @@ test "a duty passes to a member only after their own consent" {
   expect who_may(before, state => state.alterations.put(key, shelf(:member("bo")))).has("office")
   expect who_may(before, state => state.alterations.put(key, shelf(:member("kai")))) == []
 }
+
+test "a member owes only what was agreed" {
+  key = ("anns", "shelf")
+  accepted = Charge { ..removal(700), answer: :accepted }
+  for (charge, agreed) in [(removal(700), 0), (accepted, 700), (decided(removal(700), 300), 300)] {
+    var before = inspected()
+    before.charges.put(key, charge)
+    for owed_cents in [0, 300, 700, 701] {
+      allowed =
+        who_may(before, state => state.lines.put(key, Line { status: :accepted, owed_cents }))
+      expect allowed.has("office") == (owed_cents == 0 or owed_cents == agreed)
+    }
+  }
+}
+
+test "a settlement never changes" {
+  key = ("anns", "shelf")
+  var before = inspected()
+  before.charges.put(key, removal(700))
+  before.settlements.put("anns", Settlement { settled_at: Moment.epoch() })
+  expect who_may(before, state => state.settlements.remove("anns")) == []
+  expect who_may(before, state => state.lines.put(key, Line { status: :removed, owed_cents: 0 }))
+    == []
+  expect who_may_change(before, removal(700), Charge { ..removal(700), answer: :accepted }) == []
+}

@@ -8,6 +8,7 @@ import ./access
 import ./alterations { AlterationJson }
 import ./fixtures { FixtureJson }
 import ./records { Tenancy }
+import ./refuse
 import ./state { database, State }
 
 pub fn add_routes(edit router: http.Router<Text>) {
@@ -54,6 +55,13 @@ fn let_apartment(
     access.must_name_a_member(tx, new.member)
     if state.current_tenancies.has(apartment) {
       fail error.conflict("the last tenancy hasn't been settled", code: "occupied")
+    }
+
+    for earlier in state.tenancies.all_with_key(it => it.apartment, apartment).keys() {
+      if state.move_outs.get(earlier) is some(move_out)
+          and new.moved_in_on < move_out.moves_out_on {
+        fail refuse.field("moved_in_on", "can't be before the last member moved out")
+      }
     }
 
     id = tx.new_id()

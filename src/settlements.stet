@@ -1,0 +1,110 @@
+// Settling a move-out fixes what the member owes, passes on their alterations, and starts the next
+// tenancy.
+import error
+import json { Json }
+import server/http { Created, Reply, Request, Response, SignedIn }
+import server/verbs { Verbs }
+import ./access
+import ./move_outs
+import ./records { Alteration, Line, Settlement, Status, Tenancy }
+import ./standing
+import ./state { database, State }
+import ./tenancies
+
+pub fn add_routes(edit router: http.Router<Text>) {
+  router.write("POST /tenancies/:tenancy/settlement", settle)
+  router.read("GET /tenancies/:tenancy/settlement", show)
+}
+
+fn settle(caller: SignedIn<Text>, request: Request, tenancy: Str) -> Response {
+  database.write(request, caller, (state, tx) => {
+    access.writer_for(state, tx).must_be(:office)
+    move_out = move_outs.at_stage(state, tenancy, :reviewing)
+    apartment = state.tenancy(tenancy).apartment
+
+    // A removal's status depends on who's responsible, so this comes before that changes.
+    fix_amounts(edit state, tenancy)
+    pass_on_alterations(edit state, tenancy, apartment)
+    state.current_tenancies.remove(apartment)
+
+    var settlement = Settlement { settled_at: tx.now }
+    if move_out.incoming is some(incoming) {
+      id = tx.new_id()
+      next = Tenancy { apartment, member: incoming.member, moved_in_on: incoming.moves_in_on }
+      tenancies.begin(edit state, id, next)
+      settlement.next_tenancy = id
+    }
+
+    state.settlements.insert(tenancy, settlement)
+    Created(to_json(state, tenancy)).respond()
+  })
+}
+
+fn fix_amounts(edit state: State, tenancy: Str) {
+  for (_, id) in state.charges.all().under(tenancy).keys() {
+    charge = state.charges.get((tenancy, id)) else panic("it was just listed")
+    status = state.status_now(tenancy, id, charge)
+    owed_cents = standing.owed(charge, status)
+      else fail error.with_field(error.conflict("a charge is still open", code: "charge_open"), id)
+
+    state.lines.insert((tenancy, id), Line { status, owed_cents })
+  }
+}
+
+// What the incoming member hasn't adopted goes to the cooperative, which is paid to remove it.
+fn pass_on_alterations(edit state: State, tenancy: Str, apartment: Str) {
+  for (key, alteration) in state.alterations.all().under(apartment).to_list() {
+    if alteration.responsible == :cooperative { continue }
+
+    passed_on = match alteration.adopter {
+      some(adopter) => Alteration { ..alteration, responsible: :member(adopter), adopter: none }
+      none => {
+        charge = state.charges.get((tenancy, key.1)) else panic("closing charged for each of these")
+        Alteration { ..alteration, responsible: :cooperative, removal_cents: charge.assessed_cents }
+      }
+    }
+
+    state.alterations.put(key, passed_on)
+  }
+}
+
+data LineJson is Json {
+  charge: Text,
+  room: Text,
+  name: Text,
+  assessed_cents: Int,
+  status: Status,
+  owed_cents: Int,
+}
+
+data SettlementJson is Json {
+  settled_at: Moment,
+  lines: List<LineJson>,
+  total_cents: Int,
+  next_tenancy: Text?,
+}
+
+fn to_json(state: State, tenancy: Str) -> SettlementJson {
+  Settlement { settled_at, next_tenancy } = error.found(state.settlements.get(tenancy))
+  lines = state.lines.all().under(tenancy).to_list().map(((key, line)) => {
+    charge = state.charges.get(key) else panic("each line is for a charge")
+    LineJson {
+      charge: key.1,
+      room: charge.room,
+      name: charge.name,
+      assessed_cents: charge.assessed_cents,
+      status: line.status,
+      owed_cents: line.owed_cents,
+    }
+  })
+
+  total_cents = lines.sum(line => line.owed_cents)
+  SettlementJson { settled_at, lines, total_cents, next_tenancy }
+}
+
+fn show(caller: SignedIn<Text>, request: Request, tenancy: Str) -> SettlementJson {
+  database.read(request, state => {
+    _ = access.viewer_for(state, caller).tenancy_to_read(state, tenancy)
+    to_json(state, tenancy)
+  })
+}
