@@ -19,6 +19,7 @@ import ./fixtures
 import ./inspection
 import ./move_outs
 import ./people
+import ./repairs
 import ./settlements
 import ./state { database, office_rank }
 import ./tenancies
@@ -36,6 +37,7 @@ fn add_routes(edit router: http.Router<Text>) {
   disputes.add_routes(edit router)
   adoptions.add_routes(edit router)
   settlements.add_routes(edit router)
+  repairs.add_routes(edit router)
   router.health("/healthz", () => true)
 }
 

@@ -139,7 +139,21 @@ pub type Status =
 // How one charge ended.
 pub data Line { status: Status, owed_cents: Cents }
 
-pub data Settlement { settled_at: Moment, next_tenancy: Text? = none }
+pub type Repair = mend(Mending) | remove(Removal)
+pub Repair is Json { tag = :member("work") }
+
+pub data Mending {
+  fixture: Text,
+  room: Text,
+  name: Text,
+  kind: Kind,
+  count: Count,
+  estimate_cents: Cents,
+}
+
+pub data Removal { alteration: Text, room: Text, name: Text, estimate_cents: Cents }
+
+pub data Settlement { settled_at: Moment, repairs: List<Repair>, next_tenancy: Text? = none }
 
 // A member holds at most one post, so an inspector never sits on the committee.
 pub type Post = inspector | committee

@@ -6,7 +6,8 @@ import server/http { Created, Reply, Request, Response, SignedIn }
 import server/verbs { Verbs }
 import ./access
 import ./move_outs
-import ./records { Alteration, Line, Settlement, Status, Tenancy }
+import ./records { Alteration, Line, Repair, Settlement, Status, Tenancy }
+import ./repairs
 import ./standing
 import ./state { database, State }
 import ./tenancies
@@ -27,7 +28,7 @@ fn settle(caller: SignedIn<Text>, request: Request, tenancy: Str) -> Response {
     pass_on_alterations(edit state, tenancy, apartment)
     state.current_tenancies.remove(apartment)
 
-    var settlement = Settlement { settled_at: tx.now }
+    var settlement = Settlement { settled_at: tx.now, repairs: repairs.waiting(state, apartment) }
     if move_out.incoming is some(incoming) {
       id = tx.new_id()
       next = Tenancy { apartment, member: incoming.member, moved_in_on: incoming.moves_in_on }
@@ -81,11 +82,12 @@ data SettlementJson is Json {
   settled_at: Moment,
   lines: List<LineJson>,
   total_cents: Int,
+  repairs: List<Repair>,
   next_tenancy: Text?,
 }
 
 fn to_json(state: State, tenancy: Str) -> SettlementJson {
-  Settlement { settled_at, next_tenancy } = error.found(state.settlements.get(tenancy))
+  settlement = error.found(state.settlements.get(tenancy))
   lines = state.lines.all().under(tenancy).to_list().map(((key, line)) => {
     charge = state.charges.get(key) else panic("each line is for a charge")
     LineJson {
@@ -99,7 +101,13 @@ fn to_json(state: State, tenancy: Str) -> SettlementJson {
   })
 
   total_cents = lines.sum(line => line.owed_cents)
-  SettlementJson { settled_at, lines, total_cents, next_tenancy }
+  SettlementJson {
+    settled_at: settlement.settled_at,
+    lines,
+    total_cents,
+    repairs: settlement.repairs,
+    next_tenancy: settlement.next_tenancy,
+  }
 }
 
 fn show(caller: SignedIn<Text>, request: Request, tenancy: Str) -> SettlementJson {

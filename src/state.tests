@@ -200,7 +200,7 @@ test "a settlement never changes" {
   key = ("anns", "shelf")
   var before = inspected()
   before.charges.put(key, removal(700))
-  before.settlements.put("anns", Settlement { settled_at: Moment.epoch() })
+  before.settlements.put("anns", Settlement { settled_at: Moment.epoch(), repairs: [] })
   expect who_may(before, state => state.settlements.remove("anns")) == []
   expect who_may(before, state => state.lines.put(key, Line { status: :removed, owed_cents: 0 }))
     == []
