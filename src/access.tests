@@ -1,0 +1,73 @@
+import json
+import server/scenarios { anonymous }
+import ./scene { id_of, sign_up, with_server }
+
+with scenarios
+
+// Ann is moving out and Bo is moving in. Cem has nothing to do with it. Each route is tried by
+// everyone who isn't listed for it, and then by those who are.
+test "each route lets in just those who are meant to use it" {
+  with_server(() => {
+    home = scene.home()
+    case = home.adoption()
+    cem = sign_up("cem")
+    (flat, tenancy) = (home.path, case.path)
+    (floor, shelf) = ("{flat}/fixtures/{home.floor}", "{flat}/alterations/{case.shelf}")
+    charge = "{tenancy}/charges/{case.shelf}"
+    staff = "office ines kai"
+    letting = json.object().put("member", id_of(cem)).put("moved_in_on", "2027-05-01").finish()
+    naming = json.object().put("member", id_of(cem)).put("moves_in_on", "2027-05-01").finish()
+    door = `{"room":"hall","name":"Door","installed_on":"2020-01-01","life_years":9,"replacement_cents":9}`
+
+    routes: List<(Text, Text, Text, Text)> = [
+      ("office", "GET", "/members", ""),
+      ("office", "PUT", "/members/{id_of(cem)}/post", `{"post":"inspector"}`),
+      ("office", "DELETE", "/members/{id_of(cem)}/post", ""),
+      ("office", "POST", "/apartments", `{"address":"Lindenweg 5","rooms":["hall"]}`),
+      (staff, "GET", "/apartments", ""),
+      (staff, "GET", flat, ""),
+      (staff, "GET", "{flat}/repairs", ""),
+      (staff, "GET", "{flat}/tenancies", ""),
+      (staff, "GET", "/disputes", ""),
+      ("{staff} ann", "GET", "{flat}/alterations", ""),
+      ("{staff} ann", "GET", "{tenancy}/starting-record", ""),
+      ("{staff} ann", "GET", "{tenancy}/move-out", ""),
+      ("{staff} ann", "GET", "{tenancy}/move-out/rooms/hall", ""),
+      ("{staff} ann", "GET", "{tenancy}/charges", ""),
+      ("office", "POST", "{flat}/tenancies", letting),
+      ("office", "POST", "{flat}/fixtures", door),
+      ("ines", "POST", "{floor}/defects", `{"kind":"hole","count":1,"repair_cents":0}`),
+      ("ines", "DELETE", "{floor}/defects/hole", ""),
+      ("office", "DELETE", floor, ""),
+      ("ines", "POST", "{flat}/alterations", `{"room":"hall","name":"Hook"}`),
+      ("office", "PUT", "{shelf}/approval", `{"approval":"approved"}`),
+      ("office", "PUT", "{tenancy}/move-out", `{"moves_out_on":"2027-03-01"}`),
+      ("office", "DELETE", "{tenancy}/move-out", ""),
+      ("ines", "PUT", "{tenancy}/move-out/rooms/hall", `{}`),
+      ("ines", "POST", "{tenancy}/move-out/close", ""),
+      ("bo", "PUT", "{tenancy}/adoptions/{case.shelf}", ""),
+      ("bo", "DELETE", "{tenancy}/adoptions/{case.shelf}", ""),
+      ("ann", "POST", "{charge}/contest", `{"reason":"No."}`),
+      ("kai", "POST", "{charge}/decision", `{"cents":1,"reason":"Yes."}`),
+      ("ann", "POST", "{charge}/accept", ""),
+      ("office", "PUT", "{tenancy}/incoming", naming),
+      ("office", "DELETE", "{tenancy}/incoming", ""),
+      ("ines", "DELETE", shelf, ""),
+      ("office", "POST", "{tenancy}/settlement", ""),
+      ("{staff} ann", "GET", "{tenancy}/settlement", ""),
+    ]
+
+    everyone = [home.office, home.ines, home.kai, home.ann, home.bo, cem]
+    for (allowed, method, path, body) in routes {
+      expect anonymous().call(method, path, body).status() == 401
+      for person in everyone.filter(person => not allowed.contains(person.name)) {
+        expect person.call(method, path, body).status() is 403 | 404
+      }
+
+      // A 409 is about the stage, and only those who are let in get that far.
+      for person in everyone.filter(person => allowed.contains(person.name)) {
+        expect person.call(method, path, body).status() is 200 | 201 | 204 | 409
+      }
+    }
+  })
+}
