@@ -1,10 +1,10 @@
-// These tests find every route by themselves, including any that's added later.
+// Tests of the whole server. The first two find every route by themselves, including new ones.
 import json
 import server/access_test { Customer }
 import server/request_search
-import server/scenarios
+import server/scenarios { TestClient }
 import ./scene {
-  Case, Home, appointed, created, defect, estimate, finding, log_in, sign_up, with_server,
+  Case, Home, appointed, created, defect, estimate, finding, id_of, log_in, sign_up, with_server,
 }
 import ./state { Stage }
 
@@ -69,4 +69,125 @@ test "each route keeps members apart" {
 test "no sequence of requests breaks a rule or gets a 500" (seed: request_search.Seed) {
   set_time_limit(5m)
   request_search.run(with_server, seed, set_up)
+}
+
+// ## A plain model
+// Up to four members follow each other in one apartment. The model is written from SPEC.md and
+// NOTES.md, and calls none of the server's code.
+
+type Mark = scuff | scratch | burn
+type Spots = Int where 1 <= it <= 3
+type Euros = Int where 0 <= it <= 3_000
+type Percent = Int where 0 <= it <= 100
+type Years = Int where 0 <= it <= 3
+type Response = accepts | contests(upheld: Percent)
+type Fate = taken_out | left | kept_by_cooperative | adopted | adopted_and_withdrawn
+
+data Stay {
+  years: Years,
+  seen: Map<Mark, (Spots, Euros)>,
+  builds: Bool,
+  fate: Fate,  // what becomes of the member's alterations
+  response: Response,
+  is_repaired: Bool,  // whether the floor's burns are repaired before the settlement
+  crashes: Bool,
+}
+
+type Stays = List<Stay> where 1 <= it.size <= 4
+
+// The floor was laid in 2012 for 2,400 euros, and lasts 20 years.
+fn floor_charge(on_record: Map<Mark, Int>, seen: Map<Mark, (Spots, Euros)>, year: Int) -> Int {
+  var cents = 0
+  for mark, (spots, euros) in seen {
+    new_spots = spots - (on_record.get(mark) else 0)
+    if mark != :scuff and new_spots > 0 { cents += min(euros, 2_400) * 100 * new_spots / spots }
+  }
+
+  min(cents, 240_000) * (2032 - year) / 20
+}
+
+// Closes one charge, and returns what the member then owes.
+fn respond(case: Case, member: TestClient, charge: Str, cents: Int, response: Response) -> Int {
+  if cents == 0 { return 0 }
+  :contests(upheld) = response else {
+    expect case.accept(member, charge).status() == 200
+    return cents
+  }
+
+  expect case.contest(member, charge).status() == 200
+  expect case.decide(case.home.kai, charge, cents * upheld / 100).status() == 200
+  cents * upheld / 100
+}
+
+// Carries out an alteration's fate, once the inspection is closed.
+fn meet_fate(case: Case, alteration: Str, fate: Fate, next: TestClient) {
+  home = case.home
+  match fate {
+    :left => {}
+    :taken_out => expect home.ines.delete("{home.path}/alterations/{alteration}").status() == 204
+    :kept_by_cooperative => expect home.rule_on(alteration, "may_stay").status() == 200
+    :adopted | :adopted_and_withdrawn => {
+      _ = home.rule_on(alteration, "approved")
+      expect case.adopt(next, alteration).status() == 204
+      if fate != :adopted { _ = next.delete("{case.path}/adoptions/{alteration}") }
+    }
+  }
+}
+
+test "successive tenancies agree with a plain model" (stays: Stays) {
+  with_server(() => {
+    home = scene.home()
+    var tenancy = created(home.let_to(home.ann, "2013-03-01")), year = 2013
+    var on_record = Map<Mark, Int>(), owned = List<Text>(), cooperatives = 0
+    for turn, stay in stays {
+      (member, next) = if turn % 2 == 0 { (home.ann, home.bo) } else { (home.bo, home.ann) }
+      case = Case { home, path: "/tenancies/{tenancy}" }
+      year += stay.years
+      if stay.builds {
+        owned.push(created(home.declare(member, "kitchen", "Cupboard")))
+      }
+
+      _ = case.schedule("{year}-03-01")
+      _ = case.name_incoming(next, "{year}-03-01")
+      seen = stay.seen.map((mark, (spots, euros)) => defect(mark.name, spots, euros * 100))
+      _ = case.inspect("hall", [finding(home.floor, seen)])
+      _ = case.inspect("kitchen", [], owned.map(id => estimate(id, 7_000)))
+      expect case.close().status() == 200
+
+      assessed = floor_charge(on_record, stay.seen, year)
+      var total = respond(case, member, home.floor, assessed, stay.response)
+      for id in owned {
+        meet_fate(case, id, stay.fate, next)
+        if stay.fate is :left | :adopted_and_withdrawn {
+          total += respond(case, member, id, 7_000, stay.response)
+        }
+      }
+
+      for mark, (spots, _) in stay.seen { on_record[mark] = max(spots, on_record.get(mark) else 0) }
+      if stay.is_repaired and on_record.swap_remove(:burn) is not none {
+        expect home.ines.delete("{home.path}/fixtures/{home.floor}/defects/burn").status() == 204
+      }
+
+      if stay.fate is not :adopted | :taken_out { cooperatives += owned.size }
+      if stay.fate != :adopted { owned.clear() }
+
+      if stay.crashes {
+        scenarios.power_loss()
+        scenarios.start([])
+      }
+
+      settled = case.settle()
+      expect settled.int_at("total_cents") == total
+      tenancy = settled.text_at("next_tenancy")
+
+      record = next.get("/tenancies/{tenancy}/starting-record")
+      expect record.int_at("fixtures.0.defects.size") == on_record.size
+      expect record.int_at("alterations.size") == owned.size + cooperatives
+      for at in 0..owned.size + cooperatives {
+        is_theirs = owned.has(record.text_at("alterations.{at}.id"))
+        expected = if is_theirs { "\{\"member\":\"{id_of(next)}\"}" } else { `"cooperative"` }
+        expect record.json_at("alterations.{at}.responsible") == expected
+      }
+    }
+  })
 }
