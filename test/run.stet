@@ -1,32 +1,163 @@
-// Tries the built server, on real sockets and files. It runs in an empty folder, with the program's
-// path in PROGRAM, a free port in PORT, and its address in URL.
+// Takes the largest apartment that the limits allow through a move-out on the built server, with
+// the longest texts and the highest amounts. It runs in an empty folder, with the program's path in
+// PROGRAM, a free port in PORT, and its address in URL.
 import exec
-import json { Json }
+import json
 import settings
 import web
 
-data Login is Json { name: Text, password: Text }
-data Session is Json { token: Text }
+const fixture_count = 500
+const alteration_count = 200
+const max_cents = 100_000_000
+
+const kinds: List<Text> = [
+  "scuff", "fading", "scratch", "stain", "burn", "hole", "crack", "breakage", "loss",
+]
+
+// Each of these characters takes four bytes.
+fn longest(chars: Int) -> Text { "🏠".repeat(chars) }
 
 // Starts the server, and waits until it says that it's ready.
 fn start() -> exec.Child {
   program = settings.program("PROGRAM") else panic("PROGRAM isn't set")
-  options = exec.Start { output: :pipe, error: :inherit, overrides: exec.any_environment() }
+  options = exec.Start {
+    output: :pipe,
+    overrides: exec.any_environment(),
+    settings: [
+      exec.EnvVar { name: "OFFICE_NAME", value: "office" },
+      exec.EnvVar { name: "OFFICE_PASSWORD", value: "a long password" },
+    ],
+  }
+
   :started(server) = exec.start(program, options) else panic("the server didn't start")
   if Exec.stream(server, :output)?.next() is none { panic("the server didn't start") }
   server
 }
 
-fn main() {
-  url = settings.url("URL") else panic("URL isn't set")
-  api = web.Client { site: web.site(url) }
-  var server = start()
-  login = json.encode(Login { name: "ann", password: "a long password" })
-  _ = api.post_json<Session>("/join", login)
+data Person { id: Text, api: web.Client }
 
-  // The account is really on the disk.
+fn enter(path: Url, name: Str) -> Person {
+  url = settings.url("URL") else panic("URL isn't set")
+  var api = web.Client { site: web.site(url) }
+  login = json.object().put("name", name).put("password", "a long password").finish()
+  session = json.parse(api.post(path, :bytes("application/json", login)).body)
+  api.auth = web.bearer_from_secret(session.at("token").text(), url)
+  Person { id: session.at("id").text(), api }
+}
+
+// Fails unless the reply is a 2xx.
+fn Person.send(self, method: Str, path: Url, body: Str = "") -> json.Doc {
+  call = web.Request { method, body: :bytes("application/json", body), max_body: 64 << 20 }
+  reply = @api.request(path, call)
+  if reply.body.is_empty() { json.parse("null") } else { json.parse(reply.body) }
+}
+
+fn Person.create(self, path: Url, body: Str) -> Text { @send("POST", path, body).at("id").text() }
+
+fn check(what: Literal, holds: Bool) {
+  if not holds { panic("wrong: {what}") }
+}
+
+data Defect is json.Json { kind: Text, count: Int, repair_cents: Int, note: Text }
+data Finding is json.Json { fixture: Text, defects: List<Defect> }
+data Estimate is json.Json { alteration: Text, removal_cents: Int }
+
+fn worst_report(fixtures: [Text], alterations: [Text]) -> Text {
+  defects =
+    kinds.map(kind => Defect { kind, count: 1_000, repair_cents: max_cents, note: longest(200) })
+  json.object()
+    .put("findings", fixtures.map(fixture => Finding { fixture, defects }))
+    .put("removals", alterations.map(alteration => Estimate {
+      alteration,
+      removal_cents: max_cents,
+    }))
+    .finish()
+}
+
+fn main() {
+  var server = start()
+  office = enter("/login", "office")
+  (ines, kai, ann, bo) =
+    (enter("/join", "ines"), enter("/join", "kai"), enter("/join", "ann"), enter("/join", "bo"))
+  _ = office.send("PUT", "/members/{ines.id}/post", `{"post":"inspector"}`)
+  _ = office.send("PUT", "/members/{kai.id}/post", `{"post":"committee"}`)
+
+  rooms = List.filled_by(50, at => "Küche {at}")
+  flat = office.create(
+    "/apartments",
+    json.object().put("address", longest(200)).put("rooms", rooms).finish(),
+  )
+  fixture = json.object()
+    .put("room", rooms[0])
+    .put("name", longest(200))
+    .put("installed_on", "2020-01-01")
+    .put("life_years", 100)
+    .put("replacement_cents", max_cents)
+    .finish()
+  var fixtures = List<Text>(), alterations = List<Text>()
+  for _ in 0..fixture_count {
+    fixtures.push(office.create("/apartments/{flat}/fixtures", fixture))
+  }
+
+  letting = json.object().put("member", ann.id).put("moved_in_on", "2020-01-01").finish()
+  tenancy = office.create("/apartments/{flat}/tenancies", letting)
+  shelf = json.object().put("room", rooms[0]).put("name", longest(200)).finish()
+  for _ in 0..alteration_count {
+    alterations.push(ann.create("/apartments/{flat}/alterations", shelf))
+  }
+
+  check("the limit on fixtures", is_refused(office, "/apartments/{flat}/fixtures", fixture))
+  check("the limit on alterations", is_refused(ann, "/apartments/{flat}/alterations", shelf))
+
+  // The fixtures have 99 of their 100 years left.
+  _ = office.send("PUT", "/tenancies/{tenancy}/move-out", `{"moves_out_on":"2021-01-01"}`)
+  for at, room in rooms {
+    report = if at == 0 { worst_report(fixtures, alterations) } else { "\{}" }
+    _ = ines.send("PUT", "/tenancies/{tenancy}/move-out/rooms/{room}", report)
+  }
+
+  _ = ann.send("GET", "/tenancies/{tenancy}/move-out/rooms/{rooms[0]}")
+  _ = ines.send("POST", "/tenancies/{tenancy}/move-out/close")
+  naming = json.object().put("member", bo.id).put("moves_in_on", "2021-01-01").finish()
+  _ = office.send("PUT", "/tenancies/{tenancy}/incoming", naming)
+  for id in alterations {
+    _ = office.send(
+      "PUT",
+      "/apartments/{flat}/alterations/{id}/approval",
+      `{"approval":"approved"}`,
+    )
+    _ = bo.send("PUT", "/tenancies/{tenancy}/adoptions/{id}")
+  }
+
+  objection = json.object().put("reason", longest(2_000)).finish()
+  ruling = json.object().put("cents", 99_000_000).put("reason", longest(2_000)).finish()
+  for id in fixtures {
+    _ = ann.send("POST", "/tenancies/{tenancy}/charges/{id}/contest", objection)
+  }
+
+  _ = kai.send("GET", "/disputes")
+  for id in fixtures {
+    _ = kai.send("POST", "/tenancies/{tenancy}/charges/{id}/decision", ruling)
+  }
+
+  _ = bo.send("GET", "/me/move-ins")
+  _ = ann.send("GET", "/tenancies/{tenancy}/charges")
+  _ = office.send("POST", "/tenancies/{tenancy}/settlement")
+
+  // It's all really on the disk.
   _ = exec.stop(server, :kill, 0s)
   server = start()
-  _ = api.post_json<Session>("/login", login)
-  if exec.stop(server, :term, 10s) is not :exited(0) { panic("the server didn't stop cleanly") }
+  settled = ann.send("GET", "/tenancies/{tenancy}/settlement")
+  check("the total", settled.at("total_cents").int() == fixture_count * 99_000_000)
+  record = bo.send("GET", "/tenancies/{settled.at("next_tenancy").text()}/starting-record")
+  check("the starting record", record.at("fixtures").items().count() == fixture_count)
+  repairs = office.send("GET", "/apartments/{flat}/repairs").at("repairs").items().count()
+  check("the repair list", repairs == fixture_count * kinds.size)
+  _ = office.send("GET", "/apartments/{flat}")
+  check("the shutdown", exec.stop(server, :term, 10s) is :exited(0))
+}
+
+fn is_refused(person: Person, path: Url, body: Str) -> Bool {
+  call = web.Request { method: "POST", body: :bytes("application/json", body) }
+  person.api.send(path, call) is :response(reply) and reply.status == 409
 }
