@@ -27,7 +27,15 @@ test "staff list the apartments, and other members can't" {
 test "an apartment needs rooms that can be told apart in a path" {
   with_server(() => {
     office = log_in("office")
-    for rooms in [`[]`, `["hall","hall"]`, `["bath/wc"]`, `[".."]`, `[" "]`] {
+    for rooms in [
+      `[]`,
+      `["hall","hall"]`,
+      `["bath/wc"]`,
+      `[".."]`,
+      `[" "]`,
+      `["a\nb"]`,
+      `["a\u007f"]`,
+    ] {
       refused = office.post("/apartments", `{"address":"Lindenweg 4","rooms":` + rooms + "}")
       expect refused.status() == 400 and refused.text_at("field").starts_with("rooms")
     }

@@ -61,3 +61,16 @@ test "an inspector doesn't inspect their own move-out" {
       == "conflict_of_interest"
   })
 }
+
+// A room that no path could reach would keep its apartment from ever being settled.
+test "any room that an apartment may have can be recorded" {
+  with_server(() => {
+    home = scene.home()
+    for room in ["Küche", "a?b#c", "100%", "%2F", "a+b ", " a", "a;b", "a..", "a\\b", "a\u{85}"] {
+      body = json.object().put("address", "Lindenweg 5").put("rooms", [room]).finish()
+      path = "/apartments/{created(home.office.post("/apartments", body))}"
+      case = scene.Home { ..home, path }.move_out_of(home.ann)
+      expect case.inspect(room.percent_encode(), []).status() == 204
+    }
+  })
+}

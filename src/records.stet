@@ -8,7 +8,8 @@ pub type Name = Text
 // A room's name is also part of a path.
 pub type Room = Text
   where not it.is_blank() and it.char_count() <= 60, "must have 1 to 60 characters",
-    not it.contains("/") and not it.starts_with("."), "can't have a slash or begin with a dot"
+    not it.contains("/") and not it.starts_with("."), "can't have a slash or begin with a dot",
+    it.bytes.all(byte => byte >= ' ' and byte != 0x7f), "can't have a control character"
 
 pub type Rooms = List<Room>
   where 1 <= it.size <= 50, "must list 1 to 50 rooms",
