@@ -5,6 +5,7 @@ import time { Date }
 import server/http { Request, Response, SignedIn }
 import server/verbs { Verbs }
 import ./access
+import ./calendar
 import ./records { Incoming, MoveOut }
 import ./refuse
 import ./standing
@@ -61,7 +62,11 @@ data Notice is Json { moves_out_on: Date }
 fn schedule(caller: SignedIn<Text>, request: Request, tenancy: Str, notice: Notice) -> Response {
   database.write(request, caller, (state, tx) => {
     access.writer_for(state, tx).must_be(:office)
-    if notice.moves_out_on < error.found(state.tenancies.get(tenancy)).moved_in_on {
+
+    // A tenancy that hasn't begun can end today, so that a member who backs out, or a mistyped
+    // year, doesn't hold up the apartment.
+    moved_in_on = error.found(state.tenancies.get(tenancy)).moved_in_on
+    if notice.moves_out_on < moved_in_on and notice.moves_out_on < calendar.date_of(tx.now) {
       fail refuse.field("moves_out_on", "can't be before the member moved in")
     }
 

@@ -100,3 +100,16 @@ test "whatever fails, a move-out is settled whole and once" {
     expect home.bo.get("/me/tenancies").int_at("tenancies.size") == 1
   })
 }
+
+test "a tenancy that hasn't begun can be ended today" {
+  with_server(() => {
+    home = scene.home()
+    case = scene.Case { home, path: "/tenancies/{created(home.let_to(home.ann, "2207-01-01"))}" }
+    expect case.schedule("2027-02-28").status() == 400
+    expect case.schedule("2027-03-01").status() == 200
+    for room in ["hall", "kitchen"] { _ = case.inspect(room, []) }
+    _ = case.close()
+    expect case.settle().status() == 201
+    expect home.let_to(home.bo, "2027-03-01").status() == 201
+  })
+}
