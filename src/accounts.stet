@@ -1,4 +1,6 @@
 // Signing up and logging in. Accounts can't be deleted, since settlements refer to them.
+import json { Json }
+import server/account { Password }
 import server/http { Anyone, NoLimit, Request, Response, SignedIn }
 import server/members
 import server/verbs { Verbs }
@@ -11,6 +13,7 @@ pub fn add_routes(edit router: http.Router<Text>) {
   router.with(members.slow, group => {
     group.write("POST /join", join)
     group.write("POST /login", log_in)
+    group.write("PUT /me/password", change_password)
   })
 }
 
@@ -25,4 +28,18 @@ fn log_in(_: Anyone<NoLimit>, request: Request) -> Response {
 
 fn log_out(caller: SignedIn<Text>, request: Request) -> Response {
   members.log_out(request, caller, database)
+}
+
+data PasswordChange is Json { password: Password, new_password: Password }
+
+// This ends all of the caller's sessions, and its reply has a new token.
+fn change_password(caller: SignedIn<Text>, request: Request, change: PasswordChange) -> Response {
+  members.new_password(
+    request,
+    caller,
+    change.password,
+    change.new_password,
+    database,
+    (_, member) => { member.to_response() },
+  )
 }

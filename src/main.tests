@@ -13,7 +13,8 @@ with scenarios
 // One customer is a member, who has a settled move-out and one at each earlier stage.
 fn set_up(name: Str) -> Customer {
   office = log_in("office")
-  member = sign_up(name)
+  change = json.object().put("password", "{name} password").put("new_password", "{name}'s new one")
+  member = scenarios.as_user(name).with_login(sign_up(name).put("/me/password", change.finish()))
   ines = appointed(office, "{name}-inspector", "inspector")
   kai = appointed(office, "{name}-judge", "committee")
   incoming = sign_up("{name}-next")
