@@ -104,7 +104,10 @@ fn starts_whole(before: State, after: State) -> Bool {
 fn record_stays(before: State, after: State) -> Bool {
   damage_stays = after.starting_fixtures.all_changes(before.starting_fixtures, (_, was, now) => {
     first = was else return true
-    now is some(second) and Kind.all.all(kind => second.spots(kind) >= first.spots(kind))
+    second = now else return false
+    Kind.all.all(
+      kind => (second.defects.get(kind)?.count else 0) >= (first.defects.get(kind)?.count else 0)
+    )
   })
 
   damage_stays and after.starting_alterations.all_old_rows(before.starting_alterations, _ => false)

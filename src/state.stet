@@ -115,6 +115,10 @@ pub fn State.status_now(self, tenancy: Str, id: Str, charge: Charge) -> Status {
 
 // Whether someone has a stake in how a tenancy ends.
 pub fn State.is_party(self, member: Str, tenancy: Str) -> Bool {
+  // As with `role_of`, the rules and the routes share this and `has_inspected`.
+  claim if @tenancies.row(tenancy)?.member == member { result }
+  claim if @move_outs.row(tenancy)?.incoming?.member == member { result }
+
   @tenancies.get(tenancy)?.member == member or @incoming_member(tenancy) == member
 }
 
@@ -123,5 +127,9 @@ pub fn State.incoming_member(self, tenancy: Str) -> Text? {
 }
 
 pub fn State.has_inspected(self, member: Str, tenancy: Str) -> Bool {
+  claim if @move_outs.row(tenancy) is some(row) and any id in row.inspectors { id == member } {
+    result
+  }
+
   @move_outs.get(tenancy) is some(move_out) and move_out.inspectors.any(id => id == member)
 }
