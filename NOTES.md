@@ -30,3 +30,35 @@ SPEC.md is a brief. These are the guesses that matter most, for the owner to con
 7. Other members can't see my charges, not even the one who moves in after me.
 
 ## Other rules
+- There is one cooperative to a server. Its staff (the office, inspectors and the committee) can read
+  every apartment and tenancy. Anyone can sign up, but sees nothing until the office names them.
+- The office's account can't rent an apartment or hold a post. A member holds at most one post.
+- Accounts can't be deleted, and a forgotten password can't be reset, since the service sends no mail.
+- The service moves no money, and knows nothing of deposits or shares. Dates are German ones.
+- Scuffs and fading are wear. Every other kind of defect is damage.
+- A fixture's age is taken on the move-out date, and a month that has begun counts as gone. Fractions
+  of a cent aren't charged. A fixture that was installed after the move-out date costs nothing.
+- A repair estimate counts only up to the fixture's replacement price. Removing an alteration isn't
+  reduced for age.
+- A defect stays on an apartment's record until an inspector says that it's repaired, even if a later
+  inspection finds fewer spots or none.
+- A defect that an inspector records outside a room report goes on the resident's starting record too,
+  until their inspection is closed. That's how damage that was overlooked at move-in is added.
+- A fixture can't be edited, only retired and replaced. It can't be retired while an open inspection
+  has findings on it. After a member's move-in day, none can be added that was installed before it.
+- An alteration that an inspector finds is the resident's, who can contest the charge for it. One
+  that's found in an empty apartment, or after the inspection is closed, is the cooperative's.
+- An approval can't be taken back, but a refusal can.
+- Until the inspection is closed, the office can move or cancel a move-out. A tenancy that hasn't begun
+  yet can be ended from today on, by the usual steps.
+- Accepting a charge is final, and so is a decision. Until then a member may answer, even after the
+  14 days. The committee can lower a charge but not raise it.
+- The incoming member counts as involved, so they neither inspect nor decide. Nor does anyone decide a
+  dispute whose inspection they had a hand in.
+- The incoming member sees the approved alterations on offer and the estimates for removing them, once
+  the inspection is closed. They can withdraw their consent until the settlement, and it ends if the
+  office names someone else. The removal's charge then stands again, with the answer that it had.
+- The next tenancy is only created by the settlement, or after it, so an open dispute holds it up. Its
+  move-in date may be in the past by then.
+- The repair list has every defect on record with an estimate above 0, including wear and earlier
+  damage, and every alteration that was left for the cooperative to remove.
