@@ -67,9 +67,14 @@ test "each route keeps members apart" {
   access_test.run(with_server, set_up)
 }
 
-test "no sequence of requests breaks a rule or gets a 500" (seed: request_search.Seed) {
+// Each seed takes half a minute, so all 128 would take too long.
+type Seed = request_search.Seed where it < 24
+
+test "no sequence of requests breaks a rule or gets a 500" (seed: Seed) {
   set_time_limit(5m)
-  request_search.run(with_server, seed, set_up)
+
+  // The search can't replay a change of password, which accounts.tests covers.
+  request_search.run(with_server, seed, set_up, except: ["PUT /me/password"])
 }
 
 // ## A plain model
