@@ -1,23 +1,7 @@
 # Notes
 
 ## Open questions about the spec
-SPEC.md is a brief. These are the guesses that matter most, for the owner to confirm.
-
-1. **How is damage recognized as the same as before?** By its fixture and its kind, with a count of
-   spots. If three scratches were on record and four are found, a quarter of the repair is new. An
-   inspector who calls an old scratch a crack gets past that, and the member has to contest it.
-2. **Does a repair after move-in take damage off the member's starting record?** No. That record
-   never loses anything, so the member isn't charged for as many spots of that kind again. A
-   replaced fixture does start clean.
-3. **How does a fixture lose value?** In a straight line, month by month, from its installation to
-   the end of its expected life. The same share comes off a repair.
-4. **Who has to remove an alteration that nobody adopts?** The departing member is charged for its
-   removal. By settling, the office consents to the cooperative taking on the duty.
-5. **What does approving an alteration do?** It lets the next member adopt it. The duty to remove it
-   stays with the member, unless the office also says that it may stay.
-6. **What if the departing member doesn't answer?** Silence isn't acceptance. After 14 days the
-   committee may decide the charge.
-7. **Does the committee vote here?** No. One of its members records what it decided.
+There are none.
 
 ## Rules that must always hold
 1. I'm not charged for damage that was recorded before I moved in, or for normal wear.
@@ -30,6 +14,20 @@ SPEC.md is a brief. These are the guesses that matter most, for the owner to con
 7. Other members can't see my charges, not even the one who moves in after me.
 
 ## Other rules
+- Damage is recognized as the same as before by its fixture and its kind, with a count of spots. If three
+  scratches were on record and four are found, a quarter of the repair is new. An inspector who calls an
+  old scratch a crack gets past that, and the member has to contest it.
+- A repair after move-in doesn't take damage off the member's starting record. That record never loses
+  anything, so the member isn't charged for as many spots of that kind again. A replaced fixture does
+  start clean.
+- A fixture loses value in a straight line, month by month, from its installation to the end of its
+  expected life. The same share comes off a repair.
+- The departing member is charged for removing an alteration that nobody adopts. By settling, the office
+  consents to the cooperative taking on the duty.
+- Approving an alteration lets the next member adopt it. The duty to remove it stays with the member,
+  unless the office also says that it may stay.
+- Silence isn't acceptance. After 14 days the committee may decide the charge.
+- The committee doesn't vote here. One of its members records what it decided.
 - There is one cooperative to a server. Its staff (the office, inspectors and the committee) can read
   every apartment and tenancy. Anyone can sign up, but sees nothing until the office names them.
 - The office's account can't rent an apartment or hold a post. A member holds at most one post.
