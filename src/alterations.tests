@@ -52,3 +52,51 @@ test "only an inspector can say that an alteration is gone" {
     expect home.ann.get("{home.path}/alterations").int_at("alterations.size") == 0
   })
 }
+
+test "an alteration that's found before the member moves in is the cooperative's" {
+  with_server(() => {
+    case = scene.awaiting_bo()
+    found = case.home.declare(case.home.ines, "hall", "Loft bed")
+    expect found.status() == 201 and found.text_at("approval") == "may_stay"
+    expect found.text_at("responsible") == "cooperative"
+    expect case.starting_record().json_at("alterations.0") == found.body
+
+    scenarios.kill()
+    scenarios.start([])
+    expect case.starting_record().json_at("alterations.0") == found.body
+
+    leaving = case.after(24h * (23 + 366))
+    _ = leaving.schedule("2028-03-24")
+    _ = leaving.inspect("hall", [])
+    expect leaving.close().int_at("charges.size") == 0
+  })
+}
+
+test "what's found is the resident's from the day after the move-in, by the German date" {
+  with_server(() => {
+    home = scene.studio()
+    case = scene.Case { home, path: "/tenancies/{created(home.let_to(home.bo, "2027-03-01"))}" }
+    expect home.declare(home.ines, "hall", "Mirror").text_at("responsible") == "cooperative"
+
+    scenarios.wait(13h + 50m)  // It's ten to midnight in Germany.
+    expect home.declare(home.ines, "hall", "Hook").text_at("responsible") == "cooperative"
+
+    scenarios.wait(20m)
+    found = home.declare(home.ines, "hall", "Shelf")
+    expect found.text_at("responsible.member") == id_of(home.bo)
+    expect found.text_at("approval") == "pending"
+    expect case.starting_record().int_at("alterations.size") == 2
+  })
+}
+
+test "what members declare before they move in is theirs, even if they're inspectors" {
+  with_server(() => {
+    case = scene.awaiting_bo()
+    home = case.home
+    if each(false, true) { scene.give_post(home.office, home.bo, "inspector") }
+    declared = home.declare(home.bo, "hall", "Shelf")
+    expect declared.text_at("responsible.member") == id_of(home.bo)
+    expect declared.text_at("approval") == "pending"
+    expect case.starting_record().int_at("alterations.size") == 0
+  })
+}

@@ -65,6 +65,15 @@ pub fn home() -> Home {
   made
 }
 
+// An apartment with just a hall, whose floor has three quarters of its life left on 2027-03-01.
+pub fn studio() -> Home {
+  people = home()
+  id = created(people.office.post("/apartments", `{"address":"Lindenweg 6","rooms":["hall"]}`))
+  var made = Home { ..people, path: "/apartments/{id}", sink: "" }
+  made.floor = created(made.install("hall", "Parquet", "2022-03-01"))
+  made
+}
+
 // Each fixture costs 2,400 euros and lasts 20 years.
 pub fn Home.install(self, room: Str, name: Str, on: Str) -> Reply {
   body = json.object().put("room", room).put("name", name).put("installed_on", on)
@@ -180,3 +189,27 @@ pub fn Home.adoption(self) -> Case {
 }
 
 pub fn Case.settle(self) -> Reply { @home.office.post("{@path}/settlement", "") }
+
+// Settles it, and returns the tenancy that follows.
+pub fn Case.hand_over(self) -> Case {
+  Case { home: @home, path: "/tenancies/{@settle().text_at("next_tenancy")}" }
+}
+
+// Ann's move-out from a studio is settled, and Bo moves in 23 days from now.
+pub fn awaiting_bo() -> Case {
+  home = studio()
+  anns = home.move_out_of(home.ann)
+  _ = anns.name_incoming(home.bo, "2027-03-24")
+  _ = anns.inspect("hall", [])
+  _ = anns.close()
+  anns.hand_over()
+}
+
+// Lets time pass. Sessions run out, so the office, Ines and Bo then log in again.
+pub fn Case.after(self, time: Duration) -> Case {
+  scenarios.wait(time, jumps: 1)
+  home = Home { ..@home, office: log_in("office"), ines: log_in("ines"), bo: log_in("bo") }
+  Case { ..self, home }
+}
+
+pub fn Case.starting_record(self) -> Reply { @home.office.get("{@path}/starting-record") }
