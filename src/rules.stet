@@ -24,6 +24,7 @@ pub State is saved_state.Stored {
     } = after
 
     role = before.role_of(tx.user_id, tx.role)
+    today = calendar.date_of(tx.now)
 
     office_appoints = posts.all_changes(before.posts, (_, _, _) => role == :office)
     kept_posts = tx.keeps_rule("only the office gives out posts", office_appoints)
@@ -47,6 +48,10 @@ pub State is saved_state.Stored {
 
     kept_duty = tx.keeps_rule("a duty passes only by consent", duty_is_agreed(before, after, role))
     proved require kept_duty
+
+    is_spared = spares_newcomers(before, after, tx.user_id, today)
+    kept_spared = tx.keeps_rule("what's found before a move-in isn't the member's", is_spared)
+    proved require kept_spared
 
     is_own_consent = consent_is_own(before, after, tx.user_id)
     kept_consent = tx.keeps_rule("nobody consents for someone else", is_own_consent)
@@ -128,6 +133,18 @@ fn duty_is_agreed(before: State, after: State, role: Role) -> Bool {
       (some(first), :member(member)) =>
         first.responsible == :member(member) or first.adopter == member
     }
+  })
+}
+
+// A new alteration is a member's only if they declare it, or it's found after their move-in day.
+fn spares_newcomers(before: State, after: State, user: Str, today: Date) -> Bool {
+  after.alterations.all_changes(before.alterations, ((apartment, _), was, now) => {
+    (none, some(:member(member))) = (was, now?.responsible) else return true
+    if member == user { return true }
+
+    id = before.current_tenancies.get(apartment) else return false
+    tenancy = before.tenancies.get(id) else return false
+    tenancy.moved_in_on < today
   })
 }
 

@@ -1,8 +1,10 @@
 // The stored data. rules.stet has the rules that every change to it has to follow.
 part rules
 
+import time { Date }
 import server/saved_state { Tx }
 import server/store { Table }
+import ./calendar
 import ./pricing
 import ./records {
   Alteration, Apartment, Charge, Defects, Fixture, Kind, Line, MoveOut, Post, RoomReport,

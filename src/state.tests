@@ -1,6 +1,5 @@
 // These tests break each rule on purpose. The routes never do, so nothing else would notice if a
 // rule were weakened or removed.
-import time { Date }
 import ./records { Defect, Party }
 
 fn date(text: Str) -> Date { Date.parse(text) else panic("not a date") }
@@ -39,14 +38,15 @@ fn cooperative() -> State {
   state
 }
 
-// Returns who of everyone the rules would let make this edit.
+// Returns who of everyone the rules would let make this edit, on 2027-03-01.
 fn who_may(before: State, make_edit: fn(edit State)) -> List<Text> {
   var after = copy before
   make_edit(edit after)
   everyone: List<Text> = ["ann", "bo", "ines", "kai", "office"]
+  now = time.parse("2027-03-01T09:00:00Z") else panic("not a time")
   everyone.filter(user => {
     rank = if user == "office" { office_rank } else { 0 }
-    var tx = saved_state.fake_tx(user, Moment.epoch(), rank)
+    var tx = saved_state.fake_tx(user, now, rank)
     saved_state.run_rules(before, after, edit tx)
     tx.broken_rule is none
   })
@@ -103,6 +103,22 @@ test "a duty passes only by consent" {
   expect who_may(cooperative(), state => state.alterations.put(key, shelf(:cooperative)))
     == ["office"]
   expect who_may(cooperative(), state => state.alterations.remove(key)) == ["ines"]
+}
+
+fn ann_moves_in(on: Str) -> State {
+  var state = cooperative()
+  state.tenancies.put("anns", Tenancy { ..tenancy_of("ann"), moved_in_on: date(on) })
+  state
+}
+
+fn who_may_give_ann_a_shelf(before: State) -> List<Text> {
+  who_may(before, state => state.alterations.put(("flat", "new"), shelf(:member("ann"))))
+}
+
+test "what's found before a move-in isn't the member's" {
+  expect who_may_give_ann_a_shelf(ann_moves_in("2027-03-02")) == ["ann"]
+  expect who_may_give_ann_a_shelf(ann_moves_in("2027-03-01")) == ["ann"]
+  expect who_may_give_ann_a_shelf(ann_moves_in("2027-02-28")).has("ines")
 }
 
 test "nobody inspects their own home" {
