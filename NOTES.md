@@ -12,6 +12,7 @@ There are none.
 5. Nobody inspects their own home, or decides a dispute that they're part of.
 6. My starting record never loses anything, and my settlement never changes.
 7. Other members can't see my charges, not even the one who moves in after me.
+8. An alteration found before I moved in is never mine to remove, unless I declared or adopted it myself.
 
 ## Other rules
 - Damage is recognized as the same as before by its fixture and its kind, with a count of spots. If three
@@ -44,8 +45,11 @@ There are none.
   until their inspection is closed. That's how damage that was overlooked at move-in is added.
 - A fixture can't be edited, only retired and replaced. It can't be retired while an open inspection
   has findings on it. After a member's move-in day, none can be added that was installed before it.
-- An alteration that an inspector finds is the resident's, who can contest the charge for it. One
-  that's found in an empty apartment, or after the inspection is closed, is the cooperative's.
+- An alteration that an inspector finds after the move-in day is the resident's, who can contest the
+  charge for it. One that's found up to and including that day is the cooperative's, may stay, and goes on
+  the member's starting record. One that's found in an apartment that isn't let, or after the inspection is
+  closed, is the cooperative's too, and goes on the next starting record.
+- What members declare themselves is theirs on any day, even before they move in.
 - An approval can't be taken back, but a refusal can.
 - Until the inspection is closed, the office can move or cancel a move-out. A tenancy that hasn't begun
   yet can be ended from today on, by the usual steps.

@@ -71,8 +71,12 @@ pub fn Viewer.tenancy_to_inspect(self, state: State, id: Str) -> Tenancy {
   error.found(state.tenancies.get(id))
 }
 
+pub fn Viewer.is_resident_of(self, state: State, apartment: Str) -> Bool {
+  state.resident(apartment) == @id
+}
+
 pub fn Viewer.must_live_in_or_inspect(self, state: State, apartment: Str) {
-  if state.resident(apartment) == @id { return }
+  if @is_resident_of(state, apartment) { return }
   @must_rent_or_be_staff(state, apartment)
   @must_be_inspector_of(state, apartment)
 }

@@ -4,6 +4,7 @@ import json { Json }
 import server/http { Created, Reply, Request, Response, SignedIn }
 import server/verbs { Verbs }
 import ./access
+import ./calendar
 import ./records { Alteration, Approval, Name, Party, Room }
 import ./refuse
 import ./state { database }
@@ -33,7 +34,7 @@ pub fn to_json(id: Str, alteration: Alteration) -> AlterationJson {
 data NewAlteration is Json { room: Room, name: Name }
 
 // The resident declares an alteration, or an inspector records one that they didn't. One that turns
-// up while nobody lives there is the cooperative's.
+// up while nobody lives there is the cooperative's, even if the next tenancy is already on file.
 fn declare(
   caller: SignedIn<Text>,
   request: Request,
@@ -41,7 +42,8 @@ fn declare(
   new: NewAlteration,
 ) -> Response {
   database.write(request, caller, (state, tx) => {
-    access.writer_for(state, tx).must_live_in_or_inspect(state, apartment)
+    writer = access.writer_for(state, tx)
+    writer.must_live_in_or_inspect(state, apartment)
     if not error.found(state.apartments.get(apartment)).rooms.has(new.room) {
       fail refuse.field("room", "isn't in this apartment")
     }
@@ -51,12 +53,18 @@ fn declare(
     }
 
     NewAlteration { room, name } = new
-    alteration = match state.resident(apartment) {
-      some(member) => Alteration { room, name, approval: :pending, responsible: :member(member) }
-      none => Alteration { room, name, approval: :may_stay, responsible: :cooperative }
+    id = tx.new_id()
+    var alteration = Alteration { room, name, approval: :may_stay, responsible: :cooperative }
+    if state.occupancy(apartment) is some(tenancy) {
+      if writer.is_resident_of(state, apartment)
+          or state.has_lived_there_before(tenancy, calendar.date_of(tx.now)) {
+        alteration.approval = :pending
+        alteration.responsible = :member(state.tenancy(tenancy).member)
+      } else {
+        state.starting_alterations.insert((tenancy, id), alteration)
+      }
     }
 
-    id = tx.new_id()
     state.alterations.insert((apartment, id), alteration)
     Created(to_json(id, alteration)).respond()
   })

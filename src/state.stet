@@ -106,6 +106,10 @@ pub fn State.occupancy(self, apartment: Str) -> Text? {
 
 pub fn State.resident(self, apartment: Str) -> Text? { @tenancy(try @occupancy(apartment)).member }
 
+pub fn State.has_lived_there_before(self, tenancy: Str, day: Date) -> Bool {
+  @tenancy(tenancy).moved_in_on < day
+}
+
 // A settled charge keeps its status, whatever then happens to the alteration.
 pub fn State.status(self, tenancy: Str, id: Str, charge: Charge) -> Status {
   @lines.get((tenancy, id))?.status else @status_now(tenancy, id, charge)
