@@ -1,5 +1,5 @@
 import server/scenarios
-import ./scene { created, defect, estimate, finding, with_server }
+import ./scene { Case, created, defect, estimate, finding, with_server }
 
 with scenarios
 
@@ -71,5 +71,74 @@ test "a fixture that was replaced during the tenancy starts clean and new" {
     _ = case.inspect("hall", [finding(new_floor, [defect("burn", 1, 10_000)])])
     _ = case.inspect("kitchen", [])
     expect case.close().int_at("charges.0.assessed_cents") == 9_500
+  })
+}
+
+fn report_burn_and_scuffs(case: Case, removals: [scene.SentEstimate] = []) {
+  floor = finding(case.home.floor, [defect("burn", 1, 20_000), defect("scuff", 2, 3_000)])
+  expect case.inspect("hall", [floor], removals).status() == 204
+}
+
+test "a member who never moved in isn't charged for damage, however late the inspection is" {
+  with_server(() => {
+    backed_out = scene.awaiting_bo()
+    _ = backed_out.schedule("2027-03-01")
+    _ = backed_out.name_incoming(scene.sign_up("cem"))
+    case = backed_out.after(24h * each(0, 30))
+    report_burn_and_scuffs(case)
+    found = case.home.declare(case.home.ines, "hall", "Loft bed")
+    expect found.text_at("responsible") == "cooperative" and found.text_at("approval") == "may_stay"
+    expect case.starting_record().json_at("alterations.0") == found.body
+
+    closed = case.close()
+    expect closed.int_at("charges.size") == 1
+    expect closed.int_at("charges.0.assessed_cents") == 0
+    expect closed.text_at("charges.0.status") == "nothing_owed"
+    expect closed.int_at("charges.0.damage.split.earlier_damage_cents") == 20_000
+    expect closed.int_at("charges.0.damage.split.wear_cents") == 3_000
+    expect closed.int_at("charges.0.damage.split.depreciation_cents") == 0
+
+    cems_record = case.hand_over().starting_record()
+    settled = case.home.bo.get("{case.path}/settlement")
+    expect settled.int_at("total_cents") == 0
+    expect cems_record.json_at("alterations.0") == found.body
+    for at, kind in ["burn", "scuff"] {
+      expect settled.text_at("repairs.{at}.kind") == kind
+      expect cems_record.text_at("fixtures.0.defects.{at}.kind") == kind
+    }
+  })
+}
+
+test "a member who never moved in is still charged for what they adopted or declared" {
+  with_server(() => {
+    home = scene.studio()
+    anns = home.move_out_of(home.ann)
+    kitchen = created(home.declare(home.ann, "hall", "Kitchen"))
+    _ = home.rule_on(kitchen, "approved")
+    _ = anns.name_incoming(home.bo, "2027-03-24")
+    _ = anns.inspect("hall", [], [estimate(kitchen, 50_000)])
+    _ = anns.close()
+    _ = anns.adopt(home.bo, kitchen)
+
+    case = anns.hand_over()
+    _ = case.schedule("2027-03-01")
+    shelf = created(home.declare(home.bo, "hall", "Shelf"))
+    report_burn_and_scuffs(case, [estimate(kitchen, 60_000), estimate(shelf, 7_000)])
+    closed = case.close()
+    for at, (id, cents) in [(home.floor, 0), (kitchen, 60_000), (shelf, 7_000)] {
+      expect closed.text_at("charges.{at}.id") == id
+      expect closed.int_at("charges.{at}.assessed_cents") == cents
+    }
+  })
+}
+
+test "a member who moved in yesterday, or today, is charged for damage" {
+  with_server(() => {
+    home = scene.studio()
+    moved_in_on = each("2027-02-28", "2027-03-01")
+    case = Case { home, path: "/tenancies/{created(home.let_to(home.bo, moved_in_on))}" }
+    _ = case.schedule("2027-03-01")
+    report_burn_and_scuffs(case)
+    expect case.close().int_at("charges.0.assessed_cents") == 15_000
   })
 }
