@@ -136,7 +136,8 @@ fn duty_is_agreed(before: State, after: State, role: Role) -> Bool {
   })
 }
 
-// A new alteration is a member's only if they declare it, or it's found after their move-in day.
+// A new alteration is a member's only if they declare it, or it's found after the day on which they
+// really moved in.
 fn spares_newcomers(before: State, after: State, user: Str, today: Date) -> Bool {
   after.alterations.all_changes(before.alterations, ((apartment, _), was, now) => {
     (none, some(:member(member))) = (was, now?.responsible) else return true
@@ -144,7 +145,9 @@ fn spares_newcomers(before: State, after: State, user: Str, today: Date) -> Bool
 
     id = before.current_tenancies.get(apartment) else return false
     tenancy = before.tenancies.get(id) else return false
-    tenancy.moved_in_on < today
+    backed_out =
+      before.move_outs.get(id) is some(move_out) and move_out.moves_out_on < tenancy.moved_in_on
+    tenancy.moved_in_on < today and not backed_out
   })
 }
 
@@ -155,8 +158,8 @@ fn consent_is_own(before: State, after: State, user: Str) -> Bool {
   })
 }
 
-// Damage is priced against the member's own starting record and the fixture's age when they left.
-// A removal is only charged to the one who's responsible for it.
+// Damage is priced against the member's own starting record and the fixture's age when they left,
+// and costs nothing if they never moved in. A removal is only charged to the one who's responsible.
 fn is_fair(before: State, after: State) -> Bool {
   after.charges.all_changes(before.charges, ((tenancy_id, id), was, now) => {
     charge = now else return false
@@ -167,6 +170,8 @@ fn is_fair(before: State, after: State) -> Bool {
       :damage(found, _) => {
         fixture = before.fixtures.get((tenancy.apartment, id)) else return false
         move_out = before.move_outs.get(tenancy_id) else return false
+        if move_out.moves_out_on < tenancy.moved_in_on { return charge.assessed_cents == 0 }
+
         earlier: Defects = before.starting_fixtures.get((tenancy_id, id))?.defects else Map()
         split = pricing.split(fixture, earlier, found, move_out.moves_out_on)
         charge.assessed_cents == split.charge_cents

@@ -149,6 +149,22 @@ test "damage is charged neither for earlier scratches nor for age" {
   }
 }
 
+test "a member who never moved in gets neither damage nor what an inspector finds" {
+  found: Defects = Map.of_pairs([(:burn, Defect { count: 1, repair_cents: 400 })])
+  for (moved_in_on, has_moved_in) in [("2027-02-21", false), ("2027-02-20", true)] {
+    var before = ann_moves_in(moved_in_on)
+    before.move_outs.put("anns", MoveOut { moves_out_on: date("2027-02-20") })
+    expect who_may_give_ann_a_shelf(before).has("ines") == has_moved_in
+
+    split = pricing.split(floor(), Map(), found, date("2027-02-20"))
+    for cents in [0, 100] {
+      charge = Charge { ..removal(cents), basis: :damage(found, split) }
+      allowed = who_may(before, state => state.charges.put(("anns", "floor"), charge))
+      expect allowed.has("ines") == (has_moved_in == (cents == 100))
+    }
+  }
+}
+
 test "a removal is only charged to the one who's responsible, and its amount then stays" {
   key = ("anns", "shelf")
   var before = inspected()
