@@ -53,6 +53,10 @@ There are none.
 - An approval can't be taken back, but a refusal can.
 - Until the inspection is closed, the office can move or cancel a move-out. A tenancy that hasn't begun
   yet can be ended from today on, by the usual steps.
+- A member whose move-out date is before their move-in date never moved in, however late the inspection
+  is held. Each of their damage charges is 0, and shows all that isn't wear as earlier damage. An alteration
+  that an inspector finds there is the cooperative's, like one that's found before a move-in. The findings
+  still go on the apartment's record. Alterations that the member declared or adopted are charged as usual.
 - Accepting a charge is final, and so is a decision. Until then a member may answer, even after the
   14 days. The committee can lower a charge but not raise it.
 - The incoming member counts as involved, so they neither inspect nor decide. Nor does anyone decide a

@@ -46,7 +46,12 @@ fn charge_for_damage(edit state: State, tenancy: Str, apartment: Str, moves_out_
   for (_, id) in state.fixtures.all().under(apartment).keys() {
     fixture = state.fixtures.get((apartment, id)) else panic("it was just listed")
     found = report_of(state, tenancy, fixture.room).findings.get(id) else continue
-    earlier: Defects = state.starting_fixtures.get((tenancy, id))?.defects else Map()
+    earlier: Defects = if state.has_backed_out(tenancy) {
+      found  // None of it can be theirs.
+    } else {
+      state.starting_fixtures.get((tenancy, id))?.defects else Map()
+    }
+
     split = pricing.split(fixture, earlier, found, moves_out_on)
     charge = Charge {
       room: fixture.room,

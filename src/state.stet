@@ -106,8 +106,14 @@ pub fn State.occupancy(self, apartment: Str) -> Text? {
 
 pub fn State.resident(self, apartment: Str) -> Text? { @tenancy(try @occupancy(apartment)).member }
 
+// A member whose move-out date is before their move-in date never moved in.
+pub fn State.has_backed_out(self, tenancy: Str) -> Bool {
+  move_out = @move_outs.get(tenancy) else return false
+  move_out.moves_out_on < @tenancy(tenancy).moved_in_on
+}
+
 pub fn State.has_lived_there_before(self, tenancy: Str, day: Date) -> Bool {
-  @tenancy(tenancy).moved_in_on < day
+  @tenancy(tenancy).moved_in_on < day and not @has_backed_out(tenancy)
 }
 
 // A settled charge keeps its status, whatever then happens to the alteration.
