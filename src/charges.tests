@@ -142,3 +142,24 @@ test "a member who moved in yesterday, or today, is charged for damage" {
     expect case.close().int_at("charges.0.assessed_cents") == 15_000
   })
 }
+
+test "a room report from before the move-in protects a member who then moves in after all" {
+  with_server(() => {
+    backed_out = scene.awaiting_bo()
+    _ = backed_out.schedule("2027-03-01")
+    report_burn_and_scuffs(backed_out)
+
+    is_canceled = each(false, true)
+    if is_canceled {
+      _ = backed_out.home.office.delete("{backed_out.path}/move-out")
+    }
+
+    case = backed_out.after(24h * 31)
+    _ = case.schedule("2027-04-01")
+    if is_canceled { report_burn_and_scuffs(case) }
+
+    closed = case.close()
+    expect closed.int_at("charges.0.assessed_cents") == 0
+    expect closed.int_at("charges.0.damage.split.earlier_damage_cents") == 20_000
+  })
+}
