@@ -197,3 +197,79 @@ test "successive tenancies agree with a plain model" (stays: Stays) {
     }
   })
 }
+
+// ## The days around a move-in
+// Bo is to move in on the 3rd of March. This model too is written from NOTES.md alone.
+
+const move_in_day = 3
+const last_day = 5
+
+type Day = Int where 1 <= it <= last_day
+
+type Event =
+  | night_passes
+  | move_out_is_set(Day)
+  | move_out_is_canceled
+  | room_is_reported(burns: Spots)
+  | defect_is_recorded(burns: Spots)
+  | alteration_is_found
+  | alteration_is_declared
+
+type Events = List<Event> where it.size <= 12
+
+test "the days around a move-in agree with a plain model" (
+  first_move_out: Day,
+  events: Events,
+  last_burns: Spots,
+) {
+  with_server(() => {
+    home = scene.studio()
+    case = Case { home, path: "/tenancies/{created(home.let_to(home.bo, "2027-03-03"))}" }
+    var today = 1, move_out: Int? = none, excused_burns = 0, owned = List<Text>(), cooperatives = 0
+    for event in [Event.move_out_is_set(first_move_out)] + events {
+      match event {
+        :night_passes => if today < last_day {
+          scenarios.wait(24h, jumps: 1)
+          today += 1
+        }
+        :move_out_is_set(day) => {
+          is_allowed = day >= move_in_day or day >= today
+          expect case.schedule("2027-03-0{day}").status() == if is_allowed { 200 } else { 400 }
+          if is_allowed { move_out = day }
+        }
+        :move_out_is_canceled => {
+          _ = home.office.delete("{case.path}/move-out")
+          move_out = none
+        }
+        :room_is_reported(burns) => if move_out is not none {
+          _ = case.inspect("hall", [finding(home.floor, [defect("burn", burns, 20_000)])])
+          if today < move_in_day { excused_burns = max(excused_burns, burns) }
+        }
+        :defect_is_recorded(burns) => {
+          _ = home.record_defect(home.floor, "burn", burns)
+          excused_burns = max(excused_burns, burns)
+        }
+        :alteration_is_found => {
+          id = created(home.declare(home.ines, "hall", "Loft bed"))
+          is_early = today <= move_in_day or (move_out else last_day) < move_in_day
+          if is_early { cooperatives += 1 } else { owned.push(id) }
+        }
+        :alteration_is_declared => owned.push(created(home.declare(home.bo, "hall", "Shelf")))
+      }
+    }
+
+    scenarios.wait(24h * (last_day - today), jumps: 1)
+    if move_out is none { _ = case.schedule("2027-03-0{last_day}") }
+    floor = finding(home.floor, [defect("burn", last_burns, 20_000)])
+    _ = case.inspect("hall", [floor], owned.map(id => estimate(id, 7_000)))
+    closed = case.close()
+
+    // The floor has 179 of its 240 months left.
+    has_moved_in = (move_out else last_day) >= move_in_day
+    new_burns = if has_moved_in { max(last_burns - excused_burns, 0) } else { 0 }
+    expect closed.int_at("charges.0.assessed_cents") == 20_000 * new_burns / last_burns * 179 / 240
+    expect closed.int_at("charges.size") == 1 + owned.size
+    for at, id in owned { expect closed.text_at("charges.{at + 1}.id") == id }
+    expect case.starting_record().int_at("alterations.size") == cooperatives
+  })
+}

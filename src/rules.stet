@@ -46,6 +46,10 @@ pub State is saved_state.Stored {
       tx.keeps_rule("a starting record never loses anything", record_stays(before, after))
     proved require kept_record
 
+    is_noted = notes_early_findings(before, after, today)
+    kept_noted = tx.keeps_rule("damage found before a move-in is on the starting record", is_noted)
+    proved require kept_noted
+
     kept_duty = tx.keeps_rule("a duty passes only by consent", duty_is_agreed(before, after, role))
     proved require kept_duty
 
@@ -116,6 +120,17 @@ fn record_stays(before: State, after: State) -> Bool {
   })
 
   damage_stays and after.starting_alterations.all_old_rows(before.starting_alterations, _ => false)
+}
+
+fn notes_early_findings(before: State, after: State, today: Date) -> Bool {
+  after.room_reports.all_changes(before.room_reports, ((id, _), _, now) => {
+    report = now else return true
+    tenancy = before.tenancies.get(id) else return false
+    today >= tenancy.moved_in_on or report.findings.all((fixture, found) => {
+      at_start = after.starting_fixtures.get((id, fixture)) else return false
+      found.all((kind, defect) => (at_start.defects.get(kind)?.count else 0) >= defect.count)
+    })
+  })
 }
 
 // An alteration's row names one party, so it has exactly one for as long as the row is there.

@@ -121,6 +121,21 @@ test "what's found before a move-in isn't the member's" {
   expect who_may_give_ann_a_shelf(ann_moves_in("2027-02-28")).has("ines")
 }
 
+test "damage found before a move-in is on the starting record" {
+  // Her starting record has three scratches.
+  for (moved_in_on, count, is_allowed) in [
+    ("2027-03-02", 3, true),
+    ("2027-03-02", 4, false),
+    ("2027-03-01", 4, true),
+  ] {
+    found: Defects = Map.of_pairs([(:scratch, Defect { count, repair_cents: 0 })])
+    report = RoomReport { findings: Map.of_pairs([("floor", found)]), removal_cents: Map() }
+    before = ann_moves_in(moved_in_on)
+    allowed = who_may(before, state => state.room_reports.put(("anns", "hall"), report))
+    expect allowed.has("ines") == is_allowed
+  }
+}
+
 test "nobody inspects their own home" {
   report = RoomReport { findings: Map(), removal_cents: Map() }
   var before = cooperative()
