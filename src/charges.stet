@@ -90,7 +90,7 @@ fn put_findings_on_record(edit state: State, tenancy: Str, apartment: Str) {
     for id, found in report.findings {
       var fixture =
         state.fixtures.get((apartment, id)) else panic("a reported fixture isn't retired")
-      for kind, defect in found { fixture.record(kind, defect) }
+      fixture.record_all(found)
       state.fixtures.put((apartment, id), fixture)
     }
   }

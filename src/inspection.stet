@@ -4,6 +4,7 @@ import json { Json }
 import server/http { Request, Response, SignedIn }
 import server/verbs { Verbs }
 import ./access
+import ./calendar
 import ./fixtures { DefectJson }
 import ./move_outs
 import ./records { Cents, Defect, Defects, RoomReport }
@@ -38,11 +39,37 @@ fn record_room(
 
     findings = checked_findings(state, apartment, room, report.findings)
     removal_cents = checked_estimates(state, apartment, room, report.removals)
+    if calendar.date_of(tx.now) < state.tenancy(tenancy).moved_in_on {
+      put_on_starting_record(edit state, tenancy, apartment, findings)
+    }
+
     state.room_reports.put((tenancy, room), RoomReport { findings, removal_cents })
     move_out.inspectors.push_unique(tx.user_id)
     state.move_outs.put(tenancy, move_out)
     http.empty(204)
   })
+}
+
+// The member may still move in, and by then the report may have been replaced or dropped.
+fn put_on_starting_record(
+  edit state: State,
+  tenancy: Str,
+  apartment: Str,
+  findings: Map<Text, Defects>,
+) {
+  for id, found in findings {
+    invariant every seen, defects in findings {
+      _rest.has(seen)
+        or (state.starting_fixtures.row((tenancy, seen)) is some(noted)
+          and every kind, defect in defects { noted.spots(kind) >= defect.count })
+    }
+
+    var at_start = state.starting_fixtures.get((tenancy, id))
+      else state.fixtures.get((apartment, id))
+      else panic("the findings were checked")
+    at_start.record_all(found)
+    state.starting_fixtures.put((tenancy, id), at_start)
+  }
 }
 
 fn checked_findings(

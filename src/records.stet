@@ -62,6 +62,18 @@ pub fn Fixture.record(edit self, kind: Kind, take defect: Defect) {
   if defect.count >= @spots(kind) { @defects[kind] = defect }
 }
 
+pub fn Fixture.record_all(edit self, found: Defects) {
+  claim every kind: Kind { @spots(kind) >= (old self).spots(kind) }
+  claim every kind, defect in found { @spots(kind) >= defect.count }
+
+  for kind, defect in found {
+    invariant every any_kind: Kind { @spots(any_kind) >= (old self).spots(any_kind) }
+    invariant every seen, spots in found { _rest.has(seen) or @spots(seen) >= spots.count }
+
+    @record(kind, defect)
+  }
+}
+
 pub fn Fixture.spots(self, kind: Kind) -> Int { @defects.get(kind)?.count else 0 }
 
 pub data Tenancy { apartment: Text, member: Text, moved_in_on: Date }
