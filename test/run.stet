@@ -5,6 +5,7 @@ import exec
 import json
 import settings
 import web
+import /src/calendar
 
 const fixture_count = 500
 const alteration_count = 200
@@ -74,6 +75,16 @@ fn worst_report(fixtures: [Text], alterations: [Text]) -> Text {
     .finish()
 }
 
+// Reports the first room, finds nothing in the others, and returns the charges.
+fn inspect(inspector: Person, tenancy: Str, rooms: [Text], first_report: Str) -> json.Doc {
+  for at, room in rooms {
+    report = if at == 0 { first_report } else { "\{}" }
+    _ = inspector.send("PUT", "/tenancies/{tenancy}/move-out/rooms/{room}", report)
+  }
+
+  inspector.send("POST", "/tenancies/{tenancy}/move-out/close")
+}
+
 fn main() {
   var server = start()
   office = enter("/login", "office")
@@ -111,14 +122,9 @@ fn main() {
 
   // The fixtures have 99 of their 100 years left.
   _ = office.send("PUT", "/tenancies/{tenancy}/move-out", `{"moves_out_on":"2021-01-01"}`)
-  for at, room in rooms {
-    report = if at == 0 { worst_report(fixtures, alterations) } else { "\{}" }
-    _ = ines.send("PUT", "/tenancies/{tenancy}/move-out/rooms/{room}", report)
-  }
-
+  _ = inspect(ines, tenancy, rooms, worst_report(fixtures, alterations))
   _ = ann.send("GET", "/tenancies/{tenancy}/move-out/rooms/{rooms[0]}")
-  _ = ines.send("POST", "/tenancies/{tenancy}/move-out/close")
-  naming = json.object().put("member", bo.id).put("moves_in_on", "2021-01-01").finish()
+  naming = json.object().put("member", bo.id).put("moves_in_on", "2200-01-01").finish()
   _ = office.send("PUT", "/tenancies/{tenancy}/incoming", naming)
   for id in alterations {
     _ = office.send(
@@ -149,11 +155,22 @@ fn main() {
   server = start()
   settled = ann.send("GET", "/tenancies/{tenancy}/settlement")
   check("the total", settled.at("total_cents").int() == fixture_count * 99_000_000)
-  record = bo.send("GET", "/tenancies/{settled.at("next_tenancy").text()}/starting-record")
+  next = settled.at("next_tenancy").text()
+  record = bo.send("GET", "/tenancies/{next}/starting-record")
   check("the starting record", record.at("fixtures").items().count() == fixture_count)
   repairs = office.send("GET", "/apartments/{flat}/repairs").at("repairs").items().count()
   check("the repair list", repairs == fixture_count * kinds.size)
   _ = office.send("GET", "/apartments/{flat}")
+
+  // Bo backs out, and the last alteration that fits is found before his move-in day.
+  _ = ines.send("DELETE", "/apartments/{flat}/alterations/{alterations.remove(0)}")
+  _ = ines.create("/apartments/{flat}/alterations", shelf)
+  notice = json.object().put("moves_out_on", "{calendar.date_of(Clock.now())}").finish()
+  _ = office.send("PUT", "/tenancies/{next}/move-out", notice)
+  charges = inspect(ines, next, rooms, worst_report(fixtures, alterations))
+  var assessed = 0
+  for charge in charges.at("charges").items() { assessed += charge.at("assessed_cents").int() }
+  check("that only what he adopted is charged", assessed == alterations.size * max_cents)
   check("the shutdown", exec.stop(server, :term, 10s) is :exited(0))
 }
 
