@@ -72,7 +72,7 @@ Under `/apartments/:apartment`:
 | `DELETE /fixtures/:fixture` | office | Retires it |
 | `POST /fixtures/:fixture/defects` | inspector | A defect that isn't the resident's |
 | `DELETE /fixtures/:fixture/defects/:kind` | inspector | It has been repaired |
-| `POST /alterations` | resident, inspector | `room`, `name` |
+| `POST /alterations` | resident, inspector | `room`, `name`. What an inspector finds up to and including the move-in day is the cooperative's |
 | `GET /alterations` | resident, staff | Each with who is `responsible` for removing it |
 | `PUT /alterations/:alteration/approval` | office | `approval`: `refused`, `approved`, or `may_stay`, which makes it the cooperative's |
 | `DELETE /alterations/:alteration` | inspector | It has been removed |
@@ -106,10 +106,14 @@ other names and notes 200, and reasons 2,000.
 
 These hold for every route, assuming that sign-in and the store's library work as they say.
 
-- A charge for a fixture is exactly the new spots' share of its repairs, counted up to its replacement price,
-  less the share that age has taken. Wear and the spots on the member's starting record cost nothing, and
-  the charge is never more than the fixture was still worth on the move-out date.
+- A member whose move-out date is before their move-in date never moved in, and is assessed 0 for any fixture.
+- For anyone else, a charge for a fixture is exactly the new spots' share of its repairs, counted up to its
+  replacement price, less the share that age has taken. Wear and the spots on the member's starting record
+  cost nothing, and the charge is never more than the fixture was still worth on the move-out date.
+- The spots in a room report that's saved before the move-in day go on the member's starting record.
 - A starting record never loses a defect's spots or an alteration.
+- An alteration that someone else records doesn't start out as a member's if that's on or before their move-in
+  day, or while their move-out date is before their move-in date.
 - Each alteration names exactly one responsible party, and only an inspector can strike it. The duty passes
   to a member only while their own consent stands, and to the cooperative only by an act of the office. A
   removal is only assessed against the member who's responsible for it.
@@ -125,6 +129,9 @@ proved: a new starting record has every fixture and defect that was on the apart
 
 - That the findings and estimates in a charge are the ones that the inspector reported, that they go on the
   apartment's record, and that everyone who inspected is on the list.
+- That a defect recorded outside a room report, and an alteration found before the move-in, go on the member's
+  starting record, and that an alteration which they declare, or which is found later, is theirs.
+- The split that a member who never moved in is shown, and which German date it is.
 - That a settlement leaves out no charge that's owed, its total, and the repair list.
 - Which kinds of defect are wear, the order of the stages, the 14 days, and when a consent ends.
 - Who may read what, and the other tests of who may do what.
