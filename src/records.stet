@@ -66,12 +66,7 @@ pub fn Fixture.record_all(edit self, found: Defects) {
   claim every kind: Kind { @spots(kind) >= (old self).spots(kind) }
   claim every kind, defect in found { @spots(kind) >= defect.count }
 
-  for kind, defect in found {
-    invariant every any_kind: Kind { @spots(any_kind) >= (old self).spots(any_kind) }
-    invariant every seen, spots in found { _rest.has(seen) or @spots(seen) >= spots.count }
-
-    @record(kind, defect)
-  }
+  for kind, defect in found { @record(kind, defect) }
 }
 
 pub fn Fixture.spots(self, kind: Kind) -> Int { @defects.get(kind)?.count else 0 }
