@@ -1,0 +1,42 @@
+// The rules about who has to remove an alteration.
+part of state
+
+// An alteration's row names one party, so it has exactly one for as long as the row is there.
+// The office consents for the cooperative, and a member by becoming the row's adopter.
+fn duty_is_agreed(before: State, after: State, role: Role) -> Bool {
+  after.alterations.all_changes(before.alterations, ((apartment, _), was, now) => {
+    second = now else return role == :inspector
+    match (was, second.responsible) {
+      (none, :cooperative) => true
+      (none, :member(member)) => {
+        tenancy = before.current_tenancies.get(apartment) else return false
+        before.tenancies.get(tenancy)?.member == member
+      }
+      (some(first), :cooperative) => first.responsible == :cooperative or role == :office
+      (some(first), :member(member)) =>
+        first.responsible == :member(member) or first.adopter == member
+    }
+  })
+}
+
+// A new alteration is a member's only if they declare it, or it's found after the day on which they
+// really moved in.
+fn spares_newcomers(before: State, after: State, user: Str, today: Date) -> Bool {
+  after.alterations.all_changes(before.alterations, ((apartment, _), was, now) => {
+    (none, some(:member(member))) = (was, now?.responsible) else return true
+    if member == user { return true }
+
+    id = before.current_tenancies.get(apartment) else return false
+    tenancy = before.tenancies.get(id) else return false
+    backed_out =
+      before.move_outs.get(id) is some(move_out) and move_out.moves_out_on < tenancy.moved_in_on
+    tenancy.moved_in_on < today and not backed_out
+  })
+}
+
+fn consent_is_own(before: State, after: State, user: Str) -> Bool {
+  after.alterations.all_changes(before.alterations, (_, was, now) => {
+    adopter = now?.adopter else return true
+    adopter == user or was?.adopter == adopter
+  })
+}
