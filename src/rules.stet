@@ -69,6 +69,10 @@ pub State is saved_state.Stored {
     kept_impartial = tx.keeps_rule("nobody inspects their own home", is_impartial)
     proved require kept_impartial
 
+    kept_reported =
+      tx.keeps_rule("a charge is for what was reported", is_as_reported(before, after))
+    proved require kept_reported
+
     kept_fair = tx.keeps_rule("a charge is only for what's the member's", is_fair(before, after))
     proved require kept_fair
 

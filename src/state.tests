@@ -38,18 +38,26 @@ fn cooperative() -> State {
   state
 }
 
-// Returns who of everyone the rules would let make this edit, on 2027-03-01.
-fn who_may(before: State, make_edit: fn(edit State)) -> List<Text> {
+fn this_morning() -> Moment { time.parse("2027-03-01T09:00:00Z") else panic("not a time") }
+
+// Returns the error that this user's edit would get on 2027-03-01, which names the first rule that
+// it breaks.
+fn refusal(user: Str, before: State, make_edit: fn(edit State)) -> Text? {
   var after = copy before
   make_edit(edit after)
+  var tx = saved_state.fake_tx(user, this_morning(), if user == "office" { office_rank } else { 0 })
+  saved_state.run_rules(before, after, edit tx)
+  tx.broken_rule.map(broken => "{broken}")
+}
+
+fn breaks(rule: Str, user: Str, before: State, make_edit: fn(edit State)) -> Bool {
+  refusal(user, before, make_edit) is some(text) and text.contains(rule)
+}
+
+// Returns who of everyone the rules would let make this edit.
+fn who_may(before: State, make_edit: fn(edit State)) -> List<Text> {
   everyone: List<Text> = ["ann", "bo", "ines", "kai", "office"]
-  now = time.parse("2027-03-01T09:00:00Z") else panic("not a time")
-  everyone.filter(user => {
-    rank = if user == "office" { office_rank } else { 0 }
-    var tx = saved_state.fake_tx(user, now, rank)
-    saved_state.run_rules(before, after, edit tx)
-    tx.broken_rule is none
-  })
+  everyone.filter(user => refusal(user, before, make_edit) is none)
 }
 
 test "only the office gives out posts" {
@@ -128,8 +136,7 @@ test "damage found before a move-in is on the starting record" {
     ("2027-03-02", 4, false),
     ("2027-03-01", 4, true),
   ] {
-    found: Defects = Map.of_pairs([(:scratch, Defect { count, repair_cents: 0 })])
-    report = RoomReport { findings: Map.of_pairs([("floor", found)]), removal_cents: Map() }
+    report = hall_report(spots(:scratch, count, 0))
     before = ann_moves_in(moved_in_on)
     allowed = who_may(before, state => state.room_reports.put(("anns", "hall"), report))
     expect allowed.has("ines") == is_allowed
@@ -144,9 +151,23 @@ test "nobody inspects their own home" {
   expect who_may(before, state => state.room_reports.put(("anns", "hall"), report)) == ["ines"]
 }
 
+fn spots(kind: Kind, count: records.Count, repair_cents: records.Cents) -> Defects {
+  Map.of_pairs([(kind, Defect { count, repair_cents })])
+}
+
+// Ines has reported these defects in the floor, and 7 euros for removing the shelf.
+fn hall_report(found: Defects) -> RoomReport {
+  RoomReport {
+    findings: Map.of_pairs([("floor", found)]),
+    removal_cents: Map.of_pairs([("shelf", 700)]),
+  }
+}
+
+// One of the four scratches that Ines has found is new.
 fn inspected() -> State {
   var state = cooperative()
   state.move_outs.put("anns", MoveOut { moves_out_on: date("2027-03-01"), inspectors: ["ines"] })
+  state.room_reports.put(("anns", "hall"), hall_report(spots(:scratch, 4, 1_600)))
   state
 }
 
@@ -154,40 +175,97 @@ fn removal(assessed_cents: records.Cents) -> Charge {
   Charge { room: "hall", name: "Shelf", basis: :removal, assessed_cents }
 }
 
+fn damage(earlier: Defects, found: Defects, on: Str = "2027-03-01") -> Charge {
+  split = pricing.split(floor(), earlier, found, date(on))
+  Charge {
+    room: "hall",
+    name: "Parquet",
+    basis: :damage(found, split),
+    assessed_cents: split.charge_cents,
+  }
+}
+
+fn new_scratch() -> Charge { damage(floor().defects, spots(:scratch, 4, 1_600)) }
+
+fn State.charge(edit self, id: Str, take charge: Charge) { @charges.put(("anns", id), charge) }
+
+const reported = "a charge is for what was reported"
+const fair = "a charge is only for what's the member's"
+
+test "a charge has the findings or the estimate that the inspector reported" {
+  for found in [spots(:scratch, 5, 1_600), spots(:scratch, 4, 1_601), spots(:burn, 4, 1_600)] {
+    charge = damage(floor().defects, found)
+    expect breaks(reported, "ines", inspected(), state => state.charge("floor", charge))
+  }
+
+  for cents in [699, 701] {
+    expect breaks(reported, "ines", inspected(), state => state.charge("shelf", removal(cents)))
+  }
+
+  var unreported = inspected()
+  unreported.room_reports.remove(("anns", "hall"))
+  expect breaks(reported, "ines", unreported, state => state.charge("shelf", removal(700)))
+}
+
+test "a charge keeps its findings, its split and its amount" {
+  var before = inspected()
+  before.charge("floor", new_scratch())
+  for changed in [
+    Charge { ..new_scratch(), basis: damage(floor().defects, spots(:scratch, 5, 1_000)).basis },
+    Charge { ..new_scratch(), basis: damage(Map(), spots(:scratch, 4, 1_600)).basis },
+    Charge { ..new_scratch(), basis: :removal },
+    Charge { ..new_scratch(), assessed_cents: 101 },
+    Charge { ..new_scratch(), room: "bath" },
+    Charge { ..new_scratch(), name: "Door" },
+  ] {
+    expect breaks(reported, "ines", before, state => state.charge("floor", changed))
+  }
+
+  expect breaks(reported, "ines", before, state => state.charges.remove(("anns", "floor")))
+}
+
 test "damage is charged neither for earlier scratches nor for age" {
-  found: Defects = Map.of_pairs([(:scratch, Defect { count: 4, repair_cents: 1_600 })])
-  split = pricing.split(floor(), floor().defects, found, date("2027-03-01"))
   for (cents, is_allowed) in [(100, true), (400, false), (1_600, false)] {
-    charge = Charge { ..removal(cents), basis: :damage(found, split) }
-    allowed = who_may(inspected(), state => state.charges.put(("anns", "floor"), charge))
-    expect allowed.has("ines") == is_allowed
+    charge = Charge { ..new_scratch(), assessed_cents: cents }
+    expect who_may(inspected(), state => state.charge("floor", charge)).has("ines") == is_allowed
+  }
+
+  found = spots(:scratch, 4, 1_600)
+  for charge in [
+    damage(Map(), found),
+    damage(floor().defects, found, "2020-01-01"),
+    Charge { ..new_scratch(), name: "Door" },
+  ] {
+    expect breaks(fair, "ines", inspected(), state => state.charge("floor", charge))
   }
 }
 
 test "a member who never moved in gets neither damage nor what an inspector finds" {
-  found: Defects = Map.of_pairs([(:burn, Defect { count: 1, repair_cents: 400 })])
+  found = spots(:burn, 1, 400)
   for (moved_in_on, has_moved_in) in [("2027-02-21", false), ("2027-02-20", true)] {
     var before = ann_moves_in(moved_in_on)
-    before.move_outs.put("anns", MoveOut { moves_out_on: date("2027-02-20") })
+    before.move_outs.put("anns", MoveOut { moves_out_on: date("2027-02-20"), inspectors: ["ines"] })
+    before.room_reports.put(("anns", "hall"), hall_report(found))
     expect who_may_give_ann_a_shelf(before).has("ines") == has_moved_in
 
-    split = pricing.split(floor(), Map(), found, date("2027-02-20"))
-    for cents in [0, 100] {
-      charge = Charge { ..removal(cents), basis: :damage(found, split) }
-      allowed = who_may(before, state => state.charges.put(("anns", "floor"), charge))
-      expect allowed.has("ines") == (has_moved_in == (cents == 100))
+    (excused, charged) = (damage(found, found, "2027-02-20"), damage(Map(), found, "2027-02-20"))
+    expect excused.assessed_cents == 0 and charged.assessed_cents == 100
+    for charge in [excused, charged] {
+      allowed = who_may(before, state => state.charge("floor", charge))
+      expect allowed.has("ines") == (has_moved_in == (charge == charged))
     }
   }
 }
 
 test "a removal is only charged to the one who's responsible, and its amount then stays" {
-  key = ("anns", "shelf")
   var before = inspected()
-  expect who_may(before, state => state.charges.put(key, removal(700))).has("ines")
+  expect who_may(before, state => state.charge("shelf", removal(700))).has("ines")
+  renamed = Charge { ..removal(700), name: "Kitchen" }
+  expect breaks(fair, "ines", before, state => state.charge("shelf", renamed))
   before.alterations.put(("flat", "shelf"), shelf(:cooperative))
-  expect who_may(before, state => state.charges.put(key, removal(700))) == []
-  before.charges.put(key, removal(700))
-  expect who_may(before, state => state.charges.put(key, removal(701))) == []
+  expect who_may(before, state => state.charge("shelf", removal(700))) == []
+  before.charge("shelf", removal(700))
+  expect who_may(before, state => state.charge("shelf", removal(701))) == []
 }
 
 // Returns who may replace a charge for Ann's shelf.

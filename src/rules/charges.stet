@@ -1,26 +1,52 @@
 // The rules about what a member is charged, and who answers and decides it.
 part of state
 
+// A charge is for what its room's report says, and from then on only its answer and its decision
+// can change.
+fn is_as_reported(before: State, after: State) -> Bool {
+  after.charges.all_changes(before.charges, ((tenancy, id), was, now) => {
+    charge = now else return false
+    if was is some(first) {
+      return charge.room == first.room
+        and charge.name == first.name
+        and charge.basis == first.basis
+        and charge.assessed_cents == first.assessed_cents
+    }
+
+    report = before.room_reports.get((tenancy, charge.room)) else return false
+    match charge.basis {
+      :damage(found, _) => report.findings.get(id) == found
+      :removal => report.removal_cents.get(id) == charge.assessed_cents
+    }
+  })
+}
+
 // Damage is priced against the member's own starting record and the fixture's age when they left,
 // and costs nothing if they never moved in. A removal is only charged to the one who's responsible.
 fn is_fair(before: State, after: State) -> Bool {
   after.charges.all_changes(before.charges, ((tenancy_id, id), was, now) => {
-    charge = now else return false
-    if was is some(first) { return charge.assessed_cents == first.assessed_cents }
-
+    (none, some(charge)) = (was, now) else return true
     tenancy = before.tenancies.get(tenancy_id) else return false
     match charge.basis {
-      :damage(found, _) => {
+      :damage(found, split) => {
         fixture = before.fixtures.get((tenancy.apartment, id)) else return false
-        move_out = before.move_outs.get(tenancy_id) else return false
-        if move_out.moves_out_on < tenancy.moved_in_on { return charge.assessed_cents == 0 }
+        if charge.room != fixture.room or charge.name != fixture.name { return false }
+        if charge.assessed_cents != split.charge_cents { return false }
+
+        moves_out_on = before.move_outs.get(tenancy_id)?.moves_out_on else return false
+        if moves_out_on < tenancy.moved_in_on {
+          return charge.assessed_cents == 0
+            and split == pricing.split(fixture, found, found, moves_out_on)
+        }
 
         earlier: Defects = before.starting_fixtures.get((tenancy_id, id))?.defects else Map()
-        split = pricing.split(fixture, earlier, found, move_out.moves_out_on)
-        charge.assessed_cents == split.charge_cents
+        split == pricing.split(fixture, earlier, found, moves_out_on)
       }
       :removal => {
-        before.alterations.get((tenancy.apartment, id))?.responsible == :member(tenancy.member)
+        alteration = before.alterations.get((tenancy.apartment, id)) else return false
+        alteration.responsible == :member(tenancy.member)
+          and charge.room == alteration.room
+          and charge.name == alteration.name
       }
     }
   })
