@@ -30,13 +30,13 @@ fn close(caller: SignedIn<Text>, request: Request, tenancy: Str) -> Response {
       fail error.conflict("some rooms haven't been recorded", code: "rooms_missing")
     }
 
-    charge_for_damage(edit state, tenancy, row.apartment, move_out.moves_out_on)
-    charge_for_removals(edit state, tenancy, row)
-    put_findings_on_record(edit state, tenancy, row.apartment)
-
     move_out.closed_at = tx.now
     move_out.inspectors.push_unique(tx.user_id)
     state.move_outs.put(tenancy, move_out)
+
+    charge_for_damage(edit state, tenancy, row.apartment, move_out.moves_out_on)
+    charge_for_removals(edit state, tenancy, row)
+    put_findings_on_record(edit state, tenancy, row.apartment)
     http.json_of(200, charges_json(state, tenancy))
   })
 }

@@ -76,6 +76,24 @@ pub State is saved_state.Stored {
     kept_fair = tx.keeps_rule("a charge is only for what's the member's", is_fair(before, after))
     proved require kept_fair
 
+    is_scheduled = office_schedules(before, after, role, today)
+    kept_schedule = tx.keeps_rule("only the office schedules a move-out", is_scheduled)
+    proved require kept_schedule
+
+    kept_closed = tx.keeps_rule("a closed inspection stays as it is", closing_stays(before, after))
+    proved require kept_closed
+
+    are_listed = lists_inspectors(before, after, tx.user_id)
+    kept_list = tx.keeps_rule("whoever inspects is on the list", are_listed)
+    proved require kept_list
+
+    is_closed_well = inspector_closes(before, after, tx.user_id, role, tx.now)
+    kept_closing = tx.keeps_rule("an uninvolved inspector closes", is_closed_well)
+    proved require kept_closing
+
+    kept_charging = tx.keeps_rule("only a closing makes charges", closing_charges(before, after))
+    proved require kept_charging
+
     is_own_answer = member_answers(before, after, tx.user_id)
     kept_answer = tx.keeps_rule("only the departing member answers a charge", is_own_answer)
     proved require kept_answer

@@ -1,5 +1,5 @@
 // The stored data. rules.stet has the rules that every change to it has to follow.
-part rules, rules/charges, rules/duties, rules/records, rules/settlements
+part rules, rules/charges, rules/duties, rules/move_outs, rules/records, rules/settlements
 
 import time { Date }
 import server/saved_state { Tx }

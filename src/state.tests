@@ -137,7 +137,8 @@ test "damage found before a move-in is on the starting record" {
     ("2027-03-01", 4, true),
   ] {
     report = hall_report(spots(:scratch, count, 0))
-    before = ann_moves_in(moved_in_on)
+    var before = ann_moves_in(moved_in_on)
+    before.move_outs.put("anns", MoveOut { moves_out_on: date("2027-03-01"), inspectors: ["ines"] })
     allowed = who_may(before, state => state.room_reports.put(("anns", "hall"), report))
     expect allowed.has("ines") == is_allowed
   }
@@ -145,7 +146,8 @@ test "damage found before a move-in is on the starting record" {
 
 test "nobody inspects their own home" {
   report = RoomReport { findings: Map(), removal_cents: Map() }
-  var before = cooperative()
+  var before = inspected()
+  before.change_move_out(it => it.inspectors = ["ann", "bo", "ines", "kai", "office"])
   expect who_may(before, state => state.room_reports.put(("anns", "hall"), report)) == ["ines"]
   before.posts.put("ann", :inspector)
   expect who_may(before, state => state.room_reports.put(("anns", "hall"), report)) == ["ines"]
@@ -189,6 +191,30 @@ fn new_scratch() -> Charge { damage(floor().defects, spots(:scratch, 4, 1_600)) 
 
 fn State.charge(edit self, id: Str, take charge: Charge) { @charges.put(("anns", id), charge) }
 
+fn State.change_move_out(edit self, change: fn(edit MoveOut)) {
+  expect @move_outs.update("anns", change)
+}
+
+// Closes Ann's inspection as the route would.
+fn State.close(edit self) {
+  @charge("floor", new_scratch())
+  @charge("shelf", removal(700))
+  @change_move_out(it => it.closed_at = this_morning())
+}
+
+fn who_may_close_with(before: State, id: Str, charge: Charge) -> List<Text> {
+  who_may(before, state => {
+    state.close()
+    state.charge(id, charge)
+  })
+}
+
+fn closed() -> State {
+  var state = inspected()
+  state.close()
+  state
+}
+
 const reported = "a charge is for what was reported"
 const fair = "a charge is only for what's the member's"
 
@@ -208,8 +234,7 @@ test "a charge has the findings or the estimate that the inspector reported" {
 }
 
 test "a charge keeps its findings, its split and its amount" {
-  var before = inspected()
-  before.charge("floor", new_scratch())
+  before = closed()
   for changed in [
     Charge { ..new_scratch(), basis: damage(floor().defects, spots(:scratch, 5, 1_000)).basis },
     Charge { ..new_scratch(), basis: damage(Map(), spots(:scratch, 4, 1_600)).basis },
@@ -227,7 +252,7 @@ test "a charge keeps its findings, its split and its amount" {
 test "damage is charged neither for earlier scratches nor for age" {
   for (cents, is_allowed) in [(100, true), (400, false), (1_600, false)] {
     charge = Charge { ..new_scratch(), assessed_cents: cents }
-    expect who_may(inspected(), state => state.charge("floor", charge)).has("ines") == is_allowed
+    expect who_may_close_with(inspected(), "floor", charge).has("ines") == is_allowed
   }
 
   found = spots(:scratch, 4, 1_600)
@@ -251,7 +276,7 @@ test "a member who never moved in gets neither damage nor what an inspector find
     (excused, charged) = (damage(found, found, "2027-02-20"), damage(Map(), found, "2027-02-20"))
     expect excused.assessed_cents == 0 and charged.assessed_cents == 100
     for charge in [excused, charged] {
-      allowed = who_may(before, state => state.charge("floor", charge))
+      allowed = who_may_close_with(before, "floor", charge)
       expect allowed.has("ines") == (has_moved_in == (charge == charged))
     }
   }
@@ -259,13 +284,83 @@ test "a member who never moved in gets neither damage nor what an inspector find
 
 test "a removal is only charged to the one who's responsible, and its amount then stays" {
   var before = inspected()
-  expect who_may(before, state => state.charge("shelf", removal(700))).has("ines")
+  expect who_may_close_with(before, "shelf", removal(700)).has("ines")
   renamed = Charge { ..removal(700), name: "Kitchen" }
   expect breaks(fair, "ines", before, state => state.charge("shelf", renamed))
   before.alterations.put(("flat", "shelf"), shelf(:cooperative))
+  expect who_may_close_with(before, "shelf", removal(700)) == []
+  expect who_may(closed(), state => state.charge("shelf", removal(701))) == []
+}
+
+fn bo_is_next() -> records.Incoming {
+  records.Incoming { member: "bo", moves_in_on: date("2027-04-01") }
+}
+
+fn who_may_edit_move_out(before: State, change: fn(edit MoveOut)) -> List<Text> {
+  who_may(before, state => state.change_move_out(change))
+}
+
+fn State.cancel(edit self) {
+  @move_outs.remove("anns")
+  @room_reports.remove(("anns", "hall"))
+}
+
+test "only the office schedules a move-out" {
+  opened = MoveOut { moves_out_on: date("2027-03-01") }
+  expect who_may(cooperative(), state => state.move_outs.put("anns", opened)) == ["office"]
+  expect who_may(cooperative(), state => state.move_outs.put("nobodys", opened)) == []
+  expect who_may(inspected(), state => state.cancel()) == ["office"]
+  expect who_may_edit_move_out(inspected(), it => it.incoming = bo_is_next()) == ["office"]
+  expect who_may_edit_move_out(inspected(), it => it.moves_out_on = date("2020-01-01"))
+    == ["office"]
+  expect who_may_edit_move_out(inspected(), it => it.moves_out_on = date("2019-12-31")) == []
+}
+
+test "a closed inspection stays as it is" {
+  expect who_may_edit_move_out(closed(), it => it.moves_out_on = date("2027-02-28")) == []
+  expect who_may_edit_move_out(closed(), it => it.closed_at = none) == []
+  expect who_may_edit_move_out(closed(), it => it.closed_at = Moment.epoch()) == []
+  expect who_may_edit_move_out(closed(), it => it.inspectors.push("kai")) == []
+  expect who_may(closed(), state => state.cancel()) == []
+  other = hall_report(spots(:burn, 1, 0))
+  expect who_may(closed(), state => state.room_reports.put(("anns", "hall"), other)) == []
+
+  var before = closed()
+  expect who_may_edit_move_out(before, it => it.incoming = bo_is_next()) == ["office"]
+  before.settlements.put("anns", Settlement { settled_at: Moment.epoch(), repairs: [] })
+  expect who_may_edit_move_out(before, it => it.incoming = bo_is_next()) == []
+}
+
+test "whoever inspects is on the list" {
+  expect who_may_edit_move_out(inspected(), it => it.inspectors = ["kai"]) == []
+  expect who_may(inspected(), state => state.move_outs.remove("anns")) == []
+  expect who_may(inspected(), state => state.room_reports.remove(("anns", "hall"))) == []
+
+  var before = inspected()
+  before.posts.put("bo", :inspector)
+  other = hall_report(spots(:burn, 1, 0))
+  expect who_may(before, state => state.room_reports.put(("anns", "hall"), other)) == ["ines"]
+  expect who_may(before, state => state.close()) == ["ines"]
+}
+
+test "an uninvolved inspector closes and charges" {
+  var before = inspected()
+  for member in ["ann", "bo"] { before.posts.put(member, :inspector) }
+  before.change_move_out(it => {
+    it.incoming = bo_is_next()
+    it.inspectors = ["ann", "bo", "ines", "kai", "office"]
+  })
+
+  expect who_may(before, state => state.close()) == ["ines"]
   expect who_may(before, state => state.charge("shelf", removal(700))) == []
-  before.charge("shelf", removal(700))
-  expect who_may(before, state => state.charge("shelf", removal(701))) == []
+  expect breaks("an uninvolved inspector closes", "ines", before, state => {
+    state.close()
+    state.change_move_out(it => it.closed_at = this_morning() - 24h)
+  })
+
+  before.change_move_out(it => it.moves_out_on = date("2027-03-02"))
+  tomorrows = damage(floor().defects, spots(:scratch, 4, 1_600), "2027-03-02")
+  expect who_may_close_with(before, "floor", tomorrows) == []
 }
 
 // Returns who may replace a charge for Ann's shelf.
@@ -278,7 +373,7 @@ fn who_may_change(start: State, was: Charge, now: Charge) -> List<Text> {
 test "only the departing member answers a charge" {
   accepted = Charge { ..removal(700), answer: :accepted }
   expect who_may_change(inspected(), removal(700), accepted) == ["ann"]
-  expect who_may(inspected(), state => state.charges.put(("anns", "shelf"), accepted)) == ["ann"]
+  expect who_may_close_with(inspected(), "shelf", accepted) == []
 }
 
 fn decided(charge: Charge, cents: records.Cents) -> Charge {

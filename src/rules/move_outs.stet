@@ -1,0 +1,76 @@
+// The rules about a move-out and its inspection. What a charge comes to, and who may decide it,
+// rest on these.
+part of state
+
+// Only the office opens or cancels a move-out, sets its date or names the incoming member. It can't
+// make out afterwards that someone never moved in.
+fn office_schedules(before: State, after: State, role: Role, today: Date) -> Bool {
+  after.move_outs.all_changes(before.move_outs, (id, was, now) => {
+    if was?.moves_out_on == now?.moves_out_on {
+      return was?.incoming == now?.incoming or role == :office
+    }
+
+    day = now?.moves_out_on else return role == :office
+    tenancy = before.tenancies.get(id) else return false
+    role == :office and (day >= tenancy.moved_in_on or day >= today)
+  })
+}
+
+// After the closing, only the incoming member can change, and that only until the settlement.
+fn closing_stays(before: State, after: State) -> Bool {
+  move_outs_stay = after.move_outs.all_changes(before.move_outs, (id, was, now) => {
+    if after.settlements.has(id) { return false }
+    first = was else return true
+    if first.closed_at is none { return true }
+
+    second = now else return false
+    second.moves_out_on == first.moves_out_on
+      and second.closed_at == first.closed_at
+      and second.inspectors == first.inspectors
+  })
+
+  move_outs_stay and after.room_reports.all_changes(before.room_reports, ((id, _), _, _) => {
+    after.move_outs.get(id)?.closed_at is none
+  })
+}
+
+// The list only starts afresh when the move-out is canceled, and all of its reports go with it.
+fn lists_inspectors(before: State, after: State, user: Str) -> Bool {
+  nobody_leaves = after.move_outs.all_changes(before.move_outs, (id, was, now) => {
+    first = was else return true
+    second = now else return after.room_reports.count_under(id) == 0
+    first.inspectors.all(inspector => second.inspectors.has(inspector))
+  })
+
+  nobody_leaves and after.room_reports.all_changes(before.room_reports, ((id, _), _, now) => {
+    if now is none { not after.move_outs.has(id) } else { is_listed(after, id, user) }
+  })
+}
+
+fn is_listed(state: State, tenancy: Str, user: Str) -> Bool {
+  state.move_outs.get(tenancy) is some(move_out) and move_out.inspectors.any(id => id == user)
+}
+
+fn is_closing(before: State, after: State, tenancy: Str) -> Bool {
+  before.move_outs.get(tenancy)?.closed_at is none
+    and after.move_outs.get(tenancy)?.closed_at is not none
+}
+
+// The time of the closing starts the 14 days to answer the charges.
+fn inspector_closes(before: State, after: State, user: Str, role: Role, time: Moment) -> Bool {
+  after.move_outs.all_changes(before.move_outs, (id, _, now) => {
+    move_out = now else return true
+    if not is_closing(before, after, id) { return true }
+    role == :inspector
+      and not before.is_party(user, id)
+      and is_listed(after, id, user)
+      and move_out.closed_at == time
+      and move_out.moves_out_on <= calendar.date_of(time)
+  })
+}
+
+fn closing_charges(before: State, after: State) -> Bool {
+  after.charges.all_changes(before.charges, ((tenancy, _), was, _) => {
+    was is not none or is_closing(before, after, tenancy)
+  })
+}
