@@ -98,9 +98,13 @@ pub State is saved_state.Stored {
     kept_answer = tx.keeps_rule("only the departing member answers a charge", is_own_answer)
     proved require kept_answer
 
-    is_heard = committee_decides(before, after, tx.user_id, role)
-    kept_decision = tx.keeps_rule("an uninvolved committee member decides, once", is_heard)
+    is_uninvolved = committee_decides(before, after, tx.user_id, role)
+    kept_decision = tx.keeps_rule("an uninvolved committee member decides, once", is_uninvolved)
     proved require kept_decision
+
+    is_heard = member_is_heard(before, after, tx.now)
+    kept_heard = tx.keeps_rule("a member has 14 days to answer", is_heard)
+    proved require kept_heard
 
     kept_owed = tx.keeps_rule("a member owes only what was agreed", owes_agreed(before, after))
     proved require kept_owed

@@ -370,23 +370,46 @@ fn who_may_change(start: State, was: Charge, now: Charge) -> List<Text> {
   who_may(before, state => state.charges.put(("anns", "shelf"), now))
 }
 
-test "only the departing member answers a charge" {
-  accepted = Charge { ..removal(700), answer: :accepted }
-  expect who_may_change(inspected(), removal(700), accepted) == ["ann"]
-  expect who_may_close_with(inspected(), "shelf", accepted) == []
+fn answered(answer: records.Answer) -> Charge { Charge { ..removal(700), answer } }
+
+fn decided(charge: Charge, cents: records.Cents, by: Str = "kai") -> Charge {
+  Charge { ..charge, decision: records.Decision { by, cents, reason: "Fair." } }
 }
 
-fn decided(charge: Charge, cents: records.Cents) -> Charge {
-  Charge { ..charge, decision: records.Decision { by: "kai", cents, reason: "Fair." } }
+test "only the departing member answers a charge, until it's accepted or decided" {
+  (accepted, contested) = (answered(:accepted), answered(:contested("No.")))
+  expect who_may_change(closed(), removal(700), accepted) == ["ann"]
+  expect who_may_change(closed(), contested, accepted) == ["ann"]
+  expect who_may_close_with(inspected(), "shelf", accepted) == []
+  expect who_may_change(closed(), accepted, contested) == []
+  expect who_may_change(closed(), decided(contested, 1), decided(accepted, 1)) == []
+}
+
+fn closed_ago(time: Duration) -> State {
+  var state = closed()
+  state.change_move_out(it => it.closed_at = this_morning() - time)
+  state
 }
 
 test "an uninvolved committee member decides, once" {
-  var start = inspected()
-  for member in ["ann", "ines"] { start.posts.put(member, :committee) }
-  (open, accepted) = (removal(700), Charge { ..removal(700), answer: :accepted })
+  var start = closed_ago(24h * 14)
+  start.change_move_out(it => it.incoming = bo_is_next())
+  for member in ["ann", "bo", "ines"] { start.posts.put(member, :committee) }
+  (open, accepted) = (removal(700), answered(:accepted))
   expect who_may_change(start, open, decided(open, 1)) == ["kai"]
+  for by in ["ann", "bo", "ines", "office"] {
+    expect who_may_change(start, open, decided(open, 1, by)) == []
+  }
+
   expect who_may_change(start, decided(open, 1), decided(open, 2)) == []
   expect who_may_change(start, accepted, decided(accepted, 1)) == []
+}
+
+test "a member has 14 days to answer" {
+  (open, contested) = (removal(700), answered(:contested("No.")))
+  expect who_may_change(closed_ago(24h * 14 - 1ms), open, decided(open, 1)) == []
+  expect who_may_change(closed_ago(24h * 14), open, decided(open, 1)) == ["kai"]
+  expect who_may_change(closed(), contested, decided(contested, 1)) == ["kai"]
 }
 
 test "a duty passes to a member only after their own consent" {

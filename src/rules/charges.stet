@@ -52,10 +52,12 @@ fn is_fair(before: State, after: State) -> Bool {
   })
 }
 
+// Accepting a charge is final, and so is a decision.
 fn member_answers(before: State, after: State, user: Str) -> Bool {
   after.charges.all_changes(before.charges, ((tenancy, _), was, now) => {
-    (was?.answer else :unanswered) == (now?.answer else :unanswered)
-      or before.tenancies.get(tenancy)?.member == user
+    answer = was?.answer else :unanswered
+    if answer == (now?.answer else :unanswered) { return true }
+    before.tenancies.get(tenancy)?.member == user and answer != :accepted and was?.decision is none
   })
 }
 
@@ -65,8 +67,18 @@ fn committee_decides(before: State, after: State, user: Str, role: Role) -> Bool
     was is some(open)
       and open.decision is none
       and open.answer != :accepted
+      and now?.decision?.by == user
       and role == :committee
       and not before.is_party(user, tenancy)
       and not before.has_inspected(user, tenancy)
+  })
+}
+
+// This doesn't call standing.stet, or a mistake there would change the rule along with the routes.
+fn member_is_heard(before: State, after: State, time: Moment) -> Bool {
+  after.charges.all_changes(before.charges, ((tenancy, _), was, now) => {
+    if was?.decision == now?.decision { return true }
+    closed_at = before.move_outs.get(tenancy)?.closed_at else return false
+    was?.answer is some(:contested(_)) or time >= closed_at + 24h * 14
   })
 }
