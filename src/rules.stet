@@ -106,8 +106,12 @@ pub State is saved_state.Stored {
     kept_heard = tx.keeps_rule("a member has 14 days to answer", is_heard)
     proved require kept_heard
 
-    kept_owed = tx.keeps_rule("a member owes only what was agreed", owes_agreed(before, after))
+    kept_owed = tx.keeps_rule("a member owes just what was agreed", owes_agreed(before, after))
     proved require kept_owed
+
+    is_complete = office_settles_all(before, after, role)
+    kept_complete = tx.keeps_rule("the office settles every charge at once", is_complete)
+    proved require kept_complete
 
     kept_settled = tx.keeps_rule("a settlement never changes", settlement_stays(before, after))
     proved require kept_settled

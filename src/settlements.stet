@@ -42,7 +42,23 @@ fn settle(caller: SignedIn<Text>, request: Request, tenancy: Str) -> Response {
 }
 
 fn fix_amounts(edit state: State, tenancy: Str) {
-  for (_, id) in state.charges.all().under(tenancy).keys() {
+  claim if succeeds {
+    every id: Text {
+      state.charges.row((tenancy, id)) is none or state.lines.row((tenancy, id)) is not none
+    }
+  }
+
+  claim every key: (Text, Text) {
+    key.0 == tenancy or state.lines.row(key) == (old state).lines.row(key)
+  }
+
+  keys = state.charges.all().under(tenancy).keys()
+  for done, (_, id) in keys {
+    invariant every key in keys[..done] { state.lines.row(key) is not none }
+    invariant every key: (Text, Text) {
+      key.0 == tenancy or state.lines.row(key) == (old state).lines.row(key)
+    }
+
     charge = state.charges.get((tenancy, id)) else panic("it was just listed")
     status = state.status_now(tenancy, id, charge)
     owed_cents = standing.owed(charge, status)

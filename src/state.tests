@@ -425,27 +425,90 @@ test "a duty passes to a member only after their own consent" {
   expect who_may(before, state => state.alterations.put(key, shelf(:member("kai")))) == []
 }
 
-test "a member owes only what was agreed" {
-  key = ("anns", "shelf")
-  accepted = Charge { ..removal(700), answer: :accepted }
-  for (charge, agreed) in [(removal(700), 0), (accepted, 700), (decided(removal(700), 300), 300)] {
-    var before = inspected()
-    before.charges.put(key, charge)
+// Ann has accepted both of her charges.
+fn agreed() -> State {
+  var state = closed()
+  state.charge("floor", Charge { ..new_scratch(), answer: :accepted })
+  state.charge("shelf", answered(:accepted))
+  state
+}
+
+// Settles Ann's move-out as the route would.
+fn State.settle(edit self) {
+  @lines.put(("anns", "floor"), Line { status: :accepted, owed_cents: 100 })
+  @lines.put(("anns", "shelf"), Line { status: :accepted, owed_cents: 700 })
+  @settlements.put("anns", Settlement { settled_at: this_morning(), repairs: [] })
+}
+
+// Returns each line that the office could settle the shelf with.
+fn lines_allowed(charge: Charge, alteration: Alteration?) -> List<(Status, Int)> {
+  var before = agreed(), allowed = List<(Status, Int)>()
+  before.charge("shelf", charge)
+  before.alterations.remove(("flat", "shelf"))
+  if alteration is some(there) { before.alterations.put(("flat", "shelf"), there) }
+  for status in Status.all {
     for owed_cents in [0, 300, 700, 701] {
-      allowed =
-        who_may(before, state => state.lines.put(key, Line { status: :accepted, owed_cents }))
-      expect allowed.has("office") == (owed_cents == 0 or owed_cents == agreed)
+      refused = refusal("office", before, state => {
+        state.settle()
+        state.lines.put(("anns", "shelf"), Line { status, owed_cents })
+      })
+
+      if refused is none { allowed.push((status, owed_cents)) }
     }
   }
+
+  allowed
+}
+
+test "a member owes just what was agreed" {
+  (hers, accepted, contested) =
+    (shelf(:member("ann")), answered(:accepted), answered(:contested("No.")))
+  expect lines_allowed(removal(700), hers) == []
+  expect lines_allowed(contested, hers) == []
+  expect lines_allowed(accepted, hers) == [(:accepted, 700)]
+  expect lines_allowed(decided(contested, 300), hers) == [(:decided, 300)]
+  expect lines_allowed(decided(accepted, 300), hers) == [(:decided, 300)]
+  expect lines_allowed(removal(0), hers) == [(:nothing_owed, 0)]
+
+  for charge in [removal(700), accepted, decided(contested, 300)] {
+    expect lines_allowed(charge, none) == [(:removed, 0)]
+    expect lines_allowed(charge, shelf(:cooperative)) == [(:may_stay, 0)]
+    expect lines_allowed(charge, Alteration { ..hers, adopter: "bo" }) == [(:adopted, 0)]
+  }
+
+  // No alteration has the floor's id, but that doesn't let her off.
+  expect breaks("owes just what was agreed", "office", agreed(), state => {
+    state.settle()
+    state.lines.put(("anns", "floor"), Line { status: :removed, owed_cents: 0 })
+  })
+}
+
+test "the office settles every charge at once" {
+  expect who_may(agreed(), state => state.settle()) == ["office"]
+  for id in ["floor", "shelf"] {
+    expect breaks("settles every charge", "office", agreed(), state => {
+      state.settle()
+      state.lines.remove(("anns", id))
+    })
+  }
+
+  expect breaks("settles every charge", "office", inspected(), state => {
+    state.settle()
+    state.lines.clear()
+  })
 }
 
 test "a settlement never changes" {
   key = ("anns", "shelf")
-  var before = inspected()
-  before.charges.put(key, removal(700))
-  before.settlements.put("anns", Settlement { settled_at: Moment.epoch(), repairs: [] })
+  var before = agreed()
+  line = Line { status: :accepted, owed_cents: 700 }
+  expect who_may(before, state => state.lines.put(key, line)) == []
+
+  before.settle()
   expect who_may(before, state => state.settlements.remove("anns")) == []
+  expect who_may(before, state => state.lines.remove(key)) == []
+  expect who_may_change(before, removal(700), answered(:accepted)) == []
+  before.alterations.remove(("flat", "shelf"))
   expect who_may(before, state => state.lines.put(key, Line { status: :removed, owed_cents: 0 }))
     == []
-  expect who_may_change(before, removal(700), Charge { ..removal(700), answer: :accepted }) == []
 }

@@ -2,20 +2,58 @@
 part of state
 
 fn owes_agreed(before: State, after: State) -> Bool {
-  after.lines.all_changes(before.lines, (key, _, now) => {
+  after.lines.all_changes(before.lines, ((tenancy, id), _, now) => {
     line = now else return true
-    charge = before.charges.get(key) else return false
-    agreed = match charge.decision {
-      some(decision) => decision.cents
-      none => if charge.answer == :accepted { charge.assessed_cents } else { 0 }
-    }
-
-    line.owed_cents == 0 or (line.owed_cents == agreed and agreed <= charge.assessed_cents)
+    charge = before.charges.get((tenancy, id)) else return false
+    apartment = before.tenancies.get(tenancy)?.apartment else return false
+    line.owed_cents <= charge.assessed_cents
+      and is_outcome_of(line, charge, before.alterations.get((apartment, id)))
   })
+}
+
+// No line fits a charge that's still open. This doesn't call standing.stet, or a mistake there
+// would change the rule along with the route.
+fn is_outcome_of(line: Line, charge: Charge, alteration: Alteration?) -> Bool {
+  is_waived = charge.basis == :removal and match alteration {
+    some(there) => there.responsible == :cooperative or there.adopter is not none
+    none => true
+  }
+
+  if is_waived {
+    return line.owed_cents == 0 and match line.status {
+      :removed => alteration is none
+      :may_stay => alteration?.responsible == :cooperative
+      :adopted => alteration?.adopter is not none
+      else => false
+    }
+  }
+
+  match line.status {
+    :nothing_owed => charge.assessed_cents == 0
+    :decided => charge.decision?.cents == line.owed_cents
+    :accepted => charge.answer == :accepted
+      and charge.decision is none
+      and line.owed_cents == charge.assessed_cents
+    else => false
+  }
+}
+
+// Every charge gets its line, so one that's still open holds up the settlement.
+fn office_settles_all(before: State, after: State, role: Role) -> Bool {
+  after.settlements.all_changes(before.settlements, (tenancy, was, _) => {
+    if was is not none { return true }
+    role == :office
+      and before.move_outs.get(tenancy)?.closed_at is not none
+      and before.charges.all().under(tenancy).keys().all(key => after.lines.has(key))
+  })
+}
+
+fn is_settling(before: State, after: State, tenancy: Str) -> Bool {
+  after.settlements.has(tenancy) and not before.settlements.has(tenancy)
 }
 
 fn settlement_stays(before: State, after: State) -> Bool {
   after.settlements.all_old_rows(before.settlements, _ => false)
-    and after.lines.all_changes(before.lines, (key, _, _) => not before.settlements.has(key.0))
-    and after.charges.all_changes(before.charges, (key, _, _) => not before.settlements.has(key.0))
+    and after.lines.all_changes(before.lines, (key, _, _) => is_settling(before, after, key.0))
+    and after.charges.all_changes(before.charges, (key, _, _) => not after.settlements.has(key.0))
 }
