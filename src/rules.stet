@@ -41,7 +41,9 @@ pub State is saved_state.Stored {
     kept_tenancy = tx.keeps_rule("a tenancy is never rewritten", tenancy_stays)
     proved require kept_tenancy
 
-    tx.guard_rule("a starting record has all that was on record", starts_whole(before, after))
+    kept_whole =
+      tx.keeps_rule("a starting record has all that was on record", starts_whole(before, after))
+    proved require kept_whole
 
     kept_record =
       tx.keeps_rule("a starting record never loses anything", record_stays(before, after))

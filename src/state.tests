@@ -85,15 +85,42 @@ test "a tenancy is never rewritten" {
   expect who_may(cooperative(), state => state.tenancies.put("anns", tenancy_of("bo"))) == []
 }
 
-test "a starting record has all that was on record" {
-  for (fixture, is_allowed) in [(floor(), true), (Fixture { ..floor(), defects: Map() }, false)] {
-    allowed = who_may(cooperative(), state => {
-      state.tenancies.put("bos", tenancy_of("bo"))
-      state.starting_fixtures.put(("bos", "floor"), fixture)
-    })
-
-    expect allowed.has("office") == is_allowed
+// Lets the flat to a member as the route would.
+fn State.let_to(edit self, id: Str, take tenancy: Tenancy) {
+  @tenancies.put(id, tenancy)
+  @current_tenancies.put("flat", id)
+  @starting_fixtures.put((id, "floor"), floor())
+  if @alterations.get(("flat", "shelf")) is some(there) {
+    @starting_alterations.put((id, "shelf"), there)
   }
+}
+
+// Nobody has lived in the flat yet.
+fn vacant() -> State {
+  var state = State { posts: cooperative().posts, apartments: cooperative().apartments }
+  state.fixtures.put(("flat", "floor"), floor())
+  state.alterations.put(("flat", "shelf"), shelf(:cooperative))
+  state
+}
+
+fn is_refused_as_incomplete(spoil: fn(edit State)) -> Bool {
+  breaks("a starting record has all that was on record", "office", vacant(), state => {
+    state.let_to("bos", tenancy_of("bo"))
+    spoil(edit state)
+  })
+}
+
+test "a starting record has all that was on record" {
+  expect who_may(vacant(), state => state.let_to("bos", tenancy_of("bo"))).has("office")
+
+  floor_key = ("bos", "floor")
+  shelf_key = ("bos", "shelf")
+  unmarked = Fixture { ..floor(), defects: Map() }
+  expect is_refused_as_incomplete(state => state.starting_fixtures.put(floor_key, unmarked))
+  expect is_refused_as_incomplete(state => state.starting_fixtures.remove(floor_key))
+  expect is_refused_as_incomplete(state => state.starting_alterations.remove(shelf_key))
+  his = shelf(:member("bo"))
+  expect is_refused_as_incomplete(state => state.starting_alterations.put(shelf_key, his))
 }
 
 test "a starting record never loses anything" {

@@ -20,18 +20,45 @@ pub fn add_routes(edit router: http.Router<Text>) {
 
 // Begins a tenancy, whose starting record is what's on record for the apartment now.
 pub fn begin(edit state: State, id: Str, take tenancy: Tenancy) {
-  for ((_, fixture_id), fixture) in state.fixtures.all().under(tenancy.apartment).to_list() {
-    state.starting_fixtures.insert((id, fixture_id), fixture)
-  }
-
-  for ((_, alteration_id), alteration) in state.alterations.all()
-      .under(tenancy.apartment)
-      .to_list() {
-    state.starting_alterations.insert((id, alteration_id), alteration)
-  }
-
+  copy_fixtures(edit state, id, tenancy.apartment)
+  copy_alterations(edit state, id, tenancy.apartment)
   state.current_tenancies.insert(tenancy.apartment, id)
   state.tenancies.insert(id, tenancy)
+}
+
+fn copy_fixtures(edit state: State, tenancy: Str, apartment: Str) {
+  claim every id: Text {
+    state.fixtures.row((apartment, id)) is none
+      or identical(state.starting_fixtures.row((tenancy, id)), state.fixtures.row((apartment, id)))
+  }
+
+  rows = state.fixtures.all().under(apartment).to_list()
+  for done, ((_, id), fixture) in rows {
+    invariant every (key, row) in rows[..done] {
+      identical(state.starting_fixtures.row((tenancy, key.1)), some(row))
+    }
+
+    state.starting_fixtures.insert((tenancy, id), fixture)
+  }
+}
+
+fn copy_alterations(edit state: State, tenancy: Str, apartment: Str) {
+  claim every id: Text {
+    state.alterations.row((apartment, id)) is none
+      or identical(
+        state.starting_alterations.row((tenancy, id)),
+        state.alterations.row((apartment, id)),
+      )
+  }
+
+  rows = state.alterations.all().under(apartment).to_list()
+  for done, ((_, id), alteration) in rows {
+    invariant every (key, row) in rows[..done] {
+      identical(state.starting_alterations.row((tenancy, key.1)), some(row))
+    }
+
+    state.starting_alterations.insert((tenancy, id), alteration)
+  }
 }
 
 data Summary is Json { id: Text, apartment: Text, address: Text, member: Text, moved_in_on: Date }

@@ -18,9 +18,18 @@ fn age_stays(before: State, after: State) -> Bool {
 
 fn starts_whole(before: State, after: State) -> Bool {
   after.tenancies.all_changes(before.tenancies, (id, _, now) => {
-    tenancy = now else return true
-    on_record = before.fixtures.all().under(tenancy.apartment).to_list()
-    on_record.all(((key, fixture)) => after.starting_fixtures.get((id, key.1)) == fixture)
+    apartment = now?.apartment else return true
+    has_fixtures = before.fixtures.all()
+      .under(apartment)
+      .keys()
+      .all(key => after.starting_fixtures.get((id, key.1)) == before.fixtures.get(key))
+
+    // A settlement passes the alterations on in the same change, so these are read afterwards.
+    has_fixtures
+      and after.alterations.all()
+        .under(apartment)
+        .keys()
+        .all(key => after.starting_alterations.get((id, key.1)) == after.alterations.get(key))
   })
 }
 
