@@ -117,5 +117,12 @@ pub State is saved_state.Stored {
 
     kept_settled = tx.keeps_rule("a settlement never changes", settlement_stays(before, after))
     proved require kept_settled
+
+    // Only the tests skip the proofs, as package.stet makes sure.
+    if not tx.skips_proof {
+      proved require if before.is_valid() { after.lets_to_one_at_a_time() }
+      proved require if before.is_valid() { after.rows_have_tenancies() }
+      proved require if before.is_valid() { after.duties_are_current() }
+    }
   }
 }

@@ -70,7 +70,23 @@ fn fix_amounts(edit state: State, tenancy: Str) {
 
 // What the incoming member hasn't adopted goes to the cooperative, which is paid to remove it.
 fn pass_on_alterations(edit state: State, tenancy: Str, apartment: Str) {
-  for (key, alteration) in state.alterations.all().under(apartment).to_list() {
+  claim every key: (Text, Text) {
+    if key.0 == apartment {
+      is_passed_on((old state).alterations.row(key), state.alterations.row(key))
+    } else {
+      state.alterations.row(key) == (old state).alterations.row(key)
+    }
+  }
+
+  rows = state.alterations.all().under(apartment).to_list()
+  for done, (key, alteration) in rows {
+    invariant every (seen, was) in rows[..done] { is_passed_on(was, state.alterations.row(seen)) }
+    invariant every (next, was) in rows[done..] { state.alterations.row(next) == was }
+    invariant every other: (Text, Text) {
+      (other.0 == apartment and (old state).alterations.row(other) is not none)
+        or state.alterations.row(other) == (old state).alterations.row(other)
+    }
+
     if alteration.responsible == :cooperative { continue }
 
     passed_on = match alteration.adopter {
@@ -82,6 +98,16 @@ fn pass_on_alterations(edit state: State, tenancy: Str, apartment: Str) {
     }
 
     state.alterations.put(key, passed_on)
+  }
+}
+
+spec fn is_passed_on(was: Alteration?, now: Alteration?) -> Bool {
+  first = was else return now is none
+  second = now else return false
+  if first.responsible == :cooperative { return second == first }
+  second.adopter is none and match first.adopter {
+    some(adopter) => second.responsible == :member(adopter)
+    none => second.responsible == :cooperative
   }
 }
 

@@ -1,5 +1,11 @@
 // The stored data. rules.stet has the rules that every change to it has to follow.
-part rules, rules/charges, rules/duties, rules/move_outs, rules/records, rules/settlements
+part rules
+part rules/charges
+part rules/duties
+part rules/move_outs
+part rules/records
+part rules/settlements
+part rules/valid
 
 import time { Date }
 import server/saved_state { Tx }
