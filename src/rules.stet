@@ -118,11 +118,23 @@ pub State is saved_state.Stored {
     kept_settled = tx.keeps_rule("a settlement never changes", settlement_stays(before, after))
     proved require kept_settled
 
+    kept_next = tx.keeps_rule("the incoming member moves in next", incoming_moves_in(before, after))
+    proved require kept_next
+
+    // The remaining rules are proved further down, from what rules/valid.stet says of the data.
+    is_newcomers = adopter_moves_in(before, after)
+    tx.guard_rule("a duty passes only to the member who moves in", is_newcomers)
+
+    is_released = leaver_is_released(before, after)
+    tx.guard_rule("a settlement takes every duty off the departing member", is_released)
+
     // Only the tests skip the proofs, as package.stet makes sure.
     if not tx.skips_proof {
       proved require if before.is_valid() { after.lets_to_one_at_a_time() }
       proved require if before.is_valid() { after.rows_have_tenancies() }
       proved require if before.is_valid() { after.duties_are_current() }
+      proved require if before.is_valid() { is_newcomers }
+      proved require if before.is_valid() { is_released }
     }
   }
 }

@@ -448,7 +448,6 @@ test "a duty passes to a member only after their own consent" {
     == []
 
   before.alterations.put(key, adopted)
-  expect who_may(before, state => state.alterations.put(key, shelf(:member("bo")))).has("office")
   expect who_may(before, state => state.alterations.put(key, shelf(:member("kai")))) == []
 }
 
@@ -465,12 +464,24 @@ fn State.settle(edit self) {
   @lines.put(("anns", "floor"), Line { status: :accepted, owed_cents: 100 })
   @lines.put(("anns", "shelf"), Line { status: :accepted, owed_cents: 700 })
   @settlements.put("anns", Settlement { settled_at: this_morning(), repairs: [] })
+  @current_tenancies.remove("flat")
+  _ = @alterations.update(("flat", "shelf"), it => {
+    it.responsible = if it.adopter is some(adopter) { :member(adopter) } else { :cooperative }
+    it.adopter = none
+  })
+
+  if @move_outs.get("anns")?.incoming is some(incoming) {
+    next = Tenancy { ..tenancy_of(incoming.member), moved_in_on: incoming.moves_in_on }
+    @let_to("next", next)
+    _ = @settlements.update("anns", it => it.next_tenancy = "next")
+  }
 }
 
 // Returns each line that the office could settle the shelf with.
 fn lines_allowed(charge: Charge, alteration: Alteration?) -> List<(Status, Int)> {
   var before = agreed(), allowed = List<(Status, Int)>()
   before.charge("shelf", charge)
+  before.change_move_out(it => it.incoming = bo_is_next())
   before.alterations.remove(("flat", "shelf"))
   if alteration is some(there) { before.alterations.put(("flat", "shelf"), there) }
   for status in Status.all {
@@ -538,4 +549,68 @@ test "a settlement never changes" {
   before.alterations.remove(("flat", "shelf"))
   expect who_may(before, state => state.lines.put(key, Line { status: :removed, owed_cents: 0 }))
     == []
+}
+
+// Bo is the incoming member, and someone has consented to taking over the shelf.
+fn adopted_by(adopter: Str) -> State {
+  var state = agreed()
+  state.change_move_out(it => it.incoming = bo_is_next())
+  state.alterations.put(("flat", "shelf"), Alteration { ..shelf(:member("ann")), adopter })
+  state
+}
+
+fn State.hand_over(edit self) {
+  @settle()
+  @lines.put(("anns", "shelf"), Line { status: :adopted, owed_cents: 0 })
+}
+
+test "a duty passes only to the member who moves in" {
+  rule = "only to the member who moves in"
+  expect who_may(adopted_by("bo"), state => state.hand_over()) == ["office"]
+  expect breaks(rule, "office", adopted_by("kai"), state => state.hand_over())
+  expect breaks(rule, "office", adopted_by("bo"), state => {
+    state.alterations.put(("flat", "shelf"), shelf(:member("bo")))
+  })
+}
+
+test "a settlement takes every duty off the departing member" {
+  rule = "takes every duty off"
+  expect breaks(rule, "office", agreed(), state => {
+    state.settle()
+    state.alterations.put(("flat", "shelf"), shelf(:member("ann")))
+  })
+
+  expect breaks(rule, "office", adopted_by("ann"), state => state.hand_over())
+
+  // Ann paid nothing for the shelf because Bo took it over, so it can't fall to the cooperative.
+  expect breaks(rule, "office", adopted_by("bo"), state => {
+    state.hand_over()
+    state.alterations.put(("flat", "shelf"), shelf(:cooperative))
+    state.starting_alterations.put(("next", "shelf"), shelf(:cooperative))
+  })
+}
+
+test "the incoming member moves in next" {
+  rule = "the incoming member moves in next"
+  his = Tenancy { ..tenancy_of("bo"), moved_in_on: bo_is_next().moves_in_on }
+  for other in [
+    Tenancy { ..his, member: "kai" },
+    Tenancy { ..his, apartment: "loft" },
+    Tenancy { ..his, moved_in_on: date("2027-03-01") },
+  ] {
+    expect breaks(rule, "office", adopted_by("bo"), state => {
+      state.hand_over()
+      state.tenancies.put("next", other)
+    })
+  }
+
+  expect breaks(rule, "office", adopted_by("bo"), state => {
+    state.hand_over()
+    _ = state.settlements.update("anns", it => it.next_tenancy = none)
+  })
+
+  expect breaks(rule, "office", agreed(), state => {
+    state.settle()
+    _ = state.settlements.update("anns", it => it.next_tenancy = "anns")
+  })
 }

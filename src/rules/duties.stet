@@ -19,6 +19,31 @@ fn duty_is_agreed(before: State, after: State, role: Role) -> Bool {
   })
 }
 
+// An adopter only takes on the duty in the change that makes the apartment theirs.
+fn adopter_moves_in(before: State, after: State) -> Bool {
+  after.alterations.all_changes(before.alterations, ((apartment, _), was, now) => {
+    (some(first), some(:member(member))) = (was, now?.responsible) else return true
+    if first.responsible == :member(member) { return true }
+
+    next = after.current_tenancies.get(apartment) else return false
+    not before.tenancies.has(next) and after.tenancies.get(next)?.member == member
+  })
+}
+
+// Each alteration ends up with its adopter, or else with the cooperative.
+fn leaver_is_released(before: State, after: State) -> Bool {
+  after.settlements.all_changes(before.settlements, (id, _, _) => {
+    tenancy = before.tenancies.get(id) else return false
+    before.alterations.all().under(tenancy.apartment).keys().all(key => {
+      second = after.alterations.get(key) else return false
+      second.responsible != :member(tenancy.member) and match before.alterations.get(key)?.adopter {
+        some(adopter) => second.responsible == :member(adopter)
+        none => second.responsible == :cooperative
+      }
+    })
+  })
+}
+
 // A new alteration is a member's only if they declare it, or it's found after the day on which they
 // really moved in.
 fn spares_newcomers(before: State, after: State, user: Str, today: Date) -> Bool {

@@ -48,6 +48,19 @@ fn office_settles_all(before: State, after: State, role: Role) -> Bool {
   })
 }
 
+fn incoming_moves_in(before: State, after: State) -> Bool {
+  after.settlements.all_changes(before.settlements, (id, _, now) => {
+    settlement = now else return true
+    incoming = before.move_outs.get(id)?.incoming else return settlement.next_tenancy is none
+    next_id = settlement.next_tenancy else return false
+    next = after.tenancies.get(next_id) else return false
+    not before.tenancies.has(next_id)
+      and next.apartment == before.tenancies.get(id)?.apartment
+      and next.member == incoming.member
+      and next.moved_in_on == incoming.moves_in_on
+  })
+}
+
 fn is_settling(before: State, after: State, tenancy: Str) -> Bool {
   after.settlements.has(tenancy) and not before.settlements.has(tenancy)
 }
