@@ -56,13 +56,22 @@ fn drop_incoming(caller: SignedIn<Text>, request: Request, tenancy: Str) -> Resp
 fn set_incoming(edit state: State, tenancy: Str, incoming: Incoming?) {
   var move_out = move_outs.unsettled(state, tenancy)
   if move_out.incoming?.member != incoming?.member {
-    for key in state.alterations.all().under(state.tenancy(tenancy).apartment).keys() {
-      _ = state.alterations.update(key, alteration => { alteration.adopter = none })
-    }
+    end_consents(edit state, state.tenancy(tenancy).apartment)
   }
 
   move_out.incoming = incoming
   state.move_outs.put(tenancy, move_out)
+}
+
+fn end_consents(edit state: State, apartment: Str) {
+  claim every id: Text { state.alterations.row((apartment, id))?.adopter is none }
+
+  keys = state.alterations.all().under(apartment).keys()
+  for done, key in keys {
+    invariant every seen in keys[..done] { state.alterations.row(seen)?.adopter is none }
+
+    _ = state.alterations.update(key, alteration => { alteration.adopter = none })
+  }
 }
 
 // An approved alteration that the departing member would otherwise pay to have removed.

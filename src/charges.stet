@@ -9,7 +9,7 @@ import ./calendar
 import ./fixtures { DefectJson }
 import ./move_outs
 import ./pricing
-import ./records { Charge, Decision, Defects, RoomReport, Split, Status, Tenancy }
+import ./records { Charge, Decision, Defects, Fixture, Kind, RoomReport, Split, Status, Tenancy }
 import ./standing
 import ./state { database, State }
 
@@ -86,14 +86,54 @@ fn charge_for_removals(edit state: State, tenancy: Str, row: Tenancy) {
 
 // What was found protects the next member, whoever ends up paying for it.
 fn put_findings_on_record(edit state: State, tenancy: Str, apartment: Str) {
-  for report in state.room_reports.all().under(tenancy).values() {
-    for id, found in report.findings {
-      var fixture =
-        state.fixtures.get((apartment, id)) else panic("a reported fixture isn't retired")
-      fixture.record_all(found)
-      state.fixtures.put((apartment, id), fixture)
+  claim only_gains(state, old state, apartment)
+  claim every room: Text {
+    if state.room_reports.row((tenancy, room)) is some(report) {
+      every id, found in report.findings { shows(state.fixtures.row((apartment, id)), found) }
     }
   }
+
+  reports = state.room_reports.all().under(tenancy).to_list()
+  for done, (_, report) in reports {
+    invariant only_gains(state, old state, apartment)
+    invariant every (_, seen) in reports[..done] {
+      every id, found in seen.findings { shows(state.fixtures.row((apartment, id)), found) }
+    }
+
+    put_on_record(edit state, apartment, report.findings)
+  }
+}
+
+fn put_on_record(edit state: State, apartment: Str, findings: Map<Text, Defects>) {
+  claim only_gains(state, old state, apartment)
+  claim every id, found in findings { shows(state.fixtures.row((apartment, id)), found) }
+
+  for id, found in findings {
+    invariant only_gains(state, old state, apartment)
+    invariant every seen, defects in findings {
+      _rest.has(seen) or shows(state.fixtures.row((apartment, seen)), defects)
+    }
+
+    var fixture = state.fixtures.get((apartment, id)) else panic("a reported fixture isn't retired")
+    fixture.record_all(found)
+    state.fixtures.put((apartment, id), fixture)
+  }
+}
+
+// Only this apartment's fixtures have changed, and none of them has lost a spot.
+spec fn only_gains(state: State, earlier: State, apartment: Str) -> Bool {
+  every key: (Text, Text) {
+    if key.0 == apartment and earlier.fixtures.row(key) is some(was) {
+      state.fixtures.row(key) is some(now)
+        and every kind: Kind { now.spots(kind) >= was.spots(kind) }
+    } else {
+      identical(state.fixtures.row(key), earlier.fixtures.row(key))
+    }
+  }
+}
+
+spec fn shows(fixture: Fixture?, found: Defects) -> Bool {
+  fixture is some(there) and every kind, defect in found { there.spots(kind) >= defect.count }
 }
 
 fn report_of(state: State, tenancy: Str, room: Str) -> RoomReport {

@@ -37,6 +37,10 @@ pub State is saved_state.Stored {
     kept_age = tx.keeps_rule("a fixture keeps its age, life and price", age_stays(before, after))
     proved require kept_age
 
+    kept_defects =
+      tx.keeps_rule("a defect stays until it's repaired", defects_stay(before, after, role))
+    proved require kept_defects
+
     tenancy_stays = tenancies.all_old_rows(before.tenancies, _ => false)
     kept_tenancy = tx.keeps_rule("a tenancy is never rewritten", tenancy_stays)
     proved require kept_tenancy
@@ -96,6 +100,10 @@ pub State is saved_state.Stored {
     kept_charging = tx.keeps_rule("only a closing makes charges", closing_charges(before, after))
     proved require kept_charging
 
+    kept_findings =
+      tx.keeps_rule("a closing puts its findings on record", keeps_findings(before, after))
+    proved require kept_findings
+
     is_own_answer = member_answers(before, after, tx.user_id)
     kept_answer = tx.keeps_rule("only the departing member answers a charge", is_own_answer)
     proved require kept_answer
@@ -122,6 +130,9 @@ pub State is saved_state.Stored {
     proved require kept_next
 
     // The remaining rules are proved further down, from what rules/valid.stet says of the data.
+    is_excused = notes_new_defects(before, after)
+    tx.guard_rule("a defect that's recorded is on the starting record", is_excused)
+
     is_newcomers = adopter_moves_in(before, after)
     tx.guard_rule("a duty passes only to the member who moves in", is_newcomers)
 
@@ -133,8 +144,10 @@ pub State is saved_state.Stored {
       proved require if before.is_valid() { after.lets_to_one_at_a_time() }
       proved require if before.is_valid() { after.rows_have_tenancies() }
       proved require if before.is_valid() { after.duties_are_current() }
+      proved require if before.is_valid() { is_excused }
       proved require if before.is_valid() { is_newcomers }
       proved require if before.is_valid() { is_released }
+      proved require if before.is_valid() { after.excuses_all_on_record() }
     }
   }
 }

@@ -81,6 +81,48 @@ test "a fixture keeps its age, life and price" {
   }
 }
 
+fn floor_with(defects: Defects) -> Fixture { Fixture { ..floor(), defects } }
+
+fn who_may_put_on_record(before: State, defects: Defects) -> List<Text> {
+  who_may(before, state => state.fixtures.put(("flat", "floor"), floor_with(defects)))
+}
+
+test "a defect stays until it's repaired" {
+  expect who_may_put_on_record(vacant(), Map()) == ["ines"]
+  expect who_may_put_on_record(vacant(), spots(:scratch, 2, 0)) == []
+  expect who_may_put_on_record(vacant(), spots(:burn, 1, 0)) == []
+  expect who_may(vacant(), state => state.fixtures.remove(("flat", "floor"))) == ["office"]
+
+  // A closing that didn't find the scratches again doesn't say that they were repaired.
+  expect breaks("stays until it's repaired", "ines", inspected(), state => {
+    state.close()
+    state.fixtures.put(("flat", "floor"), floor_with(Map()))
+  })
+}
+
+test "a defect that's recorded is on the starting record, until the inspection is closed" {
+  more = spots(:scratch, 5, 0)
+  for before in [ann_moves_in("2027-03-02"), cooperative(), inspected()] {
+    expect who_may_put_on_record(before, more) == []
+    allowed = who_may(before, state => {
+      state.fixtures.put(("flat", "floor"), floor_with(more))
+      state.starting_fixtures.put(("anns", "floor"), floor_with(more))
+    })
+
+    expect allowed.has("ines")
+  }
+
+  for before in [vacant(), closed()] { expect who_may_put_on_record(before, more).has("ines") }
+}
+
+test "a closing puts its findings on record" {
+  expect who_may(inspected(), state => state.close()) == ["ines"]
+  expect breaks("puts its findings on record", "ines", inspected(), state => {
+    state.close()
+    state.fixtures.put(("flat", "floor"), floor())
+  })
+}
+
 test "a tenancy is never rewritten" {
   expect who_may(cooperative(), state => state.tenancies.put("anns", tenancy_of("bo"))) == []
 }
@@ -89,7 +131,7 @@ test "a tenancy is never rewritten" {
 fn State.let_to(edit self, id: Str, take tenancy: Tenancy) {
   @tenancies.put(id, tenancy)
   @current_tenancies.put("flat", id)
-  @starting_fixtures.put((id, "floor"), floor())
+  @starting_fixtures.put((id, "floor"), @fixtures.get(("flat", "floor")) else floor())
   if @alterations.get(("flat", "shelf")) is some(there) {
     @starting_alterations.put((id, "shelf"), there)
   }
@@ -227,6 +269,9 @@ fn State.close(edit self) {
   @charge("floor", new_scratch())
   @charge("shelf", removal(700))
   @change_move_out(it => it.closed_at = this_morning())
+  for kind, defect in @room_reports.get(("anns", "hall"))?.findings.get("floor") else Map() {
+    _ = @fixtures.update(("flat", "floor"), it => it.defects[kind] = defect)
+  }
 }
 
 fn who_may_close_with(before: State, id: Str, charge: Charge) -> List<Text> {

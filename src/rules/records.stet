@@ -16,6 +16,53 @@ fn age_stays(before: State, after: State) -> Bool {
   })
 }
 
+// The routes use `Fixture.spots`. The rules count for themselves, so as not to share its mistakes.
+fn spots_on(fixture: Fixture?, kind: Kind) -> Int {
+  there = fixture else return 0
+  there.defects.get(kind)?.count else 0
+}
+
+// Inspectors also record defects and close inspections, so their role alone doesn't make a loss a
+// repair. A repair strikes one kind from the fixture, and leaves the rest and all move-outs alone.
+fn defects_stay(before: State, after: State, role: Role) -> Bool {
+  after.fixtures.all_changes(before.fixtures, (_, was, now) => {
+    if now is none { return role == :office }
+    if Kind.all.all(kind => spots_on(now, kind) >= spots_on(was, kind)) { return true }
+
+    role == :inspector
+      and Kind.all.count(kind => spots_on(now, kind) != spots_on(was, kind)) == 1
+      and Kind.all.all(
+        kind => spots_on(now, kind) == spots_on(was, kind) or spots_on(now, kind) == 0
+      )
+      and after.move_outs.all_changes(before.move_outs, (_, _, _) => false)
+  })
+}
+
+// Until a member's inspection is closed, all that goes on the apartment's record excuses them.
+fn notes_new_defects(before: State, after: State) -> Bool {
+  after.fixtures.all_changes(before.fixtures, ((apartment, id), was, now) => {
+    tenancy = after.current_tenancies.get(apartment) else return true
+    if after.move_outs.get(tenancy)?.closed_at is not none { return true }
+
+    at_start = after.starting_fixtures.get((tenancy, id))
+    Kind.all.all(kind => spots_on(now, kind) <= max(spots_on(was, kind), spots_on(at_start, kind)))
+  })
+}
+
+// So they reach the next member's starting record, whoever pays for them.
+fn keeps_findings(before: State, after: State) -> Bool {
+  after.move_outs.all_changes(before.move_outs, (id, was, now) => {
+    if was?.closed_at is not none or now?.closed_at is none { return true }
+    apartment = before.tenancies.get(id)?.apartment else return false
+    before.room_reports.all().under(id).to_list().all(((_, report)) => {
+      report.findings.all((fixture, found) => {
+        on_record = after.fixtures.get((apartment, fixture))
+        found.all((kind, defect) => spots_on(on_record, kind) >= defect.count)
+      })
+    })
+  })
+}
+
 fn starts_whole(before: State, after: State) -> Bool {
   after.tenancies.all_changes(before.tenancies, (id, _, now) => {
     apartment = now?.apartment else return true

@@ -3,7 +3,10 @@
 part of state
 
 spec fn State.is_valid(self) -> Bool {
-  @lets_to_one_at_a_time() and @rows_have_tenancies() and @duties_are_current()
+  @lets_to_one_at_a_time()
+    and @rows_have_tenancies()
+    and @duties_are_current()
+    and @excuses_all_on_record()
 }
 
 pub proof fn new_state_is_valid() { claim State {}.is_valid() }
@@ -47,6 +50,18 @@ spec fn State.duties_are_current(self) -> Bool {
             or (@move_outs.row(id) is some(move_out)
               and move_out.closed_at is not none
               and move_out.incoming?.member == alteration.adopter))
+      }
+    }
+  }
+}
+
+// Until their inspection is closed, a member's starting record has every spot that's on the
+// apartment's record, whenever it was put there.
+spec fn State.excuses_all_on_record(self) -> Bool {
+  every key: (Text, Text) {
+    if @current_tenancies.row(key.0) is some(id) and @move_outs.row(id)?.closed_at is none {
+      every kind: Kind {
+        spots_on(@fixtures.row(key), kind) <= spots_on(@starting_fixtures.row((id, key.1)), kind)
       }
     }
   }
