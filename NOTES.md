@@ -63,7 +63,8 @@ There are none.
 - Accepting a charge is final, and so is a decision. Until then a member may answer, even after the
   14 days. The committee can lower a charge but not raise it.
 - The incoming member counts as involved, so they neither inspect nor decide. Nor does anyone decide a
-  dispute whose inspection they had a hand in.
+  dispute whose inspection they had a hand in. That's whoever reported a room, closed it, or recorded a defect
+  or an alteration in the apartment while it was open.
 - The incoming member sees the approved alterations on offer and the estimates for removing them, once
   the inspection is closed. They can withdraw their consent until the settlement, and it ends if the
   office names someone else. The removal's charge then stands again, with the answer that it had.

@@ -5,6 +5,7 @@ import server/http { Created, Reply, Request, Response, SignedIn }
 import server/verbs { Verbs }
 import ./access
 import ./calendar
+import ./move_outs
 import ./records { Alteration, Approval, Name, Party, Room }
 import ./refuse
 import ./state { database }
@@ -56,8 +57,9 @@ fn declare(
     id = tx.new_id()
     var alteration = Alteration { room, name, approval: :may_stay, responsible: :cooperative }
     if state.occupancy(apartment) is some(tenancy) {
-      if writer.is_resident_of(state, apartment)
-          or state.has_lived_there_before(tenancy, calendar.date_of(tx.now)) {
+      is_own = writer.is_resident_of(state, apartment)
+      if not is_own { move_outs.list_inspector(edit state, tenancy, tx.user_id) }
+      if is_own or state.has_lived_there_before(tenancy, calendar.date_of(tx.now)) {
         alteration.approval = :pending
         alteration.responsible = :member(state.tenancy(tenancy).member)
       } else {

@@ -96,3 +96,24 @@ test "when the member accepts as the committee decides, only one of them counts"
     expect outcome == (200, 409, 10_000) or outcome == (409, 200, 1)
   })
 }
+
+test "whoever adds an alteration or a defect to an open inspection doesn't decide its disputes" {
+  with_server(() => {
+    home = scene.studio()
+    case = home.move_out_of(home.ann)
+    ida = scene.appointed(home.office, "ida", "inspector")
+    with_ida = scene.Home { ..home, ines: ida }
+    finds_shelf = each(true, false)
+    shelf = scene.created(home.declare(if finds_shelf { ida } else { home.ann }, "hall", "Shelf"))
+    if not finds_shelf {
+      expect with_ida.record_defect(home.floor, "burn", 1).status() == 200
+    }
+
+    _ = case.inspect("hall", [], [scene.estimate(shelf, 7_000)])
+    _ = case.close()
+    _ = case.contest(home.ann, shelf)
+    give_post(home.office, ida, "committee")
+    expect case.decide(ida, shelf, 7_000).status() == 403
+    expect case.decide(home.kai, shelf, 7_000).status() == 200
+  })
+}

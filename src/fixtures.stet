@@ -6,6 +6,7 @@ import server/http { Created, Reply, Request, Response, SignedIn }
 import server/verbs { Verbs }
 import ./access
 import ./calendar
+import ./move_outs
 import ./records { Cents, Count, Defect, Defects, Fixture, Kind, LifeYears, Name, Note, Room }
 import ./refuse
 import ./state { database }
@@ -128,6 +129,7 @@ fn record_defect(
       var at_start = state.starting_fixtures.get((tenancy, fixture)) else current
       at_start.record(seen.kind, defect)
       state.starting_fixtures.put((tenancy, fixture), at_start)
+      move_outs.list_inspector(edit state, tenancy, tx.user_id)
     }
 
     http.json_of(200, to_json(fixture, current))

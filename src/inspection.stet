@@ -34,18 +34,17 @@ fn record_room(
 ) -> Response {
   database.write(request, caller, (state, tx) => {
     apartment = access.writer_for(state, tx).tenancy_to_inspect(state, tenancy).apartment
-    var move_out = move_outs.at_stage(state, tenancy, :inspecting)
+    _ = move_outs.at_stage(state, tenancy, :inspecting)
     if not state.apartment(apartment).rooms.any(name => name == room) { fail error.not_found() }
 
     findings = checked_findings(state, apartment, room, report.findings)
     removal_cents = checked_estimates(state, apartment, room, report.removals)
+    move_outs.list_inspector(edit state, tenancy, tx.user_id)
     if calendar.date_of(tx.now) < state.tenancy(tenancy).moved_in_on {
       put_on_starting_record(edit state, tenancy, apartment, findings)
     }
 
     state.room_reports.put((tenancy, room), RoomReport { findings, removal_cents })
-    move_out.inspectors.push_unique(tx.user_id)
-    state.move_outs.put(tenancy, move_out)
     http.empty(204)
   })
 }

@@ -30,6 +30,13 @@ pub fn unsettled(state: State, tenancy: Str) -> MoveOut {
   error.found(state.move_outs.get(tenancy))
 }
 
+// If the tenancy's move-out has been opened, this keeps the inspector from deciding its disputes.
+pub fn list_inspector(edit state: State, tenancy: Str, inspector: Str) {
+  var move_out = state.move_outs.get(tenancy) else return
+  move_out.inspectors.push_unique(inspector)
+  state.move_outs.put(tenancy, move_out)
+}
+
 table wrong_stage(stage: Stage) -> error.Error {
   :living     => error.conflict("no move-out has been opened", code: "wrong_stage")
   :inspecting => error.conflict("the inspection hasn't been closed yet", code: "wrong_stage")

@@ -93,6 +93,10 @@ pub State is saved_state.Stored {
     kept_list = tx.keeps_rule("whoever inspects is on the list", are_listed)
     proved require kept_list
 
+    are_all_listed = lists_contributors(before, after, tx.user_id, role)
+    kept_all = tx.keeps_rule("whoever adds to an inspection is on the list", are_all_listed)
+    proved require kept_all
+
     is_closed_well = inspector_closes(before, after, tx.user_id, role, tx.now)
     kept_closing = tx.keeps_rule("an uninvolved inspector closes", is_closed_well)
     proved require kept_closing

@@ -415,6 +415,23 @@ test "whoever inspects is on the list" {
   expect who_may(before, state => state.close()) == ["ines"]
 }
 
+test "whoever adds to an inspection is on the list" {
+  var before = inspected()
+  before.posts.put("bo", :inspector)
+  rule = "whoever adds to an inspection"
+  expect breaks(
+    rule,
+    "bo",
+    before,
+    state => state.alterations.put(("flat", "new"), shelf(:member("ann"))),
+  )
+  expect who_may_give_ann_a_shelf(before) == ["ann", "ines"]
+
+  more = floor_with(spots(:scratch, 5, 0))
+  expect who_may(before, state => state.starting_fixtures.put(("anns", "floor"), more))
+    == ["ines", "office"]
+}
+
 test "an uninvolved inspector closes and charges" {
   var before = inspected()
   for member in ["ann", "bo"] { before.posts.put(member, :inspector) }

@@ -47,6 +47,24 @@ fn lists_inspectors(before: State, after: State, user: Str) -> Bool {
   })
 }
 
+// What's added outside a room report shapes the charges too, so that counts as inspecting.
+fn lists_contributors(before: State, after: State, user: Str, role: Role) -> Bool {
+  lists_finder = after.alterations.all_changes(before.alterations, ((apartment, _), was, _) => {
+    if was is not none { return true }
+    id = before.current_tenancies.get(apartment) else return true
+    move_out = before.move_outs.get(id) else return true
+    move_out.closed_at is not none
+      or before.settlements.has(id)
+      or before.tenancies.get(id)?.member == user
+      or is_listed(after, id, user)
+  })
+
+  lists_finder
+    and after.starting_fixtures.all_changes(before.starting_fixtures, ((id, _), _, _) => {
+      role == :office or not before.move_outs.has(id) or is_listed(after, id, user)
+    })
+}
+
 fn is_listed(state: State, tenancy: Str, user: Str) -> Bool {
   state.move_outs.get(tenancy) is some(move_out) and move_out.inspectors.any(id => id == user)
 }
