@@ -34,7 +34,8 @@ pub State is saved_state.Stored {
     kept_rooms = tx.keeps_rule("an apartment keeps its rooms", rooms_stay(before, after))
     proved require kept_rooms
 
-    kept_age = tx.keeps_rule("a fixture keeps its age, life and price", age_stays(before, after))
+    kept_age =
+      tx.keeps_rule("a fixture keeps its room, name, age, life and price", age_stays(before, after))
     proved require kept_age
 
     kept_defects =
@@ -137,6 +138,9 @@ pub State is saved_state.Stored {
     is_excused = notes_new_defects(before, after)
     tx.guard_rule("a defect that's recorded is on the starting record", is_excused)
 
+    is_outsider = records_impartially(before, after, tx.user_id, role)
+    tx.guard_rule("nobody keeps the record of their own home", is_outsider)
+
     is_newcomers = adopter_moves_in(before, after)
     tx.guard_rule("a duty passes only to the member who moves in", is_newcomers)
 
@@ -149,6 +153,7 @@ pub State is saved_state.Stored {
       proved require if before.is_valid() { after.rows_have_tenancies() }
       proved require if before.is_valid() { after.duties_are_current() }
       proved require if before.is_valid() { is_excused }
+      proved require if before.is_valid() { is_outsider }
       proved require if before.is_valid() { is_newcomers }
       proved require if before.is_valid() { is_released }
       proved require if before.is_valid() { after.excuses_all_on_record() }

@@ -71,8 +71,10 @@ test "an apartment keeps its rooms" {
   expect who_may(cooperative(), state => state.apartments.put("flat", rebuilt)) == []
 }
 
-test "a fixture keeps its age, life and price" {
+test "a fixture keeps its room, name, age, life and price" {
   for changed in [
+    Fixture { ..floor(), room: "bath" },
+    Fixture { ..floor(), name: "Door" },
     Fixture { ..floor(), installed_on: date("2026-03-01") },
     Fixture { ..floor(), life_years: 40 },
     Fixture { ..floor(), replacement_cents: 900_000 },
@@ -220,6 +222,22 @@ test "nobody inspects their own home" {
   expect who_may(before, state => state.room_reports.put(("anns", "hall"), report)) == ["ines"]
   before.posts.put("ann", :inspector)
   expect who_may(before, state => state.room_reports.put(("anns", "hall"), report)) == ["ines"]
+}
+
+test "nobody keeps the record of their own home" {
+  var before = inspected()
+  for member in ["ann", "bo"] { before.posts.put(member, :inspector) }
+  before.change_move_out(it => {
+    it.incoming = bo_is_next()
+    it.inspectors = ["ann", "bo", "ines", "kai", "office"]
+  })
+
+  expect who_may_put_on_record(before, Map()) == ["ines"]
+  expect who_may(before, state => state.alterations.remove(("flat", "shelf"))) == ["ines"]
+  more = floor_with(spots(:scratch, 5, 0))
+  expect who_may(before, state => state.starting_fixtures.put(("anns", "floor"), more)) == ["ines"]
+  expect who_may(before, state => state.fixtures.put(("flat", "door"), floor_with(Map())))
+    == ["office"]
 }
 
 fn spots(kind: Kind, count: records.Count, repair_cents: records.Cents) -> Defects {
@@ -428,8 +446,7 @@ test "whoever adds to an inspection is on the list" {
   expect who_may_give_ann_a_shelf(before) == ["ann", "ines"]
 
   more = floor_with(spots(:scratch, 5, 0))
-  expect who_may(before, state => state.starting_fixtures.put(("anns", "floor"), more))
-    == ["ines", "office"]
+  expect who_may(before, state => state.starting_fixtures.put(("anns", "floor"), more)) == ["ines"]
 }
 
 test "an uninvolved inspector closes and charges" {

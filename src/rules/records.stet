@@ -9,7 +9,9 @@ fn rooms_stay(before: State, after: State) -> Bool {
 
 fn age_stays(before: State, after: State) -> Bool {
   after.fixtures.all_changes(before.fixtures, (_, was, now) => match (was, now) {
-    (some(first), some(second)) => first.installed_on == second.installed_on
+    (some(first), some(second)) => first.room == second.room
+      and first.name == second.name
+      and first.installed_on == second.installed_on
       and first.life_years == second.life_years
       and first.replacement_cents == second.replacement_cents
     else => true
@@ -101,4 +103,31 @@ fn notes_early_findings(before: State, after: State, today: Date) -> Bool {
       found.all((kind, defect) => (at_start.defects.get(kind)?.count else 0) >= defect.count)
     })
   })
+}
+
+// The office only installs and retires fixtures. All else that changes an apartment's record or a
+// starting record is an inspector's, and so is striking an alteration.
+fn records_impartially(before: State, after: State, user: Str, role: Role) -> Bool {
+  of_fixtures = after.fixtures.all_changes(before.fixtures, ((apartment, _), was, now) => {
+    if was is none or now is none {
+      role == :office
+    } else {
+      may_inspect(before, apartment, user, role)
+    }
+  })
+
+  of_alterations = after.alterations.all_changes(before.alterations, ((apartment, _), _, now) => {
+    now is not none or may_inspect(before, apartment, user, role)
+  })
+
+  of_starts = after.starting_fixtures.all_changes(before.starting_fixtures, ((id, _), was, _) => {
+    (was is none and role == :office) or (role == :inspector and not before.is_party(user, id))
+  })
+
+  of_fixtures and of_alterations and of_starts
+}
+
+fn may_inspect(state: State, apartment: Str, user: Str, role: Role) -> Bool {
+  role == :inspector
+    and not (state.current_tenancies.get(apartment) is some(id) and state.is_party(user, id))
 }
