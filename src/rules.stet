@@ -65,6 +65,15 @@ pub State is saved_state.Stored {
     kept_spared = tx.keeps_rule("what's found before a move-in isn't the member's", is_spared)
     proved require kept_spared
 
+    is_assigned = notes_early_alterations(before, after, tx.user_id, today)
+    kept_assigned =
+      tx.keeps_rule("a new alteration is the resident's, or on their starting record", is_assigned)
+    proved require kept_assigned
+
+    kept_approval =
+      tx.keeps_rule("only the office approves, and for good", approval_stays(before, after, role))
+    proved require kept_approval
+
     is_own_consent = consent_is_own(before, after, tx.user_id)
     kept_consent = tx.keeps_rule("nobody consents for someone else", is_own_consent)
     proved require kept_consent

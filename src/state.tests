@@ -190,14 +190,61 @@ fn ann_moves_in(on: Str) -> State {
   state
 }
 
+fn new_shelf(member: Str) -> Alteration {
+  Alteration { ..shelf(:member(member)), approval: :pending }
+}
+
 fn who_may_give_ann_a_shelf(before: State) -> List<Text> {
-  who_may(before, state => state.alterations.put(("flat", "new"), shelf(:member("ann"))))
+  who_may(before, state => state.alterations.put(("flat", "new"), new_shelf("ann")))
 }
 
 test "what's found before a move-in isn't the member's" {
   expect who_may_give_ann_a_shelf(ann_moves_in("2027-03-02")) == ["ann"]
   expect who_may_give_ann_a_shelf(ann_moves_in("2027-03-01")) == ["ann"]
   expect who_may_give_ann_a_shelf(ann_moves_in("2027-02-28")).has("ines")
+}
+
+fn who_may_give_the_cooperative_a_shelf(before: State, is_noted: Bool) -> List<Text> {
+  who_may(before, state => {
+    state.alterations.put(("flat", "new"), shelf(:cooperative))
+    if is_noted {
+      state.starting_alterations.put(("anns", "new"), shelf(:cooperative))
+    }
+  })
+}
+
+test "a new alteration is the resident's, or on their starting record" {
+  allowed = who_may_give_the_cooperative_a_shelf(ann_moves_in("2027-03-01"), is_noted: true)
+  expect allowed.has("ines") and not allowed.has("ann")
+  expect who_may_give_the_cooperative_a_shelf(ann_moves_in("2027-03-01"), is_noted: false) == []
+  expect who_may_give_the_cooperative_a_shelf(ann_moves_in("2027-02-28"), is_noted: true) == []
+
+  expect who_may_give_the_cooperative_a_shelf(closed(), is_noted: false).has("ines")
+  expect who_may_give_ann_a_shelf(closed()) == []
+}
+
+fn who_may_replace_shelf(was: Alteration, now: Alteration) -> List<Text> {
+  var before = cooperative()
+  before.alterations.put(("flat", "shelf"), was)
+  who_may(before, state => state.alterations.put(("flat", "shelf"), now))
+}
+
+test "only the office approves, and for good" {
+  (pending, approved) = (new_shelf("ann"), shelf(:member("ann")))
+  expect who_may_replace_shelf(pending, approved) == ["office"]
+  expect who_may_replace_shelf(pending, Alteration { ..pending, adopter: "bo" }) == []
+  for changed in [
+    pending,
+    Alteration { ..approved, approval: :refused },
+    Alteration { ..approved, name: "Kitchen" },
+    Alteration { ..approved, room: "bath" },
+  ] {
+    expect who_may_replace_shelf(approved, changed) == []
+  }
+
+  for new in [approved, Alteration { ..pending, adopter: "bo" }] {
+    expect who_may(cooperative(), state => state.alterations.put(("flat", "new"), new)) == []
+  }
 }
 
 test "damage found before a move-in is on the starting record" {
@@ -441,7 +488,7 @@ test "whoever adds to an inspection is on the list" {
     rule,
     "bo",
     before,
-    state => state.alterations.put(("flat", "new"), shelf(:member("ann"))),
+    state => state.alterations.put(("flat", "new"), new_shelf("ann")),
   )
   expect who_may_give_ann_a_shelf(before) == ["ann", "ines"]
 
@@ -523,8 +570,7 @@ test "a duty passes to a member only after their own consent" {
   adopted = Alteration { ..shelf(:member("ann")), adopter: "bo" }
   var before = cooperative()
   expect who_may(before, state => state.alterations.put(key, adopted)) == ["bo"]
-  expect who_may(before, state => state.alterations.put(("flat", "new"), shelf(:member("bo"))))
-    == []
+  expect who_may(before, state => state.alterations.put(("flat", "new"), new_shelf("bo"))) == []
 
   before.alterations.put(key, adopted)
   expect who_may(before, state => state.alterations.put(key, shelf(:member("kai")))) == []

@@ -59,6 +59,41 @@ fn spares_newcomers(before: State, after: State, user: Str, today: Date) -> Bool
   })
 }
 
+// The other way round, the cooperative doesn't take on what the resident declares or is found with.
+// What it does take on while they're there goes on their starting record.
+fn notes_early_alterations(before: State, after: State, user: Str, today: Date) -> Bool {
+  after.alterations.all_changes(before.alterations, ((apartment, id), was, now) => {
+    (none, some(found)) = (was, now) else return true
+    tenancy_id = before.current_tenancies.get(apartment) else return true
+    move_out = before.move_outs.get(tenancy_id)
+    if move_out?.closed_at is not none or before.settlements.has(tenancy_id) {
+      return found.responsible == :cooperative
+    }
+
+    if found.responsible != :cooperative { return true }
+    tenancy = before.tenancies.get(tenancy_id) else return false
+    backed_out = move_out is some(set) and set.moves_out_on < tenancy.moved_in_on
+    tenancy.member != user
+      and (today <= tenancy.moved_in_on or backed_out)
+      and after.starting_alterations.get((tenancy_id, id)) == found
+  })
+}
+
+// A member consents to one approved alteration, which can't turn into another or be refused later.
+fn approval_stays(before: State, after: State, role: Role) -> Bool {
+  after.alterations.all_changes(before.alterations, (_, was, now) => {
+    second = now else return true
+    first = was
+      else return second.adopter is none
+        and (second.approval == :pending or second.responsible == :cooperative)
+    second.room == first.room
+      and second.name == first.name
+      and (second.approval == first.approval or role == :office)
+      and (first.approval != :approved or second.approval is :approved | :may_stay)
+      and (second.adopter is none or second.adopter == first.adopter or first.approval == :approved)
+  })
+}
+
 fn consent_is_own(before: State, after: State, user: Str) -> Bool {
   after.alterations.all_changes(before.alterations, (_, was, now) => {
     adopter = now?.adopter else return true
