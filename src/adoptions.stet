@@ -79,41 +79,55 @@ fn is_on_offer(alteration: Alteration) -> Bool {
   alteration.approval == :approved and alteration.responsible is :member(_)
 }
 
-data Offer is Json { id: Text, room: Text, name: Text, removal_cents: Int, is_adopted: Bool }
-data MoveIn is Json { tenancy: Text, address: Text, moves_in_on: Date, offers: List<Offer> }
-data MoveIns is Json { move_ins: List<MoveIn> }
+pub data Offer is Json { id: Text, room: Text, name: Text, removal_cents: Int, is_adopted: Bool }
+pub data MoveIn is Json { tenancy: Text, address: Text, moves_in_on: Date, offers: List<Offer> }
+pub data MoveIns is Json { move_ins: List<MoveIn> }
 
 // This is all that an incoming member sees of the move-out before theirs.
 fn list_move_ins(caller: SignedIn<Text>, request: Request) -> MoveIns {
-  database.read(request, state => {
-    rows = state.move_outs.all_with_key(it => it.incoming, caller.id).to_list()
-    move_ins = rows.filter_map(((tenancy, move_out)) => {
-      if state.stage(tenancy) == :settled { return none }
-      apartment = state.tenancy(tenancy).apartment
-      MoveIn {
-        tenancy,
-        address: state.apartment(apartment).address,
-        moves_in_on: (move_out.incoming else panic("it's indexed by that")).moves_in_on,
-        offers: offers(state, tenancy, apartment),
-      }
-    })
+  database.read(request, state => move_ins_for(state, caller))
+}
 
-    MoveIns { move_ins }
-  })
+pub fn move_ins_for(state: State, caller: SignedIn<Text>) -> MoveIns {
+  MoveIns { move_ins: awaited(state, caller.id).map(tenancy => move_in(state, tenancy)) }
+}
+
+// The tenancies that this member is to follow, and that haven't been settled yet.
+pub fn awaited(state: State, member: Str) -> List<Text> {
+  claim every tenancy in result { state.move_outs.row(tenancy)?.incoming?.member == member }
+
+  named = state.move_outs.all_with_key(it => it.incoming, member).keys()
+  named.filter(tenancy => not state.settlements.has(tenancy))
+}
+
+pub fn move_in(state: State, tenancy: Str) -> MoveIn {
+  apartment = state.tenancy(tenancy).apartment
+  incoming = state.move_outs.get(tenancy)?.incoming else panic("it's indexed by that")
+  MoveIn {
+    tenancy,
+    address: state.apartment(apartment).address,
+    moves_in_on: incoming.moves_in_on,
+    offers: offers(state, tenancy, apartment),
+  }
 }
 
 // There are none until the inspection is closed, so that nobody consents without the estimate.
-fn offers(state: State, tenancy: Str, apartment: Str) -> List<Offer> {
-  state.alterations.all().under(apartment).to_list().filter_map((((_, id), alteration)) => {
-    if not is_on_offer(alteration) { return none }
-    Offer {
+pub fn offers(state: State, tenancy: Str, apartment: Str) -> List<Offer> {
+  rows = state.alterations.all().under(apartment).to_list()
+  on_offer = rows.filter(((_, alteration)) => is_on_offer(alteration))
+
+  // The proof in privacy.stet can follow a read of the charges in `map`, but not in `filter_map`.
+  estimated = on_offer.map((((_, id), alteration)) => {
+    state.charges.get((tenancy, id)).map(charge => Offer {
       id,
       room: alteration.room,
       name: alteration.name,
-      removal_cents: (try state.charges.get((tenancy, id))).assessed_cents,
+      removal_cents: charge.assessed_cents,
       is_adopted: alteration.adopter is not none,
-    }
+    })
   })
+
+  estimated.filter_map(offer => copy offer)
 }
 
 fn adopt(caller: SignedIn<Text>, request: Request, tenancy: Str, alteration: Str) -> Response {

@@ -8,7 +8,7 @@ import ./calendar
 import ./move_outs
 import ./records { Alteration, Approval, Name, Party, Room }
 import ./refuse
-import ./state { database }
+import ./state { database, State }
 
 const max_per_apartment = 200
 
@@ -72,15 +72,17 @@ fn declare(
   })
 }
 
-data Alterations is Json { alterations: List<AlterationJson> }
+pub data Alterations is Json { alterations: List<AlterationJson> }
 
 fn list(caller: SignedIn<Text>, request: Request, apartment: Str) -> Alterations {
-  database.read(request, state => {
-    access.viewer_for(state, caller).must_rent_or_be_staff(state, apartment)
-    _ = error.found(state.apartments.get(apartment))
-    rows = state.alterations.all().under(apartment)
-    Alterations { alterations: rows.map(row => to_json(row.key().1, row.value())) }
-  })
+  database.read(request, state => list_for(state, caller, apartment))
+}
+
+pub fn list_for(state: State, caller: SignedIn<Text>, apartment: Str) -> Alterations {
+  access.viewer_for(state, caller).must_rent_or_be_staff(state, apartment)
+  _ = error.found(state.apartments.get(apartment))
+  rows = state.alterations.all().under(apartment)
+  Alterations { alterations: rows.map(row => to_json(row.key().1, row.value())) }
 }
 
 type Verdict = Approval where it != :pending, "must be refused, approved or may_stay"

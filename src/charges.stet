@@ -177,19 +177,21 @@ pub fn to_json(state: State, tenancy: Str, id: Str, charge: Charge) -> ChargeJso
   }
 }
 
-data Charges is Json { charges: List<ChargeJson> }
+pub data Charges is Json { charges: List<ChargeJson> }
 
-fn charges_json(state: State, tenancy: Str) -> Charges {
-  Charges {
-    charges: state.charges.all()
-      .under(tenancy)
-      .map(row => to_json(state, tenancy, row.key().1, row.value())),
-  }
+pub fn charges_json(state: State, tenancy: Str) -> Charges {
+  charges = state.charges.keys_in(:under(tenancy)).map(key => {
+    to_json(state, tenancy, key.1, state.charges.get(key) else panic("it was just listed"))
+  })
+
+  Charges { charges }
 }
 
 fn list(caller: SignedIn<Text>, request: Request, tenancy: Str) -> Charges {
-  database.read(request, state => {
-    _ = access.viewer_for(state, caller).tenancy_to_read(state, tenancy)
-    charges_json(state, tenancy)
-  })
+  database.read(request, state => list_for(state, caller, tenancy))
+}
+
+pub fn list_for(state: State, caller: SignedIn<Text>, tenancy: Str) -> Charges {
+  _ = access.viewer_for(state, caller).tenancy_to_read(state, tenancy)
+  charges_json(state, tenancy)
 }

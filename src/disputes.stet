@@ -85,22 +85,24 @@ fn decide(
   })
 }
 
-data Dispute is Json { tenancy: Text, address: Text, charges: List<Text> }
-data Disputes is Json { disputes: List<Dispute>, next: Text? }
+pub data Dispute is Json { tenancy: Text, address: Text, charges: List<Text> }
+pub data Disputes is Json { disputes: List<Dispute>, next: Text? }
 
 // The committee's agenda, with the ids of the charges that it may decide now.
 fn list(caller: SignedIn<Text>, request: Request, paging: Paging) -> Disputes {
   now = Clock.now()
-  database.read(request, state => {
-    access.viewer_for(state, caller).must_be_staff()
-    page = state.current_tenancies.all().page(paging.from, paging.limit, (apartment, tenancy) => {
-      disputed = disputed_charges(state, tenancy, now)
-      if disputed.is_empty() { return none }
-      Dispute { tenancy, address: state.apartment(apartment).address, charges: disputed }
-    })
+  database.read(request, state => list_for(state, caller, paging, now))
+}
 
-    Disputes { disputes: page.items, next: page.next }
+pub fn list_for(state: State, caller: SignedIn<Text>, paging: Paging, now: Moment) -> Disputes {
+  access.viewer_for(state, caller).must_be_staff()
+  page = state.current_tenancies.all().page(paging.from, paging.limit, (apartment, tenancy) => {
+    disputed = disputed_charges(state, tenancy, now)
+    if disputed.is_empty() { return none }
+    Dispute { tenancy, address: state.apartment(apartment).address, charges: disputed }
   })
+
+  Disputes { disputes: page.items, next: page.next }
 }
 
 fn disputed_charges(state: State, tenancy: Str, now: Moment) -> List<Text> {

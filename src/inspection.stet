@@ -20,9 +20,9 @@ pub fn add_routes(edit router: http.Router<Text>) {
   router.read("GET /tenancies/:tenancy/move-out/rooms/:room", show_room)
 }
 
-data Finding is Json { fixture: Text, defects: List<DefectJson> }
-data Estimate is Json { alteration: Text, removal_cents: Cents }
-data Report is Json { findings: List<Finding> = [], removals: List<Estimate> = [] }
+pub data Finding is Json { fixture: Text, defects: List<DefectJson> }
+pub data Estimate is Json { alteration: Text, removal_cents: Cents }
+pub data Report is Json { findings: List<Finding> = [], removals: List<Estimate> = [] }
 
 // The inspector records all that they see, old or new. A second report replaces the first.
 fn record_room(
@@ -119,16 +119,18 @@ fn checked_estimates(
 }
 
 fn show_room(caller: SignedIn<Text>, request: Request, tenancy: Str, room: Str) -> Report {
-  database.read(request, state => {
-    _ = access.viewer_for(state, caller).tenancy_to_read(state, tenancy)
-    report = error.found(state.room_reports.get((tenancy, room)))
-    Report {
-      findings: report.findings.map((fixture, defects) => {
-        Finding { fixture, defects: fixtures.defects_json(defects) }
-      }),
-      removals: report.removal_cents.map((alteration, removal_cents) => {
-        Estimate { alteration, removal_cents }
-      }),
-    }
-  })
+  database.read(request, state => report_for(state, caller, tenancy, room))
+}
+
+pub fn report_for(state: State, caller: SignedIn<Text>, tenancy: Str, room: Str) -> Report {
+  _ = access.viewer_for(state, caller).tenancy_to_read(state, tenancy)
+  report = error.found(state.room_reports.get((tenancy, room)))
+  Report {
+    findings: report.findings.map((fixture, defects) => {
+      Finding { fixture, defects: fixtures.defects_json(defects) }
+    }),
+    removals: report.removal_cents.map((alteration, removal_cents) => {
+      Estimate { alteration, removal_cents }
+    }),
+  }
 }

@@ -19,6 +19,7 @@ import ./fixtures
 import ./inspection
 import ./move_outs
 import ./people
+import ./privacy
 import ./repairs
 import ./settlements
 import ./state { database, office_rank }

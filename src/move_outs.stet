@@ -44,7 +44,7 @@ table wrong_stage(stage: Stage) -> error.Error {
   :settled    => error.conflict("the move-out has been settled", code: "wrong_stage")
 }
 
-data Progress is Json {
+pub data Progress is Json {
   stage: Stage,
   moves_out_on: Date,
   rooms_to_inspect: List<Text>,
@@ -94,10 +94,12 @@ fn schedule(caller: SignedIn<Text>, request: Request, tenancy: Str, notice: Noti
 }
 
 fn show(caller: SignedIn<Text>, request: Request, tenancy: Str) -> Progress {
-  database.read(request, state => {
-    _ = access.viewer_for(state, caller).tenancy_to_read(state, tenancy)
-    progress(state, tenancy)
-  })
+  database.read(request, state => progress_for(state, caller, tenancy))
+}
+
+pub fn progress_for(state: State, caller: SignedIn<Text>, tenancy: Str) -> Progress {
+  _ = access.viewer_for(state, caller).tenancy_to_read(state, tenancy)
+  progress(state, tenancy)
 }
 
 // The member is staying after all, so what the inspector has recorded is dropped.

@@ -111,7 +111,7 @@ spec fn is_passed_on(was: Alteration?, now: Alteration?) -> Bool {
   }
 }
 
-data LineJson is Json {
+pub data LineJson is Json {
   charge: Text,
   room: Text,
   name: Text,
@@ -120,7 +120,7 @@ data LineJson is Json {
   owed_cents: Int,
 }
 
-data SettlementJson is Json {
+pub data SettlementJson is Json {
   settled_at: Moment,
   lines: List<LineJson>,
   total_cents: Int,
@@ -128,9 +128,9 @@ data SettlementJson is Json {
   next_tenancy: Text?,
 }
 
-fn to_json(state: State, tenancy: Str) -> SettlementJson {
-  settlement = error.found(state.settlements.get(tenancy))
-  lines = state.lines.all().under(tenancy).to_list().map(((key, line)) => {
+pub fn lines_json(state: State, tenancy: Str) -> List<LineJson> {
+  state.lines.keys_in(:under(tenancy)).map(key => {
+    line = state.lines.get(key) else panic("it was just listed")
     charge = state.charges.get(key) else panic("each line is for a charge")
     LineJson {
       charge: key.1,
@@ -141,7 +141,11 @@ fn to_json(state: State, tenancy: Str) -> SettlementJson {
       owed_cents: line.owed_cents,
     }
   })
+}
 
+fn to_json(state: State, tenancy: Str) -> SettlementJson {
+  settlement = error.found(state.settlements.get(tenancy))
+  lines = lines_json(state, tenancy)
   total_cents = lines.sum(line => line.owed_cents)
   SettlementJson {
     settled_at: settlement.settled_at,
@@ -153,8 +157,10 @@ fn to_json(state: State, tenancy: Str) -> SettlementJson {
 }
 
 fn show(caller: SignedIn<Text>, request: Request, tenancy: Str) -> SettlementJson {
-  database.read(request, state => {
-    _ = access.viewer_for(state, caller).tenancy_to_read(state, tenancy)
-    to_json(state, tenancy)
-  })
+  database.read(request, state => settlement_for(state, caller, tenancy))
+}
+
+pub fn settlement_for(state: State, caller: SignedIn<Text>, tenancy: Str) -> SettlementJson {
+  _ = access.viewer_for(state, caller).tenancy_to_read(state, tenancy)
+  to_json(state, tenancy)
 }

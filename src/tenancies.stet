@@ -61,7 +61,13 @@ fn copy_alterations(edit state: State, tenancy: Str, apartment: Str) {
   }
 }
 
-data Summary is Json { id: Text, apartment: Text, address: Text, member: Text, moved_in_on: Date }
+pub data Summary is Json {
+  id: Text,
+  apartment: Text,
+  address: Text,
+  member: Text,
+  moved_in_on: Date,
+}
 
 fn summary(state: State, id: Str) -> Summary {
   Tenancy { apartment, member, moved_in_on } = state.tenancy(id)
@@ -97,7 +103,7 @@ fn let_apartment(
   })
 }
 
-data Tenancies is Json { tenancies: List<Summary> }
+pub data Tenancies is Json { tenancies: List<Summary> }
 
 fn list_for_apartment(caller: SignedIn<Text>, request: Request, apartment: Str) -> Tenancies {
   database.read(request, state => {
@@ -109,27 +115,31 @@ fn list_for_apartment(caller: SignedIn<Text>, request: Request, apartment: Str) 
 }
 
 fn list_own(caller: SignedIn<Text>, request: Request) -> Tenancies {
-  database.read(request, state => {
-    ids = state.tenancies.all_with_key(it => it.member, caller.id).keys()
-    Tenancies { tenancies: ids.map(id => summary(state, id)) }
-  })
+  database.read(request, state => list_for(state, caller))
 }
 
-data StartingRecord is Json {
+pub fn list_for(state: State, caller: SignedIn<Text>) -> Tenancies {
+  ids = state.tenancies.all_with_key(it => it.member, caller.id).keys()
+  Tenancies { tenancies: ids.map(id => summary(state, id)) }
+}
+
+pub data StartingRecord is Json {
   tenancy: Summary,
   fixtures: List<FixtureJson>,
   alterations: List<AlterationJson>,
 }
 
 fn show_starting_record(caller: SignedIn<Text>, request: Request, tenancy: Str) -> StartingRecord {
-  database.read(request, state => {
-    _ = access.viewer_for(state, caller).tenancy_to_read(state, tenancy)
-    fixture_rows = state.starting_fixtures.all().under(tenancy)
-    alteration_rows = state.starting_alterations.all().under(tenancy)
-    StartingRecord {
-      tenancy: summary(state, tenancy),
-      fixtures: fixture_rows.map(row => fixtures.to_json(row.key().1, row.value())),
-      alterations: alteration_rows.map(row => alterations.to_json(row.key().1, row.value())),
-    }
-  })
+  database.read(request, state => starting_record_for(state, caller, tenancy))
+}
+
+pub fn starting_record_for(state: State, caller: SignedIn<Text>, tenancy: Str) -> StartingRecord {
+  _ = access.viewer_for(state, caller).tenancy_to_read(state, tenancy)
+  fixture_rows = state.starting_fixtures.all().under(tenancy)
+  alteration_rows = state.starting_alterations.all().under(tenancy)
+  StartingRecord {
+    tenancy: summary(state, tenancy),
+    fixtures: fixture_rows.map(row => fixtures.to_json(row.key().1, row.value())),
+    alterations: alteration_rows.map(row => alterations.to_json(row.key().1, row.value())),
+  }
 }
