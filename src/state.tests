@@ -95,6 +95,14 @@ test "a defect stays until it's repaired" {
   expect who_may_put_on_record(vacant(), spots(:burn, 1, 0)) == []
   expect who_may(vacant(), state => state.fixtures.remove(("flat", "floor"))) == ["office"]
 
+  var burned = vacant()
+  burned.fixtures.put(("flat", "floor"), floor_with(Map.of_pairs([
+    (:scratch, Defect { count: 3, repair_cents: 0 }),
+    (:burn, Defect { count: 1, repair_cents: 0 }),
+  ])))
+  expect who_may_put_on_record(burned, floor().defects) == ["ines"]
+  expect who_may_put_on_record(burned, Map()) == []
+
   // A closing that didn't find the scratches again doesn't say that they were repaired.
   expect breaks("stays until it's repaired", "ines", inspected(), state => {
     state.close()
@@ -114,7 +122,7 @@ test "a defect that's recorded is on the starting record, until the inspection i
     expect allowed.has("ines")
   }
 
-  for before in [vacant(), closed()] { expect who_may_put_on_record(before, more).has("ines") }
+  for before in [vacant(), closed()] { expect who_may_put_on_record(before, more) == ["ines"] }
 }
 
 test "a closing puts its findings on record" {
@@ -283,6 +291,8 @@ test "nobody keeps the record of their own home" {
   expect who_may(before, state => state.alterations.remove(("flat", "shelf"))) == ["ines"]
   more = floor_with(spots(:scratch, 5, 0))
   expect who_may(before, state => state.starting_fixtures.put(("anns", "floor"), more)) == ["ines"]
+  expect who_may(before, state => state.starting_fixtures.put(("anns", "door"), more))
+    == ["ines", "office"]
   expect who_may(before, state => state.fixtures.put(("flat", "door"), floor_with(Map())))
     == ["office"]
 }
@@ -416,6 +426,12 @@ test "a member who never moved in gets neither damage nor what an inspector find
       allowed = who_may_close_with(before, "floor", charge)
       expect allowed.has("ines") == (has_moved_in == (charge == charged))
     }
+
+    // Nor is the burn shown as anything but earlier damage.
+    as_wear = damage(Map(), spots(:scuff, 1, 400), "2027-02-20")
+    :damage(_, split) = as_wear.basis else panic("it's for damage")
+    expect who_may_close_with(before, "floor", Charge { ..as_wear, basis: :damage(found, split) })
+      == []
   }
 }
 
@@ -424,6 +440,8 @@ test "a removal is only charged to the one who's responsible, and its amount the
   expect who_may_close_with(before, "shelf", removal(700)).has("ines")
   renamed = Charge { ..removal(700), name: "Kitchen" }
   expect breaks(fair, "ines", before, state => state.charge("shelf", renamed))
+  before.alterations.put(("flat", "shelf"), Alteration { ..shelf(:member("ann")), room: "bath" })
+  expect who_may_close_with(before, "shelf", removal(700)) == []
   before.alterations.put(("flat", "shelf"), shelf(:cooperative))
   expect who_may_close_with(before, "shelf", removal(700)) == []
   expect who_may(closed(), state => state.charge("shelf", removal(701))) == []
@@ -505,6 +523,10 @@ test "an uninvolved inspector closes and charges" {
   })
 
   expect who_may(before, state => state.close()) == ["ines"]
+  for user in ["ann", "bo", "kai"] {
+    expect breaks("an uninvolved inspector closes", user, before, state => state.close())
+  }
+
   expect who_may(before, state => state.charge("shelf", removal(700))) == []
   expect breaks("an uninvolved inspector closes", "ines", before, state => {
     state.close()
