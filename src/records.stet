@@ -35,6 +35,9 @@ pub table Kind | is_wear: Bool {
 
 pub Kind is Json
 
+// Pricing and its claims both read that column, so only this would notice a slip in it.
+claim every kind: Kind { kind.is_wear == (kind is :scuff | :fading) }
+
 pub type Count = Int where 1 <= it <= 1_000
 
 // All of a fixture's spots of one kind. `repair_cents` is the estimate for all of them together,

@@ -144,6 +144,24 @@ pub fn lines_json(state: State, tenancy: Str) -> List<LineJson> {
 }
 
 fn to_json(state: State, tenancy: Str) -> SettlementJson {
+  // It shows each of the stored lines once and no others, and their sum.
+  claim if succeeds { result.lines.size == state.lines.count_in(:under(tenancy)) }
+  claim if succeeds {
+    every i in 1..result.lines.size { result.lines[i - 1].charge < result.lines[i].charge }
+  }
+
+  claim if succeeds {
+    every shown in result.lines {
+      state.lines.row((tenancy, shown.charge)) is some(line)
+        and shown.owed_cents == line.owed_cents
+        and shown.status == line.status
+    }
+  }
+
+  claim if succeeds {
+    result.total_cents == result.lines.sum(line => line.owed_cents)
+  }
+
   settlement = error.found(state.settlements.get(tenancy))
   lines = lines_json(state, tenancy)
   total_cents = lines.sum(line => line.owed_cents)
