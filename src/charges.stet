@@ -9,7 +9,7 @@ import ./calendar
 import ./fixtures { DefectJson }
 import ./move_outs
 import ./pricing
-import ./records { Charge, Decision, Defects, Fixture, Kind, RoomReport, Split, Status, Tenancy }
+import ./records { Charge, Decision, Defects, Kind, RoomReport, Split, Status, Tenancy }
 import ./standing
 import ./state { database, State }
 
@@ -89,7 +89,7 @@ fn put_findings_on_record(edit state: State, tenancy: Str, apartment: Str) {
   claim only_gains(state, old state, apartment)
   claim every room: Text {
     if state.room_reports.row((tenancy, room)) is some(report) {
-      every id, found in report.findings { shows(state.fixtures.row((apartment, id)), found) }
+      every id, found in report.findings { state.shows(apartment, id, found) }
     }
   }
 
@@ -97,7 +97,7 @@ fn put_findings_on_record(edit state: State, tenancy: Str, apartment: Str) {
   for done, (_, report) in reports {
     invariant only_gains(state, old state, apartment)
     invariant every (_, seen) in reports[..done] {
-      every id, found in seen.findings { shows(state.fixtures.row((apartment, id)), found) }
+      every id, found in seen.findings { state.shows(apartment, id, found) }
     }
 
     put_on_record(edit state, apartment, report.findings)
@@ -106,12 +106,12 @@ fn put_findings_on_record(edit state: State, tenancy: Str, apartment: Str) {
 
 fn put_on_record(edit state: State, apartment: Str, findings: Map<Text, Defects>) {
   claim only_gains(state, old state, apartment)
-  claim every id, found in findings { shows(state.fixtures.row((apartment, id)), found) }
+  claim every id, found in findings { state.shows(apartment, id, found) }
 
   for id, found in findings {
     invariant only_gains(state, old state, apartment)
     invariant every seen, defects in findings {
-      _rest.has(seen) or shows(state.fixtures.row((apartment, seen)), defects)
+      _rest.has(seen) or state.shows(apartment, seen, defects)
     }
 
     var fixture = state.fixtures.get((apartment, id)) else panic("a reported fixture isn't retired")
@@ -130,10 +130,6 @@ spec fn only_gains(state: State, earlier: State, apartment: Str) -> Bool {
       identical(state.fixtures.row(key), earlier.fixtures.row(key))
     }
   }
-}
-
-spec fn shows(fixture: Fixture?, found: Defects) -> Bool {
-  fixture is some(there) and every kind, defect in found { there.spots(kind) >= defect.count }
 }
 
 fn report_of(state: State, tenancy: Str, room: Str) -> RoomReport {

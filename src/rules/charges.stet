@@ -13,11 +13,13 @@ fn is_as_reported(before: State, after: State) -> Bool {
         and charge.assessed_cents == first.assessed_cents
     }
 
-    report = before.room_reports.get((tenancy, charge.room)) else return false
-    match charge.basis {
+    // `get` would copy the room's whole report for each of its charges.
+    is_in_report = before.room_reports.read((tenancy, charge.room), report => match charge.basis {
       :damage(found, _) => report.findings.get(id) == found
       :removal => report.removal_cents.get(id) == charge.assessed_cents
-    }
+    })
+
+    is_in_report else false
   })
 }
 

@@ -56,13 +56,26 @@ fn keeps_findings(before: State, after: State) -> Bool {
   after.move_outs.all_changes(before.move_outs, (id, was, now) => {
     if was?.closed_at is not none or now?.closed_at is none { return true }
     apartment = before.tenancies.get(id)?.apartment else return false
-    before.room_reports.all().under(id).to_list().all(((_, report)) => {
-      report.findings.all((fixture, found) => {
-        on_record = after.fixtures.get((apartment, fixture))
-        found.all((kind, defect) => spots_on(on_record, kind) >= defect.count)
-      })
+    before.room_reports.keys_in(:under(id)).all(key => {
+      report = before.room_reports.get(key) else return true
+      has_on_record(after, apartment, report)
     })
   })
+}
+
+fn has_on_record(state: State, apartment: Str, report: RoomReport) -> Bool {
+  claim if every id, found in report.findings { state.shows(apartment, id, found) } { result }
+
+  report.findings.all((id, found) => {
+    on_record = state.fixtures.get((apartment, id))
+    found.all((kind, defect) => spots_on(on_record, kind) >= defect.count)
+  })
+}
+
+pub spec fn State.shows(self, apartment: Str, id: Str, found: Defects) -> Bool {
+  every kind, defect in found {
+    spots_on(@fixtures.row((apartment, id)), kind) >= defect.count
+  }
 }
 
 fn starts_whole(before: State, after: State) -> Bool {
