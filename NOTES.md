@@ -1,7 +1,12 @@
 # Notes
 
 ## Open questions about the spec
-There are none.
+- Should a member who holds a post see the charges of the one they move in after? Rule 7 says no, but staff can
+  read every tenancy. For now they can.
+- Is an inspector part of a dispute about an alteration that they found before the move-out was opened? For now
+  they aren't, so if they join the committee they may decide it.
+- May the office name an incoming member who has already inspected that move-out, or decided one of its
+  disputes? For now it may, and their reports and decisions stand.
 
 ## Rules that must always hold
 1. I'm not charged for damage that was recorded before I moved in, or for normal wear.

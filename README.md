@@ -104,35 +104,75 @@ other names and notes 200, and reasons 2,000.
 
 ## What's proved
 
-These hold for every route, assuming that sign-in and the store's library work as they say.
+These hold for every route, assuming that sign-in and the store's library work as they say. Those marked † also
+assume that only these routes have written the data. They're proved from an empty server on, and nothing
+checks the rows that an older build saved.
 
+**The record**
+- A defect's spots only leave an apartment's record when an inspector strikes that kind from that fixture, or
+  the office retires the fixture. A closing puts all of its findings on the record.
+- A new starting record has every fixture, defect and alteration that's on the apartment's record, and it never
+  loses a defect's spots or an alteration.
+- Until a member's inspection is closed, every spot on the apartment's record is on their starting record. †
+- The spots in a room report that's saved before the move-in day go on the member's starting record.
+
+**Charges**
+- Charges are only made when an inspection is closed. Each has the findings or the estimate in its room's saved
+  report, and afterwards only its answer and its decision can change.
 - A member whose move-out date is before their move-in date never moved in, and is assessed 0 for any fixture.
 - For anyone else, a charge for a fixture is exactly the new spots' share of its repairs, counted up to its
-  replacement price, less the share that age has taken. Wear and the spots on the member's starting record
-  cost nothing, and the charge is never more than the fixture was still worth on the move-out date.
-- The spots in a room report that's saved before the move-in day go on the member's starting record.
-- A starting record never loses a defect's spots or an alteration.
-- An alteration that someone else records doesn't start out as a member's if that's on or before their move-in
-  day, or while their move-out date is before their move-in date.
-- Each alteration names exactly one responsible party, and only an inspector can strike it. The duty passes
-  to a member only while their own consent stands, and to the cooperative only by an act of the office. A
-  removal is only assessed against the member who's responsible for it.
-- Each line of a settlement is 0, or what the member themselves accepted, or what the committee decided, and
-  is never more than was assessed. A settlement and its charges never change.
-- A room's report comes from an inspector, and a decision from a committee member, who is at that moment
-  neither the departing nor the incoming member. Whoever decides isn't on the move-out's list of inspectors.
+  replacement price, less the share that age has taken. Scuffs, fading and the spots on the member's starting
+  record cost nothing, and the charge is never more than the fixture was still worth on the move-out date.
+- A removal is only assessed against the member who's responsible for it.
+- Only the office sets the move-out date, and an inspection isn't closed before it. After the closing, the date,
+  the time of the closing, the reports and the list of inspectors never change.
 
-Every change is also checked at run time against those rules on stored data, and against one that isn't
-proved: a new starting record has every fixture and defect that was on the apartment's record.
+**Alterations**
+- Each alteration names exactly one responsible party, and only an inspector can strike it. The duty passes to a
+  member only while their own consent stands, and to the cooperative only by an act of the office.
+- An alteration that someone else records doesn't start out as a member's if that's on or before their move-in
+  day, or while their move-out date is before their move-in date. Until their inspection is closed, it goes on
+  their starting record instead.
+- Only an approved alteration can be adopted, and an approval isn't taken back.
+- The only consent that can stand is the incoming member's, and the duty only passes to them in the change that
+  starts their tenancy. †
+- A settlement hands each of the departing member's alterations to its adopter, or else to the cooperative. No
+  member is responsible for one in an apartment that they aren't renting. †
+
+**Disputes and settlements**
+- Only the departing member answers a charge. An acceptance is final, and so is a decision.
+- The committee only decides a charge that's contested, or unanswered 14 days after the closing.
+- A room's report and the closing come from an inspector, and a decision from a committee member, who is at that
+  moment neither the departing nor the incoming member. The same goes for whoever records or strikes a defect,
+  or strikes an alteration. †
+- Nobody decides who reported a room of that move-out, closed it, or added an alteration or a defect to the
+  member's record while it was open. A move-out that's canceled doesn't count toward a later one.
+- A settlement has a line for every charge, and can't be made while one is open. A line is 0 if it's for removing
+  an alteration that's gone, stays or is adopted. Otherwise it's just what the member accepted or the committee
+  decided, or 0 if nothing was assessed. It's never more than was assessed.
+- The reply shows those lines and their sum. A settlement, its charges and its move-out never change.
+- A settlement starts the incoming member's tenancy, and an apartment has at most one that isn't settled. †
+
+**Privacy**
+
+What a member without a post reads doesn't depend on anyone else's charges, answers, decisions or settled
+amounts, and nor does a refusal. The one exception is that an incoming member sees the estimate for removing an
+approved alteration. That's proved in src/privacy.stet for each `GET` under `/me/` and `/tenancies/`, the list of
+alterations and `/disputes`. It trusts each handler to pass the real caller, and says nothing of timing, writes
+or a route that's added later. Findings and estimates aren't secret from the next member, since they go on the
+starting record and the repair list, so that member can work out what was assessed.
+
+Every change is also checked at run time against the rules in src/rules.stet, whoever saved the older rows. The
+facts in src/rules/valid.stet are only proved.
 
 ## What's only tested
 
-- That the findings and estimates in a charge are the ones that the inspector reported, that they go on the
-  apartment's record, and that everyone who inspected is on the list.
-- That a defect recorded outside a room report, and an alteration found before the move-in, go on the member's
-  starting record, and that an alteration which they declare, or which is found later, is theirs.
-- The split that a member who never moved in is shown, and which German date it is.
-- That a settlement leaves out no charge that's owed, its total, and the repair list.
-- Which kinds of defect are wear, the order of the stages, the 14 days, and when a consent ends.
-- Who may read what, and the other tests of who may do what.
+- That a route saves what it was sent, such as a room's findings, a defect or a decision's amount, and that it
+  accepts a valid request.
+- That a closing leaves no finding or alteration without a charge, and needs a report of every room.
+- The repair list, and what the replies show, apart from a settlement's amounts.
+- That an old fixture can't be added after the move-in day, and which German date it is.
+- That members' writes give away nothing of another's charges, and that no write copies a charge to where
+  another member can read it. Three scenes test that, each played with two versions of the charges.
+- Who may read anything else, and the other tests of who may do what.
 - Crashes, disk faults and races around a settlement, and the largest apartment on the built server.
