@@ -145,8 +145,8 @@ checks the rows that an older build saved.
 - A room's report and the closing come from an inspector, and a decision from a committee member, who is at that
   moment neither the departing nor the incoming member. The same goes for whoever records or strikes a defect,
   or strikes an alteration. †
-- Nobody decides who reported a room of that move-out, closed it, or added an alteration or a defect to the
-  member's record while it was open. A move-out that's canceled doesn't count toward a later one.
+- A dispute isn't decided by anyone who reported a room of that move-out, closed it, or added an alteration or
+  a defect to the member's record while it was open. A move-out that's canceled doesn't count toward a later one.
 - A settlement has a line for every charge, and can't be made while one is open. A line is 0 if it's for removing
   an alteration that's gone, stays or is adopted. Otherwise it's just what the member accepted or the committee
   decided, or 0 if nothing was assessed. It's never more than was assessed.
