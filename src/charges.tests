@@ -163,3 +163,37 @@ test "a room report from before the move-in protects a member who then moves in 
     expect closed.int_at("charges.0.damage.split.earlier_damage_cents") == 20_000
   })
 }
+
+test "a room report protects a member who had backed out, even after their move-in day" {
+  with_server(() => {
+    backed_out = scene.awaiting_bo()
+    _ = backed_out.schedule("2027-03-01")
+    case = backed_out.after(24h * each(23, 30))
+    report_burn_and_scuffs(case)
+
+    // Only now does Bo take the apartment.
+    expect case.schedule("2027-04-30").status() == 200
+    expect case.after(24h * 40).close().int_at("charges.0.assessed_cents") == 0
+  })
+}
+
+test "damage that's reported before one member moves in isn't charged to the member after" {
+  with_server(() => {
+    backed_out = scene.awaiting_bo()
+    _ = backed_out.schedule("2027-03-01")
+    report_burn_and_scuffs(backed_out)
+    _ = backed_out.home.office.delete("{backed_out.path}/move-out")
+
+    // Bo moves in after all. When he leaves, the inspector passes over the burn.
+    bos = backed_out.after(24h * 31)
+    _ = bos.schedule("2027-04-01")
+    _ = bos.name_incoming(scene.sign_up("cem"))
+    _ = bos.inspect("hall", [])
+    _ = bos.close()
+
+    cems = bos.hand_over().after(24h)
+    _ = cems.schedule("2027-04-02")
+    report_burn_and_scuffs(cems)
+    expect cems.close().int_at("charges.0.assessed_cents") == 0
+  })
+}
