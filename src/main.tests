@@ -243,7 +243,9 @@ test "the days around a move-in agree with a plain model" (
         }
         :room_is_reported(burns) => if move_out is not none {
           _ = case.inspect("hall", [finding(home.floor, [defect("burn", burns, 20_000)])])
-          if today < move_in_day { excused_burns = max(excused_burns, burns) }
+          if min(today, move_out else last_day) < move_in_day {
+            excused_burns = max(excused_burns, burns)
+          }
         }
         :defect_is_recorded(burns) => {
           _ = home.record_defect(home.floor, "burn", burns)
@@ -271,5 +273,9 @@ test "the days around a move-in agree with a plain model" (
     expect closed.int_at("charges.size") == 1 + owned.size
     for at, id in owned { expect closed.text_at("charges.{at + 1}.id") == id }
     expect case.starting_record().int_at("alterations.size") == cooperatives
+
+    // The next member is excused for all that Bo was, and for what he leaves.
+    on_record = home.office.get(home.path).int_at("fixtures.0.defects.0.count")
+    expect on_record == max(excused_burns, last_burns)
   })
 }

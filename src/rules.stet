@@ -147,6 +147,9 @@ pub State is saved_state.Stored {
     is_excused = notes_new_defects(before, after)
     tx.guard_rule("a defect that's recorded is on the starting record", is_excused)
 
+    is_shared = shares_excuses(before, after)
+    tx.guard_rule("what a starting record gains is on the apartment's record", is_shared)
+
     is_outsider = records_impartially(before, after, tx.user_id, role)
     tx.guard_rule("nobody keeps the record of their own home", is_outsider)
 
@@ -162,6 +165,7 @@ pub State is saved_state.Stored {
       proved require if before.is_valid() { after.rows_have_tenancies() }
       proved require if before.is_valid() { after.duties_are_current() }
       proved require if before.is_valid() { is_excused }
+      proved require if before.is_valid() { is_shared }
       proved require if before.is_valid() { is_outsider }
       proved require if before.is_valid() { is_newcomers }
       proved require if before.is_valid() { is_released }

@@ -125,6 +125,20 @@ test "a defect that's recorded is on the starting record, until the inspection i
   for before in [vacant(), closed()] { expect who_may_put_on_record(before, more) == ["ines"] }
 }
 
+// Records defects as the route would, while Ann lives there.
+fn State.excuse(edit self, id: Str, fixture: Fixture) {
+  @fixtures.put(("flat", id), fixture)
+  @starting_fixtures.put(("anns", id), fixture)
+}
+
+test "what a starting record gains is on the apartment's record" {
+  more = floor_with(spots(:scratch, 5, 0))
+  expect who_may(cooperative(), state => state.excuse("floor", more)) == ["ines"]
+  expect breaks("is on the apartment's record", "ines", cooperative(), state => {
+    state.starting_fixtures.put(("anns", "floor"), more)
+  })
+}
+
 test "a closing puts its findings on record" {
   expect who_may(inspected(), state => state.close()) == ["ines"]
   expect breaks("puts its findings on record", "ines", inspected(), state => {
@@ -257,14 +271,17 @@ test "only the office approves, and for good" {
 
 test "damage found before a move-in is on the starting record" {
   // Her starting record has three scratches.
-  for (moved_in_on, count, is_allowed) in [
-    ("2027-03-02", 3, true),
-    ("2027-03-02", 4, false),
-    ("2027-03-01", 4, true),
+  for (moved_in_on, leaves_on, count, is_allowed) in [
+    ("2027-03-02", "2027-03-01", 3, true),
+    ("2027-03-02", "2027-03-01", 4, false),
+    ("2027-03-02", "2027-03-02", 4, false),
+    ("2027-03-01", "2027-03-01", 4, true),
+    ("2027-02-21", "2027-02-20", 3, true),
+    ("2027-02-21", "2027-02-20", 4, false),
   ] {
     report = hall_report(spots(:scratch, count, 0))
     var before = ann_moves_in(moved_in_on)
-    before.move_outs.put("anns", MoveOut { moves_out_on: date("2027-03-01"), inspectors: ["ines"] })
+    before.move_outs.put("anns", MoveOut { moves_out_on: date(leaves_on), inspectors: ["ines"] })
     allowed = who_may(before, state => state.room_reports.put(("anns", "hall"), report))
     expect allowed.has("ines") == is_allowed
   }
@@ -290,10 +307,14 @@ test "nobody keeps the record of their own home" {
   expect who_may_put_on_record(before, Map()) == ["ines"]
   expect who_may(before, state => state.alterations.remove(("flat", "shelf"))) == ["ines"]
   more = floor_with(spots(:scratch, 5, 0))
+  expect who_may(before, state => state.excuse("floor", more)) == ["ines"]
+
+  // With the spots already on the apartment's record, only the starting record changes.
+  for id in ["floor", "door"] { before.fixtures.put(("flat", id), more) }
   expect who_may(before, state => state.starting_fixtures.put(("anns", "floor"), more)) == ["ines"]
   expect who_may(before, state => state.starting_fixtures.put(("anns", "door"), more))
     == ["ines", "office"]
-  expect who_may(before, state => state.fixtures.put(("flat", "door"), floor_with(Map())))
+  expect who_may(before, state => state.fixtures.put(("flat", "window"), floor_with(Map())))
     == ["office"]
 }
 
@@ -511,7 +532,7 @@ test "whoever adds to an inspection is on the list" {
   expect who_may_give_ann_a_shelf(before) == ["ann", "ines"]
 
   more = floor_with(spots(:scratch, 5, 0))
-  expect who_may(before, state => state.starting_fixtures.put(("anns", "floor"), more)) == ["ines"]
+  expect who_may(before, state => state.excuse("floor", more)) == ["ines"]
 }
 
 test "an uninvolved inspector closes and charges" {

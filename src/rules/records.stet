@@ -51,6 +51,15 @@ fn notes_new_defects(before: State, after: State) -> Bool {
   })
 }
 
+// The other way round, what excuses one member goes on the apartment's record for those who follow.
+fn shares_excuses(before: State, after: State) -> Bool {
+  after.starting_fixtures.all_changes(before.starting_fixtures, ((tenancy, id), was, now) => {
+    apartment = after.tenancies.get(tenancy)?.apartment else return false
+    on_record = after.fixtures.get((apartment, id))
+    Kind.all.all(kind => spots_on(now, kind) <= max(spots_on(was, kind), spots_on(on_record, kind)))
+  })
+}
+
 // So they reach the next member's starting record, whoever pays for them.
 fn keeps_findings(before: State, after: State) -> Bool {
   after.move_outs.all_changes(before.move_outs, (id, was, now) => {
@@ -111,7 +120,9 @@ fn notes_early_findings(before: State, after: State, today: Date) -> Bool {
   after.room_reports.all_changes(before.room_reports, ((id, _), _, now) => {
     report = now else return true
     tenancy = before.tenancies.get(id) else return false
-    today >= tenancy.moved_in_on or report.findings.all((fixture, found) => {
+    backed_out =
+      before.move_outs.get(id) is some(move_out) and move_out.moves_out_on < tenancy.moved_in_on
+    (today >= tenancy.moved_in_on and not backed_out) or report.findings.all((fixture, found) => {
       at_start = after.starting_fixtures.get((id, fixture)) else return false
       found.all((kind, defect) => (at_start.defects.get(kind)?.count else 0) >= defect.count)
     })
