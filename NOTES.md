@@ -48,9 +48,9 @@
   inspection finds fewer spots or none.
 - A defect that an inspector records outside a room report goes on the resident's starting record too,
   until their inspection is closed. That's how damage that was overlooked at move-in is added.
-- The findings of a room report that's made before the move-in day go on the starting record, in case the
-  member moves in after all. They stay there even if the report is replaced, or the move-out is moved or
-  canceled.
+- The findings of a room report that's made before the move-in day, or while the move-out date is before it,
+  go on the starting record and the apartment's record at once. They stay there even if the report is replaced,
+  or the move-out is moved or canceled. So a mistaken one is on the repair list until an inspector strikes it.
 - A fixture can't be edited, only retired and replaced. It can't be retired while an open inspection
   has findings on it. After a member's move-in day, none can be added that was installed before it.
 - An alteration that an inspector finds after the move-in day is the resident's, who can contest the

@@ -7,7 +7,7 @@ import ./access
 import ./calendar
 import ./fixtures { DefectJson }
 import ./move_outs
-import ./records { Cents, Defect, Defects, RoomReport }
+import ./records { Cents, Defect, Defects, Kind, RoomReport }
 import ./refuse
 import ./state { database, State }
 
@@ -40,8 +40,9 @@ fn record_room(
     findings = checked_findings(state, apartment, room, report.findings)
     removal_cents = checked_estimates(state, apartment, room, report.removals)
     move_outs.list_inspector(edit state, tenancy, tx.user_id)
-    if calendar.date_of(tx.now) < state.tenancy(tenancy).moved_in_on {
-      put_on_starting_record(edit state, tenancy, apartment, findings)
+    is_early = calendar.date_of(tx.now) < state.tenancy(tenancy).moved_in_on
+    if is_early or state.has_backed_out(tenancy) {
+      put_on_both_records(edit state, tenancy, apartment, findings)
     }
 
     state.room_reports.put((tenancy, room), RoomReport { findings, removal_cents })
@@ -49,25 +50,44 @@ fn record_room(
   })
 }
 
-// The member may still move in, and by then the report may have been replaced or dropped.
-fn put_on_starting_record(
+// Nobody who moves in later caused these, and by then the report may have been replaced or dropped.
+fn put_on_both_records(
   edit state: State,
   tenancy: Str,
   apartment: Str,
   findings: Map<Text, Defects>,
 ) {
+  claim gain_together(state, old state, tenancy, apartment)
+
   for id, found in findings {
+    invariant gain_together(state, old state, tenancy, apartment)
     invariant every seen, defects in findings {
       _rest.has(seen)
         or (state.starting_fixtures.row((tenancy, seen)) is some(noted)
           and every kind, defect in defects { noted.spots(kind) >= defect.count })
     }
 
-    var at_start = state.starting_fixtures.get((tenancy, id))
-      else state.fixtures.get((apartment, id))
-      else panic("the findings were checked")
+    var current = state.fixtures.get((apartment, id)) else panic("the findings were checked")
+    var at_start = state.starting_fixtures.get((tenancy, id)) else current
+    current.record_all(found)
     at_start.record_all(found)
+    state.fixtures.put((apartment, id), current)
     state.starting_fixtures.put((tenancy, id), at_start)
+  }
+}
+
+// Only this apartment's fixtures have changed. None has lost a spot, and the member is excused for
+// any that it has gained.
+spec fn gain_together(state: State, earlier: State, tenancy: Str, apartment: Str) -> Bool {
+  every key: (Text, Text) {
+    if key.0 == apartment and earlier.fixtures.row(key) is some(was) {
+      state.fixtures.row(key) is some(now) and every kind: Kind {
+        excused = state.starting_fixtures.row((tenancy, key.1))?.spots(kind) else 0
+        was.spots(kind) <= now.spots(kind) <= max(was.spots(kind), excused)
+      }
+    } else {
+      identical(state.fixtures.row(key), earlier.fixtures.row(key))
+    }
   }
 }
 

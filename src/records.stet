@@ -66,8 +66,10 @@ pub fn Fixture.record(edit self, kind: Kind, take defect: Defect) {
 }
 
 pub fn Fixture.record_all(edit self, found: Defects) {
-  claim every kind: Kind { @spots(kind) >= (old self).spots(kind) }
   claim every kind, defect in found { @spots(kind) >= defect.count }
+  claim every kind: Kind {
+    @spots(kind) == max((old self).spots(kind), found.get(kind)?.count else 0)
+  }
 
   for kind, defect in found { @record(kind, defect) }
 }

@@ -32,13 +32,24 @@ fn copy_fixtures(edit state: State, tenancy: Str, apartment: Str) {
       or identical(state.starting_fixtures.row((tenancy, id)), state.fixtures.row((apartment, id)))
   }
 
+  claim only_copies(state, old state, tenancy, apartment)
+
   rows = state.fixtures.all().under(apartment).to_list()
   for done, ((_, id), fixture) in rows {
+    invariant only_copies(state, old state, tenancy, apartment)
     invariant every (key, row) in rows[..done] {
       identical(state.starting_fixtures.row((tenancy, key.1)), some(row))
     }
 
     state.starting_fixtures.insert((tenancy, id), fixture)
+  }
+}
+
+spec fn only_copies(state: State, earlier: State, tenancy: Str, apartment: Str) -> Bool {
+  every key: (Text, Text) {
+    row = state.starting_fixtures.row(key)
+    identical(row, earlier.starting_fixtures.row(key))
+      or (key.0 == tenancy and identical(row, state.fixtures.row((apartment, key.1))))
   }
 }
 
