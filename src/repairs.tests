@@ -45,3 +45,19 @@ test "wear is on the list though nobody's charged for it, unless it needs no rep
     expect settled.int_at("total_cents") == 0 and settled.int_at("repairs.size") == 1
   })
 }
+
+test "a repair is on the list even if the inspector counts fewer spots than are on record" {
+  with_server(() => {
+    home = scene.studio()
+    harmless = `{"kind":"scratch","count":5,"repair_cents":0}`
+    _ = home.ines.post("{home.path}/fixtures/{home.floor}/defects", harmless)
+    case = home.move_out_of(home.ann)
+    _ = case.inspect("hall", [finding(home.floor, [defect("scratch", 4, 40_000)])])
+    _ = case.close()
+
+    settled = case.settle()
+    expect settled.int_at("repairs.size") == 1
+    expect settled.int_at("repairs.0.estimate_cents") == 40_000
+    expect settled.int_at("repairs.0.count") == 5 and settled.int_at("total_cents") == 0
+  })
+}
