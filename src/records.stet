@@ -62,6 +62,9 @@ pub fn Fixture.record(edit self, kind: Kind, take defect: Defect) {
   claim @spots(kind) == max((old self).spots(kind), old defect.count)
   claim every other: Kind { other == kind or @spots(other) == (old self).spots(other) }
 
+  // No work that an inspector asks for is left off the record.
+  claim (@defects.get(kind)?.repair_cents else 0) >= old defect.repair_cents
+
   if defect.count >= @spots(kind) { @defects[kind] = defect }
 }
 

@@ -1,3 +1,4 @@
+import json
 import server/scenarios
 import ./scene { created, defect, finding, with_server }
 
@@ -59,5 +60,38 @@ test "a repair is on the list even if the inspector counts fewer spots than are 
     expect settled.int_at("repairs.size") == 1
     expect settled.int_at("repairs.0.estimate_cents") == 40_000
     expect settled.int_at("repairs.0.count") == 5 and settled.int_at("total_cents") == 0
+  })
+}
+
+type Spots = Int where 1 <= it <= 4
+type Euros = Int where 0 <= it <= 4
+type Sightings = List<(Spots, Euros)> where it.size <= 4
+
+// Inspectors look at one floor's stains several times, the last of them at a move-out.
+test "the repair list covers every estimate that a full recount hasn't replaced" (
+  earlier: Sightings,
+  last: (Spots, Euros),
+) {
+  with_server(() => {
+    home = scene.studio()
+    case = home.move_out_of(home.ann)
+    seen = earlier + [last]
+    stains = seen.map(((spots, euros)) => defect("stain", spots, euros * 100))
+    for stain in stains[..earlier.size] {
+      _ = home.ines.post("{home.path}/fixtures/{home.floor}/defects", json.encode(stain))
+    }
+
+    _ = case.inspect("hall", [finding(home.floor, stains[earlier.size..])])
+    _ = case.close()
+
+    most = stains.map(stain => stain.count).max() else panic("there's at least one")
+    recount = stains.find_last_where(stain => stain.count == most) else panic("one has the most")
+    needed = stains[recount..].map(stain => stain.repair_cents).max() else panic("it's among them")
+    listed = home.office.get("{home.path}/repairs")
+    expect listed.int_at("repairs.size") == min(needed, 1)
+    if needed > 0 {
+      expect listed.int_at("repairs.0.estimate_cents") == needed
+      expect listed.int_at("repairs.0.count") == most
+    }
   })
 }
