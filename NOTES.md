@@ -45,7 +45,8 @@
 - A repair estimate counts only up to the fixture's replacement price. Removing an alteration isn't
   reduced for age.
 - A defect stays on an apartment's record until an inspector says that it's repaired, even if a later
-  inspection finds fewer spots or none.
+  inspection finds fewer spots or none. A report of at least as many spots replaces its estimate and its note.
+  One of fewer can only raise the estimate.
 - A defect that an inspector records outside a room report goes on the resident's starting record too,
   until their inspection is closed. That's how damage that was overlooked at move-in is added.
 - The findings of a room report that's made before the move-in day, or while the move-out date is before it,

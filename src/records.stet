@@ -57,7 +57,7 @@ pub data Fixture {
   defects: Defects = Map(),
 }
 
-// Damage doesn't go away by itself, so a report of fewer spots leaves the record as it is.
+// Damage doesn't go away by itself, so a report of fewer spots can only raise the estimate.
 pub fn Fixture.record(edit self, kind: Kind, take defect: Defect) {
   claim @spots(kind) == max((old self).spots(kind), old defect.count)
   claim every other: Kind { other == kind or @spots(other) == (old self).spots(other) }
@@ -65,7 +65,11 @@ pub fn Fixture.record(edit self, kind: Kind, take defect: Defect) {
   // No work that an inspector asks for is left off the record.
   claim (@defects.get(kind)?.repair_cents else 0) >= old defect.repair_cents
 
-  if defect.count >= @spots(kind) { @defects[kind] = defect }
+  @defects[kind] = if @defects.get(kind) is some(known) and defect.count < known.count {
+    Defect { ..known, repair_cents: max(known.repair_cents, defect.repair_cents) }
+  } else {
+    defect
+  }
 }
 
 pub fn Fixture.record_all(edit self, found: Defects) {
