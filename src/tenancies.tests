@@ -1,3 +1,4 @@
+import json
 import server/scenarios
 import ./scene { created, id_of, with_server }
 
@@ -52,5 +53,20 @@ test "an inspector doesn't inspect their own home" {
     home = scene.home()
     _ = home.let_to(home.ines, "2020-01-01")
     expect home.record_defect(home.floor, "burn", 1).text_at("error") == "conflict_of_interest"
+  })
+}
+
+test "the starting record keeps what was written about a defect, when it's recorded again" {
+  with_server(() => {
+    home = scene.studio()
+    defects = "{home.path}/fixtures/{home.floor}/defects"
+    first = `{"kind":"scratch","count":3,"repair_cents":9000,"note":"Deep, by the window"}`
+    _ = home.ines.post(defects, first)
+    path = "/tenancies/{created(home.let_to(home.ann, "2020-01-01"))}/starting-record"
+
+    again = json.object().put("kind", "scratch").put("count", each(4, 3, 2)).put("repair_cents", 0)
+    second = again.put("note", "Under the rug").finish()
+    expect home.ines.post(defects, second).status() == 200
+    for entry in [first, second] { expect home.ann.get(path).body.contains(entry) }
   })
 }
