@@ -55,6 +55,9 @@ pub data Fixture {
   life_years: LifeYears,
   replacement_cents: Cents,
   defects: Defects = Map(),
+
+  // Only on a starting record: what was also written about a defect, where `defects` differs.
+  other_entries: List<(Kind, Defect)> = [],
 }
 
 // Damage doesn't go away by itself, so a report of fewer spots can only raise the estimate.

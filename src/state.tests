@@ -85,6 +85,12 @@ test "a fixture keeps its room, name, age, life and price" {
 
 fn floor_with(defects: Defects) -> Fixture { Fixture { ..floor(), defects } }
 
+// The floor with two more scratches, as a starting record would have it.
+fn more_scratched() -> Fixture {
+  other_entries = floor().defects.map((kind, defect) => (kind, defect))
+  Fixture { ..floor_with(spots(:scratch, 5, 0)), other_entries }
+}
+
 fn who_may_put_on_record(before: State, defects: Defects) -> List<Text> {
   who_may(before, state => state.fixtures.put(("flat", "floor"), floor_with(defects)))
 }
@@ -116,7 +122,7 @@ test "a defect that's recorded is on the starting record, until the inspection i
     expect who_may_put_on_record(before, more) == []
     allowed = who_may(before, state => {
       state.fixtures.put(("flat", "floor"), floor_with(more))
-      state.starting_fixtures.put(("anns", "floor"), floor_with(more))
+      state.starting_fixtures.put(("anns", "floor"), more_scratched())
     })
 
     expect allowed.has("ines")
@@ -132,7 +138,7 @@ fn State.excuse(edit self, id: Str, fixture: Fixture) {
 }
 
 test "what a starting record gains is on the apartment's record" {
-  more = floor_with(spots(:scratch, 5, 0))
+  more = more_scratched()
   expect who_may(cooperative(), state => state.excuse("floor", more)) == ["ines"]
   expect breaks("is on the apartment's record", "ines", cooperative(), state => {
     state.starting_fixtures.put(("anns", "floor"), more)
@@ -196,6 +202,30 @@ test "a starting record never loses anything" {
   expect who_may(cooperative(), state => state.starting_fixtures.put(key, fewer)) == []
   expect who_may(cooperative(), state => state.starting_fixtures.remove(key)) == []
   expect who_may(cooperative(), state => state.starting_alterations.remove(("anns", "shelf"))) == []
+}
+
+test "a starting record keeps each entry as it was written" {
+  key = ("anns", "floor")
+  rule = "never loses anything"
+  first = (Kind.scratch, Defect { count: 3, repair_cents: 0 })
+  for defect in [
+    Defect { ..first.1, count: 4 },
+    Defect { ..first.1, repair_cents: 1 },
+    Defect { ..first.1, note: "Under the rug" },
+  ] {
+    replaced = floor_with(Map.of_pairs([(:scratch, defect)]))
+    expect breaks(rule, "ines", cooperative(), state => state.starting_fixtures.put(key, replaced))
+
+    kept = Fixture { ..replaced, other_entries: [first] }
+    expect who_may(cooperative(), state => state.excuse("floor", kept)) == ["ines"]
+
+    var before = cooperative()
+    before.starting_fixtures.put(key, kept)
+    expect breaks(rule, "ines", before, state => state.starting_fixtures.put(key, replaced))
+  }
+
+  renamed = Fixture { ..floor(), name: "Door" }
+  expect breaks(rule, "ines", cooperative(), state => state.starting_fixtures.put(key, renamed))
 }
 
 test "a duty passes only by consent" {
@@ -306,7 +336,7 @@ test "nobody keeps the record of their own home" {
 
   expect who_may_put_on_record(before, Map()) == ["ines"]
   expect who_may(before, state => state.alterations.remove(("flat", "shelf"))) == ["ines"]
-  more = floor_with(spots(:scratch, 5, 0))
+  more = more_scratched()
   expect who_may(before, state => state.excuse("floor", more)) == ["ines"]
 
   // With the spots already on the apartment's record, only the starting record changes.
@@ -531,7 +561,7 @@ test "whoever adds to an inspection is on the list" {
   )
   expect who_may_give_ann_a_shelf(before) == ["ann", "ines"]
 
-  more = floor_with(spots(:scratch, 5, 0))
+  more = more_scratched()
   expect who_may(before, state => state.excuse("floor", more)) == ["ines"]
 }
 

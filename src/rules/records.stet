@@ -9,13 +9,17 @@ fn rooms_stay(before: State, after: State) -> Bool {
 
 fn age_stays(before: State, after: State) -> Bool {
   after.fixtures.all_changes(before.fixtures, (_, was, now) => match (was, now) {
-    (some(first), some(second)) => first.room == second.room
-      and first.name == second.name
-      and first.installed_on == second.installed_on
-      and first.life_years == second.life_years
-      and first.replacement_cents == second.replacement_cents
+    (some(first), some(second)) => is_same_fixture(first, second)
     else => true
   })
+}
+
+fn is_same_fixture(first: Fixture, second: Fixture) -> Bool {
+  first.room == second.room
+    and first.name == second.name
+    and first.installed_on == second.installed_on
+    and first.life_years == second.life_years
+    and first.replacement_cents == second.replacement_cents
 }
 
 // The routes use `Fixture.spots`. The rules count for themselves, so as not to share its mistakes.
@@ -108,12 +112,20 @@ fn record_stays(before: State, after: State) -> Bool {
   damage_stays = after.starting_fixtures.all_changes(before.starting_fixtures, (_, was, now) => {
     first = was else return true
     second = now else return false
-    Kind.all.all(
-      kind => (second.defects.get(kind)?.count else 0) >= (first.defects.get(kind)?.count else 0)
-    )
+    is_same_fixture(first, second)
+      and Kind.all.all(kind => spots_on(second, kind) >= spots_on(first, kind))
+      and keeps_entries(first, second)
   })
 
   damage_stays and after.starting_alterations.all_old_rows(before.starting_alterations, _ => false)
+}
+
+// Each count, estimate and note can still be read as it was written.
+fn keeps_entries(first: Fixture, second: Fixture) -> Bool {
+  first.other_entries.all(entry => second.other_entries.has(entry)) and Kind.all.all(kind => {
+    defect = first.defects.get(kind) else return true
+    second.defects.get(kind) == defect or second.other_entries.has((kind, defect))
+  })
 }
 
 fn notes_early_findings(before: State, after: State, today: Date) -> Bool {
