@@ -83,7 +83,7 @@ Under `/tenancies/:tenancy`, in the order of a move-out. Its member and staff ma
 
 | Route | Who | Body, or what it does |
 |-|-|-|
-| `GET /starting-record` | | The fixtures, defects and alterations as the member found them |
+| `GET /starting-record` | | The fixtures, defects and alterations as the member found them. If a defect was recorded again, its fixture has `other_entries` with what else was written |
 | `GET`, `PUT`, `DELETE /move-out` | office | `moves_out_on` |
 | `PUT`, `DELETE /incoming` | office | `member`, `moves_in_on` |
 | `GET`, `PUT /move-out/rooms/:room` | inspector | `findings`: each a `fixture` and its `defects`. `removals`: each an `alteration` and its `removal_cents` |

@@ -23,9 +23,11 @@ pub fn add_routes(edit router: http.Router<Text>) {
 pub data DefectJson is Json { kind: Kind, count: Count, repair_cents: Cents, note: Note = "" }
 
 pub fn defects_json(defects: Defects) -> List<DefectJson> {
-  defects.map((kind, defect) => {
-    DefectJson { kind, count: defect.count, repair_cents: defect.repair_cents, note: defect.note }
-  })
+  defects.map((kind, defect) => defect_json(kind, defect))
+}
+
+fn defect_json(kind: Kind, defect: Defect) -> DefectJson {
+  DefectJson { kind, count: defect.count, repair_cents: defect.repair_cents, note: defect.note }
 }
 
 pub data FixtureJson is Json {
@@ -36,9 +38,11 @@ pub data FixtureJson is Json {
   life_years: Int,
   replacement_cents: Int,
   defects: List<DefectJson>,
+  other_entries: List<DefectJson>?,  // left out if there are none
 }
 
 pub fn to_json(id: Str, fixture: Fixture) -> FixtureJson {
+  others = fixture.other_entries.map(((kind, defect)) => defect_json(kind, defect))
   FixtureJson {
     id,
     room: fixture.room,
@@ -47,6 +51,7 @@ pub fn to_json(id: Str, fixture: Fixture) -> FixtureJson {
     life_years: fixture.life_years,
     replacement_cents: fixture.replacement_cents,
     defects: defects_json(fixture.defects),
+    other_entries: if others.is_empty() { none } else { others },
   }
 }
 
@@ -127,7 +132,7 @@ fn record_defect(
     state.fixtures.put((apartment, fixture), current)
     if state.occupancy(apartment) is some(tenancy) {
       var at_start = state.starting_fixtures.get((tenancy, fixture)) else current
-      at_start.record(seen.kind, defect)
+      at_start.excuse(Map.of_pairs([(seen.kind, defect)]))
       state.starting_fixtures.put((tenancy, fixture), at_start)
       move_outs.list_inspector(edit state, tenancy, tx.user_id)
     }

@@ -7,7 +7,7 @@ import ./access
 import ./calendar
 import ./fixtures { DefectJson }
 import ./move_outs
-import ./records { Cents, Defect, Defects, Kind, RoomReport }
+import ./records { Cents, Defect, Defects, RoomReport }
 import ./refuse
 import ./state { database, State }
 
@@ -57,38 +57,60 @@ fn put_on_both_records(
   apartment: Str,
   findings: Map<Text, Defects>,
 ) {
-  claim gain_together(state, old state, tenancy, apartment)
+  claim every key: (Text, Text) {
+    has_gained(state, old state, key, if key.0 == apartment { findings.get(key.1) } else { none })
+  }
+
+  claim every key: (Text, Text) {
+    is_excused(
+      state,
+      old state,
+      key,
+      apartment,
+      if key.0 == tenancy { findings.get(key.1) } else { none },
+    )
+  }
 
   for id, found in findings {
-    invariant gain_together(state, old state, tenancy, apartment)
-    invariant every seen, defects in findings {
-      _rest.has(seen)
-        or (state.starting_fixtures.row((tenancy, seen)) is some(noted)
-          and every kind, defect in defects { noted.spots(kind) >= defect.count })
+    invariant every key: (Text, Text) {
+      is_done = key.0 == apartment and not _rest.has(key.1)
+      has_gained(state, old state, key, if is_done { findings.get(key.1) } else { none })
+    }
+
+    invariant every key: (Text, Text) {
+      is_done = key.0 == tenancy and not _rest.has(key.1)
+      is_excused(state, old state, key, apartment, if is_done { findings.get(key.1) } else { none })
     }
 
     var current = state.fixtures.get((apartment, id)) else panic("the findings were checked")
     var at_start = state.starting_fixtures.get((tenancy, id)) else current
     current.record_all(found)
-    at_start.record_all(found)
+    at_start.excuse(found)
     state.fixtures.put((apartment, id), current)
     state.starting_fixtures.put((tenancy, id), at_start)
   }
 }
 
-// Only this apartment's fixtures have changed. None has lost a spot, and the member is excused for
-// any that it has gained.
-spec fn gain_together(state: State, earlier: State, tenancy: Str, apartment: Str) -> Bool {
-  every key: (Text, Text) {
-    if key.0 == apartment and earlier.fixtures.row(key) is some(was) {
-      state.fixtures.row(key) is some(now) and every kind: Kind {
-        excused = state.starting_fixtures.row((tenancy, key.1))?.spots(kind) else 0
-        was.spots(kind) <= now.spots(kind) <= max(was.spots(kind), excused)
-      }
-    } else {
-      identical(state.fixtures.row(key), earlier.fixtures.row(key))
-    }
-  }
+// These two say what has become of one row of each record. It's unchanged if nothing was found.
+spec fn has_gained(state: State, earlier: State, key: (Text, Text), finding: Defects?) -> Bool {
+  found = finding else return identical(state.fixtures.row(key), earlier.fixtures.row(key))
+  earlier.fixtures.row(key) is some(was)
+    and state.fixtures.row(key) is some(now)
+    and now.has_gained(found, was)
+}
+
+spec fn is_excused(
+  state: State,
+  earlier: State,
+  key: (Text, Text),
+  apartment: Str,
+  finding: Defects?,
+) -> Bool {
+  row = state.starting_fixtures.row(key)
+  found = finding else return identical(row, earlier.starting_fixtures.row(key))
+  on_record = earlier.fixtures.row((apartment, key.1)) else return false
+  was = earlier.starting_fixtures.row(key) else on_record
+  row is some(now) and now.has_gained(found, was) and now.has_entries_of(was)
 }
 
 fn checked_findings(

@@ -77,11 +77,48 @@ pub fn Fixture.record(edit self, kind: Kind, take defect: Defect) {
 
 pub fn Fixture.record_all(edit self, found: Defects) {
   claim every kind, defect in found { @spots(kind) >= defect.count }
-  claim every kind: Kind {
-    @spots(kind) == max((old self).spots(kind), found.get(kind)?.count else 0)
-  }
+  claim @has_gained(found, old self)
 
   for kind, defect in found { @record(kind, defect) }
+}
+
+// Records defects on a starting record, which also keeps the entries that `defects` won't show.
+pub fn Fixture.excuse(edit self, found: Defects) {
+  claim every kind, defect in found { @spots(kind) >= defect.count }
+  claim @has_gained(found, old self)
+  claim @has_entries_of(old self)
+  claim every kind, defect in found { @has_entry(kind, defect) }
+
+  earlier = copy @defects
+  @record_all(found)
+  @set_aside(earlier)
+  @set_aside(found)
+}
+
+fn Fixture.set_aside(edit self, entries: Defects) {
+  claim every kind, defect in entries { @has_entry(kind, defect) }
+  claim every entry in (old self).other_entries { @other_entries.has(entry) }
+
+  for kind, defect in entries {
+    if @defects.get(kind) != defect { @other_entries.push_unique((kind, defect)) }
+  }
+}
+
+// It's the same fixture, with the higher count of each kind.
+pub spec fn Fixture.has_gained(self, found: Defects, earlier: Fixture) -> Bool {
+  self == Fixture { ..earlier, defects: @defects, other_entries: @other_entries }
+    and every kind: Kind {
+      @spots(kind) == max(earlier.spots(kind), found.get(kind)?.count else 0)
+    }
+}
+
+spec fn Fixture.has_entry(self, kind: Kind, defect: Defect) -> Bool {
+  @defects.get(kind) == defect or @other_entries.has((kind, defect))
+}
+
+pub spec fn Fixture.has_entries_of(self, earlier: Fixture) -> Bool {
+  (every kind, defect in earlier.defects { @has_entry(kind, defect) })
+    and every entry in earlier.other_entries { @other_entries.has(entry) }
 }
 
 pub fn Fixture.spots(self, kind: Kind) -> Int { @defects.get(kind)?.count else 0 }
