@@ -76,3 +76,51 @@ test "the incoming member neither inspects nor decides" {
     expect home.record_defect(home.sink, "crack", 1).text_at("error") == "conflict_of_interest"
   })
 }
+
+test "the next member can't see the charges, even if they hold a post" {
+  with_server(() => {
+    home = scene.home()
+    case = home.review_of(home.ann)
+    _ = case.contest(home.ann, home.floor)
+    scene.give_post(home.office, home.bo, each("inspector", "committee"))
+    expect home.bo.get("{case.path}/charges").status() == 200
+
+    _ = case.name_incoming(home.bo)
+    expect home.bo.get("{case.path}/charges").status() == 403
+    expect home.bo.get("/disputes").int_at("disputes.size") == 0
+    expect home.kai.get("/disputes").int_at("disputes.size") == 1
+
+    // It's the same if the office lets him the apartment only after the settlement.
+    is_let_later = each(false, true)
+    if is_let_later { _ = home.office.delete("{case.path}/incoming") }
+    for charge in [home.floor, case.shelf] { _ = case.accept(home.ann, charge) }
+    _ = case.settle()
+    if is_let_later { expect home.let_to(home.bo, "2027-04-01").status() == 201 }
+    for path in ["{case.path}/charges", "{case.path}/settlement"] {
+      expect home.bo.get(path).status() == 403
+      for person in [home.ann, home.kai] { expect person.get(path).status() == 200 }
+    }
+  })
+}
+
+test "a post lets a member see their own charges, and those of the members after them" {
+  with_server(() => {
+    home = scene.home()
+    scene.give_post(home.office, home.ann, "committee")
+    anns = home.adoption()
+    bos = anns.hand_over()
+    expect home.ann.get("{bos.path}/charges").status() == 200
+
+    // Ann takes the apartment back.
+    _ = bos.schedule("2027-03-01")
+    _ = bos.name_incoming(home.ann)
+    for room in ["hall", "kitchen"] {
+      _ = bos.inspect(room, [], if room == "hall" { [scene.estimate(anns.shelf, 0)] } else { [] })
+    }
+
+    _ = bos.close()
+    expect bos.settle().status() == 201
+    expect home.ann.get("{bos.path}/charges").status() == 403
+    expect home.ann.get("{anns.path}/charges").status() == 200
+  })
+}
