@@ -20,15 +20,21 @@ import ./tenancies
 // This doesn't call access.stet, or a mistake there would change the rule along with the routes.
 spec fn differ_in_secrets(one: State, other: State, caller: SignedIn<Text>) -> Bool {
   caller.role < office_rank
-    and one.posts.row(caller.id) is none
     and identical(other, State { ..one, charges: other.charges, lines: other.lines })
-    and have_same_own_rows(one, other, caller.id)
+    and have_same_open_rows(one, other, caller.id)
     and have_same_offers(one, other, caller.id)
 }
 
-spec fn have_same_own_rows(one: State, other: State, member: Str) -> Bool {
+// A post opens other members' charges, but not those of the one whom its holder is named to follow.
+spec fn is_open_to(state: State, tenancy: Str, member: Str) -> Bool {
+  state.tenancies.row(tenancy)?.member == member
+    or (state.posts.row(member) is not none
+      and state.move_outs.row(tenancy)?.incoming?.member != member)
+}
+
+spec fn have_same_open_rows(one: State, other: State, member: Str) -> Bool {
   every key: (Text, Text) {
-    if one.tenancies.row(key.0)?.member == member {
+    if is_open_to(one, key.0, member) {
       identical(one.charges.row(key), other.charges.row(key))
         and identical(one.lines.row(key), other.lines.row(key))
     }
@@ -68,8 +74,6 @@ pub fn other_reads_keep_secrets(
   caller: SignedIn<Text>,
   id: Str,
   room: Str,
-  paging: Paging,
-  now: Moment,
 ) -> ProofOnly<Bool> fails nothing {
   claim if differ_in_secrets(one, other, caller) { result }
 
@@ -78,8 +82,20 @@ pub fn other_reads_keep_secrets(
   built = agree(one, other, state => alterations.list_for(state, caller, id))
   progress = agree(one, other, state => move_outs.progress_for(state, caller, id))
   report = agree(one, other, state => inspection.report_for(state, caller, id, room))
-  agenda = agree(one, other, state => disputes.list_for(state, caller, paging, now))
-  proof_only(own and record and built and progress and report and agenda)
+  proof_only(own and record and built and progress and report)
+}
+
+// A proof doesn't know which rows are on a page, so what staff see here is only tested.
+pub fn agenda_keeps_secrets(
+  one: State,
+  other: State,
+  caller: SignedIn<Text>,
+  paging: Paging,
+  now: Moment,
+) -> ProofOnly<Bool> fails nothing {
+  claim if differ_in_secrets(one, other, caller) and one.posts.row(caller.id) is none { result }
+
+  agree(one, other, state => disputes.list_for(state, caller, paging, now))
 }
 
 pub fn charges_keep_secrets(
@@ -90,11 +106,10 @@ pub fn charges_keep_secrets(
 ) -> ProofOnly<Bool> fails nothing {
   claim if differ_in_secrets(one, other, caller) { result }
 
-  spec is_own =
-    differ_in_secrets(one, other, caller) and one.tenancies.row(tenancy)?.member == caller.id
+  spec is_open = differ_in_secrets(one, other, caller) and is_open_to(one, tenancy, caller.id)
   keys = one.charges.keys_in(:under(tenancy))
   other_keys = other.charges.keys_in(:under(tenancy))
-  prove if is_own { identical(keys, other_keys) } by {
+  prove if is_open { identical(keys, other_keys) } by {
     same_keys(one.charges, other.charges, tenancy)
   }
 
@@ -109,14 +124,13 @@ pub fn settlement_keeps_secrets(
 ) -> ProofOnly<Bool> fails nothing {
   claim if differ_in_secrets(one, other, caller) { result }
 
-  spec is_own =
-    differ_in_secrets(one, other, caller) and one.tenancies.row(tenancy)?.member == caller.id
+  spec is_open = differ_in_secrets(one, other, caller) and is_open_to(one, tenancy, caller.id)
   keys = one.lines.keys_in(:under(tenancy))
   other_keys = other.lines.keys_in(:under(tenancy))
-  prove if is_own { identical(keys, other_keys) } by { same_keys(one.lines, other.lines, tenancy) }
+  prove if is_open { identical(keys, other_keys) } by { same_keys(one.lines, other.lines, tenancy) }
   lines = settlements.lines_json(one, tenancy)
   other_lines = settlements.lines_json(other, tenancy)
-  prove if is_own { identical(lines, other_lines) }
+  prove if is_open { identical(lines, other_lines) }
   agree(one, other, state => settlements.settlement_for(state, caller, tenancy))
 }
 

@@ -84,12 +84,13 @@ test "no other member can tell whether Ann is charged for damage" {
 
 test "no other member can tell how Ann answers a charge" {
   set_time_limit(5m)
-  is_for_shelf = each(false, true)
+  (is_for_shelf, is_bo_staff) = each((false, false), (true, false), (false, true))
   two_worlds.run(with_server, except: other_writes, scene: worlds => {
     home = scene.home()
     case = home.review_of(home.ann)
     _ = home.rule_on(case.shelf, "approved")
     _ = case.name_incoming(home.bo)
+    if is_bo_staff { scene.give_post(home.office, home.bo, "committee") }
     charge = if is_for_shelf { case.shelf } else { home.floor }
     others = outsiders(home)
     _ = worlds.secretly_either(
