@@ -1,8 +1,6 @@
 # Notes
 
 ## Open questions about the spec
-- Should a member who holds a post see the charges of the one they move in after? Rule 7 says no, but staff can
-  read every tenancy. For now they can.
 - Is an inspector part of a dispute about an alteration that they found before the move-out was opened? For now
   they aren't, so if they join the committee they may decide it.
 - May the office name an incoming member who has already inspected that move-out, or decided one of its
@@ -36,6 +34,8 @@
 - The committee doesn't vote here. One of its members records what it decided.
 - There is one cooperative to a server. Its staff (the office, inspectors and the committee) can read
   every apartment and tenancy. Anyone can sign up, but sees nothing until the office names them.
+- Rule 7 comes before a post. Staff who are named as a tenancy's incoming member, or who rent that apartment
+  later, can't read its charges, its disputes or its settlement.
 - The office's account can't rent an apartment or hold a post. A member holds at most one post.
 - Accounts can't be deleted, and a forgotten password can't be reset, since the service sends no mail.
 - The service moves no money, and knows nothing of deposits or shares. Dates are German ones.

@@ -79,7 +79,8 @@ Under `/apartments/:apartment`:
 | `POST /tenancies` | office | `member`, `moved_in_on` |
 | `GET /tenancies`, `GET /repairs` | staff | |
 
-Under `/tenancies/:tenancy`, in the order of a move-out. Its member and staff may use each `GET`.
+Under `/tenancies/:tenancy`, in the order of a move-out. Its member and staff may use each `GET`, but staff
+who move in after that member can't read the charges or the settlement.
 
 | Route | Who | Body, or what it does |
 |-|-|-|

@@ -41,6 +41,22 @@ pub fn Viewer.tenancy_to_read(self, state: State, id: Str) -> Tenancy {
   tenancy
 }
 
+// Staff can read any tenancy, but not the charges of a member whose apartment they take over.
+pub fn Viewer.may_see_charges_of(self, state: State, tenancy: Str) -> Bool {
+  row = state.tenancy(tenancy)
+  if row.member == @id { return true }
+  if not @is_staff() or state.incoming_member(tenancy) == @id { return false }
+
+  // Ids are in the order in which they were made.
+  later = state.tenancies.all_with_key(it => it.apartment, row.apartment).after(tenancy).values()
+  not later.any(next => next.member == @id)
+}
+
+pub fn Viewer.must_see_charges_of(self, state: State, tenancy: Str) {
+  _ = @tenancy_to_read(state, tenancy)
+  if not @may_see_charges_of(state, tenancy) { fail conflict_of_interest() }
+}
+
 pub fn Viewer.must_be_member_of(self, state: State, tenancy: Str) {
   if @tenancy_to_read(state, tenancy).member != @id { fail not_allowed() }
 }

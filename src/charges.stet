@@ -188,6 +188,6 @@ fn list(caller: SignedIn<Text>, request: Request, tenancy: Str) -> Charges {
 }
 
 pub fn list_for(state: State, caller: SignedIn<Text>, tenancy: Str) -> Charges {
-  _ = access.viewer_for(state, caller).tenancy_to_read(state, tenancy)
+  access.viewer_for(state, caller).must_see_charges_of(state, tenancy)
   charges_json(state, tenancy)
 }

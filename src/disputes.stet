@@ -95,10 +95,11 @@ fn list(caller: SignedIn<Text>, request: Request, paging: Paging) -> Disputes {
 }
 
 pub fn list_for(state: State, caller: SignedIn<Text>, paging: Paging, now: Moment) -> Disputes {
-  access.viewer_for(state, caller).must_be_staff()
+  viewer = access.viewer_for(state, caller)
+  viewer.must_be_staff()
   page = state.current_tenancies.all().page(paging.from, paging.limit, (apartment, tenancy) => {
     disputed = disputed_charges(state, tenancy, now)
-    if disputed.is_empty() { return none }
+    if disputed.is_empty() or not viewer.may_see_charges_of(state, tenancy) { return none }
     Dispute { tenancy, address: state.apartment(apartment).address, charges: disputed }
   })
 

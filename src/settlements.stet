@@ -179,6 +179,6 @@ fn show(caller: SignedIn<Text>, request: Request, tenancy: Str) -> SettlementJso
 }
 
 pub fn settlement_for(state: State, caller: SignedIn<Text>, tenancy: Str) -> SettlementJson {
-  _ = access.viewer_for(state, caller).tenancy_to_read(state, tenancy)
+  access.viewer_for(state, caller).must_see_charges_of(state, tenancy)
   to_json(state, tenancy)
 }
