@@ -1,3 +1,4 @@
+import json
 import server/scenarios { anonymous }
 import ./scene { log_in, sign_up, with_server }
 
@@ -39,5 +40,13 @@ test "an apartment needs rooms that can be told apart in a path" {
       refused = office.post("/apartments", `{"address":"Lindenweg 4","rooms":` + rooms + "}")
       expect refused.status() == 400 and refused.text_at("field").starts_with("rooms")
     }
+  })
+}
+
+test "a room can't have a name that the server would refuse in a path" {
+  with_server(() => {
+    room = each(`Bad\.`, `Flur\..\Bad`, "WC;.")
+    body = json.object().put("address", "Lindenweg 4").put("rooms", [room]).finish()
+    expect log_in("office").post("/apartments", body).status() == 400
   })
 }
