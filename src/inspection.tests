@@ -74,3 +74,23 @@ test "any room that an apartment may have can be recorded" {
     }
   })
 }
+
+const awkward: [Str] = ["a", ".", "..", "\\", ";", "%", "%2e", " ", "?", "#"]
+
+test "the office can add a room just if a path can reach it" {
+  with_server(() => {
+    (office, first) = (scene.log_in("office"), each(awkward))
+    for second in awkward {
+      for third in awkward {
+        room = "{first}{second}{third}"
+        if room.starts_with(".") or room.is_blank() { continue }
+
+        // The route itself turns the office away, so a 403 shows that the path got that far.
+        report = office.put("/tenancies/any/move-out/rooms/{room.percent_encode()}", `{}`)
+        body = json.object().put("address", "Lindenweg 5").put("rooms", [room]).finish()
+        outcome = (office.post("/apartments", body).status(), report.status())
+        expect outcome == (201, 403) or outcome == (400, 400)
+      }
+    }
+  })
+}
