@@ -39,6 +39,8 @@
 - The office's account can't rent an apartment or hold a post. A member holds at most one post.
 - Accounts can't be deleted, and a forgotten password can't be reset, since the service sends no mail.
 - The service moves no money, and knows nothing of deposits or shares. Dates are German ones.
+- A room's name is part of a path. So it can't have a slash or a control character, begin with a dot, or have
+  just one or two dots after a backslash or a semicolon.
 - Scuffs and fading are wear. Every other kind of defect is damage.
 - A fixture's age is taken on the move-out date, and a month that has begun counts as gone. Fractions
   of a cent aren't charged. A fixture that was installed after the move-out date costs nothing.

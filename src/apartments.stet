@@ -15,7 +15,16 @@ pub fn add_routes(edit router: http.Router<Text>) {
   router.read("GET /apartments/:apartment", show)
 }
 
-data NewApartment is Json { address: Name, rooms: Rooms }
+// This isn't part of `Room`, since an apartment that was saved with such a room still has to load.
+type NewRooms = Rooms
+  where it.all(room => fits_in_path(room)), "can't have just dots after a backslash or a semicolon"
+
+// The server refuses a path with a part that's . or .., and takes these two for separators too.
+fn fits_in_path(room: Str) -> Bool {
+  not room.split_in(ascii_set(`\;`)).any(part => part == "." or part == "..")
+}
+
+data NewApartment is Json { address: Name, rooms: NewRooms }
 data Summary is Json { id: Text, address: Text, rooms: List<Text> }
 
 fn create(caller: SignedIn<Text>, request: Request, new: NewApartment) -> Response {
