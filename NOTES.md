@@ -5,6 +5,17 @@
   they aren't, so if they join the committee they may decide it.
 - May the office name an incoming member who has already inspected that move-out, or decided one of its
   disputes? For now it may, and their reports and decisions stand.
+- Should the findings of a canceled move-out protect the next member? If the resident had moved in, they're
+  dropped for now, so the next member can be charged for damage that the later inspection overlooks. Keeping
+  them needs a record that excuses the next member but not the resident.
+- Should a fixture that's entered again, to correct its price or date, keep its defects? For now it starts clean
+  like any replacement, so an inspector has to record them again, or the next member can be charged for them.
+- Does a room report on the move-in day itself show earlier damage? For now it counts against the member, unless
+  they've backed out, though an alteration that's found on that day isn't theirs.
+- Should the 14 days start again when an adoption falls through? For now they don't, so the committee may at once
+  decide a removal that the departing member left unanswered because it showed as adopted.
+- May the office keep an alteration after the settlement has left it for removal? For now it can't, and the job
+  stays on the repair list until an inspector says that the alteration is gone.
 
 ## Rules that must always hold
 1. I'm not charged for damage that was recorded before I moved in, or for normal wear.
@@ -62,8 +73,8 @@
   closed, is the cooperative's too, and goes on the next starting record.
 - What members declare themselves is theirs on any day, even before they move in.
 - An approval can't be taken back, but a refusal can.
-- Until the inspection is closed, the office can move or cancel a move-out. A tenancy that hasn't begun
-  yet can be ended from today on, by the usual steps.
+- Until the inspection is closed, the office can move or cancel a move-out. Canceling drops its room reports.
+  A tenancy that hasn't begun yet can be ended from today on, by the usual steps.
 - A member whose move-out date is before their move-in date never moved in, however late the inspection
   is held. Each of their damage charges is 0, and shows all that isn't wear as earlier damage. An alteration
   that an inspector finds there is the cooperative's, like one that's found before a move-in. The findings

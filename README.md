@@ -87,7 +87,7 @@ who move in after that member can't read the charges or the settlement.
 | `GET /starting-record` | | The fixtures, defects and alterations as the member found them. If a defect was recorded again, its fixture has `other_entries` with what else was written |
 | `GET`, `PUT`, `DELETE /move-out` | office | `moves_out_on` |
 | `PUT`, `DELETE /incoming` | office | `member`, `moves_in_on` |
-| `GET`, `PUT /move-out/rooms/:room` | inspector | `findings`: each a `fixture` and its `defects`. `removals`: each an `alteration` and its `removal_cents` |
+| `GET`, `PUT /move-out/rooms/:room` | inspector | `findings`: each a `fixture` and its `defects`. `removals`: each an `alteration` and its `removal_cents`. A second report replaces the first |
 | `POST /move-out/close` | inspector | Assesses the charges. Every room needs a report, and each of the member's alterations an estimate |
 | `GET /charges` | | A charge has the id of its fixture or alteration |
 | `POST /charges/:charge/accept` | its member | |
@@ -111,11 +111,13 @@ checks the rows that an older build saved.
 
 **The record**
 - A defect's spots only leave an apartment's record when an inspector strikes that kind from that fixture, or
-  the office retires the fixture. A closing puts all of its findings on the record.
-- A new starting record has every fixture, defect and alteration that's on the apartment's record, and it never
-  loses a defect's spots or an alteration.
-- Until a member's inspection is closed, every spot on the apartment's record is on their starting record. †
-- The spots in a room report that's saved before the move-in day go on the member's starting record.
+  the office retires the fixture. A closing puts all the spots that were found on the record.
+- A new starting record has every fixture, defect and alteration that's on the apartment's record. It never
+  loses any of them, or a count, an estimate or a note that it has shown.
+- Until a member's inspection is closed, every spot on the apartment's record is on their starting record. And
+  any spot that a starting record gains is then on the apartment's record too. †
+- The spots in a room report go on the member's starting record if it's saved before the move-in day, or while
+  the move-out date is before that day.
 
 **Charges**
 - Charges are only made when an inspection is closed. Each has the findings or the estimate in its room's saved
@@ -159,21 +161,27 @@ checks the rows that an older build saved.
 What a member without a post reads doesn't depend on anyone else's charges, answers, decisions or settled
 amounts, and nor does a refusal. The one exception is that an incoming member sees the estimate for removing an
 approved alteration. That's proved in src/privacy.stet for each `GET` under `/me/` and `/tenancies/`, the list of
-alterations and `/disputes`. It trusts each handler to pass the real caller, and says nothing of timing, writes
-or a route that's added later. Findings and estimates aren't secret from the next member, since they go on the
-starting record and the repair list, so that member can work out what was assessed.
+alterations and `/disputes`. It's also proved that a post shows an incoming member no more of the departing
+member's charges, answers, decisions or settled amounts on those routes, apart from `/disputes`.
+
+The proof trusts each handler to pass the real caller, and says nothing of timing, writes or a route that's added
+later. Findings and estimates aren't secret from the next member, since they go on the starting record and the
+repair list, so that member can work out what was assessed.
 
 Every change is also checked at run time against the rules in src/rules.stet, whoever saved the older rows. The
 facts in src/rules/valid.stet are only proved.
 
 ## What's only tested
 
-- That a route saves what it was sent, such as a room's findings, a defect or a decision's amount, and that it
-  accepts a valid request.
+- That a route saves what it was sent, such as a room's findings, a defect, a decision's amount or the withdrawal
+  of a consent, and that it accepts a valid request.
 - That a closing leaves no finding or alteration without a charge, and needs a report of every room.
-- The repair list, and what the replies show, apart from a settlement's amounts.
+- The repair list and its estimates, and what the replies show, apart from a settlement's amounts.
+- That every room can be named in a path.
 - That an old fixture can't be added after the move-in day, and which German date it is.
 - That members' writes give away nothing of another's charges, and that no write copies a charge to where
   another member can read it. Three scenes test that, each played with two versions of the charges.
+- That staff don't see the disputes of the member whom they follow, or the charges of anyone whose apartment
+  they rent later without having been named as incoming.
 - Who may read anything else, and the other tests of who may do what.
 - Crashes, disk faults and races around a settlement, and the largest apartment on the built server.
