@@ -65,12 +65,13 @@ pub fn home() -> Home {
   made
 }
 
-// An apartment with just a hall, whose floor has three quarters of its life left on 2027-03-01.
-pub fn studio() -> Home {
+// An apartment with just a hall. By default, its floor has three quarters of its life left on
+// 2027-03-01.
+pub fn studio(laid_on: Str = "2022-03-01") -> Home {
   people = home()
   id = created(people.office.post("/apartments", `{"address":"Lindenweg 6","rooms":["hall"]}`))
   var made = Home { ..people, path: "/apartments/{id}", sink: "" }
-  made.floor = created(made.install("hall", "Parquet", "2022-03-01"))
+  made.floor = created(made.install("hall", "Parquet", laid_on))
   made
 }
 
@@ -86,6 +87,10 @@ pub fn Home.install(self, room: Str, name: Str, on: Str) -> Reply {
 pub fn Home.record_defect(self, fixture: Str, kind: Str, count: Int) -> Reply {
   body = json.object().put("kind", kind).put("count", count).put("repair_cents", 3_000)
   @ines.post("{@path}/fixtures/{fixture}/defects", body.finish())
+}
+
+pub fn Home.strike(self, fixture: Str, kind: Str) -> Reply {
+  @ines.delete("{@path}/fixtures/{fixture}/defects/{kind}")
 }
 
 pub fn Home.let_to(self, member: TestClient, on: Str) -> Reply {
@@ -105,9 +110,13 @@ pub fn Home.rule_on(self, alteration: Str, approval: Str) -> Reply {
 // One tenancy's move-out.
 pub data Case { home: Home, path: Text, shelf: Text = "" }
 
+pub fn Home.tenancy_of(self, member: TestClient, since: Str = "2020-01-01") -> Case {
+  Case { home: self, path: "/tenancies/{created(@let_to(member, since))}" }
+}
+
 // The member has lived there since 2020, and leaves today.
 pub fn Home.move_out_of(self, member: TestClient) -> Case {
-  case = Case { home: self, path: "/tenancies/{created(@let_to(member, "2020-01-01"))}" }
+  case = @tenancy_of(member)
   expect case.schedule("2027-03-01").status() == 200
   case
 }
@@ -115,6 +124,8 @@ pub fn Home.move_out_of(self, member: TestClient) -> Case {
 pub fn Case.schedule(self, on: Str) -> Reply {
   @home.office.put("{@path}/move-out", json.object().put("moves_out_on", on).finish())
 }
+
+pub fn Case.cancel(self) -> Reply { @home.office.delete("{@path}/move-out") }
 
 // These allow values that the server doesn't.
 pub data SentDefect is Json { kind: Text, count: Int, repair_cents: Int }
