@@ -1,6 +1,6 @@
 import json
 import server/scenarios { Reply }
-import ./scene { Case, SentDefect, defect, finding, with_server }
+import ./scene { Case, SentDefect, created, defect, finding, with_server }
 
 with scenarios
 
@@ -76,5 +76,114 @@ test "what a canceled move-out found ends when an inspector says that it's repai
     bos = home.tenancy_of(home.bo, since: "2024-04-01")
     expect not bos.starting_record().contains("burn")
     expect report_and_close(bos, "2025-03-01", [burn]).int_at("charges.0.assessed_cents") == 10_000
+  })
+}
+
+// ## A plain model
+// Ann's move-out is opened and canceled any number of times before she leaves. The model is written
+// from NOTES.md, and calls none of the server's code.
+
+type Mark = burn | stain
+type Spots = Int where 1 <= it <= 3
+type Hundreds = Int where 0 <= it <= 3  // of euros
+type Seen = Map<Mark, (Spots, Hundreds)>
+
+type Event =
+  | canceled(replaced: Seen, last: Seen)  // The hall is reported twice.
+  | recorded(Mark, Spots, Hundreds)
+  | struck(Mark)
+  | floor_is_replaced
+  | power_fails
+
+type Events = List<Event> where it.size <= 8
+
+fn sent(seen: Seen) -> List<SentDefect> {
+  seen.map((mark, (spots, hundreds)) => defect(mark.name, spots, hundreds * 10_000))
+}
+
+fn record_again(edit known: Seen, seen: Seen) {
+  for mark, (spots, hundreds) in seen {
+    known[mark] = match known.get(mark) {
+      some((more, asked)) if more > spots => (more, max(asked, hundreds))
+      else => (spots, hundreds)
+    }
+  }
+}
+
+fn expect_listed(reply: Reply, field: Str, seen: Seen) {
+  listed = json.decode<List<SentDefect>>(reply.json_at("fixtures.0.{field}"))
+  expect listed.sorted_by(it => it.kind[..]) == sent(seen).sorted_by(it => it.kind[..])
+}
+
+test "canceled move-outs agree with a plain model" (events: Events, last: Seen) {
+  with_server(() => {
+    var anns = anns_stay(), months_left = 60
+    var kept: Seen = Map(), on_record: Seen = Map(), excused: Seen = Map()
+    for event in events {
+      home = copy anns.home
+      floor = "{home.path}/fixtures/{home.floor}"
+      match event {
+        :canceled(replaced, seen) => {
+          report(anns, "2023-03-01", sent(replaced))
+          report_and_cancel(anns, sent(seen))
+          record_again(edit kept, seen)
+        }
+        :recorded(mark, spots, hundreds) => {
+          seen: Seen = Map.of_pairs([(mark, (spots, hundreds))])
+          reply = home.ines.post("{floor}/defects", json.encode(sent(seen)[0]))
+          expect reply.body == home.ines.get(home.path).json_at("fixtures.0")
+          record_again(edit on_record, seen)
+          record_again(edit excused, seen)
+        }
+        :struck(mark) => {
+          is_known = kept.has(mark) or on_record.has(mark)
+          expect home.strike(home.floor, mark.name).status() == if is_known { 204 } else { 404 }
+          _ = kept.swap_remove(mark)
+          _ = on_record.swap_remove(mark)
+        }
+        :floor_is_replaced => {
+          expect home.office.delete(floor).status() == 204
+          anns.home.floor = created(home.install("hall", "Parquet", "2020-03-01"))
+          months_left = 180
+          kept.clear()
+          on_record.clear()
+          excused.clear()
+        }
+        :power_fails => {
+          scenarios.power_loss()
+          scenarios.start([])
+        }
+      }
+
+      apartment = home.kai.get(home.path)
+      expect_listed(apartment, "defects", on_record)
+      expect apartment.contains("canceled_findings") == not kept.is_empty()
+      if not kept.is_empty() { expect_listed(apartment, "canceled_findings", kept) }
+      expect home.kai.get("{home.path}/repairs").int_at("repairs.size")
+        == on_record.count((_, (_, hundreds)) => hundreds > 0)
+      expect not anns.starting_record().contains("canceled_findings")
+    }
+
+    // Ann's charge owes nothing to `kept`.
+    var new_cents = 0
+    for mark, (spots, hundreds) in last {
+      new_cents += hundreds * 10_000 * max(spots - (excused.get(mark)?.0 else 0), 0) / spots
+    }
+
+    (home, her_record) = (anns.home, anns.starting_record().body)
+    closed = report_and_close(anns, "2025-03-01", sent(last))
+    expect closed.int_at("charges.size") == min(last.size, 1)
+    if not last.is_empty() {
+      expect closed.int_at("charges.0.assessed_cents") == new_cents * months_left / 240
+    }
+
+    expect anns.starting_record().body == her_record
+    expect not home.kai.get(home.path).contains("canceled_findings")
+
+    record_again(edit on_record, kept)
+    record_again(edit on_record, last)
+    _ = anns.accept(home.ann, home.floor)
+    _ = anns.name_incoming(home.bo)
+    expect_listed(anns.hand_over().starting_record(), "defects", on_record)
   })
 }

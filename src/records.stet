@@ -153,6 +153,10 @@ pub data MoveOut {
 // The defects on each fixture, and what it would cost to remove each alteration, by their ids.
 pub data RoomReport { findings: Map<Text, Defects>, removal_cents: Map<Text, Cents> }
 
+// What the reports of the resident's canceled move-outs said about one fixture. It's on neither
+// record, so it has no part in their charges, and joins the apartment's at their closing.
+pub data CanceledFindings { defects: Defects = Map() }
+
 // A repair estimate, split by who bears it. The member bears only `charge_cents`.
 pub data Split {
   repair_cents: Int,

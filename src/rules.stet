@@ -19,6 +19,7 @@ pub State is saved_state.Stored {
       starting_alterations: _,
       move_outs: _,
       room_reports,
+      canceled_findings: _,
       charges: _,
       lines: _,
       settlements: _,
@@ -117,6 +118,18 @@ pub State is saved_state.Stored {
     kept_findings =
       tx.keeps_rule("a closing puts its findings on record", keeps_findings(before, after))
     proved require kept_findings
+
+    kept_canceled =
+      tx.keeps_rule("a cancellation keeps its findings", cancellation_keeps_findings(before, after))
+    proved require kept_canceled
+
+    is_waiting = canceled_findings_stay(before, after, role)
+    kept_waiting = tx.keeps_rule("a canceled finding waits until it's repaired", is_waiting)
+    proved require kept_waiting
+
+    is_passed_on = closing_records_canceled_findings(before, after)
+    kept_passed_on = tx.keeps_rule("a closing puts the canceled findings on record", is_passed_on)
+    proved require kept_passed_on
 
     is_own_answer = member_answers(before, after, tx.user_id)
     kept_answer = tx.keeps_rule("only the departing member answers a charge", is_own_answer)

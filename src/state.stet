@@ -1,5 +1,6 @@
 // The stored data. rules.stet has the rules that every change to it has to follow.
 part rules
+part rules/cancellations
 part rules/charges
 part rules/duties
 part rules/move_outs
@@ -13,8 +14,8 @@ import server/store { Table }
 import ./calendar
 import ./pricing
 import ./records {
-  Alteration, Apartment, Charge, Defects, Fixture, Kind, Line, MoveOut, Post, RoomReport,
-  Settlement, Status, Tenancy,
+  Alteration, Apartment, CanceledFindings, Charge, Defects, Fixture, Kind, Line, MoveOut, Post,
+  RoomReport, Settlement, Status, Tenancy,
 }
 import ./standing
 
@@ -34,6 +35,9 @@ pub type State {
 
   pub move_outs: Table<Text, MoveOut, store.InMemory, MoveOutIndexes> = Table(),  // by tenancy
   pub room_reports: Table<(Text, Text), RoomReport> = Table(),  // by tenancy and room
+
+  // Under their fixtures' keys.
+  pub canceled_findings: Table<(Text, Text), CanceledFindings> = Table(),
 
   // By tenancy and the id of a fixture or an alteration, so that nothing is charged twice.
   pub charges: Table<(Text, Text), Charge> = Table(),

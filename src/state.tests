@@ -506,7 +506,13 @@ fn who_may_edit_move_out(before: State, change: fn(edit MoveOut)) -> List<Text> 
   who_may(before, state => state.change_move_out(change))
 }
 
+fn State.keep(edit self, defects: Defects) {
+  @canceled_findings.put(("flat", "floor"), CanceledFindings { defects })
+}
+
+// Cancels Ann's move-out as the route would.
 fn State.cancel(edit self) {
+  @keep(spots(:scratch, 4, 1_600))
   @move_outs.remove("anns")
   @room_reports.remove(("anns", "hall"))
 }
@@ -520,6 +526,60 @@ test "only the office schedules a move-out" {
   expect who_may_edit_move_out(inspected(), it => it.moves_out_on = date("2020-01-01"))
     == ["office"]
   expect who_may_edit_move_out(inspected(), it => it.moves_out_on = date("2019-12-31")) == []
+}
+
+test "a cancellation keeps its findings" {
+  for kept in [Map(), spots(:scratch, 3, 1_600), spots(:burn, 4, 1_600)] {
+    expect breaks("a cancellation keeps its findings", "office", inspected(), state => {
+      state.cancel()
+      state.keep(kept)
+    })
+  }
+}
+
+// Before this move-out, one was canceled that had found two burns.
+fn inspected_again() -> State {
+  var state = inspected()
+  state.keep(spots(:burn, 2, 900))
+  state
+}
+
+test "a canceled finding waits until it's repaired, or its fixture is retired" {
+  key = ("flat", "floor")
+  var before = inspected_again()
+  for member in ["ann", "bo"] { before.posts.put(member, :inspector) }
+  before.change_move_out(it => it.incoming = bo_is_next())
+  expect who_may(before, state => state.canceled_findings.remove(key)) == ["ines"]
+  expect who_may(before, state => state.keep(spots(:burn, 1, 900))) == []
+  expect who_may(before, state => {
+    state.fixtures.remove(key)
+    state.canceled_findings.remove(key)
+  }) == ["office"]
+
+  // A second cancellation joins the first, and a repair is of one kind.
+  rule = "waits until it's repaired"
+  expect breaks(rule, "office", before, state => state.cancel())
+  _ = before.canceled_findings.update(key, it => it.defects[:hole] = Defect {
+    count: 1,
+    repair_cents: 0,
+  })
+
+  expect breaks(rule, "ines", before, state => state.canceled_findings.remove(key))
+}
+
+test "a closing puts the canceled findings on record" {
+  key = ("flat", "floor")
+  for (count, is_allowed) in [(1, false), (2, true)] {
+    allowed = who_may(inspected_again(), state => {
+      state.close()
+      state.canceled_findings.remove(key)
+      _ = state.fixtures.update(key, it => it.defects[:burn] = Defect { count, repair_cents: 900 })
+    })
+
+    expect allowed.has("ines") == is_allowed
+  }
+
+  expect breaks("puts the canceled findings on", "ines", inspected_again(), state => state.close())
 }
 
 test "a closed inspection stays as it is" {

@@ -1,0 +1,51 @@
+// The rules that take a canceled move-out's findings to the apartment's record, and so to the next
+// member's starting record.
+part of state
+
+fn spots_in(kept: CanceledFindings?, kind: Kind) -> Int {
+  there = kept else return 0
+  there.defects.get(kind)?.count else 0
+}
+
+fn cancellation_keeps_findings(before: State, after: State) -> Bool {
+  after.room_reports.all_changes(before.room_reports, ((tenancy, _), was, now) => {
+    (some(dropped), none) = (was, now) else return true
+    apartment = before.tenancies.get(tenancy)?.apartment else return false
+    dropped.findings.all((id, found) => {
+      kept = after.canceled_findings.get((apartment, id))
+      found.all((kind, defect) => spots_in(kept, kind) >= defect.count)
+    })
+  })
+}
+
+// A spot only leaves for the apartment's record, with its fixture, or by a repair. As in
+// `defects_stay`, a repair strikes one kind and leaves all move-outs alone.
+fn canceled_findings_stay(before: State, after: State, role: Role) -> Bool {
+  after.canceled_findings.all_changes(before.canceled_findings, (key, was, now) => {
+    on_record = after.fixtures.get(key)
+    if on_record is none { return true }
+    if Kind.all.all(
+      kind => spots_in(was, kind) <= max(spots_in(now, kind), spots_on(on_record, kind))
+    ) {
+      return true
+    }
+
+    role == :inspector
+      and Kind.all.count(kind => spots_in(now, kind) != spots_in(was, kind)) == 1
+      and Kind.all.all(
+        kind => spots_in(now, kind) == spots_in(was, kind) or spots_in(now, kind) == 0
+      )
+      and after.move_outs.all_changes(before.move_outs, (_, _, _) => false)
+  })
+}
+
+fn closing_records_canceled_findings(before: State, after: State) -> Bool {
+  after.move_outs.all_changes(before.move_outs, (id, was, now) => {
+    if was?.closed_at is not none or now?.closed_at is none { return true }
+    apartment = before.tenancies.get(id)?.apartment else return false
+    before.canceled_findings.keys_in(:under(apartment)).all(key => {
+      (kept, on_record) = (before.canceled_findings.get(key), after.fixtures.get(key))
+      Kind.all.all(kind => spots_on(on_record, kind) >= spots_in(kept, kind))
+    })
+  })
+}
