@@ -5,9 +5,6 @@
   they aren't, so if they join the committee they may decide it.
 - May the office name an incoming member who has already inspected that move-out, or decided one of its
   disputes? For now it may, and their reports and decisions stand.
-- Should the findings of a canceled move-out protect the next member? If the resident had moved in, they're
-  dropped for now, so the next member can be charged for damage that the later inspection overlooks. Keeping
-  them needs a record that excuses the next member but not the resident.
 - Should a fixture that's entered again, to correct its price or date, keep its defects? For now it starts clean
   like any replacement, so an inspector has to record them again, or the next member can be charged for them.
 - Does a room report on the move-in day itself show earlier damage? For now it counts against the member, unless
@@ -27,6 +24,10 @@
 6. My starting record never loses anything, and my settlement never changes.
 7. Other members can't see my charges, not even the one who moves in after me.
 8. An alteration found before I moved in is never mine to remove, unless I declared or adopted it myself.
+9. I'm not charged for damage that stood in a canceled move-out's reports before I moved in, unless it had been
+   struck as repaired.
+10. What a canceled move-out found after my move-in day, while I lived there, neither raises nor lowers my own
+    charges.
 
 ## Other rules
 - Damage is recognized as the same as before by its fixture and its kind, with a count of spots. If three
@@ -73,8 +74,13 @@
   closed, is the cooperative's too, and goes on the next starting record.
 - What members declare themselves is theirs on any day, even before they move in.
 - An approval can't be taken back, but a refusal can.
-- Until the inspection is closed, the office can move or cancel a move-out. Canceling drops its room reports.
-  A tenancy that hasn't begun yet can be ended from today on, by the usual steps.
+- Until the inspection is closed, the office can move or cancel a move-out. A tenancy that hasn't begun yet
+  can be ended from today on, by the usual steps.
+- Canceling a move-out drops its room reports, but keeps the findings that stand in them, as each fixture's
+  `canceled_findings`. Those neither excuse the resident nor charge them, and aren't on the repair list. When
+  that resident's inspection is closed, they go on the apartment's record, just before its own findings, like any
+  defect that's recorded again. Several cancellations are joined in the same way. A canceled finding ends if an
+  inspector then says that its kind is repaired, or its fixture is retired.
 - A member whose move-out date is before their move-in date never moved in, however late the inspection
   is held. Each of their damage charges is 0, and shows all that isn't wear as earlier damage. An alteration
   that an inspector finds there is the cooperative's, like one that's found before a move-in. The findings

@@ -67,11 +67,11 @@ Under `/apartments/:apartment`:
 
 | Route | Who | Body, or what it does |
 |-|-|-|
-| `GET` | staff | Its rooms, fixtures and defects |
+| `GET` | staff | Its rooms, fixtures and defects. A fixture may also have `canceled_findings`, shaped like `defects` |
 | `POST /fixtures` | office | `room`, `name`, `installed_on`, `life_years`, `replacement_cents` |
 | `DELETE /fixtures/:fixture` | office | Retires it |
 | `POST /fixtures/:fixture/defects` | inspector | A defect that isn't the resident's |
-| `DELETE /fixtures/:fixture/defects/:kind` | inspector | It has been repaired |
+| `DELETE /fixtures/:fixture/defects/:kind` | inspector | It has been repaired. That also ends a canceled finding of its kind |
 | `POST /alterations` | resident, inspector | `room`, `name`. What an inspector finds up to and including the move-in day is the cooperative's |
 | `GET /alterations` | resident, staff | Each with who is `responsible` for removing it |
 | `PUT /alterations/:alteration/approval` | office | `approval`: `refused`, `approved`, or `may_stay`, which makes it the cooperative's |
@@ -85,7 +85,7 @@ who move in after that member can't read the charges or the settlement.
 | Route | Who | Body, or what it does |
 |-|-|-|
 | `GET /starting-record` | | The fixtures, defects and alterations as the member found them. If a defect was recorded again, its fixture has `other_entries` with what else was written |
-| `GET`, `PUT`, `DELETE /move-out` | office | `moves_out_on` |
+| `GET`, `PUT`, `DELETE /move-out` | office | `moves_out_on`. Canceling keeps the reports' findings, for the apartment's record at the next closing |
 | `PUT`, `DELETE /incoming` | office | `member`, `moves_in_on` |
 | `GET`, `PUT /move-out/rooms/:room` | inspector | `findings`: each a `fixture` and its `defects`. `removals`: each an `alteration` and its `removal_cents`. A second report replaces the first |
 | `POST /move-out/close` | inspector | Assesses the charges. Every room needs a report, and each of the member's alterations an estimate |

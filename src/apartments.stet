@@ -62,7 +62,7 @@ fn show(caller: SignedIn<Text>, request: Request, apartment: Str) -> Details {
       fixtures: state.fixtures.all()
         .under(apartment)
         .to_list()
-        .map((((_, id), fixture)) => { fixtures.to_json(id, fixture) }),
+        .map((((_, id), fixture)) => { fixtures.to_staff_json(state, apartment, id, fixture) }),
     }
   })
 }

@@ -9,7 +9,9 @@ import ./calendar
 import ./fixtures { DefectJson }
 import ./move_outs
 import ./pricing
-import ./records { Charge, Decision, Defects, Kind, RoomReport, Split, Status, Tenancy }
+import ./records {
+  CanceledFindings, Charge, Decision, Defects, Kind, RoomReport, Split, Status, Tenancy,
+}
 import ./standing
 import ./state { database, State }
 
@@ -36,6 +38,7 @@ fn close(caller: SignedIn<Text>, request: Request, tenancy: Str) -> Response {
 
     charge_for_damage(edit state, tenancy, row.apartment, move_out.moves_out_on)
     charge_for_removals(edit state, tenancy, row)
+    put_canceled_findings_on_record(edit state, row.apartment)
     put_findings_on_record(edit state, tenancy, row.apartment)
     http.json_of(200, charges_json(state, tenancy))
   })
@@ -82,6 +85,36 @@ fn charge_for_removals(edit state: State, tenancy: Str, row: Tenancy) {
 
     state.charges.insert((tenancy, id), charge)
   }
+}
+
+fn put_canceled_findings_on_record(edit state: State, apartment: Str) {
+  claim only_gains(state, old state, apartment)
+  claim every key: (Text, Text) {
+    was = (old state).canceled_findings.row(key)
+    if key.0 == apartment {
+      state.canceled_findings.row(key) is none
+        and if was is some(kept) { has_spots_of(state, key, kept) }
+    } else {
+      identical(state.canceled_findings.row(key), was)
+    }
+  }
+
+  rows = state.canceled_findings.all().under(apartment).to_list()
+  for done, (key, kept) in rows {
+    invariant only_gains(state, old state, apartment)
+    invariant every (seen, was) in rows[..done] { has_spots_of(state, seen, was) }
+
+    var fixture = state.fixtures.get(key) else panic("a retired fixture has no canceled findings")
+    fixture.record_all(kept.defects)
+    state.fixtures.put(key, fixture)
+  }
+
+  _ = state.canceled_findings.remove_range(:under(apartment))
+}
+
+spec fn has_spots_of(state: State, key: (Text, Text), kept: CanceledFindings) -> Bool {
+  state.fixtures.row(key) is some(fixture)
+    and every kind: Kind { fixture.spots(kind) >= kept.spots(kind) }
 }
 
 // What was found protects the next member, whoever ends up paying for it.

@@ -9,7 +9,7 @@ import ./calendar
 import ./move_outs
 import ./records { Cents, Count, Defect, Defects, Fixture, Kind, LifeYears, Name, Note, Room }
 import ./refuse
-import ./state { database }
+import ./state { database, State }
 
 const max_per_apartment = 500
 
@@ -38,7 +38,10 @@ pub data FixtureJson is Json {
   life_years: Int,
   replacement_cents: Int,
   defects: List<DefectJson>,
-  other_entries: List<DefectJson>?,  // left out if there are none
+
+  // These two are left out if there are none.
+  other_entries: List<DefectJson>?,
+  canceled_findings: List<DefectJson>? = none,
 }
 
 pub fn to_json(id: Str, fixture: Fixture) -> FixtureJson {
@@ -52,6 +55,15 @@ pub fn to_json(id: Str, fixture: Fixture) -> FixtureJson {
     replacement_cents: fixture.replacement_cents,
     defects: defects_json(fixture.defects),
     other_entries: if others.is_empty() { none } else { others },
+  }
+}
+
+// A fixture as staff see it in its apartment. A starting record has no canceled findings.
+pub fn to_staff_json(state: State, apartment: Str, id: Str, fixture: Fixture) -> FixtureJson {
+  kept = state.canceled_findings.get((apartment, id))
+  FixtureJson {
+    ..to_json(id, fixture),
+    canceled_findings: kept.map(it => defects_json(it.defects)),
   }
 }
 
@@ -112,6 +124,7 @@ fn retire(caller: SignedIn<Text>, request: Request, apartment: Str, fixture: Str
     }
 
     state.fixtures.remove((apartment, fixture))
+    state.canceled_findings.remove((apartment, fixture))
     http.empty(204)
   })
 }
@@ -137,7 +150,7 @@ fn record_defect(
       move_outs.list_inspector(edit state, tenancy, tx.user_id)
     }
 
-    http.json_of(200, to_json(fixture, current))
+    http.json_of(200, to_staff_json(state, apartment, fixture, current))
   })
 }
 
@@ -151,8 +164,23 @@ fn record_repair(
   database.write(request, caller, (state, tx) => {
     access.writer_for(state, tx).must_be_inspector_of(state, apartment)
     var current = error.found(state.fixtures.get((apartment, fixture)))
-    _ = error.found(current.defects.swap_remove(kind))
+    recorded = current.defects.swap_remove(kind)
+    canceled = strike_canceled_finding(edit state, apartment, fixture, kind)
+    _ = error.found(recorded else canceled)
     state.fixtures.put((apartment, fixture), current)
     http.empty(204)
   })
+}
+
+// Returns the finding that was struck, if there was one.
+fn strike_canceled_finding(edit state: State, apartment: Str, fixture: Str, kind: Kind) -> Defect? {
+  var kept = try state.canceled_findings.get((apartment, fixture))
+  struck = try kept.defects.swap_remove(kind)
+  if kept.defects.is_empty() {
+    state.canceled_findings.remove((apartment, fixture))
+  } else {
+    state.canceled_findings.put((apartment, fixture), kept)
+  }
+
+  struck
 }

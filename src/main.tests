@@ -226,6 +226,7 @@ test "the days around a move-in agree with a plain model" (
     home = scene.studio()
     case = Case { home, path: "/tenancies/{created(home.let_to(home.bo, "2027-03-03"))}" }
     var today = 1, move_out: Int? = none, excused_burns = 0, owned = List<Text>(), cooperatives = 0
+    var reported_burns = 0, canceled_burns = 0
     for event in [Event.move_out_is_set(first_move_out)] + events {
       match event {
         :night_passes => if today < last_day {
@@ -240,9 +241,11 @@ test "the days around a move-in agree with a plain model" (
         :move_out_is_canceled => {
           _ = home.office.delete("{case.path}/move-out")
           move_out = none
+          canceled_burns = max(canceled_burns, reported_burns)
         }
         :room_is_reported(burns) => if move_out is not none {
           _ = case.inspect("hall", [finding(home.floor, [defect("burn", burns, 20_000)])])
+          reported_burns = burns
           if min(today, move_out else last_day) < move_in_day {
             excused_burns = max(excused_burns, burns)
           }
@@ -274,8 +277,9 @@ test "the days around a move-in agree with a plain model" (
     for at, id in owned { expect closed.text_at("charges.{at + 1}.id") == id }
     expect case.starting_record().int_at("alterations.size") == cooperatives
 
-    // The next member is excused for all that Bo was, and for what he leaves.
+    // The next member is excused for all that Bo was, for what a canceled move-out found, and for
+    // what he leaves.
     on_record = home.office.get(home.path).int_at("fixtures.0.defects.0.count")
-    expect on_record == max(excused_burns, last_burns)
+    expect on_record == max(max(excused_burns, canceled_burns), last_burns)
   })
 }

@@ -6,7 +6,7 @@ import server/http { Request, Response, SignedIn }
 import server/verbs { Verbs }
 import ./access
 import ./calendar
-import ./records { Incoming, MoveOut }
+import ./records { CanceledFindings, Defects, Incoming, Kind, MoveOut }
 import ./refuse
 import ./standing
 import ./state { database, Stage, State }
@@ -102,13 +102,63 @@ pub fn progress_for(state: State, caller: SignedIn<Text>, tenancy: Str) -> Progr
   progress(state, tenancy)
 }
 
-// The member is staying after all, so what the inspector has recorded is dropped.
+// The member is staying after all, so the reports are dropped, and only their findings are kept.
 fn cancel(caller: SignedIn<Text>, request: Request, tenancy: Str) -> Response {
   database.write(request, caller, (state, tx) => {
     access.writer_for(state, tx).must_be(:office)
     _ = at_stage(state, tenancy, :inspecting)
+    keep_reported_findings(edit state, tenancy, state.tenancy(tenancy).apartment)
     state.move_outs.remove(tenancy)
     _ = state.room_reports.remove_range(:under(tenancy))
     http.empty(204)
   })
+}
+
+fn keep_reported_findings(edit state: State, tenancy: Str, apartment: Str) {
+  claim keeps_all_of(state, old state)
+  claim every room: Text {
+    if state.room_reports.row((tenancy, room)) is some(report) {
+      every id, found in report.findings { keeps(state, apartment, id, found) }
+    }
+  }
+
+  reports = state.room_reports.all().under(tenancy).to_list()
+  for done, (_, report) in reports {
+    invariant keeps_all_of(state, old state)
+    invariant every (_, seen) in reports[..done] {
+      every id, found in seen.findings { keeps(state, apartment, id, found) }
+    }
+
+    keep_findings(edit state, apartment, report.findings)
+  }
+}
+
+fn keep_findings(edit state: State, apartment: Str, findings: Map<Text, Defects>) {
+  claim keeps_all_of(state, old state)
+  claim every id, found in findings { keeps(state, apartment, id, found) }
+
+  for id, found in findings {
+    invariant keeps_all_of(state, old state)
+    invariant every seen, defects in findings {
+      _rest.has(seen) or keeps(state, apartment, seen, defects)
+    }
+
+    var kept = state.canceled_findings.get((apartment, id)) else CanceledFindings {}
+    kept.record_all(found)
+    state.canceled_findings.put((apartment, id), kept)
+  }
+}
+
+spec fn keeps(state: State, apartment: Str, id: Str, found: Defects) -> Bool {
+  state.canceled_findings.row((apartment, id)) is some(kept)
+    and every kind, defect in found { kept.spots(kind) >= defect.count }
+}
+
+spec fn keeps_all_of(state: State, earlier: State) -> Bool {
+  every key: (Text, Text) {
+    if earlier.canceled_findings.row(key) is some(was) {
+      state.canceled_findings.row(key) is some(now)
+        and every kind: Kind { now.spots(kind) >= was.spots(kind) }
+    }
+  }
 }

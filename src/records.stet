@@ -61,6 +61,14 @@ pub data Fixture {
 }
 
 // Damage doesn't go away by itself, so a report of fewer spots can only raise the estimate.
+fn recorded_over(earlier: Defect?, take defect: Defect) -> Defect {
+  if earlier is some(known) and defect.count < known.count {
+    Defect { ..known, repair_cents: max(known.repair_cents, defect.repair_cents) }
+  } else {
+    defect
+  }
+}
+
 pub fn Fixture.record(edit self, kind: Kind, take defect: Defect) {
   claim @spots(kind) == max((old self).spots(kind), old defect.count)
   claim every other: Kind { other == kind or @spots(other) == (old self).spots(other) }
@@ -68,11 +76,7 @@ pub fn Fixture.record(edit self, kind: Kind, take defect: Defect) {
   // No work that an inspector asks for is left off the record.
   claim (@defects.get(kind)?.repair_cents else 0) >= old defect.repair_cents
 
-  @defects[kind] = if @defects.get(kind) is some(known) and defect.count < known.count {
-    Defect { ..known, repair_cents: max(known.repair_cents, defect.repair_cents) }
-  } else {
-    defect
-  }
+  @defects[kind] = recorded_over(@defects.get(kind), defect)
 }
 
 pub fn Fixture.record_all(edit self, found: Defects) {
@@ -156,6 +160,15 @@ pub data RoomReport { findings: Map<Text, Defects>, removal_cents: Map<Text, Cen
 // What the reports of the resident's canceled move-outs said about one fixture. It's on neither
 // record, so it has no part in their charges, and joins the apartment's at their closing.
 pub data CanceledFindings { defects: Defects = Map() }
+
+pub fn CanceledFindings.record_all(edit self, found: Defects) {
+  claim every kind, defect in found { @spots(kind) >= defect.count }
+  claim every kind: Kind { @spots(kind) >= (old self).spots(kind) }
+
+  for kind, defect in found { @defects[kind] = recorded_over(@defects.get(kind), defect) }
+}
+
+pub spec fn CanceledFindings.spots(self, kind: Kind) -> Int { @defects.get(kind)?.count else 0 }
 
 // A repair estimate, split by who bears it. The member bears only `charge_cents`.
 pub data Split {

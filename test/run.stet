@@ -120,6 +120,18 @@ fn main() {
   check("the limit on fixtures", is_refused(office, "/apartments/{flat}/fixtures", fixture))
   check("the limit on alterations", is_refused(ann, "/apartments/{flat}/alterations", shelf))
 
+  // Two move-outs are canceled first, so the second's findings join the first's.
+  for _ in 0..2 {
+    _ = office.send("PUT", "/tenancies/{tenancy}/move-out", `{"moves_out_on":"2020-06-01"}`)
+    report = worst_report(fixtures, alterations)
+    _ = ines.send("PUT", "/tenancies/{tenancy}/move-out/rooms/{rooms[0]}", report)
+    _ = office.send("DELETE", "/tenancies/{tenancy}/move-out")
+  }
+
+  for shown in office.send("GET", "/apartments/{flat}").at("fixtures").items() {
+    check("the canceled findings", shown.at("canceled_findings").items().count() == kinds.size)
+  }
+
   // The fixtures have 99 of their 100 years left.
   _ = office.send("PUT", "/tenancies/{tenancy}/move-out", `{"moves_out_on":"2021-01-01"}`)
   _ = inspect(ines, tenancy, rooms, worst_report(fixtures, alterations))

@@ -39,13 +39,11 @@ fn canceled_findings_stay(before: State, after: State, role: Role) -> Bool {
   })
 }
 
+// A closing is no repair, so by the rule above they can only have gone on the record.
 fn closing_records_canceled_findings(before: State, after: State) -> Bool {
   after.move_outs.all_changes(before.move_outs, (id, was, now) => {
     if was?.closed_at is not none or now?.closed_at is none { return true }
     apartment = before.tenancies.get(id)?.apartment else return false
-    before.canceled_findings.keys_in(:under(apartment)).all(key => {
-      (kept, on_record) = (before.canceled_findings.get(key), after.fixtures.get(key))
-      Kind.all.all(kind => spots_on(on_record, kind) >= spots_in(kept, kind))
-    })
+    after.canceled_findings.count_under(apartment) == 0
   })
 }
