@@ -1,6 +1,7 @@
 import tasks
-import server/scenarios { day, wait }
-import ./scene { give_post, id_of, with_server }
+import time
+import server/scenarios { Reply, day, wait }
+import ./scene { Case, created, defect, estimate, finding, give_post, id_of, with_server }
 
 with scenarios
 
@@ -51,6 +52,71 @@ test "silence isn't acceptance, but after 14 days the committee may decide" {
     expect home.kai.get("/disputes").int_at("disputes.0.charges.size") == 2
     expect case.decide(home.kai, home.floor, 10_000).status() == 200
     expect case.contest(home.ann, case.shelf).status() == 200
+  })
+}
+
+fn moment_at(reply: Reply, path: Str) -> Moment {
+  time.parse(reply.text_at(path)) else panic("not a time")
+}
+
+// The inspection was closed 20 days ago, and Ann has answered nothing. Bo adopted her shelf a day
+// after the closing.
+fn long_adoption() -> Case {
+  home = scene.studio(laid_on: "2010-03-01")
+  var case = home.move_out_of(home.ann)
+  case.shelf = created(home.declare(home.ann, "hall", "Shelf"))
+  _ = home.rule_on(case.shelf, "approved")
+  _ = case.name_incoming(home.bo)
+  burn = finding(home.floor, [defect("burn", 1, 40_000)])
+  _ = case.inspect("hall", [burn], [estimate(case.shelf, 9_000)])
+  _ = case.close()
+  wait(day, jumps: 1)
+  expect case.adopt(home.bo, case.shelf).status() == 204
+  wait(day * 19, jumps: 1)
+  case
+}
+
+test "the 14 days start again for a removal whose adoption falls through" {
+  with_server(() => {
+    case = long_adoption()
+    home = case.home
+    first_deadline = moment_at(home.ann.get("{case.path}/move-out"), "answer_by")
+    ended = match each(0..3) {
+      0 => case.withdraw(home.bo, case.shelf)
+      1 => case.name_incoming(scene.sign_up("cem"))
+      else => home.office.delete("{case.path}/incoming")
+    }
+
+    expect ended.status() == 204
+    refused = case.decide(home.kai, case.shelf, 9_000)
+    expect refused.status() == 409 and refused.text_at("error") == "not_disputed"
+    expect home.kai.get("/disputes").json_at("disputes.0.charges") == "[\"{home.floor}\"]"
+
+    // The requests themselves take a little time.
+    listed = home.ann.get("{case.path}/charges")
+    deadline = moment_at(listed, "charges.1.answer_by")
+    expect day * 20 <= deadline - first_deadline < day * 20 + 10s
+    expect moment_at(listed, "charges.0.answer_by") == first_deadline
+    expect moment_at(home.ann.get("{case.path}/move-out"), "answer_by") == first_deadline
+    expect case.decide(home.kai, home.floor, 0).status() == 200
+
+    kai = case.after(deadline - Clock.now() - 10s).home.kai
+    expect kai.get("/disputes").int_at("disputes.size") == 0
+    expect case.decide(kai, case.shelf, 9_000).status() == 409
+
+    wait(deadline - Clock.now())
+    expect kai.get("/disputes").json_at("disputes.0.charges") == "[\"{case.shelf}\"]"
+    expect case.decide(kai, case.shelf, 9_000).status() == 200
+  })
+}
+
+test "a removal that's contested can be decided at once, though its 14 days have started again" {
+  with_server(() => {
+    case = long_adoption()
+    _ = case.withdraw(case.home.bo, case.shelf)
+    wait(day, jumps: 1)
+    expect not case.contest(case.home.ann, case.shelf).contains("answer_by")
+    expect case.decide(case.home.kai, case.shelf, 9_000).status() == 200
   })
 }
 

@@ -189,6 +189,10 @@ pub fn Case.adopt(self, person: TestClient, alteration: Str) -> Reply {
   person.put("{@path}/adoptions/{alteration}", "")
 }
 
+pub fn Case.withdraw(self, person: TestClient, alteration: Str) -> Reply {
+  person.delete("{@path}/adoptions/{alteration}")
+}
+
 // Ann has accepted the floor, and Bo has adopted her shelf, so it's ready to be settled.
 pub fn Home.adoption(self) -> Case {
   case = @review_of(@ann)
@@ -216,10 +220,18 @@ pub fn awaiting_bo() -> Case {
   anns.hand_over()
 }
 
-// Lets time pass. Sessions run out, so the office, Ines and Bo then log in again.
+// Lets time pass. Sessions run out, so everyone then logs in again.
 pub fn Case.after(self, time: Duration) -> Case {
   scenarios.wait(time, jumps: 1)
-  home = Home { ..@home, office: log_in("office"), ines: log_in("ines"), bo: log_in("bo") }
+  home = Home {
+    ..@home,
+    office: log_in("office"),
+    ines: log_in("ines"),
+    kai: log_in("kai"),
+    ann: log_in("ann"),
+    bo: log_in("bo"),
+  }
+
   Case { ..self, home }
 }
 
