@@ -120,6 +120,65 @@ test "a removal that's contested can be decided at once, though its 14 days have
   })
 }
 
+type Days = Int where 1 <= it <= 14
+type Incoming = bo | cem | nobody
+type Event = days_pass(Days) | adopts | withdraws | is_named(Incoming)
+type Events = List<Event> where it.size <= 10
+
+// The model counts the days for which the shelf has stood against Ann.
+test "an unanswered removal is in dispute just when it has stood for 14 days in a row" (
+  events: Events,
+) {
+  with_server(() => {
+    var case = long_adoption(), incoming = Incoming.bo, is_adopted = true, days_in_a_row = 0
+    _ = case.accept(case.home.ann, case.home.floor)
+    _ = scene.sign_up("cem")
+    for event in events {
+      match event {
+        :days_pass(days) => {
+          case = case.after(day * days)
+          days_in_a_row += days
+        }
+        :adopts | :withdraws => if incoming != :nobody {
+          person = scene.log_in(incoming.name)
+          is_adopted = event == :adopts
+          reply = if is_adopted {
+            case.adopt(person, case.shelf)
+          } else {
+            case.withdraw(person, case.shelf)
+          }
+
+          expect reply.status() == 204
+        }
+        :is_named(next) => {
+          reply = if next == :nobody {
+            case.home.office.delete("{case.path}/incoming")
+          } else {
+            case.name_incoming(scene.log_in(next.name))
+          }
+
+          expect reply.status() == 204
+          if next != incoming { is_adopted = false }
+          incoming = next
+        }
+      }
+
+      if is_adopted { days_in_a_row = 0 }
+      expect (case.home.kai.get("/disputes").int_at("disputes.size") == 1) == (days_in_a_row >= 14)
+
+      listed = case.home.ann.get("{case.path}/charges")
+      expect listed.contains("answer_by") == not is_adopted
+      if not is_adopted {
+        expected = Clock.now() + day * (14 - days_in_a_row)
+        expect expected - 1m < moment_at(listed, "charges.1.answer_by") <= expected
+      }
+    }
+
+    decided = case.decide(case.home.kai, case.shelf, 9_000)
+    expect decided.status() == if days_in_a_row >= 14 { 200 } else { 409 }
+  })
+}
+
 test "neither the member nor the inspector decides the dispute, even from the committee" {
   with_server(() => {
     home = scene.home()

@@ -143,6 +143,10 @@ pub State is saved_state.Stored {
     kept_heard = tx.keeps_rule("a member has 14 days to answer", is_heard)
     proved require kept_heard
 
+    is_restarted = notes_ended_consents(before, after, tx.now)
+    kept_restart = tx.keeps_rule("the 14 days start again when a consent ends", is_restarted)
+    proved require kept_restart
+
     kept_owed = tx.keeps_rule("a member owes just what was agreed", owes_agreed(before, after))
     proved require kept_owed
 

@@ -698,6 +698,33 @@ test "a member has 14 days to answer" {
   expect who_may_change(closed(), contested, decided(contested, 1)) == ["kai"]
 }
 
+test "a removal has to have stood for 14 days in a row" {
+  (open, contested, hers) = (removal(700), answered(:contested("No.")), shelf(:member("ann")))
+  for (alteration, has_stood) in [
+    (Alteration { ..hers, consent_ended_at: this_morning() - 24h * 14 }, true),
+    (Alteration { ..hers, consent_ended_at: this_morning() - 24h * 14 + 1ms }, false),
+    (Alteration { ..hers, adopter: "bo" }, false),
+    (shelf(:cooperative), false),
+  ] {
+    var start = closed_ago(24h * 30)
+    start.alterations.put(("flat", "shelf"), alteration)
+    expect who_may_change(start, open, decided(open, 1)).has("kai") == has_stood
+    expect who_may_change(start, contested, decided(contested, 1)) == ["kai"]
+  }
+}
+
+test "the 14 days start again when a consent ends, and only then" {
+  hers = shelf(:member("ann"))
+  adopted = Alteration { ..hers, adopter: "bo" }
+  restarted = Alteration { ..hers, consent_ended_at: this_morning() }
+  expect who_may_replace_shelf(adopted, restarted).has("bo")
+  expect who_may_replace_shelf(adopted, hers) == []
+  expect who_may_replace_shelf(adopted, Alteration { ..hers, consent_ended_at: Moment.epoch() })
+    == []
+  expect who_may_replace_shelf(hers, restarted) == []
+  expect who_may_replace_shelf(restarted, hers) == []
+}
+
 test "a duty passes to a member only after their own consent" {
   key = ("flat", "shelf")
   adopted = Alteration { ..shelf(:member("ann")), adopter: "bo" }

@@ -78,9 +78,30 @@ fn committee_decides(before: State, after: State, user: Str, role: Role) -> Bool
 
 // This doesn't call standing.stet, or a mistake there would change the rule along with the routes.
 fn member_is_heard(before: State, after: State, time: Moment) -> Bool {
-  after.charges.all_changes(before.charges, ((tenancy, _), was, now) => {
+  after.charges.all_changes(before.charges, ((tenancy, id), was, now) => {
     if was?.decision == now?.decision { return true }
     closed_at = before.move_outs.get(tenancy)?.closed_at else return false
-    was?.answer is some(:contested(_)) or time >= closed_at + 24h * 14
+    if was?.answer is some(:contested(_)) { return true }
+    if time < closed_at + 24h * 14 { return false }
+    if was?.basis != :removal { return true }
+
+    // A removal only stands against the member while it's theirs and isn't adopted.
+    apartment = before.tenancies.get(tenancy)?.apartment else return false
+    alteration = before.alterations.get((apartment, id)) else return false
+    alteration.responsible != :cooperative
+      and alteration.adopter is none
+      and not (alteration.consent_ended_at is some(ended_at) and time < ended_at + 24h * 14)
+  })
+}
+
+// The time is noted whenever a consent ends and leaves the duty with another member, and only then.
+fn notes_ended_consents(before: State, after: State, time: Moment) -> Bool {
+  after.alterations.all_changes(before.alterations, (_, was, now) => {
+    second = now else return true
+    falls_through = was?.adopter is some(adopter)
+      and second.adopter is none
+      and second.responsible is :member(member)
+      and member != adopter
+    second.consent_ended_at == if falls_through { some(time) } else { was?.consent_ended_at }
   })
 }
