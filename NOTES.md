@@ -9,8 +9,6 @@
   like any replacement, so an inspector has to record them again, or the next member can be charged for them.
 - Does a room report on the move-in day itself show earlier damage? For now it counts against the member, unless
   they've backed out, though an alteration that's found on that day isn't theirs.
-- Should the 14 days start again when an adoption falls through? For now they don't, so the committee may at once
-  decide a removal that the departing member left unanswered because it showed as adopted.
 - May the office keep an alteration after the settlement has left it for removal? For now it can't, and the job
   stays on the repair list until an inspector says that the alteration is gone.
 
@@ -28,6 +26,7 @@
    struck as repaired.
 10. What a canceled move-out found after my move-in day, while I lived there, neither raises nor lowers my own
     charges.
+11. The committee decides a charge that I haven't answered only once it has stood against me for 14 days in a row.
 
 ## Other rules
 - Damage is recognized as the same as before by its fixture and its kind, with a count of spots. If three
@@ -42,7 +41,8 @@
   consents to the cooperative taking on the duty.
 - Approving an alteration lets the next member adopt it. The duty to remove it stays with the member,
   unless the office also says that it may stay.
-- Silence isn't acceptance. After 14 days the committee may decide the charge.
+- Silence isn't acceptance. The committee may decide a charge 14 days after the closing, or at once if it's
+  contested. Whenever a consent ends before the settlement, the 14 days start again for that removal alone.
 - The committee doesn't vote here. One of its members records what it decided.
 - There is one cooperative to a server. Its staff (the office, inspectors and the committee) can read
   every apartment and tenancy. Anyone can sign up, but sees nothing until the office names them.

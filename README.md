@@ -89,7 +89,7 @@ who move in after that member can't read the charges or the settlement.
 | `PUT`, `DELETE /incoming` | office | `member`, `moves_in_on` |
 | `GET`, `PUT /move-out/rooms/:room` | inspector | `findings`: each a `fixture` and its `defects`. `removals`: each an `alteration` and its `removal_cents`. A second report replaces the first |
 | `POST /move-out/close` | inspector | Assesses the charges. Every room needs a report, and each of the member's alterations an estimate |
-| `GET /charges` | | A charge has the id of its fixture or alteration |
+| `GET /charges` | | A charge has the id of its fixture or alteration. An unanswered one has its own `answer_by`, from which the committee may decide it. The move-out's `answer_by` is always that of the closing |
 | `POST /charges/:charge/accept` | its member | |
 | `POST /charges/:charge/contest` | its member | `reason` |
 | `POST /charges/:charge/decision` | committee | `cents`, `reason` |

@@ -39,7 +39,8 @@ fn name_incoming(
       fail refuse.field("moves_in_on", "can't be before the move-out")
     }
 
-    set_incoming(edit state, tenancy, Incoming { member: new.member, moves_in_on: new.moves_in_on })
+    incoming = Incoming { member: new.member, moves_in_on: new.moves_in_on }
+    set_incoming(edit state, tenancy, incoming, tx.now)
     http.empty(204)
   })
 }
@@ -47,30 +48,42 @@ fn name_incoming(
 fn drop_incoming(caller: SignedIn<Text>, request: Request, tenancy: Str) -> Response {
   database.write(request, caller, (state, tx) => {
     access.writer_for(state, tx).must_be(:office)
-    set_incoming(edit state, tenancy, none)
+    set_incoming(edit state, tenancy, none, tx.now)
     http.empty(204)
   })
 }
 
 // A consent ends when the one who gave it is no longer moving in.
-fn set_incoming(edit state: State, tenancy: Str, incoming: Incoming?) {
+fn set_incoming(edit state: State, tenancy: Str, incoming: Incoming?, now: Moment) {
   var move_out = move_outs.unsettled(state, tenancy)
   if move_out.incoming?.member != incoming?.member {
-    end_consents(edit state, state.tenancy(tenancy).apartment)
+    end_consents(edit state, state.tenancy(tenancy).apartment, now)
   }
 
   move_out.incoming = incoming
   state.move_outs.put(tenancy, move_out)
 }
 
-fn end_consents(edit state: State, apartment: Str) {
+fn end_consents(edit state: State, apartment: Str, now: Moment) {
   claim every id: Text { state.alterations.row((apartment, id))?.adopter is none }
+  claim only_ends_consents(state, old state, now)
 
   keys = state.alterations.all().under(apartment).keys()
   for done, key in keys {
     invariant every seen in keys[..done] { state.alterations.row(seen)?.adopter is none }
+    invariant only_ends_consents(state, old state, now)
 
-    _ = state.alterations.update(key, alteration => { alteration.adopter = none })
+    _ = state.alterations.update(key, alteration => alteration.end_consent(now))
+  }
+}
+
+spec fn only_ends_consents(state: State, earlier: State, now: Moment) -> Bool {
+  every key: (Text, Text) {
+    row = state.alterations.row(key)
+    row == earlier.alterations.row(key)
+      or (earlier.alterations.row(key) is some(was)
+        and was.adopter is not none
+        and row == Alteration { ..was, adopter: none, consent_ended_at: now })
   }
 }
 
@@ -157,7 +170,7 @@ fn set_consent(
       )
     }
 
-    alteration.adopter = if consents { tx.user_id } else { none }
+    if consents { alteration.adopter = tx.user_id } else { alteration.end_consent(tx.now) }
     state.alterations.put((apartment, id), alteration)
     http.empty(204)
   })

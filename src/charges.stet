@@ -180,6 +180,7 @@ pub data ChargeJson is Json {
   damage: DamageJson?,
   assessed_cents: Int,
   status: Status,
+  answer_by: Moment?,  // while it's unanswered
   objection: Text?,
   decision: Decision?,
   owed_cents: Int?,
@@ -200,6 +201,11 @@ pub fn to_json(state: State, tenancy: Str, id: Str, charge: Charge) -> ChargeJso
     damage,
     assessed_cents: charge.assessed_cents,
     status,
+    answer_by: if status == :unanswered {
+      standing.answer_by(state.stands_since(tenancy, id))
+    } else {
+      none
+    },
     objection: if charge.answer is :contested(reason) { reason } else { none },
     decision: charge.decision,
     owed_cents: standing.owed(charge, status),

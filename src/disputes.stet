@@ -7,7 +7,7 @@ import ./access
 import ./charges
 import ./move_outs
 import ./paging { Paging }
-import ./records { Answer, Cents, Decision, Reason }
+import ./records { Answer, Cents, Charge, Decision, Reason }
 import ./refuse
 import ./standing
 import ./state { database, State }
@@ -68,10 +68,9 @@ fn decide(
 ) -> Response {
   database.write(request, caller, (state, tx) => {
     access.writer_for(state, tx).must_be_judge_of(state, tenancy)
-    closed_at = move_outs.at_stage(state, tenancy, :reviewing).closed_at
-      else panic("a review follows a closed inspection")
+    _ = move_outs.at_stage(state, tenancy, :reviewing)
     var row = error.found(state.charges.get((tenancy, charge)))
-    if not standing.is_disputed(state.status_now(tenancy, charge, row), closed_at, tx.now) {
+    if not is_disputed(state, tenancy, charge, row, tx.now) {
       fail error.conflict("that charge isn't in dispute", code: "not_disputed")
     }
 
@@ -107,12 +106,11 @@ pub fn list_for(state: State, caller: SignedIn<Text>, paging: Paging, now: Momen
 }
 
 fn disputed_charges(state: State, tenancy: Str, now: Moment) -> List<Text> {
-  closed_at = state.move_outs.get(tenancy)?.closed_at else return []
   state.charges.all().under(tenancy).to_list().filter_map((((_, id), charge)) => {
-    if standing.is_disputed(state.status_now(tenancy, id, charge), closed_at, now) {
-      id
-    } else {
-      none
-    }
+    if is_disputed(state, tenancy, id, charge, now) { id } else { none }
   })
+}
+
+fn is_disputed(state: State, tenancy: Str, id: Str, charge: Charge, now: Moment) -> Bool {
+  standing.is_disputed(state.status_now(tenancy, id, charge), state.stands_since(tenancy, id), now)
 }

@@ -104,7 +104,7 @@ test "the 14 days start again for a removal whose adoption falls through" {
     expect kai.get("/disputes").int_at("disputes.size") == 0
     expect case.decide(kai, case.shelf, 9_000).status() == 409
 
-    wait(deadline - Clock.now())
+    wait(deadline + 1ms - Clock.now())  // A reply leaves out the microseconds.
     expect kai.get("/disputes").json_at("disputes.0.charges") == "[\"{case.shelf}\"]"
     expect case.decide(kai, case.shelf, 9_000).status() == 200
   })

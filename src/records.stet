@@ -146,6 +146,13 @@ pub data Alteration {
   removal_cents: Cents? = none,
 }
 
+// The removal's charge then stands again. That's no news if nobody had consented.
+pub fn Alteration.end_consent(edit self, now: Moment) {
+  if @adopter is none { return }
+  @adopter = none
+  @consent_ended_at = now
+}
+
 pub data Incoming { member: Text, moves_in_on: Date }
 
 pub data MoveOut {

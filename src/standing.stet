@@ -49,8 +49,15 @@ pub proof fn nobody_pays_to_remove_what_stays_or_is_gone(charge: Charge, alterat
   claim owed(charge, status_of(charge, alteration)) == 0
 }
 
-pub fn is_disputed(status: Status, closed_at: Moment, now: Moment) -> Bool {
-  status == :contested or (status == :unanswered and now >= answer_by(closed_at))
+// An unanswered charge has stood against the member since the closing, or since an adoption then
+// fell through. `alteration` is as for `status_of`.
+pub fn stands_since(closed_at: Moment, alteration: Alteration?) -> Moment {
+  ended_at = alteration?.consent_ended_at else return closed_at
+  max(closed_at, ended_at)
 }
 
-pub fn answer_by(closed_at: Moment) -> Moment { closed_at + time_to_answer }
+pub fn is_disputed(status: Status, since: Moment, now: Moment) -> Bool {
+  status == :contested or (status == :unanswered and now >= answer_by(since))
+}
+
+pub fn answer_by(since: Moment) -> Moment { since + time_to_answer }

@@ -135,6 +135,11 @@ pub fn State.status_now(self, tenancy: Str, id: Str, charge: Charge) -> Status {
   standing.status_of(charge, @alterations.get((@tenancy(tenancy).apartment, id)))
 }
 
+pub fn State.stands_since(self, tenancy: Str, charge: Str) -> Moment {
+  closed_at = @move_outs.get(tenancy)?.closed_at else panic("only a closing makes charges")
+  standing.stands_since(closed_at, @alterations.get((@tenancy(tenancy).apartment, charge)))
+}
+
 // Whether someone has a stake in how a tenancy ends.
 pub fn State.is_party(self, member: Str, tenancy: Str) -> Bool {
   // As with `role_of`, the rules and the routes share this and `has_inspected`.

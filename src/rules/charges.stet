@@ -94,14 +94,13 @@ fn member_is_heard(before: State, after: State, time: Moment) -> Bool {
   })
 }
 
-// The time is noted whenever a consent ends and leaves the duty with another member, and only then.
+// Only the end of a consent changes that time. It has to, if the duty stays with another member.
 fn notes_ended_consents(before: State, after: State, time: Moment) -> Bool {
   after.alterations.all_changes(before.alterations, (_, was, now) => {
     second = now else return true
-    falls_through = was?.adopter is some(adopter)
-      and second.adopter is none
-      and second.responsible is :member(member)
-      and member != adopter
-    second.consent_ended_at == if falls_through { some(time) } else { was?.consent_ended_at }
+    is_unchanged = second.consent_ended_at == was?.consent_ended_at
+    (some(adopter), none) = (was?.adopter, second.adopter) else return is_unchanged
+    stands_again = second.responsible is :member(member) and member != adopter
+    second.consent_ended_at == time or (is_unchanged and not stands_again)
   })
 }
