@@ -242,3 +242,23 @@ test "whoever adds an alteration or a defect to an open inspection doesn't decid
     expect case.decide(home.kai, shelf, 7_000).status() == 200
   })
 }
+
+test "whoever found an alteration before the move-out doesn't decide its charge, but may others" {
+  with_server(() => {
+    home = scene.studio(laid_on: "2010-03-01")
+    case = home.tenancy_of(home.ann)
+    ivo = scene.appointed(home.office, "ivo", "inspector")
+    shelf = created(home.declare(ivo, "hall", "Shelf"))
+    _ = case.schedule("2027-03-01")
+    burn = finding(home.floor, [defect("burn", 1, 40_000)])
+    _ = case.inspect("hall", [burn], [estimate(shelf, 9_000)])
+    _ = case.close()
+    for charge in [shelf, home.floor] { _ = case.contest(home.ann, charge) }
+
+    give_post(home.office, ivo, "committee")
+    refused = case.decide(ivo, shelf, 9_000)
+    expect refused.status() == 403 and refused.text_at("error") == "conflict_of_interest"
+    expect case.decide(ivo, home.floor, 10_000).status() == 200
+    expect case.decide(home.kai, shelf, 9_000).status() == 200
+  })
+}
