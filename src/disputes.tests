@@ -262,3 +262,31 @@ test "whoever found an alteration before the move-out doesn't decide its charge,
     expect case.decide(home.kai, shelf, 9_000).status() == 200
   })
 }
+
+test "a finder is barred however long ago it was, but not an inspector who declared their own" {
+  with_server(() => {
+    home = scene.studio()
+    anns = home.move_out_of(home.ann)
+    is_own = each(false, true)
+    recorder = if is_own { home.ann } else { scene.sign_up("ivo") }
+    give_post(home.office, recorder, "inspector")
+    shelf = created(home.declare(recorder, "hall", "Shelf"))
+    _ = anns.cancel()
+
+    // Bo adopts the shelf, and contests its removal when he leaves in turn.
+    _ = anns.schedule("2027-03-01")
+    _ = anns.name_incoming(home.bo, "2027-03-01")
+    _ = home.rule_on(shelf, "approved")
+    _ = anns.inspect("hall", [], [estimate(shelf, 9_000)])
+    _ = anns.close()
+    _ = anns.adopt(home.bo, shelf)
+    bos = anns.hand_over()
+    _ = bos.schedule("2027-03-01")
+    _ = bos.inspect("hall", [], [estimate(shelf, 9_000)])
+    _ = bos.close()
+    _ = bos.contest(home.bo, shelf)
+
+    give_post(home.office, recorder, "committee")
+    expect bos.decide(recorder, shelf, 9_000).status() == if is_own { 200 } else { 403 }
+  })
+}

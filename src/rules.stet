@@ -13,6 +13,7 @@ pub State is saved_state.Stored {
       apartments: _,
       fixtures: _,
       alterations: _,
+      finders: _,
       tenancies,
       current_tenancies: _,
       starting_fixtures: _,
@@ -70,6 +71,10 @@ pub State is saved_state.Stored {
     kept_assigned =
       tx.keeps_rule("a new alteration is the resident's, or on their starting record", is_assigned)
     proved require kept_assigned
+
+    is_credited = notes_finders(before, after, tx.user_id)
+    kept_finder = tx.keeps_rule("an alteration's finder is noted for good", is_credited)
+    proved require kept_finder
 
     kept_approval =
       tx.keeps_rule("only the office approves, and for good", approval_stays(before, after, role))

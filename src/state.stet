@@ -24,6 +24,11 @@ pub type State {
   pub apartments: Table<Text, Apartment> = Table(),
   pub fixtures: Table<(Text, Text), Fixture> = Table(),        // by apartment and id
   pub alterations: Table<(Text, Text), Alteration> = Table(),  // the same
+
+  // By an alteration's id, which its charges share, the inspector who recorded it. There's no row
+  // if the resident declared it, or an older build saved it.
+  pub finders: Table<Text, Text> = Table(),
+
   pub tenancies: Table<Text, Tenancy, store.InMemory, TenancyIndexes> = Table(),
 
   // By apartment, the id of its tenancy that hasn't been settled yet.

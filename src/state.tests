@@ -45,6 +45,9 @@ fn this_morning() -> Moment { time.parse("2027-03-01T09:00:00Z") else panic("not
 fn refusal(user: Str, before: State, make_edit: fn(edit State)) -> Text? {
   var after = copy before
   make_edit(edit after)
+
+  // An edit doesn't know its user, so the finder of the alteration "new" is noted for it.
+  if after.alterations.has(("flat", "new")) { after.finders.put("new", user) }
   var tx = saved_state.fake_tx(user, this_morning(), if user == "office" { office_rank } else { 0 })
   saved_state.run_rules(before, after, edit tx)
   tx.broken_rule.map(broken => "{broken}")
@@ -273,6 +276,20 @@ test "a new alteration is the resident's, or on their starting record" {
 
   expect who_may_give_the_cooperative_a_shelf(closed(), is_noted: false).has("ines")
   expect who_may_give_ann_a_shelf(closed()) == []
+}
+
+test "an alteration's finder is noted for good" {
+  expect who_may(cooperative(), state => state.alterations.put(("flat", "bed"), new_shelf("ann")))
+    == ["ann"]
+  expect who_may(cooperative(), state => {
+    state.alterations.put(("flat", "bed"), new_shelf("ann"))
+    state.finders.put("bed", "ines")
+  }) == ["ann", "ines"]
+
+  var before = cooperative()
+  before.finders.put("shelf", "ines")
+  expect who_may(before, state => state.finders.remove("shelf")) == []
+  expect who_may(before, state => state.finders.put("shelf", "kai")) == []
 }
 
 fn who_may_replace_shelf(was: Alteration, now: Alteration) -> List<Text> {
@@ -689,6 +706,15 @@ test "an uninvolved committee member decides, once" {
 
   expect who_may_change(start, decided(open, 1), decided(open, 2)) == []
   expect who_may_change(start, accepted, decided(accepted, 1)) == []
+}
+
+test "an alteration's finder doesn't decide its charge" {
+  contested = answered(:contested("No."))
+  for found in ["shelf", "bed"] {
+    var start = closed()
+    start.finders.put(found, "kai")
+    expect who_may_change(start, contested, decided(contested, 1)).has("kai") == (found != "shelf")
+  }
 }
 
 test "a member has 14 days to answer" {

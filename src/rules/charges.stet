@@ -64,7 +64,7 @@ fn member_answers(before: State, after: State, user: Str) -> Bool {
 }
 
 fn committee_decides(before: State, after: State, user: Str, role: Role) -> Bool {
-  after.charges.all_changes(before.charges, ((tenancy, _), was, now) => {
+  after.charges.all_changes(before.charges, ((tenancy, id), was, now) => {
     if was?.decision == now?.decision { return true }
     was is some(open)
       and open.decision is none
@@ -73,6 +73,7 @@ fn committee_decides(before: State, after: State, user: Str, role: Role) -> Bool
       and role == :committee
       and not before.is_party(user, tenancy)
       and not before.has_inspected(user, tenancy)
+      and before.finders.get(id) != user
   })
 }
 

@@ -79,6 +79,15 @@ fn notes_early_alterations(before: State, after: State, user: Str, today: Date) 
   })
 }
 
+// Whoever records an alteration is its finder, unless it's their own.
+fn notes_finders(before: State, after: State, user: Str) -> Bool {
+  after.finders.all_old_rows(before.finders, _ => false)
+    and after.alterations.all_changes(before.alterations, ((_, id), was, now) => {
+      (none, some(found)) = (was, now) else return true
+      found.responsible == :member(user) or after.finders.get(id) == user
+    })
+}
+
 // A member consents to one approved alteration, which can't turn into another or be refused later.
 fn approval_stays(before: State, after: State, role: Role) -> Bool {
   after.alterations.all_changes(before.alterations, (_, was, now) => {
