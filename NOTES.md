@@ -1,8 +1,6 @@
 # Notes
 
 ## Open questions about the spec
-- Is an inspector part of a dispute about an alteration that they found before the move-out was opened? For now
-  they aren't, so if they join the committee they may decide it.
 - May the office name an incoming member who has already inspected that move-out, or decided one of its
   disputes? For now it may, and their reports and decisions stand.
 - Should a fixture that's entered again, to correct its price or date, keep its defects? For now it starts clean
@@ -90,6 +88,9 @@
 - The incoming member counts as involved, so they neither inspect nor decide. Nor does anyone decide a
   dispute whose inspection they had a hand in. That's whoever reported a room, closed it, or recorded a defect
   or an alteration in the apartment while it was open.
+- Whoever recorded an alteration as an inspector doesn't decide its charge, however long ago that was, and whoever
+  has adopted it since. That alone doesn't bar them from other charges. An alteration that was saved without its
+  finder bars nobody in this way.
 - The incoming member sees the approved alterations on offer and the estimates for removing them, once
   the inspection is closed. They can withdraw their consent until the settlement, and it ends if the
   office names someone else. The removal's charge then stands again, with the answer that it had.

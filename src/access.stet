@@ -67,9 +67,10 @@ pub fn Viewer.must_be_incoming_after(self, state: State, tenancy: Str) {
   fail not_allowed()
 }
 
-pub fn Viewer.must_be_judge_of(self, state: State, tenancy: Str) {
+pub fn Viewer.must_be_judge_of(self, state: State, tenancy: Str, charge: Str) {
   @must_be(:committee)
-  if state.is_party(@id, tenancy) or state.has_inspected(@id, tenancy) {
+  is_finder = state.finders.get(charge) == @id
+  if is_finder or state.is_party(@id, tenancy) or state.has_inspected(@id, tenancy) {
     fail conflict_of_interest()
   }
 }

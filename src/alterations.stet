@@ -55,9 +55,11 @@ fn declare(
 
     NewAlteration { room, name } = new
     id = tx.new_id()
+    is_own = writer.is_resident_of(state, apartment)
+    if not is_own { state.finders.insert(id, tx.user_id) }
+
     var alteration = Alteration { room, name, approval: :may_stay, responsible: :cooperative }
     if state.occupancy(apartment) is some(tenancy) {
-      is_own = writer.is_resident_of(state, apartment)
       if not is_own { move_outs.list_inspector(edit state, tenancy, tx.user_id) }
       if is_own or state.has_lived_there_before(tenancy, calendar.date_of(tx.now)) {
         alteration.approval = :pending

@@ -67,7 +67,7 @@ fn decide(
   ruling: Ruling,
 ) -> Response {
   database.write(request, caller, (state, tx) => {
-    access.writer_for(state, tx).must_be_judge_of(state, tenancy)
+    access.writer_for(state, tx).must_be_judge_of(state, tenancy, charge)
     _ = move_outs.at_stage(state, tenancy, :reviewing)
     var row = error.found(state.charges.get((tenancy, charge)))
     if not is_disputed(state, tenancy, charge, row, tx.now) {

@@ -258,7 +258,7 @@ test "whoever found an alteration before the move-out doesn't decide its charge,
     give_post(home.office, ivo, "committee")
     refused = case.decide(ivo, shelf, 9_000)
     expect refused.status() == 403 and refused.text_at("error") == "conflict_of_interest"
-    expect case.decide(ivo, home.floor, 10_000).status() == 200
+    expect case.decide(ivo, home.floor, 6_000).status() == 200
     expect case.decide(home.kai, shelf, 9_000).status() == 200
   })
 }
