@@ -132,14 +132,28 @@ test "a member who never moved in is still charged for what they adopted or decl
   })
 }
 
-test "a member who moved in yesterday, or today, is charged for damage" {
+test "a member who moved in yesterday is charged for damage" {
   with_server(() => {
     home = scene.studio()
-    moved_in_on = each("2027-02-28", "2027-03-01")
-    case = Case { home, path: "/tenancies/{created(home.let_to(home.bo, moved_in_on))}" }
+    case = home.tenancy_of(home.bo, since: "2027-02-28")
     _ = case.schedule("2027-03-01")
     report_burn_and_scuffs(case)
     expect case.close().int_at("charges.0.assessed_cents") == 15_000
+  })
+}
+
+test "what's reported on the move-in day goes on both records, and isn't charged" {
+  with_server(() => {
+    home = scene.studio(laid_on: "2010-03-01")
+    case = home.tenancy_of(home.ann, since: "2027-03-01")
+    _ = case.schedule("2027-03-01")
+    _ = case.inspect("hall", [finding(home.floor, [defect("burn", 1, 40_000)])])
+    for record in [case.starting_record(), home.office.get(home.path)] {
+      expect record.int_at("fixtures.0.defects.size") == 1
+      expect record.text_at("fixtures.0.defects.0.kind") == "burn"
+    }
+
+    expect case.close().int_at("charges.0.assessed_cents") == 0
   })
 }
 
