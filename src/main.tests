@@ -218,6 +218,7 @@ type Event =
 type Events = List<Event> where it.size <= 12
 
 test "the days around a move-in agree with a plain model" (
+  first_day: Day,
   first_move_out: Day,
   events: Events,
   last_burns: Spots,
@@ -225,9 +226,11 @@ test "the days around a move-in agree with a plain model" (
   with_server(() => {
     home = scene.studio()
     case = Case { home, path: "/tenancies/{created(home.let_to(home.bo, "2027-03-03"))}" }
-    var today = 1, move_out: Int? = none, excused_burns = 0, owned = List<Text>(), cooperatives = 0
-    var reported_burns = 0, canceled_burns = 0
+    scenarios.wait(24h * (first_day - 1), jumps: 1)
+    var today: Int = first_day, move_out: Int? = none, owned = List<Text>(), cooperatives = 0
+    var excused_burns = 0, reported_burns = 0, canceled_burns = 0
     for event in [Event.move_out_is_set(first_move_out)] + events {
+      is_early = today <= move_in_day or (move_out else last_day) < move_in_day
       match event {
         :night_passes => if today < last_day {
           scenarios.wait(24h, jumps: 1)
@@ -246,9 +249,7 @@ test "the days around a move-in agree with a plain model" (
         :room_is_reported(burns) => if move_out is not none {
           _ = case.inspect("hall", [finding(home.floor, [defect("burn", burns, 20_000)])])
           reported_burns = burns
-          if min(today, move_out else last_day) < move_in_day {
-            excused_burns = max(excused_burns, burns)
-          }
+          if is_early { excused_burns = max(excused_burns, burns) }
         }
         :defect_is_recorded(burns) => {
           _ = home.record_defect(home.floor, "burn", burns)
@@ -256,7 +257,6 @@ test "the days around a move-in agree with a plain model" (
         }
         :alteration_is_found => {
           id = created(home.declare(home.ines, "hall", "Loft bed"))
-          is_early = today <= move_in_day or (move_out else last_day) < move_in_day
           if is_early { cooperatives += 1 } else { owned.push(id) }
         }
         :alteration_is_declared => owned.push(created(home.declare(home.bo, "hall", "Shelf")))

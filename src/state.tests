@@ -322,7 +322,9 @@ test "damage found before a move-in is on the starting record" {
     ("2027-03-02", "2027-03-01", 3, true),
     ("2027-03-02", "2027-03-01", 4, false),
     ("2027-03-02", "2027-03-02", 4, false),
-    ("2027-03-01", "2027-03-01", 4, true),
+    ("2027-03-01", "2027-03-01", 3, true),
+    ("2027-03-01", "2027-03-01", 4, false),
+    ("2027-02-28", "2027-03-01", 4, true),
     ("2027-02-21", "2027-02-20", 3, true),
     ("2027-02-21", "2027-02-20", 4, false),
   ] {

@@ -128,13 +128,14 @@ fn keeps_entries(first: Fixture, second: Fixture) -> Bool {
   })
 }
 
+// As in `spares_newcomers`, a member only answers for what's found after their move-in day.
 fn notes_early_findings(before: State, after: State, today: Date) -> Bool {
   after.room_reports.all_changes(before.room_reports, ((id, _), _, now) => {
     report = now else return true
     tenancy = before.tenancies.get(id) else return false
     backed_out =
       before.move_outs.get(id) is some(move_out) and move_out.moves_out_on < tenancy.moved_in_on
-    (today >= tenancy.moved_in_on and not backed_out) or report.findings.all((fixture, found) => {
+    (today > tenancy.moved_in_on and not backed_out) or report.findings.all((fixture, found) => {
       at_start = after.starting_fixtures.get((id, fixture)) else return false
       found.all((kind, defect) => (at_start.defects.get(kind)?.count else 0) >= defect.count)
     })
