@@ -5,8 +5,6 @@
   disputes? For now it may, and their reports and decisions stand.
 - Should a fixture that's entered again, to correct its price or date, keep its defects? For now it starts clean
   like any replacement, so an inspector has to record them again, or the next member can be charged for them.
-- Does a room report on the move-in day itself show earlier damage? For now it counts against the member, unless
-  they've backed out, though an alteration that's found on that day isn't theirs.
 - May the office keep an alteration after the settlement has left it for removal? For now it can't, and the job
   stays on the repair list until an inspector says that the alteration is gone.
 
@@ -61,9 +59,10 @@
   One of fewer can only raise the estimate.
 - A defect that an inspector records outside a room report goes on the resident's starting record too,
   until their inspection is closed. That's how damage that was overlooked at move-in is added.
-- The findings of a room report that's made before the move-in day, or while the move-out date is before it,
-  go on the starting record and the apartment's record at once. They stay there even if the report is replaced,
-  or the move-out is moved or canceled. So a mistaken one is on the repair list until an inspector strikes it.
+- The findings of a room report that's saved up to and including the move-in day, or while the move-out date is
+  before that day, go on the starting record and the apartment's record at once. They stay there even if the
+  report is replaced, or the move-out is moved or canceled. So a mistaken one is on the repair list until an
+  inspector strikes it.
 - A fixture can't be edited, only retired and replaced. It can't be retired while an open inspection
   has findings on it. After a member's move-in day, none can be added that was installed before it.
 - An alteration that an inspector finds after the move-in day is the resident's, who can contest the

@@ -116,8 +116,8 @@ checks the rows that an older build saved.
   loses any of them, or a count, an estimate or a note that it has shown.
 - Until a member's inspection is closed, every spot on the apartment's record is on their starting record. And
   any spot that a starting record gains is then on the apartment's record too. †
-- The spots in a room report go on the member's starting record if it's saved before the move-in day, or while
-  the move-out date is before that day.
+- The spots in a room report go on the member's starting record if it's saved on or before the move-in day, or
+  while the move-out date is before that day.
 
 **Charges**
 - Charges are only made when an inspection is closed. Each has the findings or the estimate in its room's saved

@@ -40,8 +40,7 @@ fn record_room(
     findings = checked_findings(state, apartment, room, report.findings)
     removal_cents = checked_estimates(state, apartment, room, report.removals)
     move_outs.list_inspector(edit state, tenancy, tx.user_id)
-    is_early = calendar.date_of(tx.now) < state.tenancy(tenancy).moved_in_on
-    if is_early or state.has_backed_out(tenancy) {
+    if not state.has_lived_there_before(tenancy, calendar.date_of(tx.now)) {
       put_on_both_records(edit state, tenancy, apartment, findings)
     }
 

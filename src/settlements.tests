@@ -60,7 +60,8 @@ test "damage that one inspector overlooks isn't charged to the member after" {
 
     expect home.let_to(home.bo, "2027-02-28").text_at("field") == "moved_in_on"
     second = scene.Case { home, path: "/tenancies/{created(home.let_to(home.bo, "2027-03-01"))}" }
-    _ = second.schedule("2027-03-01")
+    scenarios.wait(24h)  // A report on his move-in day would excuse him by itself.
+    _ = second.schedule("2027-03-02")
     _ = second.inspect("hall", [])
     _ = second.inspect("kitchen", [finding(home.sink, [defect("crack", 2, 50_000)])])
     _ = second.close()
