@@ -95,3 +95,24 @@ test "the repair list covers every estimate that a full recount hasn't replaced"
     }
   })
 }
+
+test "the office can keep an alteration that a settlement left for removal" {
+  with_server(() => {
+    home = scene.studio()
+    case = home.move_out_of(home.ann)
+    shelf = created(home.declare(home.ann, "hall", "Shelf"))
+    _ = case.inspect("hall", [], [scene.estimate(shelf, 9_000)])
+    _ = case.close()
+    _ = case.accept(home.ann, shelf)
+    _ = case.settle()
+
+    expect home.rule_on(shelf, "approved").status() == 409
+    expect home.rule_on(shelf, "may_stay").status() == 200
+    expect home.rule_on(shelf, "may_stay").status() == 409
+    expect home.office.get("{home.path}/repairs").int_at("repairs.size") == 0
+
+    settled = home.ann.get("{case.path}/settlement")
+    expect settled.int_at("total_cents") == 9_000
+    expect settled.text_at("repairs.0.alteration") == shelf
+  })
+}
