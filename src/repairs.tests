@@ -116,3 +116,48 @@ test "the office can keep an alteration that a settlement left for removal" {
     expect settled.text_at("repairs.0.alteration") == shelf
   })
 }
+
+// The ways in which an alteration becomes the cooperative's.
+type Origin = found_in_empty_apartment | kept_before_settlement | left
+
+test "the office can call off any removal on the list, and that changes nothing else" {
+  with_server(() => {
+    home = scene.studio()
+    origin = each(Origin.all)
+    was_there = origin == :found_in_empty_apartment
+    found = if was_there { created(home.declare(home.ines, "hall", "Shelf")) } else { "" }
+    anns = home.move_out_of(home.ann)
+    shelf = if was_there { found } else { created(home.declare(home.ann, "hall", "Shelf")) }
+    bed = created(home.declare(home.ann, "hall", "Loft bed"))
+    approval = each("pending", "refused", "approved")
+    if approval != "pending" { _ = home.rule_on(shelf, approval) }
+    _ = anns.inspect("hall", [], [scene.estimate(shelf, each(0, 9_000)), scene.estimate(bed, 500)])
+    _ = anns.close()
+    for charge in [shelf, bed] { _ = anns.accept(home.ann, charge) }
+    if origin == :kept_before_settlement { _ = home.rule_on(shelf, "may_stay") }
+    _ = anns.name_incoming(home.bo)
+    bos = anns.hand_over()
+
+    fixed = [
+      "{anns.path}/settlement",
+      "{anns.path}/charges",
+      "{anns.path}/starting-record",
+      "{bos.path}/starting-record",
+    ]
+    before = fixed.map(path => home.office.get(path).body)
+    var is_listed = origin == :left
+    for verdict in ["refused", "approved", "may_stay", "refused", "approved", "may_stay"] {
+      is_called_off = is_listed and verdict == "may_stay"
+      expect home.rule_on(shelf, verdict).status() == if is_called_off { 200 } else { 409 }
+      if is_called_off { is_listed = false }
+
+      repairs = home.office.get("{home.path}/repairs")
+      expect repairs.contains(shelf) == is_listed and repairs.contains(bed)
+      expect fixed.map(path => home.office.get(path).body) == before
+    }
+
+    listed = home.bo.get("{home.path}/alterations")
+    expect listed.text_at("alterations.0.approval") == "may_stay"
+    expect listed.text_at("alterations.0.responsible") == "cooperative"
+  })
+}
