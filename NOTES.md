@@ -5,8 +5,6 @@
   disputes? For now it may, and their reports and decisions stand.
 - Should a fixture that's entered again, to correct its price or date, keep its defects? For now it starts clean
   like any replacement, so an inspector has to record them again, or the next member can be charged for them.
-- May the office keep an alteration after the settlement has left it for removal? For now it can't, and the job
-  stays on the repair list until an inspector says that the alteration is gone.
 
 ## Rules that must always hold
 1. I'm not charged for damage that was recorded before I moved in, or for normal wear.
@@ -97,3 +95,6 @@
   move-in date may be in the past by then.
 - The repair list has every defect on record with an estimate above 0, including wear and earlier
   damage, and every alteration that was left for the cooperative to remove.
+- The office may say that such an alteration may stay after all, which takes the job off the apartment's repair
+  list. The settlement, with its amounts and its own repair list, and all starting records stay as they were. Any
+  other approval of a cooperative's alteration is refused.

@@ -74,7 +74,7 @@ Under `/apartments/:apartment`:
 | `DELETE /fixtures/:fixture/defects/:kind` | inspector | It has been repaired. That also ends a canceled finding of its kind |
 | `POST /alterations` | resident, inspector | `room`, `name`. What an inspector finds up to and including the move-in day is the cooperative's |
 | `GET /alterations` | resident, staff | Each with who is `responsible` for removing it |
-| `PUT /alterations/:alteration/approval` | office | `approval`: `refused`, `approved`, or `may_stay`, which makes it the cooperative's |
+| `PUT /alterations/:alteration/approval` | office | `approval`: `refused`, `approved`, or `may_stay`, which makes it the cooperative's. `may_stay` also calls off a removal that's on the repair list |
 | `DELETE /alterations/:alteration` | inspector | It has been removed |
 | `POST /tenancies` | office | `member`, `moved_in_on` |
 | `GET /tenancies`, `GET /repairs` | staff | |

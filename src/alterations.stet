@@ -100,7 +100,10 @@ fn rule_on(
   database.write(request, caller, (state, tx) => {
     access.writer_for(state, tx).must_be(:office)
     var row = error.found(state.alterations.get((apartment, alteration)))
-    if row.responsible == :cooperative {
+
+    // What a settlement left for removal can still be kept.
+    calls_off_removal = row.removal_cents is not none and ruling.approval == :may_stay
+    if row.responsible == :cooperative and not calls_off_removal {
       fail error.conflict("that's already the cooperative's", code: "already_taken_over")
     }
 
@@ -113,6 +116,7 @@ fn rule_on(
     if ruling.approval == :may_stay {
       row.responsible = :cooperative
       row.adopter = none
+      row.removal_cents = none
     }
 
     state.alterations.put((apartment, alteration), row)

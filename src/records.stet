@@ -142,7 +142,7 @@ pub data Alteration {
   responsible: Party,
   adopter: Text? = none,             // the incoming member, while they consent to taking it over
   consent_ended_at: Moment? = none,  // when an adoption of it last fell through
-  // the estimate, once it's left behind for the cooperative to remove
+  // the estimate, while it's left behind for the cooperative to remove
   removal_cents: Cents? = none,
 }
 

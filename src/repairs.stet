@@ -1,5 +1,6 @@
 // The work that's waiting in an apartment, whoever pays for it. It's worked out from the record, so
-// a job leaves the list when an inspector strikes its defect or its alteration.
+// a job leaves the list when an inspector strikes its defect or its alteration, or the office keeps
+// the alteration.
 import error
 import json { Json }
 import server/http { Request, SignedIn }
