@@ -1,10 +1,11 @@
 # Notes
 
 ## Open questions about the spec
-- May the office name an incoming member who has already inspected that move-out, or decided one of its
-  disputes? For now it may, and their reports and decisions stand.
-- Should a fixture that's entered again, to correct its price or date, keep its defects? For now it starts clean
-  like any replacement, so an inspector has to record them again, or the next member can be charged for them.
+- Should an estimate from a canceled move-out replace one that an inspector recorded later, outside a report? For
+  now it does, if it's for as many spots, since it only goes on the record at the closing. That can lower or drop
+  a job on the repair list, unless the last inspection finds it again. Nobody's charge depends on it.
+- Should a cancellation keep a finding whose kind was struck while its report still stood? For now it does, as a
+  closing would record it, so an inspector has to strike it again. That includes a mistaken early finding.
 
 ## Rules that must always hold
 1. I'm not charged for damage that was recorded before I moved in, or for normal wear.
@@ -27,8 +28,7 @@
   scratches were on record and four are found, a quarter of the repair is new. An inspector who calls an
   old scratch a crack gets past that, and the member has to contest it.
 - A repair after move-in doesn't take damage off the member's starting record. That record never loses
-  anything, so the member isn't charged for as many spots of that kind again. A replaced fixture does
-  start clean.
+  anything, so the member isn't charged for as many spots of that kind again.
 - A fixture loses value in a straight line, month by month, from its installation to the end of its
   expected life. The same share comes off a repair.
 - The departing member is charged for removing an alteration that nobody adopts. By settling, the office
@@ -63,6 +63,7 @@
   inspector strikes it.
 - A fixture can't be edited, only retired and replaced. It can't be retired while an open inspection
   has findings on it. After a member's move-in day, none can be added that was installed before it.
+- A fixture that's entered again, even just to correct its price or date, is a new one, and starts clean.
 - An alteration that an inspector finds after the move-in day is the resident's, who can contest the
   charge for it. One that's found up to and including that day is the cooperative's, may stay, and goes on
   the member's starting record. One that's found in an apartment that isn't let, or after the inspection is
@@ -85,6 +86,8 @@
 - The incoming member counts as involved, so they neither inspect nor decide. Nor does anyone decide a
   dispute whose inspection they had a hand in. That's whoever reported a room, closed it, or recorded a defect
   or an alteration in the apartment while it was open.
+- The office may name an incoming member who has already inspected or decided that move-out. Their reports and
+  decisions stand.
 - Whoever recorded an alteration as an inspector doesn't decide its charge, however long ago that was, and whoever
   has adopted it since. That alone doesn't bar them from other charges. An alteration that was saved without its
   finder bars nobody in this way.

@@ -99,6 +99,10 @@ who move in after that member can't read the charges or the settlement.
 A defect has a `kind`, a `count` of spots, `repair_cents` for all of them, and an optional `note`. The kinds
 are `scuff`, `fading`, `scratch`, `stain`, `burn`, `hole`, `crack`, `breakage` and `loss`.
 
+**A fixture that's entered again is a new one, and starts clean.** If you retire one just to correct its name, price
+or date, it loses its defects and its canceled findings. Have an inspector record them again, or a member can be
+charged for damage that was there before them.
+
 An apartment has up to 50 rooms, 500 fixtures and 200 alterations. A price or an estimate goes up to a
 million euros, a count to 1,000 and a fixture's life to 100 years. A room's name has up to 60 characters,
 other names and notes 200, and reasons 2,000.

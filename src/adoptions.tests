@@ -124,3 +124,15 @@ test "a post lets a member see their own charges, and those of the members after
     expect home.ann.get("{anns.path}/charges").status() == 200
   })
 }
+
+test "the office may name an incoming member who has inspected or decided, and their work stands" {
+  with_server(() => {
+    home = scene.home()
+    case = home.review_of(home.ann)
+    _ = case.contest(home.ann, home.floor)
+    _ = case.decide(home.kai, home.floor, 4_000)
+    _ = case.accept(home.ann, case.shelf)
+    expect case.name_incoming(if each(false, true) { home.kai } else { home.ines }).status() == 204
+    expect case.settle().int_at("total_cents") == 11_000
+  })
+}
