@@ -122,6 +122,9 @@ checks the rows that an older build saved.
   any spot that a starting record gains is then on the apartment's record too. †
 - The spots in a room report go on the member's starting record if it's saved on or before the move-in day, or
   while the move-out date is before that day.
+- A cancellation keeps every spot in its reports as a canceled finding. That only ends by going on the apartment's
+  record, when an inspector strikes its kind, or when the office retires the fixture. A closing leaves none
+  waiting, so the rest are on the record that the next starting record is taken from.
 
 **Charges**
 - Charges are only made when an inspection is closed. Each has the findings or the estimate in its room's saved
@@ -148,12 +151,16 @@ checks the rows that an older build saved.
 
 **Disputes and settlements**
 - Only the departing member answers a charge. An acceptance is final, and so is a decision.
-- The committee only decides a charge that's contested, or unanswered 14 days after the closing.
+- The committee only decides a charge that's contested, or that has stood unanswered for 14 days in a row. They
+  count from the closing, and for a removal also from when an adoption of it last fell through. If that was under
+  an older build, its time wasn't saved, and they count from the closing alone.
 - A room's report and the closing come from an inspector, and a decision from a committee member, who is at that
   moment neither the departing nor the incoming member. The same goes for whoever records or strikes a defect,
-  or strikes an alteration. †
+  or strikes an alteration or a canceled finding. †
 - A dispute isn't decided by anyone who reported a room of that move-out, closed it, or added an alteration or
   a defect to the member's record while it was open. A move-out that's canceled doesn't count toward a later one.
+- An alteration's charge isn't decided by the inspector who recorded it, however long ago, unless an older build
+  saved it without its finder.
 - A settlement has a line for every charge, and can't be made while one is open. A line is 0 if it's for removing
   an alteration that's gone, stays or is adopted. Otherwise it's just what the member accepted or the committee
   decided, or 0 if nothing was assessed. It's never more than was assessed.
@@ -180,7 +187,11 @@ facts in src/rules/valid.stet are only proved.
 - That a route saves what it was sent, such as a room's findings, a defect, a decision's amount or the withdrawal
   of a consent, and that it accepts a valid request.
 - That a closing leaves no finding or alteration without a charge, and needs a report of every room.
-- The repair list and its estimates, and what the replies show, apart from a settlement's amounts.
+- That canceled findings stay off the resident's starting record, and so out of their charges, and off the repair
+  list until the closing. Also their estimates and notes, and that a repair or a retirement does end them.
+- That the committee may decide once the 14 days are over, and that the list of disputes follows them.
+- The repair list and its estimates, that the office can call off a removal on it, and what the replies show, such
+  as `answer_by`, apart from a settlement's amounts.
 - That every room can be named in a path.
 - That an old fixture can't be added after the move-in day, and which German date it is.
 - That members' writes give away nothing of another's charges, and that no write copies a charge to where
