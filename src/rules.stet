@@ -175,6 +175,9 @@ pub State is saved_state.Stored {
     is_outsider = records_impartially(before, after, tx.user_id, role)
     tx.guard_rule("nobody keeps the record of their own home", is_outsider)
 
+    is_struck_fairly = strikes_impartially(before, after, tx.user_id, role)
+    tx.guard_rule("nobody strikes a canceled finding in their own home", is_struck_fairly)
+
     is_newcomers = adopter_moves_in(before, after)
     tx.guard_rule("a duty passes only to the member who moves in", is_newcomers)
 
@@ -189,6 +192,7 @@ pub State is saved_state.Stored {
       proved require if before.is_valid() { is_excused }
       proved require if before.is_valid() { is_shared }
       proved require if before.is_valid() { is_outsider }
+      proved require if before.is_valid() { is_struck_fairly }
       proved require if before.is_valid() { is_newcomers }
       proved require if before.is_valid() { is_released }
       proved require if before.is_valid() { after.excuses_all_on_record() }

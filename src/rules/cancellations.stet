@@ -47,3 +47,10 @@ fn closing_records_canceled_findings(before: State, after: State) -> Bool {
     after.canceled_findings.count_under(apartment) == 0
   })
 }
+
+// The office cancels move-outs and retires fixtures. Any other change to these is an inspector's.
+fn strikes_impartially(before: State, after: State, user: Str, role: Role) -> Bool {
+  after.canceled_findings.all_changes(before.canceled_findings, ((apartment, _), _, _) => {
+    role == :office or may_inspect(before, apartment, user, role)
+  })
+}

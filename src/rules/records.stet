@@ -143,7 +143,7 @@ fn notes_early_findings(before: State, after: State, today: Date) -> Bool {
 }
 
 // The office only installs and retires fixtures. All else that changes an apartment's record or a
-// starting record is an inspector's, and so is striking an alteration or a canceled finding.
+// starting record is an inspector's, and so is striking an alteration.
 fn records_impartially(before: State, after: State, user: Str, role: Role) -> Bool {
   of_fixtures = after.fixtures.all_changes(before.fixtures, ((apartment, _), was, now) => {
     if was is none or now is none {
@@ -161,11 +161,7 @@ fn records_impartially(before: State, after: State, user: Str, role: Role) -> Bo
     (was is none and role == :office) or (role == :inspector and not before.is_party(user, id))
   })
 
-  of_canceled = after.canceled_findings.all_changes(before.canceled_findings, (key, _, _) => {
-    role == :office or may_inspect(before, key.0, user, role)
-  })
-
-  of_fixtures and of_alterations and of_starts and of_canceled
+  of_fixtures and of_alterations and of_starts
 }
 
 fn may_inspect(state: State, apartment: Str, user: Str, role: Role) -> Bool {
