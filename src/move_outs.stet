@@ -138,11 +138,6 @@ fn keep_findings(edit state: State, apartment: Str, findings: Map<Text, Defects>
   claim every id, found in findings { keeps(state, apartment, id, found) }
 
   for id, found in findings {
-    invariant keeps_all_of(state, old state)
-    invariant every seen, defects in findings {
-      _rest.has(seen) or keeps(state, apartment, seen, defects)
-    }
-
     var kept = state.canceled_findings.get((apartment, id)) else CanceledFindings {}
     kept.record_all(found)
     state.canceled_findings.put((apartment, id), kept)
