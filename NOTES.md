@@ -63,7 +63,8 @@
   inspector strikes it.
 - A fixture can't be edited, only retired and replaced. It can't be retired while an open inspection
   has findings on it. After a member's move-in day, none can be added that was installed before it.
-- A fixture that's entered again, even just to correct its price or date, is a new one, and starts clean.
+- A fixture that's entered again, even just to correct its price or date, is a new one, and starts clean. So
+  rules 1 and 9 don't cover what was recorded about the old one.
 - An alteration that an inspector finds after the move-in day is the resident's, who can contest the
   charge for it. One that's found up to and including that day is the cooperative's, may stay, and goes on
   the member's starting record. One that's found in an apartment that isn't let, or after the inspection is
