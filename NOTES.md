@@ -1,11 +1,10 @@
 # Notes
 
 ## Open questions about the spec
-- Should an estimate from a canceled move-out replace one that an inspector recorded later, outside a report? For
-  now it does, if it's for as many spots, since it only goes on the record at the closing. That can lower or drop
-  a job on the repair list, unless the last inspection finds it again. Nobody's charge depends on it.
-- Should a cancellation keep a finding whose kind was struck while its report still stood? For now it does, as a
-  closing would record it, so an inspector has to strike it again. That includes a mistaken early finding.
+- Is the member before involved in the next member's notices? For now they aren't, since no answer changes what they
+  owe. So if they're an inspector, they may answer a notice of damage that they could have caused themselves.
+- Should the office be able to waive a removal that an inspector struck after the handover? For now it can't, since
+  the alteration is gone (404). So one that's struck by mistake stands, unless the committee lowers it.
 
 ## Rules that must always hold
 1. I'm not charged for damage that was recorded before I moved in, or for normal wear.
@@ -22,6 +21,11 @@
 10. What a canceled move-out found after my move-in day, while I lived there, neither raises nor lowers my own
     charges.
 11. The committee decides a charge that I haven't answered only once it has stood against me for 14 days in a row.
+12. Once my apartment is handed over, nothing that's done there adds to what I owe, and settling with me changes
+    nothing for whoever lives there.
+13. An apartment has at most one tenancy that's neither handed over nor settled.
+14. I'm not charged for spots that I gave notice of in time, unless an inspector rejected the notice with a reason
+    that I can read.
 
 ## Other rules
 - Damage is recognized as the same as before by its fixture and its kind, with a count of spots. If three
@@ -31,17 +35,18 @@
   anything, so the member isn't charged for as many spots of that kind again.
 - A fixture loses value in a straight line, month by month, from its installation to the end of its
   expected life. The same share comes off a repair.
-- The departing member is charged for removing an alteration that nobody adopts. By settling, the office
-  consents to the cooperative taking on the duty.
+- The departing member is charged for removing an alteration that nobody adopts. By handing over or settling,
+  the office consents to the cooperative taking on the duty.
 - Approving an alteration lets the next member adopt it. The duty to remove it stays with the member,
   unless the office also says that it may stay.
 - Silence isn't acceptance. The committee may decide a charge 14 days after the closing, or at once if it's
-  contested. Whenever a consent ends before the settlement, the 14 days start again for that removal alone.
+  contested. Whenever a consent ends before the handover or the settlement, the 14 days start again for that
+  removal alone.
 - The committee doesn't vote here. One of its members records what it decided.
 - There is one cooperative to a server. Its staff (the office, inspectors and the committee) can read
   every apartment and tenancy. Anyone can sign up, but sees nothing until the office names them.
 - Rule 7 comes before a post. Staff who are named as a tenancy's incoming member, or who rent that apartment
-  later, can't read its charges, its disputes or its settlement.
+  later, can't read its charges, its disputes or its settlement, and don't decide its charges.
 - The office's account can't rent an apartment or hold a post. A member holds at most one post.
 - Accounts can't be deleted, and a forgotten password can't be reset, since the service sends no mail.
 - The service moves no money, and knows nothing of deposits or shares. Dates are German ones.
@@ -64,7 +69,7 @@
 - A fixture can't be edited, only retired and replaced. It can't be retired while an open inspection
   has findings on it. After a member's move-in day, none can be added that was installed before it.
 - A fixture that's entered again, even just to correct its price or date, is a new one, and starts clean. So
-  rules 1 and 9 don't cover what was recorded about the old one.
+  rules 1, 9 and 14 don't cover what was recorded about the old one.
 - An alteration that an inspector finds after the move-in day is the resident's, who can contest the
   charge for it. One that's found up to and including that day is the cooperative's, may stay, and goes on
   the member's starting record. One that's found in an apartment that isn't let, or after the inspection is
@@ -76,8 +81,11 @@
 - Canceling a move-out drops its room reports, but keeps the findings that stand in them, as each fixture's
   `canceled_findings`. Those neither excuse the resident nor charge them, and aren't on the repair list. When
   that resident's inspection is closed, they go on the apartment's record, just before its own findings, like any
-  defect that's recorded again. Several cancellations are joined in the same way. A canceled finding ends if an
-  inspector then says that its kind is repaired, or its fixture is retired.
+  defect that's recorded again, except that they never lower an estimate there: the higher one stays. Several
+  cancellations are joined like any defect that's recorded again. A canceled finding ends if an inspector then says
+  that its kind is repaired, or its fixture is retired.
+- A cancellation also keeps a finding whose kind was struck while its report still stood, so an inspector has to
+  strike it again. That includes a mistaken early finding.
 - A member whose move-out date is before their move-in date never moved in, however late the inspection
   is held. Each of their damage charges is 0, and shows all that isn't wear as earlier damage. An alteration
   that an inspector finds there is the cooperative's, like one that's found before a move-in. The findings
@@ -86,19 +94,39 @@
   14 days. The committee can lower a charge but not raise it.
 - The incoming member counts as involved, so they neither inspect nor decide. Nor does anyone decide a
   dispute whose inspection they had a hand in. That's whoever reported a room, closed it, or recorded a defect
-  or an alteration in the apartment while it was open.
+  or an alteration in the apartment or answered one of the member's notices while it was open.
 - The office may name an incoming member who has already inspected or decided that move-out. Their reports and
   decisions stand.
 - Whoever recorded an alteration as an inspector doesn't decide its charge, however long ago that was, and whoever
   has adopted it since. That alone doesn't bar them from other charges. An alteration that was saved without its
   finder bars nobody in this way.
 - The incoming member sees the approved alterations on offer and the estimates for removing them, once
-  the inspection is closed. They can withdraw their consent until the settlement, and it ends if the
-  office names someone else. The removal's charge then stands again, with the answer that it had.
-- The next tenancy is only created by the settlement, or after it, so an open dispute holds it up. Its
-  move-in date may be in the past by then.
+  the inspection is closed. They can withdraw their consent until the handover or the settlement, and it ends if
+  the office names someone else. The removal's charge then stands again, with the answer that it had.
+- Between the closing and the settlement, the office may hand the apartment over to the incoming member. Their
+  tenancy then begins, with the apartment's record at that moment, and the alterations pass as at a settlement.
+  Without a handover, that waits for the settlement. Either way, the move-in date may be in the past by then.
+- After a handover, the incoming member and their consents can't change. The move-out's stage is still `reviewing`,
+  and its charges are answered and decided as before, with the same deadlines. The next tenancy is like any other,
+  and can even be settled first.
+- A removal that was `adopted`, `removed` or `may_stay` at the handover keeps that status. Any other stands even if
+  an inspector then strikes the alteration, since the cooperative did the work. But if the office sets it to
+  `may_stay` before the settlement, it's `may_stay`, and costs 0, for good.
+- A settlement after a handover only fixes the amounts. It shows the handover's next tenancy, and the repair list as
+  it stood at the handover.
 - The repair list has every defect on record with an estimate above 0, including wear and earlier
   damage, and every alteration that was left for the cooperative to remove.
 - The office may say that such an alteration may stay after all, which takes the job off the apartment's repair
   list. The settlement, with its amounts and its own repair list, and all starting records stay as they were. Any
   other approval of a cooperative's alteration is refused.
+- A member may give notice of damage that their starting record missed, on a fixture that's on that record and isn't
+  retired. Its count is of all spots of that kind. A tenancy takes 200 notices, whatever becomes of them.
+- The last day for a notice is the 14th after the move-in day, or after the day on which the tenancy was created if
+  that's later. A tenancy that was saved without that day counts from the move-in day. The last day is never after
+  9999-12-31. Once the member's inspection is closed, it's too late on any day.
+- A notice stays on the starting record for good, with its answer. An inspector who's neither that tenancy's member
+  nor its incoming member answers it once, however late. Upholding it records the defect, with the member's note, on
+  both records. Rejecting it takes a reason, and records no defect.
+- An open notice excuses nothing yet, so that member's inspection can't be closed, nor that fixture retired.
+- Whoever rejected a notice doesn't decide that tenancy's charge for that fixture. That alone doesn't bar them from
+  other charges.
