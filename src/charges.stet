@@ -105,7 +105,7 @@ fn put_canceled_findings_on_record(edit state: State, apartment: Str) {
     invariant every (seen, was) in rows[..done] { has_spots_of(state, seen, was) }
 
     var fixture = state.fixtures.get(key) else panic("a retired fixture has no canceled findings")
-    fixture.record_all(kept.defects)
+    fixture.record_canceled(kept.defects)
     state.fixtures.put(key, fixture)
   }
 

@@ -79,6 +79,32 @@ test "what a canceled move-out found ends when an inspector says that it's repai
   })
 }
 
+test "a canceled finding doesn't lower an estimate on the apartment's record" {
+  with_server(() => {
+    anns = anns_stay()
+    (home, burn) = (anns.home, defect("burn", 1, 40_000))
+    report_and_cancel(anns, [defect("burn", 1, 0)])
+    _ = home.ines.post("{home.path}/fixtures/{home.floor}/defects", json.encode(burn))
+    expect report_and_close(anns, "2025-03-01", []).status() == 200
+
+    listed = home.office.get("{home.path}/repairs")
+    expect listed.int_at("repairs.size") == 1 and listed.text_at("repairs.0.kind") == "burn"
+    expect listed.int_at("repairs.0.estimate_cents") == 40_000
+  })
+}
+
+test "a cancellation keeps a finding that was struck while its report stood" {
+  with_server(() => {
+    anns = anns_stay()
+    (home, burn) = (anns.home, defect("burn", 1, 40_000))
+    _ = home.record_defect(home.floor, "burn", 1)
+    report(anns, "2023-03-01", [burn])
+    expect home.strike(home.floor, "burn").status() == 204
+    _ = anns.cancel()
+    expect shows(home.office.get(home.path), "fixtures.0.canceled_findings", [burn])
+  })
+}
+
 // ## A plain model
 // Ann's move-out is opened and canceled any number of times before she leaves. The model is written
 // from NOTES.md, and calls none of the server's code.
@@ -180,7 +206,11 @@ test "canceled move-outs agree with a plain model" (events: Events, last: Seen) 
     expect anns.starting_record().body == her_record
     expect not home.kai.get(home.path).contains("canceled_findings")
 
-    record_again(edit on_record, kept)
+    for mark, (spots, hundreds) in kept {
+      (known_spots, asked) = on_record.get(mark) else (spots, hundreds)
+      on_record[mark] = (max(spots, known_spots), max(hundreds, asked))
+    }
+
     record_again(edit on_record, last)
     _ = anns.accept(home.ann, home.floor)
     _ = anns.name_incoming(home.bo)

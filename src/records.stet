@@ -86,6 +86,19 @@ pub fn Fixture.record_all(edit self, found: Defects) {
   for kind, defect in found { @record(kind, defect) }
 }
 
+// A canceled finding may be older than what's on record, so the higher estimate stays.
+pub fn Fixture.record_canceled(edit self, found: Defects) {
+  claim every kind, defect in found { @spots(kind) >= defect.count }
+  claim @has_gained(found, old self)
+  claim every kind: Kind {
+    @estimate(kind) == max((old self).estimate(kind), found.get(kind)?.repair_cents else 0)
+  }
+
+  for kind, defect in found {
+    @record(kind, Defect { ..defect, repair_cents: max(defect.repair_cents, @estimate(kind)) })
+  }
+}
+
 // Records defects on a starting record, which also keeps the entries that `defects` won't show.
 pub fn Fixture.excuse(edit self, found: Defects) {
   claim every kind, defect in found { @spots(kind) >= defect.count }
@@ -126,6 +139,8 @@ pub spec fn Fixture.has_entries_of(self, earlier: Fixture) -> Bool {
 }
 
 pub fn Fixture.spots(self, kind: Kind) -> Int { @defects.get(kind)?.count else 0 }
+
+fn Fixture.estimate(self, kind: Kind) -> Cents { @defects.get(kind)?.repair_cents else 0 }
 
 pub data Tenancy { apartment: Text, member: Text, moved_in_on: Date }
 
