@@ -108,7 +108,7 @@ test "a post lets a member see their own charges, and those of the members after
     home = scene.home()
     scene.give_post(home.office, home.ann, "committee")
     anns = home.adoption()
-    bos = anns.hand_over()
+    bos = anns.successor()
     expect home.ann.get("{bos.path}/charges").status() == 200
 
     // Ann takes the apartment back.

@@ -98,7 +98,7 @@ test "a member who never moved in isn't charged for damage, however late the ins
     expect closed.int_at("charges.0.damage.split.wear_cents") == 3_000
     expect closed.int_at("charges.0.damage.split.depreciation_cents") == 0
 
-    cems_record = case.hand_over().starting_record()
+    cems_record = case.successor().starting_record()
     settled = case.home.bo.get("{case.path}/settlement")
     expect settled.int_at("total_cents") == 0
     expect cems_record.json_at("alterations.0") == found.body
@@ -120,7 +120,7 @@ test "a member who never moved in is still charged for what they adopted or decl
     _ = anns.close()
     _ = anns.adopt(home.bo, kitchen)
 
-    case = anns.hand_over()
+    case = anns.successor()
     _ = case.schedule("2027-03-01")
     shelf = created(home.declare(home.bo, "hall", "Shelf"))
     report_burn_and_scuffs(case, [estimate(kitchen, 60_000), estimate(shelf, 7_000)])
@@ -205,7 +205,7 @@ test "damage that's reported before one member moves in isn't charged to the mem
     _ = bos.inspect("hall", [])
     _ = bos.close()
 
-    cems = bos.hand_over().after(24h)
+    cems = bos.successor().after(24h)
     _ = cems.schedule("2027-04-02")
     report_burn_and_scuffs(cems)
     expect cems.close().int_at("charges.0.assessed_cents") == 0

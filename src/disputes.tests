@@ -280,7 +280,7 @@ test "a finder is barred however long ago it was, but not an inspector who decla
     _ = anns.inspect("hall", [], [estimate(shelf, 9_000)])
     _ = anns.close()
     _ = anns.adopt(home.bo, shelf)
-    bos = anns.hand_over()
+    bos = anns.successor()
     _ = bos.schedule("2027-03-01")
     _ = bos.inspect("hall", [], [estimate(shelf, 9_000)])
     _ = bos.close()

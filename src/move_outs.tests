@@ -214,6 +214,6 @@ test "canceled move-outs agree with a plain model" (events: Events, last: Seen) 
     record_again(edit on_record, last)
     _ = anns.accept(home.ann, home.floor)
     _ = anns.name_incoming(home.bo)
-    expect_listed(anns.hand_over().starting_record(), "defects", on_record)
+    expect_listed(anns.successor().starting_record(), "defects", on_record)
   })
 }

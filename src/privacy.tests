@@ -125,7 +125,7 @@ test "once he has moved in, Bo can't tell whether Ann disputed a charge, or what
       },
     )
 
-    expect home.bo.get("{case.hand_over().path}/starting-record").status() == 200
+    expect home.bo.get("{case.successor().path}/starting-record").status() == 200
     pry(case, others)
   })
 }

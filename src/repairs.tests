@@ -136,7 +136,7 @@ test "the office can call off any removal on the list, and that changes nothing 
     for charge in [shelf, bed] { _ = anns.accept(home.ann, charge) }
     if origin == :kept_before_settlement { _ = home.rule_on(shelf, "may_stay") }
     _ = anns.name_incoming(home.bo)
-    bos = anns.hand_over()
+    bos = anns.successor()
 
     fixed = [
       "{anns.path}/settlement",

@@ -206,7 +206,7 @@ pub fn Home.adoption(self) -> Case {
 pub fn Case.settle(self) -> Reply { @home.office.post("{@path}/settlement", "") }
 
 // Settles it, and returns the tenancy that follows.
-pub fn Case.hand_over(self) -> Case {
+pub fn Case.successor(self) -> Case {
   Case { home: @home, path: "/tenancies/{@settle().text_at("next_tenancy")}" }
 }
 
@@ -217,7 +217,7 @@ pub fn awaiting_bo() -> Case {
   _ = anns.name_incoming(home.bo, "2027-03-24")
   _ = anns.inspect("hall", [])
   _ = anns.close()
-  anns.hand_over()
+  anns.successor()
 }
 
 // Lets time pass. Sessions run out, so everyone then logs in again.

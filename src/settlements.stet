@@ -5,12 +5,12 @@ import json { Json }
 import server/http { Created, Reply, Request, Response, SignedIn }
 import server/verbs { Verbs }
 import ./access
+import ./handovers
 import ./move_outs
-import ./records { Alteration, Line, Repair, Settlement, Status, Tenancy }
+import ./records { Line, Repair, Settlement, Status }
 import ./repairs
 import ./standing
 import ./state { database, State }
-import ./tenancies
 
 pub fn add_routes(edit router: http.Router<Text>) {
   router.write("POST /tenancies/:tenancy/settlement", settle)
@@ -25,15 +25,11 @@ fn settle(caller: SignedIn<Text>, request: Request, tenancy: Str) -> Response {
 
     // A removal's status depends on who's responsible, so this comes before that changes.
     fix_amounts(edit state, tenancy)
-    pass_on_alterations(edit state, tenancy, apartment)
-    state.current_tenancies.remove(apartment)
+    handovers.vacate(edit state, tenancy, apartment)
 
     var settlement = Settlement { settled_at: tx.now, repairs: repairs.waiting(state, apartment) }
     if move_out.incoming is some(incoming) {
-      id = tx.new_id()
-      next = Tenancy { apartment, member: incoming.member, moved_in_on: incoming.moves_in_on }
-      tenancies.begin(edit state, id, next)
-      settlement.next_tenancy = id
+      settlement.next_tenancy = handovers.move_in(edit state, edit tx, apartment, incoming)
     }
 
     state.settlements.insert(tenancy, settlement)
@@ -65,49 +61,6 @@ fn fix_amounts(edit state: State, tenancy: Str) {
       else fail error.with_field(error.conflict("a charge is still open", code: "charge_open"), id)
 
     state.lines.insert((tenancy, id), Line { status, owed_cents })
-  }
-}
-
-// What the incoming member hasn't adopted goes to the cooperative, which is paid to remove it.
-fn pass_on_alterations(edit state: State, tenancy: Str, apartment: Str) {
-  claim every key: (Text, Text) {
-    if key.0 == apartment {
-      is_passed_on((old state).alterations.row(key), state.alterations.row(key))
-    } else {
-      state.alterations.row(key) == (old state).alterations.row(key)
-    }
-  }
-
-  rows = state.alterations.all().under(apartment).to_list()
-  for done, (key, alteration) in rows {
-    invariant every (seen, was) in rows[..done] { is_passed_on(was, state.alterations.row(seen)) }
-    invariant every (next, was) in rows[done..] { state.alterations.row(next) == was }
-    invariant every other: (Text, Text) {
-      (other.0 == apartment and (old state).alterations.row(other) is not none)
-        or state.alterations.row(other) == (old state).alterations.row(other)
-    }
-
-    if alteration.responsible == :cooperative { continue }
-
-    passed_on = match alteration.adopter {
-      some(adopter) => Alteration { ..alteration, responsible: :member(adopter), adopter: none }
-      none => {
-        charge = state.charges.get((tenancy, key.1)) else panic("closing charged for each of these")
-        Alteration { ..alteration, responsible: :cooperative, removal_cents: charge.assessed_cents }
-      }
-    }
-
-    state.alterations.put(key, passed_on)
-  }
-}
-
-spec fn is_passed_on(was: Alteration?, now: Alteration?) -> Bool {
-  first = was else return now is none
-  second = now else return false
-  if first.responsible == :cooperative { return second == first }
-  second.adopter is none and match first.adopter {
-    some(adopter) => second.responsible == :member(adopter)
-    none => second.responsible == :cooperative
   }
 }
 

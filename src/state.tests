@@ -872,15 +872,15 @@ fn adopted_by(adopter: Str) -> State {
   state
 }
 
-fn State.hand_over(edit self) {
+fn State.settle_as_adopted(edit self) {
   @settle()
   @lines.put(("anns", "shelf"), Line { status: :adopted, owed_cents: 0 })
 }
 
 test "a duty passes only to the member who moves in" {
   rule = "only to the member who moves in"
-  expect who_may(adopted_by("bo"), state => state.hand_over()) == ["office"]
-  expect breaks(rule, "office", adopted_by("kai"), state => state.hand_over())
+  expect who_may(adopted_by("bo"), state => state.settle_as_adopted()) == ["office"]
+  expect breaks(rule, "office", adopted_by("kai"), state => state.settle_as_adopted())
   expect breaks(rule, "office", adopted_by("bo"), state => {
     state.alterations.put(("flat", "shelf"), shelf(:member("bo")))
   })
@@ -893,11 +893,11 @@ test "a settlement takes every duty off the departing member" {
     state.alterations.put(("flat", "shelf"), shelf(:member("ann")))
   })
 
-  expect breaks(rule, "office", adopted_by("ann"), state => state.hand_over())
+  expect breaks(rule, "office", adopted_by("ann"), state => state.settle_as_adopted())
 
   // Ann paid nothing for the shelf because Bo took it over, so it can't fall to the cooperative.
   expect breaks(rule, "office", adopted_by("bo"), state => {
-    state.hand_over()
+    state.settle_as_adopted()
     state.alterations.put(("flat", "shelf"), shelf(:cooperative))
     state.starting_alterations.put(("next", "shelf"), shelf(:cooperative))
   })
@@ -912,13 +912,13 @@ test "the incoming member moves in next" {
     Tenancy { ..his, moved_in_on: date("2027-03-01") },
   ] {
     expect breaks(rule, "office", adopted_by("bo"), state => {
-      state.hand_over()
+      state.settle_as_adopted()
       state.tenancies.put("next", other)
     })
   }
 
   expect breaks(rule, "office", adopted_by("bo"), state => {
-    state.hand_over()
+    state.settle_as_adopted()
     _ = state.settlements.update("anns", it => it.next_tenancy = none)
   })
 

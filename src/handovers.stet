@@ -1,0 +1,62 @@
+// How an apartment passes from one member to the next.
+import server/saved_state { Tx }
+import ./records { Alteration, Incoming, Tenancy }
+import ./state { State }
+import ./tenancies
+
+// The departing member gives up the apartment, and their alterations in it.
+pub fn vacate(edit state: State, tenancy: Str, apartment: Str) {
+  pass_on_alterations(edit state, tenancy, apartment)
+  state.current_tenancies.remove(apartment)
+}
+
+// Begins the incoming member's tenancy, and returns its id.
+pub fn move_in(edit state: State, edit tx: Tx, apartment: Str, incoming: Incoming) -> Text {
+  id = tx.new_id()
+  next = Tenancy { apartment, member: incoming.member, moved_in_on: incoming.moves_in_on }
+  tenancies.begin(edit state, id, next)
+  id
+}
+
+// What the incoming member hasn't adopted goes to the cooperative, which is paid to remove it.
+fn pass_on_alterations(edit state: State, tenancy: Str, apartment: Str) {
+  claim every key: (Text, Text) {
+    if key.0 == apartment {
+      is_passed_on((old state).alterations.row(key), state.alterations.row(key))
+    } else {
+      state.alterations.row(key) == (old state).alterations.row(key)
+    }
+  }
+
+  rows = state.alterations.all().under(apartment).to_list()
+  for done, (key, alteration) in rows {
+    invariant every (seen, was) in rows[..done] { is_passed_on(was, state.alterations.row(seen)) }
+    invariant every (next, was) in rows[done..] { state.alterations.row(next) == was }
+    invariant every other: (Text, Text) {
+      (other.0 == apartment and (old state).alterations.row(other) is not none)
+        or state.alterations.row(other) == (old state).alterations.row(other)
+    }
+
+    if alteration.responsible == :cooperative { continue }
+
+    passed_on = match alteration.adopter {
+      some(adopter) => Alteration { ..alteration, responsible: :member(adopter), adopter: none }
+      none => {
+        charge = state.charges.get((tenancy, key.1)) else panic("closing charged for each of these")
+        Alteration { ..alteration, responsible: :cooperative, removal_cents: charge.assessed_cents }
+      }
+    }
+
+    state.alterations.put(key, passed_on)
+  }
+}
+
+spec fn is_passed_on(was: Alteration?, now: Alteration?) -> Bool {
+  first = was else return now is none
+  second = now else return false
+  if first.responsible == :cooperative { return second == first }
+  second.adopter is none and match first.adopter {
+    some(adopter) => second.responsible == :member(adopter)
+    none => second.responsible == :cooperative
+  }
+}
