@@ -53,6 +53,7 @@ test "each route lets in just those who are meant to use it" {
       ("office", "PUT", "{tenancy}/incoming", naming),
       ("office", "DELETE", "{tenancy}/incoming", ""),
       ("ines", "DELETE", shelf, ""),
+      ("office", "POST", "{tenancy}/handover", ""),
       ("office", "POST", "{tenancy}/settlement", ""),
       ("{staff} ann", "GET", "{tenancy}/settlement", ""),
     ]

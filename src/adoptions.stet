@@ -1,5 +1,5 @@
 // The incoming member, and the alterations that they agree to take over. Their consent is only
-// recorded here. The duty passes when the move-out is settled.
+// recorded here. The duty passes when the apartment is handed over, or the move-out is settled.
 import error
 import json { Json }
 import time { Date }
@@ -29,7 +29,7 @@ fn name_incoming(
 ) -> Response {
   database.write(request, caller, (state, tx) => {
     access.writer_for(state, tx).must_be(:office)
-    move_out = move_outs.unsettled(state, tenancy)
+    move_out = move_outs.before_handover(state, tenancy)
     access.must_name_a_member(tx, new.member)
     if new.member == state.tenancy(tenancy).member {
       fail refuse.field("member", "is the one who's moving out")
@@ -55,7 +55,7 @@ fn drop_incoming(caller: SignedIn<Text>, request: Request, tenancy: Str) -> Resp
 
 // A consent ends when the one who gave it is no longer moving in.
 fn set_incoming(edit state: State, tenancy: Str, incoming: Incoming?, now: Moment) {
-  var move_out = move_outs.unsettled(state, tenancy)
+  var move_out = move_outs.before_handover(state, tenancy)
   if move_out.incoming?.member != incoming?.member {
     end_consents(edit state, state.tenancy(tenancy).apartment, now)
   }
@@ -105,12 +105,12 @@ pub fn move_ins_for(state: State, caller: SignedIn<Text>) -> MoveIns {
   MoveIns { move_ins: awaited(state, caller.id).map(tenancy => move_in(state, tenancy)) }
 }
 
-// The tenancies that this member is to follow, and that haven't been settled yet.
+// The tenancies that this member is to follow, and that are neither handed over nor settled.
 pub fn awaited(state: State, member: Str) -> List<Text> {
   claim every tenancy in result { state.move_outs.row(tenancy)?.incoming?.member == member }
 
   named = state.move_outs.all_with_key(it => it.incoming, member).keys()
-  named.filter(tenancy => not state.settlements.has(tenancy))
+  named.filter(tenancy => not state.handovers.has(tenancy) and not state.settlements.has(tenancy))
 }
 
 pub fn move_in(state: State, tenancy: Str) -> MoveIn {
@@ -161,6 +161,7 @@ fn set_consent(
   database.write(request, caller, (state, tx) => {
     access.writer_for(state, tx).must_be_incoming_after(state, tenancy)
     _ = move_outs.at_stage(state, tenancy, :reviewing)
+    _ = move_outs.before_handover(state, tenancy)
     apartment = state.tenancy(tenancy).apartment
     var alteration = error.found(state.alterations.get((apartment, id)))
     if not is_on_offer(alteration) {

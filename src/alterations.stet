@@ -101,7 +101,7 @@ fn rule_on(
     access.writer_for(state, tx).must_be(:office)
     var row = error.found(state.alterations.get((apartment, alteration)))
 
-    // What a settlement left for removal can still be kept.
+    // What a handover or a settlement left for removal can still be kept.
     calls_off_removal = row.removal_cents is not none and ruling.approval == :may_stay
     if row.responsible == :cooperative and not calls_off_removal {
       fail error.conflict("that's already the cooperative's", code: "already_taken_over")

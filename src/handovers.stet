@@ -1,8 +1,45 @@
-// How an apartment passes from one member to the next.
+// How an apartment passes from one member to the next. A settlement does that too, unless the
+// office has handed the apartment over first, so that a dispute doesn't hold up the next tenancy.
+import error
+import json { Json }
+import server/http { Created, Reply, Request, Response, SignedIn }
 import server/saved_state { Tx }
-import ./records { Alteration, Incoming, Tenancy }
-import ./state { State }
+import server/verbs { Verbs }
+import ./access
+import ./move_outs
+import ./records { Alteration, Handover, Incoming, Tenancy }
+import ./repairs
+import ./state { database, State }
 import ./tenancies
+
+pub fn add_routes(edit router: http.Router<Text>) {
+  router.write("POST /tenancies/:tenancy/handover", hand_over)
+}
+
+data HandoverJson is Json { next_tenancy: Text }
+
+fn hand_over(caller: SignedIn<Text>, request: Request, tenancy: Str) -> Response {
+  database.write(request, caller, (state, tx) => {
+    access.writer_for(state, tx).must_be(:office)
+    apartment = error.found(state.tenancies.get(tenancy)).apartment
+    move_outs.must_be_at(state, tenancy, :reviewing)
+    incoming = move_outs.before_handover(state, tenancy).incoming
+      else fail error.conflict("no incoming member has been named", code: "no_incoming")
+
+    note_left_alterations(edit state, tenancy, apartment)
+    vacate(edit state, tenancy, apartment)
+    next_tenancy = move_in(edit state, edit tx, apartment, incoming)
+    handover = Handover { next_tenancy, repairs: repairs.waiting(state, apartment) }
+    state.handovers.insert(tenancy, handover)
+    Created(HandoverJson { next_tenancy }).respond()
+  })
+}
+
+fn note_left_alterations(edit state: State, tenancy: Str, apartment: Str) {
+  for ((_, id), alteration) in state.alterations.all().under(apartment).to_list() {
+    state.left_alterations.insert((tenancy, id), alteration)
+  }
+}
 
 // The departing member gives up the apartment, and their alterations in it.
 pub fn vacate(edit state: State, tenancy: Str, apartment: Str) {

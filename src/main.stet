@@ -16,6 +16,7 @@ import ./apartments
 import ./charges
 import ./disputes
 import ./fixtures
+import ./handovers
 import ./inspection
 import ./move_outs
 import ./people
@@ -37,6 +38,7 @@ fn add_routes(edit router: http.Router<Text>) {
   charges.add_routes(edit router)
   disputes.add_routes(edit router)
   adoptions.add_routes(edit router)
+  handovers.add_routes(edit router)
   settlements.add_routes(edit router)
   repairs.add_routes(edit router)
   router.health("/healthz", () => true)

@@ -57,6 +57,7 @@ fn set_up(name: Str) -> Customer {
       "/tenancies/:tenancy/move-out/close",
       "/tenancies/:tenancy/incoming",
       "/tenancies/:tenancy/charges/:charge/decision",
+      "/tenancies/:tenancy/handover",
       "POST /tenancies/:tenancy/settlement",
     ],
   }

@@ -20,13 +20,22 @@ pub fn add_routes(edit router: http.Router<Text>) {
 // Returns a tenancy's move-out, and fails unless it has reached just this stage.
 pub fn at_stage(state: State, tenancy: Str, wanted: Stage) -> MoveOut {
   move_out = error.found(state.move_outs.get(tenancy))
-  stage = state.stage(tenancy)
-  if stage != wanted { fail wrong_stage(stage) }
+  must_be_at(state, tenancy, wanted)
   move_out
 }
 
-pub fn unsettled(state: State, tenancy: Str) -> MoveOut {
+pub fn must_be_at(state: State, tenancy: Str, wanted: Stage) {
+  stage = state.stage(tenancy)
+  if stage != wanted { fail wrong_stage(stage) }
+}
+
+// Returns a tenancy's move-out, and fails if the apartment has already been passed on.
+pub fn before_handover(state: State, tenancy: Str) -> MoveOut {
   if state.stage(tenancy) == :settled { fail wrong_stage(:settled) }
+  if state.handovers.has(tenancy) {
+    fail error.conflict("the apartment has been handed over", code: "handed_over")
+  }
+
   error.found(state.move_outs.get(tenancy))
 }
 
@@ -50,6 +59,7 @@ pub data Progress is Json {
   rooms_to_inspect: List<Text>,
   answer_by: Moment?,
   incoming: Incoming?,
+  next_tenancy: Text?,  // after a handover
 }
 
 fn progress(state: State, tenancy: Str) -> Progress {
@@ -60,6 +70,7 @@ fn progress(state: State, tenancy: Str) -> Progress {
     rooms_to_inspect: state.rooms_to_inspect(tenancy),
     answer_by: move_out.closed_at.map(moment => standing.answer_by(moment)),
     incoming: move_out.incoming,
+    next_tenancy: state.handovers.read(tenancy, handover => handover.next_tenancy),
   }
 }
 

@@ -30,6 +30,7 @@ const other_writes: [Str] = [
   "PUT /tenancies/:tenancy/move-out/rooms/:room",
   "POST /tenancies/:tenancy/move-out/close",
   "POST /tenancies/:tenancy/charges/:charge/decision",
+  "POST /tenancies/:tenancy/handover",
   "POST /tenancies/:tenancy/settlement",
 ]
 

@@ -253,6 +253,9 @@ pub data Mending {
 
 pub data Removal { alteration: Text, room: Text, name: Text, estimate_cents: Cents }
 
+// The apartment passed to the incoming member before the settlement, with this repair list.
+pub data Handover { next_tenancy: Text, repairs: List<Repair> }
+
 pub data Settlement { settled_at: Moment, repairs: List<Repair>, next_tenancy: Text? = none }
 
 // A member holds at most one post, so an inspector never sits on the committee.

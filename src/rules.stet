@@ -24,6 +24,8 @@ pub State is saved_state.Stored {
       charges: _,
       lines: _,
       settlements: _,
+      handovers: _,
+      left_alterations: _,
     } = after
 
     role = before.role_of(tx.user_id, tx.role)
@@ -182,7 +184,10 @@ pub State is saved_state.Stored {
     tx.guard_rule("a duty passes only to the member who moves in", is_newcomers)
 
     is_released = leaver_is_released(before, after)
-    tx.guard_rule("a settlement takes every duty off the departing member", is_released)
+    tx.guard_rule(
+      "a handover or a settlement takes every duty off the departing member",
+      is_released,
+    )
 
     // Only the tests skip the proofs, as package.stet makes sure.
     if not tx.skips_proof {

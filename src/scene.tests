@@ -108,7 +108,7 @@ pub fn Home.rule_on(self, alteration: Str, approval: Str) -> Reply {
 }
 
 // One tenancy's move-out.
-pub data Case { home: Home, path: Text, shelf: Text = "" }
+pub data Case { home: Home, path: Text, shelf: Text = "", kitchen: Text = "" }
 
 pub fn Home.tenancy_of(self, member: TestClient, since: Str = "2020-01-01") -> Case {
   Case { home: self, path: "/tenancies/{created(@let_to(member, since))}" }
@@ -201,6 +201,15 @@ pub fn Home.adoption(self) -> Case {
   _ = case.name_incoming(@bo)
   expect case.adopt(@bo, case.shelf).status() == 204
   case
+}
+
+pub fn Case.hand_over(self) -> Reply { @home.office.post("{@path}/handover", "") }
+
+// Hands the apartment over, and returns the tenancy that begins.
+pub fn Case.early_successor(self) -> Case {
+  reply = @hand_over()
+  expect reply.status() == 201
+  Case { home: @home, path: "/tenancies/{reply.text_at("next_tenancy")}" }
 }
 
 pub fn Case.settle(self) -> Reply { @home.office.post("{@path}/settlement", "") }

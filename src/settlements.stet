@@ -1,5 +1,5 @@
-// Settling a move-out fixes what the member owes, passes on their alterations, and starts the next
-// tenancy.
+// Settling a move-out fixes what the member owes. Unless a handover already has, it also passes on
+// their alterations, and starts the next tenancy.
 import error
 import json { Json }
 import server/http { Created, Reply, Request, Response, SignedIn }
@@ -25,11 +25,16 @@ fn settle(caller: SignedIn<Text>, request: Request, tenancy: Str) -> Response {
 
     // A removal's status depends on who's responsible, so this comes before that changes.
     fix_amounts(edit state, tenancy)
-    handovers.vacate(edit state, tenancy, apartment)
-
-    var settlement = Settlement { settled_at: tx.now, repairs: repairs.waiting(state, apartment) }
-    if move_out.incoming is some(incoming) {
-      settlement.next_tenancy = handovers.move_in(edit state, edit tx, apartment, incoming)
+    var settlement = Settlement { settled_at: tx.now, repairs: [] }
+    if state.handovers.get(tenancy) is some(handover) {
+      settlement.repairs = handover.repairs
+      settlement.next_tenancy = handover.next_tenancy
+    } else {
+      handovers.vacate(edit state, tenancy, apartment)
+      settlement.repairs = repairs.waiting(state, apartment)
+      if move_out.incoming is some(incoming) {
+        settlement.next_tenancy = handovers.move_in(edit state, edit tx, apartment, incoming)
+      }
     }
 
     state.settlements.insert(tenancy, settlement)

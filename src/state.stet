@@ -14,8 +14,8 @@ import server/store { Table }
 import ./calendar
 import ./pricing
 import ./records {
-  Alteration, Apartment, CanceledFindings, Charge, Defects, Fixture, Kind, Line, MoveOut, Post,
-  RoomReport, Settlement, Status, Tenancy,
+  Alteration, Apartment, CanceledFindings, Charge, Defects, Fixture, Handover, Kind, Line, MoveOut,
+  Post, RoomReport, Settlement, Status, Tenancy,
 }
 import ./standing
 
@@ -31,7 +31,7 @@ pub type State {
 
   pub tenancies: Table<Text, Tenancy, store.InMemory, TenancyIndexes> = Table(),
 
-  // By apartment, the id of its tenancy that hasn't been settled yet.
+  // By apartment, the id of its tenancy that's neither handed over nor settled.
   pub current_tenancies: Table<Text, Text> = Table(),
 
   // By tenancy and id, each fixture and alteration as the member found it.
@@ -48,6 +48,11 @@ pub type State {
   pub charges: Table<(Text, Text), Charge> = Table(),
   pub lines: Table<(Text, Text), Line> = Table(),      // under their charges' keys
   pub settlements: Table<Text, Settlement> = Table(),  // by tenancy
+
+  pub handovers: Table<Text, Handover> = Table(),  // by the departing member's tenancy
+
+  // By that tenancy and id, each alteration as it was just before the handover passed it on.
+  pub left_alterations: Table<(Text, Text), Alteration> = Table(),
 }
 
 pub State is store.Tables
@@ -137,12 +142,18 @@ pub fn State.status(self, tenancy: Str, id: Str, charge: Charge) -> Status {
 }
 
 pub fn State.status_now(self, tenancy: Str, id: Str, charge: Charge) -> Status {
-  standing.status_of(charge, @alterations.get((@tenancy(tenancy).apartment, id)))
+  standing.status_of(charge, @charged_alteration(tenancy, id))
 }
 
 pub fn State.stands_since(self, tenancy: Str, charge: Str) -> Moment {
   closed_at = @move_outs.get(tenancy)?.closed_at else panic("only a closing makes charges")
-  standing.stands_since(closed_at, @alterations.get((@tenancy(tenancy).apartment, charge)))
+  standing.stands_since(closed_at, @charged_alteration(tenancy, charge))
+}
+
+// After a handover, a removal's charge no longer follows the alteration in the apartment.
+fn State.charged_alteration(self, tenancy: Str, id: Str) -> Alteration? {
+  if @handovers.has(tenancy) { return @left_alterations.get((tenancy, id)) }
+  @alterations.get((@tenancy(tenancy).apartment, id))
 }
 
 // Whether someone has a stake in how a tenancy ends.

@@ -88,7 +88,7 @@ fn member_is_heard(before: State, after: State, time: Moment) -> Bool {
 
     // A removal only stands against the member while it's theirs and isn't adopted.
     apartment = before.tenancies.get(tenancy)?.apartment else return false
-    alteration = before.alterations.get((apartment, id)) else return false
+    alteration = alteration_for(before, tenancy, apartment, id) else return false
     alteration.responsible != :cooperative
       and alteration.adopter is none
       and not (alteration.consent_ended_at is some(ended_at) and time < ended_at + 24h * 14)

@@ -32,15 +32,20 @@ fn adopter_moves_in(before: State, after: State) -> Bool {
 
 // Each alteration ends up with its adopter, or else with the cooperative.
 fn leaver_is_released(before: State, after: State) -> Bool {
-  after.settlements.all_changes(before.settlements, (id, _, _) => {
-    tenancy = before.tenancies.get(id) else return false
-    before.alterations.all().under(tenancy.apartment).keys().all(key => {
-      second = after.alterations.get(key) else return false
-      second.responsible != :member(tenancy.member) and match before.alterations.get(key)?.adopter {
-        some(adopter) => second.responsible == :member(adopter)
-        none => second.responsible == :cooperative
-      }
+  after.handovers.all_changes(before.handovers, (id, _, _) => releases(before, after, id))
+    and after.settlements.all_changes(before.settlements, (id, _, _) => {
+      before.handovers.has(id) or releases(before, after, id)
     })
+}
+
+fn releases(before: State, after: State, id: Str) -> Bool {
+  tenancy = before.tenancies.get(id) else return false
+  before.alterations.all().under(tenancy.apartment).keys().all(key => {
+    second = after.alterations.get(key) else return false
+    second.responsible != :member(tenancy.member) and match before.alterations.get(key)?.adopter {
+      some(adopter) => second.responsible == :member(adopter)
+      none => second.responsible == :cooperative
+    }
   })
 }
 

@@ -99,7 +99,7 @@ fn starts_whole(before: State, after: State) -> Bool {
       .keys()
       .all(key => after.starting_fixtures.get((id, key.1)) == before.fixtures.get(key))
 
-    // A settlement passes the alterations on in the same change, so these are read afterwards.
+    // The alterations may be passed on in the same change, so these are read afterwards.
     has_fixtures
       and after.alterations.all()
         .under(apartment)

@@ -7,8 +7,18 @@ fn owes_agreed(before: State, after: State) -> Bool {
     charge = before.charges.get((tenancy, id)) else return false
     apartment = before.tenancies.get(tenancy)?.apartment else return false
     line.owed_cents <= charge.assessed_cents
-      and is_outcome_of(line, charge, before.alterations.get((apartment, id)))
+      and is_outcome_of(line, charge, alteration_for(before, tenancy, apartment, id))
   })
+}
+
+// The routes use `State.charged_alteration`. The rules look for themselves, so as not to share its
+// mistakes.
+fn alteration_for(state: State, tenancy: Str, apartment: Str, id: Str) -> Alteration? {
+  if state.handovers.has(tenancy) {
+    state.left_alterations.get((tenancy, id))
+  } else {
+    state.alterations.get((apartment, id))
+  }
 }
 
 // No line fits a charge that's still open. This doesn't call standing.stet, or a mistake there
@@ -49,16 +59,27 @@ fn office_settles_all(before: State, after: State, role: Role) -> Bool {
 }
 
 fn incoming_moves_in(before: State, after: State) -> Bool {
-  after.settlements.all_changes(before.settlements, (id, _, now) => {
-    settlement = now else return true
-    incoming = before.move_outs.get(id)?.incoming else return settlement.next_tenancy is none
-    next_id = settlement.next_tenancy else return false
-    next = after.tenancies.get(next_id) else return false
-    not before.tenancies.has(next_id)
-      and next.apartment == before.tenancies.get(id)?.apartment
-      and next.member == incoming.member
-      and next.moved_in_on == incoming.moves_in_on
+  at_handover = after.handovers.all_changes(before.handovers, (id, _, now) => {
+    handover = now else return true
+    begins_next(before, after, id, handover.next_tenancy)
   })
+
+  at_handover and after.settlements.all_changes(before.settlements, (id, _, now) => {
+    settlement = now else return true
+    handover =
+      before.handovers.get(id) else return begins_next(before, after, id, settlement.next_tenancy)
+    settlement.next_tenancy == handover.next_tenancy
+  })
+}
+
+fn begins_next(before: State, after: State, id: Str, next_tenancy: Text?) -> Bool {
+  incoming = before.move_outs.get(id)?.incoming else return next_tenancy is none
+  next_id = next_tenancy else return false
+  next = after.tenancies.get(next_id) else return false
+  not before.tenancies.has(next_id)
+    and next.apartment == before.tenancies.get(id)?.apartment
+    and next.member == incoming.member
+    and next.moved_in_on == incoming.moves_in_on
 }
 
 fn is_settling(before: State, after: State, tenancy: Str) -> Bool {

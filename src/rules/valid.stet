@@ -11,25 +11,34 @@ spec fn State.is_valid(self) -> Bool {
 
 pub proof fn new_state_is_valid() { claim State {}.is_valid() }
 
-// An apartment's current tenancy is the only one of its tenancies that hasn't been settled.
+// An apartment's current tenancy is the only one of its tenancies that's neither handed over nor
+// settled.
 spec fn State.lets_to_one_at_a_time(self) -> Bool {
   (every apartment: Text {
     if @current_tenancies.row(apartment) is some(id) {
-      @tenancies.row(id)?.apartment == apartment and @settlements.row(id) is none
+      @tenancies.row(id)?.apartment == apartment
+        and @settlements.row(id) is none
+        and @handovers.row(id) is none
     }
   })
     and every id: Text {
-      if @tenancies.row(id) is some(tenancy) and @settlements.row(id) is none {
+      if @tenancies.row(id) is some(tenancy)
+          and @settlements.row(id) is none
+          and @handovers.row(id) is none {
         @current_tenancies.row(tenancy.apartment) == id
       }
     }
 }
 
-// So a new tenancy doesn't inherit a move-out or a settlement. Nobody is their own successor.
+// So a new tenancy doesn't inherit a move-out, a handover or a settlement, and only a closed
+// inspection has a handover. Nobody is their own successor.
 spec fn State.rows_have_tenancies(self) -> Bool {
   (every id: Text {
     if @settlements.row(id) is not none { @tenancies.row(id) is not none }
   })
+    and (every id: Text {
+      if @handovers.row(id) is not none { @move_outs.row(id)?.closed_at is not none }
+    })
     and every id: Text {
       if @move_outs.row(id) is some(move_out) {
         @tenancies.row(id) is some(tenancy) and move_out.incoming?.member != tenancy.member
@@ -38,7 +47,7 @@ spec fn State.rows_have_tenancies(self) -> Bool {
 }
 
 // A member only has to remove an alteration from the apartment that they're renting. The only
-// consent that stands is the incoming member's, between the closing and the settlement.
+// consent that stands is the incoming member's, from the closing until the apartment passes on.
 spec fn State.duties_are_current(self) -> Bool {
   every key: (Text, Text) {
     if @alterations.row(key) is some(alteration) {

@@ -1,0 +1,136 @@
+import server/scenarios
+import ./scene { Case, created, defect, estimate, finding, id_of, sign_up, with_server }
+
+with scenarios
+
+// Ann has left a studio on 2025-03-01, and Bo is to follow her. The inspection is still open.
+fn inspected() -> Case {
+  home = scene.studio(laid_on: "2010-03-01")
+  var anns = home.tenancy_of(home.ann)
+  anns.kitchen = created(home.declare(home.ann, "hall", "Kitchen"))
+  anns.shelf = created(home.declare(home.ann, "hall", "Shelf"))
+  _ = home.rule_on(anns.kitchen, "approved")
+  _ = anns.schedule("2025-03-01")
+  _ = anns.name_incoming(home.bo, "2025-04-01")
+  burn = finding(home.floor, [defect("burn", 1, 40_000)])
+  _ = anns.inspect("hall", [burn], [estimate(anns.kitchen, 50_000), estimate(anns.shelf, 9_000)])
+  anns
+}
+
+// It's closed, Bo has adopted the kitchen, and Ann contests the burn and the shelf. Her charges are
+// listed in the order burn, kitchen, shelf.
+fn disputed() -> Case {
+  anns = inspected()
+  home = anns.home
+  expect anns.close().int_at("charges.0.assessed_cents") == 10_000
+  expect anns.adopt(home.bo, anns.kitchen).status() == 204
+  for charge in [home.floor, anns.shelf] { _ = anns.contest(home.ann, charge) }
+  anns
+}
+
+fn is_conflict(reply: scenarios.Reply, code: Str) -> Bool {
+  reply.status() == 409 and reply.text_at("error") == code
+}
+
+fn charges_of(case: Case) -> scenarios.Reply { case.home.office.get("{case.path}/charges") }
+
+test "a handover begins the next tenancy while the disputes go on" {
+  with_server(() => {
+    anns = disputed()
+    home = anns.home
+    expect is_conflict(anns.settle(), "charge_open")
+    expect not home.ann.get("{anns.path}/move-out").contains("next_tenancy")
+    charges = charges_of(anns).body
+    bos = anns.early_successor()
+    expect charges_of(anns).body == charges
+    progress = home.ann.get("{anns.path}/move-out")
+    expect "/tenancies/{progress.text_at("next_tenancy")}" == bos.path
+    expect progress.text_at("stage") == "reviewing"
+
+    record = home.bo.get("{bos.path}/starting-record")
+    expect record.text_at("tenancy.moved_in_on") == "2025-04-01"
+    expect record.text_at("fixtures.0.defects.0.kind") == "burn"
+    expect record.text_at("alterations.0.responsible.member") == id_of(home.bo)
+    expect record.text_at("alterations.1.responsible") == "cooperative"
+    repairs = home.office.get("{home.path}/repairs")
+    expect repairs.int_at("repairs.size") == 2
+    expect repairs.int_at("repairs.0.estimate_cents") == 40_000
+    expect repairs.int_at("repairs.1.estimate_cents") == 9_000
+
+    expect home.bo.get("/me/move-ins").int_at("move_ins.size") == 0
+    expect home.declare(home.bo, "hall", "Mirror").text_at("responsible.member") == id_of(home.bo)
+    expect home.declare(home.ann, "hall", "Mirror").status() == 404
+
+    cem = sign_up("cem")
+    for late in [
+      anns.withdraw(home.bo, anns.kitchen),
+      anns.adopt(home.bo, anns.kitchen),
+      anns.name_incoming(cem),
+      home.office.delete("{anns.path}/incoming"),
+      anns.hand_over(),
+    ] {
+      expect is_conflict(late, "handed_over")
+    }
+
+    expect is_conflict(home.let_to(cem, "2027-04-01"), "occupied")
+  })
+}
+
+test "the settlement after a handover only fixes the amounts" {
+  with_server(() => {
+    anns = disputed()
+    (home, bos) = (anns.home, anns.early_successor())
+    _ = home.declare(home.bo, "hall", "Mirror")
+    repairs = home.office.get("{home.path}/repairs").json_at("repairs")
+    expect home.ines.delete("{home.path}/alterations/{anns.shelf}").status() == 204
+    crack = `{"kind":"crack","count":1,"repair_cents":7000}`
+    expect home.ines.post("{home.path}/fixtures/{home.floor}/defects", crack).status() == 200
+    expect charges_of(anns).text_at("charges.2.status") == "contested"
+
+    expect anns.decide(home.kai, home.floor, 4_000).status() == 200
+    expect anns.decide(home.kai, anns.shelf, 9_000).status() == 200
+    settled = anns.settle()
+    expect settled.int_at("total_cents") == 13_000
+    expect settled.text_at("lines.1.status") == "adopted"
+    expect settled.json_at("repairs") == repairs
+    expect "/tenancies/{settled.text_at("next_tenancy")}" == bos.path
+
+    expect home.bo.get("/me/tenancies").int_at("tenancies.size") == 1
+    his = home.bo.get("{home.path}/alterations")
+    for at in 0..2 {
+      expect his.text_at("alterations.{at}.responsible.member") == id_of(home.bo)
+    }
+
+    for late in [
+      anns.hand_over(),
+      anns.withdraw(home.bo, anns.kitchen),
+      anns.name_incoming(home.bo),
+    ] {
+      expect is_conflict(late, "wrong_stage")
+    }
+  })
+}
+
+test "the office hands over between the closing and the settlement, to an incoming member" {
+  with_server(() => {
+    anns = inspected()
+    home = anns.home
+    expect is_conflict(anns.hand_over(), "wrong_stage")
+    _ = anns.close()
+    expect home.ines.post("{anns.path}/handover", "").status() == 403
+    expect home.office.post("/tenancies/nobodys/handover", "").status() == 404
+    _ = home.office.delete("{anns.path}/incoming")
+    expect is_conflict(anns.hand_over(), "no_incoming")
+
+    _ = anns.name_incoming(home.bo)
+    for charge in [home.floor, anns.kitchen, anns.shelf] {
+      _ = anns.contest(home.ann, charge)
+      _ = anns.decide(home.kai, charge, 1)
+    }
+
+    bos = anns.successor()
+    expect home.bo.get("{bos.path}/starting-record").status() == 200
+    expect is_conflict(anns.hand_over(), "wrong_stage")
+    expect is_conflict(bos.hand_over(), "wrong_stage")  // He has no move-out yet.
+  })
+}
