@@ -119,9 +119,22 @@ fn rule_on(
       row.removal_cents = none
     }
 
+    if calls_off_removal { waive_removal(edit state, apartment, alteration) }
+
     state.alterations.put((apartment, alteration), row)
     http.json_of(200, to_json(alteration, row))
   })
+}
+
+// Whoever left it at a handover doesn't pay for the removal, unless they've been settled already.
+// Any member before them had it adopted, and that stays.
+fn waive_removal(edit state: State, apartment: Str, id: Str) {
+  for tenancy in state.tenancies.all_with_key(it => it.apartment, apartment).keys() {
+    left = state.left_alterations.get((tenancy, id)) else continue
+    if left.adopter is none and not state.settlements.has(tenancy) {
+      state.left_alterations.put((tenancy, id), Alteration { ..left, responsible: :cooperative })
+    }
+  }
 }
 
 // An inspector has seen that it's gone, or that it was never built.

@@ -134,3 +134,116 @@ test "the office hands over between the closing and the settlement, to an incomi
     expect is_conflict(bos.hand_over(), "wrong_stage")  // He has no move-out yet.
   })
 }
+
+fn strike(case: Case, alteration: Str) -> scenarios.Reply {
+  case.home.ines.delete("{case.home.path}/alterations/{alteration}")
+}
+
+test "a removal that the office calls off after the handover costs nothing, for good" {
+  with_server(() => {
+    anns = disputed()
+    home = anns.home
+    _ = anns.hand_over()
+    expect home.rule_on(anns.shelf, "may_stay").status() == 200
+    expect strike(anns, anns.shelf).status() == 204
+    _ = anns.decide(home.kai, home.floor, 4_000)
+
+    settled = anns.settle()
+    expect settled.int_at("total_cents") == 4_000
+    expect settled.text_at("lines.2.status") == "may_stay"
+    expect settled.int_at("lines.2.owed_cents") == 0
+    expect settled.text_at("repairs.1.alteration") == anns.shelf
+  })
+}
+
+test "what's left twice is only waived for the member who was charged for it" {
+  with_server(() => {
+    anns = disputed()
+    (home, bos) = (anns.home, anns.early_successor())
+    _ = bos.schedule("2026-03-01")
+    _ = bos.name_incoming(sign_up("cem"))
+    _ = bos.inspect("hall", [], [estimate(anns.kitchen, 50_000)])
+    _ = bos.close()
+    _ = bos.early_successor()
+    for left in [anns.kitchen, anns.shelf] { _ = home.rule_on(left, "may_stay") }
+
+    expect charges_of(bos).text_at("charges.0.status") == "may_stay"
+    expect charges_of(anns).text_at("charges.1.status") == "adopted"
+    expect charges_of(anns).text_at("charges.2.status") == "may_stay"
+  })
+}
+
+// ## A plain model
+// What becomes of the charge for Ann's kitchen. The model is written from NOTES.md, and calls none
+// of the server's code.
+
+type Event = adopts | withdraws | may_stay | struck | accepts | contests | decided
+type Events = List<Event> where it.size <= 5
+
+test "a removal's charge agrees with a plain model, before and after a handover" (
+  earlier: Events,
+  later: Events,
+) {
+  with_server(() => {
+    anns = inspected()
+    (home, kitchen) = (anns.home, anns.kitchen)
+    _ = anns.close()
+    _ = anns.accept(home.ann, home.floor)
+    _ = anns.accept(home.ann, anns.shelf)
+
+    // `waiver` is why the removal costs nothing, if it does.
+    var answer = "unanswered", waiver: Text? = none, is_there = true
+    for (is_handed_over, events) in [(false, earlier), (true, later)] {
+      if is_handed_over { _ = anns.early_successor() }
+      for event in events {
+        is_open = answer == "unanswered" or answer == "contested"
+        match event {
+          :adopts => {
+            _ = anns.adopt(home.bo, kitchen)
+            if not is_handed_over and waiver is none { waiver = "adopted" }
+          }
+          :withdraws => {
+            _ = anns.withdraw(home.bo, kitchen)
+            if not is_handed_over and waiver == "adopted" { waiver = none }
+          }
+          :may_stay => {
+            _ = home.rule_on(kitchen, "may_stay")
+            if is_there and (not is_handed_over or waiver is none) { waiver = "may_stay" }
+          }
+          :struck => {
+            _ = strike(anns, kitchen)
+            is_there = false
+            if not is_handed_over { waiver = "removed" }
+          }
+          :accepts => {
+            _ = anns.accept(home.ann, kitchen)
+            if is_open { answer = "accepted" }
+          }
+          :contests => {
+            _ = anns.contest(home.ann, kitchen)
+            if is_open { answer = "contested" }
+          }
+          :decided => {
+            _ = anns.decide(home.kai, kitchen, 20_000)
+            if answer == "contested" and waiver is none { answer = "decided" }
+          }
+        }
+
+        expect charges_of(anns).text_at("charges.1.status") == (waiver else answer)
+      }
+    }
+
+    owed: Int? = match waiver else answer {
+      "unanswered" | "contested" => none
+      "accepted" => 50_000
+      "decided" => 20_000
+      else => 0
+    }
+
+    settled = anns.settle()
+    match owed {
+      some(cents) => expect settled.int_at("total_cents") == 19_000 + cents
+      none => expect is_conflict(settled, "charge_open")
+    }
+  })
+}

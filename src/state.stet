@@ -51,7 +51,8 @@ pub type State {
 
   pub handovers: Table<Text, Handover> = Table(),  // by the departing member's tenancy
 
-  // By that tenancy and id, each alteration as it was just before the handover passed it on.
+  // By that tenancy and id, each alteration as it was just before the handover passed it on. If the
+  // office calls off its removal before the settlement, it becomes the cooperative's here too.
   pub left_alterations: Table<(Text, Text), Alteration> = Table(),
 }
 
