@@ -43,13 +43,8 @@ pub fn Viewer.tenancy_to_read(self, state: State, id: Str) -> Tenancy {
 
 // Staff can read any tenancy, but not the charges of a member whose apartment they take over.
 pub fn Viewer.may_see_charges_of(self, state: State, tenancy: Str) -> Bool {
-  row = state.tenancy(tenancy)
-  if row.member == @id { return true }
-  if not @is_staff() or state.incoming_member(tenancy) == @id { return false }
-
-  // Ids are in the order in which they were made.
-  later = state.tenancies.all_with_key(it => it.apartment, row.apartment).after(tenancy).values()
-  not later.any(next => next.member == @id)
+  if state.tenancy(tenancy).member == @id { return true }
+  @is_staff() and state.incoming_member(tenancy) != @id and not state.rents_later(@id, tenancy)
 }
 
 pub fn Viewer.must_see_charges_of(self, state: State, tenancy: Str) {
@@ -70,9 +65,8 @@ pub fn Viewer.must_be_incoming_after(self, state: State, tenancy: Str) {
 pub fn Viewer.must_be_judge_of(self, state: State, tenancy: Str, charge: Str) {
   @must_be(:committee)
   is_finder = state.finders.get(charge) == @id
-  if is_finder or state.is_party(@id, tenancy) or state.has_inspected(@id, tenancy) {
-    fail conflict_of_interest()
-  }
+  has_stake = state.is_party(@id, tenancy) or state.rents_later(@id, tenancy)
+  if is_finder or has_stake or state.has_inspected(@id, tenancy) { fail conflict_of_interest() }
 }
 
 pub fn Viewer.must_be_inspector_of(self, state: State, apartment: Str) {

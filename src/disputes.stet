@@ -96,10 +96,14 @@ fn list(caller: SignedIn<Text>, request: Request, paging: Paging) -> Disputes {
 pub fn list_for(state: State, caller: SignedIn<Text>, paging: Paging, now: Moment) -> Disputes {
   viewer = access.viewer_for(state, caller)
   viewer.must_be_staff()
-  page = state.current_tenancies.all().page(paging.from, paging.limit, (apartment, tenancy) => {
+
+  // After a handover, an apartment has several tenancies that aren't settled.
+  by_apartment = state.tenancies.all_by(it => it.apartment)
+  page = by_apartment.page(paging.from, paging.limit, (tenancy, row) => {
+    if state.settlements.has(tenancy) { return none }
     disputed = disputed_charges(state, tenancy, now)
     if disputed.is_empty() or not viewer.may_see_charges_of(state, tenancy) { return none }
-    Dispute { tenancy, address: state.apartment(apartment).address, charges: disputed }
+    Dispute { tenancy, address: state.apartment(row.apartment).address, charges: disputed }
   })
 
   Disputes { disputes: page.items, next: page.next }

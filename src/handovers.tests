@@ -1,4 +1,5 @@
-import server/scenarios
+import json
+import server/scenarios { day }
 import ./scene { Case, created, defect, estimate, finding, id_of, sign_up, with_server }
 
 with scenarios
@@ -73,6 +74,8 @@ test "a handover begins the next tenancy while the disputes go on" {
     }
 
     expect is_conflict(home.let_to(cem, "2027-04-01"), "occupied")
+    disputes = home.kai.get("/disputes")
+    expect disputes.json_at("disputes.0.charges") == json.encode([home.floor, anns.shelf])
   })
 }
 
@@ -170,6 +173,80 @@ test "what's left twice is only waived for the member who was charged for it" {
     expect charges_of(bos).text_at("charges.0.status") == "may_stay"
     expect charges_of(anns).text_at("charges.1.status") == "adopted"
     expect charges_of(anns).text_at("charges.2.status") == "may_stay"
+  })
+}
+
+test "the next tenancy can be settled first, and nobody who rents later reads or decides" {
+  with_server(() => {
+    anns = disputed()
+    home = anns.home
+    _ = home.strike(home.floor, "burn")
+    bos = anns.early_successor()
+    expect bos.starting_record().int_at("fixtures.0.defects.size") == 0
+    expect charges_of(anns).int_at("charges.0.assessed_cents") == 10_000
+
+    _ = bos.schedule("2026-03-01")
+    burn = finding(home.floor, [defect("burn", 1, 40_000)])
+    _ = bos.inspect("hall", [burn], [estimate(anns.kitchen, 50_000)])
+    _ = bos.close()
+    for charge in [home.floor, anns.kitchen] { _ = bos.accept(home.bo, charge) }
+    expect bos.settle().int_at("total_cents") == 58_000
+    expect charges_of(anns).text_at("charges.1.status") == "adopted"
+
+    karl = scene.appointed(home.office, "karl", "committee")
+    expect karl.get("{anns.path}/charges").status() == 200
+    _ = home.tenancy_of(karl, since: "2026-04-01")
+    expect karl.get("{anns.path}/charges").status() == 403
+    expect karl.get("/disputes").int_at("disputes.size") == 0
+    expect anns.decide(karl, home.floor, 0).text_at("error") == "conflict_of_interest"
+    expect home.kai.get("{anns.path}/charges").status() == 200
+    for charge in [home.floor, anns.shelf] {
+      expect anns.decide(home.kai, charge, 0).status() == 200
+    }
+
+    expect anns.settle().status() == 201
+    expect home.declare(karl, "hall", "Mirror").text_at("responsible.member") == id_of(karl)
+    expect is_conflict(home.let_to(home.bo, "2027-04-01"), "occupied")
+  })
+}
+
+test "one apartment's disputes are listed in pages, for each tenancy that isn't settled" {
+  with_server(() => {
+    anns = disputed()
+    (home, bos) = (anns.home, anns.early_successor())
+    _ = bos.schedule("2026-03-01")
+    _ = bos.inspect("hall", [], [estimate(anns.kitchen, 50_000)])
+    _ = bos.close()
+    _ = bos.contest(home.bo, anns.kitchen)
+
+    first = home.kai.get("/disputes?limit=1")
+    second = home.kai.get("/disputes?limit=1&from={first.text_at("next")}")
+    for (page, case) in [(first, anns), (second, bos)] {
+      expect page.int_at("disputes.size") == 1
+      expect "/tenancies/{page.text_at("disputes.0.tenancy")}" == case.path
+    }
+
+    expect not second.contains(`"next"`)
+  })
+}
+
+test "a handover moves no deadline, whatever then becomes of the alteration" {
+  with_server(() => {
+    var anns = inspected()
+    _ = anns.close()
+    _ = anns.adopt(anns.home.bo, anns.kitchen)
+    anns = anns.after(day * 10)
+    _ = anns.withdraw(anns.home.bo, anns.kitchen)
+    charges = charges_of(anns).body
+    _ = anns.early_successor()
+    _ = strike(anns, anns.kitchen)
+    expect charges_of(anns).body == charges
+
+    anns = anns.after(day * 13)
+    expect anns.decide(anns.home.kai, anns.shelf, 1).status() == 200
+    expect is_conflict(anns.decide(anns.home.kai, anns.kitchen, 1), "not_disputed")
+    anns = anns.after(day)
+    expect anns.decide(anns.home.kai, anns.kitchen, 1).status() == 200
   })
 }
 

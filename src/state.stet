@@ -170,6 +170,24 @@ pub fn State.incoming_member(self, tenancy: Str) -> Text? {
   @move_outs.get(tenancy)?.incoming?.member
 }
 
+// Whether someone has rented that tenancy's apartment since. Ids are in the order in which they
+// were made.
+pub fn State.rents_later(self, member: Str, tenancy: Str) -> Bool {
+  claim every id: Text {
+    if @tenancies.row(tenancy) is some(first)
+        and @tenancies.row(id) is some(next)
+        and id > tenancy
+        and next.apartment == first.apartment
+        and next.member == member {
+      result
+    }
+  }
+
+  apartment = @tenancies.get(tenancy)?.apartment else return false
+  later = @tenancies.all_with_key(it => it.apartment, apartment).after(tenancy).values()
+  later.any(next => next.member == member)
+}
+
 pub fn State.has_inspected(self, member: Str, tenancy: Str) -> Bool {
   claim if @move_outs.row(tenancy) is some(row) and any id in row.inspectors { id == member } {
     result

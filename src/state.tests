@@ -710,6 +710,19 @@ test "an uninvolved committee member decides, once" {
   expect who_may_change(start, accepted, decided(accepted, 1)) == []
 }
 
+test "whoever rents the apartment later doesn't decide" {
+  contested = answered(:contested("No."))
+  for (id, apartment, may_decide) in [
+    ("later", "flat", false),
+    ("later", "loft", true),
+    ("a", "flat", true),
+  ] {
+    var start = closed()
+    start.tenancies.put(id, Tenancy { ..tenancy_of("kai"), apartment })
+    expect who_may_change(start, contested, decided(contested, 1)).has("kai") == may_decide
+  }
+}
+
 test "an alteration's finder doesn't decide its charge" {
   contested = answered(:contested("No."))
   for found in ["shelf", "bed"] {

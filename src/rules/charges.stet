@@ -72,6 +72,7 @@ fn committee_decides(before: State, after: State, user: Str, role: Role) -> Bool
       and now?.decision?.by == user
       and role == :committee
       and not before.is_party(user, tenancy)
+      and not before.rents_later(user, tenancy)
       and not before.has_inspected(user, tenancy)
       and before.finders.get(id) != user
   })
