@@ -1,4 +1,5 @@
 import json
+import tasks
 import server/scenarios { day }
 import ./scene { Case, created, defect, estimate, finding, id_of, sign_up, with_server }
 
@@ -247,6 +248,53 @@ test "a handover moves no deadline, whatever then becomes of the alteration" {
     expect is_conflict(anns.decide(anns.home.kai, anns.kitchen, 1), "not_disputed")
     anns = anns.after(day)
     expect anns.decide(anns.home.kai, anns.kitchen, 1).status() == 200
+  })
+}
+
+test "a consent that's withdrawn as the office hands over either binds or doesn't" {
+  with_server(() => {
+    anns = disputed()
+    home = anns.home
+    (withdrawn, handed) = simulate(only: [], () => {
+      tasks.all(() => anns.withdraw(home.bo, anns.kitchen), () => anns.hand_over())
+    })
+
+    expect handed.status() == 201
+    is_his = home.bo.get("{home.path}/alterations").contains(id_of(home.bo))
+    outcome = (withdrawn.status(), charges_of(anns).text_at("charges.1.status"), is_his)
+    expect outcome == (204, "unanswered", false) or outcome == (409, "adopted", true)
+  })
+}
+
+test "a handover and a settlement at the same time begin one tenancy" {
+  with_server(() => {
+    anns = scene.home().adoption()
+    (handed, settled) =
+      simulate(only: [], () => { tasks.all(() => anns.hand_over(), () => anns.settle()) })
+
+    his = anns.home.bo.get("/me/tenancies")
+    expect his.int_at("tenancies.size") == 1
+    expect settled.text_at("next_tenancy") == his.text_at("tenancies.0.id")
+    expect is_conflict(handed, "wrong_stage")
+      or handed.text_at("next_tenancy") == his.text_at("tenancies.0.id")
+  })
+}
+
+test "whatever fails, an apartment is handed over whole and once" {
+  with_server(() => {
+    anns = disputed()
+    (home, charges) = (anns.home, charges_of(anns).body)
+    office = home.office.with_header("idempotency-key", "hand-over")
+    first = simulate(() => office.post("{anns.path}/handover", ""))
+
+    is_done = home.ann.get("{anns.path}/move-out").contains("next_tenancy")
+    if first.end is :status(201) { expect is_done }
+    expect home.bo.get("/me/tenancies").int_at("tenancies.size") == if is_done { 1 } else { 0 }
+    expect home.office.get("{home.path}/alterations").contains(id_of(home.bo)) == is_done
+    expect charges_of(anns).body == charges
+
+    expect office.post("{anns.path}/handover", "").status() == 201
+    expect home.bo.get("/me/tenancies").int_at("tenancies.size") == 1
   })
 }
 

@@ -167,6 +167,21 @@ pub State is saved_state.Stored {
     kept_next = tx.keeps_rule("the incoming member moves in next", incoming_moves_in(before, after))
     proved require kept_next
 
+    is_in_turn = office_hands_over(before, after, role)
+    kept_handover = tx.keeps_rule("the office hands over once, after the closing", is_in_turn)
+    proved require kept_handover
+
+    kept_left = tx.keeps_rule("a handover notes what's left", notes_what_is_left(before, after))
+    proved require kept_left
+
+    is_frozen = what_is_left_stays(before, after, role)
+    kept_frozen = tx.keeps_rule("after a handover, a removal can only be waived", is_frozen)
+    proved require kept_frozen
+
+    is_apart = only_fixes_amounts(before, after)
+    kept_apart = tx.keeps_rule("after a handover, a settlement only fixes the amounts", is_apart)
+    proved require kept_apart
+
     // The remaining rules are proved further down, from what rules/valid.stet says of the data.
     is_excused = notes_new_defects(before, after)
     tx.guard_rule("a defect that's recorded is on the starting record", is_excused)

@@ -3,6 +3,7 @@ part rules
 part rules/cancellations
 part rules/charges
 part rules/duties
+part rules/handovers
 part rules/move_outs
 part rules/records
 part rules/settlements
