@@ -17,6 +17,7 @@ test "each route lets in just those who are meant to use it" {
     staff = "office ines kai"
     letting = json.object().put("member", id_of(cem)).put("moved_in_on", "2027-05-01").finish()
     naming = json.object().put("member", id_of(cem)).put("moves_in_on", "2027-05-01").finish()
+    missed = json.object().put("fixture", home.floor).put("kind", "hole").put("count", 1).finish()
     door = `{"room":"hall","name":"Door","installed_on":"2020-01-01","life_years":9,"replacement_cents":9}`
 
     routes: List<(Text, Text, Text, Text)> = [
@@ -29,11 +30,13 @@ test "each route lets in just those who are meant to use it" {
       (staff, "GET", "{flat}/repairs", ""),
       (staff, "GET", "{flat}/tenancies", ""),
       (staff, "GET", "/disputes", ""),
+      (staff, "GET", "/notices", ""),
       ("{staff} ann", "GET", "{flat}/alterations", ""),
       ("{staff} ann", "GET", "{tenancy}/starting-record", ""),
       ("{staff} ann", "GET", "{tenancy}/move-out", ""),
       ("{staff} ann", "GET", "{tenancy}/move-out/rooms/hall", ""),
       ("{staff} ann", "GET", "{tenancy}/charges", ""),
+      ("ann", "POST", "{tenancy}/notices", missed),
       ("office", "POST", "{flat}/tenancies", letting),
       ("office", "POST", "{flat}/fixtures", door),
       ("ines", "POST", "{floor}/defects", `{"kind":"hole","count":1,"repair_cents":0}`),

@@ -6,6 +6,7 @@ import server/http { Created, Reply, Request, Response, SignedIn }
 import server/saved_state { Tx }
 import server/verbs { Verbs }
 import ./access
+import ./calendar
 import ./move_outs
 import ./records { Alteration, Handover, Incoming, Tenancy }
 import ./repairs
@@ -50,7 +51,13 @@ pub fn vacate(edit state: State, tenancy: Str, apartment: Str) {
 // Begins the incoming member's tenancy, and returns its id.
 pub fn move_in(edit state: State, edit tx: Tx, apartment: Str, incoming: Incoming) -> Text {
   id = tx.new_id()
-  next = Tenancy { apartment, member: incoming.member, moved_in_on: incoming.moves_in_on }
+  next = Tenancy {
+    apartment,
+    member: incoming.member,
+    moved_in_on: incoming.moves_in_on,
+    created_on: calendar.date_of(tx.now),
+  }
+
   tenancies.begin(edit state, id, next)
   id
 }

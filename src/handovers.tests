@@ -1,7 +1,9 @@
 import json
 import tasks
 import server/scenarios { day }
-import ./scene { Case, created, defect, estimate, finding, id_of, sign_up, with_server }
+import ./scene {
+  Case, created, defect, estimate, finding, id_of, is_conflict, sign_up, with_server,
+}
 
 with scenarios
 
@@ -28,10 +30,6 @@ fn disputed() -> Case {
   expect anns.adopt(home.bo, anns.kitchen).status() == 204
   for charge in [home.floor, anns.shelf] { _ = anns.contest(home.ann, charge) }
   anns
-}
-
-fn is_conflict(reply: scenarios.Reply, code: Str) -> Bool {
-  reply.status() == 409 and reply.text_at("error") == code
 }
 
 fn charges_of(case: Case) -> scenarios.Reply { case.home.office.get("{case.path}/charges") }

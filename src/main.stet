@@ -19,6 +19,7 @@ import ./fixtures
 import ./handovers
 import ./inspection
 import ./move_outs
+import ./notices
 import ./people
 import ./privacy
 import ./repairs
@@ -32,6 +33,7 @@ fn add_routes(edit router: http.Router<Text>) {
   apartments.add_routes(edit router)
   fixtures.add_routes(edit router)
   tenancies.add_routes(edit router)
+  notices.add_routes(edit router)
   alterations.add_routes(edit router)
   move_outs.add_routes(edit router)
   inspection.add_routes(edit router)

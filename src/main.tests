@@ -10,7 +10,8 @@ import ./state { Stage }
 
 with scenarios
 
-// One customer is a member, who has a settled move-out and one at each earlier stage.
+// One customer is a member, who has a settled move-out and one at each earlier stage. A fourth
+// apartment has been handed over to the next member.
 fn set_up(name: Str) -> Customer {
   office = log_in("office")
   change = json.object().put("password", "{name} password").put("new_password", "{name}'s new one")
@@ -18,7 +19,13 @@ fn set_up(name: Str) -> Customer {
   ines = appointed(office, "{name}-inspector", "inspector")
   kai = appointed(office, "{name}-judge", "committee")
   incoming = sign_up("{name}-next")
-  for stage in [Stage.reviewing, :inspecting, :settled] {
+  stages: List<(Stage, Bool)> = [
+    (:reviewing, false),
+    (:inspecting, false),
+    (:settled, false),
+    (:reviewing, true),
+  ]
+  for (stage, is_handed_over) in stages {
     body = json.object().put("address", "{name} street").put("rooms", ["hall"]).finish()
     path = "/apartments/{created(office.post("/apartments", body))}"
     var home = Home { office, ines, kai, ann: member, bo: incoming, path }
@@ -39,6 +46,7 @@ fn set_up(name: Str) -> Customer {
     _ = case.contest(member, home.floor)
     _ = incoming.delete("{case.path}/adoptions/{shelf}")
     _ = case.adopt(incoming, shelf)
+    if is_handed_over { move_in_after(case) }
     if stage == :reviewing { continue }
 
     _ = case.accept(member, shelf)
@@ -52,6 +60,7 @@ fn set_up(name: Str) -> Customer {
     staff_only: [
       "/members/*",
       "/disputes",
+      "/notices",
       "/apartments/* except /apartments/:apartment/alterations",
       "PUT DELETE /tenancies/:tenancy/move-out/*",
       "/tenancies/:tenancy/move-out/close",
@@ -61,6 +70,11 @@ fn set_up(name: Str) -> Customer {
       "POST /tenancies/:tenancy/settlement",
     ],
   }
+}
+
+fn move_in_after(case: Case) {
+  (home, next) = (case.home, case.early_successor())
+  _ = next.give_notice(home.bo, home.floor, "crack", 1)
 }
 
 test "each route keeps members apart" {

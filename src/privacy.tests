@@ -49,6 +49,7 @@ fn outsiders(home: Home) -> List<TestClient> {
 // The other routes are tried after the scene, but these need two ids that belong together.
 fn pry(case: Case, people: [TestClient]) {
   for person in people {
+    _ = case.give_notice(person, case.home.floor, "burn", 1)
     for charge in [case.home.floor, case.shelf] {
       _ = case.contest(person, charge)
       _ = case.accept(person, charge)
@@ -107,10 +108,12 @@ test "no other member can tell how Ann answers a charge" {
 
 test "once he has moved in, Bo can't tell whether Ann disputed a charge, or what she paid" {
   set_time_limit(5m)
+  is_handed_over = each(false, true)
   two_worlds.run(with_server, except: other_writes, scene: worlds => {
     home = scene.home()
     case = home.review_of(home.ann)
     _ = case.name_incoming(home.bo)
+    if is_handed_over { expect case.hand_over().status() == 201 }
     others = outsiders(home)
     _ = worlds.secretly_either(
       home.ann,
@@ -126,7 +129,10 @@ test "once he has moved in, Bo can't tell whether Ann disputed a charge, or what
       },
     )
 
-    expect home.bo.get("{case.successor().path}/starting-record").status() == 200
+    if is_handed_over { pry(case, others) }
+    bos = case.successor()
+    expect bos.give_notice(home.bo, home.floor, "burn", 2).status() == 201
+    expect home.bo.get("{bos.path}/starting-record").status() == 200
     pry(case, others)
   })
 }

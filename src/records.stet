@@ -142,7 +142,37 @@ pub fn Fixture.spots(self, kind: Kind) -> Int { @defects.get(kind)?.count else 0
 
 fn Fixture.estimate(self, kind: Kind) -> Cents { @defects.get(kind)?.repair_cents else 0 }
 
-pub data Tenancy { apartment: Text, member: Text, moved_in_on: Date }
+pub data Tenancy {
+  apartment: Text,
+  member: Text,
+  moved_in_on: Date,
+  created_on: Date? = none,  // unless an older build saved it
+}
+
+const last_date = Date.of(9999, 12, 31) else panic("that's a date")
+
+// The last day on which the member may give notice of damage that their starting record missed.
+pub fn Tenancy.notices_until(self) -> Date {
+  counted_from = max(@moved_in_on, @created_on else @moved_in_on)
+  counted_from.plus_days(14) else last_date
+}
+
+test "a tenancy that was saved without its day of creation counts from the move-in day" {
+  moved_in_on = Date.of(2020, 2, 20) else panic("that's a date")
+  saved = Tenancy { apartment: "flat", member: "ann", moved_in_on }
+  expect "{saved.notices_until()}" == "2020-03-05"
+}
+
+pub type NoticeAnswer = open
+
+// A member says that a fixture had `count` spots of this kind in all when they moved in.
+pub data Notice {
+  fixture: Text,
+  kind: Kind,
+  count: Count,
+  note: Note,
+  answer: NoticeAnswer = :open,
+}
 
 pub type Party = cooperative | member(Text)
 

@@ -18,6 +18,7 @@ pub State is saved_state.Stored {
       current_tenancies: _,
       starting_fixtures: _,
       starting_alterations: _,
+      notices: _,
       move_outs: _,
       room_reports,
       canceled_findings: _,

@@ -22,6 +22,10 @@ pub fn created(reply: Reply) -> Text {
   reply.text_at("id")
 }
 
+pub fn is_conflict(reply: Reply, code: Str) -> Bool {
+  reply.status() == 409 and reply.text_at("error") == code
+}
+
 pub fn id_of(person: TestClient) -> Text { person.get("/me").text_at("id") }
 
 // Signs someone up, and gives them a post.
@@ -119,6 +123,11 @@ pub fn Home.move_out_of(self, member: TestClient) -> Case {
   case = @tenancy_of(member)
   expect case.schedule("2027-03-01").status() == 200
   case
+}
+
+pub fn Case.give_notice(self, person: TestClient, fixture: Str, kind: Str, count: Int) -> Reply {
+  body = json.object().put("fixture", fixture).put("kind", kind).put("count", count)
+  person.post("{@path}/notices", body.put("note", "By the door").finish())
 }
 
 pub fn Case.schedule(self, on: Str) -> Reply {

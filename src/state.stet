@@ -16,7 +16,7 @@ import ./calendar
 import ./pricing
 import ./records {
   Alteration, Apartment, CanceledFindings, Charge, Defects, Fixture, Handover, Kind, Line, MoveOut,
-  Post, RoomReport, Settlement, Status, Tenancy,
+  Notice, Post, RoomReport, Settlement, Status, Tenancy,
 }
 import ./standing
 
@@ -38,6 +38,9 @@ pub type State {
   // By tenancy and id, each fixture and alteration as the member found it.
   pub starting_fixtures: Table<(Text, Text), Fixture> = Table(),
   pub starting_alterations: Table<(Text, Text), Alteration> = Table(),
+
+  // By tenancy and id, so the oldest comes first.
+  pub notices: Table<(Text, Text), Notice, store.InMemory, NoticeIndexes> = Table(),
 
   pub move_outs: Table<Text, MoveOut, store.InMemory, MoveOutIndexes> = Table(),  // by tenancy
   pub room_reports: Table<(Text, Text), RoomReport> = Table(),  // by tenancy and room
@@ -65,6 +68,14 @@ pub TenancyIndexes is store.Indexes<Text, Tenancy> {
   fn add_keys(edit self, _id: Text, tenancy: Tenancy) {
     @apartment.add(tenancy.apartment)
     @member.add(tenancy.member)
+  }
+}
+
+pub data NoticeIndexes { open: store.Index<Text> }
+
+pub NoticeIndexes is store.Indexes<(Text, Text), Notice> {
+  fn add_keys(edit self, key: (Text, Text), notice: Notice) {
+    if notice.answer == :open { @open.add(key.1) }
   }
 }
 

@@ -6,7 +6,9 @@ import server/http { Created, Reply, Request, Response, SignedIn }
 import server/verbs { Verbs }
 import ./access
 import ./alterations { AlterationJson }
+import ./calendar
 import ./fixtures { FixtureJson }
+import ./notices { NoticeJson }
 import ./records { Tenancy }
 import ./refuse
 import ./state { database, State }
@@ -81,7 +83,7 @@ pub data Summary is Json {
 }
 
 fn summary(state: State, id: Str) -> Summary {
-  Tenancy { apartment, member, moved_in_on } = state.tenancy(id)
+  Tenancy { apartment, member, moved_in_on, .. } = state.tenancy(id)
   Summary { id, apartment, address: state.apartment(apartment).address, member, moved_in_on }
 }
 
@@ -109,7 +111,9 @@ fn let_apartment(
     }
 
     id = tx.new_id()
-    begin(edit state, id, Tenancy { apartment, member: new.member, moved_in_on: new.moved_in_on })
+    NewTenancy { member, moved_in_on } = new
+    created_on = calendar.date_of(tx.now)
+    begin(edit state, id, Tenancy { apartment, member, moved_in_on, created_on })
     Created(summary(state, id)).respond()
   })
 }
@@ -138,6 +142,8 @@ pub data StartingRecord is Json {
   tenancy: Summary,
   fixtures: List<FixtureJson>,
   alterations: List<AlterationJson>,
+  notices_until: Date,
+  notices: List<NoticeJson>,
 }
 
 fn show_starting_record(caller: SignedIn<Text>, request: Request, tenancy: Str) -> StartingRecord {
@@ -145,12 +151,15 @@ fn show_starting_record(caller: SignedIn<Text>, request: Request, tenancy: Str) 
 }
 
 pub fn starting_record_for(state: State, caller: SignedIn<Text>, tenancy: Str) -> StartingRecord {
-  _ = access.viewer_for(state, caller).tenancy_to_read(state, tenancy)
+  notices_until = access.viewer_for(state, caller).tenancy_to_read(state, tenancy).notices_until()
   fixture_rows = state.starting_fixtures.all().under(tenancy)
   alteration_rows = state.starting_alterations.all().under(tenancy)
+  notice_rows = state.notices.all().under(tenancy)
   StartingRecord {
     tenancy: summary(state, tenancy),
     fixtures: fixture_rows.map(row => fixtures.to_json(row.key().1, row.value())),
     alterations: alteration_rows.map(row => alterations.to_json(row.key().1, row.value())),
+    notices_until,
+    notices: notice_rows.map(row => notices.to_json(tenancy, row.key().1, row.value())),
   }
 }
