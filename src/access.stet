@@ -64,9 +64,9 @@ pub fn Viewer.must_be_incoming_after(self, state: State, tenancy: Str) {
 
 pub fn Viewer.must_be_judge_of(self, state: State, tenancy: Str, charge: Str) {
   @must_be(:committee)
-  is_finder = state.finders.get(charge) == @id
+  has_judged = state.finders.get(charge) == @id or state.has_rejected_notice(@id, tenancy, charge)
   has_stake = state.is_party(@id, tenancy) or state.rents_later(@id, tenancy)
-  if is_finder or has_stake or state.has_inspected(@id, tenancy) { fail conflict_of_interest() }
+  if has_judged or has_stake or state.has_inspected(@id, tenancy) { fail conflict_of_interest() }
 }
 
 pub fn Viewer.must_be_inspector_of(self, state: State, apartment: Str) {

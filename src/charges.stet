@@ -32,6 +32,10 @@ fn close(caller: SignedIn<Text>, request: Request, tenancy: Str) -> Response {
       fail error.conflict("some rooms haven't been recorded", code: "rooms_missing")
     }
 
+    if not state.open_notices(tenancy).is_empty() {
+      fail error.conflict("a notice of the member's hasn't been answered", code: "notice_open")
+    }
+
     move_out.closed_at = tx.now
     move_out.inspectors.push_unique(tx.user_id)
     state.move_outs.put(tenancy, move_out)

@@ -123,6 +123,11 @@ fn retire(caller: SignedIn<Text>, request: Request, apartment: Str, fixture: Str
       fail error.conflict("an open inspection has findings on it", code: "in_report")
     }
 
+    if state.occupancy(apartment) is some(tenancy)
+        and state.open_notices(tenancy).any(notice => notice.fixture == fixture) {
+      fail error.conflict("a notice about it hasn't been answered", code: "notice_open")
+    }
+
     state.fixtures.remove((apartment, fixture))
     state.canceled_findings.remove((apartment, fixture))
     http.empty(204)
@@ -139,19 +144,31 @@ fn record_defect(
 ) -> Response {
   database.write(request, caller, (state, tx) => {
     access.writer_for(state, tx).must_be_inspector_of(state, apartment)
-    var current = error.found(state.fixtures.get((apartment, fixture)))
-    defect = Defect { count: seen.count, repair_cents: seen.repair_cents, note: seen.note }
-    current.record(seen.kind, defect)
-    state.fixtures.put((apartment, fixture), current)
-    if state.occupancy(apartment) is some(tenancy) {
-      var at_start = state.starting_fixtures.get((tenancy, fixture)) else current
-      at_start.excuse(Map.of_pairs([(seen.kind, defect)]))
-      state.starting_fixtures.put((tenancy, fixture), at_start)
-      move_outs.list_inspector(edit state, tenancy, tx.user_id)
-    }
-
+    current = record(edit state, apartment, fixture, seen, tx.user_id)
     http.json_of(200, to_staff_json(state, apartment, fixture, current))
   })
+}
+
+// Puts a defect on the apartment's record and on any resident's, and returns the fixture.
+pub fn record(
+  edit state: State,
+  apartment: Str,
+  fixture: Str,
+  seen: DefectJson,
+  inspector: Str,
+) -> Fixture {
+  var current = error.found(state.fixtures.get((apartment, fixture)))
+  defect = Defect { count: seen.count, repair_cents: seen.repair_cents, note: seen.note }
+  current.record(seen.kind, defect)
+  state.fixtures.put((apartment, fixture), current)
+  if state.occupancy(apartment) is some(tenancy) {
+    var at_start = state.starting_fixtures.get((tenancy, fixture)) else current
+    at_start.excuse(Map.of_pairs([(seen.kind, defect)]))
+    state.starting_fixtures.put((tenancy, fixture), at_start)
+    move_outs.list_inspector(edit state, tenancy, inspector)
+  }
+
+  current
 }
 
 fn record_repair(

@@ -65,6 +65,7 @@ fn set_up(name: Str) -> Customer {
       "PUT DELETE /tenancies/:tenancy/move-out/*",
       "/tenancies/:tenancy/move-out/close",
       "/tenancies/:tenancy/incoming",
+      "/tenancies/:tenancy/notices/:notice/*",
       "/tenancies/:tenancy/charges/:charge/decision",
       "/tenancies/:tenancy/handover",
       "POST /tenancies/:tenancy/settlement",
@@ -74,7 +75,10 @@ fn set_up(name: Str) -> Customer {
 
 fn move_in_after(case: Case) {
   (home, next) = (case.home, case.early_successor())
-  _ = next.give_notice(home.bo, home.floor, "crack", 1)
+  notices =
+    ["crack", "hole", "stain"].map(kind => created(next.give_notice(home.bo, home.floor, kind, 1)))
+  expect next.uphold(home.ines, notices[0], 500).status() == 200
+  expect next.reject(home.ines, notices[1]).status() == 200
 }
 
 test "each route keeps members apart" {

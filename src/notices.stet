@@ -1,22 +1,27 @@
-// A member's notices of damage that their starting record missed.
+// A member's notices of damage that their starting record missed. Until an inspector answers one,
+// it excuses nothing, so it holds up the closing and the retiring of its fixture.
 import error
 import json { Json }
 import server/http { Created, Reply, Request, Response, SignedIn }
 import server/verbs { Verbs }
 import ./access
 import ./calendar
+import ./fixtures { DefectJson }
+import ./move_outs
 import ./paging { Paging }
-import ./records { Count, Kind, Note, Notice }
+import ./records { Cents, Count, Kind, Note, Notice, NoticeAnswer, Reason }
 import ./state { database, State }
 
 const max_per_tenancy = 200
 
 pub fn add_routes(edit router: http.Router<Text>) {
   router.write("POST /tenancies/:tenancy/notices", give)
+  router.write("POST /tenancies/:tenancy/notices/:notice/uphold", uphold)
+  router.write("POST /tenancies/:tenancy/notices/:notice/reject", reject)
   router.read("GET /notices", list_open)
 }
 
-pub type NoticeStatus = open
+pub type NoticeStatus = open | upheld | rejected
 
 pub data NoticeJson is Json {
   id: Text,
@@ -25,12 +30,25 @@ pub data NoticeJson is Json {
   kind: Kind,
   count: Int,
   note: Text,
-  status: NoticeStatus,
+  status: NoticeStatus = :open,
+  answered_by: Text? = none,
+  repair_cents: Int? = none,  // if it's upheld
+  reason: Text? = none,       // if it's rejected
 }
 
 pub fn to_json(tenancy: Str, id: Str, notice: Notice) -> NoticeJson {
-  Notice { fixture, kind, count, note, .. } = notice
-  NoticeJson { id, tenancy, fixture, kind, count, note, status: :open }
+  Notice { fixture, kind, count, note, answer } = notice
+  given = NoticeJson { id, tenancy, fixture, kind, count, note }
+  match answer {
+    :open => given
+    :upheld(by, repair_cents) => NoticeJson {
+      ..given,
+      status: :upheld,
+      answered_by: by,
+      repair_cents,
+    }
+    :rejected(by, reason) => NoticeJson { ..given, status: :rejected, answered_by: by, reason }
+  }
 }
 
 data NewNotice is Json { fixture: Text, kind: Kind, count: Count, note: Note = "" }
@@ -61,6 +79,59 @@ fn give(caller: SignedIn<Text>, request: Request, tenancy: Str, new: NewNotice) 
     state.notices.insert((tenancy, id), notice)
     Created(to_json(tenancy, id, notice)).respond()
   })
+}
+
+data Upholding is Json { repair_cents: Cents }
+
+fn uphold(
+  caller: SignedIn<Text>,
+  request: Request,
+  tenancy: Str,
+  notice: Str,
+  upholding: Upholding,
+) -> Response {
+  database.write(request, caller, (state, tx) => {
+    apartment = access.writer_for(state, tx).tenancy_to_inspect(state, tenancy).apartment
+    row = answer(edit state, tenancy, notice, :upheld(tx.user_id, upholding.repair_cents))
+    seen = DefectJson {
+      kind: row.kind,
+      count: row.count,
+      repair_cents: upholding.repair_cents,
+      note: row.note,
+    }
+
+    _ = fixtures.record(edit state, apartment, row.fixture, seen, tx.user_id)
+    http.json_of(200, to_json(tenancy, notice, row))
+  })
+}
+
+data Rejection is Json { reason: Reason }
+
+fn reject(
+  caller: SignedIn<Text>,
+  request: Request,
+  tenancy: Str,
+  notice: Str,
+  rejection: Rejection,
+) -> Response {
+  database.write(request, caller, (state, tx) => {
+    _ = access.writer_for(state, tx).tenancy_to_inspect(state, tenancy)
+    row = answer(edit state, tenancy, notice, :rejected(tx.user_id, rejection.reason))
+    move_outs.list_inspector(edit state, tenancy, tx.user_id)
+    http.json_of(200, to_json(tenancy, notice, row))
+  })
+}
+
+// Returns the notice with its answer.
+fn answer(edit state: State, tenancy: Str, id: Str, take new: NoticeAnswer) -> Notice {
+  var notice = error.found(state.notices.get((tenancy, id)))
+  if notice.answer != :open {
+    fail error.conflict("that notice has been answered", code: "already_final")
+  }
+
+  notice.answer = new
+  state.notices.put((tenancy, id), notice)
+  notice
 }
 
 data Notices is Json { notices: List<NoticeJson>, next: Text? }

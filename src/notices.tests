@@ -1,5 +1,8 @@
+import tasks
 import server/scenarios { day }
-import ./scene { Case, created, is_conflict, with_server }
+import ./scene {
+  Case, appointed, created, defect, finding, give_post, id_of, is_conflict, with_server,
+}
 
 with scenarios
 
@@ -48,13 +51,14 @@ test "the last day for a notice is the 14th after the move-in day" {
   with_server(() => {
     var bos = bos_stay(moves_in_on: "2027-03-10")
     expect bos.starting_record().text_at("notices_until") == "2027-03-24"
-    expect notify(bos, "scratch", 1).status() == 201
+    first = created(notify(bos, "scratch", 1))
 
     // It's just after 10:00 in Germany.
     bos = bos.after(day * 23 + 13h + 50m)
-    expect notify(bos, "stain", 1).status() == 201
+    last = created(notify(bos, "stain", 1))
     bos = bos.after(10m)
     expect is_conflict(notify(bos, "burn", 1), "too_late")
+    for id in [first, last] { expect bos.uphold(bos.home.ines, id, 0).status() == 200 }
   })
 }
 
@@ -104,7 +108,126 @@ test "a notice is about a fixture that's on the starting record, and isn't retir
 test "a tenancy takes 200 notices" {
   with_server(() => {
     bos = bos_stay()
-    for _ in 0..200 { expect notify(bos, "scratch", 1).status() == 201 }
+    _ = bos.reject(bos.home.ines, created(notify(bos, "scratch", 1)))
+    for _ in 1..200 { expect notify(bos, "scratch", 1).status() == 201 }
     expect is_conflict(notify(bos, "scratch", 1), "too_many")
+  })
+}
+
+test "an upheld notice excuses its spots, and a rejected one doesn't" {
+  with_server(() => {
+    bos = bos_stay()
+    home = bos.home
+    (scratches, stain) = (created(notify(bos, "scratch", 2)), created(notify(bos, "stain", 1)))
+    expect home.kai.get("/notices").int_at("notices.size") == 2
+    expect is_conflict(home.office.delete("{home.path}/fixtures/{home.floor}"), "notice_open")
+
+    ivo = appointed(home.office, "ivo", "inspector")
+    expect ivo.post("{bos.path}/notices/{stain}/reject", `{"reason":" "}`).status() == 400
+    expect bos.reject(ivo, stain).text_at("status") == "rejected"
+    record = home.bo.get("{bos.path}/starting-record")
+    expect record.text_at("notices.1.reason") == "It's fresh."
+    expect record.text_at("notices.1.answered_by") == id_of(ivo)
+    expect record.int_at("fixtures.0.defects.size") == 0
+    expect is_conflict(bos.uphold(home.ines, stain, 0), "already_final")
+    expect home.kai.get("/notices").int_at("notices.size") == 1
+
+    _ = bos.schedule("2026-03-01")
+    found = [defect("scratch", 4, 40_000), defect("stain", 1, 10_000)]
+    _ = bos.inspect("hall", [finding(home.floor, found)])
+    expect is_conflict(bos.close(), "notice_open")
+    upheld = bos.uphold(home.ines, scratches, 5_000)
+    expect upheld.text_at("status") == "upheld" and upheld.int_at("repair_cents") == 5_000
+    expect is_conflict(bos.reject(ivo, scratches), "already_final")
+    for shown in [bos.starting_record(), home.office.get(home.path)] {
+      expect shown.json_at("fixtures.0.defects")
+        == `[{"kind":"scratch","count":2,"repair_cents":5000,"note":"By the door"}]`
+    }
+
+    expect bos.close().int_at("charges.0.assessed_cents") == 6_000
+    _ = bos.contest(home.bo, home.floor)
+    give_post(home.office, ivo, "committee")
+    expect bos.decide(ivo, home.floor, 0).text_at("error") == "conflict_of_interest"
+    expect bos.decide(home.kai, home.floor, 0).status() == 200
+  })
+}
+
+test "only an inspector who isn't involved answers a notice" {
+  with_server(() => {
+    bos = bos_stay()
+    home = bos.home
+    id = created(notify(bos, "scratch", 2))
+    cem = appointed(home.office, "cem", "inspector")
+    give_post(home.office, home.bo, "inspector")
+    _ = bos.schedule("2026-03-01")
+    _ = bos.name_incoming(cem)
+    for person in [home.office, home.kai, home.ann, home.bo, cem] {
+      expect bos.uphold(person, id, 0).status() == 403 and bos.reject(person, id).status() == 403
+    }
+
+    expect bos.uphold(home.ines, "nothing", 0).status() == 404
+    expect bos.uphold(home.ines, id, 0).status() == 200
+  })
+}
+
+test "answering bars an inspector from every charge only if the move-out is open" {
+  with_server(() => {
+    bos = bos_stay()
+    home = bos.home
+    (is_open, upholds) = (each(false, true), each(false, true))
+    ivo = appointed(home.office, "ivo", "inspector")
+    id = created(notify(bos, "scratch", 1))
+    if is_open { _ = bos.schedule("2026-03-01") }
+    _ = if upholds { bos.uphold(ivo, id, 0) } else { bos.reject(ivo, id) }
+
+    shelf = created(home.declare(home.bo, "hall", "Shelf"))
+    _ = bos.schedule("2026-03-01")
+    burn = finding(home.floor, [defect("burn", 1, 40_000)])
+    _ = bos.inspect("hall", [burn], [scene.estimate(shelf, 9_000)])
+    _ = bos.close()
+    for charge in [home.floor, shelf] { _ = bos.contest(home.bo, charge) }
+    give_post(home.office, ivo, "committee")
+    expect bos.decide(ivo, shelf, 0).status() == if is_open { 403 } else { 200 }
+    expect bos.decide(ivo, home.floor, 0).status() == if is_open or not upholds { 403 } else { 200 }
+  })
+}
+
+test "a fixture can be retired unless an open notice is about it, and its notices stay" {
+  with_server(() => {
+    home = scene.home()
+    anns = home.tenancy_of(home.ann)
+    id = created(anns.give_notice(home.ann, home.floor, "scratch", 1))
+    expect home.office.delete("{home.path}/fixtures/{home.sink}").status() == 204
+    answered = anns.uphold(home.ines, id, 0)
+    expect home.office.delete("{home.path}/fixtures/{home.floor}").status() == 204
+    expect anns.starting_record().json_at("notices.0") == answered.body
+  })
+}
+
+test "a notice that's given as the inspection is closed either holds it up or is too late" {
+  with_server(() => {
+    bos = bos_stay()
+    _ = bos.schedule("2026-03-01")
+    _ = bos.inspect("hall", [])
+    (given, closed) = simulate(only: [], () => {
+      tasks.all(() => notify(bos, "scratch", 1), () => bos.close())
+    })
+
+    outcome = (given.status(), closed.status())
+    expect outcome == (201, 409) or outcome == (409, 200)
+  })
+}
+
+test "when two inspectors answer at the same time, only one of them counts" {
+  with_server(() => {
+    bos = bos_stay()
+    (id, ivo) = (created(notify(bos, "scratch", 1)), appointed(bos.home.office, "ivo", "inspector"))
+    (upheld, rejected) = simulate(only: [], () => {
+      tasks.all(() => bos.uphold(bos.home.ines, id, 0), () => bos.reject(ivo, id))
+    })
+
+    on_record = bos.starting_record().int_at("fixtures.0.defects.size")
+    outcome = (upheld.status(), rejected.status(), on_record)
+    expect outcome == (200, 409, 1) or outcome == (409, 200, 0)
   })
 }

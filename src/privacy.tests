@@ -23,6 +23,8 @@ const other_writes: [Str] = [
   "PUT /apartments/:apartment/alterations/:alteration/approval",
   "DELETE /apartments/:apartment/alterations/:alteration",
   "POST /apartments/:apartment/tenancies",
+  "POST /tenancies/:tenancy/notices/:notice/uphold",
+  "POST /tenancies/:tenancy/notices/:notice/reject",
   "PUT /tenancies/:tenancy/move-out",
   "DELETE /tenancies/:tenancy/move-out",
   "PUT /tenancies/:tenancy/incoming",

@@ -163,7 +163,11 @@ test "a tenancy that was saved without its day of creation counts from the move-
   expect "{saved.notices_until()}" == "2020-03-05"
 }
 
-pub type NoticeAnswer = open
+// `by` is the inspector who answered.
+pub type NoticeAnswer =
+  | open
+  | upheld(by: Text, repair_cents: Cents)
+  | rejected(by: Text, reason: Reason)
 
 // A member says that a fixture had `count` spots of this kind in all when they moved in.
 pub data Notice {

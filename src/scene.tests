@@ -130,6 +130,15 @@ pub fn Case.give_notice(self, person: TestClient, fixture: Str, kind: Str, count
   person.post("{@path}/notices", body.put("note", "By the door").finish())
 }
 
+pub fn Case.uphold(self, person: TestClient, notice: Str, repair_cents: Int) -> Reply {
+  body = json.object().put("repair_cents", repair_cents).finish()
+  person.post("{@path}/notices/{notice}/uphold", body)
+}
+
+pub fn Case.reject(self, person: TestClient, notice: Str) -> Reply {
+  person.post("{@path}/notices/{notice}/reject", `{"reason":"It's fresh."}`)
+}
+
 pub fn Case.schedule(self, on: Str) -> Reply {
   @home.office.put("{@path}/move-out", json.object().put("moves_out_on", on).finish())
 }

@@ -149,6 +149,10 @@ pub fn State.has_lived_there_before(self, tenancy: Str, day: Date) -> Bool {
   @tenancy(tenancy).moved_in_on < day and not @has_backed_out(tenancy)
 }
 
+pub fn State.open_notices(self, tenancy: Str) -> List<Notice> {
+  @notices.all().under(tenancy).values().filter(notice => notice.answer == :open)
+}
+
 // A settled charge keeps its status, whatever then happens to the alteration.
 pub fn State.status(self, tenancy: Str, id: Str, charge: Charge) -> Status {
   @lines.get((tenancy, id))?.status else @status_now(tenancy, id, charge)
@@ -206,4 +210,19 @@ pub fn State.has_inspected(self, member: Str, tenancy: Str) -> Bool {
   }
 
   @move_outs.get(tenancy) is some(move_out) and move_out.inspectors.any(id => id == member)
+}
+
+pub fn State.has_rejected_notice(self, member: Str, tenancy: Str, fixture: Str) -> Bool {
+  claim every id: Text {
+    if @notices.row((tenancy, id)) is some(notice)
+        and notice.fixture == fixture
+        and notice.answer is :rejected(by, _)
+        and by == member {
+      result
+    }
+  }
+
+  @notices.all().under(tenancy).values().any(notice => {
+    notice.fixture == fixture and notice.answer is :rejected(by, _) and by == member
+  })
 }
