@@ -183,6 +183,19 @@ pub State is saved_state.Stored {
     kept_apart = tx.keeps_rule("after a handover, a settlement only fixes the amounts", is_apart)
     proved require kept_apart
 
+    kept_creation =
+      tx.keeps_rule("a new tenancy has its day of creation", notes_creation(before, after, today))
+    proved require kept_creation
+
+    is_own_notice = member_gives_notice(before, after, tx.user_id, today)
+    kept_notice = tx.keeps_rule("only its member gives a tenancy's notices, in time", is_own_notice)
+    proved require kept_notice
+
+    is_answered_well = inspector_answers(before, after, tx.user_id, role)
+    kept_answered =
+      tx.keeps_rule("an uninvolved inspector answers a notice, once", is_answered_well)
+    proved require kept_answered
+
     // The remaining rules are proved further down, from what rules/valid.stet says of the data.
     is_excused = notes_new_defects(before, after)
     tx.guard_rule("a defect that's recorded is on the starting record", is_excused)
@@ -205,6 +218,18 @@ pub State is saved_state.Stored {
       is_released,
     )
 
+    is_answerer_listed = lists_answerers(before, after, tx.user_id)
+    tx.guard_rule("whoever answers a notice is on the list", is_answerer_listed)
+
+    is_upheld = records_upheld_notices(before, after)
+    tx.guard_rule("an upheld notice is on both records", is_upheld)
+
+    is_honored = closing_honors_notices(before, after)
+    tx.guard_rule("at the closing, a notice is rejected or excuses its spots", is_honored)
+
+    is_answerable = noticed_fixtures_stay(before, after)
+    tx.guard_rule("a fixture with an open notice isn't retired", is_answerable)
+
     // Only the tests skip the proofs, as package.stet makes sure.
     if not tx.skips_proof {
       proved require if before.is_valid() { after.lets_to_one_at_a_time() }
@@ -217,6 +242,11 @@ pub State is saved_state.Stored {
       proved require if before.is_valid() { is_newcomers }
       proved require if before.is_valid() { is_released }
       proved require if before.is_valid() { after.excuses_all_on_record() }
+      proved require if before.is_valid() { is_answerer_listed }
+      proved require if before.is_valid() { is_upheld }
+      proved require if before.is_valid() { is_honored }
+      proved require if before.is_valid() { is_answerable }
+      proved require if before.is_valid() { after.honors_notices() }
     }
   }
 }

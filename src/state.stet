@@ -5,6 +5,7 @@ part rules/charges
 part rules/duties
 part rules/handovers
 part rules/move_outs
+part rules/notices
 part rules/records
 part rules/settlements
 part rules/valid

@@ -75,6 +75,7 @@ fn committee_decides(before: State, after: State, user: Str, role: Role) -> Bool
       and not before.rents_later(user, tenancy)
       and not before.has_inspected(user, tenancy)
       and before.finders.get(id) != user
+      and not before.has_rejected_notice(user, tenancy, id)
   })
 }
 

@@ -50,6 +50,7 @@ fn only_fixes_amounts(before: State, after: State) -> Bool {
       and after.current_tenancies.all_changes(before.current_tenancies, (_, _, _) => false)
       and after.starting_fixtures.all_changes(before.starting_fixtures, (_, _, _) => false)
       and after.starting_alterations.all_changes(before.starting_alterations, (_, _, _) => false)
+      and after.notices.all_changes(before.notices, (_, _, _) => false)
       and after.move_outs.all_changes(before.move_outs, (_, _, _) => false)
       and after.room_reports.all_changes(before.room_reports, (_, _, _) => false)
       and after.canceled_findings.all_changes(before.canceled_findings, (_, _, _) => false)

@@ -7,6 +7,7 @@ spec fn State.is_valid(self) -> Bool {
     and @rows_have_tenancies()
     and @duties_are_current()
     and @excuses_all_on_record()
+    and @honors_notices()
 }
 
 pub proof fn new_state_is_valid() { claim State {}.is_valid() }
@@ -71,6 +72,23 @@ spec fn State.excuses_all_on_record(self) -> Bool {
     if @current_tenancies.row(key.0) is some(id) and @move_outs.row(id)?.closed_at is none {
       every kind: Kind {
         spots_on(@fixtures.row(key), kind) <= spots_on(@starting_fixtures.row((id, key.1)), kind)
+      }
+    }
+  }
+}
+
+// A notice is only open until its tenancy's inspection is closed, and one that's upheld is on the
+// starting record for good.
+spec fn State.honors_notices(self) -> Bool {
+  every key: (Text, Text) {
+    if @notices.row(key) is some(notice) {
+      match notice.answer {
+        :open => @tenancies.row(key.0) is not none
+          and @move_outs.row(key.0)?.closed_at is none
+          and @settlements.row(key.0) is none
+        :upheld(_, _) =>
+          spots_on(@starting_fixtures.row((key.0, notice.fixture)), notice.kind) >= notice.count
+        :rejected(_, _) => true
       }
     }
   }

@@ -1,0 +1,88 @@
+// The rules about a member's notices of damage that their starting record missed.
+part of state
+
+// The days for notices may count from this one.
+fn notes_creation(before: State, after: State, today: Date) -> Bool {
+  after.tenancies.all_changes(before.tenancies, (_, _, now) => now?.created_on == today)
+}
+
+// This doesn't call `Tenancy.notices_until`, or a mistake there would change the rule along with
+// the route.
+fn member_gives_notice(before: State, after: State, user: Str, today: Date) -> Bool {
+  after.notices.all_changes(before.notices, ((id, _), was, now) => {
+    (none, some(notice)) = (was, now) else return true
+    tenancy = before.tenancies.get(id) else return false
+    is_in_time = today.day_number() <= tenancy.moved_in_on.day_number() + 14
+      or (tenancy.created_on is some(day) and today.day_number() <= day.day_number() + 14)
+
+    tenancy.member == user
+      and notice.answer == :open
+      and is_in_time
+      and after.move_outs.get(id)?.closed_at is none
+      and before.starting_fixtures.has((id, notice.fixture))
+      and after.fixtures.has((tenancy.apartment, notice.fixture))
+  })
+}
+
+// A notice is never removed, and only its answer changes.
+fn inspector_answers(before: State, after: State, user: Str, role: Role) -> Bool {
+  after.notices.all_changes(before.notices, ((tenancy, _), was, now) => {
+    first = was else return true
+    second = now else return false
+    is_signed = match second.answer {
+      :open => false
+      :upheld(by, _) | :rejected(by, _) => by == user
+    }
+
+    is_signed
+      and first == Notice { ..second, answer: :open }
+      and role == :inspector
+      and not before.is_party(user, tenancy)
+  })
+}
+
+// An answer shapes the charges too, so it counts as inspecting.
+fn lists_answerers(before: State, after: State, user: Str) -> Bool {
+  after.notices.all_changes(before.notices, ((tenancy, _), was, _) => {
+    was is none or not before.move_outs.has(tenancy) or is_listed(after, tenancy, user)
+  })
+}
+
+fn records_upheld_notices(before: State, after: State) -> Bool {
+  after.notices.all_changes(before.notices, ((tenancy, _), _, now) => {
+    notice = now else return true
+    if notice.answer is not :upheld(_, _) { return true }
+    apartment = before.tenancies.get(tenancy)?.apartment else return false
+    spots_on(after.starting_fixtures.get((tenancy, notice.fixture)), notice.kind) >= notice.count
+      and spots_on(after.fixtures.get((apartment, notice.fixture)), notice.kind) >= notice.count
+  })
+}
+
+// A charge is priced against the starting record, so the member pays for none of these spots.
+fn closing_honors_notices(before: State, after: State) -> Bool {
+  after.move_outs.all_changes(before.move_outs, (id, was, now) => {
+    if was?.closed_at is not none or now?.closed_at is none { return true }
+    before.notices.all().under(id).keys().all(key => {
+      notice = before.notices.get(key) else return true
+      match notice.answer {
+        :open => false
+        :upheld(_, _) =>
+          spots_on(before.starting_fixtures.get((id, notice.fixture)), notice.kind) >= notice.count
+        :rejected(_, _) => true
+      }
+    })
+  })
+}
+
+// Otherwise the notice couldn't be upheld.
+fn noticed_fixtures_stay(before: State, after: State) -> Bool {
+  after.fixtures.all_changes(before.fixtures, ((apartment, id), _, now) => {
+    if now is not none { return true }
+    tenancy = before.current_tenancies.get(apartment) else return true
+    before.notices.all().under(tenancy).keys().all(key => {
+      not (before.notices.get(key) is some(notice)
+        and notice.fixture == id
+        and notice.answer == :open)
+    })
+  })
+}
