@@ -9,6 +9,7 @@ import /src/calendar
 
 const fixture_count = 500
 const alteration_count = 200
+const notice_count = 200
 const max_cents = 100_000_000
 
 const kinds: List<Text> = [
@@ -83,6 +84,40 @@ fn inspect(inspector: Person, tenancy: Str, rooms: [Text], first_report: Str) ->
   }
 
   inspector.send("POST", "/tenancies/{tenancy}/move-out/close")
+}
+
+// Gives as many notices as a tenancy takes. Half of them are upheld, and half rejected.
+fn give_notices(member: Person, inspector: Person, tenancy: Str, fixtures: [Text]) {
+  bodies = fixtures.map(fixture => {
+    json.object()
+      .put("fixture", fixture)
+      .put("kind", "burn")
+      .put("count", 1_000)
+      .put("note", longest(200))
+      .finish()
+  })
+
+  var notices = List<Text>()
+  for body in bodies[..notice_count] {
+    notices.push(member.create("/tenancies/{tenancy}/notices", body))
+  }
+
+  check("the limit on notices", is_refused(member, "/tenancies/{tenancy}/notices", bodies[0]))
+  open = inspector.send("GET", "/notices?limit=200").at("notices").items().count()
+  check("the open notices", open == notice_count)
+
+  upholding = json.object().put("repair_cents", max_cents).finish()
+  rejection = json.object().put("reason", longest(2_000)).finish()
+  for at, id in notices {
+    _ = if at % 2 == 0 {
+      inspector.send("POST", "/tenancies/{tenancy}/notices/{id}/uphold", upholding)
+    } else {
+      inspector.send("POST", "/tenancies/{tenancy}/notices/{id}/reject", rejection)
+    }
+  }
+
+  record = member.send("GET", "/tenancies/{tenancy}/starting-record")
+  check("the notices on record", record.at("notices").items().count() == notice_count)
 }
 
 fn main() {
@@ -183,6 +218,29 @@ fn main() {
   var assessed = 0
   for charge in charges.at("charges").items() { assessed += charge.at("assessed_cents").int() }
   check("that only what he adopted is charged", assessed == alterations.size * max_cents)
+
+  // The apartment is handed over to Ann again before he's settled, and she gives every notice.
+  naming_ann = json.object().put("member", ann.id).put("moves_in_on", "2200-01-01").finish()
+  _ = office.send("PUT", "/tenancies/{next}/incoming", naming_ann)
+  last = office.send("POST", "/tenancies/{next}/handover").at("next_tenancy").text()
+  give_notices(ann, ines, last, fixtures)
+  _ = office.send("PUT", "/tenancies/{last}/move-out", notice)
+  _ = inspect(ines, last, rooms, worst_report(fixtures, []))
+
+  // One removal is called off, and he accepts the others.
+  _ = office.send(
+    "PUT",
+    "/apartments/{flat}/alterations/{alterations[0]}/approval",
+    `{"approval":"may_stay"}`,
+  )
+  for id in alterations[1..] { _ = bo.send("POST", "/tenancies/{next}/charges/{id}/accept") }
+  _ = kai.send("GET", "/disputes")
+  his = office.send("POST", "/tenancies/{next}/settlement")
+  check("his total", his.at("total_cents").int() == (alterations.size - 1) * max_cents)
+  check(
+    "the handover's repair list",
+    his.at("repairs").items().count() == repairs + alterations.size,
+  )
   check("the shutdown", exec.stop(server, :term, 10s) is :exited(0))
 }
 
