@@ -129,11 +129,27 @@ fn rule_on(
 // Whoever left it at a handover doesn't pay for the removal, unless they've been settled already.
 // Any member before them had it adopted, and that stays.
 fn waive_removal(edit state: State, apartment: Str, id: Str) {
+  claim only_waives(state, old state, apartment, id)
+
   for tenancy in state.tenancies.all_with_key(it => it.apartment, apartment).keys() {
+    invariant only_waives(state, old state, apartment, id)
+
     left = state.left_alterations.get((tenancy, id)) else continue
     if left.adopter is none and not state.settlements.has(tenancy) {
       state.left_alterations.put((tenancy, id), Alteration { ..left, responsible: :cooperative })
     }
+  }
+}
+
+spec fn only_waives(state: State, earlier: State, apartment: Str, id: Str) -> Bool {
+  every key: (Text, Text) {
+    row = state.left_alterations.row(key)
+    row == earlier.left_alterations.row(key)
+      or (key.1 == id
+        and state.tenancies.row(key.0)?.apartment == apartment
+        and earlier.left_alterations.row(key) is some(was)
+        and was.adopter is none
+        and row == Alteration { ..was, responsible: :cooperative })
   }
 }
 

@@ -36,6 +36,7 @@ fn close(caller: SignedIn<Text>, request: Request, tenancy: Str) -> Response {
       fail error.conflict("a notice of the member's hasn't been answered", code: "notice_open")
     }
 
+    prove every id: Text { state.notices.row((tenancy, id))?.answer != :open }
     move_out.closed_at = tx.now
     move_out.inspectors.push_unique(tx.user_id)
     state.move_outs.put(tenancy, move_out)

@@ -116,5 +116,7 @@ fn disputed_charges(state: State, tenancy: Str, now: Moment) -> List<Text> {
 }
 
 fn is_disputed(state: State, tenancy: Str, id: Str, charge: Charge, now: Moment) -> Bool {
+  claim if result { state.has_heard(tenancy, id, charge, now) }
+
   standing.is_disputed(state.status_now(tenancy, id, charge), state.stands_since(tenancy, id), now)
 }

@@ -29,16 +29,42 @@ fn hand_over(caller: SignedIn<Text>, request: Request, tenancy: Str) -> Response
 
     note_left_alterations(edit state, tenancy, apartment)
     vacate(edit state, tenancy, apartment)
+    waiting = repairs.waiting(state, apartment)
     next_tenancy = move_in(edit state, edit tx, apartment, incoming)
-    handover = Handover { next_tenancy, repairs: repairs.waiting(state, apartment) }
-    state.handovers.insert(tenancy, handover)
+    state.handovers.insert(tenancy, Handover { next_tenancy, repairs: waiting })
     Created(HandoverJson { next_tenancy }).respond()
   })
 }
 
 fn note_left_alterations(edit state: State, tenancy: Str, apartment: Str) {
-  for ((_, id), alteration) in state.alterations.all().under(apartment).to_list() {
+  claim every id: Text {
+    state.alterations.row((apartment, id)) is none
+      or identical(
+        state.left_alterations.row((tenancy, id)),
+        state.alterations.row((apartment, id)),
+      )
+  }
+
+  claim only_notes(state, old state, tenancy, apartment)
+
+  rows = state.alterations.all().under(apartment).to_list()
+  for done, ((_, id), alteration) in rows {
+    invariant only_notes(state, old state, tenancy, apartment)
+    invariant every (key, row) in rows[..done] {
+      identical(state.left_alterations.row((tenancy, key.1)), some(row))
+    }
+
     state.left_alterations.insert((tenancy, id), alteration)
+  }
+}
+
+spec fn only_notes(state: State, earlier: State, tenancy: Str, apartment: Str) -> Bool {
+  every key: (Text, Text) {
+    row = state.left_alterations.row(key)
+    identical(row, earlier.left_alterations.row(key))
+      or (key.0 == tenancy
+        and earlier.left_alterations.row(key) is none
+        and identical(row, state.alterations.row((apartment, key.1))))
   }
 }
 

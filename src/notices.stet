@@ -115,9 +115,12 @@ fn reject(
   rejection: Rejection,
 ) -> Response {
   database.write(request, caller, (state, tx) => {
-    _ = access.writer_for(state, tx).tenancy_to_inspect(state, tenancy)
+    apartment = access.writer_for(state, tx).tenancy_to_inspect(state, tenancy).apartment
     row = answer(edit state, tenancy, notice, :rejected(tx.user_id, rejection.reason))
-    move_outs.list_inspector(edit state, tenancy, tx.user_id)
+    if state.occupancy(apartment) == tenancy {
+      move_outs.list_inspector(edit state, tenancy, tx.user_id)
+    }
+
     http.json_of(200, to_json(tenancy, notice, row))
   })
 }

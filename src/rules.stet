@@ -147,6 +147,10 @@ pub State is saved_state.Stored {
     kept_decision = tx.keeps_rule("an uninvolved committee member decides, once", is_uninvolved)
     proved require kept_decision
 
+    is_unbiased = judge_is_unbiased(before, after, tx.user_id)
+    kept_unbiased = tx.keeps_rule("no later renter decides, nor a notice's rejecter", is_unbiased)
+    proved require kept_unbiased
+
     is_heard = member_is_heard(before, after, tx.now)
     kept_heard = tx.keeps_rule("a member has 14 days to answer", is_heard)
     proved require kept_heard
@@ -247,6 +251,7 @@ pub State is saved_state.Stored {
       proved require if before.is_valid() { is_honored }
       proved require if before.is_valid() { is_answerable }
       proved require if before.is_valid() { after.honors_notices() }
+      proved require if before.is_valid() { adds_nothing_owed(before, after) }
     }
   }
 }

@@ -151,6 +151,10 @@ pub fn State.has_lived_there_before(self, tenancy: Str, day: Date) -> Bool {
 }
 
 pub fn State.open_notices(self, tenancy: Str) -> List<Notice> {
+  claim every id: Text {
+    if @notices.row((tenancy, id)) is some(notice) and notice.answer == :open { result.has(notice) }
+  }
+
   @notices.all().under(tenancy).values().filter(notice => notice.answer == :open)
 }
 
@@ -170,8 +174,9 @@ pub fn State.stands_since(self, tenancy: Str, charge: Str) -> Moment {
 
 // After a handover, a removal's charge no longer follows the alteration in the apartment.
 fn State.charged_alteration(self, tenancy: Str, id: Str) -> Alteration? {
+  apartment = @tenancy(tenancy).apartment
   if @handovers.has(tenancy) { return @left_alterations.get((tenancy, id)) }
-  @alterations.get((@tenancy(tenancy).apartment, id))
+  @alterations.get((apartment, id))
 }
 
 // Whether someone has a stake in how a tenancy ends.

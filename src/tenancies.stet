@@ -51,7 +51,9 @@ spec fn only_copies(state: State, earlier: State, tenancy: Str, apartment: Str) 
   every key: (Text, Text) {
     row = state.starting_fixtures.row(key)
     identical(row, earlier.starting_fixtures.row(key))
-      or (key.0 == tenancy and identical(row, state.fixtures.row((apartment, key.1))))
+      or (key.0 == tenancy
+        and earlier.starting_fixtures.row(key) is none
+        and identical(row, state.fixtures.row((apartment, key.1))))
   }
 }
 

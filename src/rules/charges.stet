@@ -72,10 +72,15 @@ fn committee_decides(before: State, after: State, user: Str, role: Role) -> Bool
       and now?.decision?.by == user
       and role == :committee
       and not before.is_party(user, tenancy)
-      and not before.rents_later(user, tenancy)
       and not before.has_inspected(user, tenancy)
       and before.finders.get(id) != user
-      and not before.has_rejected_notice(user, tenancy, id)
+  })
+}
+
+fn judge_is_unbiased(before: State, after: State, user: Str) -> Bool {
+  after.charges.all_changes(before.charges, ((tenancy, id), was, now) => {
+    was?.decision == now?.decision
+      or not (before.rents_later(user, tenancy) or before.has_rejected_notice(user, tenancy, id))
   })
 }
 
@@ -83,18 +88,22 @@ fn committee_decides(before: State, after: State, user: Str, role: Role) -> Bool
 fn member_is_heard(before: State, after: State, time: Moment) -> Bool {
   after.charges.all_changes(before.charges, ((tenancy, id), was, now) => {
     if was?.decision == now?.decision { return true }
-    closed_at = before.move_outs.get(tenancy)?.closed_at else return false
-    if was?.answer is some(:contested(_)) { return true }
-    if time < closed_at + 24h * 14 { return false }
-    if was?.basis != :removal { return true }
-
-    // A removal only stands against the member while it's theirs and isn't adopted.
-    apartment = before.tenancies.get(tenancy)?.apartment else return false
-    alteration = alteration_for(before, tenancy, apartment, id) else return false
-    alteration.responsible != :cooperative
-      and alteration.adopter is none
-      and not (alteration.consent_ended_at is some(ended_at) and time < ended_at + 24h * 14)
+    was is some(charge) and before.has_heard(tenancy, id, charge, time)
   })
+}
+
+pub fn State.has_heard(self, tenancy: Str, id: Str, charge: Charge, time: Moment) -> Bool {
+  closed_at = @move_outs.get(tenancy)?.closed_at else return false
+  if charge.answer is :contested(_) { return true }
+  if time < closed_at + 24h * 14 { return false }
+  if charge.basis != :removal { return true }
+
+  // A removal only stands against the member while it's theirs and isn't adopted.
+  apartment = @tenancies.get(tenancy)?.apartment else return false
+  alteration = alteration_for(self, tenancy, apartment, id) else return false
+  alteration.responsible != :cooperative
+    and alteration.adopter is none
+    and not (alteration.consent_ended_at is some(ended_at) and time < ended_at + 24h * 14)
 }
 
 // Only the end of a consent changes that time. It has to, if the duty stays with another member.

@@ -39,6 +39,19 @@ fn leaver_is_released(before: State, after: State) -> Bool {
 }
 
 fn releases(before: State, after: State, id: Str) -> Bool {
+  claim if before.tenancies.row(id) is some(row) and every alteration: Text {
+    key = (row.apartment, alteration)
+    if before.alterations.row(key) is some(was) {
+      was.adopter != row.member
+        and after.alterations.row(key)?.responsible == match was.adopter {
+          some(adopter) => records.Party.member(adopter)
+          none => records.Party.cooperative
+        }
+    }
+  } {
+    result
+  }
+
   tenancy = before.tenancies.get(id) else return false
   before.alterations.all().under(tenancy.apartment).keys().all(key => {
     second = after.alterations.get(key) else return false

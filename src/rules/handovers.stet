@@ -15,11 +15,25 @@ fn office_hands_over(before: State, after: State, role: Role) -> Bool {
 fn notes_what_is_left(before: State, after: State) -> Bool {
   after.handovers.all_changes(before.handovers, (id, _, _) => {
     apartment = before.tenancies.get(id)?.apartment else return false
-    before.alterations.all()
-      .under(apartment)
-      .keys()
-      .all(key => after.left_alterations.get((id, key.1)) == before.alterations.get(key))
+    notes_all(before, after, id, apartment)
   })
+}
+
+fn notes_all(before: State, after: State, tenancy: Str, apartment: Str) -> Bool {
+  claim if every id: Text {
+    before.alterations.row((apartment, id)) is none
+      or identical(
+        after.left_alterations.row((tenancy, id)),
+        before.alterations.row((apartment, id)),
+      )
+  } {
+    result
+  }
+
+  before.alterations.all()
+    .under(apartment)
+    .keys()
+    .all(key => after.left_alterations.get((tenancy, key.1)) == before.alterations.get(key))
 }
 
 // From then on, the office can only let the member off a removal that nobody adopted.
@@ -56,4 +70,15 @@ fn only_fixes_amounts(before: State, after: State) -> Bool {
       and after.canceled_findings.all_changes(before.canceled_findings, (_, _, _) => false)
       and after.charges.all_changes(before.charges, (_, _, _) => false)
   })
+}
+
+// The harm, in terms of the status that the routes show and settle by. A charge that's left as it
+// is costs the member what it did, or else nothing, whatever is done in the apartment.
+spec fn adds_nothing_owed(before: State, after: State) -> Bool {
+  every key: (Text, Text) {
+    if before.handovers.row(key.0) is not none and before.charges.row(key) is some(charge) {
+      status = after.status_now(key.0, key.1, charge)
+      status == before.status_now(key.0, key.1, charge) or status == :may_stay
+    }
+  }
 }

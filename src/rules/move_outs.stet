@@ -19,9 +19,10 @@ fn office_schedules(before: State, after: State, role: Role, today: Date) -> Boo
 // After the closing, only the incoming member can change, until the handover or the settlement.
 fn closing_stays(before: State, after: State) -> Bool {
   move_outs_stay = after.move_outs.all_changes(before.move_outs, (id, was, now) => {
-    if after.handovers.has(id) or after.settlements.has(id) { return false }
+    if after.settlements.has(id) { return false }
     first = was else return true
     if first.closed_at is none { return true }
+    if after.handovers.has(id) { return false }
 
     second = now else return false
     second.moves_out_on == first.moves_out_on

@@ -62,15 +62,24 @@ fn records_upheld_notices(before: State, after: State) -> Bool {
 fn closing_honors_notices(before: State, after: State) -> Bool {
   after.move_outs.all_changes(before.move_outs, (id, was, now) => {
     if was?.closed_at is not none or now?.closed_at is none { return true }
-    before.notices.all().under(id).keys().all(key => {
-      notice = before.notices.get(key) else return true
-      match notice.answer {
-        :open => false
-        :upheld(_, _) =>
-          spots_on(before.starting_fixtures.get((id, notice.fixture)), notice.kind) >= notice.count
-        :rejected(_, _) => true
-      }
-    })
+    are_rejected_or_excused(before, id)
+  })
+}
+
+fn are_rejected_or_excused(state: State, tenancy: Str) -> Bool {
+  claim if state.honors_notices()
+      and every id: Text { state.notices.row((tenancy, id))?.answer != :open } {
+    result
+  }
+
+  state.notices.all().under(tenancy).keys().all(key => {
+    notice = state.notices.get(key) else return true
+    at_start = state.starting_fixtures.get((tenancy, notice.fixture))
+    match notice.answer {
+      :open => false
+      :upheld(_, _) => spots_on(at_start, notice.kind) >= notice.count
+      :rejected(_, _) => true
+    }
   })
 }
 
