@@ -4,7 +4,8 @@ An HTTP service that settles a housing cooperative's move-outs. An inspector rec
 service separates wear, earlier damage and the value lost through age from what the departing member
 owes. That member accepts or contests each charge, the incoming member may adopt alterations, and a
 committee decides disputes. The result is a settlement, a repair list and the next tenancy's starting
-record. NOTES.md has the rules, and the choices that were made where SPEC.md is silent.
+record. The office can hand the apartment over while disputes go on, and the new member can give notice of
+damage that their record missed. NOTES.md has the rules, and the choices that were made where SPEC.md is silent.
 
 ## Running it
 
@@ -61,6 +62,7 @@ Bodies are JSON, money is in euro cents, and dates look like `2027-03-01`. A ref
 | `POST /apartments` | office | `address`, `rooms` |
 | `GET /apartments` | staff | Paged |
 | `GET /disputes` | staff | The charges that the committee may decide. Paged |
+| `GET /notices` | staff | The open notices, oldest first, each with its `tenancy`. Paged |
 | `GET /healthz` | anyone | |
 
 Under `/apartments/:apartment`:
@@ -69,32 +71,36 @@ Under `/apartments/:apartment`:
 |-|-|-|
 | `GET` | staff | Its rooms, fixtures and defects. A fixture may also have `canceled_findings`, shaped like `defects` |
 | `POST /fixtures` | office | `room`, `name`, `installed_on`, `life_years`, `replacement_cents` |
-| `DELETE /fixtures/:fixture` | office | Retires it |
+| `DELETE /fixtures/:fixture` | office | Retires it, unless an open inspection or an open notice is about it |
 | `POST /fixtures/:fixture/defects` | inspector | A defect that isn't the resident's |
 | `DELETE /fixtures/:fixture/defects/:kind` | inspector | It has been repaired. That also ends a canceled finding of its kind |
 | `POST /alterations` | resident, inspector | `room`, `name`. What an inspector finds up to and including the move-in day is the cooperative's |
 | `GET /alterations` | resident, staff | Each with who is `responsible` for removing it |
-| `PUT /alterations/:alteration/approval` | office | `approval`: `refused`, `approved`, or `may_stay`, which makes it the cooperative's. `may_stay` also calls off a removal that's on the repair list |
+| `PUT /alterations/:alteration/approval` | office | `approval`: `refused`, `approved`, or `may_stay`, which makes it the cooperative's. `may_stay` also calls off a removal that's on the repair list, and waives its charge if that isn't settled yet |
 | `DELETE /alterations/:alteration` | inspector | It has been removed |
 | `POST /tenancies` | office | `member`, `moved_in_on` |
 | `GET /tenancies`, `GET /repairs` | staff | |
 
 Under `/tenancies/:tenancy`, in the order of a move-out. Its member and staff may use each `GET`, but staff
-who move in after that member can't read the charges or the settlement.
+who move in after that member can't read the charges or the settlement, or decide a charge.
 
 | Route | Who | Body, or what it does |
 |-|-|-|
-| `GET /starting-record` | | The fixtures, defects and alterations as the member found them. If a defect was recorded again, its fixture has `other_entries` with what else was written |
+| `GET /starting-record` | | The fixtures, defects and alterations as the member found them. If a defect was recorded again, its fixture has `other_entries` with what else was written. It also has all `notices`, and `notices_until`, the last day for one |
+| `POST /notices` | its member | Damage that the record missed: `fixture`, `kind`, `count` (all spots of that kind), and an optional `note`. Its `status` is `open` until it's answered, and it then has `answered_by` |
+| `POST /notices/:notice/uphold` | inspector | `repair_cents`. Puts the defect on the starting record and the apartment's |
+| `POST /notices/:notice/reject` | inspector | `reason` |
 | `GET`, `PUT`, `DELETE /move-out` | office | `moves_out_on`. Canceling keeps the reports' findings, for the apartment's record at the next closing |
 | `PUT`, `DELETE /incoming` | office | `member`, `moves_in_on` |
 | `GET`, `PUT /move-out/rooms/:room` | inspector | `findings`: each a `fixture` and its `defects`. `removals`: each an `alteration` and its `removal_cents`. A second report replaces the first |
-| `POST /move-out/close` | inspector | Assesses the charges. Every room needs a report, and each of the member's alterations an estimate |
+| `POST /move-out/close` | inspector | Assesses the charges. Every room needs a report, each of the member's alterations an estimate, and each notice an answer |
 | `GET /charges` | | A charge has the id of its fixture or alteration. An unanswered one has its own `answer_by`, from which the committee may decide it. The move-out's `answer_by` is always that of the closing |
 | `POST /charges/:charge/accept` | its member | |
 | `POST /charges/:charge/contest` | its member | `reason` |
 | `POST /charges/:charge/decision` | committee | `cents`, `reason` |
 | `PUT`, `DELETE /adoptions/:alteration` | incoming member | Gives or withdraws consent |
-| `GET`, `POST /settlement` | office | The amounts, the repair list, and the `next_tenancy` if there's an incoming member |
+| `POST /handover` | office | Optional. Begins the incoming member's tenancy and passes the alterations on, without waiting for the settlement. Returns `next_tenancy`, which the move-out then shows too |
+| `GET`, `POST /settlement` | office | The amounts, the repair list, and the `next_tenancy` if there's an incoming member. After a handover, those last two are the handover's |
 
 A defect has a `kind`, a `count` of spots, `repair_cents` for all of them, and an optional `note`. The kinds
 are `scuff`, `fading`, `scratch`, `stain`, `burn`, `hole`, `crack`, `breakage` and `loss`.
@@ -103,9 +109,9 @@ are `scuff`, `fading`, `scratch`, `stain`, `burn`, `hole`, `crack`, `breakage` a
 or date, it loses its defects and its canceled findings. Have an inspector record them again, or a member can be
 charged for damage that was there before them.
 
-An apartment has up to 50 rooms, 500 fixtures and 200 alterations. A price or an estimate goes up to a
-million euros, a count to 1,000 and a fixture's life to 100 years. A room's name has up to 60 characters,
-other names and notes 200, and reasons 2,000.
+An apartment has up to 50 rooms, 500 fixtures and 200 alterations, and a tenancy up to 200 notices. A price or an
+estimate goes up to a million euros, a count to 1,000 and a fixture's life to 100 years. A room's name has up to 60
+characters, other names and notes 200, and reasons 2,000.
 
 ## What's proved
 
@@ -125,6 +131,16 @@ checks the rows that an older build saved.
 - A cancellation keeps every spot in its reports as a canceled finding. That only ends by going on the apartment's
   record, when an inspector strikes its kind, or when the office retires the fixture. A closing leaves none
   waiting, so the rest are on the record that the next starting record is taken from.
+
+**Notices**
+- Only a tenancy's member gives a notice, about a fixture that's on their starting record and isn't retired. None is
+  taken after their inspection is closed, or more than 14 days after both the move-in day and the day on which the
+  tenancy was created, if that was saved.
+- A notice is never removed or reworded. It's answered at most once, by an inspector who is at that moment neither
+  that tenancy's member nor its incoming member.
+- Upholding a notice puts its spots on both records, and a fixture isn't retired while a notice about it is open. †
+- An inspection is only closed once each of the member's notices is rejected, with a reason, or has its spots on
+  their starting record, where they cost nothing. †
 
 **Charges**
 - Charges are only made when an inspection is closed. Each has the findings or the estimate in its room's saved
@@ -146,8 +162,16 @@ checks the rows that an older build saved.
 - Only an approved alteration can be adopted, and an approval isn't taken back.
 - The only consent that can stand is the incoming member's, and the duty only passes to them in the change that
   starts their tenancy. †
-- A settlement hands each of the departing member's alterations to its adopter, or else to the cooperative. No
-  member is responsible for one in an apartment that they aren't renting. †
+- A handover, or a settlement without one, hands each of the departing member's alterations to its adopter, or else
+  to the cooperative. No member is responsible for one in an apartment that they aren't renting. †
+
+**Handovers**
+- Only the office hands over, once, between the closing and the settlement. That starts the incoming member's
+  tenancy, and the move-out doesn't change afterwards.
+- A handover notes each alteration as it was then. From then on, only the member's answer or the committee's decision
+  changes a charge's status, except to `may_stay`, which costs nothing. †
+- The settlement after a handover has the handover's next tenancy and repair list. It changes no tenancy, fixture,
+  alteration, starting record, notice, move-out or charge, and nobody else's amounts.
 
 **Disputes and settlements**
 - Only the departing member answers a charge. An acceptance is final, and so is a decision.
@@ -159,13 +183,18 @@ checks the rows that an older build saved.
   or strikes an alteration or a canceled finding. †
 - A dispute isn't decided by anyone who reported a room of that move-out, closed it, or added an alteration or
   a defect to the member's record while it was open. A move-out that's canceled doesn't count toward a later one.
+- Nor is it decided by anyone who answered one of the member's notices while the move-out was open. †
+- A charge isn't decided by anyone who has rented that apartment since, or who rejected one of that tenancy's notices
+  about its fixture. Which tenancy came later is told by their ids, which the store gives out in order.
 - An alteration's charge isn't decided by the inspector who recorded it, however long ago, unless an older build
   saved it without its finder.
 - A settlement has a line for every charge, and can't be made while one is open. A line is 0 if it's for removing
-  an alteration that's gone, stays or is adopted. Otherwise it's just what the member accepted or the committee
-  decided, or 0 if nothing was assessed. It's never more than was assessed.
+  an alteration that's gone, stays or is adopted. After a handover, that's as it was noted then, or as the office has
+  waived it since. Otherwise a line is just what the member accepted or the committee decided, or 0 if nothing was
+  assessed. It's never more than was assessed.
 - The reply shows those lines and their sum. A settlement, its charges and its move-out never change.
-- A settlement starts the incoming member's tenancy, and an apartment has at most one that isn't settled. †
+- A settlement without a handover starts the incoming member's tenancy, and an apartment has at most one that's
+  neither handed over nor settled. †
 
 **Privacy**
 
@@ -180,7 +209,7 @@ later. Findings and estimates aren't secret from the next member, since they go 
 repair list, so that member can work out what was assessed.
 
 Every change is also checked at run time against the rules in src/rules.stet, whoever saved the older rows. The
-facts in src/rules/valid.stet are only proved.
+facts in src/rules/valid.stet, and the one about a charge's status in src/rules/handovers.stet, are only proved.
 
 ## What's only tested
 
@@ -188,7 +217,11 @@ facts in src/rules/valid.stet are only proved.
   of a consent, and that it accepts a valid request.
 - That a closing leaves no finding or alteration without a charge, and needs a report of every room.
 - That canceled findings stay off the resident's starting record, and so out of their charges, and off the repair
-  list until the closing. Also their estimates and notes, and that a repair or a retirement does end them.
+  list until the closing. Also their estimates and notes, that a closing never lets them lower an estimate on record,
+  and that a repair or a retirement does end them.
+- That a notice is accepted up to its last day, the limit of 200, that the member can read it and its answer, that a
+  rejection records no defect, the estimate and note that an upheld one records, and the list of open ones.
+- That `may_stay` after a handover does waive the charge, and that the handover leaves the member's move-ins.
 - That the committee may decide once the 14 days are over, and that the list of disputes follows them.
 - The repair list and its estimates, that the office can call off a removal on it, and what the replies show, such
   as `answer_by`, apart from a settlement's amounts.
@@ -199,4 +232,5 @@ facts in src/rules/valid.stet are only proved.
 - That staff don't see the disputes of the member whom they follow, or the charges of anyone whose apartment
   they rent later without having been named as incoming.
 - Who may read anything else, and the other tests of who may do what.
-- Crashes, disk faults and races around a settlement, and the largest apartment on the built server.
+- Crashes, disk faults and races around a handover or a settlement, races around a notice, and the largest apartment
+  on the built server.
