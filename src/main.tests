@@ -86,7 +86,7 @@ test "each route keeps members apart" {
   access_test.run(with_server, set_up)
 }
 
-// Each seed takes half a minute, so all 128 would take too long.
+// Each seed takes about a minute, so all 128 would take too long.
 type Seed = request_search.Seed where it < 24
 
 test "no sequence of requests breaks a rule or gets a 500" (seed: Seed) {
