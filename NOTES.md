@@ -1,10 +1,14 @@
 # Notes
 
 ## Open questions about the spec
-- Is the member before involved in the next member's notices? For now they aren't, since no answer changes what they
-  owe. So if they're an inspector, they may answer a notice of damage that they could have caused themselves.
-- Should the office be able to waive a removal that an inspector struck after the handover? For now it can't, since
-  the alteration is gone (404). So one that's struck by mistake stands, unless the committee lowers it.
+- May a correction take the mistyped values off the resident's starting record? For now it doesn't, since rule 6 says
+  that the record never loses anything. It shows the corrected values, and keeps the others as `earlier_values`.
+- Should a correction be allowed to raise what the resident will be charged? For now it is, even during their
+  move-out, since a typo can go either way. Rule 2 then rests on the office's word. The member can see the earlier
+  values if the fixture is on their starting record, and contest the charge.
+- Should a fixture that was entered after a move-in be correctable to a date before it? For now it is, though entering
+  it with that date is refused, since the member would otherwise pay for value that it had lost. It then joins their
+  starting record with no defects, even if it's too late for a notice.
 
 ## Rules that must always hold
 1. I'm not charged for damage that was recorded before I moved in, or for normal wear.
@@ -26,6 +30,8 @@
 13. An apartment has at most one tenancy that's neither handed over nor settled.
 14. I'm not charged for spots that I gave notice of in time, unless an inspector rejected the notice with a reason
     that I can read.
+15. Only the office corrects a fixture.
+16. A correction neither adds nor takes away a defect, a canceled finding or a notice.
 
 ## Other rules
 - Damage is recognized as the same as before by its fixture and its kind, with a count of spots. If three
@@ -66,10 +72,17 @@
   before that day, go on the starting record and the apartment's record at once. They stay there even if the
   report is replaced, or the move-out is moved or canceled. So a mistaken one is on the repair list until an
   inspector strikes it.
-- A fixture can't be edited, only retired and replaced. It can't be retired while an open inspection
-  has findings on it. After a member's move-in day, none can be added that was installed before it.
-- A fixture that's entered again, even just to correct its price or date, is a new one, and starts clean. So
-  rules 1, 9 and 14 don't cover what was recorded about the old one.
+- The office may correct a fixture's name, date, life and price at any time until it's retired, but not its room.
+  It stays the same fixture, and an inspection that's closed afterwards is priced with the corrected values.
+- A correction reaches the resident's starting record from the day that their tenancy is created until their
+  inspection is closed. That record keeps each set of values that a correction replaced, once, oldest first. A fixture
+  that isn't on it joins it if the corrected date is before the move-in day.
+- A correction changes no other starting record, no charge that's been assessed, and no handover's or settlement's
+  repair list. A member who was assessed with a typo has to contest the charge, and the committee can lower it.
+- A fixture can't be retired while an open inspection has findings on it. After a member's move-in day, none can be
+  added that was installed before it.
+- A fixture that's retired and entered again is a new one, and starts clean. So rules 1, 9 and 14 don't cover what was
+  recorded about the old one.
 - An alteration that an inspector finds after the move-in day is the resident's, who can contest the
   charge for it. One that's found up to and including that day is the cooperative's, may stay, and goes on
   the member's starting record. One that's found in an apartment that isn't let, or after the inspection is
@@ -112,6 +125,8 @@
 - A removal that was `adopted`, `removed` or `may_stay` at the handover keeps that status. Any other stands even if
   an inspector then strikes the alteration, since the cooperative did the work. But if the office sets it to
   `may_stay` before the settlement, it's `may_stay`, and costs 0, for good.
+- A removal whose alteration was struck after the handover can't be waived any more (404). So one that's struck by
+  mistake stands, unless the committee lowers it.
 - A settlement after a handover only fixes the amounts. It shows the handover's next tenancy, and the repair list as
   it stood at the handover.
 - The repair list has every defect on record with an estimate above 0, including wear and earlier
@@ -127,6 +142,7 @@
 - A notice stays on the starting record for good, with its answer. An inspector who's neither that tenancy's member
   nor its incoming member answers it once, however late. Upholding it records the defect, with the member's note, on
   both records. Rejecting it takes a reason, and records no defect.
+- The member before isn't involved in the next member's notices. So if they're an inspector, they may answer them.
 - An open notice excuses nothing yet, so that member's inspection can't be closed, nor that fixture retired.
 - Whoever rejected a notice doesn't decide that tenancy's charge for that fixture. That alone doesn't bar them from
   other charges.
