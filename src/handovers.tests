@@ -158,6 +158,16 @@ test "a removal that the office calls off after the handover costs nothing, for 
   })
 }
 
+test "a removal that's struck after the handover can't be waived" {
+  with_server(() => {
+    anns = disputed()
+    _ = anns.hand_over()
+    expect strike(anns, anns.shelf).status() == 204
+    expect anns.home.rule_on(anns.shelf, "may_stay").status() == 404
+    expect charges_of(anns).text_at("charges.2.status") == "contested"
+  })
+}
+
 test "what's left twice is only waived for the member who was charged for it" {
   with_server(() => {
     anns = disputed()

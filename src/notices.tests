@@ -170,6 +170,16 @@ test "only an inspector who isn't involved answers a notice" {
   })
 }
 
+test "the member before isn't involved in the next member's notices" {
+  with_server(() => {
+    bos = bos_stay()
+    ann = bos.home.ann
+    give_post(bos.home.office, ann, "inspector")
+    expect bos.uphold(ann, created(notify(bos, "scratch", 2)), 0).status() == 200
+    expect bos.reject(ann, created(notify(bos, "stain", 1))).status() == 200
+  })
+}
+
 test "answering bars an inspector from every charge only if the move-out is open" {
   with_server(() => {
     bos = bos_stay()
