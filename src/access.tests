@@ -41,6 +41,7 @@ test "each route lets in just those who are meant to use it" {
       ("office", "POST", "{flat}/fixtures", door),
       ("ines", "POST", "{floor}/defects", `{"kind":"hole","count":1,"repair_cents":0}`),
       ("ines", "DELETE", "{floor}/defects/hole", ""),
+      ("office", "PUT", floor, scene.fixture_values("Oak", "2010-03-01")),
       ("office", "DELETE", floor, ""),
       ("ines", "POST", "{flat}/alterations", `{"room":"hall","name":"Hook"}`),
       ("office", "PUT", "{shelf}/approval", `{"approval":"approved"}`),

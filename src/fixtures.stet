@@ -7,7 +7,9 @@ import server/verbs { Verbs }
 import ./access
 import ./calendar
 import ./move_outs
-import ./records { Cents, Count, Defect, Defects, Fixture, Kind, LifeYears, Name, Note, Room }
+import ./records {
+  Cents, Count, Defect, Defects, Fixture, FixtureValues, Kind, LifeYears, Name, Note, Room,
+}
 import ./refuse
 import ./state { database, State }
 
@@ -15,6 +17,7 @@ const max_per_apartment = 500
 
 pub fn add_routes(edit router: http.Router<Text>) {
   router.write("POST /apartments/:apartment/fixtures", install)
+  router.write("PUT /apartments/:apartment/fixtures/:fixture", correct)
   router.write("DELETE /apartments/:apartment/fixtures/:fixture", retire)
   router.write("POST /apartments/:apartment/fixtures/:fixture/defects", record_defect)
   router.write("DELETE /apartments/:apartment/fixtures/:fixture/defects/:kind", record_repair)
@@ -83,7 +86,7 @@ fn install(caller: SignedIn<Text>, request: Request, apartment: Str, new: NewFix
     }
 
     today = calendar.date_of(tx.now)
-    if new.installed_on > today { fail refuse.field("installed_on", "can't be in the future") }
+    must_be_installed_by(today, new.installed_on)
 
     if state.fixtures.count_under(apartment) >= max_per_apartment {
       fail error.conflict("this apartment has too many fixtures", code: "too_many")
@@ -111,8 +114,32 @@ fn install(caller: SignedIn<Text>, request: Request, apartment: Str, new: NewFix
   })
 }
 
-// A fixture is never edited, so that it can't be made to look younger. To replace one, retire it
-// and install another.
+fn must_be_installed_by(today: Date, installed_on: Date) {
+  if installed_on > today { fail refuse.field("installed_on", "can't be in the future") }
+}
+
+// Mends a typo. It stays the same fixture, with all that's been recorded about it.
+fn correct(
+  caller: SignedIn<Text>,
+  request: Request,
+  apartment: Str,
+  fixture: Str,
+  values: FixtureValues,
+) -> Response {
+  database.write(request, caller, (state, tx) => {
+    access.writer_for(state, tx).must_be(:office)
+    var current = error.found(state.fixtures.get((apartment, fixture)))
+    must_be_installed_by(calendar.date_of(tx.now), values.installed_on)
+    if current.values() != values {
+      current.correct(values)
+      state.fixtures.put((apartment, fixture), current)
+    }
+
+    http.json_of(200, to_staff_json(state, apartment, fixture, current))
+  })
+}
+
+// To replace a fixture, retire it and install another.
 fn retire(caller: SignedIn<Text>, request: Request, apartment: Str, fixture: Str) -> Response {
   database.write(request, caller, (state, tx) => {
     access.writer_for(state, tx).must_be(:office)

@@ -1,5 +1,5 @@
 import server/scenarios
-import ./scene { with_server }
+import ./scene { Case, Home, created, defect, finding, fixture_values, with_server }
 
 with scenarios
 
@@ -36,5 +36,157 @@ test "a defect stays on record until an inspector says that it's repaired" {
     expect home.ines.delete(scratches).status() == 204
     expect home.ines.delete(scratches).status() == 404
     expect home.ines.get(home.path).int_at("fixtures.0.defects.size") == 0
+  })
+}
+
+// ## Corrections
+
+// The hall's floor is from 2010, lasts 20 years and cost 2,400 euros, but the office has mistyped
+// all of that. It has three scratches.
+fn mistyped() -> Home {
+  people = scene.home()
+  id = created(people.office.post("/apartments", `{"address":"Lindenweg 6","rooms":["hall"]}`))
+  var home = Home { ..people, path: "/apartments/{id}", sink: "" }
+  floor = `{"room":"hall","name":"Parqet","installed_on":"2019-03-01","life_years":25,"replacement_cents":2400000}`
+  home.floor = created(home.office.post("{home.path}/fixtures", floor))
+  scratches = `{"kind":"scratch","count":3,"repair_cents":5000}`
+  expect home.ines.post("{home.path}/fixtures/{home.floor}/defects", scratches).status() == 200
+  home
+}
+
+fn true_values() -> Text { fixture_values("Parquet", "2010-03-01", 20, 240_000) }
+
+// The four values of the fixture at `path` in a reply.
+fn values_at(reply: scenarios.Reply, path: Str) -> Text {
+  fixture_values(
+    reply.text_at("{path}.name"),
+    reply.text_at("{path}.installed_on"),
+    reply.int_at("{path}.life_years"),
+    reply.int_at("{path}.replacement_cents"),
+  )
+}
+
+const three_scratches = `[{"kind":"scratch","count":3,"repair_cents":5000,"note":""}]`
+
+// The member leaves on 2025-03-01 with four scratches in the floor. Returns what's assessed.
+fn leave_four_scratches(case: Case) -> Int {
+  _ = case.schedule("2025-03-01")
+  _ = case.inspect("hall", [finding(case.home.floor, [defect("scratch", 4, 40_000)])])
+  case.close().int_at("charges.0.assessed_cents")
+}
+
+test "a corrected fixture keeps its id, its room and its defects" {
+  with_server(() => {
+    home = mistyped()
+    corrected = home.correct(home.floor, true_values())
+    expect corrected.status() == 200
+    expect corrected.text_at("id") == home.floor and corrected.text_at("room") == "hall"
+    expect corrected.json_at("defects") == three_scratches
+
+    apartment = home.office.get(home.path)
+    expect apartment.json_at("fixtures") == "[{corrected.body}]"
+    expect values_at(apartment, "fixtures.0") == true_values()
+    repairs = home.office.get("{home.path}/repairs")
+    expect repairs.text_at("repairs.0.name") == "Parquet"
+    expect repairs.int_at("repairs.0.estimate_cents") == 5_000
+
+    again = home.correct(home.floor, true_values())
+    expect again.status() == 200 and again.body == corrected.body
+  })
+}
+
+test "a later tenancy starts with the corrected values, and is priced with them" {
+  with_server(() => {
+    (home, is_corrected) = (mistyped(), each(true, false))
+    if is_corrected { _ = home.correct(home.floor, true_values()) }
+    anns = home.tenancy_of(home.ann)
+    record = anns.starting_record()
+    expect (values_at(record, "fixtures.0") == true_values()) == is_corrected
+    expect record.json_at("fixtures.0.defects") == three_scratches
+    expect leave_four_scratches(anns) == if is_corrected { 2_500 } else { 7_600 }
+  })
+}
+
+fn door_values(installed_on: Str) -> Text { fixture_values("Door", installed_on, 10, 60_000) }
+
+// Ann's door was entered after she moved in, and her move-out's report has a hole in it. Returns
+// her move-out and the door.
+fn holed_door() -> (Case, Text) {
+  home = scene.studio()
+  anns = home.tenancy_of(home.ann)
+  body = `{"room":"hall","name":"Door","installed_on":"2024-03-01","life_years":10,"replacement_cents":60000}`
+  door = created(home.office.post("{home.path}/fixtures", body))
+  _ = anns.schedule("2025-03-01")
+  expect anns.inspect("hall", [finding(door, [defect("hole", 1, 20_000)])]).status() == 204
+  (anns, door)
+}
+
+const one_hole = `[{"kind":"hole","count":1,"repair_cents":20000,"note":""}]`
+
+test "a fixture that's corrected during a move-out keeps its findings" {
+  with_server(() => {
+    (anns, door) = holed_door()
+    is_corrected = each(true, false)
+    if is_corrected {
+      for day in ["2022-03-01", "2021-03-01"] {
+        expect anns.home.correct(door, door_values(day)).status() == 200
+      }
+    }
+
+    report = anns.home.ines.get("{anns.path}/move-out/rooms/hall")
+    expect report.text_at("findings.0.fixture") == door
+    expect report.json_at("findings.0.defects") == one_hole
+    expect anns.close().int_at("charges.0.assessed_cents")
+      == if is_corrected { 12_000 } else { 18_000 }
+  })
+}
+
+test "a corrected fixture keeps its canceled findings" {
+  with_server(() => {
+    (anns, door) = holed_door()
+    home = anns.home
+    expect anns.cancel().status() == 204
+    for day in ["2022-03-01", "2021-03-01"] {
+      corrected = home.correct(door, door_values(day))
+      expect corrected.json_at("canceled_findings") == one_hole
+      expect corrected.json_at("defects") == "[]"
+    }
+
+    expect home.office.get("{home.path}/repairs").json_at("repairs") == "[]"
+  })
+}
+
+test "only the office corrects a fixture, within the limits of a new one, until it's retired" {
+  with_server(() => {
+    home = mistyped()
+    floor = "{home.path}/fixtures/{home.floor}"
+    _ = home.correct(home.floor, true_values())
+    if each(false, true) { _ = home.tenancy_of(home.ann) }
+    before = home.office.get(home.path).body
+    for person in [home.ines, home.kai, home.ann] {
+      expect person.put(floor, fixture_values("Oak", "2011-03-01")).status() == 403
+    }
+
+    for values in [
+      fixture_values("Oak", "2027-03-02"),
+      fixture_values("Oak", "2011-03-01", years: 0),
+      fixture_values("Oak", "2011-03-01", years: 101),
+      fixture_values("Oak", "2011-03-01", cents: -1),
+      fixture_values("Oak", "2011-03-01", cents: 100_000_001),
+      fixture_values(" ", "2011-03-01"),
+      fixture_values("x".repeat(201), "2011-03-01"),
+      `{"name":"Oak","installed_on":"2011-03-01","life_years":20}`,
+    ] {
+      expect home.correct(home.floor, values).status() == 400
+    }
+
+    expect home.office.get(home.path).body == before
+    expect home.correct(home.floor, fixture_values("Oak", "2027-03-01")).status() == 200
+
+    expect home.correct("nothing", true_values()).status() == 404
+    expect home.office.put("/apartments/nothing/fixtures/{home.floor}", true_values()).status()
+      == 404
+    expect home.office.delete(floor).status() == 204
+    expect home.correct(home.floor, true_values()).status() == 404
   })
 }

@@ -34,6 +34,7 @@ fn set_up(name: Str) -> Customer {
     _ = home.record_defect(home.floor, "scuff", 1)
     _ = ines.delete("{path}/fixtures/{home.floor}/defects/scuff")
     case = home.move_out_of(member)
+    _ = home.correct(home.floor, scene.fixture_values("{name}'s floor", "2011-03-01"))
     shelf = created(home.declare(member, "hall", "{name}'s shelf"))
     for approval in ["refused", "approved"] { _ = home.rule_on(shelf, approval) }
     _ = case.inspect("hall", [finding(home.floor, [defect("burn", 1, 400)])], [estimate(shelf, 7)])

@@ -17,6 +17,7 @@ const other_writes: [Str] = [
   "DELETE /members/:member/post",
   "POST /apartments",
   "POST /apartments/:apartment/fixtures",
+  "PUT /apartments/:apartment/fixtures/:fixture",
   "DELETE /apartments/:apartment/fixtures/:fixture",
   "POST /apartments/:apartment/fixtures/:fixture/defects",
   "DELETE /apartments/:apartment/fixtures/:fixture/defects/:kind",

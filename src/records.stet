@@ -60,6 +60,28 @@ pub data Fixture {
   other_entries: List<(Kind, Defect)> = [],
 }
 
+// What the office can correct about a fixture.
+pub data FixtureValues {
+  name: Name,
+  installed_on: Date,
+  life_years: LifeYears,
+  replacement_cents: Cents,
+}
+
+pub FixtureValues is Json
+
+pub fn Fixture.values(self) -> FixtureValues {
+  Fixture { name, installed_on, life_years, replacement_cents, .. } = self
+  FixtureValues { name, installed_on, life_years, replacement_cents }
+}
+
+pub fn Fixture.correct(edit self, values: FixtureValues) {
+  @name = values.name
+  @installed_on = values.installed_on
+  @life_years = values.life_years
+  @replacement_cents = values.replacement_cents
+}
+
 // Damage doesn't go away by itself, so a report of fewer spots can only raise the estimate.
 fn recorded_over(earlier: Defect?, take defect: Defect) -> Defect {
   if earlier is some(known) and defect.count < known.count {

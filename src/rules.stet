@@ -39,9 +39,13 @@ pub State is saved_state.Stored {
     kept_rooms = tx.keeps_rule("an apartment keeps its rooms", rooms_stay(before, after))
     proved require kept_rooms
 
-    kept_age =
-      tx.keeps_rule("a fixture keeps its room, name, age, life and price", age_stays(before, after))
-    proved require kept_age
+    is_offices = office_corrects(before, after, role)
+    kept_values = tx.keeps_rule("only the office corrects a fixture, and not its room", is_offices)
+    proved require kept_values
+
+    is_harmless = corrects_only_values(before, after)
+    kept_rest = tx.keeps_rule("a correction leaves what's recorded as it is", is_harmless)
+    proved require kept_rest
 
     kept_defects =
       tx.keeps_rule("a defect stays until it's repaired", defects_stay(before, after, role))

@@ -88,6 +88,16 @@ pub fn Home.install(self, room: Str, name: Str, on: Str) -> Reply {
   )
 }
 
+// By default, the life and the price stay as `install` enters them.
+pub fn fixture_values(name: Str, on: Str, years: Int = 20, cents: Int = 240_000) -> Text {
+  body = json.object().put("name", name).put("installed_on", on)
+  body.put("life_years", years).put("replacement_cents", cents).finish()
+}
+
+pub fn Home.correct(self, fixture: Str, values: Str) -> Reply {
+  @office.put("{@path}/fixtures/{fixture}", values)
+}
+
 pub fn Home.record_defect(self, fixture: Str, kind: Str, count: Int) -> Reply {
   body = json.object().put("kind", kind).put("count", count).put("repair_cents", 3_000)
   @ines.post("{@path}/fixtures/{fixture}/defects", body.finish())

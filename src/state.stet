@@ -2,6 +2,7 @@
 part rules
 part rules/cancellations
 part rules/charges
+part rules/corrections
 part rules/duties
 part rules/handovers
 part rules/move_outs

@@ -79,16 +79,59 @@ test "an apartment keeps its rooms" {
   expect who_may(cooperative(), state => state.apartments.put("flat", rebuilt)) == []
 }
 
-test "a fixture keeps its room, name, age, life and price" {
-  for changed in [
-    Fixture { ..floor(), room: "bath" },
+// The floor, with each of its values corrected in turn.
+fn corrected_floors() -> List<Fixture> {
+  [
     Fixture { ..floor(), name: "Door" },
     Fixture { ..floor(), installed_on: date("2026-03-01") },
     Fixture { ..floor(), life_years: 40 },
     Fixture { ..floor(), replacement_cents: 900_000 },
-  ] {
-    expect who_may(cooperative(), state => state.fixtures.put(("flat", "floor"), changed)) == []
+  ]
+}
+
+test "only the office corrects a fixture, and not its room" {
+  key = ("flat", "floor")
+  for corrected in corrected_floors() {
+    expect who_may(vacant(), state => state.fixtures.put(key, corrected)) == ["office"]
   }
+
+  for fixture in corrected_floors() + [floor()] {
+    moved = Fixture { ..fixture, room: "bath" }
+    expect who_may(vacant(), state => state.fixtures.put(key, moved)) == []
+  }
+}
+
+fn is_refused_with_correction(meddle: fn(edit State)) -> Bool {
+  var before = with_notice(inspected_again())
+  before.fixtures.put(("flat", "door"), floor())
+  breaks("a correction leaves what's recorded", "office", before, state => {
+    _ = state.fixtures.update(("flat", "floor"), it => it.name = "Oak")
+    meddle(edit state)
+  })
+}
+
+test "a correction leaves what's recorded as it is" {
+  on_record = ("flat", "floor")
+  at_start = ("anns", "floor")
+  expect not is_refused_with_correction(_ => {})
+  for defects in [Map(), spots(:scratch, 4, 0), spots(:scratch, 3, 1)] {
+    expect is_refused_with_correction(state => {
+      _ = state.fixtures.update(on_record, it => it.defects = defects)
+    })
+
+    expect is_refused_with_correction(state => {
+      _ = state.starting_fixtures.update(at_start, it => it.defects = defects)
+    })
+  }
+
+  expect is_refused_with_correction(state => state.fixtures.remove(("flat", "door")))
+  expect is_refused_with_correction(state => state.starting_fixtures.put(("anns", "door"), floor()))
+  expect is_refused_with_correction(state => state.canceled_findings.remove(on_record))
+  expect is_refused_with_correction(state => state.keep(spots(:burn, 3, 900)))
+  expect is_refused_with_correction(state => state.notices.remove(("anns", "notice")))
+  expect is_refused_with_correction(state => state.notices.put(("anns", "more"), five_scratches()))
+  expect is_refused_with_correction(state => state.room_reports.remove(("anns", "hall")))
+  expect is_refused_with_correction(state => state.charge("floor", new_scratch()))
 }
 
 fn floor_with(defects: Defects) -> Fixture { Fixture { ..floor(), defects } }

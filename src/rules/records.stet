@@ -7,21 +7,6 @@ fn rooms_stay(before: State, after: State) -> Bool {
   })
 }
 
-fn age_stays(before: State, after: State) -> Bool {
-  after.fixtures.all_changes(before.fixtures, (_, was, now) => match (was, now) {
-    (some(first), some(second)) => is_same_fixture(first, second)
-    else => true
-  })
-}
-
-fn is_same_fixture(first: Fixture, second: Fixture) -> Bool {
-  first.room == second.room
-    and first.name == second.name
-    and first.installed_on == second.installed_on
-    and first.life_years == second.life_years
-    and first.replacement_cents == second.replacement_cents
-}
-
 // The routes use `Fixture.spots`. The rules count for themselves, so as not to share its mistakes.
 fn spots_on(fixture: Fixture?, kind: Kind) -> Int {
   there = fixture else return 0
@@ -112,7 +97,8 @@ fn record_stays(before: State, after: State) -> Bool {
   damage_stays = after.starting_fixtures.all_changes(before.starting_fixtures, (_, was, now) => {
     first = was else return true
     second = now else return false
-    is_same_fixture(first, second)
+    first.room == second.room
+      and has_same_values(first, second)
       and Kind.all.all(kind => spots_on(second, kind) >= spots_on(first, kind))
       and keeps_entries(first, second)
   })
@@ -142,11 +128,11 @@ fn notes_early_findings(before: State, after: State, today: Date) -> Bool {
   })
 }
 
-// The office only installs and retires fixtures. All else that changes an apartment's record or a
-// starting record is an inspector's, and so is striking an alteration.
+// The office only installs, corrects and retires fixtures. All else that changes an apartment's
+// record or a starting record is an inspector's, and so is striking an alteration.
 fn records_impartially(before: State, after: State, user: Str, role: Role) -> Bool {
   of_fixtures = after.fixtures.all_changes(before.fixtures, ((apartment, _), was, now) => {
-    if was is none or now is none {
+    if was is none or now is none or is_correction(was, now) {
       role == :office
     } else {
       may_inspect(before, apartment, user, role)

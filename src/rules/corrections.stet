@@ -1,0 +1,42 @@
+// The rules about correcting a typo in a fixture.
+part of state
+
+// The routes use `Fixture.values`. The rules compare for themselves, so as not to share its
+// mistakes.
+fn has_same_values(first: Fixture, second: Fixture) -> Bool {
+  first.name == second.name
+    and first.installed_on == second.installed_on
+    and first.life_years == second.life_years
+    and first.replacement_cents == second.replacement_cents
+}
+
+fn is_correction(was: Fixture?, now: Fixture?) -> Bool {
+  was is some(first) and now is some(second) and not has_same_values(first, second)
+}
+
+fn office_corrects(before: State, after: State, role: Role) -> Bool {
+  after.fixtures.all_changes(before.fixtures, (_, was, now) => {
+    (some(first), some(second)) = (was, now) else return true
+    first.room == second.room and (has_same_values(first, second) or role == :office)
+  })
+}
+
+// Nothing that's been recorded or assessed changes along with a correction, about any fixture.
+fn corrects_only_values(before: State, after: State) -> Bool {
+  after.fixtures.all_changes(before.fixtures, (_, was, now) => not is_correction(was, now))
+    or (after.fixtures.all_changes(before.fixtures, (_, was, now) => has_same_defects(was, now))
+      and after.starting_fixtures.all_changes(
+        before.starting_fixtures,
+        (_, was, now) => has_same_defects(was, now),
+      )
+      and after.canceled_findings.all_changes(before.canceled_findings, (_, _, _) => false)
+      and after.notices.all_changes(before.notices, (_, _, _) => false)
+      and after.room_reports.all_changes(before.room_reports, (_, _, _) => false)
+      and after.charges.all_changes(before.charges, (_, _, _) => false))
+}
+
+fn has_same_defects(was: Fixture?, now: Fixture?) -> Bool {
+  second = now else return false
+  first = was else return second.defects.is_empty() and second.other_entries.is_empty()
+  first.defects == second.defects and first.other_entries == second.other_entries
+}
