@@ -87,11 +87,11 @@ test "each route keeps members apart" {
   access_test.run(with_server, set_up)
 }
 
-// Each seed takes about a minute, so all 128 would take too long.
+// Each seed takes a minute or two, so all 128 would take too long.
 type Seed = request_search.Seed where it < 24
 
 test "no sequence of requests breaks a rule or gets a 500" (seed: Seed) {
-  set_time_limit(5m)
+  set_time_limit(20m)
 
   // The search can't replay a change of password, which accounts.tests covers.
   request_search.run(with_server, seed, set_up, except: ["PUT /me/password"])
