@@ -42,8 +42,9 @@ pub data FixtureJson is Json {
   replacement_cents: Int,
   defects: List<DefectJson>,
 
-  // These two are left out if there are none.
+  // These three are left out if there are none.
   other_entries: List<DefectJson>?,
+  earlier_values: List<FixtureValues>?,
   canceled_findings: List<DefectJson>? = none,
 }
 
@@ -58,6 +59,7 @@ pub fn to_json(id: Str, fixture: Fixture) -> FixtureJson {
     replacement_cents: fixture.replacement_cents,
     defects: defects_json(fixture.defects),
     other_entries: if others.is_empty() { none } else { others },
+    earlier_values: if fixture.earlier_values.is_empty() { none } else { fixture.earlier_values },
   }
 }
 
@@ -133,10 +135,34 @@ fn correct(
     if current.values() != values {
       current.correct(values)
       state.fixtures.put((apartment, fixture), current)
+      if state.occupancy(apartment) is some(tenancy) {
+        correct_starting_record(edit state, tenancy, fixture, current.room, values)
+      }
     }
 
     http.json_of(200, to_staff_json(state, apartment, fixture, current))
   })
+}
+
+// A starting record never loses anything, so it keeps the values that it has shown.
+fn correct_starting_record(
+  edit state: State,
+  tenancy: Str,
+  id: Str,
+  room: Room,
+  values: FixtureValues,
+) {
+  if state.starting_fixtures.get((tenancy, id)) is some(shown) {
+    var at_start = shown
+    at_start.earlier_values.push_unique(shown.values())
+    at_start.correct(values)
+    state.starting_fixtures.put((tenancy, id), at_start)
+  } else if values.installed_on < state.tenancy(tenancy).moved_in_on {
+    // It turns out to have been there before the member, so they have to be able to check it.
+    FixtureValues { name, installed_on, life_years, replacement_cents } = values
+    overlooked = Fixture { room, name, installed_on, life_years, replacement_cents }
+    state.starting_fixtures.insert((tenancy, id), overlooked)
+  }
 }
 
 // To replace a fixture, retire it and install another.

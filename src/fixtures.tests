@@ -1,3 +1,4 @@
+import tasks
 import server/scenarios
 import ./scene { Case, Home, created, defect, finding, fixture_values, with_server }
 
@@ -188,5 +189,100 @@ test "only the office corrects a fixture, within the limits of a new one, until 
       == 404
     expect home.office.delete(floor).status() == 204
     expect home.correct(home.floor, true_values()).status() == 404
+  })
+}
+
+fn typos() -> Text { fixture_values("Parqet", "2019-03-01", 25, 2_400_000) }
+
+test "the resident's starting record shows a correction, and keeps what it showed before" {
+  with_server(() => {
+    home = mistyped()
+    anns = home.tenancy_of(home.ann)
+    notice = anns.give_notice(home.ann, home.floor, "stain", 1)
+    untouched = anns.starting_record().body
+    expect home.correct(home.floor, typos()).status() == 200
+    expect anns.starting_record().body == untouched and not untouched.contains("earlier_values")
+
+    oak = fixture_values("Oak", "2026-03-01")
+    for values in [oak, typos(), true_values(), true_values()] {
+      corrected = home.correct(home.floor, values)
+      expect corrected.status() == 200 and not corrected.contains("earlier_values")
+      expect values_at(anns.starting_record(), "fixtures.0") == values
+    }
+
+    record = home.ann.get("{anns.path}/starting-record")
+    expect record.json_at("fixtures.0.earlier_values") == "[{typos()},{oak}]"
+    expect record.json_at("fixtures.0.defects") == three_scratches
+    expect record.json_at("notices") == "[{notice.body}]"
+
+    expect anns.uphold(home.ines, created(notice), 0).status() == 200
+    expect leave_four_scratches(anns) == 2_500
+    expect anns.starting_record().json_at("fixtures.0.earlier_values") == "[{typos()},{oak}]"
+  })
+}
+
+test "a fixture joins the starting record if it's corrected to before the move-in day" {
+  with_server(() => {
+    (anns, door) = holed_door()
+    home = anns.home
+    expect home.correct(door, door_values("2020-01-01")).status() == 200
+    expect anns.starting_record().int_at("fixtures.size") == 1
+    expect anns.give_notice(home.ann, door, "crack", 1).status() == 404
+
+    corrected = home.correct(door, door_values("2019-12-31"))
+    expect anns.starting_record().json_at("fixtures.1") == corrected.body
+    expect anns.give_notice(home.ann, door, "crack", 1).status() == 201
+  })
+}
+
+// All that the departing member can read about the fixtures.
+fn papers(case: Case) -> List<Text> {
+  pages: List<Text> = ["starting-record", "move-out/rooms/hall", "charges", "settlement"]
+  pages.map(page => case.home.ann.get("{case.path}/{page}").body)
+}
+
+test "after the closing, a correction only reaches the next member" {
+  with_server(() => {
+    home = mistyped()
+    anns = home.tenancy_of(home.ann)
+    expect leave_four_scratches(anns) == 7_600
+    _ = anns.name_incoming(home.bo)
+    _ = anns.accept(home.ann, home.floor)
+    (is_handed_over, is_settled) = (each(false, true), each(false, true))
+    if is_handed_over { expect anns.hand_over().status() == 201 }
+    if is_settled { expect anns.settle().status() == 201 }
+
+    before = papers(anns)
+    expect home.correct(home.floor, true_values()).status() == 200
+    expect papers(anns) == before
+
+    if not is_settled { expect anns.settle().status() == 201 }
+    has_passed = is_handed_over or is_settled
+    settled = home.ann.get("{anns.path}/settlement")
+    expect settled.int_at("total_cents") == 7_600
+    expect settled.text_at("repairs.0.name") == if has_passed { "Parqet" } else { "Parquet" }
+    his = home.bo.get("/tenancies/{settled.text_at("next_tenancy")}/starting-record")
+    expect values_at(his, "fixtures.0") == true_values()
+    expect his.contains("Parqet") == has_passed
+  })
+}
+
+test "a correction at the same time as the closing is in both the charge and the record, or neither" {
+  with_server(() => {
+    home = mistyped()
+    anns = home.tenancy_of(home.ann)
+    _ = anns.schedule("2025-03-01")
+    _ = anns.inspect("hall", [finding(home.floor, [defect("scratch", 4, 40_000)])])
+    (corrected, closed) = simulate(only: [], () => {
+      tasks.all(() => home.correct(home.floor, true_values()), () => anns.close())
+    })
+
+    expect corrected.status() == 200
+    outcome =
+      (closed.int_at("charges.0.assessed_cents"), values_at(anns.starting_record(), "fixtures.0"))
+    expect outcome == (2_500, true_values()) or outcome == (7_600, typos())
+    apartment = home.office.get(home.path)
+    expect values_at(apartment, "fixtures.0") == true_values()
+    expect apartment.int_at("fixtures.0.defects.0.count") == 4
   })
 }

@@ -58,6 +58,9 @@ pub data Fixture {
 
   // Only on a starting record: what was also written about a defect, where `defects` differs.
   other_entries: List<(Kind, Defect)> = [],
+
+  // Only on a starting record: the values that corrections have replaced, oldest first.
+  earlier_values: List<FixtureValues> = [],
 }
 
 // What the office can correct about a fixture.

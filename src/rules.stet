@@ -238,6 +238,12 @@ pub State is saved_state.Stored {
     is_answerable = noticed_fixtures_stay(before, after)
     tx.guard_rule("a fixture with an open notice isn't retired", is_answerable)
 
+    is_shown = corrections_reach_resident(before, after)
+    tx.guard_rule("a correction is on the resident's starting record", is_shown)
+
+    is_followed = starting_values_follow(before, after, role)
+    tx.guard_rule("the office only corrects a starting record as the apartment's", is_followed)
+
     // Only the tests skip the proofs, as package.stet makes sure.
     if not tx.skips_proof {
       proved require if before.is_valid() { after.lets_to_one_at_a_time() }
@@ -254,6 +260,8 @@ pub State is saved_state.Stored {
       proved require if before.is_valid() { is_upheld }
       proved require if before.is_valid() { is_honored }
       proved require if before.is_valid() { is_answerable }
+      proved require if before.is_valid() { is_shown }
+      proved require if before.is_valid() { is_followed }
       proved require if before.is_valid() { after.honors_notices() }
       proved require if before.is_valid() { adds_nothing_owed(before, after) }
     }

@@ -17,8 +17,8 @@ import server/store { Table }
 import ./calendar
 import ./pricing
 import ./records {
-  Alteration, Apartment, CanceledFindings, Charge, Defects, Fixture, Handover, Kind, Line, MoveOut,
-  Notice, Post, RoomReport, Settlement, Status, Tenancy,
+  Alteration, Apartment, CanceledFindings, Charge, Defects, Fixture, FixtureValues, Handover, Kind,
+  Line, MoveOut, Notice, Post, RoomReport, Settlement, Status, Tenancy,
 }
 import ./standing
 

@@ -134,6 +134,66 @@ test "a correction leaves what's recorded as it is" {
   expect is_refused_with_correction(state => state.charge("floor", new_scratch()))
 }
 
+// The floor as Ann's starting record would have it after a correction.
+fn with_typo(corrected: Fixture) -> Fixture {
+  Fixture { ..corrected, earlier_values: [floor().values()] }
+}
+
+fn who_may_correct_to(before: State, on_record: Fixture, at_start: Fixture) -> List<Text> {
+  who_may(before, state => {
+    state.fixtures.put(("flat", "floor"), on_record)
+    state.starting_fixtures.put(("anns", "floor"), at_start)
+  })
+}
+
+test "a correction is on the resident's starting record, which keeps what it showed" {
+  for corrected in corrected_floors() {
+    for before in [cooperative(), inspected()] {
+      expect who_may_correct_to(before, corrected, with_typo(corrected)) == ["office"]
+      expect who_may_correct_to(before, corrected, floor()) == []
+      expect who_may_correct_to(before, corrected, corrected) == []
+      expect who_may_correct_to(before, floor(), with_typo(corrected)) == []
+      expect who_may_correct_to(before, floor(), with_typo(floor())) == []
+    }
+  }
+
+  (first, second) = (corrected_floors()[0], corrected_floors()[1])
+  var before = cooperative()
+  before.fixtures.put(("flat", "floor"), first)
+  before.starting_fixtures.put(("anns", "floor"), with_typo(first))
+  both = Fixture { ..second, earlier_values: [floor().values(), first.values()] }
+  expect who_may_correct_to(before, second, both) == ["office"]
+  expect who_may_correct_to(before, second, Fixture { ..both, earlier_values: [first.values()] })
+    == []
+  expect who_may_correct_to(before, first, first) == []
+}
+
+test "a starting record isn't corrected after the closing" {
+  before = closed()
+  oak = Fixture { ..floor_with(spots(:scratch, 4, 1_600)), name: "Oak" }
+  expect who_may_correct_to(before, oak, floor()) == ["office"]
+  expect who_may_correct_to(before, oak, with_typo(Fixture { ..floor(), name: "Oak" })) == []
+}
+
+test "a fixture that's corrected to before the move-in day is on the starting record" {
+  var before = cooperative()
+  door = Fixture { ..floor_with(Map()), installed_on: date("2024-03-01") }
+  before.fixtures.put(("flat", "door"), door)
+  for (day, is_added, is_allowed) in [
+    ("2020-01-01", false, true),
+    ("2019-12-31", false, false),
+    ("2019-12-31", true, true),
+  ] {
+    corrected = Fixture { ..door, installed_on: date(day) }
+    allowed = who_may(before, state => {
+      state.fixtures.put(("flat", "door"), corrected)
+      if is_added { state.starting_fixtures.put(("anns", "door"), corrected) }
+    })
+
+    expect allowed.has("office") == is_allowed
+  }
+}
+
 fn floor_with(defects: Defects) -> Fixture { Fixture { ..floor(), defects } }
 
 // The floor with two more scratches, as a starting record would have it.

@@ -40,3 +40,31 @@ fn has_same_defects(was: Fixture?, now: Fixture?) -> Bool {
   first = was else return second.defects.is_empty() and second.other_entries.is_empty()
   first.defects == second.defects and first.other_entries == second.other_entries
 }
+
+// Until their inspection is closed, a member can see what they'll be priced with.
+fn corrections_reach_resident(before: State, after: State) -> Bool {
+  after.fixtures.all_changes(before.fixtures, ((apartment, id), was, now) => {
+    corrected = now else return true
+    if not is_correction(was, now) { return true }
+    tenancy = before.current_tenancies.get(apartment) else return true
+    if before.move_outs.get(tenancy)?.closed_at is not none { return true }
+    moved_in_on = before.tenancies.get(tenancy)?.moved_in_on else return false
+    match after.starting_fixtures.get((tenancy, id)) {
+      some(at_start) => has_same_values(at_start, corrected)
+      none => corrected.installed_on >= moved_in_on
+    }
+  })
+}
+
+// A starting record is only corrected to what's on the apartment's, and not after the closing.
+fn starting_values_follow(before: State, after: State, role: Role) -> Bool {
+  after.starting_fixtures.all_changes(before.starting_fixtures, ((tenancy, id), was, now) => {
+    at_start = now else return true
+    if not is_correction(was, now) { return true }
+    apartment = before.tenancies.get(tenancy)?.apartment else return false
+    on_record = after.fixtures.get((apartment, id)) else return false
+    role == :office
+      and has_same_values(at_start, on_record)
+      and before.move_outs.get(tenancy)?.closed_at is none
+  })
+}

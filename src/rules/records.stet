@@ -98,7 +98,7 @@ fn record_stays(before: State, after: State) -> Bool {
     first = was else return true
     second = now else return false
     first.room == second.room
-      and has_same_values(first, second)
+      and keeps_values(first, second)
       and Kind.all.all(kind => spots_on(second, kind) >= spots_on(first, kind))
       and keeps_entries(first, second)
   })
@@ -112,6 +112,14 @@ fn keeps_entries(first: Fixture, second: Fixture) -> Bool {
     defect = first.defects.get(kind) else return true
     second.defects.get(kind) == defect or second.other_entries.has((kind, defect))
   })
+}
+
+// So can the name, the date, the life and the price, once they've been corrected.
+fn keeps_values(first: Fixture, second: Fixture) -> Bool {
+  if has_same_values(first, second) { return second.earlier_values == first.earlier_values }
+  Fixture { name, installed_on, life_years, replacement_cents, .. } = first
+  second.earlier_values.has(FixtureValues { name, installed_on, life_years, replacement_cents })
+    and first.earlier_values.all(values => second.earlier_values.has(values))
 }
 
 // As in `spares_newcomers`, a member only answers for what's found after their move-in day.
@@ -143,8 +151,9 @@ fn records_impartially(before: State, after: State, user: Str, role: Role) -> Bo
     now is not none or may_inspect(before, apartment, user, role)
   })
 
-  of_starts = after.starting_fixtures.all_changes(before.starting_fixtures, ((id, _), was, _) => {
-    (was is none and role == :office) or (role == :inspector and not before.is_party(user, id))
+  of_starts = after.starting_fixtures.all_changes(before.starting_fixtures, ((id, _), was, now) => {
+    ((was is none or is_correction(was, now)) and role == :office)
+      or (role == :inspector and not before.is_party(user, id))
   })
 
   of_fixtures and of_alterations and of_starts
