@@ -34,6 +34,8 @@ fn set_up(name: Str) -> Customer {
     _ = home.record_defect(home.floor, "scuff", 1)
     _ = ines.delete("{path}/fixtures/{home.floor}/defects/scuff")
     case = home.move_out_of(member)
+    _ = case.cancel()
+    _ = case.schedule("2027-03-01")
     _ = home.correct(home.floor, scene.fixture_values("{name}'s floor", "2011-03-01"))
     shelf = created(home.declare(member, "hall", "{name}'s shelf"))
     for approval in ["refused", "approved"] { _ = home.rule_on(shelf, approval) }
@@ -109,6 +111,12 @@ type Years = Int where 0 <= it <= 3
 type Response = accepts | contests(upheld: Percent)
 type Fate = taken_out | left | kept_by_cooperative | adopted | adopted_and_withdrawn
 
+// The floor is entered as laid in 2012 for 2,400 euros, with a life of 20 years.
+type YearLaid = Int where 2_005 <= it <= 2_026
+type Life = Int where 1 <= it <= 30
+data Floor { laid_in: YearLaid = 2_012, life: Life = 20, euros: Euros = 2_400 }
+type Timing = before_report | before_closing | after_closing
+
 data Stay {
   years: Years,
   seen: Map<Mark, (Spots, Euros)>,
@@ -116,20 +124,37 @@ data Stay {
   fate: Fate,  // what becomes of the member's alterations
   response: Response,
   is_repaired: Bool,  // whether the floor's burns are repaired before the settlement
+  correction: (Timing, Floor)?,
   crashes: Bool,
 }
 
 type Stays = List<Stay> where 1 <= it.size <= 4
 
-// The floor was laid in 2012 for 2,400 euros, and lasts 20 years.
-fn floor_charge(on_record: Map<Mark, Int>, seen: Map<Mark, (Spots, Euros)>, year: Int) -> Int {
+fn floor_charge(
+  floor: Floor,
+  on_record: Map<Mark, Int>,
+  seen: Map<Mark, (Spots, Euros)>,
+  year: Int,
+) -> Int {
   var cents = 0
   for mark, (spots, euros) in seen {
     new_spots = spots - (on_record.get(mark) else 0)
-    if mark != :scuff and new_spots > 0 { cents += min(euros, 2_400) * 100 * new_spots / spots }
+    if mark != :scuff and new_spots > 0 {
+      cents += min(euros, floor.euros) * 100 * new_spots / spots
+    }
   }
 
-  min(cents, 240_000) * (2032 - year) / 20
+  years_left = if floor.laid_in > year { 0 } else { max(floor.laid_in + floor.life - year, 0) }
+  min(cents, floor.euros * 100) * years_left / floor.life
+}
+
+// Makes the stay's correction, if this is its time.
+fn correct_at(now: Timing, home: Home, stay: Stay, edit floor: Floor) {
+  (timing, corrected) = stay.correction else return
+  if timing != now { return }
+  floor = corrected
+  values = scene.fixture_values("Parquet", "{floor.laid_in}-03-01", floor.life, floor.euros * 100)
+  expect home.correct(home.floor, values).status() == 200
 }
 
 // Closes one charge, and returns what the member then owes.
@@ -164,7 +189,7 @@ test "successive tenancies agree with a plain model" (stays: Stays) {
   with_server(() => {
     home = scene.home()
     var tenancy = created(home.let_to(home.ann, "2013-03-01")), year = 2013
-    var on_record = Map<Mark, Int>(), owned = List<Text>(), cooperatives = 0
+    var on_record = Map<Mark, Int>(), owned = List<Text>(), cooperatives = 0, floor = Floor {}
     for turn, stay in stays {
       (member, next) = if turn % 2 == 0 { (home.ann, home.bo) } else { (home.bo, home.ann) }
       case = Case { home, path: "/tenancies/{tenancy}" }
@@ -175,12 +200,16 @@ test "successive tenancies agree with a plain model" (stays: Stays) {
 
       _ = case.schedule("{year}-03-01")
       _ = case.name_incoming(next, "{year}-03-01")
+      correct_at(:before_report, home, stay, edit floor)
       seen = stay.seen.map((mark, (spots, euros)) => defect(mark.name, spots, euros * 100))
       _ = case.inspect("hall", [finding(home.floor, seen)])
       _ = case.inspect("kitchen", [], owned.map(id => estimate(id, 7_000)))
+      correct_at(:before_closing, home, stay, edit floor)
       expect case.close().status() == 200
 
-      assessed = floor_charge(on_record, stay.seen, year)
+      (assessed, priced) = (floor_charge(floor, on_record, stay.seen, year), floor)
+      correct_at(:after_closing, home, stay, edit floor)
+      expect case.starting_record().int_at("fixtures.0.replacement_cents") == priced.euros * 100
       var total = respond(case, member, home.floor, assessed, stay.response)
       for id in owned {
         meet_fate(case, id, stay.fate, next)
@@ -207,6 +236,7 @@ test "successive tenancies agree with a plain model" (stays: Stays) {
       tenancy = settled.text_at("next_tenancy")
 
       record = next.get("/tenancies/{tenancy}/starting-record")
+      expect record.text_at("fixtures.0.installed_on") == "{floor.laid_in}-03-01"
       expect record.int_at("fixtures.0.defects.size") == on_record.size
       expect record.int_at("alterations.size") == owned.size + cooperatives
       for at in 0..owned.size + cooperatives {
