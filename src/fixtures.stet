@@ -153,6 +153,7 @@ fn correct_starting_record(
   values: FixtureValues,
 ) {
   if state.starting_fixtures.get((tenancy, id)) is some(shown) {
+    if shown.values() == values { return }
     var at_start = shown
     at_start.earlier_values.push_unique(shown.values())
     at_start.correct(values)

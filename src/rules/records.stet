@@ -116,10 +116,13 @@ fn keeps_entries(first: Fixture, second: Fixture) -> Bool {
 
 // So can the name, the date, the life and the price, once they've been corrected.
 fn keeps_values(first: Fixture, second: Fixture) -> Bool {
-  if has_same_values(first, second) { return second.earlier_values == first.earlier_values }
   Fixture { name, installed_on, life_years, replacement_cents, .. } = first
-  second.earlier_values.has(FixtureValues { name, installed_on, life_years, replacement_cents })
-    and first.earlier_values.all(values => second.earlier_values.has(values))
+  shown = FixtureValues { name, installed_on, life_years, replacement_cents }
+  if has_same_values(first, second) or first.earlier_values.has(shown) {
+    second.earlier_values == first.earlier_values
+  } else {
+    second.earlier_values == first.earlier_values + [shown]
+  }
 }
 
 // As in `spares_newcomers`, a member only answers for what's found after their move-in day.
