@@ -120,6 +120,27 @@ fn give_notices(member: Person, inspector: Person, tenancy: Str, fixtures: [Text
   check("the notices on record", record.at("notices").items().count() == notice_count)
 }
 
+// Gives each fixture another of the longest names, twice over.
+fn correct_all(office: Person, flat: Str, tenancy: Str, fixtures: [Text]) {
+  for last in ["🚪", "🪟"] {
+    values = json.object()
+      .put("name", "{longest(199)}{last}")
+      .put("installed_on", "2019-01-01")
+      .put("life_years", 100)
+      .put("replacement_cents", max_cents)
+      .finish()
+    for id in fixtures {
+      _ = office.send("PUT", "/apartments/{flat}/fixtures/{id}", values)
+    }
+  }
+
+  for shown in office.send("GET", "/tenancies/{tenancy}/starting-record").at("fixtures").items() {
+    check("the corrected name", shown.at("name").text().ends_with("🪟"))
+    check("the earlier values", shown.at("earlier_values").items().count() == 2)
+    check("a corrected fixture's defects", shown.at("defects").items().count() == kinds.size)
+  }
+}
+
 fn main() {
   var server = start()
   office = enter("/login", "office")
@@ -208,6 +229,7 @@ fn main() {
   repairs = office.send("GET", "/apartments/{flat}/repairs").at("repairs").items().count()
   check("the repair list", repairs == fixture_count * kinds.size)
   _ = office.send("GET", "/apartments/{flat}")
+  correct_all(office, flat, next, fixtures)
 
   // Bo backs out, and the last alteration that fits is found before his move-in day.
   _ = ines.send("DELETE", "/apartments/{flat}/alterations/{alterations.remove(0)}")
