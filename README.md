@@ -71,6 +71,7 @@ Under `/apartments/:apartment`:
 |-|-|-|
 | `GET` | staff | Its rooms, fixtures and defects. A fixture may also have `canceled_findings`, shaped like `defects` |
 | `POST /fixtures` | office | `room`, `name`, `installed_on`, `life_years`, `replacement_cents` |
+| `PUT /fixtures/:fixture` | office | Corrects a typo: `name`, `installed_on`, `life_years`, `replacement_cents`. All four are needed |
 | `DELETE /fixtures/:fixture` | office | Retires it, unless an open inspection or an open notice is about it |
 | `POST /fixtures/:fixture/defects` | inspector | A defect that isn't the resident's |
 | `DELETE /fixtures/:fixture/defects/:kind` | inspector | It has been repaired. That also ends a canceled finding of its kind |
@@ -86,7 +87,7 @@ who move in after that member can't read the charges or the settlement, or decid
 
 | Route | Who | Body, or what it does |
 |-|-|-|
-| `GET /starting-record` | | The fixtures, defects and alterations as the member found them. If a defect was recorded again, its fixture has `other_entries` with what else was written. It also has all `notices`, and `notices_until`, the last day for one |
+| `GET /starting-record` | | The fixtures, defects and alterations as the member found them. If a defect was recorded again, its fixture has `other_entries` with what else was written. If it was corrected, it has `earlier_values` with what the record showed before. It also has all `notices`, and `notices_until`, the last day for one |
 | `POST /notices` | its member | Damage that the record missed: `fixture`, `kind`, `count` (all spots of that kind), and an optional `note`. Its `status` is `open` until it's answered, and it then has `answered_by` |
 | `POST /notices/:notice/uphold` | inspector | `repair_cents`. Puts the defect on the starting record and the apartment's |
 | `POST /notices/:notice/reject` | inspector | `reason` |
@@ -105,9 +106,10 @@ who move in after that member can't read the charges or the settlement, or decid
 A defect has a `kind`, a `count` of spots, `repair_cents` for all of them, and an optional `note`. The kinds
 are `scuff`, `fading`, `scratch`, `stain`, `burn`, `hole`, `crack`, `breakage` and `loss`.
 
-**A fixture that's entered again is a new one, and starts clean.** If you retire one just to correct its name, price
-or date, it loses its defects and its canceled findings. Have an inspector record them again, or a member can be
-charged for damage that was there before them.
+**For a typo in a fixture's name, date, life or price, correct it with `PUT /fixtures/:fixture`.** It stays the same
+fixture, with its defects, canceled findings and notices. Do that before the inspection is closed, since a charge
+that's been assessed doesn't change. Only retire a fixture that's really gone: one that's entered again is a new one,
+and starts clean, so a member could be charged for damage that was there before them.
 
 An apartment has up to 50 rooms, 500 fixtures and 200 alterations, and a tenancy up to 200 notices. A price or an
 estimate goes up to a million euros, a count to 1,000 and a fixture's life to 100 years. A room's name has up to 60
@@ -123,7 +125,7 @@ checks the rows that an older build saved.
 - A defect's spots only leave an apartment's record when an inspector strikes that kind from that fixture, or
   the office retires the fixture. A closing puts all the spots that were found on the record.
 - A new starting record has every fixture, defect and alteration that's on the apartment's record. It never
-  loses any of them, or a count, an estimate or a note that it has shown.
+  loses any of them, or a count, an estimate or a note that it has shown, or a fixture's name, date, life or price.
 - Until a member's inspection is closed, every spot on the apartment's record is on their starting record. And
   any spot that a starting record gains is then on the apartment's record too. †
 - The spots in a room report go on the member's starting record if it's saved on or before the move-in day, or
@@ -131,6 +133,15 @@ checks the rows that an older build saved.
 - A cancellation keeps every spot in its reports as a canceled finding. That only ends by going on the apartment's
   record, when an inspector strikes its kind, or when the office retires the fixture. A closing leaves none
   waiting, so the rest are on the record that the next starting record is taken from.
+
+**Corrections**
+- Only the office changes a fixture's name, date, life or price on an apartment's record, and its room never changes.
+- A correction adds, changes and removes no defect, on the apartment's record or on any starting record, and no
+  canceled finding, notice, room report or charge.
+- Until the resident's inspection is closed, their starting record gets the corrected values too, if the fixture is on
+  it or its corrected date is before their move-in day. †
+- On a starting record, only the office changes those values, only to the apartment's, and never after that member's
+  inspection is closed. †
 
 **Notices**
 - Only a tenancy's member gives a notice, about a fixture that's on their starting record and isn't retired. None is
@@ -148,7 +159,8 @@ checks the rows that an older build saved.
 - A member whose move-out date is before their move-in date never moved in, and is assessed 0 for any fixture.
 - For anyone else, a charge for a fixture is exactly the new spots' share of its repairs, counted up to its
   replacement price, less the share that age has taken. Scuffs, fading and the spots on the member's starting
-  record cost nothing, and the charge is never more than the fixture was still worth on the move-out date.
+  record cost nothing, and the charge is never more than the fixture was still worth on the move-out date. That goes
+  by the date, life and price that the apartment's record has at the closing.
 - A removal is only assessed against the member who's responsible for it.
 - Only the office sets the move-out date, and an inspection isn't closed before it. After the closing, the date,
   the time of the closing, the reports and the list of inspectors never change.
@@ -213,8 +225,9 @@ facts in src/rules/valid.stet, and the one about a charge's status in src/rules/
 
 ## What's only tested
 
-- That a route saves what it was sent, such as a room's findings, a defect, a decision's amount or the withdrawal
-  of a consent, and that it accepts a valid request.
+- That a route saves what it was sent, such as a room's findings, a defect, a correction, a decision's amount or the
+  withdrawal of a consent, and that it accepts a valid request.
+- That a correction can't have a date in the future, and that one with the same values changes nothing.
 - That a closing leaves no finding or alteration without a charge, and needs a report of every room.
 - That canceled findings stay off the resident's starting record, and so out of their charges, and off the repair
   list until the closing. Also their estimates and notes, that a closing never lets them lower an estimate on record,
@@ -232,5 +245,5 @@ facts in src/rules/valid.stet, and the one about a charge's status in src/rules/
 - That staff don't see the disputes of the member whom they follow, or the charges of anyone whose apartment
   they rent later without having been named as incoming.
 - Who may read anything else, and the other tests of who may do what.
-- Crashes, disk faults and races around a handover or a settlement, races around a notice, and the largest apartment
-  on the built server.
+- Crashes, disk faults and races around a handover or a settlement, races around a notice or a correction, and the
+  largest apartment on the built server.
