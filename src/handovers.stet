@@ -125,7 +125,11 @@ spec fn is_passed_on(was: Alteration?, now: Alteration?) -> Bool {
   first = was else return now is none
   second = now else return false
   if first.responsible == :cooperative { return second == first }
-  second.adopter is none and match first.adopter {
+  is_same = second.room == first.room
+    and second.name == first.name
+    and second.approval == first.approval
+    and second.consent_ended_at == first.consent_ended_at
+  is_same and second.adopter is none and match first.adopter {
     some(adopter) => second.responsible == :member(adopter)
     none => second.responsible == :cooperative
   }

@@ -66,13 +66,23 @@ fn copy_alterations(edit state: State, tenancy: Str, apartment: Str) {
       )
   }
 
+  claim only_adds_alterations(state, old state)
+
   rows = state.alterations.all().under(apartment).to_list()
   for done, ((_, id), alteration) in rows {
+    invariant only_adds_alterations(state, old state)
     invariant every (key, row) in rows[..done] {
       identical(state.starting_alterations.row((tenancy, key.1)), some(row))
     }
 
     state.starting_alterations.insert((tenancy, id), alteration)
+  }
+}
+
+spec fn only_adds_alterations(state: State, earlier: State) -> Bool {
+  every key: (Text, Text) {
+    earlier.starting_alterations.row(key) is none
+      or identical(state.starting_alterations.row(key), earlier.starting_alterations.row(key))
   }
 }
 

@@ -79,18 +79,42 @@ pub spec fn State.shows(self, apartment: Str, id: Str, found: Defects) -> Bool {
 fn starts_whole(before: State, after: State) -> Bool {
   after.tenancies.all_changes(before.tenancies, (id, _, now) => {
     apartment = now?.apartment else return true
-    has_fixtures = before.fixtures.all()
-      .under(apartment)
-      .keys()
-      .all(key => after.starting_fixtures.get((id, key.1)) == before.fixtures.get(key))
 
     // The alterations may be passed on in the same change, so these are read afterwards.
-    has_fixtures
-      and after.alterations.all()
-        .under(apartment)
-        .keys()
-        .all(key => after.starting_alterations.get((id, key.1)) == after.alterations.get(key))
+    starts_with_fixtures(before, after, id, apartment)
+      and starts_with_alterations(after, id, apartment)
   })
+}
+
+fn starts_with_fixtures(before: State, after: State, tenancy: Str, apartment: Str) -> Bool {
+  claim if every id: Text {
+    before.fixtures.row((apartment, id)) is none
+      or identical(after.starting_fixtures.row((tenancy, id)), before.fixtures.row((apartment, id)))
+  } {
+    result
+  }
+
+  before.fixtures.all()
+    .under(apartment)
+    .keys()
+    .all(key => after.starting_fixtures.get((tenancy, key.1)) == before.fixtures.get(key))
+}
+
+fn starts_with_alterations(state: State, tenancy: Str, apartment: Str) -> Bool {
+  claim if every id: Text {
+    state.alterations.row((apartment, id)) is none
+      or identical(
+        state.starting_alterations.row((tenancy, id)),
+        state.alterations.row((apartment, id)),
+      )
+  } {
+    result
+  }
+
+  state.alterations.all()
+    .under(apartment)
+    .keys()
+    .all(key => state.starting_alterations.get((tenancy, key.1)) == state.alterations.get(key))
 }
 
 fn record_stays(before: State, after: State) -> Bool {

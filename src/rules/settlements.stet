@@ -54,8 +54,18 @@ fn office_settles_all(before: State, after: State, role: Role) -> Bool {
     if was is not none { return true }
     role == :office
       and before.move_outs.get(tenancy)?.closed_at is not none
-      and before.charges.all().under(tenancy).keys().all(key => after.lines.has(key))
+      and has_every_line(before, after, tenancy)
   })
+}
+
+fn has_every_line(before: State, after: State, tenancy: Str) -> Bool {
+  claim if every id: Text {
+    before.charges.row((tenancy, id)) is none or after.lines.row((tenancy, id)) is not none
+  } {
+    result
+  }
+
+  before.charges.all().under(tenancy).keys().all(key => after.lines.has(key))
 }
 
 fn incoming_moves_in(before: State, after: State) -> Bool {
