@@ -10,7 +10,7 @@ import ./fixtures { DefectJson }
 import ./move_outs
 import ./pricing
 import ./records {
-  CanceledFindings, Charge, Decision, Defects, Kind, RoomReport, Split, Status, Tenancy,
+  CanceledFindings, Cents, Charge, Decision, Defects, Kind, Split, Status, Tenancy,
 }
 import ./standing
 import ./state { database, State }
@@ -53,7 +53,7 @@ fn close(caller: SignedIn<Text>, request: Request, tenancy: Str) -> Response {
 fn charge_for_damage(edit state: State, tenancy: Str, apartment: Str, moves_out_on: Date) {
   for (_, id) in state.fixtures.all().under(apartment).keys() {
     fixture = state.fixtures.get((apartment, id)) else panic("it was just listed")
-    found = report_of(state, tenancy, fixture.room).findings.get(id) else continue
+    found = reported_defects(state, tenancy, fixture.room, id) else continue
     earlier: Defects = if state.has_backed_out(tenancy) {
       found  // None of it can be theirs.
     } else {
@@ -76,7 +76,7 @@ fn charge_for_removals(edit state: State, tenancy: Str, row: Tenancy) {
   for (_, id) in state.alterations.all().under(row.apartment).keys() {
     alteration = state.alterations.get((row.apartment, id)) else panic("it was just listed")
     if alteration.responsible != :member(row.member) { continue }
-    assessed_cents = report_of(state, tenancy, alteration.room).removal_cents.get(id) else {
+    assessed_cents = reported_estimate(state, tenancy, alteration.room, id) else {
       missing = error.conflict("an alteration's removal has no estimate", code: "estimate_missing")
       fail error.with_field(missing, id)
     }
@@ -170,8 +170,15 @@ spec fn only_gains(state: State, earlier: State, apartment: Str) -> Bool {
   }
 }
 
-fn report_of(state: State, tenancy: Str, room: Str) -> RoomReport {
-  state.room_reports.get((tenancy, room)) else panic("every room has been recorded")
+// These two use `read`, since `get` would copy the room's whole report for each of its charges.
+fn reported_defects(state: State, tenancy: Str, room: Str, fixture: Str) -> Defects? {
+  state.room_reports.read((tenancy, room), report => report.findings.get(fixture))
+    else panic("every room has been recorded")
+}
+
+fn reported_estimate(state: State, tenancy: Str, room: Str, alteration: Str) -> Cents? {
+  state.room_reports.read((tenancy, room), report => report.removal_cents.get(alteration))
+    else panic("every room has been recorded")
 }
 
 pub data DamageJson is Json { defects: List<DefectJson>, split: Split }
