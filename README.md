@@ -117,9 +117,17 @@ characters, other names and notes 200, and reasons 2,000.
 
 ## What's proved
 
-These hold for every route, assuming that sign-in and the store's library work as they say. Those marked † also
-assume that only these routes have written the data. They're proved from an empty server on, and nothing
-checks the rows that an older build saved.
+These hold for every route, assuming that sign-in and the store's library work as they say, and that the store gives
+out ids in order. Those marked † also assume that only these routes have written the data. They're proved from an empty
+server on, and nothing checks the rows that an older build saved. Older builds also didn't save the day on which a
+tenancy was created, when an adoption fell through, or who found an alteration. Where one of those is missing, the part
+of a rule that needs it doesn't apply.
+
+A *spot* is one scratch, one burn or the like, and to *strike* something is to record that it's repaired or gone. The
+*closing* ends an inspection. A *canceled finding* is a defect from the reports of a move-out that was canceled.
+
+The proofs take what the office and the inspectors enter as true. They match damage by its fixture and its kind, so
+they don't stop a charge for old damage that's reported as another kind, or on a fixture that was entered again.
 
 **The record**
 - A defect's spots only leave an apartment's record when an inspector strikes that kind from that fixture, or
@@ -131,8 +139,8 @@ checks the rows that an older build saved.
 - The spots in a room report go on the member's starting record if it's saved on or before the move-in day, or
   while the move-out date is before that day.
 - A cancellation keeps every spot in its reports as a canceled finding. That only ends by going on the apartment's
-  record, when an inspector strikes its kind, or when the office retires the fixture. A closing leaves none
-  waiting, so the rest are on the record that the next starting record is taken from.
+  record, when an inspector strikes its kind, or when the office retires the fixture. A closing puts any that
+  are left on the apartment's record, which the next starting record is taken from.
 
 **Corrections**
 - Only the office changes a fixture's name, date, life or price on an apartment's record, and its room never changes.
@@ -145,8 +153,8 @@ checks the rows that an older build saved.
 
 **Notices**
 - Only a tenancy's member gives a notice, about a fixture that's on their starting record and isn't retired. None is
-  taken after their inspection is closed, or more than 14 days after both the move-in day and the day on which the
-  tenancy was created, if that was saved.
+  taken after their inspection is closed, or more than 14 days after the move-in day. If the tenancy was created after
+  that day, the 14 days count from its creation.
 - A notice is never removed or reworded. It's answered at most once, by an inspector who is at that moment neither
   that tenancy's member nor its incoming member.
 - Upholding a notice puts its spots on both records, and a fixture isn't retired while a notice about it is open. †
@@ -159,8 +167,9 @@ checks the rows that an older build saved.
 - A member whose move-out date is before their move-in date never moved in, and is assessed 0 for any fixture.
 - For anyone else, a charge for a fixture is exactly the new spots' share of its repairs, counted up to its
   replacement price, less the share that age has taken. Scuffs, fading and the spots on the member's starting
-  record cost nothing, and the charge is never more than the fixture was still worth on the move-out date. That goes
-  by the date, life and price that the apartment's record has at the closing.
+  record cost nothing.
+- That charge is never more than the fixture was still worth on the move-out date. Both rules go by the date, life and
+  price that the apartment's record has at the closing, so a correction before then can raise a charge as well as lower it.
 - A removal is only assessed against the member who's responsible for it.
 - Only the office sets the move-out date, and an inspection isn't closed before it. After the closing, the date,
   the time of the closing, the reports and the list of inspectors never change.
@@ -168,9 +177,9 @@ checks the rows that an older build saved.
 **Alterations**
 - Each alteration names exactly one responsible party, and only an inspector can strike it. The duty passes to a
   member only while their own consent stands, and to the cooperative only by an act of the office.
-- An alteration that someone else records doesn't start out as a member's if that's on or before their move-in
-  day, or while their move-out date is before their move-in date. Until their inspection is closed, it goes on
-  their starting record instead.
+- An alteration that someone else records on or before a member's move-in day doesn't start out as that member's. Nor
+  does one that's recorded while their move-out date is before their move-in date. If their inspection isn't closed
+  yet, it goes on their starting record instead.
 - Only an approved alteration can be adopted, and an approval isn't taken back.
 - The only consent that can stand is the incoming member's, and the duty only passes to them in the change that
   starts their tenancy. †
@@ -188,23 +197,24 @@ checks the rows that an older build saved.
 **Disputes and settlements**
 - Only the departing member answers a charge. An acceptance is final, and so is a decision.
 - The committee only decides a charge that's contested, or that has stood unanswered for 14 days in a row. They
-  count from the closing, and for a removal also from when an adoption of it last fell through. If that was under
-  an older build, its time wasn't saved, and they count from the closing alone.
+  count from the closing. For a removal, they start again whenever an adoption of it falls through.
 - A room's report and the closing come from an inspector, and a decision from a committee member, who is at that
-  moment neither the departing nor the incoming member. The same goes for whoever records or strikes a defect,
-  or strikes an alteration or a canceled finding. †
+  moment neither the departing nor the incoming member.
+- Whoever records or strikes a defect, or strikes an alteration or a canceled finding, is an inspector who's neither the
+  apartment's current member nor its incoming one. After a handover, that no longer bars the member who left, even
+  while their own charges are in dispute. †
 - A dispute isn't decided by anyone who reported a room of that move-out, closed it, or added an alteration or
   a defect to the member's record while it was open. A move-out that's canceled doesn't count toward a later one.
 - Nor is it decided by anyone who answered one of the member's notices while the move-out was open. †
 - A charge isn't decided by anyone who has rented that apartment since, or who rejected one of that tenancy's notices
-  about its fixture. Which tenancy came later is told by their ids, which the store gives out in order.
-- An alteration's charge isn't decided by the inspector who recorded it, however long ago, unless an older build
-  saved it without its finder.
+  about its fixture.
+- An alteration's charge isn't decided by the inspector who recorded it, however long ago.
 - A settlement has a line for every charge, and can't be made while one is open. A line is 0 if it's for removing
   an alteration that's gone, stays or is adopted. After a handover, that's as it was noted then, or as the office has
   waived it since. Otherwise a line is just what the member accepted or the committee decided, or 0 if nothing was
   assessed. It's never more than was assessed.
-- The reply shows those lines and their sum. A settlement, its charges and its move-out never change.
+- The reply shows each line's status, what's owed for it, and the total.
+- A settlement, its charges and its move-out never change.
 - A settlement without a handover starts the incoming member's tenancy, and an apartment has at most one that's
   neither handed over nor settled. †
 
@@ -217,8 +227,11 @@ alterations and `/disputes`. It's also proved that a post shows an incoming memb
 member's charges, answers, decisions or settled amounts on those routes, apart from `/disputes`.
 
 The proof trusts each handler to pass the real caller, and says nothing of timing, writes or a route that's added
-later. Findings and estimates aren't secret from the next member, since they go on the starting record and the
-repair list, so that member can work out what was assessed.
+later. That leaves out retries: staff who repeat a write with its `idempotency-key` get the charges in its first reply
+again, even if they've since been named as the incoming member.
+
+Findings and estimates aren't secret from the next member, since they go on the starting record and the repair list, so
+that member can work out what was assessed.
 
 Every change is also checked at run time against the rules in src/rules.stet, whoever saved the older rows. The
 facts in src/rules/valid.stet, and the one about a charge's status in src/rules/handovers.stet, are only proved.
@@ -237,7 +250,8 @@ facts in src/rules/valid.stet, and the one about a charge's status in src/rules/
 - That `may_stay` after a handover does waive the charge, and that the handover leaves the member's move-ins.
 - That the committee may decide once the 14 days are over, and that the list of disputes follows them.
 - The repair list and its estimates, that the office can call off a removal on it, and what the replies show, such
-  as `answer_by`, apart from a settlement's amounts.
+  as `answer_by`, apart from what a settlement says is owed.
+- That a fixture that was installed after the move-out date costs nothing.
 - That every room can be named in a path.
 - That an old fixture can't be added after the move-in day, and which German date it is.
 - That members' writes give away nothing of another's charges, and that no write copies a charge to where
