@@ -64,3 +64,57 @@ Each of these was seen, and none is counted as a bug. The parquet is the one abo
 Two sizes that README.md's limits allow get 413, though no real apartment would reach them. One is a report with all nine
 kinds on 500 fixtures, each with a note of 200 umlauts written as `\u00e4`. The other is the 16th different report of that
 many defects, with notes of 200 four-byte characters, up to the move-in day.
+
+## 2027-01-09, a second look, at 94b06e8
+
+No new bug was found. The code hasn't changed since the review above, so its bug and its gaps are still open.
+
+### What was tried
+This looked where that review didn't. The clock was moved in scenes that aren't committed. The rest was on the built server.
+- The last day for a notice, the move-in day and the move-out day, on both sides of German midnight. The 14 days to
+  answer, across the start of summer time, a handover and a restart. A restart with the clock set back two days.
+- Odd account names, a change of password, a logout, one `idempotency-key` from two callers, and restarts with other
+  office settings. Ids from another apartment or tenancy, empty reports, and made-up or misplaced page cursors.
+- 3,000 apartments with four tenancies each, where the paged disputes and notices were exactly those entered, before and
+  after a kill. Six apartments of 500 fixtures at once, through three move-outs each, where no closing, handover or
+  settlement took over 0.3 s.
+- 300 rounds of each of four races: an acceptance against a decision, a consent against a new incoming member, a closing
+  against a cancellation and a notice, and three lettings of one apartment.
+- Stops and kills while busy, and a data folder that's reached through a link, copied, moved or replaced while in use.
+  Every settlement that had been confirmed was still there. While the folder is moved or replaced, writes get 503.
+
+### For the owner to decide
+Each of these was seen, and none is counted as a bug, since NOTES.md or README.md allows it or an owner could want it.
+Unless it says otherwise, the parquet and Ann's dates are those above.
+1. **Adding a missing estimate can erase a room's findings, and the next member then pays for them.** A burn at 40000 is
+   reported, and the closing gets 409 `estimate_missing` for Ann's shelf. The inspector sends the room again with only
+   `removals`, and gets 204. A second report replaces the first, so the burn is now on no record. Ann isn't charged for it,
+   and Bo is assessed 10000. (Here she leaves on 2024-03-01, and he a year later.) Should `findings` be required?
+2. **Two members can together pay more for a repair than it costs.** With parquet that's new on 2023-01-01, Ann leaves
+   a burn at 240000 a year later, and is settled for 228000. It isn't repaired. A year after that Bo leaves two burns,
+   still at 240000, and is settled for 108000. That's 336000 for one job of 240000, which his burn made no dearer.
+3. **All spots of a kind count the same, so a member pays toward a large old one.** The starting record has one hole at
+   100000. Ann adds a small one, and the report has two at 101000. She's assessed 12625, where hers alone would cost 250.
+4. **A count that's meant as "one more" is accepted, and excuses nothing.** With three scratches on her starting record,
+   Ann gives notice of one more, with a `count` of 1. It's upheld, yet four at 40000 still cost her 2500. Likewise, an
+   inspector records a burn "by window" at 40000 and then one "by door" at 1000. The record has one burn, and the repair
+   list only 1000. Should a notice be refused if its count is no higher than the record's?
+5. **A typo in a tenancy's dates can't always be put right.** With 2021 typed for the move-out in 2025, a burn at 40000 is
+   assessed 18000 in place of 10000, and after the closing the date gets 409. A move-in date can never be changed. With 2026
+   typed for 2020, even ending that tenancy doesn't help, since a new one from 2020 gets 400.
+6. **A member who never moved in is charged if the office is late in recording that.** Bo's move-in day was yesterday,
+   2027-01-08. A move-out before that day gets 400. With that day itself, a burn at 40000 that's found today costs him 6166.
+7. **An alteration that's found after the closing can never get on the repair list.** An unsafe loft bed that's recorded
+   before the settlement is the cooperative's and `may_stay`, though the office never agreed. Its `refused` gets 409.
+8. **The cooperative isn't paid for a removal that it does early.** Ann accepts 7000 for her shelf. If it's taken out and
+   struck before any handover or settlement, she owes 0, whoever did the work. Struck after a handover, it's still owed.
+9. **The member before may decide the next one's dispute.** Ann contests a burn, saying that Kai, who lived there before
+   her, made it. Kai is on the committee, and his decision of the full 10000 gets 200.
+10. **A departing member can hold up the closing.** Each alteration that Ann declares after the room's report, even past
+    her move-out date, makes the closing get 409 until the inspector reports that room again.
+11. **`depreciation_cents` also holds the part of an estimate that's above the fixture's price.** A fixture at 10000
+    that's installed on the move-out day, with a burn at 40000, shows 30000 of depreciation. The charge of 10000 is right.
+12. **An office account can't be shut out.** A restart with a new `OFFICE_PASSWORD` doesn't change the password. One with
+    a new `OFFICE_NAME` adds a second office, and the first keeps its session and can still read everyone's charges.
+13. **A stranger can sign up under a name that looks like a member's,** such as "ann" with a Cyrillic first letter.
+    `GET /members` shows both, and the office has nothing else to tell by when it lets an apartment or gives a post.
