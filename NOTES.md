@@ -1,14 +1,7 @@
 # Notes
 
 ## Open questions about the spec
-- May a correction take the mistyped values off the resident's starting record? For now it doesn't, since rule 6 says
-  that the record never loses anything. It shows the corrected values, and keeps the others as `earlier_values`.
-- Should a correction be allowed to raise what the resident will be charged? For now it is, even during their
-  move-out, since a typo can go either way. Rule 2 then rests on the office's word. The member can see the earlier
-  values if the fixture is on their starting record, and contest the charge.
-- Should a fixture that was entered after a move-in be correctable to a date before it? For now it is, though entering
-  it with that date is refused, since the member would otherwise pay for value that it had lost. It then joins their
-  starting record with no defects, even if it's too late for a notice.
+None.
 
 ## Rules that must always hold
 1. I'm not charged for damage that was recorded before I moved in, or for normal wear.
@@ -75,8 +68,12 @@
 - The office may correct a fixture's name, date, life and price at any time until it's retired, but not its room.
   It stays the same fixture, and an inspection that's closed afterwards is priced with the corrected values.
 - A correction reaches the resident's starting record from the day that their tenancy is created until their
-  inspection is closed. That record keeps each set of values that a correction replaced, once, oldest first. A fixture
-  that isn't on it joins it if the corrected date is before the move-in day.
+  inspection is closed. It never takes the mistyped values off that record, which keeps each set that a correction
+  replaced as `earlier_values`, once, oldest first.
+- A correction may raise what the resident will be charged, even during their move-out, so rule 2 rests on the office's
+  word. The member can see the earlier values if the fixture is on their starting record, and contest the charge.
+- A fixture that was entered after a move-in may be corrected to a date before it, though entering it with that date is
+  refused. It then joins the resident's starting record with no defects, even if it's too late for a notice.
 - A correction changes no other starting record, no charge that's been assessed, and no handover's or settlement's
   repair list. A member who was assessed with a typo has to contest the charge, and the committee can lower it.
 - A fixture can't be retired while an open inspection has findings on it. After a member's move-in day, none can be
