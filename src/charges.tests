@@ -211,3 +211,54 @@ test "damage that's reported before one member moves in isn't charged to the mem
     expect cems.close().int_at("charges.0.assessed_cents") == 0
   })
 }
+
+// Closes the inspection of a studio with these defects in its floor. Returns the charge, the
+// earlier damage and the depreciation.
+fn split_of(case: Case, moves_out_on: Str, found: [scene.SentDefect]) -> (Int, Int, Int) {
+  _ = case.schedule(moves_out_on)
+  _ = case.inspect("hall", [finding(case.home.floor, found)])
+  closed = case.close()
+  (
+    closed.int_at("charges.0.assessed_cents"),
+    closed.int_at("charges.0.damage.split.earlier_damage_cents"),
+    closed.int_at("charges.0.damage.split.depreciation_cents"),
+  )
+}
+
+test "a new hole costs no more than the estimate has risen, even if the old one was repaired" {
+  with_server(() => {
+    home = scene.studio(laid_on: "2010-03-01")
+    (recorded, reported, expected) = each(
+      (100_000, 101_000, (250, 100_000, 750)),
+      (100_000, 90_000, (0, 90_000, 0)),
+      (5_000, 101_000, (12_625, 50_500, 37_875)),
+    )
+
+    _ = home.record_defect(home.floor, "hole", 1, recorded)
+    anns = home.tenancy_of(home.ann)
+    if each(false, true) { expect home.strike(home.floor, "hole").status() == 204 }
+    expect split_of(anns, "2025-03-01", [defect("hole", 2, reported)]) == expected
+  })
+}
+
+test "an estimate that has fallen takes nothing off another kind of damage" {
+  with_server(() => {
+    home = scene.studio(laid_on: "2010-03-01")
+    _ = home.record_defect(home.floor, "hole", 1, 100_000)
+    _ = home.record_defect(home.floor, "scratch", 3, 0)
+    found = [defect("hole", 2, 90_000), defect("scratch", 4, 40_000)]
+    expect split_of(home.tenancy_of(home.ann), "2025-03-01", found) == (2_500, 120_000, 7_500)
+  })
+}
+
+test "two members in turn don't pay more for one repair than it costs" {
+  with_server(() => {
+    home = scene.studio(laid_on: "2023-01-01")
+    anns = home.tenancy_of(home.ann, since: "2023-01-01")
+    expect split_of(anns, "2024-01-01", [defect("burn", 1, 240_000)]).0 == 228_000
+    _ = anns.accept(home.ann, home.floor)
+    _ = anns.name_incoming(home.bo, "2024-01-02")
+    burns = defect("burn", 2, each(240_000, 300_000))
+    expect split_of(anns.successor(), "2025-01-01", [burns]).0 == 0
+  })
+}

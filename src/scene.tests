@@ -98,8 +98,8 @@ pub fn Home.correct(self, fixture: Str, values: Str) -> Reply {
   @office.put("{@path}/fixtures/{fixture}", values)
 }
 
-pub fn Home.record_defect(self, fixture: Str, kind: Str, count: Int) -> Reply {
-  body = json.object().put("kind", kind).put("count", count).put("repair_cents", 3_000)
+pub fn Home.record_defect(self, fixture: Str, kind: Str, count: Int, cents: Int = 3_000) -> Reply {
+  body = json.object().put("kind", kind).put("count", count).put("repair_cents", cents)
   @ines.post("{@path}/fixtures/{fixture}/defects", body.finish())
 }
 
