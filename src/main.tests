@@ -130,17 +130,23 @@ data Stay {
 
 type Stays = List<Stay> where 1 <= it.size <= 4
 
+// A record has a count and an estimate. A report of fewer spots can only raise the estimate.
+fn recorded_again(known: (Int, Int), spots: Int, estimate: Int) -> (Int, Int) {
+  if spots >= known.0 { (spots, estimate) } else { (known.0, max(known.1, estimate)) }
+}
+
 fn floor_charge(
   floor: Floor,
-  on_record: Map<Mark, Int>,
+  on_record: Map<Mark, (Int, Int)>,
   seen: Map<Mark, (Spots, Euros)>,
   year: Int,
 ) -> Int {
   var cents = 0
   for mark, (spots, euros) in seen {
-    new_spots = spots - (on_record.get(mark) else 0)
-    if mark != :scuff and new_spots > 0 {
-      cents += min(euros, floor.euros) * 100 * new_spots / spots
+    (old_spots, old_euros) = on_record.get(mark) else (0, 0)
+    rise = min(euros, floor.euros) - min(old_euros, floor.euros)
+    if mark != :scuff and spots > old_spots and rise > 0 {
+      cents += min(min(euros, floor.euros) * 100 * (spots - old_spots) / spots, rise * 100)
     }
   }
 
@@ -189,7 +195,8 @@ test "successive tenancies agree with a plain model" (stays: Stays) {
   with_server(() => {
     home = scene.home()
     var tenancy = created(home.let_to(home.ann, "2013-03-01")), year = 2013
-    var on_record = Map<Mark, Int>(), owned = List<Text>(), cooperatives = 0, floor = Floor {}
+    var on_record = Map<Mark, (Int, Int)>(), floor = Floor {}
+    var owned = List<Text>(), cooperatives = 0
     for turn, stay in stays {
       (member, next) = if turn % 2 == 0 { (home.ann, home.bo) } else { (home.bo, home.ann) }
       case = Case { home, path: "/tenancies/{tenancy}" }
@@ -218,7 +225,10 @@ test "successive tenancies agree with a plain model" (stays: Stays) {
         }
       }
 
-      for mark, (spots, _) in stay.seen { on_record[mark] = max(spots, on_record.get(mark) else 0) }
+      for mark, (spots, euros) in stay.seen {
+        on_record[mark] = recorded_again(on_record.get(mark) else (0, 0), spots, euros)
+      }
+
       if stay.is_repaired and on_record.swap_remove(:burn) is not none {
         expect home.ines.delete("{home.path}/fixtures/{home.floor}/defects/burn").status() == 204
       }
@@ -278,7 +288,7 @@ test "the days around a move-in agree with a plain model" (
     case = Case { home, path: "/tenancies/{created(home.let_to(home.bo, "2027-03-03"))}" }
     scenarios.wait(24h * (first_day - 1), jumps: 1)
     var today: Int = first_day, move_out: Int? = none, owned = List<Text>(), cooperatives = 0
-    var excused_burns = 0, reported_burns = 0, canceled_burns = 0
+    var excused = (0, 0), reported_burns = 0, canceled_burns = 0
     for event in [Event.move_out_is_set(first_move_out)] + events {
       is_early = today <= move_in_day or (move_out else last_day) < move_in_day
       match event {
@@ -299,11 +309,11 @@ test "the days around a move-in agree with a plain model" (
         :room_is_reported(burns) => if move_out is not none {
           _ = case.inspect("hall", [finding(home.floor, [defect("burn", burns, 20_000)])])
           reported_burns = burns
-          if is_early { excused_burns = max(excused_burns, burns) }
+          if is_early { excused = recorded_again(excused, burns, 20_000) }
         }
         :defect_is_recorded(burns) => {
-          _ = home.record_defect(home.floor, "burn", burns)
-          excused_burns = max(excused_burns, burns)
+          _ = home.record_defect(home.floor, "burn", burns, 3_000)
+          excused = recorded_again(excused, burns, 3_000)
         }
         :alteration_is_found => {
           id = created(home.declare(home.ines, "hall", "Loft bed"))
@@ -315,14 +325,16 @@ test "the days around a move-in agree with a plain model" (
 
     scenarios.wait(24h * (last_day - today), jumps: 1)
     if move_out is none { _ = case.schedule("2027-03-0{last_day}") }
-    floor = finding(home.floor, [defect("burn", last_burns, 20_000)])
+    floor = finding(home.floor, [defect("burn", last_burns, 40_000)])
     _ = case.inspect("hall", [floor], owned.map(id => estimate(id, 7_000)))
     closed = case.close()
 
     // The floor has 179 of its 240 months left.
     has_moved_in = (move_out else last_day) >= move_in_day
+    (excused_burns, excused_cents) = excused
     new_burns = if has_moved_in { max(last_burns - excused_burns, 0) } else { 0 }
-    expect closed.int_at("charges.0.assessed_cents") == 20_000 * new_burns / last_burns * 179 / 240
+    new_cents = min(40_000 * new_burns / last_burns, 40_000 - excused_cents)
+    expect closed.int_at("charges.0.assessed_cents") == new_cents * 179 / 240
     expect closed.int_at("charges.size") == 1 + owned.size
     for at, id in owned { expect closed.text_at("charges.{at + 1}.id") == id }
     expect case.starting_record().int_at("alterations.size") == cooperatives

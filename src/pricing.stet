@@ -11,6 +11,13 @@ pub fn split(fixture: Fixture, earlier: Defects, found: Defects, moves_out_on: D
     result.charge_cents == 0
   }
 
+  // Nobody pays toward a repair that was already needed. That's shown as earlier damage.
+  claim result.charge_cents
+    <= Kind.all.sum(kind => max(damage_cents(found, kind) - damage_cents(earlier, kind), 0))
+
+  claim result.earlier_damage_cents
+    >= Kind.all.sum(kind => min(damage_cents(found, kind), damage_cents(earlier, kind)))
+
   // Nobody pays more than the fixture was still worth.
   claim result.life_months == fixture.life_years * 12
   claim result.months_left == months_left(fixture, moves_out_on)
@@ -73,6 +80,10 @@ fn share(cents: Cents, part: Int, whole: Int) -> Cents {
   claim result == cents * part / whole and result <= cents
 
   cents * part / whole
+}
+
+spec fn damage_cents(defects: Defects, kind: Kind) -> Int {
+  if kind.is_wear { 0 } else { defects.get(kind)?.repair_cents else 0 }
 }
 
 spec fn new_spots(earlier: Defects, kind: Kind, defect: Defect) -> Int {
