@@ -25,13 +25,18 @@ None.
     that I can read.
 15. Only the office corrects a fixture.
 16. A correction neither adds nor takes away a defect, a canceled finding or a notice.
+17. I never pay more for a kind of damage than its estimate has risen above my starting record's.
 
 ## Other rules
 - Damage is recognized as the same as before by its fixture and its kind, with a count of spots. If three
   scratches were on record and four are found, a quarter of the repair is new. An inspector who calls an
   old scratch a crack gets past that, and the member has to contest it.
+- For each kind, that share is never more than the estimate has risen: the report's, less the one in the fixture's
+  `defects` on the starting record at the closing, and at least 0. Both count only up to the fixture's price, and age
+  comes off afterwards. An estimate that was replaced, and is now among `other_entries`, doesn't count.
+- A kind's part of `earlier_damage_cents` is the old spots' share, but at least the lower of those two estimates.
 - A repair after move-in doesn't take damage off the member's starting record. That record never loses
-  anything, so the member isn't charged for as many spots of that kind again.
+  anything, so the member isn't charged for as many spots of that kind again, nor for that estimate.
 - A fixture loses value in a straight line, month by month, from its installation to the end of its
   expected life. The same share comes off a repair.
 - The departing member is charged for removing an alteration that nobody adopts. By handing over or settling,

@@ -168,7 +168,9 @@ they don't stop a charge for old damage that's reported as another kind, or on a
 - For anyone else, a charge for a fixture is exactly the new spots' share of its repairs, counted up to its
   replacement price, less the share that age has taken. Scuffs, fading and the spots on the member's starting
   record cost nothing.
-- That charge is never more than the fixture was still worth on the move-out date. Both rules go by the date, life and
+- No kind of damage adds more to that than its estimate has risen above the one in the starting record's `defects`
+  at the closing. The earlier damage that's shown is at least the lower of the two, added up over the kinds.
+- That charge is never more than the fixture was still worth on the move-out date. These rules go by the date, life and
   price that the apartment's record has at the closing, so a correction before then can raise a charge as well as lower it.
 - A removal is only assessed against the member who's responsible for it.
 - Only the office sets the move-out date, and an inspection isn't closed before it. After the closing, the date,

@@ -12,9 +12,7 @@ pub fn split(fixture: Fixture, earlier: Defects, found: Defects, moves_out_on: D
   }
 
   // Nobody pays toward a repair that was already needed. That's shown as earlier damage.
-  claim result.charge_cents
-    <= Kind.all.sum(kind => max(damage_cents(found, kind) - damage_cents(earlier, kind), 0))
-
+  claim result.charge_cents <= Kind.all.sum(kind => rise(earlier, found, kind))
   claim result.earlier_damage_cents
     >= Kind.all.sum(kind => min(damage_cents(found, kind), damage_cents(earlier, kind)))
 
@@ -23,7 +21,8 @@ pub fn split(fixture: Fixture, earlier: Defects, found: Defects, moves_out_on: D
   claim result.months_left == months_left(fixture, moves_out_on)
   claim result.charge_cents * result.life_months <= fixture.replacement_cents * result.months_left
 
-  // The charge is the new spots' share of each repair, less the share that age has taken.
+  // The charge is the new spots' share of each repair, up to the rise in its estimate, less the
+  // share that age has taken.
   claim result.charge_cents
     == min(
       Kind.all.sum(kind => new_share(earlier, found, kind, fixture.replacement_cents)),
@@ -45,6 +44,9 @@ pub fn split(fixture: Fixture, earlier: Defects, found: Defects, moves_out_on: D
     invariant repair == Kind.all[..done].sum(seen => found.get(seen)?.repair_cents else 0)
     invariant new_damage == Kind.all[..done].sum(seen => new_share(earlier, found, seen, limit))
     invariant 0 <= new_damage <= repair - wear - earlier_damage
+    invariant new_damage <= Kind.all[..done].sum(seen => rise(earlier, found, seen))
+    invariant earlier_damage
+      >= Kind.all[..done].sum(seen => min(damage_cents(found, seen), damage_cents(earlier, seen)))
 
     defect = found.get(kind) else continue
     repair += defect.repair_cents
@@ -54,11 +56,12 @@ pub fn split(fixture: Fixture, earlier: Defects, found: Defects, moves_out_on: D
     }
 
     added = max(defect.count - (earlier.get(kind)?.count else 0), 0)
-    earlier_damage += defect.repair_cents - share(defect.repair_cents, added, defect.count)
+    (cents, recorded) = (defect.repair_cents, earlier.get(kind)?.repair_cents else 0)
+    earlier_damage += cents - added_cost(cents, recorded, added, defect.count)
 
-    // The estimate is limited before it's shared out. Otherwise one new spot on a fixture that was
-    // already ruined could cost the member the whole fixture.
-    new_damage += share(min(defect.repair_cents, limit), added, defect.count)
+    // The estimates are limited first. Otherwise one new spot on a fixture that was already ruined
+    // could cost the member the whole fixture.
+    new_damage += added_cost(min(cents, limit), min(recorded, limit), added, defect.count)
   }
 
   life_months = fixture.life_years * 12
@@ -75,6 +78,13 @@ pub fn split(fixture: Fixture, earlier: Defects, found: Defects, moves_out_on: D
   }
 }
 
+// What `added` of `count` spots have cost, where the estimate has gone from `recorded` to `cents`.
+fn added_cost(cents: Cents, recorded: Cents, added: Int, count: Int) -> Cents {
+  require 0 <= added <= count and count > 0
+
+  min(share(cents, added, count), max(cents - recorded, 0))
+}
+
 fn share(cents: Cents, part: Int, whole: Int) -> Cents {
   require 0 <= part <= whole and whole > 0
   claim result == cents * part / whole and result <= cents
@@ -86,6 +96,10 @@ spec fn damage_cents(defects: Defects, kind: Kind) -> Int {
   if kind.is_wear { 0 } else { defects.get(kind)?.repair_cents else 0 }
 }
 
+spec fn rise(earlier: Defects, found: Defects, kind: Kind) -> Int {
+  max(damage_cents(found, kind) - damage_cents(earlier, kind), 0)
+}
+
 spec fn new_spots(earlier: Defects, kind: Kind, defect: Defect) -> Int {
   if kind.is_wear { return 0 }
   match earlier.get(kind) {
@@ -94,10 +108,12 @@ spec fn new_spots(earlier: Defects, kind: Kind, defect: Defect) -> Int {
   }
 }
 
-// The new spots' share of one kind's repair, whose estimate counts up to `limit`.
+// The new spots' share of one kind's repair, whose estimates count up to `limit`.
 spec fn new_share(earlier: Defects, found: Defects, kind: Kind, limit: Int) -> Int {
   defect = found.get(kind) else return 0
-  min(defect.repair_cents, limit) * new_spots(earlier, kind, defect) / defect.count
+  estimate = min(defect.repair_cents, limit)
+  recorded = min(damage_cents(earlier, kind), limit)
+  min(estimate * new_spots(earlier, kind, defect) / defect.count, max(estimate - recorded, 0))
 }
 
 // The whole months of a fixture's expected life that are left on a day. One that hadn't been
