@@ -35,6 +35,30 @@ test "a room's second report replaces its first, and the member can read it" {
   })
 }
 
+test "sending only a missing estimate doesn't erase the room's findings" {
+  with_server(() => {
+    home = scene.studio(laid_on: "2010-03-01")
+    case = home.tenancy_of(home.ann)
+    shelf = [estimate(created(home.declare(home.ann, "hall", "Shelf")), 7_000)]
+    burn = [finding(home.floor, [defect("burn", 1, 40_000)])]
+    hall = "{case.path}/move-out/rooms/hall"
+    _ = case.schedule("2025-03-01")
+    expect home.ines.put(hall, json.object().put("findings", burn).finish()).status() == 204
+    expect scene.is_conflict(case.close(), "estimate_missing")
+
+    for body in [json.object().put("removals", shelf).finish(), `{}`] {
+      refused = home.ines.put(hall, body)
+      expect refused.status() == 400 and refused.text_at("field") == "findings"
+    }
+
+    expect home.ines.get(hall).text_at("findings.0.defects.0.kind") == "burn"
+    expect case.inspect("hall", burn, shelf).status() == 204
+    closed = case.close()
+    expect closed.int_at("charges.0.assessed_cents") == 10_000
+    expect closed.int_at("charges.1.assessed_cents") == 7_000
+  })
+}
+
 test "a report covers its own room, and lists nothing twice" {
   with_server(() => {
     home = scene.home()
