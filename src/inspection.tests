@@ -59,6 +59,55 @@ test "sending only a missing estimate doesn't erase the room's findings" {
   })
 }
 
+type Burns = Int where 0 <= it <= 3
+type SentFindings = left_out | null | listed(Burns)
+type SentRemovals = left_out | empty | listed
+type SentReports = List<(SentFindings, SentRemovals)> where 1 <= it.size <= 6
+
+fn report_body(floor: Str, shelf: Str, findings: SentFindings, removals: SentRemovals) -> Text {
+  var fields = List<Text>()
+  match findings {
+    :left_out => {}
+    :null => fields.push(`"findings":null`)
+    :listed(0) => fields.push(`"findings":[]`)
+    :listed(burns) => {
+      fields.push("\"findings\":[{json.encode(finding(floor, [defect("burn", burns, 900)]))}]")
+    }
+  }
+
+  match removals {
+    :left_out => {}
+    :empty => fields.push(`"removals":[]`)
+    :listed => fields.push("\"removals\":[{json.encode(estimate(shelf, 7_000))}]")
+  }
+
+  "\{{fields.join(",")}}"
+}
+
+test "a room has the last report that listed its findings" (reports: SentReports) {
+  with_server(() => {
+    home = scene.studio()
+    case = home.move_out_of(home.ann)
+    shelf = created(home.declare(home.ann, "hall", "Shelf"))
+    hall = "{case.path}/move-out/rooms/hall"
+    for (findings, removals) in reports {
+      before = home.ann.get(hall).body
+      reply = home.ines.put(hall, report_body(home.floor, shelf, findings, removals))
+      saved = home.ann.get(hall)
+      :listed(burns) = findings else {
+        expect reply.status() == 400 and reply.text_at("field") == "findings"
+        expect saved.body == before
+        continue
+      }
+
+      expect reply.status() == 204
+      expect saved.int_at("findings.size") == min(burns, 1)
+      if burns > 0 { expect saved.int_at("findings.0.defects.0.count") == burns }
+      expect saved.int_at("removals.size") == if removals == :listed { 1 } else { 0 }
+    }
+  })
+}
+
 test "a report covers its own room, and lists nothing twice" {
   with_server(() => {
     home = scene.home()
