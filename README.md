@@ -93,7 +93,7 @@ who move in after that member can't read the charges or the settlement, or decid
 | `POST /notices/:notice/reject` | inspector | `reason` |
 | `GET`, `PUT`, `DELETE /move-out` | office | `moves_out_on`. Canceling keeps the reports' findings, for the apartment's record at the next closing |
 | `PUT`, `DELETE /incoming` | office | `member`, `moves_in_on` |
-| `GET`, `PUT /move-out/rooms/:room` | inspector | `findings`: each a `fixture` and its `defects`. `removals`: each an `alteration` and its `removal_cents`. A second report replaces the first |
+| `GET`, `PUT /move-out/rooms/:room` | inspector | `findings`, which is needed, and is `[]` if nothing was found: each a `fixture` and its `defects`. Optional `removals`: each an `alteration` and its `removal_cents`. A second report replaces the first, so send both lists again |
 | `POST /move-out/close` | inspector | Assesses the charges. Every room needs a report, each of the member's alterations an estimate, and each notice an answer |
 | `GET /charges` | | A charge has the id of its fixture or alteration. An unanswered one has its own `answer_by`, from which the committee may decide it. The move-out's `answer_by` is always that of the closing |
 | `POST /charges/:charge/accept` | its member | |
@@ -242,6 +242,7 @@ facts in src/rules/valid.stet, and the one about a charge's status in src/rules/
 
 - That a route saves what it was sent, such as a room's findings, a defect, a correction, a decision's amount or the
   withdrawal of a consent, and that it accepts a valid request.
+- That a report without `findings` is refused, and changes nothing.
 - That a correction can't have a date in the future, and that one with the same values changes nothing.
 - That a closing leaves no finding or alteration without a charge, and needs a report of every room.
 - That canceled findings stay off the resident's starting record, and so out of their charges, and off the repair

@@ -47,7 +47,7 @@ test "each route lets in just those who are meant to use it" {
       ("office", "PUT", "{shelf}/approval", `{"approval":"approved"}`),
       ("office", "PUT", "{tenancy}/move-out", `{"moves_out_on":"2027-03-01"}`),
       ("office", "DELETE", "{tenancy}/move-out", ""),
-      ("ines", "PUT", "{tenancy}/move-out/rooms/hall", `{}`),
+      ("ines", "PUT", "{tenancy}/move-out/rooms/hall", `{"findings":[]}`),
       ("ines", "POST", "{tenancy}/move-out/close", ""),
       ("bo", "PUT", "{tenancy}/adoptions/{case.shelf}", ""),
       ("bo", "DELETE", "{tenancy}/adoptions/{case.shelf}", ""),

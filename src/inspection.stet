@@ -22,7 +22,10 @@ pub fn add_routes(edit router: http.Router<Text>) {
 
 pub data Finding is Json { fixture: Text, defects: List<DefectJson> }
 pub data Estimate is Json { alteration: Text, removal_cents: Cents }
-pub data Report is Json { findings: List<Finding> = [], removals: List<Estimate> = [] }
+
+// `findings` has no default, or leaving it out would erase the room's. A missing estimate holds up
+// the closing, so `removals` can't be lost in that way.
+pub data Report is Json { findings: List<Finding>, removals: List<Estimate> = [] }
 
 // The inspector records all that they see, old or new. A second report replaces the first.
 fn record_room(

@@ -159,7 +159,8 @@ test "the office can add a room just if a path can reach it" {
         if room.starts_with(".") or room.is_blank() { continue }
 
         // The route itself turns the office away, so a 403 shows that the path got that far.
-        report = office.put("/tenancies/any/move-out/rooms/{room.percent_encode()}", `{}`)
+        path = "/tenancies/any/move-out/rooms/{room.percent_encode()}"
+        report = office.put(path, `{"findings":[]}`)
         body = json.object().put("address", "Lindenweg 5").put("rooms", [room]).finish()
         outcome = (office.post("/apartments", body).status(), report.status())
         expect outcome == (201, 403) or outcome == (400, 400)

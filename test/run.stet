@@ -79,7 +79,7 @@ fn worst_report(fixtures: [Text], alterations: [Text]) -> Text {
 // Reports the first room, finds nothing in the others, and returns the charges.
 fn inspect(inspector: Person, tenancy: Str, rooms: [Text], first_report: Str) -> json.Doc {
   for at, room in rooms {
-    report = if at == 0 { first_report } else { "\{}" }
+    report = if at == 0 { first_report } else { `{"findings":[]}` }
     _ = inspector.send("PUT", "/tenancies/{tenancy}/move-out/rooms/{room}", report)
   }
 
