@@ -1,7 +1,9 @@
 import tasks
 import time
 import server/scenarios { Reply, day, wait }
-import ./scene { Case, created, defect, estimate, finding, give_post, id_of, with_server }
+import ./scene {
+  Case, created, defect, estimate, finding, give_post, id_of, is_conflict, with_server,
+}
 
 with scenarios
 
@@ -37,6 +39,36 @@ test "the committee decides a contested charge once, and can't raise it" {
     decided = home.ann.get("{case.path}/charges")
     expect decided.text_at("charges.0.objection") == "It wasn't me."
     expect decided.text_at("charges.0.decision.by") == id_of(home.kai)
+  })
+}
+
+test "the committee can put right a typo that's found after the member accepts, until it's settled" {
+  with_server(() => {
+    home = scene.studio(laid_on: "2019-03-01")
+    case = home.tenancy_of(home.ann)
+    _ = case.schedule("2025-03-01")
+    _ = case.inspect("hall", [finding(home.floor, [defect("scratch", 1, 10_000)])])
+    _ = case.close()
+    expect case.accept(home.ann, home.floor).int_at("owed_cents") == 7_000
+    expect home.correct(home.floor, scene.fixture_values("Parquet", "2010-03-01")).status() == 200
+
+    expect home.kai.get("/disputes").int_at("disputes.size") == 0
+    expect is_conflict(case.contest(home.ann, home.floor), "already_final")
+    give_post(home.office, home.ines, "committee")
+    expect case.decide(home.ines, home.floor, 2_500).status() == 403
+
+    is_settled_first = each(false, true)
+    if is_settled_first {
+      expect case.settle().int_at("total_cents") == 7_000
+      expect is_conflict(case.decide(home.kai, home.floor, 2_500), "wrong_stage")
+      return
+    }
+
+    expect case.decide(home.kai, home.floor, 7_001).status() == 400
+    decided = case.decide(home.kai, home.floor, 2_500)
+    expect decided.status() == 200 and decided.text_at("status") == "decided"
+    expect is_conflict(case.decide(home.kai, home.floor, 0), "not_disputed")
+    expect case.settle().int_at("total_cents") == 2_500
   })
 }
 
