@@ -211,6 +211,66 @@ test "an unanswered removal is in dispute just when it has stood for 14 days in 
   })
 }
 
+type Offered = Int where 0 <= it <= 8_000
+type Step = accepts | contests | decides(Offered) | adopts | withdraws | hands_over | settles
+type Steps = List<Step> where it.size <= 10
+
+// The shelf is assessed at 7,000, and no time passes.
+test "until the settlement, an answered charge that stands can be lowered once, but not raised" (
+  steps: Steps,
+) {
+  with_server(() => {
+    home = scene.home()
+    case = home.adoption()
+    _ = case.withdraw(home.bo, case.shelf)
+    var has_accepted = each(true, false), decided: Int? = none
+    var is_adopted = false, is_handed_over = false, is_settled = false
+    _ = case.contest(home.ann, case.shelf)
+    if has_accepted { _ = case.accept(home.ann, case.shelf) }
+    for step in steps {
+      is_contested = not has_accepted and decided is none
+      match step {
+        :accepts | :contests => {
+          reply = if step == :accepts {
+            case.accept(home.ann, case.shelf)
+          } else {
+            case.contest(home.ann, case.shelf)
+          }
+
+          expect reply.status() == if is_contested and not is_settled { 200 } else { 409 }
+          if reply.status() == 200 { has_accepted = step == :accepts }
+        }
+        :decides(cents) => {
+          is_over = is_settled or is_adopted or decided is not none
+          expected = if is_over { 409 } else if cents > 7_000 { 400 } else { 200 }
+          expect case.decide(home.kai, case.shelf, cents).status() == expected
+          if expected == 200 { decided = cents }
+        }
+        :adopts | :withdraws => if not is_handed_over and not is_settled {
+          is_adopted = step == :adopts
+          _ = if is_adopted {
+            case.adopt(home.bo, case.shelf)
+          } else {
+            case.withdraw(home.bo, case.shelf)
+          }
+        }
+        :hands_over => if case.hand_over().status() == 201 { is_handed_over = true }
+        :settles => if not is_settled {
+          is_settled = is_adopted or not is_contested
+          expect case.settle().status() == if is_settled { 201 } else { 409 }
+        }
+      }
+
+      is_open = not has_accepted and decided is none and not is_adopted
+      expect home.kai.get("/disputes").int_at("disputes.size") == if is_open { 1 } else { 0 }
+      if not is_open {
+        owed = home.ann.get("{case.path}/charges").int_at("charges.1.owed_cents")
+        expect owed == if is_adopted { 0 } else { decided else 7_000 }
+      }
+    }
+  })
+}
+
 test "neither the member nor the inspector decides the dispute, even from the committee" {
   with_server(() => {
     home = scene.home()

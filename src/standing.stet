@@ -40,6 +40,14 @@ pub proof fn only_what_was_agreed_is_owed(charge: Charge, alteration: Alteration
   }
 }
 
+// An accepted charge is never open again, whatever is decided or becomes of the alteration.
+pub proof fn no_more_is_owed_than_was_accepted(charge: Charge, alteration: Alteration?) {
+  require charge.answer == :accepted
+
+  claim owed(charge, status_of(charge, alteration)) is some(cents)
+    and cents <= charge.assessed_cents
+}
+
 pub proof fn nobody_pays_to_remove_what_stays_or_is_gone(charge: Charge, alteration: Alteration?) {
   require charge.basis is :removal
   require alteration is none
