@@ -26,6 +26,7 @@ None.
 15. Only the office corrects a fixture.
 16. A correction neither adds nor takes away a defect, a canceled finding or a notice.
 17. I never pay more for a kind of damage than its estimate has risen above my starting record's.
+18. Once I've accepted a charge, I never owe more for it than I accepted.
 
 ## Other rules
 - Damage is recognized as the same as before by its fixture and its kind, with a count of spots. If three
@@ -80,7 +81,7 @@ None.
 - A fixture that was entered after a move-in may be corrected to a date before it, though entering it with that date is
   refused. It then joins the resident's starting record with no defects, even if it's too late for a notice.
 - A correction changes no other starting record, no charge that's been assessed, and no handover's or settlement's
-  repair list. A member who was assessed with a typo has to contest the charge, and the committee can lower it.
+  repair list. If a member was assessed with a typo, the committee can lower the charge, even once it's accepted.
 - A fixture can't be retired while an open inspection has findings on it. After a member's move-in day, none can be
   added that was installed before it.
 - A fixture that's retired and entered again is a new one, and starts clean. So rules 1, 9 and 14 don't cover what was
@@ -105,8 +106,11 @@ None.
   is held. Each of their damage charges is 0, and shows all that isn't wear as earlier damage. An alteration
   that an inspector finds there is the cooperative's, like one that's found before a move-in. The findings
   still go on the apartment's record. Alterations that the member declared or adopted are charged as usual.
-- Accepting a charge is final, and so is a decision. Until then a member may answer, even after the
-  14 days. The committee can lower a charge but not raise it.
+- A member can't take an acceptance back, and a decision is final. Until one of those, a member may answer, even after
+  the 14 days. The committee can lower a charge but not raise it.
+- Until the settlement, the committee may decide a charge whose status is `accepted`, without waiting. The same people
+  are barred as from a dispute. Such a charge isn't listed as a dispute, and doesn't hold up the settlement.
+- What a member accepts is the assessed amount, even of a removal that's adopted at that moment, and so costs 0.
 - The incoming member counts as involved, so they neither inspect nor decide. Nor does anyone decide a
   dispute whose inspection they had a hand in. That's whoever reported a room, closed it, or recorded a defect
   or an alteration in the apartment or answered one of the member's notices while it was open.

@@ -61,7 +61,7 @@ Bodies are JSON, money is in euro cents, and dates look like `2027-03-01`. A ref
 | `PUT`, `DELETE /members/:member/post` | office | `post`: `inspector` or `committee` |
 | `POST /apartments` | office | `address`, `rooms` |
 | `GET /apartments` | staff | Paged |
-| `GET /disputes` | staff | The charges that the committee may decide. Paged |
+| `GET /disputes` | staff | The charges that are waiting for the committee's decision. Paged |
 | `GET /notices` | staff | The open notices, oldest first, each with its `tenancy`. Paged |
 | `GET /healthz` | anyone | |
 
@@ -98,7 +98,7 @@ who move in after that member can't read the charges or the settlement, or decid
 | `GET /charges` | | A charge has the id of its fixture or alteration. An unanswered one has its own `answer_by`, from which the committee may decide it. The move-out's `answer_by` is always that of the closing |
 | `POST /charges/:charge/accept` | its member | |
 | `POST /charges/:charge/contest` | its member | `reason` |
-| `POST /charges/:charge/decision` | committee | `cents`, `reason` |
+| `POST /charges/:charge/decision` | committee | `cents`, `reason`. Until the settlement, it can also lower a charge that's `accepted` |
 | `PUT`, `DELETE /adoptions/:alteration` | incoming member | Gives or withdraws consent |
 | `POST /handover` | office | Optional. Begins the incoming member's tenancy and passes the alterations on, without waiting for the settlement. Returns `next_tenancy`, which the move-out then shows too |
 | `GET`, `POST /settlement` | office | The amounts, the repair list, and the `next_tenancy` if there's an incoming member. After a handover, those last two are the handover's |
@@ -108,8 +108,9 @@ are `scuff`, `fading`, `scratch`, `stain`, `burn`, `hole`, `crack`, `breakage` a
 
 **For a typo in a fixture's name, date, life or price, correct it with `PUT /fixtures/:fixture`.** It stays the same
 fixture, with its defects, canceled findings and notices. Do that before the inspection is closed, since a charge
-that's been assessed doesn't change. Only retire a fixture that's really gone: one that's entered again is a new one,
-and starts clean, so a member could be charged for damage that was there before them.
+that's been assessed doesn't change. After that, have the committee lower the charge before you settle. Only retire a
+fixture that's really gone: one that's entered again is a new one, and starts clean, so a member could be charged for
+damage that was there before them.
 
 An apartment has up to 50 rooms, 500 fixtures and 200 alterations, and a tenancy up to 200 notices. A price or an
 estimate goes up to a million euros, a count to 1,000 and a fixture's life to 100 years. A room's name has up to 60
@@ -197,9 +198,10 @@ they don't stop a charge for old damage that's reported as another kind, or on a
   alteration, starting record, notice, move-out or charge, and nobody else's amounts.
 
 **Disputes and settlements**
-- Only the departing member answers a charge. An acceptance is final, and so is a decision.
-- The committee only decides a charge that's contested, or that has stood unanswered for 14 days in a row. They
-  count from the closing. For a removal, they start again whenever an adoption of it falls through.
+- Only the departing member answers a charge. They can't take an acceptance back, and a decision is final.
+- An accepted charge is never open again, and never costs more than the assessed amount that was accepted.
+- The committee only decides a charge that's contested or accepted, or that has stood unanswered for 14 days in a row.
+  They count from the closing. For a removal, they start again whenever an adoption of it falls through.
 - A room's report and the closing come from an inspector, and a decision from a committee member, who is at that
   moment neither the departing nor the incoming member.
 - Whoever records or strikes a defect, or strikes an alteration or a canceled finding, is an inspector who's neither the
@@ -252,6 +254,7 @@ facts in src/rules/valid.stet, and the one about a charge's status in src/rules/
   rejection records no defect, the estimate and note that an upheld one records, and the list of open ones.
 - That `may_stay` after a handover does waive the charge, and that the handover leaves the member's move-ins.
 - That the committee may decide once the 14 days are over, and that the list of disputes follows them.
+- That the committee may decide an accepted charge at once, and that the list of disputes leaves it out.
 - The repair list and its estimates, that the office can call off a removal on it, and what the replies show, such
   as `answer_by`, apart from what a settlement says is owed.
 - That a fixture that was installed after the move-out date costs nothing.

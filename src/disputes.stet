@@ -1,4 +1,5 @@
-// The departing member answers each charge, and the committee decides those they don't accept.
+// The departing member answers each charge, and the committee decides those they don't accept. It
+// can also lower one that they did.
 import error
 import json { Json }
 import server/http { Request, Response, SignedIn }
@@ -35,7 +36,8 @@ fn contest(
   answer(caller, request, tenancy, charge, :contested(objection.reason))
 }
 
-// A member may reword or give up an objection until the committee decides. Acceptance is final.
+// A member may reword or give up an objection until the committee decides, but not take an
+// acceptance back.
 fn answer(
   caller: SignedIn<Text>,
   request: Request,
@@ -70,7 +72,7 @@ fn decide(
     access.writer_for(state, tx).must_be_judge_of(state, tenancy, charge)
     _ = move_outs.at_stage(state, tenancy, :reviewing)
     var row = error.found(state.charges.get((tenancy, charge)))
-    if not is_disputed(state, tenancy, charge, row, tx.now) {
+    if not may_be_decided(state, tenancy, charge, row, tx.now) {
       fail error.conflict("that charge isn't in dispute", code: "not_disputed")
     }
 
@@ -87,7 +89,7 @@ fn decide(
 pub data Dispute is Json { tenancy: Text, address: Text, charges: List<Text> }
 pub data Disputes is Json { disputes: List<Dispute>, next: Text? }
 
-// The committee's agenda, with the ids of the charges that it may decide now.
+// The committee's agenda, with the ids of the charges that are waiting for its decision.
 fn list(caller: SignedIn<Text>, request: Request, paging: Paging) -> Disputes {
   now = Clock.now()
   database.read(request, state => list_for(state, caller, paging, now))
@@ -113,6 +115,13 @@ fn disputed_charges(state: State, tenancy: Str, now: Moment) -> List<Text> {
   state.charges.all().under(tenancy).to_list().filter_map((((_, id), charge)) => {
     if is_disputed(state, tenancy, id, charge, now) { id } else { none }
   })
+}
+
+// An accepted charge isn't in dispute, but a typo in it may come to light before the settlement.
+fn may_be_decided(state: State, tenancy: Str, id: Str, charge: Charge, now: Moment) -> Bool {
+  claim if result { state.has_heard(tenancy, id, charge, now) }
+
+  is_disputed(state, tenancy, id, charge, now) or state.status_now(tenancy, id, charge) == :accepted
 }
 
 fn is_disputed(state: State, tenancy: Str, id: Str, charge: Charge, now: Moment) -> Bool {

@@ -815,7 +815,9 @@ test "an uninvolved committee member decides, once" {
   }
 
   expect who_may_change(start, decided(open, 1), decided(open, 2)) == []
-  expect who_may_change(start, accepted, decided(accepted, 1)) == []
+  expect who_may_change(start, accepted, decided(accepted, 1)) == ["kai"]
+  expect who_may_change(start, decided(accepted, 1), decided(accepted, 2)) == []
+  expect who_may_change(start, decided(accepted, 1), accepted) == []
 }
 
 test "whoever rents the apartment later doesn't decide" {
@@ -844,7 +846,9 @@ test "a member has 14 days to answer" {
   (open, contested) = (removal(700), answered(:contested("No.")))
   expect who_may_change(closed_ago(24h * 14 - 1ms), open, decided(open, 1)) == []
   expect who_may_change(closed_ago(24h * 14), open, decided(open, 1)) == ["kai"]
-  expect who_may_change(closed(), contested, decided(contested, 1)) == ["kai"]
+  for charge in [contested, answered(:accepted)] {
+    expect who_may_change(closed(), charge, decided(charge, 1)) == ["kai"]
+  }
 }
 
 test "a removal has to have stood for 14 days in a row" {

@@ -54,7 +54,7 @@ fn is_fair(before: State, after: State) -> Bool {
   })
 }
 
-// Accepting a charge is final, and so is a decision.
+// A member can't take an acceptance back, or answer after a decision.
 fn member_answers(before: State, after: State, user: Str) -> Bool {
   after.charges.all_changes(before.charges, ((tenancy, _), was, now) => {
     answer = was?.answer else :unanswered
@@ -68,7 +68,6 @@ fn committee_decides(before: State, after: State, user: Str, role: Role) -> Bool
     if was?.decision == now?.decision { return true }
     was is some(open)
       and open.decision is none
-      and open.answer != :accepted
       and now?.decision?.by == user
       and role == :committee
       and not before.is_party(user, tenancy)
@@ -94,7 +93,7 @@ fn member_is_heard(before: State, after: State, time: Moment) -> Bool {
 
 pub fn State.has_heard(self, tenancy: Str, id: Str, charge: Charge, time: Moment) -> Bool {
   closed_at = @move_outs.get(tenancy)?.closed_at else return false
-  if charge.answer is :contested(_) { return true }
+  if charge.answer != :unanswered { return true }
   if time < closed_at + 24h * 14 { return false }
   if charge.basis != :removal { return true }
 
