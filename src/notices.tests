@@ -21,6 +21,12 @@ fn notify(bos: Case, kind: Str, count: Int) -> scenarios.Reply {
   bos.give_notice(bos.home.bo, bos.home.floor, kind, count)
 }
 
+fn is_too_low(reply: scenarios.Reply, highest: Int) -> Bool {
+  is_conflict(reply, "count_too_low")
+    and reply.text_at("message")
+      == "the count must be above {highest}: count all spots, old ones too"
+}
+
 test "a member gives notice of missed damage, which is on their starting record and staff's list" {
   with_server(() => {
     bos = bos_stay()
@@ -102,6 +108,30 @@ test "a notice is about a fixture that's on the starting record, and isn't retir
     for fixture in [door, home.floor, "nothing"] {
       expect bos.give_notice(home.bo, fixture, "scratch", 1).status() == 404
     }
+  })
+}
+
+test "a notice has to count the old spots too" {
+  with_server(() => {
+    home = scene.studio(laid_on: "2010-03-01")
+    _ = home.record_defect(home.floor, "scratch", 3, 0)
+    anns = home.tenancy_of(home.ann)
+    for count in [1, 3] {
+      expect is_too_low(anns.give_notice(home.ann, home.floor, "scratch", count), 3)
+    }
+
+    expect anns.starting_record().int_at("notices.size") == 0
+    first = created(anns.give_notice(home.ann, home.floor, "scratch", 4))
+    expect is_too_low(anns.give_notice(home.ann, home.floor, "scratch", 4), 4)
+    stain = created(anns.give_notice(home.ann, home.floor, "stain", 1))
+
+    _ = anns.reject(home.ines, first)
+    second = created(anns.give_notice(home.ann, home.floor, "scratch", 4))
+    _ = anns.uphold(home.ines, second, 0)
+    _ = anns.reject(home.ines, stain)
+    _ = anns.schedule("2025-03-01")
+    _ = anns.inspect("hall", [finding(home.floor, [defect("scratch", 4, 40_000)])])
+    expect anns.close().int_at("charges.0.assessed_cents") == 0
   })
 }
 
