@@ -199,6 +199,10 @@ pub State is saved_state.Stored {
     kept_notice = tx.keeps_rule("only its member gives a tenancy's notices, in time", is_own_notice)
     proved require kept_notice
 
+    kept_count =
+      tx.keeps_rule("a notice counts more spots than are known", notice_adds_spots(before, after))
+    proved require kept_count
+
     is_answered_well = inspector_answers(before, after, tx.user_id, role)
     kept_answered =
       tx.keeps_rule("an uninvolved inspector answers a notice, once", is_answered_well)

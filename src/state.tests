@@ -1226,6 +1226,27 @@ test "only its member gives a tenancy's notices, in time" {
   }
 }
 
+test "a notice counts more spots than are known" {
+  for (count, is_allowed) in [(1, false), (3, false), (4, true)] {
+    notice = Notice { ..five_scratches(), count }
+    expect who_may_put_notice(cooperative(), notice).has("ann") == is_allowed
+  }
+
+  for (tenancy, other, is_allowed) in [
+    ("anns", five_scratches(), false),
+    ("anns", Notice { ..five_scratches(), count: 6 }, false),
+    ("anns", Notice { ..five_scratches(), count: 4 }, true),
+    ("anns", Notice { ..five_scratches(), kind: :burn }, true),
+    ("anns", Notice { ..five_scratches(), fixture: "door" }, true),
+    ("anns", five_scratches(:rejected("ines", "No.")), true),
+    ("bos", five_scratches(), true),
+  ] {
+    var before = cooperative()
+    before.notices.put((tenancy, "earlier"), other)
+    expect who_may_put_notice(before, five_scratches()).has("ann") == is_allowed
+  }
+}
+
 test "an uninvolved inspector answers a notice, once, and is then on the list" {
   var before = with_notice(inspected())
   for member in ["ann", "bo", "kai"] { before.posts.put(member, :inspector) }

@@ -24,6 +24,23 @@ fn member_gives_notice(before: State, after: State, user: Str, today: Date) -> B
   })
 }
 
+// Otherwise it would be taken, and even upheld, without excusing anything more.
+fn notice_adds_spots(before: State, after: State) -> Bool {
+  after.notices.all_changes(before.notices, ((tenancy, _), was, now) => {
+    (none, some(notice)) = (was, now) else return true
+    notice.count > spots_on(before.starting_fixtures.get((tenancy, notice.fixture)), notice.kind)
+      and exceeds_open_notices(before, tenancy, notice)
+  })
+}
+
+fn exceeds_open_notices(state: State, tenancy: Str, new: Notice) -> Bool {
+  state.notices.all().under(tenancy).keys().all(key => {
+    open = state.notices.get(key) else return true
+    if open.answer != :open or open.fixture != new.fixture or open.kind != new.kind { return true }
+    new.count > open.count
+  })
+}
+
 // A notice is never removed, and only its answer changes.
 fn inspector_answers(before: State, after: State, user: Str, role: Role) -> Bool {
   after.notices.all_changes(before.notices, ((tenancy, _), was, now) => {
