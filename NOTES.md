@@ -142,6 +142,9 @@ None.
   other approval of a cooperative's alteration is refused.
 - A member may give notice of damage that their starting record missed, on a fixture that's on that record and isn't
   retired. Its count is of all spots of that kind. A tenancy takes 200 notices, whatever becomes of them.
+- A notice gets 409 `count_too_low` unless its count is above the starting record's for that fixture and kind, and above
+  that of each of the tenancy's open notices for them. The message gives the highest of those. Every other refusal comes
+  first, and a notice that's already saved is answered as it is.
 - The last day for a notice is the 14th after the move-in day, or after the day on which the tenancy was created if
   that's later. A tenancy that was saved without that day counts from the move-in day. The last day is never after
   9999-12-31. Once the member's inspection is closed, it's too late on any day.

@@ -73,7 +73,7 @@ Under `/apartments/:apartment`:
 | `POST /fixtures` | office | `room`, `name`, `installed_on`, `life_years`, `replacement_cents` |
 | `PUT /fixtures/:fixture` | office | Corrects a typo: `name`, `installed_on`, `life_years`, `replacement_cents`. All four are needed |
 | `DELETE /fixtures/:fixture` | office | Retires it, unless an open inspection or an open notice is about it |
-| `POST /fixtures/:fixture/defects` | inspector | A defect that isn't the resident's |
+| `POST /fixtures/:fixture/defects` | inspector | A defect that isn't the resident's. Its `count` replaces the record's |
 | `DELETE /fixtures/:fixture/defects/:kind` | inspector | It has been repaired. That also ends a canceled finding of its kind |
 | `POST /alterations` | resident, inspector | `room`, `name`. What an inspector finds up to and including the move-in day is the cooperative's |
 | `GET /alterations` | resident, staff | Each with who is `responsible` for removing it |
@@ -88,7 +88,7 @@ who move in after that member can't read the charges or the settlement, or decid
 | Route | Who | Body, or what it does |
 |-|-|-|
 | `GET /starting-record` | | The fixtures, defects and alterations as the member found them. If a defect was recorded again, its fixture has `other_entries` with what else was written. If it was corrected, it has `earlier_values` with what the record showed before. It also has all `notices`, and `notices_until`, the last day for one |
-| `POST /notices` | its member | Damage that the record missed: `fixture`, `kind`, `count` (all spots of that kind), and an optional `note`. Its `status` is `open` until it's answered, and it then has `answered_by` |
+| `POST /notices` | its member | Damage that the record missed: `fixture`, `kind`, `count` (all spots of that kind, so more than the starting record or an open notice has), and an optional `note`. Its `status` is `open` until it's answered, and it then has `answered_by` |
 | `POST /notices/:notice/uphold` | inspector | `repair_cents`. Puts the defect on the starting record and the apartment's |
 | `POST /notices/:notice/reject` | inspector | `reason` |
 | `GET`, `PUT`, `DELETE /move-out` | office | `moves_out_on`. Canceling keeps the reports' findings, for the apartment's record at the next closing |
@@ -105,6 +105,10 @@ who move in after that member can't read the charges or the settlement, or decid
 
 A defect has a `kind`, a `count` of spots, `repair_cents` for all of them, and an optional `note`. The kinds
 are `scuff`, `fading`, `scratch`, `stain`, `burn`, `hole`, `crack`, `breakage` and `loss`.
+
+**Always count all spots of a kind, old ones too.** An inspector's count is taken as sent. It replaces the record's, and
+isn't added to it, so with three scratches on record, one more is sent as 4. A count below the record's leaves that as
+it is, and records no new spot.
 
 **For a typo in a fixture's name, date, life or price, correct it with `PUT /fixtures/:fixture`.** It stays the same
 fixture, with its defects, canceled findings and notices. Do that before the inspection is closed, since a charge
@@ -156,6 +160,8 @@ they don't stop a charge for old damage that's reported as another kind, or on a
 - Only a tenancy's member gives a notice, about a fixture that's on their starting record and isn't retired. None is
   taken after their inspection is closed, or more than 14 days after the move-in day. If the tenancy was created after
   that day, the 14 days count from its creation.
+- A new notice counts more spots than the starting record has of its fixture and kind, and more than any of that
+  tenancy's open notices about them.
 - A notice is never removed or reworded. It's answered at most once, by an inspector who is at that moment neither
   that tenancy's member nor its incoming member.
 - Upholding a notice puts its spots on both records, and a fixture isn't retired while a notice about it is open. †
@@ -251,7 +257,8 @@ facts in src/rules/valid.stet, and the one about a charge's status in src/rules/
   list until the closing. Also their estimates and notes, that a closing never lets them lower an estimate on record,
   and that a repair or a retirement does end them.
 - That a notice is accepted up to its last day, the limit of 200, that the member can read it and its answer, that a
-  rejection records no defect, the estimate and note that an upheld one records, and the list of open ones.
+  rejection records no defect, the estimate and note that an upheld one records, the list of open ones, and the code
+  and message for a count that's too low.
 - That `may_stay` after a handover does waive the charge, and that the handover leaves the member's move-ins.
 - That the committee may decide once the 14 days are over, and that the list of disputes follows them.
 - That the committee may decide an accepted charge at once, and that the list of disputes leaves it out.

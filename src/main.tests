@@ -55,6 +55,7 @@ fn set_up(name: Str) -> Customer {
     _ = case.accept(member, shelf)
     _ = case.decide(kai, home.floor, 0)
     expect case.settle().status() == 201
+    _ = member.get("{case.path}/settlement")
   }
 
   Customer {
@@ -79,7 +80,7 @@ fn set_up(name: Str) -> Customer {
 fn move_in_after(case: Case) {
   (home, next) = (case.home, case.early_successor())
   notices =
-    ["crack", "hole", "stain"].map(kind => created(next.give_notice(home.bo, home.floor, kind, 1)))
+    ["crack", "hole", "stain"].map(kind => created(next.give_notice(home.bo, home.floor, kind, 2)))
   expect next.uphold(home.ines, notices[0], 500).status() == 200
   expect next.reject(home.ines, notices[1]).status() == 200
 }

@@ -75,10 +75,31 @@ fn give(caller: SignedIn<Text>, request: Request, tenancy: Str, new: NewNotice) 
       fail error.conflict("this tenancy has too many notices", code: "too_many")
     }
 
+    known = known_spots(state, tenancy, fixture, kind)
+    if count <= known {
+      fail error.conflict(
+        "the count must be above {known}: count all spots, old ones too",
+        code: "count_too_low",
+      )
+    }
+
     (id, notice) = (tx.new_id(), Notice { fixture, kind, count, note })
     state.notices.insert((tenancy, id), notice)
     Created(to_json(tenancy, id, notice)).respond()
   })
+}
+
+// The highest count of this kind on the starting record, or in a notice that's still open.
+fn known_spots(state: State, tenancy: Str, fixture: Str, kind: Kind) -> Int {
+  claim result >= (state.starting_fixtures.row((tenancy, fixture))?.spots(kind) else 0)
+  claim state.open_counts_are_at_most(tenancy, fixture, kind, result)
+
+  var highest = state.starting_fixtures.get((tenancy, fixture))?.spots(kind) else 0
+  for notice in state.open_notices(tenancy) {
+    if notice.fixture == fixture and notice.kind == kind { highest = max(highest, notice.count) }
+  }
+
+  highest
 }
 
 data Upholding is Json { repair_cents: Cents }

@@ -135,12 +135,46 @@ test "a notice has to count the old spots too" {
   })
 }
 
+test "a count is compared with the highest for its own fixture, once the other refusals are past" {
+  with_server(() => {
+    home = scene.home()
+    _ = home.record_defect(home.floor, "scratch", 3)
+    anns = home.tenancy_of(home.ann)
+    _ = home.strike(home.floor, "scratch")
+    expect is_too_low(anns.give_notice(home.ann, home.floor, "scratch", 2), 3)
+    for count in [5, 7] {
+      _ = created(anns.give_notice(home.ann, home.floor, "scratch", count))
+    }
+
+    expect is_too_low(anns.give_notice(home.ann, home.floor, "scratch", 2), 7)
+    _ = home.record_defect(home.floor, "scratch", 9)
+    expect is_too_low(anns.give_notice(home.ann, home.floor, "scratch", 8), 9)
+    expect anns.give_notice(home.ann, home.sink, "scratch", 1).status() == 201
+
+    late = anns.after(day * 15)
+    expect is_conflict(late.give_notice(late.home.ann, home.floor, "scratch", 1), "too_late")
+  })
+}
+
+test "of two notices with the same count at the same time, only one is taken" {
+  with_server(() => {
+    bos = bos_stay()
+    (first, second) = simulate(only: [], () => {
+      tasks.all(() => notify(bos, "scratch", 2), () => notify(bos, "scratch", 2))
+    })
+
+    expect [first.status(), second.status()].sorted() == [201, 409]
+  })
+}
+
 test "a tenancy takes 200 notices" {
   with_server(() => {
     bos = bos_stay()
     _ = bos.reject(bos.home.ines, created(notify(bos, "scratch", 1)))
-    for _ in 1..200 { expect notify(bos, "scratch", 1).status() == 201 }
-    expect is_conflict(notify(bos, "scratch", 1), "too_many")
+    for count in 1..200 { expect notify(bos, "scratch", count).status() == 201 }
+    for count in [1, 200] {
+      expect is_conflict(notify(bos, "scratch", count), "too_many")
+    }
   })
 }
 

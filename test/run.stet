@@ -64,9 +64,9 @@ data Defect is json.Json { kind: Text, count: Int, repair_cents: Int, note: Text
 data Finding is json.Json { fixture: Text, defects: List<Defect> }
 data Estimate is json.Json { alteration: Text, removal_cents: Int }
 
-fn worst_report(fixtures: [Text], alterations: [Text]) -> Text {
-  defects =
-    kinds.map(kind => Defect { kind, count: 1_000, repair_cents: max_cents, note: longest(200) })
+// By default, the count leaves room for a notice of one more spot.
+fn worst_report(fixtures: [Text], alterations: [Text], count: Int = 999) -> Text {
+  defects = kinds.map(kind => Defect { kind, count, repair_cents: max_cents, note: longest(200) })
   json.object()
     .put("findings", fixtures.map(fixture => Finding { fixture, defects }))
     .put("removals", alterations.map(alteration => Estimate {
@@ -247,7 +247,7 @@ fn main() {
   last = office.send("POST", "/tenancies/{next}/handover").at("next_tenancy").text()
   give_notices(ann, ines, last, fixtures)
   _ = office.send("PUT", "/tenancies/{last}/move-out", notice)
-  _ = inspect(ines, last, rooms, worst_report(fixtures, []))
+  _ = inspect(ines, last, rooms, worst_report(fixtures, [], count: 1_000))
 
   // One removal is called off, and he accepts the others.
   _ = office.send(

@@ -34,11 +34,30 @@ fn notice_adds_spots(before: State, after: State) -> Bool {
 }
 
 fn exceeds_open_notices(state: State, tenancy: Str, new: Notice) -> Bool {
+  claim if state.open_counts_are_at_most(tenancy, new.fixture, new.kind, new.count - 1) { result }
+
   state.notices.all().under(tenancy).keys().all(key => {
     open = state.notices.get(key) else return true
     if open.answer != :open or open.fixture != new.fixture or open.kind != new.kind { return true }
     new.count > open.count
   })
+}
+
+pub spec fn State.open_counts_are_at_most(
+  self,
+  tenancy: Str,
+  fixture: Str,
+  kind: Kind,
+  limit: Int,
+) -> Bool {
+  every id: Text {
+    if @notices.row((tenancy, id)) is some(notice)
+        and notice.answer == :open
+        and notice.fixture == fixture
+        and notice.kind == kind {
+      notice.count <= limit
+    }
+  }
 }
 
 // A notice is never removed, and only its answer changes.
