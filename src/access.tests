@@ -1,6 +1,6 @@
 import json
-import server/scenarios { anonymous }
-import ./scene { id_of, sign_up, with_server }
+import server/scenarios { Reply, TestClient, anonymous }
+import ./scene { Case, defect, finding, id_of, sign_up, with_server }
 
 with scenarios
 
@@ -74,5 +74,61 @@ test "each route lets in just those who are meant to use it" {
         expect person.call(method, path, body).status() is 200 | 201 | 204 | 409
       }
     }
+  })
+}
+
+// ## Repeated writes
+
+// One scratch is reported, for which the closing will charge Ann 100 euros.
+fn scratched() -> Case {
+  home = scene.studio(laid_on: "2010-03-01")
+  case = home.tenancy_of(home.ann)
+  _ = case.schedule("2025-03-01")
+  _ = case.inspect("hall", [finding(home.floor, [defect("scratch", 1, 40_000)])])
+  case
+}
+
+fn is_bare_refusal(reply: Reply) -> Bool {
+  reply.status() == 403
+    and reply.body == `{"error":"conflict_of_interest","message":"you're involved in this tenancy"}`
+}
+
+fn restart() {
+  scenarios.kill()
+  scenarios.start([])
+}
+
+test "an inspector who's named as the incoming member doesn't get the charges by closing again" {
+  with_server(() => {
+    case = scratched()
+    (home, closing) = (case.home, "{case.path}/move-out/close")
+    ines = home.ines.with_header("idempotency-key", "close")
+    first = ines.post(closing, "")
+    expect first.status() == 200 and ines.post(closing, "").body == first.body
+
+    _ = case.name_incoming(home.ines)
+    expect is_bare_refusal(ines.post(closing, ""))
+    expect case.hand_over().status() == 201
+    expect is_bare_refusal(ines.post(closing, ""))
+    restart()
+    expect is_bare_refusal(ines.post(closing, ""))
+
+    hers = home.ann.get("{case.path}/charges")
+    expect hers.int_at("charges.size") == 1 and hers.int_at("charges.0.assessed_cents") == 10_000
+  })
+}
+
+test "a judge who's named as the incoming member doesn't get the charge by deciding again" {
+  with_server(() => {
+    case = scratched()
+    home = case.home
+    _ = case.close()
+    _ = case.contest(home.ann, home.floor)
+    kai = home.kai.with_header("idempotency-key", "decide")
+    expect case.decide(kai, home.floor, 4_000).status() == 200
+
+    _ = case.name_incoming(home.kai)
+    expect is_bare_refusal(case.decide(kai, home.floor, 4_000))
+    expect case.settle().int_at("total_cents") == 4_000
   })
 }
