@@ -132,3 +132,98 @@ test "a judge who's named as the incoming member doesn't get the charge by decid
     expect case.settle().int_at("total_cents") == 4_000
   })
 }
+
+data Write { by: TestClient, method: Text, path: Text, body: Text, first: Reply }
+
+// Makes a write under a key of its own, and keeps it so that it can be repeated.
+fn send(
+  edit writes: List<Write>,
+  sender: TestClient,
+  method: Str,
+  path: Str,
+  body: Str = "",
+) -> Reply {
+  by = sender.with_header("idempotency-key", "write-{writes.size}")
+  first = by.call(method, path, body)
+  if first.status() < 300 { writes.push(Write { by, method, path, body, first }) }
+  first
+}
+
+// Ines, Kai and Ann take her move-out as far as the settlement, by every route that has a part in
+// it.
+fn writes_of_a_move_out(case: Case) -> List<Write> {
+  home = case.home
+  (floor, ruling) = ("{case.path}/charges/{home.floor}", `{"cents":4000,"reason":"Yes."}`)
+  var writes = List<Write>()
+  hole = `{"kind":"hole","count":1,"repair_cents":0}`
+  _ = send(edit writes, home.ines, "POST", "{home.path}/fixtures/{home.floor}/defects", hole)
+  shelf = scene.created(
+    send(
+      edit writes,
+      home.ines,
+      "POST",
+      "{home.path}/alterations",
+      `{"room":"hall","name":"Shelf"}`,
+    )
+  )
+  report = json.object()
+    .put("findings", [finding(home.floor, [defect("scratch", 1, 40_000)])])
+    .put("removals", [scene.estimate(shelf, 7_000)])
+  _ = send(edit writes, home.ines, "PUT", "{case.path}/move-out/rooms/hall", report.finish())
+  _ = send(edit writes, home.ines, "POST", "{case.path}/move-out/close")
+  _ = send(edit writes, home.ann, "POST", "{floor}/contest", `{"reason":"No."}`)
+  _ = send(edit writes, home.kai, "POST", "{floor}/decision", ruling)
+  _ = send(edit writes, home.ann, "POST", "{case.path}/charges/{shelf}/accept")
+  expect writes.size == 7
+  writes
+}
+
+type Follower = ines | kai | bo
+type Event = is_named(Follower) | is_dropped | hands_over | settles | rents(Follower) | restarts
+type Events = List<Event> where it.size <= 6
+
+fn client(home: scene.Home, follower: Follower) -> TestClient {
+  match follower {
+    :ines => home.ines
+    :kai => home.kai
+    :bo => home.bo
+  }
+}
+
+test "a repeat gets its first reply, unless that has charges and its sender now follows Ann" (
+  events: Events,
+) {
+  with_server(() => {
+    case = scratched()
+    home = case.home
+    var writes = writes_of_a_move_out(case), follower: Text? = none
+    for event in events {
+      match event {
+        :is_named(next) => if case.name_incoming(client(home, next)).status() == 204 {
+          follower = next.name
+        }
+        :is_dropped => if home.office.delete("{case.path}/incoming").status() == 204 {
+          follower = none
+        }
+        :hands_over => _ = send(edit writes, home.office, "POST", "{case.path}/handover")
+        :settles => _ = send(edit writes, home.office, "POST", "{case.path}/settlement")
+        :rents(next) => if home.let_to(client(home, next), "2027-04-01").status() == 201 {
+          follower = next.name
+        }
+        :restarts => restart()
+      }
+
+      charges = home.ann.get("{case.path}/charges").body
+      for Write { by, method, path, body, first } in writes {
+        repeat = by.call(method, path, body)
+        if by.name == follower and first.contains("assessed_cents") {
+          expect is_bare_refusal(repeat)
+        } else {
+          expect repeat.status() == first.status() and repeat.body == first.body
+        }
+      }
+
+      expect home.ann.get("{case.path}/charges").body == charges
+    }
+  })
+}
