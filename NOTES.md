@@ -11,7 +11,8 @@ None.
 4. I owe only what I accepted or the committee decided, and never more than was assessed.
 5. Nobody inspects their own home, or decides a dispute that they're part of.
 6. My starting record never loses anything, and my settlement never changes.
-7. Other members can't see my charges, not even the one who moves in after me.
+7. Other members can't see my charges, not even the one who moves in after me, by any request, a repeated one
+   included.
 8. An alteration found before I moved in is never mine to remove, unless I declared or adopted it myself.
 9. I'm not charged for damage that stood in a canceled move-out's reports before I moved in, unless it had been
    struck as repaired.
@@ -52,6 +53,8 @@ None.
   every apartment and tenancy. Anyone can sign up, but sees nothing until the office names them.
 - Rule 7 comes before a post. Staff who are named as a tenancy's incoming member, or who rent that apartment
   later, can't read its charges, its disputes or its settlement, and don't decide its charges.
+- Whoever may no longer read a tenancy's charges gets 403 for repeating a write whose reply showed them. The write
+  stands, and isn't done again. Their other repeats get the first reply, unless their post has changed since (409).
 - The office's account can't rent an apartment or hold a post. A member holds at most one post.
 - Accounts can't be deleted, and a forgotten password can't be reset, since the service sends no mail.
 - The service moves no money, and knows nothing of deposits or shares. Dates are German ones.

@@ -47,7 +47,8 @@ call $office POST $stay/settlement    # "total_cents":2500
 
 Bodies are JSON, money is in euro cents, and dates look like `2027-03-01`. A refusal has an `error` code, a
 `message`, and sometimes the `field` or the id at fault. A write can be retried safely with an
-`idempotency-key` header. *Staff* are the office, inspectors and the committee. A paged list takes
+`idempotency-key` header, though a reply with charges isn't sent again to someone who may no longer read them.
+*Staff* are the office, inspectors and the committee. A paged list takes
 `?limit=` and `?from=`, which is the `next` of the page before.
 
 | Route | Who | Body, or what it does |
@@ -237,8 +238,10 @@ alterations and `/disputes`. It's also proved that a post shows an incoming memb
 member's charges, answers, decisions or settled amounts on those routes, apart from `/disputes`.
 
 The proof trusts each handler to pass the real caller, and says nothing of timing, writes or a route that's added
-later. That leaves out retries: staff who repeat a write with its `idempotency-key` get the charges in its first reply
-again, even if they've since been named as the incoming member.
+later.
+
+A repeated closing, answer, decision or settlement only gets its first reply once the caller has passed the same test
+as for reading those charges. That each of those routes has the right tenancy tested is only tested.
 
 Findings and estimates aren't secret from the next member, since they go on the starting record and the repair list, so
 that member can work out what was assessed.
@@ -271,6 +274,7 @@ facts in src/rules/valid.stet, and the one about a charge's status in src/rules/
   another member can read it. Three scenes test that, each played with two versions of the charges.
 - That staff don't see the disputes of the member whom they follow, or the charges of anyone whose apartment
   they rent later without having been named as incoming.
+- That other repeated writes get their first reply, and that none is done twice.
 - Who may read anything else, and the other tests of who may do what.
 - Crashes, disk faults and races around a handover or a settlement, races around a notice or a correction, and the
   largest apartment on the built server.

@@ -1,9 +1,9 @@
 // Who may do what. Handlers don't test the caller themselves.
 import error
-import server/http { SignedIn }
-import server/saved_state { Tx }
+import server/http { Request, Response, SignedIn }
+import server/saved_state { Edit, Tx }
 import ./records { Tenancy }
-import ./state { office_rank, Role, State }
+import ./state { database, office_rank, Role, State }
 
 // Who is asking.
 pub check Viewer { pub readonly id: Text, pub readonly role: Role }
@@ -50,6 +50,25 @@ pub fn Viewer.may_see_charges_of(self, state: State, tenancy: Str) -> Bool {
 pub fn Viewer.must_see_charges_of(self, state: State, tenancy: Str) {
   _ = @tenancy_to_read(state, tenancy)
   if not @may_see_charges_of(state, tenancy) { fail conflict_of_interest() }
+}
+
+// Makes a write whose reply shows a tenancy's charges. A repeat is sent the stored reply without
+// running `change`, so this asks whether the caller may still read them.
+pub fn write_showing_charges(
+  request: Request,
+  caller: SignedIn<Text>,
+  tenancy: Str,
+  change: Edit<State, Response>,
+) -> Response {
+  claim if succeeds and result.is_repeat { Viewer.must_see_charges_of(tenancy: tenancy) returned _ }
+
+  response = database.write(request, caller, change)
+  if response.is_repeat {
+    state = database.state()
+    viewer_for(state, caller).must_see_charges_of(state, tenancy)
+  }
+
+  response
 }
 
 pub fn Viewer.must_be_member_of(self, state: State, tenancy: Str) {

@@ -133,6 +133,16 @@ test "a judge who's named as the incoming member doesn't get the charge by decid
   })
 }
 
+test "a repeat by someone whose post has ended only says that it's done" {
+  with_server(() => {
+    case = scratched()
+    ines = case.home.ines.with_header("idempotency-key", "close")
+    expect ines.post("{case.path}/move-out/close", "").status() == 200
+    _ = case.home.office.delete("/members/{id_of(case.home.ines)}/post")
+    expect scene.is_conflict(ines.post("{case.path}/move-out/close", ""), "already_done")
+  })
+}
+
 data Write { by: TestClient, method: Text, path: Text, body: Text, first: Reply }
 
 // Makes a write under a key of its own, and keeps it so that it can be repeated.

@@ -21,7 +21,7 @@ pub fn add_routes(edit router: http.Router<Text>) {
 }
 
 fn close(caller: SignedIn<Text>, request: Request, tenancy: Str) -> Response {
-  database.write(request, caller, (state, tx) => {
+  access.write_showing_charges(request, caller, tenancy, (state, tx) => {
     row = access.writer_for(state, tx).tenancy_to_inspect(state, tenancy)
     var move_out = move_outs.at_stage(state, tenancy, :inspecting)
     if calendar.date_of(tx.now) < move_out.moves_out_on {

@@ -45,7 +45,7 @@ fn answer(
   id: Str,
   new: Answer,
 ) -> Response {
-  database.write(request, caller, (state, tx) => {
+  access.write_showing_charges(request, caller, tenancy, (state, tx) => {
     access.writer_for(state, tx).must_be_member_of(state, tenancy)
     _ = move_outs.at_stage(state, tenancy, :reviewing)
     var charge = error.found(state.charges.get((tenancy, id)))
@@ -68,7 +68,7 @@ fn decide(
   charge: Str,
   ruling: Ruling,
 ) -> Response {
-  database.write(request, caller, (state, tx) => {
+  access.write_showing_charges(request, caller, tenancy, (state, tx) => {
     access.writer_for(state, tx).must_be_judge_of(state, tenancy, charge)
     _ = move_outs.at_stage(state, tenancy, :reviewing)
     var row = error.found(state.charges.get((tenancy, charge)))

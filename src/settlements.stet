@@ -18,7 +18,7 @@ pub fn add_routes(edit router: http.Router<Text>) {
 }
 
 fn settle(caller: SignedIn<Text>, request: Request, tenancy: Str) -> Response {
-  database.write(request, caller, (state, tx) => {
+  access.write_showing_charges(request, caller, tenancy, (state, tx) => {
     access.writer_for(state, tx).must_be(:office)
     move_out = move_outs.at_stage(state, tenancy, :reviewing)
     apartment = state.tenancy(tenancy).apartment
