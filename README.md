@@ -240,8 +240,9 @@ member's charges, answers, decisions or settled amounts on those routes, apart f
 The proof trusts each handler to pass the real caller, and says nothing of timing, writes or a route that's added
 later.
 
-A repeated closing, answer, decision or settlement only gets its first reply once the caller has passed the same test
-as for reading those charges. That each of those routes has the right tenancy tested is only tested.
+A repeated closing, answer, decision or settlement only gets its first reply once the caller has passed the same check
+as for reading a tenancy's charges, and no other write builds a charge's JSON or a settlement's lines. That the check
+is made for the right tenancy is only tested.
 
 Findings and estimates aren't secret from the next member, since they go on the starting record and the repair list, so
 that member can work out what was assessed.

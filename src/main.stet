@@ -9,6 +9,7 @@ import server/config
 import server/http
 import server/members
 import server/saved_state
+import ./access
 import ./accounts
 import ./adoptions
 import ./alterations
@@ -26,6 +27,17 @@ import ./repairs
 import ./settlements
 import ./state { database, office_rank }
 import ./tenancies
+
+// Charges only go into a reply through a read that privacy.stet covers, or through a write that
+// tests the caller again when it's repeated.
+claim before charges.to_json(_, _, _, _) inside charges.list_for, access.write_showing_charges {
+  true
+}
+
+claim before settlements.lines_json(_, _) inside settlements.settlement_for,
+    access.write_showing_charges {
+  true
+}
 
 fn add_routes(edit router: http.Router<Text>) {
   accounts.add_routes(edit router)
