@@ -159,23 +159,15 @@ fn send(
   first
 }
 
-// Ines, Kai and Ann take her move-out as far as the settlement, by every route that has a part in
-// it.
+// Ines, Kai and Ann take her move-out to where it can be settled.
 fn writes_of_a_move_out(case: Case) -> List<Write> {
   home = case.home
   (floor, ruling) = ("{case.path}/charges/{home.floor}", `{"cents":4000,"reason":"Yes."}`)
   var writes = List<Write>()
   hole = `{"kind":"hole","count":1,"repair_cents":0}`
   _ = send(edit writes, home.ines, "POST", "{home.path}/fixtures/{home.floor}/defects", hole)
-  shelf = scene.created(
-    send(
-      edit writes,
-      home.ines,
-      "POST",
-      "{home.path}/alterations",
-      `{"room":"hall","name":"Shelf"}`,
-    )
-  )
+  found = `{"room":"hall","name":"Shelf"}`
+  shelf = scene.created(send(edit writes, home.ines, "POST", "{home.path}/alterations", found))
   report = json.object()
     .put("findings", [finding(home.floor, [defect("scratch", 1, 40_000)])])
     .put("removals", [scene.estimate(shelf, 7_000)])
