@@ -1,7 +1,10 @@
 # Notes
 
 ## Open questions about the spec
-None.
+- Should an inspector be able to lower the estimate that a rise counts from? For now they are, since that's the one in
+  the starting record's `defects`, which an entry of at least as many spots replaces. With one hole at 100000 on record
+  and a notice of two upheld at 0, three at 101000 cost 8416 on a floor with a quarter of its life left. Without the
+  notice they'd cost 250.
 
 ## Rules that must always hold
 1. I'm not charged for damage that was recorded before I moved in, or for normal wear.

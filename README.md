@@ -109,7 +109,8 @@ are `scuff`, `fading`, `scratch`, `stain`, `burn`, `hole`, `crack`, `breakage` a
 
 **Always count all spots of a kind, old ones too.** An inspector's count is taken as sent. It replaces the record's, and
 isn't added to it, so with three scratches on record, one more is sent as 4. A count below the record's leaves that as
-it is, and records no new spot.
+it is, and records no new spot. The estimate is for all spots too, even when a notice is upheld. It replaces the
+record's along with the count, so one that's too low can raise the member's charge.
 
 **For a typo in a fixture's name, date, life or price, correct it with `PUT /fixtures/:fixture`.** It stays the same
 fixture, with its defects, canceled findings and notices. Do that before the inspection is closed, since a charge
@@ -174,12 +175,12 @@ they don't stop a charge for old damage that's reported as another kind, or on a
   report, and afterwards only its answer and its decision can change.
 - A member whose move-out date is before their move-in date never moved in, and is assessed 0 for any fixture.
 - For anyone else, a charge for a fixture is exactly the new spots' share of its repairs, counted up to its
-  replacement price, less the share that age has taken. Scuffs, fading and the spots on the member's starting
-  record cost nothing.
-- No kind of damage adds more to that than its estimate has risen above the one in the starting record's `defects`
-  at the closing. The earlier damage that's shown is at least the lower of the two, added up over the kinds.
-- That charge is never more than the fixture was still worth on the move-out date. These rules go by the date, life and
+  replacement price, less the share that age has taken. But no kind's share counts for more than its estimate has risen
+  above the one in the starting record's `defects` at the closing. Scuffs, fading and the spots on that record cost
+  nothing.
+- That charge is never more than the fixture was still worth on the move-out date. Both rules go by the date, life and
   price that the apartment's record has at the closing, so a correction before then can raise a charge as well as lower it.
+- The earlier damage that's shown is at least the lower of each kind's two estimates, added up.
 - A removal is only assessed against the member who's responsible for it.
 - Only the office sets the move-out date, and an inspection isn't closed before it. After the closing, the date,
   the time of the closing, the reports and the list of inspectors never change.

@@ -241,6 +241,21 @@ test "a new hole costs no more than the estimate has risen, even if the old one 
   })
 }
 
+test "the rise counts from the estimate in the starting record's defects, and not a replaced one" {
+  with_server(() => {
+    home = scene.studio(laid_on: "2010-03-01")
+    _ = home.record_defect(home.floor, "hole", 1, 100_000)
+    anns = home.tenancy_of(home.ann)
+    (upheld_at, expected) = each((100_000, 250), (0, 8_416))
+    _ = anns.uphold(
+      home.ines,
+      created(anns.give_notice(home.ann, home.floor, "hole", 2)),
+      upheld_at,
+    )
+    expect split_of(anns, "2025-03-01", [defect("hole", 3, 101_000)]).0 == expected
+  })
+}
+
 test "an estimate that has fallen takes nothing off another kind of damage" {
   with_server(() => {
     home = scene.studio(laid_on: "2010-03-01")
