@@ -358,7 +358,8 @@ test "a removal's charge agrees with a plain model, before and after a handover"
           }
           :decided => {
             _ = anns.decide(home.kai, kitchen, 20_000)
-            if answer == "contested" and waiver is none { answer = "decided" }
+            is_answered = answer == "contested" or answer == "accepted"
+            if is_answered and waiver is none { answer = "decided" }
           }
         }
 

@@ -193,7 +193,9 @@ test "canceled move-outs agree with a plain model" (events: Events, last: Seen) 
     // Ann's charge owes nothing to `kept`.
     var new_cents = 0
     for mark, (spots, hundreds) in last {
-      new_cents += hundreds * 10_000 * max(spots - (excused.get(mark)?.0 else 0), 0) / spots
+      share = hundreds * 10_000 * max(spots - (excused.get(mark)?.0 else 0), 0) / spots
+      rise = max(hundreds - (excused.get(mark)?.1 else 0), 0) * 10_000
+      new_cents += min(share, rise)
     }
 
     (home, her_record) = (anns.home, anns.starting_record().body)
