@@ -1,11 +1,5 @@
 # Notes
 
-## Open questions about the spec
-- Should an inspector be able to lower the estimate that a rise counts from? For now they are, since that's the one in
-  the starting record's `defects`, which an entry of at least as many spots replaces. With one hole at 100000 on record
-  and a notice of two upheld at 0, three at 101000 cost 8416 on a floor with a quarter of its life left. Without the
-  notice they'd cost 250.
-
 ## Rules that must always hold
 1. I'm not charged for damage that was recorded before I moved in, or for normal wear.
 2. I'm not charged for value that a fixture had already lost through age.
@@ -38,7 +32,8 @@
   old scratch a crack gets past that, and the member has to contest it.
 - For each kind, that share is never more than the estimate has risen: the report's, less the one in the fixture's
   `defects` on the starting record at the closing, and at least 0. Both count only up to the fixture's price, and age
-  comes off afterwards. An estimate that was replaced, and is now among `other_entries`, doesn't count.
+  comes off afterwards. An estimate that was replaced, and is now among `other_entries`, doesn't count, even if an
+  inspector replaced it with a lower one.
 - A kind's part of `earlier_damage_cents` is the old spots' share, but at least the lower of those two estimates.
 - A repair after move-in doesn't take damage off the member's starting record. That record never loses
   anything, so the member isn't charged for as many spots of that kind again, nor for that estimate.
