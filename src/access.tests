@@ -1,6 +1,6 @@
 import json
 import server/scenarios { Reply, TestClient, anonymous }
-import ./scene { Case, defect, finding, id_of, sign_up, with_server }
+import ./scene { Case, defect, finding, id_of, restart, sign_up, with_server }
 
 with scenarios
 
@@ -91,11 +91,6 @@ fn scratched() -> Case {
 fn is_bare_refusal(reply: Reply) -> Bool {
   reply.status() == 403
     and reply.body == `{"error":"conflict_of_interest","message":"you're involved in this tenancy"}`
-}
-
-fn restart() {
-  scenarios.kill()
-  scenarios.start([])
 }
 
 test "an inspector who's named as the incoming member doesn't get the charges by closing again" {
@@ -204,9 +199,7 @@ test "a repeat gets its first reply, unless that has charges and its sender now 
         :is_named(next) => if case.name_incoming(client(home, next)).status() == 204 {
           follower = next.name
         }
-        :is_dropped => if home.office.delete("{case.path}/incoming").status() == 204 {
-          follower = none
-        }
+        :is_dropped => if case.drop_incoming().status() == 204 { follower = none }
         :hands_over => _ = send(edit writes, home.office, "POST", "{case.path}/handover")
         :settles => _ = send(edit writes, home.office, "POST", "{case.path}/settlement")
         :rents(next) => if home.let_to(client(home, next), "2027-04-01").status() == 201 {

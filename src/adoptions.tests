@@ -25,7 +25,7 @@ test "the incoming member adopts an approved alteration, and may change their mi
     listed = home.ann.get("{home.path}/alterations")
     expect listed.text_at("alterations.0.responsible.member") == id_of(home.ann)
 
-    expect home.bo.delete("{case.path}/adoptions/{case.shelf}").status() == 204
+    expect case.withdraw(home.bo, case.shelf).status() == 204
     expect shelf_status(case) == "unanswered"
   })
 }
@@ -60,7 +60,7 @@ test "the incoming member is someone else, who moves in after the move-out" {
     expect case.name_incoming(home.bo).status() == 204
     expect case.schedule("2027-04-02").text_at("field") == "moves_out_on"
 
-    expect home.office.delete("{case.path}/incoming").status() == 204
+    expect case.drop_incoming().status() == 204
     expect case.schedule("2027-04-02").status() == 200
   })
 }
@@ -92,7 +92,7 @@ test "the next member can't see the charges, even if they hold a post" {
 
     // It's the same if the office lets him the apartment only after the settlement.
     is_let_later = each(false, true)
-    if is_let_later { _ = home.office.delete("{case.path}/incoming") }
+    if is_let_later { _ = case.drop_incoming() }
     for charge in [home.floor, case.shelf] { _ = case.accept(home.ann, charge) }
     _ = case.settle()
     if is_let_later { expect home.let_to(home.bo, "2027-04-01").status() == 201 }

@@ -46,9 +46,9 @@ test "only an inspector can say that an alteration is gone" {
   with_server(() => {
     home = scene.home()
     _ = home.let_to(home.ann, "2020-01-01")
-    shelf = "{home.path}/alterations/{created(home.declare(home.ann, "hall", "Shelf"))}"
-    expect home.ann.delete(shelf).status() == 403
-    expect home.ines.delete(shelf).status() == 204
+    shelf = created(home.declare(home.ann, "hall", "Shelf"))
+    expect home.ann.delete("{home.path}/alterations/{shelf}").status() == 403
+    expect home.strike_alteration(shelf).status() == 204
     expect home.ann.get("{home.path}/alterations").int_at("alterations.size") == 0
   })
 }
@@ -61,8 +61,7 @@ test "an alteration that's found before the member moves in is the cooperative's
     expect found.text_at("responsible") == "cooperative"
     expect case.starting_record().json_at("alterations.0") == found.body
 
-    scenarios.kill()
-    scenarios.start([])
+    scene.restart()
     expect case.starting_record().json_at("alterations.0") == found.body
 
     leaving = case.after(24h * (23 + 366))
@@ -75,7 +74,7 @@ test "an alteration that's found before the member moves in is the cooperative's
 test "what's found is the resident's from the day after the move-in, by the German date" {
   with_server(() => {
     home = scene.studio()
-    case = scene.Case { home, path: "/tenancies/{created(home.let_to(home.bo, "2027-03-01"))}" }
+    case = home.tenancy_of(home.bo, since: "2027-03-01")
     expect home.declare(home.ines, "hall", "Mirror").text_at("responsible") == "cooperative"
 
     scenarios.wait(13h + 50m)  // It's ten to midnight in Germany.

@@ -1,4 +1,3 @@
-import json
 import server/scenarios { anonymous }
 import ./scene { log_in, sign_up, with_server }
 
@@ -46,7 +45,6 @@ test "an apartment needs rooms that can be told apart in a path" {
 test "a room can't have a name that the server would refuse in a path" {
   with_server(() => {
     room = each(`Bad\.`, `Flur\..\Bad`, "WC;.")
-    body = json.object().put("address", "Lindenweg 4").put("rooms", [room]).finish()
-    expect log_in("office").post("/apartments", body).status() == 400
+    expect scene.add_apartment(log_in("office"), "Lindenweg 4", [room]).status() == 400
   })
 }

@@ -52,7 +52,7 @@ test "an inspection closes once, when it's complete and the member has left" {
       case.close(),
       case.inspect("hall", []),
       case.schedule("2027-03-01"),
-      home.office.delete("{case.path}/move-out"),
+      case.cancel(),
     ] {
       expect late.text_at("error") == "wrong_stage"
     }
@@ -66,7 +66,7 @@ test "a fixture that was replaced during the tenancy starts clean and new" {
     home = scene.home()
     _ = home.record_defect(home.floor, "burn", 1)
     case = home.move_out_of(home.ann)
-    _ = home.office.delete("{home.path}/fixtures/{home.floor}")
+    _ = home.retire(home.floor)
     new_floor = created(home.install("hall", "Parquet", "2026-03-01"))
     _ = case.inspect("hall", [finding(new_floor, [defect("burn", 1, 10_000)])])
     _ = case.inspect("kitchen", [])
@@ -164,9 +164,7 @@ test "a room report from before the move-in protects a member who then moves in 
     report_burn_and_scuffs(backed_out)
 
     is_canceled = each(false, true)
-    if is_canceled {
-      _ = backed_out.home.office.delete("{backed_out.path}/move-out")
-    }
+    if is_canceled { _ = backed_out.cancel() }
 
     case = backed_out.after(24h * 31)
     _ = case.schedule("2027-04-01")
@@ -196,7 +194,7 @@ test "damage that's reported before one member moves in isn't charged to the mem
     backed_out = scene.awaiting_bo()
     _ = backed_out.schedule("2027-03-01")
     report_burn_and_scuffs(backed_out)
-    _ = backed_out.home.office.delete("{backed_out.path}/move-out")
+    _ = backed_out.cancel()
 
     // Bo moves in after all. When he leaves, the inspector passes over the burn.
     bos = backed_out.after(24h * 31)
@@ -236,7 +234,10 @@ test "a new hole costs no more than the estimate has risen, even if the old one 
 
     _ = home.record_defect(home.floor, "hole", 1, recorded)
     anns = home.tenancy_of(home.ann)
-    if each(false, true) { expect home.strike(home.floor, "hole").status() == 204 }
+    if each(false, true) {
+      expect home.strike_defect(home.floor, "hole").status() == 204
+    }
+
     expect split_of(anns, "2025-03-01", [defect("hole", 2, reported)]) == expected
   })
 }

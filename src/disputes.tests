@@ -115,7 +115,7 @@ test "the 14 days start again for a removal whose adoption falls through" {
     ended = match each(0..3) {
       0 => case.withdraw(home.bo, case.shelf)
       1 => case.name_incoming(scene.sign_up("cem"))
-      else => home.office.delete("{case.path}/incoming")
+      else => case.drop_incoming()
     }
 
     expect ended.status() == 204
@@ -183,7 +183,7 @@ test "an unanswered removal is in dispute just when it has stood for 14 days in 
         }
         :is_named(next) => {
           reply = if next == :nobody {
-            case.home.office.delete("{case.path}/incoming")
+            case.drop_incoming()
           } else {
             case.name_incoming(scene.log_in(next.name))
           }
@@ -293,7 +293,7 @@ test "a removal costs nothing once the alteration is gone or may stay" {
     expect listed.text_at("charges.1.status") == "may_stay"
       and listed.int_at("charges.1.owed_cents") == 0
 
-    _ = home.ines.delete("{home.path}/alterations/{case.shelf}")
+    _ = home.strike_alteration(case.shelf)
     expect home.ann.get("{case.path}/charges").text_at("charges.1.status") == "removed"
   })
 }

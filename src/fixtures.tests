@@ -19,8 +19,8 @@ test "only the office retires a fixture" {
     home = scene.home()
     floor = "{home.path}/fixtures/{home.floor}"
     expect home.ines.delete(floor).status() == 403
-    expect home.office.delete(floor).status() == 204
-    expect home.office.delete(floor).status() == 404
+    expect home.retire(home.floor).status() == 204
+    expect home.retire(home.floor).status() == 404
     expect home.office.get(home.path).int_at("fixtures.size") == 1
   })
 }
@@ -34,8 +34,8 @@ test "a defect stays on record until an inspector says that it's repaired" {
 
     scratches = "{home.path}/fixtures/{home.floor}/defects/scratch"
     expect home.office.delete(scratches).status() == 403
-    expect home.ines.delete(scratches).status() == 204
-    expect home.ines.delete(scratches).status() == 404
+    expect home.strike_defect(home.floor, "scratch").status() == 204
+    expect home.strike_defect(home.floor, "scratch").status() == 404
     expect home.ines.get(home.path).int_at("fixtures.0.defects.size") == 0
   })
 }
@@ -45,13 +45,9 @@ test "a defect stays on record until an inspector says that it's repaired" {
 // The hall's floor is from 2010, lasts 20 years and cost 2,400 euros, but the office has mistyped
 // all of that. It has three scratches.
 fn mistyped() -> Home {
-  people = scene.home()
-  id = created(people.office.post("/apartments", `{"address":"Lindenweg 6","rooms":["hall"]}`))
-  var home = Home { ..people, path: "/apartments/{id}", sink: "" }
-  floor = `{"room":"hall","name":"Parqet","installed_on":"2019-03-01","life_years":25,"replacement_cents":2400000}`
-  home.floor = created(home.office.post("{home.path}/fixtures", floor))
-  scratches = `{"kind":"scratch","count":3,"repair_cents":5000}`
-  expect home.ines.post("{home.path}/fixtures/{home.floor}/defects", scratches).status() == 200
+  var home = scene.home().next_door()
+  home.floor = created(home.install("hall", "Parqet", "2019-03-01", 25, 2_400_000))
+  expect home.record_defect(home.floor, "scratch", 3, 5_000).status() == 200
   home
 }
 
@@ -87,7 +83,7 @@ test "a corrected fixture keeps its id, its room and its defects" {
     apartment = home.office.get(home.path)
     expect apartment.json_at("fixtures") == "[{corrected.body}]"
     expect values_at(apartment, "fixtures.0") == true_values()
-    repairs = home.office.get("{home.path}/repairs")
+    repairs = home.repairs()
     expect repairs.text_at("repairs.0.name") == "Parquet"
     expect repairs.int_at("repairs.0.estimate_cents") == 5_000
 
@@ -115,8 +111,7 @@ fn door_values(installed_on: Str) -> Text { fixture_values("Door", installed_on,
 fn holed_door() -> (Case, Text) {
   home = scene.studio()
   anns = home.tenancy_of(home.ann)
-  body = `{"room":"hall","name":"Door","installed_on":"2024-03-01","life_years":10,"replacement_cents":60000}`
-  door = created(home.office.post("{home.path}/fixtures", body))
+  door = created(home.install("hall", "Door", "2024-03-01", 10, 60_000))
   _ = anns.schedule("2025-03-01")
   expect anns.inspect("hall", [finding(door, [defect("hole", 1, 20_000)])]).status() == 204
   (anns, door)
@@ -153,7 +148,7 @@ test "a corrected fixture keeps its canceled findings" {
       expect corrected.json_at("defects") == "[]"
     }
 
-    expect home.office.get("{home.path}/repairs").json_at("repairs") == "[]"
+    expect home.repairs().json_at("repairs") == "[]"
   })
 }
 
@@ -187,7 +182,7 @@ test "only the office corrects a fixture, within the limits of a new one, until 
     expect home.correct("nothing", true_values()).status() == 404
     expect home.office.put("/apartments/nothing/fixtures/{home.floor}", true_values()).status()
       == 404
-    expect home.office.delete(floor).status() == 204
+    expect home.retire(home.floor).status() == 204
     expect home.correct(home.floor, true_values()).status() == 404
   })
 }

@@ -52,7 +52,7 @@ test "a handover begins the next tenancy while the disputes go on" {
     expect record.text_at("fixtures.0.defects.0.kind") == "burn"
     expect record.text_at("alterations.0.responsible.member") == id_of(home.bo)
     expect record.text_at("alterations.1.responsible") == "cooperative"
-    repairs = home.office.get("{home.path}/repairs")
+    repairs = home.repairs()
     expect repairs.int_at("repairs.size") == 2
     expect repairs.int_at("repairs.0.estimate_cents") == 40_000
     expect repairs.int_at("repairs.1.estimate_cents") == 9_000
@@ -66,7 +66,7 @@ test "a handover begins the next tenancy while the disputes go on" {
       anns.withdraw(home.bo, anns.kitchen),
       anns.adopt(home.bo, anns.kitchen),
       anns.name_incoming(cem),
-      home.office.delete("{anns.path}/incoming"),
+      anns.drop_incoming(),
       anns.hand_over(),
     ] {
       expect is_conflict(late, "handed_over")
@@ -83,10 +83,9 @@ test "the settlement after a handover only fixes the amounts" {
     anns = disputed()
     (home, bos) = (anns.home, anns.early_successor())
     _ = home.declare(home.bo, "hall", "Mirror")
-    repairs = home.office.get("{home.path}/repairs").json_at("repairs")
-    expect home.ines.delete("{home.path}/alterations/{anns.shelf}").status() == 204
-    crack = `{"kind":"crack","count":1,"repair_cents":7000}`
-    expect home.ines.post("{home.path}/fixtures/{home.floor}/defects", crack).status() == 200
+    repairs = home.repairs().json_at("repairs")
+    expect home.strike_alteration(anns.shelf).status() == 204
+    expect home.record_defect(home.floor, "crack", 1, 7_000).status() == 200
     expect charges_of(anns).text_at("charges.2.status") == "contested"
 
     expect anns.decide(home.kai, home.floor, 4_000).status() == 200
@@ -121,7 +120,7 @@ test "the office hands over between the closing and the settlement, to an incomi
     _ = anns.close()
     expect home.ines.post("{anns.path}/handover", "").status() == 403
     expect home.office.post("/tenancies/nobodys/handover", "").status() == 404
-    _ = home.office.delete("{anns.path}/incoming")
+    _ = anns.drop_incoming()
     expect is_conflict(anns.hand_over(), "no_incoming")
 
     _ = anns.name_incoming(home.bo)
@@ -137,17 +136,13 @@ test "the office hands over between the closing and the settlement, to an incomi
   })
 }
 
-fn strike(case: Case, alteration: Str) -> scenarios.Reply {
-  case.home.ines.delete("{case.home.path}/alterations/{alteration}")
-}
-
 test "a removal that the office calls off after the handover costs nothing, for good" {
   with_server(() => {
     anns = disputed()
     home = anns.home
     _ = anns.hand_over()
     expect home.rule_on(anns.shelf, "may_stay").status() == 200
-    expect strike(anns, anns.shelf).status() == 204
+    expect anns.home.strike_alteration(anns.shelf).status() == 204
     _ = anns.decide(home.kai, home.floor, 4_000)
 
     settled = anns.settle()
@@ -162,7 +157,7 @@ test "a removal that's struck after the handover can't be waived" {
   with_server(() => {
     anns = disputed()
     _ = anns.hand_over()
-    expect strike(anns, anns.shelf).status() == 204
+    expect anns.home.strike_alteration(anns.shelf).status() == 204
     expect anns.home.rule_on(anns.shelf, "may_stay").status() == 404
     expect charges_of(anns).text_at("charges.2.status") == "contested"
   })
@@ -189,7 +184,7 @@ test "the next tenancy can be settled first, and nobody who rents later reads or
   with_server(() => {
     anns = disputed()
     home = anns.home
-    _ = home.strike(home.floor, "burn")
+    _ = home.strike_defect(home.floor, "burn")
     bos = anns.early_successor()
     expect bos.starting_record().int_at("fixtures.0.defects.size") == 0
     expect charges_of(anns).int_at("charges.0.assessed_cents") == 10_000
@@ -248,7 +243,7 @@ test "a handover moves no deadline, whatever then becomes of the alteration" {
     _ = anns.withdraw(anns.home.bo, anns.kitchen)
     charges = charges_of(anns).body
     _ = anns.early_successor()
-    _ = strike(anns, anns.kitchen)
+    _ = anns.home.strike_alteration(anns.kitchen)
     expect charges_of(anns).body == charges
 
     anns = anns.after(day * 13)
@@ -344,7 +339,7 @@ test "a removal's charge agrees with a plain model, before and after a handover"
             if is_there and (not is_handed_over or waiver is none) { waiver = "may_stay" }
           }
           :struck => {
-            _ = strike(anns, kitchen)
+            _ = home.strike_alteration(kitchen)
             is_there = false
             if not is_handed_over { waiver = "removed" }
           }

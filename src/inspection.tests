@@ -12,7 +12,7 @@ test "a move-out can be opened, moved and canceled" {
     expect case.schedule("2027-04-30").json_at("rooms_to_inspect") == `["kitchen"]`
     expect home.ann.get("{case.path}/move-out").text_at("moves_out_on") == "2027-04-30"
 
-    expect home.office.delete("{case.path}/move-out").status() == 204
+    expect case.cancel().status() == 204
     expect case.inspect("hall", []).status() == 404
     expect case.schedule("2027-05-31").int_at("rooms_to_inspect.size") == 2
   })
@@ -30,8 +30,8 @@ test "a room's second report replaces its first, and the member can read it" {
     expect report.int_at("findings.0.defects.size") == 1
     expect report.text_at("findings.0.defects.0.kind") == "stain"
     expect home.bo.get("{case.path}/move-out/rooms/hall").status() == 404
-    expect home.office.delete("{home.path}/fixtures/{home.floor}").text_at("error") == "in_report"
-    expect home.office.delete("{home.path}/fixtures/{home.sink}").status() == 204
+    expect home.retire(home.floor).text_at("error") == "in_report"
+    expect home.retire(home.sink).status() == 204
   })
 }
 
@@ -140,9 +140,7 @@ test "any room that an apartment may have can be recorded" {
   with_server(() => {
     home = scene.home()
     for room in ["Küche", "a?b#c", "100%", "%2F", "a+b ", " a", "a;b", "a..", "a\\b", "a\u{85}"] {
-      body = json.object().put("address", "Lindenweg 5").put("rooms", [room]).finish()
-      path = "/apartments/{created(home.office.post("/apartments", body))}"
-      case = scene.Home { ..home, path }.move_out_of(home.ann)
+      case = home.next_door([room]).move_out_of(home.ann)
       expect case.inspect(room.percent_encode(), []).status() == 204
     }
   })
@@ -161,8 +159,7 @@ test "the office can add a room just if a path can reach it" {
         // The route itself turns the office away, so a 403 shows that the path got that far.
         path = "/tenancies/any/move-out/rooms/{room.percent_encode()}"
         report = office.put(path, `{"findings":[]}`)
-        body = json.object().put("address", "Lindenweg 5").put("rooms", [room]).finish()
-        outcome = (office.post("/apartments", body).status(), report.status())
+        outcome = (scene.add_apartment(office, "Lindenweg 5", [room]).status(), report.status())
         expect outcome == (201, 403) or outcome == (400, 400)
       }
     }

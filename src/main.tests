@@ -26,13 +26,12 @@ fn set_up(name: Str) -> Customer {
     (:reviewing, true),
   ]
   for (stage, is_handed_over) in stages {
-    body = json.object().put("address", "{name} street").put("rooms", ["hall"]).finish()
-    path = "/apartments/{created(office.post("/apartments", body))}"
+    path = "/apartments/{created(scene.add_apartment(office, "{name} street", ["hall"]))}"
     var home = Home { office, ines, kai, ann: member, bo: incoming, path }
     home.floor = created(home.install("hall", "{name}'s floor", "2012-03-01"))
     _ = home.record_defect(home.floor, "stain", 1)
     _ = home.record_defect(home.floor, "scuff", 1)
-    _ = ines.delete("{path}/fixtures/{home.floor}/defects/scuff")
+    _ = home.strike_defect(home.floor, "scuff")
     case = home.move_out_of(member)
     _ = case.cancel()
     _ = case.schedule("2027-03-01")
@@ -47,7 +46,7 @@ fn set_up(name: Str) -> Customer {
     _ = member.get("{case.path}/charges")
     _ = incoming.get("/me/move-ins")
     _ = case.contest(member, home.floor)
-    _ = incoming.delete("{case.path}/adoptions/{shelf}")
+    _ = case.withdraw(incoming, shelf)
     _ = case.adopt(incoming, shelf)
     if is_handed_over { move_in_after(case) }
     if stage == :reviewing { continue }
@@ -182,12 +181,12 @@ fn meet_fate(case: Case, alteration: Str, fate: Fate, next: TestClient) {
   home = case.home
   match fate {
     :left => {}
-    :taken_out => expect home.ines.delete("{home.path}/alterations/{alteration}").status() == 204
+    :taken_out => expect home.strike_alteration(alteration).status() == 204
     :kept_by_cooperative => expect home.rule_on(alteration, "may_stay").status() == 200
     :adopted | :adopted_and_withdrawn => {
       _ = home.rule_on(alteration, "approved")
       expect case.adopt(next, alteration).status() == 204
-      if fate != :adopted { _ = next.delete("{case.path}/adoptions/{alteration}") }
+      if fate != :adopted { _ = case.withdraw(next, alteration) }
     }
   }
 }
@@ -231,7 +230,7 @@ test "successive tenancies agree with a plain model" (stays: Stays) {
       }
 
       if stay.is_repaired and on_record.swap_remove(:burn) is not none {
-        expect home.ines.delete("{home.path}/fixtures/{home.floor}/defects/burn").status() == 204
+        expect home.strike_defect(home.floor, "burn").status() == 204
       }
 
       if stay.fate is not :adopted | :taken_out { cooperatives += owned.size }
@@ -286,7 +285,7 @@ test "the days around a move-in agree with a plain model" (
 ) {
   with_server(() => {
     home = scene.studio()
-    case = Case { home, path: "/tenancies/{created(home.let_to(home.bo, "2027-03-03"))}" }
+    case = home.tenancy_of(home.bo, since: "2027-03-03")
     scenarios.wait(24h * (first_day - 1), jumps: 1)
     var today: Int = first_day, move_out: Int? = none, owned = List<Text>(), cooperatives = 0
     var excused = (0, 0), reported_burns = 0, canceled_burns = 0
@@ -303,7 +302,7 @@ test "the days around a move-in agree with a plain model" (
           if is_allowed { move_out = day }
         }
         :move_out_is_canceled => {
-          _ = home.office.delete("{case.path}/move-out")
+          _ = case.cancel()
           move_out = none
           canceled_burns = max(canceled_burns, reported_burns)
         }

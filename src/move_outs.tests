@@ -36,7 +36,7 @@ test "what a canceled move-out found isn't charged to the next member" {
     (home, burn) = (anns.home, defect("burn", 1, 40_000))
     report_and_cancel(anns, [burn])
     expect shows(home.office.get(home.path), "fixtures.0.canceled_findings", [burn])
-    expect home.office.get("{home.path}/repairs").int_at("repairs.size") == 0
+    expect home.repairs().int_at("repairs.size") == 0
 
     expect report_and_close(anns, "2024-03-01", []).int_at("charges.size") == 0
     settled = anns.settle()
@@ -69,7 +69,7 @@ test "what a canceled move-out found ends when an inspector says that it's repai
     anns = anns_stay()
     (home, burn) = (anns.home, defect("burn", 1, 40_000))
     report_and_cancel(anns, [burn])
-    expect home.strike(home.floor, "burn").status() == 204
+    expect home.strike_defect(home.floor, "burn").status() == 204
 
     _ = report_and_close(anns, "2024-03-01", [])
     expect anns.settle().int_at("repairs.size") == 0
@@ -82,12 +82,12 @@ test "what a canceled move-out found ends when an inspector says that it's repai
 test "a canceled finding doesn't lower an estimate on the apartment's record" {
   with_server(() => {
     anns = anns_stay()
-    (home, burn) = (anns.home, defect("burn", 1, 40_000))
+    home = anns.home
     report_and_cancel(anns, [defect("burn", 1, 0)])
-    _ = home.ines.post("{home.path}/fixtures/{home.floor}/defects", json.encode(burn))
+    _ = home.record_defect(home.floor, "burn", 1, 40_000)
     expect report_and_close(anns, "2025-03-01", []).status() == 200
 
-    listed = home.office.get("{home.path}/repairs")
+    listed = home.repairs()
     expect listed.int_at("repairs.size") == 1 and listed.text_at("repairs.0.kind") == "burn"
     expect listed.int_at("repairs.0.estimate_cents") == 40_000
   })
@@ -99,7 +99,7 @@ test "a cancellation keeps a finding that was struck while its report stood" {
     (home, burn) = (anns.home, defect("burn", 1, 40_000))
     _ = home.record_defect(home.floor, "burn", 1)
     report(anns, "2023-03-01", [burn])
-    expect home.strike(home.floor, "burn").status() == 204
+    expect home.strike_defect(home.floor, "burn").status() == 204
     _ = anns.cancel()
     expect shows(home.office.get(home.path), "fixtures.0.canceled_findings", [burn])
   })
@@ -147,7 +147,6 @@ test "canceled move-outs agree with a plain model" (events: Events, last: Seen) 
     var kept: Seen = Map(), on_record: Seen = Map(), excused: Seen = Map()
     for event in events {
       home = copy anns.home
-      floor = "{home.path}/fixtures/{home.floor}"
       match event {
         :canceled(replaced, seen) => {
           report(anns, "2023-03-01", sent(replaced))
@@ -156,19 +155,20 @@ test "canceled move-outs agree with a plain model" (events: Events, last: Seen) 
         }
         :recorded(mark, spots, hundreds) => {
           seen: Seen = Map.of_pairs([(mark, (spots, hundreds))])
-          reply = home.ines.post("{floor}/defects", json.encode(sent(seen)[0]))
+          reply = home.record_defect(home.floor, mark.name, spots, hundreds * 10_000)
           expect reply.body == home.ines.get(home.path).json_at("fixtures.0")
           record_again(edit on_record, seen)
           record_again(edit excused, seen)
         }
         :struck(mark) => {
           is_known = kept.has(mark) or on_record.has(mark)
-          expect home.strike(home.floor, mark.name).status() == if is_known { 204 } else { 404 }
+          expect home.strike_defect(home.floor, mark.name).status()
+            == if is_known { 204 } else { 404 }
           _ = kept.swap_remove(mark)
           _ = on_record.swap_remove(mark)
         }
         :floor_is_replaced => {
-          expect home.office.delete(floor).status() == 204
+          expect home.retire(home.floor).status() == 204
           anns.home.floor = created(home.install("hall", "Parquet", "2020-03-01"))
           months_left = 180
           kept.clear()

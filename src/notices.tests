@@ -104,7 +104,7 @@ test "a notice is about a fixture that's on the starting record, and isn't retir
     bos = bos_stay()
     home = bos.home
     door = created(home.install("hall", "Door", "2027-01-01"))
-    expect home.office.delete("{home.path}/fixtures/{home.floor}").status() == 204
+    expect home.retire(home.floor).status() == 204
     for fixture in [door, home.floor, "nothing"] {
       expect bos.give_notice(home.bo, fixture, "scratch", 1).status() == 404
     }
@@ -140,7 +140,7 @@ test "a count is compared with the highest for its own fixture, once the other r
     home = scene.home()
     _ = home.record_defect(home.floor, "scratch", 3)
     anns = home.tenancy_of(home.ann)
-    _ = home.strike(home.floor, "scratch")
+    _ = home.strike_defect(home.floor, "scratch")
     expect is_too_low(anns.give_notice(home.ann, home.floor, "scratch", 2), 3)
     for count in [5, 7] {
       _ = created(anns.give_notice(home.ann, home.floor, "scratch", count))
@@ -184,7 +184,7 @@ test "an upheld notice excuses its spots, and a rejected one doesn't" {
     home = bos.home
     (scratches, stain) = (created(notify(bos, "scratch", 2)), created(notify(bos, "stain", 1)))
     expect home.kai.get("/notices").int_at("notices.size") == 2
-    expect is_conflict(home.office.delete("{home.path}/fixtures/{home.floor}"), "notice_open")
+    expect is_conflict(home.retire(home.floor), "notice_open")
 
     ivo = appointed(home.office, "ivo", "inspector")
     expect ivo.post("{bos.path}/notices/{stain}/reject", `{"reason":" "}`).status() == 400
@@ -271,9 +271,9 @@ test "a fixture can be retired unless an open notice is about it, and its notice
     home = scene.home()
     anns = home.tenancy_of(home.ann)
     id = created(anns.give_notice(home.ann, home.floor, "scratch", 1))
-    expect home.office.delete("{home.path}/fixtures/{home.sink}").status() == 204
+    expect home.retire(home.sink).status() == 204
     answered = anns.uphold(home.ines, id, 0)
-    expect home.office.delete("{home.path}/fixtures/{home.floor}").status() == 204
+    expect home.retire(home.floor).status() == 204
     expect anns.starting_record().json_at("notices.0") == answered.body
   })
 }

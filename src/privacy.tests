@@ -39,10 +39,7 @@ const other_writes: [Str] = [
 
 // Cem has charges of his own, so that he gets past the first refusal on the members' routes.
 fn outsiders(home: Home) -> List<TestClient> {
-  id = created(
-    home.office.post("/apartments", `{"address":"Lindenweg 5","rooms":["kitchen","hall"]}`)
-  )
-  var next_door = Home { ..home, path: "/apartments/{id}" }
+  var next_door = home.next_door(["kitchen", "hall"])
   next_door.floor = created(next_door.install("hall", "Parquet", "2012-03-01"))
   cem = sign_up("cem")
   _ = next_door.review_of(cem)
@@ -56,7 +53,7 @@ fn pry(case: Case, people: [TestClient]) {
     for charge in [case.home.floor, case.shelf] {
       _ = case.contest(person, charge)
       _ = case.accept(person, charge)
-      _ = person.delete("{case.path}/adoptions/{charge}")
+      _ = case.withdraw(person, charge)
       _ = case.adopt(person, charge)
     }
   }

@@ -1,4 +1,3 @@
-import json
 import server/scenarios
 import ./scene { created, defect, finding, with_server }
 
@@ -14,11 +13,11 @@ test "the repair list has the damage and what nobody adopted, until each is done
     expect settled.text_at("repairs.0.work") == "mend"
     expect settled.int_at("repairs.0.estimate_cents") == 40_000
     expect settled.text_at("repairs.1.alteration") == case.shelf
-    expect home.office.get("{home.path}/repairs").json_at("repairs") == settled.json_at("repairs")
+    expect home.repairs().json_at("repairs") == settled.json_at("repairs")
 
-    _ = home.ines.delete("{home.path}/fixtures/{home.floor}/defects/burn")
-    _ = home.ines.delete("{home.path}/alterations/{case.shelf}")
-    expect home.office.get("{home.path}/repairs").int_at("repairs.size") == 0
+    _ = home.strike_defect(home.floor, "burn")
+    _ = home.strike_alteration(case.shelf)
+    expect home.repairs().int_at("repairs.size") == 0
     expect home.ann.get("{case.path}/settlement").body == settled.body
 
     // So the next member finds a clean floor.
@@ -50,8 +49,7 @@ test "wear is on the list though nobody's charged for it, unless it needs no rep
 test "a repair is on the list even if the inspector counts fewer spots than are on record" {
   with_server(() => {
     home = scene.studio()
-    harmless = `{"kind":"scratch","count":5,"repair_cents":0}`
-    _ = home.ines.post("{home.path}/fixtures/{home.floor}/defects", harmless)
+    _ = home.record_defect(home.floor, "scratch", 5, 0)
     case = home.move_out_of(home.ann)
     _ = case.inspect("hall", [finding(home.floor, [defect("scratch", 4, 40_000)])])
     _ = case.close()
@@ -78,7 +76,7 @@ test "the repair list covers every estimate that a full recount hasn't replaced"
     seen = earlier + [last]
     stains = seen.map(((spots, euros)) => defect("stain", spots, euros * 100))
     for stain in stains[..earlier.size] {
-      _ = home.ines.post("{home.path}/fixtures/{home.floor}/defects", json.encode(stain))
+      _ = home.record_defect(home.floor, "stain", stain.count, stain.repair_cents)
     }
 
     _ = case.inspect("hall", [finding(home.floor, stains[earlier.size..])])
@@ -87,7 +85,7 @@ test "the repair list covers every estimate that a full recount hasn't replaced"
     most = stains.map(stain => stain.count).max() else panic("there's at least one")
     recount = stains.find_last_where(stain => stain.count == most) else panic("one has the most")
     needed = stains[recount..].map(stain => stain.repair_cents).max() else panic("it's among them")
-    listed = home.office.get("{home.path}/repairs")
+    listed = home.repairs()
     expect listed.int_at("repairs.size") == min(needed, 1)
     if needed > 0 {
       expect listed.int_at("repairs.0.estimate_cents") == needed
@@ -109,7 +107,7 @@ test "the office can keep an alteration that a settlement left for removal" {
     expect home.rule_on(shelf, "approved").status() == 409
     expect home.rule_on(shelf, "may_stay").status() == 200
     expect home.rule_on(shelf, "may_stay").status() == 409
-    expect home.office.get("{home.path}/repairs").int_at("repairs.size") == 0
+    expect home.repairs().int_at("repairs.size") == 0
 
     settled = home.ann.get("{case.path}/settlement")
     expect settled.int_at("total_cents") == 9_000
@@ -151,7 +149,7 @@ test "the office can call off any removal on the list, and that changes nothing 
       expect home.rule_on(shelf, verdict).status() == if is_called_off { 200 } else { 409 }
       if is_called_off { is_listed = false }
 
-      repairs = home.office.get("{home.path}/repairs")
+      repairs = home.repairs()
       expect repairs.contains(shelf) == is_listed and repairs.contains(bed)
       expect fixed.map(path => home.office.get(path).body) == before
     }

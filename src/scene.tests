@@ -16,6 +16,11 @@ fn enter(path: Str, name: Str) -> TestClient {
 pub fn sign_up(name: Str) -> TestClient { enter("/join", name) }
 pub fn log_in(name: Str) -> TestClient { enter("/login", name) }
 
+pub fn restart() {
+  scenarios.kill()
+  scenarios.start([])
+}
+
 // Returns the id of what a request created.
 pub fn created(reply: Reply) -> Text {
   expect reply.status() == 201
@@ -40,6 +45,10 @@ pub fn give_post(office: TestClient, person: TestClient, post: Str) {
   expect office.put("/members/{id_of(person)}/post", body).status() == 204
 }
 
+pub fn add_apartment(office: TestClient, address: Str, rooms: [Str]) -> Reply {
+  office.post("/apartments", json.object().put("address", address).put("rooms", rooms).finish())
+}
+
 // One apartment, and the people who deal with it. Ines inspects, and Kai is on the committee.
 pub data Home {
   office: TestClient,
@@ -54,7 +63,7 @@ pub data Home {
 
 pub fn home() -> Home {
   office = log_in("office")
-  id = created(office.post("/apartments", `{"address":"Lindenweg 4","rooms":["kitchen","hall"]}`))
+  id = created(add_apartment(office, "Lindenweg 4", ["kitchen", "hall"]))
   var made = Home {
     office,
     ines: appointed(office, "ines", "inspector"),
@@ -69,26 +78,37 @@ pub fn home() -> Home {
   made
 }
 
+// Another apartment with the same people, and no fixtures yet.
+pub fn Home.next_door(self, rooms: [Str] = ["hall"]) -> Home {
+  id = created(add_apartment(@office, "Lindenweg 6", rooms))
+  Home { ..self, path: "/apartments/{id}", floor: "", sink: "" }
+}
+
 // An apartment with just a hall. By default, its floor has three quarters of its life left on
 // 2027-03-01.
 pub fn studio(laid_on: Str = "2022-03-01") -> Home {
-  people = home()
-  id = created(people.office.post("/apartments", `{"address":"Lindenweg 6","rooms":["hall"]}`))
-  var made = Home { ..people, path: "/apartments/{id}", sink: "" }
+  var made = home().next_door()
   made.floor = created(made.install("hall", "Parquet", laid_on))
   made
 }
 
-// Each fixture costs 2,400 euros and lasts 20 years.
-pub fn Home.install(self, room: Str, name: Str, on: Str) -> Reply {
+// By default, a fixture lasts 20 years and costs 2,400 euros.
+pub fn Home.install(
+  self,
+  room: Str,
+  name: Str,
+  on: Str,
+  years: Int = 20,
+  cents: Int = 240_000,
+) -> Reply {
   body = json.object().put("room", room).put("name", name).put("installed_on", on)
   @office.post(
     "{@path}/fixtures",
-    body.put("life_years", 20).put("replacement_cents", 240_000).finish(),
+    body.put("life_years", years).put("replacement_cents", cents).finish(),
   )
 }
 
-// By default, the life and the price stay as `install` enters them.
+// The defaults are those of `install`.
 pub fn fixture_values(name: Str, on: Str, years: Int = 20, cents: Int = 240_000) -> Text {
   body = json.object().put("name", name).put("installed_on", on)
   body.put("life_years", years).put("replacement_cents", cents).finish()
@@ -98,12 +118,14 @@ pub fn Home.correct(self, fixture: Str, values: Str) -> Reply {
   @office.put("{@path}/fixtures/{fixture}", values)
 }
 
+pub fn Home.retire(self, fixture: Str) -> Reply { @office.delete("{@path}/fixtures/{fixture}") }
+
 pub fn Home.record_defect(self, fixture: Str, kind: Str, count: Int, cents: Int = 3_000) -> Reply {
   body = json.object().put("kind", kind).put("count", count).put("repair_cents", cents)
   @ines.post("{@path}/fixtures/{fixture}/defects", body.finish())
 }
 
-pub fn Home.strike(self, fixture: Str, kind: Str) -> Reply {
+pub fn Home.strike_defect(self, fixture: Str, kind: Str) -> Reply {
   @ines.delete("{@path}/fixtures/{fixture}/defects/{kind}")
 }
 
@@ -120,6 +142,12 @@ pub fn Home.rule_on(self, alteration: Str, approval: Str) -> Reply {
   body = json.object().put("approval", approval).finish()
   @office.put("{@path}/alterations/{alteration}/approval", body)
 }
+
+pub fn Home.strike_alteration(self, alteration: Str) -> Reply {
+  @ines.delete("{@path}/alterations/{alteration}")
+}
+
+pub fn Home.repairs(self) -> Reply { @office.get("{@path}/repairs") }
 
 // One tenancy's move-out.
 pub data Case { home: Home, path: Text, shelf: Text = "", kitchen: Text = "" }
@@ -212,6 +240,8 @@ pub fn Case.name_incoming(self, member: TestClient, on: Str = "2027-04-01") -> R
   body = json.object().put("member", id_of(member)).put("moves_in_on", on)
   @home.office.put("{@path}/incoming", body.finish())
 }
+
+pub fn Case.drop_incoming(self) -> Reply { @home.office.delete("{@path}/incoming") }
 
 pub fn Case.adopt(self, person: TestClient, alteration: Str) -> Reply {
   person.put("{@path}/adoptions/{alteration}", "")

@@ -23,7 +23,7 @@ test "a move-out is settled once every charge is closed, and then nothing change
       expect late.text_at("error") == "wrong_stage"
     }
 
-    expect home.ines.delete("{home.path}/alterations/{case.shelf}").status() == 204
+    expect home.strike_alteration(case.shelf).status() == 204
     expect home.ann.get("{case.path}/settlement").body == settled.body
     expect home.ann.get("{case.path}/charges").text_at("charges.1.status") == "accepted"
     expect home.ann.get("{home.path}/alterations").status() == 404
@@ -59,7 +59,7 @@ test "damage that one inspector overlooks isn't charged to the member after" {
     expect first.settle().int_at("total_cents") == 0
 
     expect home.let_to(home.bo, "2027-02-28").text_at("field") == "moved_in_on"
-    second = scene.Case { home, path: "/tenancies/{created(home.let_to(home.bo, "2027-03-01"))}" }
+    second = home.tenancy_of(home.bo, since: "2027-03-01")
     scenarios.wait(24h)  // A report on his move-in day would excuse him by itself.
     _ = second.schedule("2027-03-02")
     _ = second.inspect("hall", [])
@@ -75,7 +75,7 @@ test "a consent that's withdrawn as the office settles either binds or doesn't" 
     case = home.adoption()
     _ = case.accept(home.ann, case.shelf)
     (withdrawn, settled) = simulate(only: [], () => {
-      tasks.all(() => home.bo.delete("{case.path}/adoptions/{case.shelf}"), () => case.settle())
+      tasks.all(() => case.withdraw(home.bo, case.shelf), () => case.settle())
     })
 
     responsible = home.bo.get("{home.path}/alterations").json_at("alterations.0.responsible")
@@ -105,7 +105,7 @@ test "whatever fails, a move-out is settled whole and once" {
 test "a tenancy that hasn't begun can be ended today" {
   with_server(() => {
     home = scene.home()
-    case = scene.Case { home, path: "/tenancies/{created(home.let_to(home.ann, "2207-01-01"))}" }
+    case = home.tenancy_of(home.ann, since: "2207-01-01")
     expect case.schedule("2027-02-28").status() == 400
     expect case.schedule("2027-03-01").status() == 200
     for room in ["hall", "kitchen"] { _ = case.inspect(room, []) }

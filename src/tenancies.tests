@@ -22,10 +22,10 @@ test "the starting record keeps damage that's later repaired, and gains what was
     home = scene.home()
     _ = home.record_defect(home.floor, "scratch", 3)
     path = "/tenancies/{created(home.let_to(home.ann, "2020-01-01"))}/starting-record"
-    expect home.ines.delete("{home.path}/fixtures/{home.floor}/defects/scratch").status() == 204
+    expect home.strike_defect(home.floor, "scratch").status() == 204
     _ = home.record_defect(home.floor, "scratch", 1)
     _ = home.record_defect(home.sink, "crack", 1)
-    expect home.office.delete("{home.path}/fixtures/{home.sink}").status() == 204
+    expect home.retire(home.sink).status() == 204
 
     record = home.ann.get(path)
     expect record.int_at("fixtures.0.defects.0.count") == 3
