@@ -1,6 +1,8 @@
 import json
 import server/scenarios { Reply, TestClient, anonymous }
-import ./scene { Case, defect, finding, id_of, restart, sign_up, with_server }
+import ./scene {
+  Case, SentDefect, anns_stay, defect, finding, id_of, restart, sign_up, with_server,
+}
 
 with scenarios
 
@@ -79,14 +81,8 @@ test "each route lets in just those who are meant to use it" {
 
 // ## Repeated writes
 
-// One scratch is reported, for which the closing will charge Ann 100 euros.
-fn scratched() -> Case {
-  home = scene.studio(laid_on: "2010-03-01")
-  case = home.tenancy_of(home.ann)
-  _ = case.schedule("2025-03-01")
-  _ = case.inspect("hall", [finding(home.floor, [defect("scratch", 1, 40_000)])])
-  case
-}
+// The closing charges Ann 100 euros for this.
+const one_scratch: List<SentDefect> = [defect("scratch", 1, 40_000)]
 
 fn is_bare_refusal(reply: Reply) -> Bool {
   reply.status() == 403
@@ -95,7 +91,8 @@ fn is_bare_refusal(reply: Reply) -> Bool {
 
 test "an inspector who's named as the incoming member doesn't get the charges by closing again" {
   with_server(() => {
-    case = scratched()
+    case = anns_stay()
+    case.report_floor(one_scratch)
     (home, closing) = (case.home, "{case.path}/move-out/close")
     ines = home.ines.with_header("idempotency-key", "close")
     first = ines.post(closing, "")
@@ -115,9 +112,9 @@ test "an inspector who's named as the incoming member doesn't get the charges by
 
 test "a judge who's named as the incoming member doesn't get the charge by deciding again" {
   with_server(() => {
-    case = scratched()
+    case = anns_stay()
     home = case.home
-    _ = case.close()
+    _ = case.close_with(one_scratch)
     _ = case.contest(home.ann, home.floor)
     kai = home.kai.with_header("idempotency-key", "decide")
     expect case.decide(kai, home.floor, 4_000).status() == 200
@@ -130,7 +127,8 @@ test "a judge who's named as the incoming member doesn't get the charge by decid
 
 test "a repeat by someone whose post has ended only says that it's done" {
   with_server(() => {
-    case = scratched()
+    case = anns_stay()
+    case.report_floor(one_scratch)
     ines = case.home.ines.with_header("idempotency-key", "close")
     expect ines.post("{case.path}/move-out/close", "").status() == 200
     _ = case.home.office.delete("/members/{id_of(case.home.ines)}/post")
@@ -164,7 +162,7 @@ fn writes_of_a_move_out(case: Case) -> List<Write> {
   found = `{"room":"hall","name":"Shelf"}`
   shelf = scene.created(send(edit writes, home.ines, "POST", "{home.path}/alterations", found))
   report = json.object()
-    .put("findings", [finding(home.floor, [defect("scratch", 1, 40_000)])])
+    .put("findings", [finding(home.floor, one_scratch)])
     .put("removals", [scene.estimate(shelf, 7_000)])
   _ = send(edit writes, home.ines, "PUT", "{case.path}/move-out/rooms/hall", report.finish())
   _ = send(edit writes, home.ines, "POST", "{case.path}/move-out/close")
@@ -191,7 +189,8 @@ test "a repeat gets its first reply, unless that has charges and its sender now 
   events: Events,
 ) {
   with_server(() => {
-    case = scratched()
+    case = anns_stay()
+    case.report_floor(one_scratch)
     home = case.home
     var writes = writes_of_a_move_out(case), follower: Text? = none
     for event in events {

@@ -1,5 +1,5 @@
 import server/scenarios
-import ./scene { Case, created, defect, estimate, finding, with_server }
+import ./scene { Case, assessed, created, defect, estimate, finding, with_server }
 
 with scenarios
 
@@ -22,7 +22,7 @@ test "the charges separate wear, earlier damage, age and alterations" {
     expect listed.int_at("charges.0.damage.split.wear_cents") == 5_000
     expect listed.int_at("charges.0.damage.split.earlier_damage_cents") == 30_000
     expect listed.int_at("charges.0.damage.split.depreciation_cents") == 7_500
-    expect listed.int_at("charges.0.assessed_cents") == 2_500
+    expect assessed(listed) == 2_500
     expect listed.int_at("charges.1.assessed_cents") == 0
     expect listed.text_at("charges.2.subject") == "removal"
     expect listed.int_at("charges.2.assessed_cents") == 7_000
@@ -70,7 +70,7 @@ test "a fixture that was replaced during the tenancy starts clean and new" {
     new_floor = created(home.install("hall", "Parquet", "2026-03-01"))
     _ = case.inspect("hall", [finding(new_floor, [defect("burn", 1, 10_000)])])
     _ = case.inspect("kitchen", [])
-    expect case.close().int_at("charges.0.assessed_cents") == 9_500
+    expect assessed(case.close()) == 9_500
   })
 }
 
@@ -92,7 +92,7 @@ test "a member who never moved in isn't charged for damage, however late the ins
 
     closed = case.close()
     expect closed.int_at("charges.size") == 1
-    expect closed.int_at("charges.0.assessed_cents") == 0
+    expect assessed(closed) == 0
     expect closed.text_at("charges.0.status") == "nothing_owed"
     expect closed.int_at("charges.0.damage.split.earlier_damage_cents") == 20_000
     expect closed.int_at("charges.0.damage.split.wear_cents") == 3_000
@@ -138,7 +138,7 @@ test "a member who moved in yesterday is charged for damage" {
     case = home.tenancy_of(home.bo, since: "2027-02-28")
     _ = case.schedule("2027-03-01")
     report_burn_and_scuffs(case)
-    expect case.close().int_at("charges.0.assessed_cents") == 15_000
+    expect assessed(case.close()) == 15_000
   })
 }
 
@@ -146,14 +146,13 @@ test "what's reported on the move-in day goes on both records, and isn't charged
   with_server(() => {
     home = scene.studio(laid_on: "2010-03-01")
     case = home.tenancy_of(home.ann, since: "2027-03-01")
-    _ = case.schedule("2027-03-01")
-    _ = case.inspect("hall", [finding(home.floor, [defect("burn", 1, 40_000)])])
+    case.report_floor([defect("burn", 1, 40_000)], "2027-03-01")
     for record in [case.starting_record(), home.office.get(home.path)] {
       expect record.int_at("fixtures.0.defects.size") == 1
       expect record.text_at("fixtures.0.defects.0.kind") == "burn"
     }
 
-    expect case.close().int_at("charges.0.assessed_cents") == 0
+    expect assessed(case.close()) == 0
   })
 }
 
@@ -171,7 +170,7 @@ test "a room report from before the move-in protects a member who then moves in 
     if is_canceled { report_burn_and_scuffs(case) }
 
     closed = case.close()
-    expect closed.int_at("charges.0.assessed_cents") == 0
+    expect assessed(closed) == 0
     expect closed.int_at("charges.0.damage.split.earlier_damage_cents") == 20_000
   })
 }
@@ -185,7 +184,7 @@ test "a room report protects a member who had backed out, even after their move-
 
     // Only now does Bo take the apartment.
     expect case.schedule("2027-04-30").status() == 200
-    expect case.after(24h * 40).close().int_at("charges.0.assessed_cents") == 0
+    expect assessed(case.after(24h * 40).close()) == 0
   })
 }
 
@@ -206,18 +205,14 @@ test "damage that's reported before one member moves in isn't charged to the mem
     cems = bos.successor().after(24h)
     _ = cems.schedule("2027-04-02")
     report_burn_and_scuffs(cems)
-    expect cems.close().int_at("charges.0.assessed_cents") == 0
+    expect assessed(cems.close()) == 0
   })
 }
 
-// Closes the inspection of a studio with these defects in its floor. Returns the charge, the
-// earlier damage and the depreciation.
-fn split_of(case: Case, moves_out_on: Str, found: [scene.SentDefect]) -> (Int, Int, Int) {
-  _ = case.schedule(moves_out_on)
-  _ = case.inspect("hall", [finding(case.home.floor, found)])
-  closed = case.close()
+// Returns the first charge, its earlier damage and its depreciation.
+fn split_in(closed: scenarios.Reply) -> (Int, Int, Int) {
   (
-    closed.int_at("charges.0.assessed_cents"),
+    assessed(closed),
     closed.int_at("charges.0.damage.split.earlier_damage_cents"),
     closed.int_at("charges.0.damage.split.depreciation_cents"),
   )
@@ -238,7 +233,7 @@ test "a new hole costs no more than the estimate has risen, even if the old one 
       expect home.strike_defect(home.floor, "hole").status() == 204
     }
 
-    expect split_of(anns, "2025-03-01", [defect("hole", 2, reported)]) == expected
+    expect split_in(anns.close_with([defect("hole", 2, reported)])) == expected
   })
 }
 
@@ -253,7 +248,7 @@ test "the rise counts from the estimate in the starting record's defects, and no
       created(anns.give_notice(home.ann, home.floor, "hole", 2)),
       upheld_at,
     )
-    expect split_of(anns, "2025-03-01", [defect("hole", 3, 101_000)]).0 == expected
+    expect assessed(anns.close_with([defect("hole", 3, 101_000)])) == expected
   })
 }
 
@@ -263,7 +258,7 @@ test "an estimate that has fallen takes nothing off another kind of damage" {
     _ = home.record_defect(home.floor, "hole", 1, 100_000)
     _ = home.record_defect(home.floor, "scratch", 3, 0)
     found = [defect("hole", 2, 90_000), defect("scratch", 4, 40_000)]
-    expect split_of(home.tenancy_of(home.ann), "2025-03-01", found) == (2_500, 120_000, 7_500)
+    expect split_in(home.tenancy_of(home.ann).close_with(found)) == (2_500, 120_000, 7_500)
   })
 }
 
@@ -271,10 +266,10 @@ test "two members in turn don't pay more for one repair than it costs" {
   with_server(() => {
     home = scene.studio(laid_on: "2023-01-01")
     anns = home.tenancy_of(home.ann, since: "2023-01-01")
-    expect split_of(anns, "2024-01-01", [defect("burn", 1, 240_000)]).0 == 228_000
+    expect assessed(anns.close_with([defect("burn", 1, 240_000)], "2024-01-01")) == 228_000
     _ = anns.accept(home.ann, home.floor)
     _ = anns.name_incoming(home.bo, "2024-01-02")
     burns = defect("burn", 2, each(240_000, 300_000))
-    expect split_of(anns.successor(), "2025-01-01", [burns]).0 == 0
+    expect assessed(anns.successor().close_with([burns], "2025-01-01")) == 0
   })
 }

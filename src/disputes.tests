@@ -45,9 +45,7 @@ test "the committee can put right a typo that's found after the member accepts, 
   with_server(() => {
     home = scene.studio(laid_on: "2019-03-01")
     case = home.tenancy_of(home.ann)
-    _ = case.schedule("2025-03-01")
-    _ = case.inspect("hall", [finding(home.floor, [defect("scratch", 1, 10_000)])])
-    _ = case.close()
+    _ = case.close_with([defect("scratch", 1, 10_000)])
     expect case.accept(home.ann, home.floor).int_at("owed_cents") == 7_000
     expect home.correct(home.floor, scene.fixture_values("Parquet", "2010-03-01")).status() == 200
 
@@ -336,8 +334,8 @@ test "whoever adds an alteration or a defect to an open inspection doesn't decid
 
 test "whoever found an alteration before the move-out doesn't decide its charge, but may others" {
   with_server(() => {
-    home = scene.studio(laid_on: "2010-03-01")
-    case = home.tenancy_of(home.ann)
+    case = scene.anns_stay()
+    home = case.home
     ivo = scene.appointed(home.office, "ivo", "inspector")
     shelf = created(home.declare(ivo, "hall", "Shelf"))
     _ = case.schedule("2027-03-01")

@@ -1,6 +1,8 @@
 import tasks
 import server/scenarios
-import ./scene { Case, Home, created, defect, finding, fixture_values, with_server }
+import ./scene {
+  Case, Home, SentDefect, assessed, created, defect, finding, fixture_values, with_server,
+}
 
 with scenarios
 
@@ -65,12 +67,7 @@ fn values_at(reply: scenarios.Reply, path: Str) -> Text {
 
 const three_scratches = `[{"kind":"scratch","count":3,"repair_cents":5000,"note":""}]`
 
-// The member leaves on 2025-03-01 with four scratches in the floor. Returns what's assessed.
-fn leave_four_scratches(case: Case) -> Int {
-  _ = case.schedule("2025-03-01")
-  _ = case.inspect("hall", [finding(case.home.floor, [defect("scratch", 4, 40_000)])])
-  case.close().int_at("charges.0.assessed_cents")
-}
+const four_scratches: List<SentDefect> = [defect("scratch", 4, 40_000)]
 
 test "a corrected fixture keeps its id, its room and its defects" {
   with_server(() => {
@@ -100,7 +97,7 @@ test "a later tenancy starts with the corrected values, and is priced with them"
     record = anns.starting_record()
     expect (values_at(record, "fixtures.0") == true_values()) == is_corrected
     expect record.json_at("fixtures.0.defects") == three_scratches
-    expect leave_four_scratches(anns) == if is_corrected { 2_500 } else { 7_600 }
+    expect assessed(anns.close_with(four_scratches)) == if is_corrected { 2_500 } else { 7_600 }
   })
 }
 
@@ -132,8 +129,7 @@ test "a fixture that's corrected during a move-out keeps its findings" {
     report = anns.home.ines.get("{anns.path}/move-out/rooms/hall")
     expect report.text_at("findings.0.fixture") == door
     expect report.json_at("findings.0.defects") == one_hole
-    expect anns.close().int_at("charges.0.assessed_cents")
-      == if is_corrected { 12_000 } else { 18_000 }
+    expect assessed(anns.close()) == if is_corrected { 12_000 } else { 18_000 }
   })
 }
 
@@ -211,7 +207,7 @@ test "the resident's starting record shows a correction, and keeps what it showe
     expect record.json_at("notices") == "[{notice.body}]"
 
     expect anns.uphold(home.ines, created(notice), 0).status() == 200
-    expect leave_four_scratches(anns) == 2_500
+    expect assessed(anns.close_with(four_scratches)) == 2_500
     expect anns.starting_record().json_at("fixtures.0.earlier_values") == "[{typos()},{oak}]"
   })
 }
@@ -240,7 +236,7 @@ test "after the closing, a correction only reaches the next member" {
   with_server(() => {
     home = mistyped()
     anns = home.tenancy_of(home.ann)
-    expect leave_four_scratches(anns) == 7_600
+    expect assessed(anns.close_with(four_scratches)) == 7_600
     _ = anns.name_incoming(home.bo)
     _ = anns.accept(home.ann, home.floor)
     (is_handed_over, is_settled) = (each(false, true), each(false, true))
@@ -266,15 +262,13 @@ test "a correction at the same time as the closing is in both the charge and the
   with_server(() => {
     home = mistyped()
     anns = home.tenancy_of(home.ann)
-    _ = anns.schedule("2025-03-01")
-    _ = anns.inspect("hall", [finding(home.floor, [defect("scratch", 4, 40_000)])])
+    anns.report_floor(four_scratches)
     (corrected, closed) = simulate(only: [], () => {
       tasks.all(() => home.correct(home.floor, true_values()), () => anns.close())
     })
 
     expect corrected.status() == 200
-    outcome =
-      (closed.int_at("charges.0.assessed_cents"), values_at(anns.starting_record(), "fixtures.0"))
+    outcome = (assessed(closed), values_at(anns.starting_record(), "fixtures.0"))
     expect outcome == (2_500, true_values()) or outcome == (7_600, typos())
     apartment = home.office.get(home.path)
     expect values_at(apartment, "fixtures.0") == true_values()

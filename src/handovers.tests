@@ -9,8 +9,8 @@ with scenarios
 
 // Ann has left a studio on 2025-03-01, and Bo is to follow her. The inspection is still open.
 fn inspected() -> Case {
-  home = scene.studio(laid_on: "2010-03-01")
-  var anns = home.tenancy_of(home.ann)
+  var anns = scene.anns_stay()
+  home = anns.home
   anns.kitchen = created(home.declare(home.ann, "hall", "Kitchen"))
   anns.shelf = created(home.declare(home.ann, "hall", "Shelf"))
   _ = home.rule_on(anns.kitchen, "approved")

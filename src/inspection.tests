@@ -37,8 +37,8 @@ test "a room's second report replaces its first, and the member can read it" {
 
 test "sending only a missing estimate doesn't erase the room's findings" {
   with_server(() => {
-    home = scene.studio(laid_on: "2010-03-01")
-    case = home.tenancy_of(home.ann)
+    case = scene.anns_stay()
+    home = case.home
     shelf = [estimate(created(home.declare(home.ann, "hall", "Shelf")), 7_000)]
     burn = [finding(home.floor, [defect("burn", 1, 40_000)])]
     hall = "{case.path}/move-out/rooms/hall"

@@ -1,28 +1,12 @@
 import json
 import server/scenarios { Reply }
-import ./scene { Case, SentDefect, created, defect, finding, with_server }
+import ./scene { Case, SentDefect, anns_stay, assessed, created, defect, finding, with_server }
 
 with scenarios
 
-// Ann has lived in a studio since 2020. Its floor has a quarter of its life left on 2025-03-01.
-fn anns_stay() -> Case {
-  home = scene.studio(laid_on: "2010-03-01")
-  home.tenancy_of(home.ann)
-}
-
-fn report(case: Case, moves_out_on: Str, found: [SentDefect]) {
-  expect case.schedule(moves_out_on).status() == 200
-  expect case.inspect("hall", [finding(case.home.floor, found)]).status() == 204
-}
-
 fn report_and_cancel(case: Case, found: [SentDefect]) {
-  report(case, "2023-03-01", found)
+  case.report_floor(found, "2023-03-01")
   expect case.cancel().status() == 204
-}
-
-fn report_and_close(case: Case, moves_out_on: Str, found: [SentDefect]) -> Reply {
-  report(case, moves_out_on, found)
-  case.close()
 }
 
 // Whether a reply has just these defects at that path, in this order.
@@ -38,14 +22,14 @@ test "what a canceled move-out found isn't charged to the next member" {
     expect shows(home.office.get(home.path), "fixtures.0.canceled_findings", [burn])
     expect home.repairs().int_at("repairs.size") == 0
 
-    expect report_and_close(anns, "2024-03-01", []).int_at("charges.size") == 0
+    expect anns.close_with([], "2024-03-01").int_at("charges.size") == 0
     settled = anns.settle()
     expect settled.int_at("repairs.size") == 1 and settled.text_at("repairs.0.kind") == "burn"
     expect settled.int_at("repairs.0.estimate_cents") == 40_000
 
     bos = home.tenancy_of(home.bo, since: "2024-04-01")
     expect shows(bos.starting_record(), "fixtures.0.defects", [burn])
-    expect report_and_close(bos, "2025-03-01", [burn]).int_at("charges.0.assessed_cents") == 0
+    expect assessed(bos.close_with([burn])) == 0
   })
 }
 
@@ -54,8 +38,8 @@ test "what a canceled move-out found neither excuses the resident nor charges th
     anns = anns_stay()
     (home, burns) = (anns.home, defect("burn", 3, 60_000))
     report_and_cancel(anns, [burns])
-    closed = report_and_close(anns, "2025-03-01", [defect("burn", 2, 40_000)])
-    expect closed.int_at("charges.0.assessed_cents") == 10_000
+    closed = anns.close_with([defect("burn", 2, 40_000)])
+    expect assessed(closed) == 10_000
     expect not anns.starting_record().contains("burn")
 
     apartment = home.office.get(home.path)
@@ -71,11 +55,11 @@ test "what a canceled move-out found ends when an inspector says that it's repai
     report_and_cancel(anns, [burn])
     expect home.strike_defect(home.floor, "burn").status() == 204
 
-    _ = report_and_close(anns, "2024-03-01", [])
+    _ = anns.close_with([], "2024-03-01")
     expect anns.settle().int_at("repairs.size") == 0
     bos = home.tenancy_of(home.bo, since: "2024-04-01")
     expect not bos.starting_record().contains("burn")
-    expect report_and_close(bos, "2025-03-01", [burn]).int_at("charges.0.assessed_cents") == 10_000
+    expect assessed(bos.close_with([burn])) == 10_000
   })
 }
 
@@ -85,7 +69,7 @@ test "a canceled finding doesn't lower an estimate on the apartment's record" {
     home = anns.home
     report_and_cancel(anns, [defect("burn", 1, 0)])
     _ = home.record_defect(home.floor, "burn", 1, 40_000)
-    expect report_and_close(anns, "2025-03-01", []).status() == 200
+    expect anns.close_with([]).status() == 200
 
     listed = home.repairs()
     expect listed.int_at("repairs.size") == 1 and listed.text_at("repairs.0.kind") == "burn"
@@ -98,7 +82,7 @@ test "a cancellation keeps a finding that was struck while its report stood" {
     anns = anns_stay()
     (home, burn) = (anns.home, defect("burn", 1, 40_000))
     _ = home.record_defect(home.floor, "burn", 1)
-    report(anns, "2023-03-01", [burn])
+    anns.report_floor([burn], "2023-03-01")
     expect home.strike_defect(home.floor, "burn").status() == 204
     _ = anns.cancel()
     expect shows(home.office.get(home.path), "fixtures.0.canceled_findings", [burn])
@@ -149,7 +133,7 @@ test "canceled move-outs agree with a plain model" (events: Events, last: Seen) 
       home = copy anns.home
       match event {
         :canceled(replaced, seen) => {
-          report(anns, "2023-03-01", sent(replaced))
+          anns.report_floor(sent(replaced), "2023-03-01")
           report_and_cancel(anns, sent(seen))
           record_again(edit kept, seen)
         }
@@ -199,11 +183,9 @@ test "canceled move-outs agree with a plain model" (events: Events, last: Seen) 
     }
 
     (home, her_record) = (anns.home, anns.starting_record().body)
-    closed = report_and_close(anns, "2025-03-01", sent(last))
+    closed = anns.close_with(sent(last))
     expect closed.int_at("charges.size") == min(last.size, 1)
-    if not last.is_empty() {
-      expect closed.int_at("charges.0.assessed_cents") == new_cents * months_left / 240
-    }
+    if not last.is_empty() { expect assessed(closed) == new_cents * months_left / 240 }
 
     expect anns.starting_record().body == her_record
     expect not home.kai.get(home.path).contains("canceled_findings")

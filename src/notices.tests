@@ -1,19 +1,16 @@
 import tasks
 import server/scenarios { day }
 import ./scene {
-  Case, appointed, created, defect, finding, give_post, id_of, is_conflict, with_server,
+  Case, appointed, assessed, created, defect, finding, give_post, id_of, is_conflict, with_server,
 }
 
 with scenarios
 
 // Ann's report is empty, and today the office hands her studio over to Bo. Returns his tenancy.
 fn bos_stay(moves_in_on: Str = "2025-04-01") -> Case {
-  home = scene.studio(laid_on: "2010-03-01")
-  anns = home.tenancy_of(home.ann)
-  _ = anns.schedule("2025-03-01")
-  _ = anns.name_incoming(home.bo, moves_in_on)
-  _ = anns.inspect("hall", [])
-  _ = anns.close()
+  anns = scene.anns_stay()
+  _ = anns.close_with([])
+  _ = anns.name_incoming(anns.home.bo, moves_in_on)
   anns.early_successor()
 }
 
@@ -90,9 +87,7 @@ test "a move-in at the end of the calendar still has a last day" {
 test "it's too late for a notice once the inspection is closed" {
   with_server(() => {
     bos = bos_stay()
-    _ = bos.schedule("2026-03-01")
-    _ = bos.inspect("hall", [])
-    _ = bos.close()
+    _ = bos.close_with([], "2026-03-01")
     expect is_conflict(notify(bos, "scratch", 1), "too_late")
     _ = bos.settle()
     expect is_conflict(notify(bos, "scratch", 1), "too_late")
@@ -129,9 +124,7 @@ test "a notice has to count the old spots too" {
     second = created(anns.give_notice(home.ann, home.floor, "scratch", 4))
     _ = anns.uphold(home.ines, second, 0)
     _ = anns.reject(home.ines, stain)
-    _ = anns.schedule("2025-03-01")
-    _ = anns.inspect("hall", [finding(home.floor, [defect("scratch", 4, 40_000)])])
-    expect anns.close().int_at("charges.0.assessed_cents") == 0
+    expect assessed(anns.close_with([defect("scratch", 4, 40_000)])) == 0
   })
 }
 
@@ -196,9 +189,7 @@ test "an upheld notice excuses its spots, and a rejected one doesn't" {
     expect is_conflict(bos.uphold(home.ines, stain, 0), "already_final")
     expect home.kai.get("/notices").int_at("notices.size") == 1
 
-    _ = bos.schedule("2026-03-01")
-    found = [defect("scratch", 4, 40_000), defect("stain", 1, 10_000)]
-    _ = bos.inspect("hall", [finding(home.floor, found)])
+    bos.report_floor([defect("scratch", 4, 40_000), defect("stain", 1, 10_000)], "2026-03-01")
     expect is_conflict(bos.close(), "notice_open")
     upheld = bos.uphold(home.ines, scratches, 5_000)
     expect upheld.text_at("status") == "upheld" and upheld.int_at("repair_cents") == 5_000
@@ -208,7 +199,7 @@ test "an upheld notice excuses its spots, and a rejected one doesn't" {
         == `[{"kind":"scratch","count":2,"repair_cents":5000,"note":"By the door"}]`
     }
 
-    expect bos.close().int_at("charges.0.assessed_cents") == 6_000
+    expect assessed(bos.close()) == 6_000
     _ = bos.contest(home.bo, home.floor)
     give_post(home.office, ivo, "committee")
     expect bos.decide(ivo, home.floor, 0).text_at("error") == "conflict_of_interest"

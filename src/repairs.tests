@@ -50,9 +50,8 @@ test "a repair is on the list even if the inspector counts fewer spots than are 
   with_server(() => {
     home = scene.studio()
     _ = home.record_defect(home.floor, "scratch", 5, 0)
-    case = home.move_out_of(home.ann)
-    _ = case.inspect("hall", [finding(home.floor, [defect("scratch", 4, 40_000)])])
-    _ = case.close()
+    case = home.tenancy_of(home.ann)
+    _ = case.close_with([defect("scratch", 4, 40_000)], "2027-03-01")
 
     settled = case.settle()
     expect settled.int_at("repairs.size") == 1
@@ -79,8 +78,7 @@ test "the repair list covers every estimate that a full recount hasn't replaced"
       _ = home.record_defect(home.floor, "stain", stain.count, stain.repair_cents)
     }
 
-    _ = case.inspect("hall", [finding(home.floor, stains[earlier.size..])])
-    _ = case.close()
+    _ = case.close_with(stains[earlier.size..], "2027-03-01")
 
     most = stains.map(stain => stain.count).max() else panic("there's at least one")
     recount = stains.find_last_where(stain => stain.count == most) else panic("one has the most")

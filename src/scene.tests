@@ -156,6 +156,12 @@ pub fn Home.tenancy_of(self, member: TestClient, since: Str = "2020-01-01") -> C
   Case { home: self, path: "/tenancies/{created(@let_to(member, since))}" }
 }
 
+// Ann has lived in a studio since 2020. Its floor has a quarter of its life left on 2025-03-01.
+pub fn anns_stay() -> Case {
+  home = studio(laid_on: "2010-03-01")
+  home.tenancy_of(home.ann)
+}
+
 // The member has lived there since 2020, and leaves today.
 pub fn Home.move_out_of(self, member: TestClient) -> Case {
   case = @tenancy_of(member)
@@ -211,6 +217,21 @@ pub fn Case.inspect(
 }
 
 pub fn Case.close(self) -> Reply { @home.ines.post("{@path}/move-out/close", "") }
+
+// Sets the move-out date, and reports these defects in the hall's floor.
+pub fn Case.report_floor(self, found: [SentDefect], moves_out_on: Str = "2025-03-01") {
+  expect @schedule(moves_out_on).status() == 200
+  expect @inspect("hall", [finding(@home.floor, found)]).status() == 204
+}
+
+// Takes a studio's move-out through its inspection, and returns the closing's reply.
+pub fn Case.close_with(self, found: [SentDefect], moves_out_on: Str = "2025-03-01") -> Reply {
+  @report_floor(found, moves_out_on)
+  @close()
+}
+
+// What the first charge in a reply is assessed at, which is the floor's if it has one.
+pub fn assessed(charges: Reply) -> Int { charges.int_at("charges.0.assessed_cents") }
 
 // A closed inspection, with 100 euros charged for a burn in the floor and 70 for removing a shelf.
 pub fn Home.review_of(self, member: TestClient) -> Case {
