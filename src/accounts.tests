@@ -12,3 +12,12 @@ test "a new password takes the old one, and ends the old sessions" with scenario
     expect as_user("ann").with_login(changed).get("/me").text_at("name") == "ann"
   })
 }
+
+test "logging out ends just that session" with scenarios {
+  with_server(() => {
+    (first, second) = (sign_up("ann"), scene.log_in("ann"))
+    expect first.post("/logout", "").status() == 204
+    expect first.get("/me").status() == 401
+    expect second.get("/me").status() == 200
+  })
+}

@@ -99,3 +99,21 @@ test "what members declare before they move in is theirs, even if they're inspec
     expect case.starting_record().int_at("alterations.size") == 0
   })
 }
+
+test "what's found after the closing is the cooperative's, and only on the next starting record" {
+  with_server(() => {
+    anns = scene.anns_stay()
+    home = anns.home
+    _ = anns.close_with([])
+    bed = home.declare(home.ines, "hall", "Loft bed")
+    expect bed.text_at("responsible") == "cooperative" and bed.text_at("approval") == "may_stay"
+
+    _ = anns.name_incoming(home.bo)
+    bos = anns.successor()
+    settled = home.ann.get("{anns.path}/settlement")
+    expect settled.json_at("lines") == "[]" and settled.json_at("repairs") == "[]"
+    expect settled.int_at("total_cents") == 0
+    expect bos.starting_record().json_at("alterations") == "[{bed.body}]"
+    expect anns.starting_record().json_at("alterations") == "[]"
+  })
+}

@@ -262,6 +262,15 @@ test "an estimate that has fallen takes nothing off another kind of damage" {
   })
 }
 
+test "what an estimate has above the fixture's price is shown as depreciation" {
+  with_server(() => {
+    home = scene.studio(laid_on: "2010-03-01")
+    _ = home.record_defect(home.floor, "hole", 1, 200_000)
+    closed = home.tenancy_of(home.ann).close_with([defect("hole", 2, 500_000)])
+    expect split_in(closed) == (10_000, 250_000, 240_000)
+  })
+}
+
 test "two members in turn don't pay more for one repair than it costs" {
   with_server(() => {
     home = scene.studio(laid_on: "2023-01-01")

@@ -20,6 +20,20 @@ test "only the departing member answers a charge, and can't take an acceptance b
   })
 }
 
+test "a member can reword an objection, and gives it up by accepting" {
+  with_server(() => {
+    anns = scene.anns_stay()
+    home = anns.home
+    expect scene.assessed(anns.close_with([defect("burn", 1, 40_000)])) == 10_000
+    for reason in ["First", "Second"] {
+      expect anns.contest(home.ann, home.floor, reason).text_at("objection") == reason
+    }
+
+    accepted = anns.accept(home.ann, home.floor)
+    expect not accepted.contains("objection") and accepted.int_at("owed_cents") == 10_000
+  })
+}
+
 test "the committee decides a contested charge once, and can't raise it" {
   with_server(() => {
     home = scene.home()

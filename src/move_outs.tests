@@ -9,9 +9,39 @@ fn report_and_cancel(case: Case, found: [SentDefect]) {
   expect case.cancel().status() == 204
 }
 
+fn is_wrong_stage(reply: Reply, message: Str) -> Bool {
+  scene.is_conflict(reply, "wrong_stage") and reply.text_at("message") == message
+}
+
 // Whether a reply has just these defects at that path, in this order.
 fn shows(reply: Reply, path: Str, defects: [SentDefect]) -> Bool {
   json.decode<List<SentDefect>>(reply.json_at(path)) == defects
+}
+
+test "a step gets 404 without a move-out, apart from a handover, and 409 before its stage" {
+  with_server(() => {
+    anns = anns_stay()
+    home = anns.home
+    for reply in [
+      anns.close(),
+      anns.cancel(),
+      anns.settle(),
+      anns.name_incoming(home.bo),
+      anns.drop_incoming(),
+    ] {
+      expect reply.status() == 404 and reply.text_at("error") == "not_found"
+    }
+
+    expect is_wrong_stage(anns.hand_over(), "no move-out has been opened")
+
+    shelf = created(home.declare(home.ann, "hall", "Shelf"))
+    _ = home.rule_on(shelf, "approved")
+    _ = anns.schedule("2025-03-01")
+    _ = anns.name_incoming(home.bo)
+    for reply in [anns.adopt(home.bo, shelf), anns.settle()] {
+      expect is_wrong_stage(reply, "the inspection hasn't been closed yet")
+    }
+  })
 }
 
 test "what a canceled move-out found isn't charged to the next member" {

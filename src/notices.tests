@@ -269,6 +269,47 @@ test "a fixture can be retired unless an open notice is about it, and its notice
   })
 }
 
+test "a report's findings hold up a retirement first, and then an open notice does" {
+  with_server(() => {
+    anns = scene.anns_stay()
+    home = anns.home
+    stain = created(anns.give_notice(home.ann, home.floor, "stain", 1))
+    anns.report_floor([defect("burn", 1, 40_000)])
+    expect is_conflict(home.retire(home.floor), "in_report")
+
+    // A fixture that's listed with no defects is no finding.
+    anns.report_floor([])
+    expect home.ines.get("{anns.path}/move-out/rooms/hall").json_at("findings") == "[]"
+    expect is_conflict(home.retire(home.floor), "notice_open")
+
+    _ = anns.reject(home.ines, stain)
+    expect home.retire(home.floor).status() == 204
+    expect anns.close().json_at("charges") == "[]"
+  })
+}
+
+test "a lower notice that's upheld last raises the estimate, and keeps the count and the note" {
+  with_server(() => {
+    anns = scene.anns_stay()
+    home = anns.home
+    five = created(anns.give_notice(home.ann, home.floor, "scratch", 5, note: "door"))
+    seven = created(anns.give_notice(home.ann, home.floor, "scratch", 7, note: "window"))
+    _ = anns.uphold(home.ines, seven, 9_000)
+    _ = anns.uphold(home.ines, five, 12_000)
+
+    (hers, apartment) = (anns.starting_record(), home.office.get(home.path))
+    for record in [hers, apartment] {
+      expect record.json_at("fixtures.0.defects")
+        == `[{"kind":"scratch","count":7,"repair_cents":12000,"note":"window"}]`
+    }
+
+    first = `{"kind":"scratch","count":7,"repair_cents":9000,"note":"window"}`
+    second = `{"kind":"scratch","count":5,"repair_cents":12000,"note":"door"}`
+    expect hers.json_at("fixtures.0.other_entries") == "[{first},{second}]"
+    expect not apartment.contains("other_entries")
+  })
+}
+
 test "a notice that's given as the inspection is closed either holds it up or is too late" {
   with_server(() => {
     bos = bos_stay()

@@ -169,9 +169,16 @@ pub fn Home.move_out_of(self, member: TestClient) -> Case {
   case
 }
 
-pub fn Case.give_notice(self, person: TestClient, fixture: Str, kind: Str, count: Int) -> Reply {
+pub fn Case.give_notice(
+  self,
+  person: TestClient,
+  fixture: Str,
+  kind: Str,
+  count: Int,
+  note: Str = "By the door",
+) -> Reply {
   body = json.object().put("fixture", fixture).put("kind", kind).put("count", count)
-  person.post("{@path}/notices", body.put("note", "By the door").finish())
+  person.post("{@path}/notices", body.put("note", note).finish())
 }
 
 pub fn Case.uphold(self, person: TestClient, notice: Str, repair_cents: Int) -> Reply {
@@ -248,8 +255,8 @@ pub fn Case.accept(self, person: TestClient, charge: Str) -> Reply {
   person.post("{@path}/charges/{charge}/accept", "")
 }
 
-pub fn Case.contest(self, person: TestClient, charge: Str) -> Reply {
-  person.post("{@path}/charges/{charge}/contest", `{"reason":"It wasn't me."}`)
+pub fn Case.contest(self, person: TestClient, charge: Str, reason: Str = "It wasn't me.") -> Reply {
+  person.post("{@path}/charges/{charge}/contest", json.object().put("reason", reason).finish())
 }
 
 pub fn Case.decide(self, person: TestClient, charge: Str, cents: Int) -> Reply {
