@@ -148,11 +148,11 @@ pub State is saved_state.Stored {
     proved require kept_answer
 
     is_uninvolved = committee_decides(before, after, tx.user_id, role)
-    kept_decision = tx.keeps_rule("an uninvolved committee member decides, once", is_uninvolved)
+    kept_decision = tx.keeps_rule("a committee member decides a charge, once", is_uninvolved)
     proved require kept_decision
 
-    is_unbiased = judge_is_unbiased(before, after, tx.user_id)
-    kept_unbiased = tx.keeps_rule("no later renter decides, nor a notice's rejecter", is_unbiased)
+    is_unbiased = judge_is_uninvolved(before, after, tx.user_id)
+    kept_unbiased = tx.keeps_rule("nobody decides a charge that they're involved in", is_unbiased)
     proved require kept_unbiased
 
     is_heard = member_is_heard(before, after, tx.now)

@@ -42,7 +42,7 @@ fn canceled_findings_stay(before: State, after: State, role: Role) -> Bool {
 // A closing is no repair, so by the rule above they can only have gone on the record.
 fn closing_records_canceled_findings(before: State, after: State) -> Bool {
   after.move_outs.all_changes(before.move_outs, (id, was, now) => {
-    if was?.closed_at is not none or now?.closed_at is none { return true }
+    if not is_closing(was, now) { return true }
     apartment = before.tenancies.get(id)?.apartment else return false
     after.canceled_findings.count_under(apartment) == 0
   })

@@ -35,8 +35,9 @@ fn is_fair(before: State, after: State) -> Bool {
         if charge.room != fixture.room or charge.name != fixture.name { return false }
         if charge.assessed_cents != split.charge_cents { return false }
 
-        moves_out_on = before.move_outs.get(tenancy_id)?.moves_out_on else return false
-        if moves_out_on < tenancy.moved_in_on {
+        move_out = before.move_outs.get(tenancy_id)
+        moves_out_on = move_out?.moves_out_on else return false
+        if never_moved_in(tenancy, move_out) {
           return charge.assessed_cents == 0
             and split == pricing.split(fixture, found, found, moves_out_on)
         }
@@ -64,23 +65,30 @@ fn member_answers(before: State, after: State, user: Str) -> Bool {
 }
 
 fn committee_decides(before: State, after: State, user: Str, role: Role) -> Bool {
-  after.charges.all_changes(before.charges, ((tenancy, id), was, now) => {
+  after.charges.all_changes(before.charges, (_, was, now) => {
     if was?.decision == now?.decision { return true }
-    was is some(open)
-      and open.decision is none
+    was is some(charge)
+      and charge.decision is none
       and now?.decision?.by == user
       and role == :committee
-      and not before.is_party(user, tenancy)
-      and not before.has_inspected(user, tenancy)
-      and before.finders.get(id) != user
   })
 }
 
-fn judge_is_unbiased(before: State, after: State, user: Str) -> Bool {
+// This has every bar on who may decide. It's a rule of its own because no proof is found for the
+// closing when it's part of `committee_decides`.
+fn judge_is_uninvolved(before: State, after: State, user: Str) -> Bool {
   after.charges.all_changes(before.charges, ((tenancy, id), was, now) => {
-    was?.decision == now?.decision
-      or not (before.rents_later(user, tenancy) or before.has_rejected_notice(user, tenancy, id))
+    was?.decision == now?.decision or not is_involved(before, user, tenancy, id)
   })
+}
+
+// Whether someone has a stake in a charge, or had a hand in it.
+fn is_involved(state: State, user: Str, tenancy: Str, charge: Str) -> Bool {
+  state.is_party(user, tenancy)
+    or state.rents_later(user, tenancy)
+    or state.has_inspected(user, tenancy)
+    or state.finders.get(charge) == user
+    or state.has_rejected_notice(user, tenancy, charge)
 }
 
 // This doesn't call standing.stet, or a mistake there would change the rule along with the routes.

@@ -62,8 +62,7 @@ fn releases(before: State, after: State, id: Str) -> Bool {
   })
 }
 
-// A new alteration is a member's only if they declare it, or it's found after the day on which they
-// really moved in.
+// A new alteration is a member's only if they declare it, or it's found once they live there.
 fn spares_newcomers(before: State, after: State, user: Str, today: Date) -> Bool {
   after.alterations.all_changes(before.alterations, ((apartment, _), was, now) => {
     (none, some(:member(member))) = (was, now?.responsible) else return true
@@ -71,9 +70,7 @@ fn spares_newcomers(before: State, after: State, user: Str, today: Date) -> Bool
 
     id = before.current_tenancies.get(apartment) else return false
     tenancy = before.tenancies.get(id) else return false
-    backed_out =
-      before.move_outs.get(id) is some(move_out) and move_out.moves_out_on < tenancy.moved_in_on
-    tenancy.moved_in_on < today and not backed_out
+    not is_found_early(tenancy, before.move_outs.get(id), today)
   })
 }
 
@@ -90,9 +87,8 @@ fn notes_early_alterations(before: State, after: State, user: Str, today: Date) 
 
     if found.responsible != :cooperative { return true }
     tenancy = before.tenancies.get(tenancy_id) else return false
-    backed_out = move_out is some(set) and set.moves_out_on < tenancy.moved_in_on
     tenancy.member != user
-      and (today <= tenancy.moved_in_on or backed_out)
+      and is_found_early(tenancy, move_out, today)
       and after.starting_alterations.get((tenancy_id, id)) == found
   })
 }

@@ -70,16 +70,26 @@ fn is_listed(state: State, tenancy: Str, user: Str) -> Bool {
   state.move_outs.get(tenancy) is some(move_out) and move_out.inspectors.any(id => id == user)
 }
 
-fn is_closing(before: State, after: State, tenancy: Str) -> Bool {
-  before.move_outs.get(tenancy)?.closed_at is none
-    and after.move_outs.get(tenancy)?.closed_at is not none
+fn is_closing(was: MoveOut?, now: MoveOut?) -> Bool {
+  was?.closed_at is none and now?.closed_at is not none
+}
+
+// The routes use `State.has_backed_out` and `State.has_lived_there_before`. The rules have these
+// two for themselves, so as not to share their mistakes.
+fn never_moved_in(tenancy: Tenancy, move_out: MoveOut?) -> Bool {
+  move_out is some(set) and set.moves_out_on < tenancy.moved_in_on
+}
+
+// A member only answers for what's found after the day on which they really moved in.
+fn is_found_early(tenancy: Tenancy, move_out: MoveOut?, found_on: Date) -> Bool {
+  found_on <= tenancy.moved_in_on or never_moved_in(tenancy, move_out)
 }
 
 // The time of the closing starts the 14 days to answer the charges.
 fn inspector_closes(before: State, after: State, user: Str, role: Role, time: Moment) -> Bool {
-  after.move_outs.all_changes(before.move_outs, (id, _, now) => {
+  after.move_outs.all_changes(before.move_outs, (id, was, now) => {
     move_out = now else return true
-    if not is_closing(before, after, id) { return true }
+    if not is_closing(was, now) { return true }
     role == :inspector
       and not before.is_party(user, id)
       and is_listed(after, id, user)
@@ -90,6 +100,6 @@ fn inspector_closes(before: State, after: State, user: Str, role: Role, time: Mo
 
 fn closing_charges(before: State, after: State) -> Bool {
   after.charges.all_changes(before.charges, ((tenancy, _), was, _) => {
-    was is not none or is_closing(before, after, tenancy)
+    was is not none or is_closing(before.move_outs.get(tenancy), after.move_outs.get(tenancy))
   })
 }

@@ -97,7 +97,7 @@ fn records_upheld_notices(before: State, after: State) -> Bool {
 // A charge is priced against the starting record, so the member pays for none of these spots.
 fn closing_honors_notices(before: State, after: State) -> Bool {
   after.move_outs.all_changes(before.move_outs, (id, was, now) => {
-    if was?.closed_at is not none or now?.closed_at is none { return true }
+    if not is_closing(was, now) { return true }
     are_rejected_or_excused(before, id)
   })
 }

@@ -52,7 +52,7 @@ fn shares_excuses(before: State, after: State) -> Bool {
 // So they reach the next member's starting record, whoever pays for them.
 fn keeps_findings(before: State, after: State) -> Bool {
   after.move_outs.all_changes(before.move_outs, (id, was, now) => {
-    if was?.closed_at is not none or now?.closed_at is none { return true }
+    if not is_closing(was, now) { return true }
     apartment = before.tenancies.get(id)?.apartment else return false
     before.room_reports.keys_in(:under(id)).all(key => {
       report = before.room_reports.get(key) else return true
@@ -149,14 +149,12 @@ fn keeps_values(first: Fixture, second: Fixture) -> Bool {
   }
 }
 
-// As in `spares_newcomers`, a member only answers for what's found after their move-in day.
 fn notes_early_findings(before: State, after: State, today: Date) -> Bool {
   after.room_reports.all_changes(before.room_reports, ((id, _), _, now) => {
     report = now else return true
     tenancy = before.tenancies.get(id) else return false
-    backed_out =
-      before.move_outs.get(id) is some(move_out) and move_out.moves_out_on < tenancy.moved_in_on
-    (today > tenancy.moved_in_on and not backed_out) or report.findings.all((fixture, found) => {
+    if not is_found_early(tenancy, before.move_outs.get(id), today) { return true }
+    report.findings.all((fixture, found) => {
       at_start = after.starting_fixtures.get((id, fixture)) else return false
       found.all((kind, defect) => (at_start.defects.get(kind)?.count else 0) >= defect.count)
     })
