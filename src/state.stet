@@ -3,12 +3,14 @@ part rules
 part rules/cancellations
 part rules/charges
 part rules/corrections
+part rules/disputes
 part rules/duties
 part rules/handovers
 part rules/move_outs
 part rules/notices
 part rules/records
 part rules/settlements
+part rules/tenancies
 part rules/valid
 
 import time { Date }

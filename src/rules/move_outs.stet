@@ -97,9 +97,3 @@ fn inspector_closes(before: State, after: State, user: Str, role: Role, time: Mo
       and move_out.moves_out_on <= calendar.date_of(time)
   })
 }
-
-fn closing_charges(before: State, after: State) -> Bool {
-  after.charges.all_changes(before.charges, ((tenancy, _), was, _) => {
-    was is not none or is_closing(before.move_outs.get(tenancy), after.move_outs.get(tenancy))
-  })
-}

@@ -1,11 +1,6 @@
 // The rules about a member's notices of damage that their starting record missed.
 part of state
 
-// The days for notices may count from this one.
-fn notes_creation(before: State, after: State, today: Date) -> Bool {
-  after.tenancies.all_changes(before.tenancies, (_, _, now) => now?.created_on == today)
-}
-
 // This doesn't call `Tenancy.notices_until`, or a mistake there would change the rule along with
 // the route.
 fn member_gives_notice(before: State, after: State, user: Str, today: Date) -> Bool {
