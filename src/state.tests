@@ -336,7 +336,8 @@ test "a starting record keeps each entry as it was written" {
   }
 
   renamed = Fixture { ..floor(), name: "Door" }
-  expect breaks(rule, "ines", cooperative(), state => state.starting_fixtures.put(key, renamed))
+  expect who_may(cooperative(), state => state.starting_fixtures.put(key, renamed)) == []
+  expect breaks(rule, "office", cooperative(), state => state.excuse("floor", renamed))
 }
 
 test "a duty passes only by consent" {

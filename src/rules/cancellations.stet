@@ -2,6 +2,31 @@
 // member's starting record.
 part of state
 
+fn cancellation_rules(before: State, after: State, edit tx: Tx, role: Role) {
+  cancellation_keeps_findings =
+    tx.keeps_rule("a cancellation keeps its findings", cancellation_keeps_findings(before, after))
+  proved require cancellation_keeps_findings
+
+  canceled_findings_stay = tx.keeps_rule(
+    "a canceled finding waits until it's repaired",
+    canceled_findings_stay(before, after, role),
+  )
+  proved require canceled_findings_stay
+
+  closing_records_canceled_findings = tx.keeps_rule(
+    "a closing puts the canceled findings on record",
+    closing_records_canceled_findings(before, after),
+  )
+  proved require closing_records_canceled_findings
+
+  strikes_impartially = strikes_impartially(before, after, tx.user_id, role)
+  tx.guard_rule("nobody strikes a canceled finding in their own home", strikes_impartially)
+
+  if not tx.skips_proof {
+    proved require if before.is_valid() { strikes_impartially }
+  }
+}
+
 fn spots_in(kept: CanceledFindings?, kind: Kind) -> Int {
   there = kept else return 0
   there.defects.get(kind)?.count else 0

@@ -1,9 +1,23 @@
 // The rules about what a member is charged.
 part of state
 
+fn charge_rules(before: State, after: State, edit tx: Tx) {
+  charges_are_as_reported =
+    tx.keeps_rule("a charge is for what was reported", charges_are_as_reported(before, after))
+  proved require charges_are_as_reported
+
+  charges_are_fair =
+    tx.keeps_rule("a charge is only for what's the member's", charges_are_fair(before, after))
+  proved require charges_are_fair
+
+  only_closing_charges =
+    tx.keeps_rule("only a closing makes charges", only_closing_charges(before, after))
+  proved require only_closing_charges
+}
+
 // A charge is for what its room's report says, and from then on only its answer and its decision
 // can change.
-fn is_as_reported(before: State, after: State) -> Bool {
+fn charges_are_as_reported(before: State, after: State) -> Bool {
   after.charges.all_changes(before.charges, ((tenancy, id), was, now) => {
     charge = now else return false
     if was is some(first) {
@@ -25,7 +39,7 @@ fn is_as_reported(before: State, after: State) -> Bool {
 
 // Damage is priced against the member's own starting record and the fixture's age when they left,
 // and costs nothing if they never moved in. A removal is only charged to the one who's responsible.
-fn is_fair(before: State, after: State) -> Bool {
+fn charges_are_fair(before: State, after: State) -> Bool {
   after.charges.all_changes(before.charges, ((tenancy_id, id), was, now) => {
     (none, some(charge)) = (was, now) else return true
     tenancy = before.tenancies.get(tenancy_id) else return false
@@ -55,7 +69,7 @@ fn is_fair(before: State, after: State) -> Bool {
   })
 }
 
-fn closing_charges(before: State, after: State) -> Bool {
+fn only_closing_charges(before: State, after: State) -> Bool {
   after.charges.all_changes(before.charges, ((tenancy, _), was, _) => {
     was is not none or is_closing(before.move_outs.get(tenancy), after.move_outs.get(tenancy))
   })

@@ -1,6 +1,34 @@
 // The rules about correcting a typo in a fixture.
 part of state
 
+fn correction_rules(before: State, after: State, edit tx: Tx, role: Role) {
+  office_corrects = tx.keeps_rule(
+    "only the office corrects a fixture, and not its room",
+    office_corrects(before, after, role),
+  )
+  proved require office_corrects
+
+  corrects_only_values = tx.keeps_rule(
+    "a correction leaves what's recorded as it is",
+    corrects_only_values(before, after),
+  )
+  proved require corrects_only_values
+
+  corrections_reach_resident = corrections_reach_resident(before, after)
+  tx.guard_rule("a correction is on the resident's starting record", corrections_reach_resident)
+
+  starting_values_follow = starting_values_follow(before, after, role)
+  tx.guard_rule(
+    "the office only corrects a starting record as the apartment's",
+    starting_values_follow,
+  )
+
+  if not tx.skips_proof {
+    proved require if before.is_valid() { corrections_reach_resident }
+    proved require if before.is_valid() { starting_values_follow }
+  }
+}
+
 // The routes use `Fixture.values`. The rules compare for themselves, so as not to share its
 // mistakes.
 fn has_same_values(first: Fixture, second: Fixture) -> Bool {

@@ -1,6 +1,36 @@
 // The rules about who answers a charge, and who decides it when.
 part of state
 
+fn dispute_rules(before: State, after: State, edit tx: Tx, role: Role) {
+  member_answers = tx.keeps_rule(
+    "only the departing member answers a charge",
+    member_answers(before, after, tx.user_id),
+  )
+  proved require member_answers
+
+  committee_decides = tx.keeps_rule(
+    "a committee member decides a charge, once",
+    committee_decides(before, after, tx.user_id, role),
+  )
+  proved require committee_decides
+
+  judge_is_uninvolved = tx.keeps_rule(
+    "nobody decides a charge that they're involved in",
+    judge_is_uninvolved(before, after, tx.user_id),
+  )
+  proved require judge_is_uninvolved
+
+  member_is_heard =
+    tx.keeps_rule("a member has 14 days to answer", member_is_heard(before, after, tx.now))
+  proved require member_is_heard
+
+  notes_ended_consents = tx.keeps_rule(
+    "the 14 days start again when a consent ends",
+    notes_ended_consents(before, after, tx.now),
+  )
+  proved require notes_ended_consents
+}
+
 // A member can't take an acceptance back, or answer after a decision.
 fn member_answers(before: State, after: State, user: Str) -> Bool {
   after.charges.all_changes(before.charges, ((tenancy, _), was, now) => {

@@ -1,6 +1,52 @@
 // The rules about who has to remove an alteration.
 part of state
 
+fn duty_rules(before: State, after: State, edit tx: Tx, role: Role, today: Date) {
+  duty_is_agreed =
+    tx.keeps_rule("a duty passes only by consent", duty_is_agreed(before, after, role))
+  proved require duty_is_agreed
+
+  spares_newcomers = tx.keeps_rule(
+    "what's found before a move-in isn't the member's",
+    spares_newcomers(before, after, tx.user_id, today),
+  )
+  proved require spares_newcomers
+
+  notes_early_alterations = tx.keeps_rule(
+    "a new alteration is the resident's, or on their starting record",
+    notes_early_alterations(before, after, tx.user_id, today),
+  )
+  proved require notes_early_alterations
+
+  notes_finders = tx.keeps_rule(
+    "an alteration's finder is noted for good",
+    notes_finders(before, after, tx.user_id),
+  )
+  proved require notes_finders
+
+  approval_stays =
+    tx.keeps_rule("only the office approves, and for good", approval_stays(before, after, role))
+  proved require approval_stays
+
+  consent_is_own =
+    tx.keeps_rule("nobody consents for someone else", consent_is_own(before, after, tx.user_id))
+  proved require consent_is_own
+
+  adopter_moves_in = adopter_moves_in(before, after)
+  tx.guard_rule("a duty passes only to the member who moves in", adopter_moves_in)
+
+  leaver_is_released = leaver_is_released(before, after)
+  tx.guard_rule(
+    "a handover or a settlement takes every duty off the departing member",
+    leaver_is_released,
+  )
+
+  if not tx.skips_proof {
+    proved require if before.is_valid() { adopter_moves_in }
+    proved require if before.is_valid() { leaver_is_released }
+  }
+}
+
 // An alteration's row names one party, so it has exactly one for as long as the row is there.
 // The office consents for the cooperative, and a member by becoming the row's adopter.
 fn duty_is_agreed(before: State, after: State, role: Role) -> Bool {

@@ -2,6 +2,34 @@
 // apartment has been handed over.
 part of state
 
+fn handover_rules(before: State, after: State, edit tx: Tx, role: Role) {
+  office_hands_over = tx.keeps_rule(
+    "the office hands over once, after the closing",
+    office_hands_over(before, after, role),
+  )
+  proved require office_hands_over
+
+  notes_what_is_left =
+    tx.keeps_rule("a handover notes what's left", notes_what_is_left(before, after))
+  proved require notes_what_is_left
+
+  what_is_left_stays = tx.keeps_rule(
+    "after a handover, a removal can only be waived",
+    what_is_left_stays(before, after, role),
+  )
+  proved require what_is_left_stays
+
+  only_fixes_amounts = tx.keeps_rule(
+    "after a handover, a settlement only fixes the amounts",
+    only_fixes_amounts(before, after),
+  )
+  proved require only_fixes_amounts
+
+  if not tx.skips_proof {
+    proved require if before.is_valid() { adds_nothing_owed(before, after) }
+  }
+}
+
 fn office_hands_over(before: State, after: State, role: Role) -> Bool {
   after.handovers.all_changes(before.handovers, (id, was, _) => {
     was is none

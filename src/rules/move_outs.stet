@@ -2,6 +2,39 @@
 // rest on these.
 part of state
 
+fn move_out_rules(before: State, after: State, edit tx: Tx, role: Role, today: Date) {
+  office_schedules = tx.keeps_rule(
+    "only the office schedules a move-out",
+    office_schedules(before, after, role, today),
+  )
+  proved require office_schedules
+
+  reports_impartially = tx.keeps_rule(
+    "nobody inspects their own home",
+    reports_impartially(before, after, tx.user_id, role),
+  )
+  proved require reports_impartially
+
+  lists_inspectors =
+    tx.keeps_rule("whoever inspects is on the list", lists_inspectors(before, after, tx.user_id))
+  proved require lists_inspectors
+
+  lists_contributors = tx.keeps_rule(
+    "whoever adds to an inspection is on the list",
+    lists_contributors(before, after, tx.user_id, role),
+  )
+  proved require lists_contributors
+
+  inspector_closes = tx.keeps_rule(
+    "an uninvolved inspector closes",
+    inspector_closes(before, after, tx.user_id, role, tx.now),
+  )
+  proved require inspector_closes
+
+  closing_stays = tx.keeps_rule("a closed inspection stays as it is", closing_stays(before, after))
+  proved require closing_stays
+}
+
 // Only the office opens or cancels a move-out, sets its date or names the incoming member. It can't
 // make out afterwards that someone never moved in.
 fn office_schedules(before: State, after: State, role: Role, today: Date) -> Bool {
@@ -16,22 +49,9 @@ fn office_schedules(before: State, after: State, role: Role, today: Date) -> Boo
   })
 }
 
-// After the closing, only the incoming member can change, until the handover or the settlement.
-fn closing_stays(before: State, after: State) -> Bool {
-  move_outs_stay = after.move_outs.all_changes(before.move_outs, (id, was, now) => {
-    if after.settlements.has(id) { return false }
-    first = was else return true
-    if first.closed_at is none { return true }
-    if after.handovers.has(id) { return false }
-
-    second = now else return false
-    second.moves_out_on == first.moves_out_on
-      and second.closed_at == first.closed_at
-      and second.inspectors == first.inspectors
-  })
-
-  move_outs_stay and after.room_reports.all_changes(before.room_reports, ((id, _), _, _) => {
-    after.move_outs.get(id)?.closed_at is none
+fn reports_impartially(before: State, after: State, user: Str, role: Role) -> Bool {
+  after.room_reports.all_changes(before.room_reports, ((tenancy, _), _, now) => {
+    now is none or (role == :inspector and not before.is_party(user, tenancy))
   })
 }
 
@@ -95,5 +115,24 @@ fn inspector_closes(before: State, after: State, user: Str, role: Role, time: Mo
       and is_listed(after, id, user)
       and move_out.closed_at == time
       and move_out.moves_out_on <= calendar.date_of(time)
+  })
+}
+
+// After the closing, only the incoming member can change, until the handover or the settlement.
+fn closing_stays(before: State, after: State) -> Bool {
+  move_outs_stay = after.move_outs.all_changes(before.move_outs, (id, was, now) => {
+    if after.settlements.has(id) { return false }
+    first = was else return true
+    if first.closed_at is none { return true }
+    if after.handovers.has(id) { return false }
+
+    second = now else return false
+    second.moves_out_on == first.moves_out_on
+      and second.closed_at == first.closed_at
+      and second.inspectors == first.inspectors
+  })
+
+  move_outs_stay and after.room_reports.all_changes(before.room_reports, ((id, _), _, _) => {
+    after.move_outs.get(id)?.closed_at is none
   })
 }

@@ -1,6 +1,43 @@
 // The rules about a member's notices of damage that their starting record missed.
 part of state
 
+fn notice_rules(before: State, after: State, edit tx: Tx, role: Role, today: Date) {
+  member_gives_notice = tx.keeps_rule(
+    "only its member gives a tenancy's notices, in time",
+    member_gives_notice(before, after, tx.user_id, today),
+  )
+  proved require member_gives_notice
+
+  notice_adds_spots =
+    tx.keeps_rule("a notice counts more spots than are known", notice_adds_spots(before, after))
+  proved require notice_adds_spots
+
+  inspector_answers = tx.keeps_rule(
+    "an uninvolved inspector answers a notice, once",
+    inspector_answers(before, after, tx.user_id, role),
+  )
+  proved require inspector_answers
+
+  lists_answerers = lists_answerers(before, after, tx.user_id)
+  tx.guard_rule("whoever answers a notice is on the list", lists_answerers)
+
+  records_upheld_notices = records_upheld_notices(before, after)
+  tx.guard_rule("an upheld notice is on both records", records_upheld_notices)
+
+  closing_honors_notices = closing_honors_notices(before, after)
+  tx.guard_rule("at the closing, a notice is rejected or excuses its spots", closing_honors_notices)
+
+  noticed_fixtures_stay = noticed_fixtures_stay(before, after)
+  tx.guard_rule("a fixture with an open notice isn't retired", noticed_fixtures_stay)
+
+  if not tx.skips_proof {
+    proved require if before.is_valid() { lists_answerers }
+    proved require if before.is_valid() { records_upheld_notices }
+    proved require if before.is_valid() { closing_honors_notices }
+    proved require if before.is_valid() { noticed_fixtures_stay }
+  }
+}
+
 // This doesn't call `Tenancy.notices_until`, or a mistake there would change the rule along with
 // the route.
 fn member_gives_notice(before: State, after: State, user: Str, today: Date) -> Bool {

@@ -1,6 +1,26 @@
 // The rules about an apartment's record, and who keeps it.
 part of state
 
+fn record_rules(before: State, after: State, edit tx: Tx, role: Role) {
+  rooms_stay = tx.keeps_rule("an apartment keeps its rooms", rooms_stay(before, after))
+  proved require rooms_stay
+
+  defects_stay =
+    tx.keeps_rule("a defect stays until it's repaired", defects_stay(before, after, role))
+  proved require defects_stay
+
+  keeps_findings =
+    tx.keeps_rule("a closing puts its findings on record", keeps_findings(before, after))
+  proved require keeps_findings
+
+  records_impartially = records_impartially(before, after, tx.user_id, role)
+  tx.guard_rule("nobody keeps the record of their own home", records_impartially)
+
+  if not tx.skips_proof {
+    proved require if before.is_valid() { records_impartially }
+  }
+}
+
 fn rooms_stay(before: State, after: State) -> Bool {
   after.apartments.all_changes(before.apartments, (_, was, now) => {
     was is none or was?.rooms == now?.rooms

@@ -1,6 +1,24 @@
 // The rules about what a member owes in the end.
 part of state
 
+fn settlement_rules(before: State, after: State, edit tx: Tx, role: Role) {
+  owes_agreed = tx.keeps_rule("a member owes just what was agreed", owes_agreed(before, after))
+  proved require owes_agreed
+
+  office_settles_all = tx.keeps_rule(
+    "the office settles every charge at once",
+    office_settles_all(before, after, role),
+  )
+  proved require office_settles_all
+
+  incoming_moves_in =
+    tx.keeps_rule("the incoming member moves in next", incoming_moves_in(before, after))
+  proved require incoming_moves_in
+
+  settlement_stays = tx.keeps_rule("a settlement never changes", settlement_stays(before, after))
+  proved require settlement_stays
+}
+
 fn owes_agreed(before: State, after: State) -> Bool {
   after.lines.all_changes(before.lines, ((tenancy, id), _, now) => {
     line = now else return true

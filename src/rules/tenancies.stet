@@ -1,6 +1,44 @@
 // The rules about a tenancy, and the starting record that's taken from its apartment's.
 part of state
 
+fn tenancy_rules(before: State, after: State, edit tx: Tx, today: Date) {
+  tenancies_stay = tx.keeps_rule("a tenancy is never rewritten", tenancies_stay(before, after))
+  proved require tenancies_stay
+
+  notes_creation =
+    tx.keeps_rule("a new tenancy has its day of creation", notes_creation(before, after, today))
+  proved require notes_creation
+
+  starts_whole =
+    tx.keeps_rule("a starting record has all that was on record", starts_whole(before, after))
+  proved require starts_whole
+
+  record_stays =
+    tx.keeps_rule("a starting record never loses anything", record_stays(before, after))
+  proved require record_stays
+
+  notes_early_findings = tx.keeps_rule(
+    "damage found before a move-in is on the starting record",
+    notes_early_findings(before, after, today),
+  )
+  proved require notes_early_findings
+
+  notes_new_defects = notes_new_defects(before, after)
+  tx.guard_rule("a defect that's recorded is on the starting record", notes_new_defects)
+
+  shares_excuses = shares_excuses(before, after)
+  tx.guard_rule("what a starting record gains is on the apartment's record", shares_excuses)
+
+  if not tx.skips_proof {
+    proved require if before.is_valid() { notes_new_defects }
+    proved require if before.is_valid() { shares_excuses }
+  }
+}
+
+fn tenancies_stay(before: State, after: State) -> Bool {
+  after.tenancies.all_old_rows(before.tenancies, _ => false)
+}
+
 // The days for notices may count from this one.
 fn notes_creation(before: State, after: State, today: Date) -> Bool {
   after.tenancies.all_changes(before.tenancies, (_, _, now) => now?.created_on == today)
