@@ -2,7 +2,15 @@
 // rule were weakened or removed.
 import ./records { Defect, Party }
 
+// ## Rows
+
 fn date(text: Str) -> Date { Date.parse(text) else panic("not a date") }
+
+fn this_morning() -> Moment { time.parse("2027-03-01T09:00:00Z") else panic("not a time") }
+
+fn spots(kind: Kind, count: records.Count, repair_cents: records.Cents) -> Defects {
+  Map.of_pairs([(kind, Defect { count, repair_cents })])
+}
 
 fn floor() -> Fixture {
   Fixture {
@@ -15,8 +23,20 @@ fn floor() -> Fixture {
   }
 }
 
+fn floor_with(defects: Defects) -> Fixture { Fixture { ..floor(), defects } }
+
+// The floor with two more scratches, as a starting record would have it.
+fn more_scratched() -> Fixture {
+  other_entries = floor().defects.map((kind, defect) => (kind, defect))
+  Fixture { ..floor_with(spots(:scratch, 5, 0)), other_entries }
+}
+
 fn shelf(responsible: Party) -> Alteration {
   Alteration { room: "hall", name: "Shelf", approval: :approved, responsible }
+}
+
+fn new_shelf(member: Str) -> Alteration {
+  Alteration { ..shelf(:member(member)), approval: :pending }
 }
 
 fn tenancy_of(member: Str) -> Tenancy {
@@ -27,6 +47,121 @@ fn tenancy_of(member: Str) -> Tenancy {
     created_on: date("2027-03-01"),
   }
 }
+
+// Ann says that there were five scratches, where her starting record has three.
+fn five_scratches(answer: records.NoticeAnswer = :open) -> Notice {
+  Notice { fixture: "floor", kind: :scratch, count: 5, note: "", answer }
+}
+
+fn bo_is_next() -> records.Incoming {
+  records.Incoming { member: "bo", moves_in_on: date("2027-04-01") }
+}
+
+// Ines has reported these defects in the floor, and 7 euros for removing the shelf.
+fn hall_report(found: Defects) -> RoomReport {
+  RoomReport {
+    findings: Map.of_pairs([("floor", found)]),
+    removal_cents: Map.of_pairs([("shelf", 700)]),
+  }
+}
+
+fn removal(assessed_cents: records.Cents) -> Charge {
+  Charge { room: "hall", name: "Shelf", basis: :removal, assessed_cents }
+}
+
+fn damage(earlier: Defects, found: Defects, on: Str = "2027-03-01") -> Charge {
+  split = pricing.split(floor(), earlier, found, date(on))
+  Charge {
+    room: "hall",
+    name: "Parquet",
+    basis: :damage(found, split),
+    assessed_cents: split.charge_cents,
+  }
+}
+
+fn new_scratch() -> Charge { damage(floor().defects, spots(:scratch, 4, 1_600)) }
+
+fn answered(answer: records.Answer) -> Charge { Charge { ..removal(700), answer } }
+
+fn decided(charge: Charge, cents: records.Cents, by: Str = "kai") -> Charge {
+  Charge { ..charge, decision: records.Decision { by, cents, reason: "Fair." } }
+}
+
+// ## Edits
+
+// Lets the flat to a member as the route would.
+fn State.let_to(edit self, id: Str, take tenancy: Tenancy) {
+  @tenancies.put(id, tenancy)
+  @current_tenancies.put("flat", id)
+  @starting_fixtures.put((id, "floor"), @fixtures.get(("flat", "floor")) else floor())
+  if @alterations.get(("flat", "shelf")) is some(there) {
+    @starting_alterations.put((id, "shelf"), there)
+  }
+}
+
+// Records defects as the route would, while Ann lives there.
+fn State.excuse(edit self, id: Str, fixture: Fixture) {
+  @fixtures.put(("flat", id), fixture)
+  @starting_fixtures.put(("anns", id), fixture)
+}
+
+fn State.put_notice(edit self, take notice: Notice) { @notices.put(("anns", "notice"), notice) }
+
+fn State.change_move_out(edit self, change: fn(edit MoveOut)) {
+  expect @move_outs.update("anns", change)
+}
+
+fn State.keep(edit self, defects: Defects) {
+  @canceled_findings.put(("flat", "floor"), CanceledFindings { defects })
+}
+
+// Cancels Ann's move-out as the route would.
+fn State.cancel(edit self) {
+  @keep(spots(:scratch, 4, 1_600))
+  @move_outs.remove("anns")
+  @room_reports.remove(("anns", "hall"))
+}
+
+fn State.charge(edit self, id: Str, take charge: Charge) { @charges.put(("anns", id), charge) }
+
+// Closes Ann's inspection as the route would.
+fn State.close(edit self) {
+  @charge("floor", new_scratch())
+  @charge("shelf", removal(700))
+  @change_move_out(it => it.closed_at = this_morning())
+  for kind, defect in @room_reports.get(("anns", "hall"))?.findings.get("floor") else Map() {
+    _ = @fixtures.update(("flat", "floor"), it => it.defects[kind] = defect)
+  }
+}
+
+fn State.pass_on(edit self) {
+  @current_tenancies.remove("flat")
+  _ = @alterations.update(("flat", "shelf"), it => {
+    it.responsible = if it.adopter is some(adopter) { :member(adopter) } else { :cooperative }
+    it.adopter = none
+  })
+
+  if @move_outs.get("anns")?.incoming is some(incoming) {
+    next = Tenancy { ..tenancy_of(incoming.member), moved_in_on: incoming.moves_in_on }
+    @let_to("next", next)
+  }
+}
+
+// Settles Ann's move-out as the route would.
+fn State.settle(edit self) {
+  @lines.put(("anns", "floor"), Line { status: :accepted, owed_cents: 100 })
+  @lines.put(("anns", "shelf"), Line { status: :accepted, owed_cents: 700 })
+  if not @handovers.has("anns") { @pass_on() }
+  next_tenancy: Text? = if @tenancies.has("next") { "next" } else { none }
+  @settlements.put("anns", Settlement { settled_at: this_morning(), repairs: [], next_tenancy })
+}
+
+fn State.settle_as_adopted(edit self) {
+  @settle()
+  @lines.put(("anns", "shelf"), Line { status: :adopted, owed_cents: 0 })
+}
+
+// ## States, in the order of a move-out
 
 // Ann lives in the flat, Ines inspects, and Kai is on the committee.
 fn cooperative() -> State {
@@ -43,7 +178,70 @@ fn cooperative() -> State {
   state
 }
 
-fn this_morning() -> Moment { time.parse("2027-03-01T09:00:00Z") else panic("not a time") }
+// Nobody has lived in the flat yet.
+fn vacant() -> State {
+  var state = State { posts: cooperative().posts, apartments: cooperative().apartments }
+  state.fixtures.put(("flat", "floor"), floor())
+  state.alterations.put(("flat", "shelf"), shelf(:cooperative))
+  state
+}
+
+fn ann_moves_in(on: Str) -> State {
+  var state = cooperative()
+  state.tenancies.put("anns", Tenancy { ..tenancy_of("ann"), moved_in_on: date(on) })
+  state
+}
+
+fn with_notice(take state: State, answer: records.NoticeAnswer = :open) -> State {
+  var given = state
+  given.put_notice(five_scratches(answer))
+  given
+}
+
+// One of the four scratches that Ines has found is new.
+fn inspected() -> State {
+  var state = cooperative()
+  state.move_outs.put("anns", MoveOut { moves_out_on: date("2027-03-01"), inspectors: ["ines"] })
+  state.room_reports.put(("anns", "hall"), hall_report(spots(:scratch, 4, 1_600)))
+  state
+}
+
+// Before this move-out, one was canceled that had found two burns.
+fn inspected_again() -> State {
+  var state = inspected()
+  state.keep(spots(:burn, 2, 900))
+  state
+}
+
+fn closed() -> State {
+  var state = inspected()
+  state.close()
+  state
+}
+
+fn closed_ago(time: Duration) -> State {
+  var state = closed()
+  state.change_move_out(it => it.closed_at = this_morning() - time)
+  state
+}
+
+// Ann has accepted both of her charges.
+fn agreed() -> State {
+  var state = closed()
+  state.charge("floor", Charge { ..new_scratch(), answer: :accepted })
+  state.charge("shelf", answered(:accepted))
+  state
+}
+
+// Bo is the incoming member, and someone has consented to taking over the shelf.
+fn adopted_by(adopter: Str) -> State {
+  var state = agreed()
+  state.change_move_out(it => it.incoming = bo_is_next())
+  state.alterations.put(("flat", "shelf"), Alteration { ..shelf(:member("ann")), adopter })
+  state
+}
+
+// ## Asking the rules
 
 // Returns the error that this user's edit would get on 2027-03-01, which names the first rule that
 // it breaks.
@@ -67,6 +265,40 @@ fn who_may(before: State, make_edit: fn(edit State)) -> List<Text> {
   everyone: List<Text> = ["ann", "bo", "ines", "kai", "office"]
   everyone.filter(user => refusal(user, before, make_edit) is none)
 }
+
+fn who_may_put_on_record(before: State, defects: Defects) -> List<Text> {
+  who_may(before, state => state.fixtures.put(("flat", "floor"), floor_with(defects)))
+}
+
+fn who_may_give_ann_a_shelf(before: State) -> List<Text> {
+  who_may(before, state => state.alterations.put(("flat", "new"), new_shelf("ann")))
+}
+
+fn who_may_replace_shelf(was: Alteration, now: Alteration) -> List<Text> {
+  var before = cooperative()
+  before.alterations.put(("flat", "shelf"), was)
+  who_may(before, state => state.alterations.put(("flat", "shelf"), now))
+}
+
+fn who_may_edit_move_out(before: State, change: fn(edit MoveOut)) -> List<Text> {
+  who_may(before, state => state.change_move_out(change))
+}
+
+fn who_may_close_with(before: State, id: Str, charge: Charge) -> List<Text> {
+  who_may(before, state => {
+    state.close()
+    state.charge(id, charge)
+  })
+}
+
+// Returns who may replace a charge for Ann's shelf.
+fn who_may_change(start: State, was: Charge, now: Charge) -> List<Text> {
+  var before = copy start
+  before.charges.put(("anns", "shelf"), was)
+  who_may(before, state => state.charges.put(("anns", "shelf"), now))
+}
+
+// ## Tests
 
 test "only the office gives out posts" {
   expect who_may(cooperative(), state => state.posts.put("ann", :committee)) == ["office"]
@@ -194,18 +426,6 @@ test "a fixture that's corrected to before the move-in day is on the starting re
   }
 }
 
-fn floor_with(defects: Defects) -> Fixture { Fixture { ..floor(), defects } }
-
-// The floor with two more scratches, as a starting record would have it.
-fn more_scratched() -> Fixture {
-  other_entries = floor().defects.map((kind, defect) => (kind, defect))
-  Fixture { ..floor_with(spots(:scratch, 5, 0)), other_entries }
-}
-
-fn who_may_put_on_record(before: State, defects: Defects) -> List<Text> {
-  who_may(before, state => state.fixtures.put(("flat", "floor"), floor_with(defects)))
-}
-
 test "a defect stays until it's repaired" {
   expect who_may_put_on_record(vacant(), Map()) == ["ines"]
   expect who_may_put_on_record(vacant(), spots(:scratch, 2, 0)) == []
@@ -242,12 +462,6 @@ test "a defect that's recorded is on the starting record, until the inspection i
   for before in [vacant(), closed()] { expect who_may_put_on_record(before, more) == ["ines"] }
 }
 
-// Records defects as the route would, while Ann lives there.
-fn State.excuse(edit self, id: Str, fixture: Fixture) {
-  @fixtures.put(("flat", id), fixture)
-  @starting_fixtures.put(("anns", id), fixture)
-}
-
 test "what a starting record gains is on the apartment's record" {
   more = more_scratched()
   expect who_may(cooperative(), state => state.excuse("floor", more)) == ["ines"]
@@ -266,24 +480,6 @@ test "a closing puts its findings on record" {
 
 test "a tenancy is never rewritten" {
   expect who_may(cooperative(), state => state.tenancies.put("anns", tenancy_of("bo"))) == []
-}
-
-// Lets the flat to a member as the route would.
-fn State.let_to(edit self, id: Str, take tenancy: Tenancy) {
-  @tenancies.put(id, tenancy)
-  @current_tenancies.put("flat", id)
-  @starting_fixtures.put((id, "floor"), @fixtures.get(("flat", "floor")) else floor())
-  if @alterations.get(("flat", "shelf")) is some(there) {
-    @starting_alterations.put((id, "shelf"), there)
-  }
-}
-
-// Nobody has lived in the flat yet.
-fn vacant() -> State {
-  var state = State { posts: cooperative().posts, apartments: cooperative().apartments }
-  state.fixtures.put(("flat", "floor"), floor())
-  state.alterations.put(("flat", "shelf"), shelf(:cooperative))
-  state
 }
 
 fn is_refused_as_incomplete(spoil: fn(edit State)) -> Bool {
@@ -348,20 +544,6 @@ test "a duty passes only by consent" {
   expect who_may(cooperative(), state => state.alterations.remove(key)) == ["ines"]
 }
 
-fn ann_moves_in(on: Str) -> State {
-  var state = cooperative()
-  state.tenancies.put("anns", Tenancy { ..tenancy_of("ann"), moved_in_on: date(on) })
-  state
-}
-
-fn new_shelf(member: Str) -> Alteration {
-  Alteration { ..shelf(:member(member)), approval: :pending }
-}
-
-fn who_may_give_ann_a_shelf(before: State) -> List<Text> {
-  who_may(before, state => state.alterations.put(("flat", "new"), new_shelf("ann")))
-}
-
 test "what's found before a move-in isn't the member's" {
   expect who_may_give_ann_a_shelf(ann_moves_in("2027-03-02")) == ["ann"]
   expect who_may_give_ann_a_shelf(ann_moves_in("2027-03-01")) == ["ann"]
@@ -399,12 +581,6 @@ test "an alteration's finder is noted for good" {
   before.finders.put("shelf", "ines")
   expect who_may(before, state => state.finders.remove("shelf")) == []
   expect who_may(before, state => state.finders.put("shelf", "kai")) == []
-}
-
-fn who_may_replace_shelf(was: Alteration, now: Alteration) -> List<Text> {
-  var before = cooperative()
-  before.alterations.put(("flat", "shelf"), was)
-  who_may(before, state => state.alterations.put(("flat", "shelf"), now))
 }
 
 test "only the office approves, and for good" {
@@ -474,71 +650,6 @@ test "nobody keeps the record of their own home" {
     == ["ines", "office"]
   expect who_may(before, state => state.fixtures.put(("flat", "window"), floor_with(Map())))
     == ["office"]
-}
-
-fn spots(kind: Kind, count: records.Count, repair_cents: records.Cents) -> Defects {
-  Map.of_pairs([(kind, Defect { count, repair_cents })])
-}
-
-// Ines has reported these defects in the floor, and 7 euros for removing the shelf.
-fn hall_report(found: Defects) -> RoomReport {
-  RoomReport {
-    findings: Map.of_pairs([("floor", found)]),
-    removal_cents: Map.of_pairs([("shelf", 700)]),
-  }
-}
-
-// One of the four scratches that Ines has found is new.
-fn inspected() -> State {
-  var state = cooperative()
-  state.move_outs.put("anns", MoveOut { moves_out_on: date("2027-03-01"), inspectors: ["ines"] })
-  state.room_reports.put(("anns", "hall"), hall_report(spots(:scratch, 4, 1_600)))
-  state
-}
-
-fn removal(assessed_cents: records.Cents) -> Charge {
-  Charge { room: "hall", name: "Shelf", basis: :removal, assessed_cents }
-}
-
-fn damage(earlier: Defects, found: Defects, on: Str = "2027-03-01") -> Charge {
-  split = pricing.split(floor(), earlier, found, date(on))
-  Charge {
-    room: "hall",
-    name: "Parquet",
-    basis: :damage(found, split),
-    assessed_cents: split.charge_cents,
-  }
-}
-
-fn new_scratch() -> Charge { damage(floor().defects, spots(:scratch, 4, 1_600)) }
-
-fn State.charge(edit self, id: Str, take charge: Charge) { @charges.put(("anns", id), charge) }
-
-fn State.change_move_out(edit self, change: fn(edit MoveOut)) {
-  expect @move_outs.update("anns", change)
-}
-
-// Closes Ann's inspection as the route would.
-fn State.close(edit self) {
-  @charge("floor", new_scratch())
-  @charge("shelf", removal(700))
-  @change_move_out(it => it.closed_at = this_morning())
-  for kind, defect in @room_reports.get(("anns", "hall"))?.findings.get("floor") else Map() {
-    _ = @fixtures.update(("flat", "floor"), it => it.defects[kind] = defect)
-  }
-}
-
-fn who_may_close_with(before: State, id: Str, charge: Charge) -> List<Text> {
-  who_may(before, state => {
-    state.close()
-    state.charge(id, charge)
-  })
-}
-
-fn closed() -> State {
-  var state = inspected()
-  state.close()
-  state
 }
 
 const reported = "a charge is for what was reported"
@@ -626,25 +737,6 @@ test "a removal is only charged to the one who's responsible, and its amount the
   expect who_may(closed(), state => state.charge("shelf", removal(701))) == []
 }
 
-fn bo_is_next() -> records.Incoming {
-  records.Incoming { member: "bo", moves_in_on: date("2027-04-01") }
-}
-
-fn who_may_edit_move_out(before: State, change: fn(edit MoveOut)) -> List<Text> {
-  who_may(before, state => state.change_move_out(change))
-}
-
-fn State.keep(edit self, defects: Defects) {
-  @canceled_findings.put(("flat", "floor"), CanceledFindings { defects })
-}
-
-// Cancels Ann's move-out as the route would.
-fn State.cancel(edit self) {
-  @keep(spots(:scratch, 4, 1_600))
-  @move_outs.remove("anns")
-  @room_reports.remove(("anns", "hall"))
-}
-
 test "only the office schedules a move-out" {
   opened = MoveOut { moves_out_on: date("2027-03-01") }
   expect who_may(cooperative(), state => state.move_outs.put("anns", opened)) == ["office"]
@@ -663,13 +755,6 @@ test "a cancellation keeps its findings" {
       state.keep(kept)
     })
   }
-}
-
-// Before this move-out, one was canceled that had found two burns.
-fn inspected_again() -> State {
-  var state = inspected()
-  state.keep(spots(:burn, 2, 900))
-  state
 }
 
 test "a canceled finding waits until it's repaired, or its fixture is retired" {
@@ -777,19 +862,6 @@ test "an uninvolved inspector closes and charges" {
   expect who_may_close_with(before, "floor", tomorrows) == []
 }
 
-// Returns who may replace a charge for Ann's shelf.
-fn who_may_change(start: State, was: Charge, now: Charge) -> List<Text> {
-  var before = copy start
-  before.charges.put(("anns", "shelf"), was)
-  who_may(before, state => state.charges.put(("anns", "shelf"), now))
-}
-
-fn answered(answer: records.Answer) -> Charge { Charge { ..removal(700), answer } }
-
-fn decided(charge: Charge, cents: records.Cents, by: Str = "kai") -> Charge {
-  Charge { ..charge, decision: records.Decision { by, cents, reason: "Fair." } }
-}
-
 test "only the departing member answers a charge, until it's accepted or decided" {
   (accepted, contested) = (answered(:accepted), answered(:contested("No.")))
   expect who_may_change(closed(), removal(700), accepted) == ["ann"]
@@ -797,12 +869,6 @@ test "only the departing member answers a charge, until it's accepted or decided
   expect who_may_close_with(inspected(), "shelf", accepted) == []
   expect who_may_change(closed(), accepted, contested) == []
   expect who_may_change(closed(), decided(contested, 1), decided(accepted, 1)) == []
-}
-
-fn closed_ago(time: Duration) -> State {
-  var state = closed()
-  state.change_move_out(it => it.closed_at = this_morning() - time)
-  state
 }
 
 test "an uninvolved committee member decides, once" {
@@ -890,36 +956,6 @@ test "a duty passes to a member only after their own consent" {
   expect who_may(before, state => state.alterations.put(key, shelf(:member("kai")))) == []
 }
 
-// Ann has accepted both of her charges.
-fn agreed() -> State {
-  var state = closed()
-  state.charge("floor", Charge { ..new_scratch(), answer: :accepted })
-  state.charge("shelf", answered(:accepted))
-  state
-}
-
-// Settles Ann's move-out as the route would.
-fn State.settle(edit self) {
-  @lines.put(("anns", "floor"), Line { status: :accepted, owed_cents: 100 })
-  @lines.put(("anns", "shelf"), Line { status: :accepted, owed_cents: 700 })
-  if not @handovers.has("anns") { @pass_on() }
-  next_tenancy: Text? = if @tenancies.has("next") { "next" } else { none }
-  @settlements.put("anns", Settlement { settled_at: this_morning(), repairs: [], next_tenancy })
-}
-
-fn State.pass_on(edit self) {
-  @current_tenancies.remove("flat")
-  _ = @alterations.update(("flat", "shelf"), it => {
-    it.responsible = if it.adopter is some(adopter) { :member(adopter) } else { :cooperative }
-    it.adopter = none
-  })
-
-  if @move_outs.get("anns")?.incoming is some(incoming) {
-    next = Tenancy { ..tenancy_of(incoming.member), moved_in_on: incoming.moves_in_on }
-    @let_to("next", next)
-  }
-}
-
 // Returns each line that the office could settle the shelf with.
 fn lines_allowed(charge: Charge, alteration: Alteration?) -> List<(Status, Int)> {
   var before = agreed(), allowed = List<(Status, Int)>()
@@ -992,19 +1028,6 @@ test "a settlement never changes" {
   before.alterations.remove(("flat", "shelf"))
   expect who_may(before, state => state.lines.put(key, Line { status: :removed, owed_cents: 0 }))
     == []
-}
-
-// Bo is the incoming member, and someone has consented to taking over the shelf.
-fn adopted_by(adopter: Str) -> State {
-  var state = agreed()
-  state.change_move_out(it => it.incoming = bo_is_next())
-  state.alterations.put(("flat", "shelf"), Alteration { ..shelf(:member("ann")), adopter })
-  state
-}
-
-fn State.settle_as_adopted(edit self) {
-  @settle()
-  @lines.put(("anns", "shelf"), Line { status: :adopted, owed_cents: 0 })
 }
 
 test "a duty passes only to the member who moves in" {
@@ -1182,19 +1205,6 @@ test "a new tenancy has its day of creation" {
     backdated = Tenancy { ..tenancy_of("bo"), created_on }
     expect breaks("day of creation", "office", vacant(), state => state.let_to("bos", backdated))
   }
-}
-
-// Ann says that there were five scratches, where her starting record has three.
-fn five_scratches(answer: records.NoticeAnswer = :open) -> Notice {
-  Notice { fixture: "floor", kind: :scratch, count: 5, note: "", answer }
-}
-
-fn State.put_notice(edit self, take notice: Notice) { @notices.put(("anns", "notice"), notice) }
-
-fn with_notice(take state: State, answer: records.NoticeAnswer = :open) -> State {
-  var given = state
-  given.put_notice(five_scratches(answer))
-  given
 }
 
 fn who_may_put_notice(before: State, notice: Notice) -> List<Text> {
