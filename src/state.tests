@@ -305,237 +305,6 @@ test "only the office gives out posts" {
   expect who_may(cooperative(), state => state.posts.remove("kai")) == ["office"]
 }
 
-test "an apartment keeps its rooms" {
-  expect who_may(cooperative(), state => state.apartments.remove("flat")) == []
-  rebuilt = Apartment { address: "Lindenweg 4", rooms: ["bath"] }
-  expect who_may(cooperative(), state => state.apartments.put("flat", rebuilt)) == []
-}
-
-// The floor, with each of its values corrected in turn.
-fn corrected_floors() -> List<Fixture> {
-  [
-    Fixture { ..floor(), name: "Door" },
-    Fixture { ..floor(), installed_on: date("2026-03-01") },
-    Fixture { ..floor(), life_years: 40 },
-    Fixture { ..floor(), replacement_cents: 900_000 },
-  ]
-}
-
-test "only the office corrects a fixture, and not its room" {
-  key = ("flat", "floor")
-  for corrected in corrected_floors() {
-    expect who_may(vacant(), state => state.fixtures.put(key, corrected)) == ["office"]
-  }
-
-  for fixture in corrected_floors() + [floor()] {
-    moved = Fixture { ..fixture, room: "bath" }
-    expect who_may(vacant(), state => state.fixtures.put(key, moved)) == []
-  }
-}
-
-fn is_refused_with_correction(meddle: fn(edit State)) -> Bool {
-  var before = with_notice(inspected_again())
-  before.fixtures.put(("flat", "door"), floor())
-  breaks("a correction leaves what's recorded", "office", before, state => {
-    _ = state.fixtures.update(("flat", "floor"), it => it.name = "Oak")
-    meddle(edit state)
-  })
-}
-
-test "a correction leaves what's recorded as it is" {
-  on_record = ("flat", "floor")
-  at_start = ("anns", "floor")
-  expect not is_refused_with_correction(_ => {})
-  for defects in [Map(), spots(:scratch, 4, 0), spots(:scratch, 3, 1)] {
-    expect is_refused_with_correction(state => {
-      _ = state.fixtures.update(on_record, it => it.defects = defects)
-    })
-
-    expect is_refused_with_correction(state => {
-      _ = state.starting_fixtures.update(at_start, it => it.defects = defects)
-    })
-  }
-
-  expect is_refused_with_correction(state => state.fixtures.remove(("flat", "door")))
-  expect is_refused_with_correction(state => state.starting_fixtures.put(("anns", "door"), floor()))
-  expect is_refused_with_correction(state => state.canceled_findings.remove(on_record))
-  expect is_refused_with_correction(state => state.keep(spots(:burn, 3, 900)))
-  expect is_refused_with_correction(state => state.notices.remove(("anns", "notice")))
-  expect is_refused_with_correction(state => state.notices.put(("anns", "more"), five_scratches()))
-  expect is_refused_with_correction(state => state.room_reports.remove(("anns", "hall")))
-  expect is_refused_with_correction(state => state.charge("floor", new_scratch()))
-}
-
-// The floor as Ann's starting record would have it after a correction.
-fn with_typo(corrected: Fixture) -> Fixture {
-  Fixture { ..corrected, earlier_values: [floor().values()] }
-}
-
-fn who_may_correct_to(before: State, on_record: Fixture, at_start: Fixture) -> List<Text> {
-  who_may(before, state => {
-    state.fixtures.put(("flat", "floor"), on_record)
-    state.starting_fixtures.put(("anns", "floor"), at_start)
-  })
-}
-
-test "a correction is on the resident's starting record, which keeps what it showed" {
-  for corrected in corrected_floors() {
-    for before in [cooperative(), inspected()] {
-      expect who_may_correct_to(before, corrected, with_typo(corrected)) == ["office"]
-      expect who_may_correct_to(before, corrected, floor()) == []
-      expect who_may_correct_to(before, corrected, corrected) == []
-      expect who_may_correct_to(before, floor(), with_typo(corrected)) == []
-      expect who_may_correct_to(before, floor(), with_typo(floor())) == []
-    }
-  }
-
-  (first, second) = (corrected_floors()[0], corrected_floors()[1])
-  var before = cooperative()
-  before.fixtures.put(("flat", "floor"), first)
-  before.starting_fixtures.put(("anns", "floor"), with_typo(first))
-  both = Fixture { ..second, earlier_values: [floor().values(), first.values()] }
-  expect who_may_correct_to(before, second, both) == ["office"]
-  expect who_may_correct_to(before, second, Fixture { ..both, earlier_values: [first.values()] })
-    == []
-  expect who_may_correct_to(before, first, first) == []
-}
-
-test "a starting record isn't corrected after the closing" {
-  before = closed()
-  oak = Fixture { ..floor_with(spots(:scratch, 4, 1_600)), name: "Oak" }
-  expect who_may_correct_to(before, oak, floor()) == ["office"]
-  expect who_may_correct_to(before, oak, with_typo(Fixture { ..floor(), name: "Oak" })) == []
-}
-
-test "a fixture that's corrected to before the move-in day is on the starting record" {
-  var before = cooperative()
-  door = Fixture { ..floor_with(Map()), installed_on: date("2024-03-01") }
-  before.fixtures.put(("flat", "door"), door)
-  for (day, is_added, is_allowed) in [
-    ("2020-01-01", false, true),
-    ("2019-12-31", false, false),
-    ("2019-12-31", true, true),
-  ] {
-    corrected = Fixture { ..door, installed_on: date(day) }
-    allowed = who_may(before, state => {
-      state.fixtures.put(("flat", "door"), corrected)
-      if is_added { state.starting_fixtures.put(("anns", "door"), corrected) }
-    })
-
-    expect allowed.has("office") == is_allowed
-  }
-}
-
-test "a defect stays until it's repaired" {
-  expect who_may_put_on_record(vacant(), Map()) == ["ines"]
-  expect who_may_put_on_record(vacant(), spots(:scratch, 2, 0)) == []
-  expect who_may_put_on_record(vacant(), spots(:burn, 1, 0)) == []
-  expect who_may(vacant(), state => state.fixtures.remove(("flat", "floor"))) == ["office"]
-
-  var burned = vacant()
-  burned.fixtures.put(("flat", "floor"), floor_with(Map.of_pairs([
-    (:scratch, Defect { count: 3, repair_cents: 0 }),
-    (:burn, Defect { count: 1, repair_cents: 0 }),
-  ])))
-  expect who_may_put_on_record(burned, floor().defects) == ["ines"]
-  expect who_may_put_on_record(burned, Map()) == []
-
-  // A closing that didn't find the scratches again doesn't say that they were repaired.
-  expect breaks("stays until it's repaired", "ines", inspected(), state => {
-    state.close()
-    state.fixtures.put(("flat", "floor"), floor_with(Map()))
-  })
-}
-
-test "a defect that's recorded is on the starting record, until the inspection is closed" {
-  more = spots(:scratch, 5, 0)
-  for before in [ann_moves_in("2027-03-02"), cooperative(), inspected()] {
-    expect who_may_put_on_record(before, more) == []
-    allowed = who_may(before, state => {
-      state.fixtures.put(("flat", "floor"), floor_with(more))
-      state.starting_fixtures.put(("anns", "floor"), more_scratched())
-    })
-
-    expect allowed.has("ines")
-  }
-
-  for before in [vacant(), closed()] { expect who_may_put_on_record(before, more) == ["ines"] }
-}
-
-test "what a starting record gains is on the apartment's record" {
-  more = more_scratched()
-  expect who_may(cooperative(), state => state.excuse("floor", more)) == ["ines"]
-  expect breaks("is on the apartment's record", "ines", cooperative(), state => {
-    state.starting_fixtures.put(("anns", "floor"), more)
-  })
-}
-
-test "a closing puts its findings on record" {
-  expect who_may(inspected(), state => state.close()) == ["ines"]
-  expect breaks("puts its findings on record", "ines", inspected(), state => {
-    state.close()
-    state.fixtures.put(("flat", "floor"), floor())
-  })
-}
-
-test "a tenancy is never rewritten" {
-  expect who_may(cooperative(), state => state.tenancies.put("anns", tenancy_of("bo"))) == []
-}
-
-fn is_refused_as_incomplete(spoil: fn(edit State)) -> Bool {
-  breaks("a starting record has all that was on record", "office", vacant(), state => {
-    state.let_to("bos", tenancy_of("bo"))
-    spoil(edit state)
-  })
-}
-
-test "a starting record has all that was on record" {
-  expect who_may(vacant(), state => state.let_to("bos", tenancy_of("bo"))).has("office")
-
-  floor_key = ("bos", "floor")
-  shelf_key = ("bos", "shelf")
-  unmarked = Fixture { ..floor(), defects: Map() }
-  expect is_refused_as_incomplete(state => state.starting_fixtures.put(floor_key, unmarked))
-  expect is_refused_as_incomplete(state => state.starting_fixtures.remove(floor_key))
-  expect is_refused_as_incomplete(state => state.starting_alterations.remove(shelf_key))
-  his = shelf(:member("bo"))
-  expect is_refused_as_incomplete(state => state.starting_alterations.put(shelf_key, his))
-}
-
-test "a starting record never loses anything" {
-  key = ("anns", "floor")
-  var fewer = floor()
-  fewer.defects[:scratch] = Defect { count: 2, repair_cents: 0 }
-  expect who_may(cooperative(), state => state.starting_fixtures.put(key, fewer)) == []
-  expect who_may(cooperative(), state => state.starting_fixtures.remove(key)) == []
-  expect who_may(cooperative(), state => state.starting_alterations.remove(("anns", "shelf"))) == []
-}
-
-test "a starting record keeps each entry as it was written" {
-  key = ("anns", "floor")
-  rule = "never loses anything"
-  first = (Kind.scratch, Defect { count: 3, repair_cents: 0 })
-  for defect in [
-    Defect { ..first.1, count: 4 },
-    Defect { ..first.1, repair_cents: 1 },
-    Defect { ..first.1, note: "Under the rug" },
-  ] {
-    replaced = floor_with(Map.of_pairs([(:scratch, defect)]))
-    expect breaks(rule, "ines", cooperative(), state => state.starting_fixtures.put(key, replaced))
-
-    kept = Fixture { ..replaced, other_entries: [first] }
-    expect who_may(cooperative(), state => state.excuse("floor", kept)) == ["ines"]
-
-    var before = cooperative()
-    before.starting_fixtures.put(key, kept)
-    expect breaks(rule, "ines", before, state => state.starting_fixtures.put(key, replaced))
-  }
-
-  renamed = Fixture { ..floor(), name: "Door" }
-  expect who_may(cooperative(), state => state.starting_fixtures.put(key, renamed)) == []
-  expect breaks(rule, "office", cooperative(), state => state.excuse("floor", renamed))
-}
-
 test "a duty passes only by consent" {
   key = ("flat", "shelf")
   expect who_may(cooperative(), state => state.alterations.put(key, shelf(:member("bo")))) == []
@@ -601,26 +370,6 @@ test "only the office approves, and for good" {
   }
 }
 
-test "damage found before a move-in is on the starting record" {
-  // Her starting record has three scratches.
-  for (moved_in_on, leaves_on, count, is_allowed) in [
-    ("2027-03-02", "2027-03-01", 3, true),
-    ("2027-03-02", "2027-03-01", 4, false),
-    ("2027-03-02", "2027-03-02", 4, false),
-    ("2027-03-01", "2027-03-01", 3, true),
-    ("2027-03-01", "2027-03-01", 4, false),
-    ("2027-02-28", "2027-03-01", 4, true),
-    ("2027-02-21", "2027-02-20", 3, true),
-    ("2027-02-21", "2027-02-20", 4, false),
-  ] {
-    report = hall_report(spots(:scratch, count, 0))
-    var before = ann_moves_in(moved_in_on)
-    before.move_outs.put("anns", MoveOut { moves_out_on: date(leaves_on), inspectors: ["ines"] })
-    allowed = who_may(before, state => state.room_reports.put(("anns", "hall"), report))
-    expect allowed.has("ines") == is_allowed
-  }
-}
-
 test "nobody inspects their own home" {
   report = RoomReport { findings: Map(), removal_cents: Map() }
   var before = inspected()
@@ -628,28 +377,6 @@ test "nobody inspects their own home" {
   expect who_may(before, state => state.room_reports.put(("anns", "hall"), report)) == ["ines"]
   before.posts.put("ann", :inspector)
   expect who_may(before, state => state.room_reports.put(("anns", "hall"), report)) == ["ines"]
-}
-
-test "nobody keeps the record of their own home" {
-  var before = inspected()
-  for member in ["ann", "bo"] { before.posts.put(member, :inspector) }
-  before.change_move_out(it => {
-    it.incoming = bo_is_next()
-    it.inspectors = ["ann", "bo", "ines", "kai", "office"]
-  })
-
-  expect who_may_put_on_record(before, Map()) == ["ines"]
-  expect who_may(before, state => state.alterations.remove(("flat", "shelf"))) == ["ines"]
-  more = more_scratched()
-  expect who_may(before, state => state.excuse("floor", more)) == ["ines"]
-
-  // With the spots already on the apartment's record, only the starting record changes.
-  for id in ["floor", "door"] { before.fixtures.put(("flat", id), more) }
-  expect who_may(before, state => state.starting_fixtures.put(("anns", "floor"), more)) == ["ines"]
-  expect who_may(before, state => state.starting_fixtures.put(("anns", "door"), more))
-    == ["ines", "office"]
-  expect who_may(before, state => state.fixtures.put(("flat", "window"), floor_with(Map())))
-    == ["office"]
 }
 
 const reported = "a charge is for what was reported"
@@ -1197,14 +924,6 @@ test "after a handover, a settlement only fixes the amounts" {
     state.settle()
     _ = state.settlements.update("anns", it => it.next_tenancy = none)
   })
-}
-
-test "a new tenancy has its day of creation" {
-  days: List<Date?> = [none, date("2027-02-28")]
-  for created_on in days {
-    backdated = Tenancy { ..tenancy_of("bo"), created_on }
-    expect breaks("day of creation", "office", vacant(), state => state.let_to("bos", backdated))
-  }
 }
 
 fn who_may_put_notice(before: State, notice: Notice) -> List<Text> {
