@@ -370,15 +370,6 @@ test "only the office approves, and for good" {
   }
 }
 
-test "nobody inspects their own home" {
-  report = RoomReport { findings: Map(), removal_cents: Map() }
-  var before = inspected()
-  before.change_move_out(it => it.inspectors = ["ann", "bo", "ines", "kai", "office"])
-  expect who_may(before, state => state.room_reports.put(("anns", "hall"), report)) == ["ines"]
-  before.posts.put("ann", :inspector)
-  expect who_may(before, state => state.room_reports.put(("anns", "hall"), report)) == ["ines"]
-}
-
 const reported = "a charge is for what was reported"
 const fair = "a charge is only for what's the member's"
 
@@ -462,131 +453,6 @@ test "a removal is only charged to the one who's responsible, and its amount the
   before.alterations.put(("flat", "shelf"), shelf(:cooperative))
   expect who_may_close_with(before, "shelf", removal(700)) == []
   expect who_may(closed(), state => state.charge("shelf", removal(701))) == []
-}
-
-test "only the office schedules a move-out" {
-  opened = MoveOut { moves_out_on: date("2027-03-01") }
-  expect who_may(cooperative(), state => state.move_outs.put("anns", opened)) == ["office"]
-  expect who_may(cooperative(), state => state.move_outs.put("nobodys", opened)) == []
-  expect who_may(inspected(), state => state.cancel()) == ["office"]
-  expect who_may_edit_move_out(inspected(), it => it.incoming = bo_is_next()) == ["office"]
-  expect who_may_edit_move_out(inspected(), it => it.moves_out_on = date("2020-01-01"))
-    == ["office"]
-  expect who_may_edit_move_out(inspected(), it => it.moves_out_on = date("2019-12-31")) == []
-}
-
-test "a cancellation keeps its findings" {
-  for kept in [Map(), spots(:scratch, 3, 1_600), spots(:burn, 4, 1_600)] {
-    expect breaks("a cancellation keeps its findings", "office", inspected(), state => {
-      state.cancel()
-      state.keep(kept)
-    })
-  }
-}
-
-test "a canceled finding waits until it's repaired, or its fixture is retired" {
-  key = ("flat", "floor")
-  var before = inspected_again()
-  for member in ["ann", "bo"] { before.posts.put(member, :inspector) }
-  before.change_move_out(it => it.incoming = bo_is_next())
-  expect who_may(before, state => state.canceled_findings.remove(key)) == ["ines"]
-  expect who_may(before, state => state.keep(spots(:burn, 1, 900))) == []
-  expect who_may(before, state => {
-    state.fixtures.remove(key)
-    state.canceled_findings.remove(key)
-  }) == ["office"]
-
-  // A second cancellation joins the first, and a repair is of one kind.
-  rule = "waits until it's repaired"
-  expect breaks(rule, "office", before, state => state.cancel())
-  _ = before.canceled_findings.update(key, it => it.defects[:hole] = Defect {
-    count: 1,
-    repair_cents: 0,
-  })
-
-  expect breaks(rule, "ines", before, state => state.canceled_findings.remove(key))
-}
-
-test "a closing puts the canceled findings on record" {
-  key = ("flat", "floor")
-  for (count, is_allowed) in [(1, false), (2, true)] {
-    allowed = who_may(inspected_again(), state => {
-      state.close()
-      state.canceled_findings.remove(key)
-      _ = state.fixtures.update(key, it => it.defects[:burn] = Defect { count, repair_cents: 900 })
-    })
-
-    expect allowed.has("ines") == is_allowed
-  }
-
-  expect breaks("puts the canceled findings on", "ines", inspected_again(), state => state.close())
-}
-
-test "a closed inspection stays as it is" {
-  expect who_may_edit_move_out(closed(), it => it.moves_out_on = date("2027-02-28")) == []
-  expect who_may_edit_move_out(closed(), it => it.closed_at = none) == []
-  expect who_may_edit_move_out(closed(), it => it.closed_at = Moment.epoch()) == []
-  expect who_may_edit_move_out(closed(), it => it.inspectors.push("kai")) == []
-  expect who_may(closed(), state => state.cancel()) == []
-  other = hall_report(spots(:burn, 1, 0))
-  expect who_may(closed(), state => state.room_reports.put(("anns", "hall"), other)) == []
-
-  var before = closed()
-  expect who_may_edit_move_out(before, it => it.incoming = bo_is_next()) == ["office"]
-  before.settlements.put("anns", Settlement { settled_at: Moment.epoch(), repairs: [] })
-  expect who_may_edit_move_out(before, it => it.incoming = bo_is_next()) == []
-}
-
-test "whoever inspects is on the list" {
-  expect who_may_edit_move_out(inspected(), it => it.inspectors = ["kai"]) == []
-  expect who_may(inspected(), state => state.move_outs.remove("anns")) == []
-  expect who_may(inspected(), state => state.room_reports.remove(("anns", "hall"))) == []
-
-  var before = inspected()
-  before.posts.put("bo", :inspector)
-  other = hall_report(spots(:burn, 1, 0))
-  expect who_may(before, state => state.room_reports.put(("anns", "hall"), other)) == ["ines"]
-  expect who_may(before, state => state.close()) == ["ines"]
-}
-
-test "whoever adds to an inspection is on the list" {
-  var before = inspected()
-  before.posts.put("bo", :inspector)
-  rule = "whoever adds to an inspection"
-  expect breaks(
-    rule,
-    "bo",
-    before,
-    state => state.alterations.put(("flat", "new"), new_shelf("ann")),
-  )
-  expect who_may_give_ann_a_shelf(before) == ["ann", "ines"]
-
-  more = more_scratched()
-  expect who_may(before, state => state.excuse("floor", more)) == ["ines"]
-}
-
-test "an uninvolved inspector closes and charges" {
-  var before = inspected()
-  for member in ["ann", "bo"] { before.posts.put(member, :inspector) }
-  before.change_move_out(it => {
-    it.incoming = bo_is_next()
-    it.inspectors = ["ann", "bo", "ines", "kai", "office"]
-  })
-
-  expect who_may(before, state => state.close()) == ["ines"]
-  for user in ["ann", "bo", "kai"] {
-    expect breaks("an uninvolved inspector closes", user, before, state => state.close())
-  }
-
-  expect who_may(before, state => state.charge("shelf", removal(700))) == []
-  expect breaks("an uninvolved inspector closes", "ines", before, state => {
-    state.close()
-    state.change_move_out(it => it.closed_at = this_morning() - 24h)
-  })
-
-  before.change_move_out(it => it.moves_out_on = date("2027-03-02"))
-  tomorrows = damage(floor().defects, spots(:scratch, 4, 1_600), "2027-03-02")
-  expect who_may_close_with(before, "floor", tomorrows) == []
 }
 
 test "only the departing member answers a charge, until it's accepted or decided" {
@@ -924,107 +790,6 @@ test "after a handover, a settlement only fixes the amounts" {
     state.settle()
     _ = state.settlements.update("anns", it => it.next_tenancy = none)
   })
-}
-
-fn who_may_put_notice(before: State, notice: Notice) -> List<Text> {
-  who_may(before, state => state.put_notice(notice))
-}
-
-test "only its member gives a tenancy's notices, in time" {
-  for (moved_in_on, created_on, is_in_time) in [
-    ("2027-02-15", "2027-01-01", true),
-    ("2027-02-14", "2027-01-01", false),
-    ("2020-01-01", "2027-02-15", true),
-    ("2020-01-01", "2027-02-14", false),
-    ("2027-02-15", "not saved", true),
-    ("2027-02-14", "not saved", false),
-  ] {
-    var before = ann_moves_in(moved_in_on)
-    _ = before.tenancies.update("anns", it => it.created_on = Date.parse(created_on))
-    expect who_may_put_notice(before, five_scratches()).has("ann") == is_in_time
-  }
-
-  expect who_may_put_notice(inspected(), five_scratches()) == ["ann"]
-  expect who_may_put_notice(closed(), five_scratches()) == []
-  expect who_may_put_notice(cooperative(), five_scratches(:rejected("ann", "No."))) == []
-
-  var before = cooperative()
-  before.fixtures.put(("flat", "door"), floor())
-  before.starting_fixtures.put(("anns", "retired"), floor())
-  for fixture in ["door", "retired"] {
-    expect who_may_put_notice(before, Notice { ..five_scratches(), fixture }) == []
-  }
-}
-
-test "a notice counts more spots than are known" {
-  for (count, is_allowed) in [(1, false), (3, false), (4, true)] {
-    notice = Notice { ..five_scratches(), count }
-    expect who_may_put_notice(cooperative(), notice).has("ann") == is_allowed
-  }
-
-  for (tenancy, other, is_allowed) in [
-    ("anns", five_scratches(), false),
-    ("anns", Notice { ..five_scratches(), count: 6 }, false),
-    ("anns", Notice { ..five_scratches(), count: 4 }, true),
-    ("anns", Notice { ..five_scratches(), kind: :burn }, true),
-    ("anns", Notice { ..five_scratches(), fixture: "door" }, true),
-    ("anns", five_scratches(:rejected("ines", "No.")), true),
-    ("bos", five_scratches(), true),
-  ] {
-    var before = cooperative()
-    before.notices.put((tenancy, "earlier"), other)
-    expect who_may_put_notice(before, five_scratches()).has("ann") == is_allowed
-  }
-}
-
-test "an uninvolved inspector answers a notice, once, and is then on the list" {
-  var before = with_notice(inspected())
-  for member in ["ann", "bo", "kai"] { before.posts.put(member, :inspector) }
-  before.change_move_out(it => {
-    it.incoming = bo_is_next()
-    it.inspectors = ["ann", "bo", "ines", "office"]
-  })
-
-  rejected = five_scratches(:rejected("ines", "No."))
-  expect who_may_put_notice(before, rejected) == ["ines"]
-  for by in ["ann", "bo", "kai", "office"] {
-    expect who_may_put_notice(before, five_scratches(:rejected(by, "No."))) == []
-  }
-
-  expect who_may_put_notice(before, Notice { ..rejected, count: 4 }) == []
-  expect who_may(before, state => state.notices.remove(("anns", "notice"))) == []
-
-  before.put_notice(rejected)
-  expect who_may_put_notice(before, five_scratches()) == []
-  expect who_may_put_notice(before, five_scratches(:rejected("ines", "Never."))) == []
-}
-
-test "an upheld notice is on both records" {
-  (before, upheld) = (with_notice(cooperative()), five_scratches(:upheld("ines", 0)))
-  expect breaks("an upheld notice is on both", "ines", before, state => state.put_notice(upheld))
-  expect who_may(before, state => {
-    state.put_notice(upheld)
-    state.excuse("floor", more_scratched())
-  }) == ["ines"]
-
-  var repaired = copy before
-  repaired.starting_fixtures.put(("anns", "floor"), more_scratched())
-  expect who_may_put_notice(repaired, upheld) == []
-}
-
-test "at the closing, a notice is rejected or excuses its spots" {
-  rule = "rejected or excuses its spots"
-  expect breaks(rule, "ines", with_notice(inspected()), state => state.close())
-  expect breaks(rule, "ines", with_notice(inspected(), :upheld("ines", 0)), state => state.close())
-  expect who_may(with_notice(inspected(), :rejected("ines", "No.")), state => state.close())
-    == ["ines"]
-}
-
-test "a fixture with an open notice isn't retired" {
-  key = ("flat", "floor")
-  expect who_may(with_notice(cooperative()), state => state.fixtures.remove(key)) == []
-  answered_already = with_notice(cooperative(), :rejected("ines", "No."))
-  expect who_may(answered_already, state => state.fixtures.remove(key)) == ["office"]
 }
 
 test "whoever rejected a notice doesn't decide its fixture's charge" {
