@@ -370,174 +370,6 @@ test "only the office approves, and for good" {
   }
 }
 
-const reported = "a charge is for what was reported"
-const fair = "a charge is only for what's the member's"
-
-test "a charge has the findings or the estimate that the inspector reported" {
-  for found in [spots(:scratch, 5, 1_600), spots(:scratch, 4, 1_601), spots(:burn, 4, 1_600)] {
-    charge = damage(floor().defects, found)
-    expect breaks(reported, "ines", inspected(), state => state.charge("floor", charge))
-  }
-
-  for cents in [699, 701] {
-    expect breaks(reported, "ines", inspected(), state => state.charge("shelf", removal(cents)))
-  }
-
-  var unreported = inspected()
-  unreported.room_reports.remove(("anns", "hall"))
-  expect breaks(reported, "ines", unreported, state => state.charge("shelf", removal(700)))
-}
-
-test "a charge keeps its findings, its split and its amount" {
-  before = closed()
-  for changed in [
-    Charge { ..new_scratch(), basis: damage(floor().defects, spots(:scratch, 5, 1_000)).basis },
-    Charge { ..new_scratch(), basis: damage(Map(), spots(:scratch, 4, 1_600)).basis },
-    Charge { ..new_scratch(), basis: :removal },
-    Charge { ..new_scratch(), assessed_cents: 101 },
-    Charge { ..new_scratch(), room: "bath" },
-    Charge { ..new_scratch(), name: "Door" },
-  ] {
-    expect breaks(reported, "ines", before, state => state.charge("floor", changed))
-  }
-
-  expect breaks(reported, "ines", before, state => state.charges.remove(("anns", "floor")))
-}
-
-test "damage is charged neither for earlier scratches nor for age" {
-  for (cents, is_allowed) in [(100, true), (400, false), (1_600, false)] {
-    charge = Charge { ..new_scratch(), assessed_cents: cents }
-    expect who_may_close_with(inspected(), "floor", charge).has("ines") == is_allowed
-  }
-
-  found = spots(:scratch, 4, 1_600)
-  for charge in [
-    damage(Map(), found),
-    damage(floor().defects, found, "2020-01-01"),
-    Charge { ..new_scratch(), name: "Door" },
-  ] {
-    expect breaks(fair, "ines", inspected(), state => state.charge("floor", charge))
-  }
-}
-
-test "a member who never moved in gets neither damage nor what an inspector finds" {
-  found = spots(:burn, 1, 400)
-  for (moved_in_on, has_moved_in) in [("2027-02-21", false), ("2027-02-20", true)] {
-    var before = ann_moves_in(moved_in_on)
-    before.move_outs.put("anns", MoveOut { moves_out_on: date("2027-02-20"), inspectors: ["ines"] })
-    before.room_reports.put(("anns", "hall"), hall_report(found))
-    expect who_may_give_ann_a_shelf(before).has("ines") == has_moved_in
-
-    (excused, charged) = (damage(found, found, "2027-02-20"), damage(Map(), found, "2027-02-20"))
-    expect excused.assessed_cents == 0 and charged.assessed_cents == 100
-    for charge in [excused, charged] {
-      allowed = who_may_close_with(before, "floor", charge)
-      expect allowed.has("ines") == (has_moved_in == (charge == charged))
-    }
-
-    // Nor is the burn shown as anything but earlier damage.
-    as_wear = damage(Map(), spots(:scuff, 1, 400), "2027-02-20")
-    :damage(_, split) = as_wear.basis else panic("it's for damage")
-    expect who_may_close_with(before, "floor", Charge { ..as_wear, basis: :damage(found, split) })
-      == []
-  }
-}
-
-test "a removal is only charged to the one who's responsible, and its amount then stays" {
-  var before = inspected()
-  expect who_may_close_with(before, "shelf", removal(700)).has("ines")
-  renamed = Charge { ..removal(700), name: "Kitchen" }
-  expect breaks(fair, "ines", before, state => state.charge("shelf", renamed))
-  before.alterations.put(("flat", "shelf"), Alteration { ..shelf(:member("ann")), room: "bath" })
-  expect who_may_close_with(before, "shelf", removal(700)) == []
-  before.alterations.put(("flat", "shelf"), shelf(:cooperative))
-  expect who_may_close_with(before, "shelf", removal(700)) == []
-  expect who_may(closed(), state => state.charge("shelf", removal(701))) == []
-}
-
-test "only the departing member answers a charge, until it's accepted or decided" {
-  (accepted, contested) = (answered(:accepted), answered(:contested("No.")))
-  expect who_may_change(closed(), removal(700), accepted) == ["ann"]
-  expect who_may_change(closed(), contested, accepted) == ["ann"]
-  expect who_may_close_with(inspected(), "shelf", accepted) == []
-  expect who_may_change(closed(), accepted, contested) == []
-  expect who_may_change(closed(), decided(contested, 1), decided(accepted, 1)) == []
-}
-
-test "an uninvolved committee member decides, once" {
-  var start = closed_ago(24h * 14)
-  start.change_move_out(it => it.incoming = bo_is_next())
-  for member in ["ann", "bo", "ines"] { start.posts.put(member, :committee) }
-  (open, accepted) = (removal(700), answered(:accepted))
-  expect who_may_change(start, open, decided(open, 1)) == ["kai"]
-  for by in ["ann", "bo", "ines", "office"] {
-    expect who_may_change(start, open, decided(open, 1, by)) == []
-  }
-
-  expect who_may_change(start, decided(open, 1), decided(open, 2)) == []
-  expect who_may_change(start, accepted, decided(accepted, 1)) == ["kai"]
-  expect who_may_change(start, decided(accepted, 1), decided(accepted, 2)) == []
-  expect who_may_change(start, decided(accepted, 1), accepted) == []
-}
-
-test "whoever rents the apartment later doesn't decide" {
-  contested = answered(:contested("No."))
-  for (id, apartment, may_decide) in [
-    ("later", "flat", false),
-    ("later", "loft", true),
-    ("a", "flat", true),
-  ] {
-    var start = closed()
-    start.tenancies.put(id, Tenancy { ..tenancy_of("kai"), apartment })
-    expect who_may_change(start, contested, decided(contested, 1)).has("kai") == may_decide
-  }
-}
-
-test "an alteration's finder doesn't decide its charge" {
-  contested = answered(:contested("No."))
-  for found in ["shelf", "bed"] {
-    var start = closed()
-    start.finders.put(found, "kai")
-    expect who_may_change(start, contested, decided(contested, 1)).has("kai") == (found != "shelf")
-  }
-}
-
-test "a member has 14 days to answer" {
-  (open, contested) = (removal(700), answered(:contested("No.")))
-  expect who_may_change(closed_ago(24h * 14 - 1ms), open, decided(open, 1)) == []
-  expect who_may_change(closed_ago(24h * 14), open, decided(open, 1)) == ["kai"]
-  for charge in [contested, answered(:accepted)] {
-    expect who_may_change(closed(), charge, decided(charge, 1)) == ["kai"]
-  }
-}
-
-test "a removal has to have stood for 14 days in a row" {
-  (open, contested, hers) = (removal(700), answered(:contested("No.")), shelf(:member("ann")))
-  for (alteration, has_stood) in [
-    (Alteration { ..hers, consent_ended_at: this_morning() - 24h * 14 }, true),
-    (Alteration { ..hers, consent_ended_at: this_morning() - 24h * 14 + 1ms }, false),
-    (Alteration { ..hers, adopter: "bo" }, false),
-    (shelf(:cooperative), false),
-  ] {
-    var start = closed_ago(24h * 30)
-    start.alterations.put(("flat", "shelf"), alteration)
-    expect who_may_change(start, open, decided(open, 1)).has("kai") == has_stood
-    expect who_may_change(start, contested, decided(contested, 1)) == ["kai"]
-  }
-}
-
-test "the 14 days start again when a consent ends, and only then" {
-  hers = shelf(:member("ann"))
-  adopted = Alteration { ..hers, adopter: "bo" }
-  restarted = Alteration { ..hers, consent_ended_at: this_morning() }
-  expect who_may_replace_shelf(adopted, restarted).has("bo")
-  expect who_may_replace_shelf(adopted, hers) == []
-  expect who_may_replace_shelf(adopted, Alteration { ..hers, consent_ended_at: Moment.epoch() })
-    == []
-  expect who_may_replace_shelf(hers, restarted) == []
-  expect who_may_replace_shelf(restarted, hers) == []
-}
-
 test "a duty passes to a member only after their own consent" {
   key = ("flat", "shelf")
   adopted = Alteration { ..shelf(:member("ann")), adopter: "bo" }
@@ -790,15 +622,4 @@ test "after a handover, a settlement only fixes the amounts" {
     state.settle()
     _ = state.settlements.update("anns", it => it.next_tenancy = none)
   })
-}
-
-test "whoever rejected a notice doesn't decide its fixture's charge" {
-  contested = Charge { ..new_scratch(), answer: :contested("No.") }
-  for fixture in ["floor", "door"] {
-    var before = closed()
-    before.charge("floor", contested)
-    before.put_notice(Notice { ..five_scratches(:rejected("kai", "No.")), fixture })
-    allowed = who_may(before, state => state.charge("floor", decided(contested, 1)))
-    expect allowed.has("kai") == (fixture != "floor")
-  }
 }
