@@ -1,5 +1,5 @@
-// These tests break each rule on purpose. The routes never do, so nothing else would notice if a
-// rule were weakened or removed.
+// The helpers for the tests in rules/, which break each rule on purpose. The routes never do, so
+// nothing else would notice if a rule were weakened or removed.
 import ./records { Defect, Party }
 
 // ## Rows
@@ -298,328 +298,9 @@ fn who_may_change(start: State, was: Charge, now: Charge) -> List<Text> {
   who_may(before, state => state.charges.put(("anns", "shelf"), now))
 }
 
-// ## Tests
+// ## The rule that isn't in rules/
 
 test "only the office gives out posts" {
   expect who_may(cooperative(), state => state.posts.put("ann", :committee)) == ["office"]
   expect who_may(cooperative(), state => state.posts.remove("kai")) == ["office"]
-}
-
-test "a duty passes only by consent" {
-  key = ("flat", "shelf")
-  expect who_may(cooperative(), state => state.alterations.put(key, shelf(:member("bo")))) == []
-  expect who_may(cooperative(), state => state.alterations.put(key, shelf(:cooperative)))
-    == ["office"]
-  expect who_may(cooperative(), state => state.alterations.remove(key)) == ["ines"]
-}
-
-test "what's found before a move-in isn't the member's" {
-  expect who_may_give_ann_a_shelf(ann_moves_in("2027-03-02")) == ["ann"]
-  expect who_may_give_ann_a_shelf(ann_moves_in("2027-03-01")) == ["ann"]
-  expect who_may_give_ann_a_shelf(ann_moves_in("2027-02-28")).has("ines")
-}
-
-fn who_may_give_the_cooperative_a_shelf(before: State, is_noted: Bool) -> List<Text> {
-  who_may(before, state => {
-    state.alterations.put(("flat", "new"), shelf(:cooperative))
-    if is_noted {
-      state.starting_alterations.put(("anns", "new"), shelf(:cooperative))
-    }
-  })
-}
-
-test "a new alteration is the resident's, or on their starting record" {
-  allowed = who_may_give_the_cooperative_a_shelf(ann_moves_in("2027-03-01"), is_noted: true)
-  expect allowed.has("ines") and not allowed.has("ann")
-  expect who_may_give_the_cooperative_a_shelf(ann_moves_in("2027-03-01"), is_noted: false) == []
-  expect who_may_give_the_cooperative_a_shelf(ann_moves_in("2027-02-28"), is_noted: true) == []
-
-  expect who_may_give_the_cooperative_a_shelf(closed(), is_noted: false).has("ines")
-  expect who_may_give_ann_a_shelf(closed()) == []
-}
-
-test "an alteration's finder is noted for good" {
-  expect who_may(cooperative(), state => state.alterations.put(("flat", "bed"), new_shelf("ann")))
-    == ["ann"]
-  expect who_may(cooperative(), state => {
-    state.alterations.put(("flat", "bed"), new_shelf("ann"))
-    state.finders.put("bed", "ines")
-  }) == ["ann", "ines"]
-
-  var before = cooperative()
-  before.finders.put("shelf", "ines")
-  expect who_may(before, state => state.finders.remove("shelf")) == []
-  expect who_may(before, state => state.finders.put("shelf", "kai")) == []
-}
-
-test "only the office approves, and for good" {
-  (pending, approved) = (new_shelf("ann"), shelf(:member("ann")))
-  expect who_may_replace_shelf(pending, approved) == ["office"]
-  expect who_may_replace_shelf(pending, Alteration { ..pending, adopter: "bo" }) == []
-  for changed in [
-    pending,
-    Alteration { ..approved, approval: :refused },
-    Alteration { ..approved, name: "Kitchen" },
-    Alteration { ..approved, room: "bath" },
-  ] {
-    expect who_may_replace_shelf(approved, changed) == []
-  }
-
-  for new in [approved, Alteration { ..pending, adopter: "bo" }] {
-    expect who_may(cooperative(), state => state.alterations.put(("flat", "new"), new)) == []
-  }
-}
-
-test "a duty passes to a member only after their own consent" {
-  key = ("flat", "shelf")
-  adopted = Alteration { ..shelf(:member("ann")), adopter: "bo" }
-  var before = cooperative()
-  expect who_may(before, state => state.alterations.put(key, adopted)) == ["bo"]
-  expect who_may(before, state => state.alterations.put(("flat", "new"), new_shelf("bo"))) == []
-
-  before.alterations.put(key, adopted)
-  expect who_may(before, state => state.alterations.put(key, shelf(:member("kai")))) == []
-}
-
-// Returns each line that the office could settle the shelf with.
-fn lines_allowed(charge: Charge, alteration: Alteration?) -> List<(Status, Int)> {
-  var before = agreed(), allowed = List<(Status, Int)>()
-  before.charge("shelf", charge)
-  before.change_move_out(it => it.incoming = bo_is_next())
-  before.alterations.remove(("flat", "shelf"))
-  if alteration is some(there) { before.alterations.put(("flat", "shelf"), there) }
-  for status in Status.all {
-    for owed_cents in [0, 300, 700, 701] {
-      refused = refusal("office", before, state => {
-        state.settle()
-        state.lines.put(("anns", "shelf"), Line { status, owed_cents })
-      })
-
-      if refused is none { allowed.push((status, owed_cents)) }
-    }
-  }
-
-  allowed
-}
-
-test "a member owes just what was agreed" {
-  (hers, accepted, contested) =
-    (shelf(:member("ann")), answered(:accepted), answered(:contested("No.")))
-  expect lines_allowed(removal(700), hers) == []
-  expect lines_allowed(contested, hers) == []
-  expect lines_allowed(accepted, hers) == [(:accepted, 700)]
-  expect lines_allowed(decided(contested, 300), hers) == [(:decided, 300)]
-  expect lines_allowed(decided(accepted, 300), hers) == [(:decided, 300)]
-  expect lines_allowed(removal(0), hers) == [(:nothing_owed, 0)]
-
-  for charge in [removal(700), accepted, decided(contested, 300)] {
-    expect lines_allowed(charge, none) == [(:removed, 0)]
-    expect lines_allowed(charge, shelf(:cooperative)) == [(:may_stay, 0)]
-    expect lines_allowed(charge, Alteration { ..hers, adopter: "bo" }) == [(:adopted, 0)]
-  }
-
-  // No alteration has the floor's id, but that doesn't let her off.
-  expect breaks("owes just what was agreed", "office", agreed(), state => {
-    state.settle()
-    state.lines.put(("anns", "floor"), Line { status: :removed, owed_cents: 0 })
-  })
-}
-
-test "the office settles every charge at once" {
-  expect who_may(agreed(), state => state.settle()) == ["office"]
-  for id in ["floor", "shelf"] {
-    expect breaks("settles every charge", "office", agreed(), state => {
-      state.settle()
-      state.lines.remove(("anns", id))
-    })
-  }
-
-  expect breaks("settles every charge", "office", inspected(), state => {
-    state.settle()
-    state.lines.clear()
-  })
-}
-
-test "a settlement never changes" {
-  key = ("anns", "shelf")
-  var before = agreed()
-  line = Line { status: :accepted, owed_cents: 700 }
-  expect who_may(before, state => state.lines.put(key, line)) == []
-
-  before.settle()
-  expect who_may(before, state => state.settlements.remove("anns")) == []
-  expect who_may(before, state => state.lines.remove(key)) == []
-  expect who_may_change(before, removal(700), answered(:accepted)) == []
-  before.alterations.remove(("flat", "shelf"))
-  expect who_may(before, state => state.lines.put(key, Line { status: :removed, owed_cents: 0 }))
-    == []
-}
-
-test "a duty passes only to the member who moves in" {
-  rule = "only to the member who moves in"
-  expect who_may(adopted_by("bo"), state => state.settle_as_adopted()) == ["office"]
-  expect breaks(rule, "office", adopted_by("kai"), state => state.settle_as_adopted())
-  expect breaks(rule, "office", adopted_by("bo"), state => {
-    state.alterations.put(("flat", "shelf"), shelf(:member("bo")))
-  })
-}
-
-test "a settlement takes every duty off the departing member" {
-  rule = "takes every duty off"
-  expect breaks(rule, "office", agreed(), state => {
-    state.settle()
-    state.alterations.put(("flat", "shelf"), shelf(:member("ann")))
-  })
-
-  expect breaks(rule, "office", adopted_by("ann"), state => state.settle_as_adopted())
-
-  // Ann paid nothing for the shelf because Bo took it over, so it can't fall to the cooperative.
-  expect breaks(rule, "office", adopted_by("bo"), state => {
-    state.settle_as_adopted()
-    state.alterations.put(("flat", "shelf"), shelf(:cooperative))
-    state.starting_alterations.put(("next", "shelf"), shelf(:cooperative))
-  })
-}
-
-test "the incoming member moves in next" {
-  rule = "the incoming member moves in next"
-  his = Tenancy { ..tenancy_of("bo"), moved_in_on: bo_is_next().moves_in_on }
-  for other in [
-    Tenancy { ..his, member: "kai" },
-    Tenancy { ..his, apartment: "loft" },
-    Tenancy { ..his, moved_in_on: date("2027-03-01") },
-  ] {
-    expect breaks(rule, "office", adopted_by("bo"), state => {
-      state.settle_as_adopted()
-      state.tenancies.put("next", other)
-    })
-  }
-
-  expect breaks(rule, "office", adopted_by("bo"), state => {
-    state.settle_as_adopted()
-    _ = state.settlements.update("anns", it => it.next_tenancy = none)
-  })
-
-  expect breaks(rule, "office", agreed(), state => {
-    state.settle()
-    _ = state.settlements.update("anns", it => it.next_tenancy = "anns")
-  })
-}
-
-// Bo is to follow Ann, and hasn't adopted her shelf.
-fn awaiting_bo(take state: State) -> State {
-  var named = state
-  named.change_move_out(it => it.incoming = bo_is_next())
-  named
-}
-
-// Hands Ann's flat over as the route would.
-fn State.hand_over(edit self) {
-  if @alterations.get(("flat", "shelf")) is some(there) {
-    @left_alterations.put(("anns", "shelf"), there)
-  }
-
-  @pass_on()
-  @handovers.put("anns", Handover { next_tenancy: "next", repairs: [] })
-}
-
-fn handed_over(take state: State) -> State {
-  var after = awaiting_bo(state)
-  after.hand_over()
-  after
-}
-
-test "the office hands over once, after the closing, to the incoming member" {
-  expect who_may(awaiting_bo(closed()), state => state.hand_over()) == ["office"]
-  expect who_may(awaiting_bo(inspected()), state => state.hand_over()) == []
-  expect breaks("moves in next", "office", closed(), state => state.hand_over())
-  expect breaks("hands over once", "office", awaiting_bo(agreed()), state => {
-    state.hand_over()
-    state.settle()
-  })
-
-  expect breaks("takes every duty off", "office", awaiting_bo(closed()), state => {
-    state.hand_over()
-    state.alterations.put(("flat", "shelf"), shelf(:member("ann")))
-    state.starting_alterations.put(("next", "shelf"), shelf(:member("ann")))
-  })
-
-  expect who_may(handed_over(closed()), state => state.handovers.remove("anns")) == []
-  expect who_may_edit_move_out(handed_over(closed()), it => it.incoming = none) == []
-}
-
-fn who_may_replace_left(
-  was: Alteration,
-  now: Alteration,
-  in_flat: records.Approval = :may_stay,
-) -> List<Text> {
-  var before = handed_over(closed())
-  before.left_alterations.put(("anns", "shelf"), was)
-  before.alterations.put(("flat", "shelf"), Alteration { ..shelf(:cooperative), approval: in_flat })
-  who_may(before, state => state.left_alterations.put(("anns", "shelf"), now))
-}
-
-test "a handover notes what's left, and then a removal can only be waived" {
-  key = ("anns", "shelf")
-  hers = shelf(:member("ann"))
-  expect breaks("notes what's left", "office", awaiting_bo(closed()), state => {
-    state.hand_over()
-    state.left_alterations.remove(key)
-  })
-
-  expect who_may(closed(), state => state.left_alterations.put(key, hers)) == []
-  expect who_may(handed_over(closed()), state => state.left_alterations.remove(key)) == []
-
-  (adopted, kept) = (Alteration { ..hers, adopter: "bo" }, shelf(:cooperative))
-  expect who_may_replace_left(hers, kept) == ["office"]
-  expect who_may_replace_left(hers, kept, in_flat: :approved) == []
-  for (was, now) in [
-    (kept, hers),
-    (adopted, hers),
-    (adopted, Alteration { ..kept, adopter: "bo" }),
-    (hers, Alteration { ..hers, consent_ended_at: this_morning() }),
-  ] {
-    expect who_may_replace_left(was, now) == []
-  }
-}
-
-test "after a handover, a removal is owed and decided as it was left" {
-  var before = handed_over(agreed())
-  before.alterations.remove(("flat", "shelf"))
-  expect who_may(before, state => state.settle()) == ["office"]
-  expect breaks("owes just what was agreed", "office", before, state => {
-    state.settle()
-    state.lines.put(("anns", "shelf"), Line { status: :removed, owed_cents: 0 })
-  })
-
-  var start = handed_over(closed_ago(24h * 30))
-  open = removal(700)
-  expect who_may_change(start, open, decided(open, 1)) == ["kai"]
-  _ = start.left_alterations.update(("anns", "shelf"), it => it.consent_ended_at = this_morning())
-  expect who_may_change(start, open, decided(open, 1)) == []
-}
-
-fn is_refused_as_meddling(meddle: fn(edit State)) -> Bool {
-  breaks("only fixes the amounts", "office", handed_over(agreed()), state => {
-    state.settle()
-    meddle(edit state)
-  })
-}
-
-test "after a handover, a settlement only fixes the amounts" {
-  expect is_refused_as_meddling(state => state.current_tenancies.remove("flat"))
-  expect is_refused_as_meddling(state => state.fixtures.remove(("flat", "floor")))
-  kept = Alteration { ..shelf(:cooperative), approval: :may_stay }
-  expect is_refused_as_meddling(state => state.alterations.put(("flat", "shelf"), kept))
-  opened = MoveOut { moves_out_on: date("2027-05-01") }
-  expect is_refused_as_meddling(state => state.move_outs.put("next", opened))
-  job = records.Removal { alteration: "shelf", room: "hall", name: "Shelf", estimate_cents: 700 }
-  expect is_refused_as_meddling(state => {
-    _ = state.settlements.update("anns", it => it.repairs.push(:remove(job)))
-  })
-
-  expect breaks("moves in next", "office", handed_over(agreed()), state => {
-    state.settle()
-    _ = state.settlements.update("anns", it => it.next_tenancy = none)
-  })
 }
