@@ -10,6 +10,7 @@ import ./calendar
 import ./move_outs
 import ./records { Alteration, Handover, Incoming, Tenancy }
 import ./repairs
+import ./rows
 import ./state { database, State }
 import ./tenancies
 
@@ -27,45 +28,13 @@ fn hand_over(caller: SignedIn<Text>, request: Request, tenancy: Str) -> Response
     incoming = move_outs.before_handover(state, tenancy).incoming
       else fail error.conflict("no incoming member has been named", code: "no_incoming")
 
-    note_left_alterations(edit state, tenancy, apartment)
+    rows.copy_all(state.alterations, apartment, edit state.left_alterations, tenancy)
     vacate(edit state, tenancy, apartment)
     waiting = repairs.waiting(state, apartment)
     next_tenancy = move_in(edit state, edit tx, apartment, incoming)
     state.handovers.insert(tenancy, Handover { next_tenancy, repairs: waiting })
     Created(HandoverJson { next_tenancy }).respond()
   })
-}
-
-fn note_left_alterations(edit state: State, tenancy: Str, apartment: Str) {
-  claim every id: Text {
-    state.alterations.row((apartment, id)) is none
-      or identical(
-        state.left_alterations.row((tenancy, id)),
-        state.alterations.row((apartment, id)),
-      )
-  }
-
-  claim only_notes(state, old state, tenancy, apartment)
-
-  rows = state.alterations.all().under(apartment).to_list()
-  for done, ((_, id), alteration) in rows {
-    invariant only_notes(state, old state, tenancy, apartment)
-    invariant every (key, row) in rows[..done] {
-      identical(state.left_alterations.row((tenancy, key.1)), some(row))
-    }
-
-    state.left_alterations.insert((tenancy, id), alteration)
-  }
-}
-
-spec fn only_notes(state: State, earlier: State, tenancy: Str, apartment: Str) -> Bool {
-  every key: (Text, Text) {
-    row = state.left_alterations.row(key)
-    identical(row, earlier.left_alterations.row(key))
-      or (key.0 == tenancy
-        and earlier.left_alterations.row(key) is none
-        and identical(row, state.alterations.row((apartment, key.1))))
-  }
 }
 
 // The departing member gives up the apartment, and their alterations in it.
@@ -98,10 +67,10 @@ fn pass_on_alterations(edit state: State, tenancy: Str, apartment: Str) {
     }
   }
 
-  rows = state.alterations.all().under(apartment).to_list()
-  for done, (key, alteration) in rows {
-    invariant every (seen, was) in rows[..done] { is_passed_on(was, state.alterations.row(seen)) }
-    invariant every (next, was) in rows[done..] { state.alterations.row(next) == was }
+  listed = state.alterations.all().under(apartment).to_list()
+  for done, (key, alteration) in listed {
+    invariant every (seen, was) in listed[..done] { is_passed_on(was, state.alterations.row(seen)) }
+    invariant every (next, was) in listed[done..] { state.alterations.row(next) == was }
     invariant every other: (Text, Text) {
       (other.0 == apartment and (old state).alterations.row(other) is not none)
         or state.alterations.row(other) == (old state).alterations.row(other)

@@ -11,6 +11,7 @@ import ./fixtures { FixtureJson }
 import ./notices { NoticeJson }
 import ./records { Tenancy }
 import ./refuse
+import ./rows
 import ./state { database, State }
 
 pub fn add_routes(edit router: http.Router<Text>) {
@@ -22,68 +23,10 @@ pub fn add_routes(edit router: http.Router<Text>) {
 
 // Begins a tenancy, whose starting record is what's on record for the apartment now.
 pub fn begin(edit state: State, id: Str, take tenancy: Tenancy) {
-  copy_fixtures(edit state, id, tenancy.apartment)
-  copy_alterations(edit state, id, tenancy.apartment)
+  rows.copy_all(state.fixtures, tenancy.apartment, edit state.starting_fixtures, id)
+  rows.copy_all(state.alterations, tenancy.apartment, edit state.starting_alterations, id)
   state.current_tenancies.insert(tenancy.apartment, id)
   state.tenancies.insert(id, tenancy)
-}
-
-fn copy_fixtures(edit state: State, tenancy: Str, apartment: Str) {
-  claim every id: Text {
-    state.fixtures.row((apartment, id)) is none
-      or identical(state.starting_fixtures.row((tenancy, id)), state.fixtures.row((apartment, id)))
-  }
-
-  claim only_copies(state, old state, tenancy, apartment)
-
-  rows = state.fixtures.all().under(apartment).to_list()
-  for done, ((_, id), fixture) in rows {
-    invariant only_copies(state, old state, tenancy, apartment)
-    invariant every (key, row) in rows[..done] {
-      identical(state.starting_fixtures.row((tenancy, key.1)), some(row))
-    }
-
-    state.starting_fixtures.insert((tenancy, id), fixture)
-  }
-}
-
-spec fn only_copies(state: State, earlier: State, tenancy: Str, apartment: Str) -> Bool {
-  every key: (Text, Text) {
-    row = state.starting_fixtures.row(key)
-    identical(row, earlier.starting_fixtures.row(key))
-      or (key.0 == tenancy
-        and earlier.starting_fixtures.row(key) is none
-        and identical(row, state.fixtures.row((apartment, key.1))))
-  }
-}
-
-fn copy_alterations(edit state: State, tenancy: Str, apartment: Str) {
-  claim every id: Text {
-    state.alterations.row((apartment, id)) is none
-      or identical(
-        state.starting_alterations.row((tenancy, id)),
-        state.alterations.row((apartment, id)),
-      )
-  }
-
-  claim only_adds_alterations(state, old state)
-
-  rows = state.alterations.all().under(apartment).to_list()
-  for done, ((_, id), alteration) in rows {
-    invariant only_adds_alterations(state, old state)
-    invariant every (key, row) in rows[..done] {
-      identical(state.starting_alterations.row((tenancy, key.1)), some(row))
-    }
-
-    state.starting_alterations.insert((tenancy, id), alteration)
-  }
-}
-
-spec fn only_adds_alterations(state: State, earlier: State) -> Bool {
-  every key: (Text, Text) {
-    earlier.starting_alterations.row(key) is none
-      or identical(state.starting_alterations.row(key), earlier.starting_alterations.row(key))
-  }
 }
 
 pub data Summary is Json {

@@ -43,25 +43,8 @@ fn office_hands_over(before: State, after: State, role: Role) -> Bool {
 fn notes_what_is_left(before: State, after: State) -> Bool {
   after.handovers.all_changes(before.handovers, (id, _, _) => {
     apartment = before.tenancies.get(id)?.apartment else return false
-    notes_all(before, after, id, apartment)
+    has_copies(before.alterations, apartment, after.left_alterations, id)
   })
-}
-
-fn notes_all(before: State, after: State, tenancy: Str, apartment: Str) -> Bool {
-  claim if every id: Text {
-    before.alterations.row((apartment, id)) is none
-      or identical(
-        after.left_alterations.row((tenancy, id)),
-        before.alterations.row((apartment, id)),
-      )
-  } {
-    result
-  }
-
-  before.alterations.all()
-    .under(apartment)
-    .keys()
-    .all(key => after.left_alterations.get((tenancy, key.1)) == before.alterations.get(key))
 }
 
 // From then on, the office can only let the member off a removal that nobody adopted.

@@ -49,40 +49,27 @@ fn starts_whole(before: State, after: State) -> Bool {
     apartment = now?.apartment else return true
 
     // The alterations may be passed on in the same change, so these are read afterwards.
-    starts_with_fixtures(before, after, id, apartment)
-      and starts_with_alterations(after, id, apartment)
+    has_copies(before.fixtures, apartment, after.starting_fixtures, id)
+      and has_copies(after.alterations, apartment, after.starting_alterations, id)
   })
 }
 
-fn starts_with_fixtures(before: State, after: State, tenancy: Str, apartment: Str) -> Bool {
+// Whether `target` has each of the apartment's rows under the tenancy. This checks `rows.copy_all`,
+// so it shares nothing with it.
+fn has_copies<V: Copy + Owned + Equal>(
+  source: Table<(Text, Text), V>,
+  apartment: Str,
+  target: Table<(Text, Text), V>,
+  tenancy: Str,
+) -> Bool {
   claim if every id: Text {
-    before.fixtures.row((apartment, id)) is none
-      or identical(after.starting_fixtures.row((tenancy, id)), before.fixtures.row((apartment, id)))
+    source.row((apartment, id)) is none
+      or identical(target.row((tenancy, id)), source.row((apartment, id)))
   } {
     result
   }
 
-  before.fixtures.all()
-    .under(apartment)
-    .keys()
-    .all(key => after.starting_fixtures.get((tenancy, key.1)) == before.fixtures.get(key))
-}
-
-fn starts_with_alterations(state: State, tenancy: Str, apartment: Str) -> Bool {
-  claim if every id: Text {
-    state.alterations.row((apartment, id)) is none
-      or identical(
-        state.starting_alterations.row((tenancy, id)),
-        state.alterations.row((apartment, id)),
-      )
-  } {
-    result
-  }
-
-  state.alterations.all()
-    .under(apartment)
-    .keys()
-    .all(key => state.starting_alterations.get((tenancy, key.1)) == state.alterations.get(key))
+  source.all().under(apartment).keys().all(key => target.get((tenancy, key.1)) == source.get(key))
 }
 
 fn record_stays(before: State, after: State) -> Bool {
