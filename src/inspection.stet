@@ -5,6 +5,7 @@ import server/http { Request, Response, SignedIn }
 import server/verbs { Verbs }
 import ./access
 import ./calendar
+import ./defects
 import ./fixtures { DefectJson }
 import ./move_outs
 import ./records { Cents, Defect, Defects, RoomReport }
@@ -44,75 +45,12 @@ fn record_room(
     removal_cents = checked_estimates(state, apartment, room, report.removals)
     move_outs.list_inspector(edit state, tenancy, tx.user_id)
     if not state.has_lived_there_before(tenancy, calendar.date_of(tx.now)) {
-      put_on_both_records(edit state, tenancy, apartment, findings)
+      defects.record_early_findings(edit state, tenancy, apartment, findings)
     }
 
     state.room_reports.put((tenancy, room), RoomReport { findings, removal_cents })
     http.empty(204)
   })
-}
-
-// Nobody who moves in later caused these, and by then the report may have been replaced or dropped.
-fn put_on_both_records(
-  edit state: State,
-  tenancy: Str,
-  apartment: Str,
-  findings: Map<Text, Defects>,
-) {
-  claim every key: (Text, Text) {
-    has_gained(state, old state, key, if key.0 == apartment { findings.get(key.1) } else { none })
-  }
-
-  claim every key: (Text, Text) {
-    is_excused(
-      state,
-      old state,
-      key,
-      apartment,
-      if key.0 == tenancy { findings.get(key.1) } else { none },
-    )
-  }
-
-  for id, found in findings {
-    invariant every key: (Text, Text) {
-      is_done = key.0 == apartment and not _rest.has(key.1)
-      has_gained(state, old state, key, if is_done { findings.get(key.1) } else { none })
-    }
-
-    invariant every key: (Text, Text) {
-      is_done = key.0 == tenancy and not _rest.has(key.1)
-      is_excused(state, old state, key, apartment, if is_done { findings.get(key.1) } else { none })
-    }
-
-    var current = state.fixtures.get((apartment, id)) else panic("the findings were checked")
-    var at_start = state.starting_fixtures.get((tenancy, id)) else current
-    current.record_all(found)
-    at_start.excuse(found)
-    state.fixtures.put((apartment, id), current)
-    state.starting_fixtures.put((tenancy, id), at_start)
-  }
-}
-
-// These two say what has become of one row of each record. It's unchanged if nothing was found.
-spec fn has_gained(state: State, earlier: State, key: (Text, Text), finding: Defects?) -> Bool {
-  found = finding else return identical(state.fixtures.row(key), earlier.fixtures.row(key))
-  earlier.fixtures.row(key) is some(was)
-    and state.fixtures.row(key) is some(now)
-    and now.has_gained(found, was)
-}
-
-spec fn is_excused(
-  state: State,
-  earlier: State,
-  key: (Text, Text),
-  apartment: Str,
-  finding: Defects?,
-) -> Bool {
-  row = state.starting_fixtures.row(key)
-  found = finding else return identical(row, earlier.starting_fixtures.row(key))
-  on_record = earlier.fixtures.row((apartment, key.1)) else return false
-  was = earlier.starting_fixtures.row(key) else on_record
-  row is some(now) and now.has_gained(found, was) and now.has_entries_of(was)
 }
 
 fn checked_findings(

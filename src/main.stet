@@ -15,6 +15,7 @@ import ./adoptions
 import ./alterations
 import ./apartments
 import ./charges
+import ./closing
 import ./disputes
 import ./fixtures
 import ./handovers
@@ -49,6 +50,7 @@ fn add_routes(edit router: http.Router<Text>) {
   alterations.add_routes(edit router)
   move_outs.add_routes(edit router)
   inspection.add_routes(edit router)
+  closing.add_routes(edit router)
   charges.add_routes(edit router)
   disputes.add_routes(edit router)
   adoptions.add_routes(edit router)
