@@ -1,14 +1,10 @@
 // A tenancy's charges, as the replies show them.
 import json { Json }
-import server/http { Request, Response, SignedIn }
+import server/http { Request, SignedIn }
 import server/verbs { Verbs }
 import ./access
 import ./fixtures { DefectJson }
-import ./move_outs
-import ./pricing
-import ./records {
-  CanceledFindings, Cents, Charge, Decision, Defects, Kind, Split, Status, Tenancy,
-}
+import ./records { Charge, Decision, Split, Status }
 import ./standing
 import ./state { database, State }
 

@@ -9,10 +9,7 @@ import ./charges
 import ./defects
 import ./move_outs
 import ./pricing
-import ./records {
-  CanceledFindings, Cents, Charge, Decision, Defects, Kind, Split, Status, Tenancy,
-}
-import ./standing
+import ./records { Cents, Charge, Defects, Tenancy }
 import ./state { database, State }
 
 pub fn add_routes(edit router: http.Router<Text>) {

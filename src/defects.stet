@@ -1,8 +1,37 @@
 // Putting defects on an apartment's record, and on its resident's starting record.
-import ./records { CanceledFindings, Defects, Kind }
+import error
+import ./records { CanceledFindings, Defect, Defects, Kind }
 import ./state { State }
 
+// ## One fixture
+
+fn put_on_record(edit state: State, apartment: Str, id: Str, found: Defects) {
+  var fixture = state.fixtures.get((apartment, id)) else panic("the fixture was checked")
+  fixture.record_all(found)
+  state.fixtures.put((apartment, id), fixture)
+}
+
+// A fixture that was installed during the tenancy joins the starting record with its first defect.
+fn put_on_both_records(edit state: State, tenancy: Str, apartment: Str, id: Str, found: Defects) {
+  var at_start = state.starting_fixtures.get((tenancy, id))
+    else state.fixtures.get((apartment, id))
+    else panic("the fixture was checked")
+  at_start.excuse(found)
+  state.starting_fixtures.put((tenancy, id), at_start)
+  put_on_record(edit state, apartment, id, found)
+}
+
 // ## Defects that aren't the resident's
+
+// Records what an inspector has seen outside a room report, so that no resident is charged for it.
+pub fn record(edit state: State, apartment: Str, fixture: Str, kind: Kind, take defect: Defect) {
+  if not state.fixtures.has((apartment, fixture)) { fail error.not_found() }
+  found = Map.of_pairs([(kind, defect)])
+  match state.occupancy(apartment) {
+    some(tenancy) => put_on_both_records(edit state, tenancy, apartment, fixture, found)
+    none => put_on_record(edit state, apartment, fixture, found)
+  }
+}
 
 // Nobody who moves in later caused these, and by then the report may have been replaced or dropped.
 pub fn record_early_findings(
@@ -36,12 +65,7 @@ pub fn record_early_findings(
       is_excused(state, old state, key, apartment, if is_done { findings.get(key.1) } else { none })
     }
 
-    var current = state.fixtures.get((apartment, id)) else panic("the findings were checked")
-    var at_start = state.starting_fixtures.get((tenancy, id)) else current
-    current.record_all(found)
-    at_start.excuse(found)
-    state.fixtures.put((apartment, id), current)
-    state.starting_fixtures.put((tenancy, id), at_start)
+    put_on_both_records(edit state, tenancy, apartment, id, found)
   }
 }
 
@@ -129,9 +153,7 @@ fn record_findings(edit state: State, apartment: Str, findings: Map<Text, Defect
       _rest.has(seen) or state.shows(apartment, seen, defects)
     }
 
-    var fixture = state.fixtures.get((apartment, id)) else panic("a reported fixture isn't retired")
-    fixture.record_all(found)
-    state.fixtures.put((apartment, id), fixture)
+    put_on_record(edit state, apartment, id, found)
   }
 }
 

@@ -6,6 +6,7 @@ import server/http { Created, Reply, Request, Response, SignedIn }
 import server/verbs { Verbs }
 import ./access
 import ./calendar
+import ./defects
 import ./move_outs
 import ./records {
   Cents, Count, Defect, Defects, Fixture, FixtureValues, Kind, LifeYears, Name, Note, Room,
@@ -25,8 +26,12 @@ pub fn add_routes(edit router: http.Router<Text>) {
 
 pub data DefectJson is Json { kind: Kind, count: Count, repair_cents: Cents, note: Note = "" }
 
-pub fn defects_json(defects: Defects) -> List<DefectJson> {
-  defects.map((kind, defect) => defect_json(kind, defect))
+pub fn DefectJson.to_defect(self) -> Defect {
+  Defect { count: @count, repair_cents: @repair_cents, note: @note }
+}
+
+pub fn defects_json(found: Defects) -> List<DefectJson> {
+  found.map((kind, defect) => defect_json(kind, defect))
 }
 
 fn defect_json(kind: Kind, defect: Defect) -> DefectJson {
@@ -188,7 +193,6 @@ fn retire(caller: SignedIn<Text>, request: Request, apartment: Str, fixture: Str
   })
 }
 
-// Records a defect outside a move-out, so that no resident is charged for it.
 fn record_defect(
   caller: SignedIn<Text>,
   request: Request,
@@ -198,31 +202,11 @@ fn record_defect(
 ) -> Response {
   database.write(request, caller, (state, tx) => {
     access.writer_for(state, tx).must_be_inspector_of(state, apartment)
-    current = record(edit state, apartment, fixture, seen, tx.user_id)
-    http.json_of(200, to_staff_json(state, apartment, fixture, current))
+    defects.record(edit state, apartment, fixture, seen.kind, seen.to_defect())
+    move_outs.list_inspector_in(edit state, apartment, tx.user_id)
+    recorded = state.fixtures.get((apartment, fixture)) else panic("a defect was just put on it")
+    http.json_of(200, to_staff_json(state, apartment, fixture, recorded))
   })
-}
-
-// Puts a defect on the apartment's record and on any resident's, and returns the fixture.
-pub fn record(
-  edit state: State,
-  apartment: Str,
-  fixture: Str,
-  seen: DefectJson,
-  inspector: Str,
-) -> Fixture {
-  var current = error.found(state.fixtures.get((apartment, fixture)))
-  defect = Defect { count: seen.count, repair_cents: seen.repair_cents, note: seen.note }
-  current.record(seen.kind, defect)
-  state.fixtures.put((apartment, fixture), current)
-  if state.occupancy(apartment) is some(tenancy) {
-    var at_start = state.starting_fixtures.get((tenancy, fixture)) else current
-    at_start.excuse(Map.of_pairs([(seen.kind, defect)]))
-    state.starting_fixtures.put((tenancy, fixture), at_start)
-    move_outs.list_inspector(edit state, tenancy, inspector)
-  }
-
-  current
 }
 
 fn record_repair(

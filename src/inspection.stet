@@ -8,7 +8,7 @@ import ./calendar
 import ./defects
 import ./fixtures { DefectJson }
 import ./move_outs
-import ./records { Cents, Defect, Defects, RoomReport }
+import ./records { Cents, Defects, RoomReport }
 import ./refuse
 import ./state { database, State }
 
@@ -68,13 +68,13 @@ fn checked_findings(
 
     if findings.has(finding.fixture) { fail refuse.field("{field}.fixture", "is listed twice") }
 
-    var defects: Defects = Map()
-    for DefectJson { kind, count, repair_cents, note } in finding.defects {
-      if defects.has(kind) { fail refuse.field("{field}.defects", "lists a kind twice") }
-      defects[kind] = Defect { count, repair_cents, note }
+    var found: Defects = Map()
+    for seen in finding.defects {
+      if found.has(seen.kind) { fail refuse.field("{field}.defects", "lists a kind twice") }
+      found[seen.kind] = seen.to_defect()
     }
 
-    if not defects.is_empty() { findings[finding.fixture] = defects }
+    if not found.is_empty() { findings[finding.fixture] = found }
   }
 
   findings
@@ -108,8 +108,8 @@ pub fn report_for(state: State, caller: SignedIn<Text>, tenancy: Str, room: Str)
   _ = access.viewer_for(state, caller).tenancy_to_read(state, tenancy)
   report = error.found(state.room_reports.get((tenancy, room)))
   Report {
-    findings: report.findings.map((fixture, defects) => {
-      Finding { fixture, defects: fixtures.defects_json(defects) }
+    findings: report.findings.map((fixture, found) => {
+      Finding { fixture, defects: fixtures.defects_json(found) }
     }),
     removals: report.removal_cents.map((alteration, removal_cents) => {
       Estimate { alteration, removal_cents }

@@ -46,6 +46,11 @@ pub fn list_inspector(edit state: State, tenancy: Str, inspector: Str) {
   state.move_outs.put(tenancy, move_out)
 }
 
+// The same for the tenancy of whoever answers for the apartment now.
+pub fn list_inspector_in(edit state: State, apartment: Str, inspector: Str) {
+  if state.occupancy(apartment) is some(tenancy) { list_inspector(edit state, tenancy, inspector) }
+}
+
 table wrong_stage(stage: Stage) -> error.Error {
   :living     => error.conflict("no move-out has been opened", code: "wrong_stage")
   :inspecting => error.conflict("the inspection hasn't been closed yet", code: "wrong_stage")

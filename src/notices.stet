@@ -6,10 +6,10 @@ import server/http { Created, Reply, Request, Response, SignedIn }
 import server/verbs { Verbs }
 import ./access
 import ./calendar
-import ./fixtures { DefectJson }
+import ./defects
 import ./move_outs
 import ./paging { Paging }
-import ./records { Cents, Count, Kind, Note, Notice, NoticeAnswer, Reason }
+import ./records { Cents, Count, Defect, Kind, Note, Notice, NoticeAnswer, Reason }
 import ./state { database, State }
 
 const max_per_tenancy = 200
@@ -114,14 +114,9 @@ fn uphold(
   database.write(request, caller, (state, tx) => {
     apartment = access.writer_for(state, tx).tenancy_to_inspect(state, tenancy).apartment
     row = answer(edit state, tenancy, notice, :upheld(tx.user_id, upholding.repair_cents))
-    seen = DefectJson {
-      kind: row.kind,
-      count: row.count,
-      repair_cents: upholding.repair_cents,
-      note: row.note,
-    }
-
-    _ = fixtures.record(edit state, apartment, row.fixture, seen, tx.user_id)
+    defect = Defect { count: row.count, repair_cents: upholding.repair_cents, note: row.note }
+    defects.record(edit state, apartment, row.fixture, row.kind, defect)
+    move_outs.list_inspector_in(edit state, apartment, tx.user_id)
     http.json_of(200, to_json(tenancy, notice, row))
   })
 }
@@ -138,10 +133,7 @@ fn reject(
   database.write(request, caller, (state, tx) => {
     apartment = access.writer_for(state, tx).tenancy_to_inspect(state, tenancy).apartment
     row = answer(edit state, tenancy, notice, :rejected(tx.user_id, rejection.reason))
-    if state.occupancy(apartment) == tenancy {
-      move_outs.list_inspector(edit state, tenancy, tx.user_id)
-    }
-
+    move_outs.list_inspector_in(edit state, apartment, tx.user_id)
     http.json_of(200, to_json(tenancy, notice, row))
   })
 }
