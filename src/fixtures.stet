@@ -77,12 +77,18 @@ pub fn to_staff_json(state: State, apartment: Str, id: Str, fixture: Fixture) ->
   }
 }
 
+// A `format.Flat<FixtureValues>` would be shorter, but changes which bad field a refusal names.
 data NewFixture is Json {
   room: Room,
   name: Name,
   installed_on: Date,
   life_years: LifeYears,
   replacement_cents: Cents,
+}
+
+fn NewFixture.values(self) -> FixtureValues {
+  NewFixture { name, installed_on, life_years, replacement_cents, .. } = self
+  FixtureValues { name, installed_on, life_years, replacement_cents }
 }
 
 fn install(caller: SignedIn<Text>, request: Request, apartment: Str, new: NewFixture) -> Response {
@@ -99,16 +105,14 @@ fn install(caller: SignedIn<Text>, request: Request, apartment: Str, new: NewFix
       fail error.conflict("this apartment has too many fixtures", code: "too_many")
     }
 
-    NewFixture { room, name, installed_on, life_years, replacement_cents } = new
-    (id, fixture) =
-      (tx.new_id(), Fixture { room, name, installed_on, life_years, replacement_cents })
+    (id, fixture) = (tx.new_id(), Fixture(new.room, new.values()))
     state.fixtures.insert((apartment, id), fixture)
 
     // What was there before the member has to be in their starting record, so that they can check
     // it. Adding it later would let an old fixture come back without its damage.
     if state.occupancy(apartment) is some(tenancy) {
       moved_in_on = state.tenancy(tenancy).moved_in_on
-      if installed_on < moved_in_on {
+      if fixture.installed_on < moved_in_on {
         if today > moved_in_on {
           fail error.conflict("the resident moved in after that date", code: "predates_tenancy")
         }
@@ -165,9 +169,7 @@ fn correct_starting_record(
     state.starting_fixtures.put((tenancy, id), at_start)
   } else if values.installed_on < state.tenancy(tenancy).moved_in_on {
     // It turns out to have been there before the member, so they have to be able to check it.
-    FixtureValues { name, installed_on, life_years, replacement_cents } = values
-    overlooked = Fixture { room, name, installed_on, life_years, replacement_cents }
-    state.starting_fixtures.insert((tenancy, id), overlooked)
+    state.starting_fixtures.insert((tenancy, id), Fixture(room, values))
   }
 }
 

@@ -73,6 +73,11 @@ pub data FixtureValues {
 
 pub FixtureValues is Json
 
+pub fn Fixture.new(take room: Room, take values: FixtureValues) -> Fixture {
+  FixtureValues { name, installed_on, life_years, replacement_cents } = take values
+  Fixture { room, name, installed_on, life_years, replacement_cents }
+}
+
 pub fn Fixture.values(self) -> FixtureValues {
   Fixture { name, installed_on, life_years, replacement_cents, .. } = self
   FixtureValues { name, installed_on, life_years, replacement_cents }
