@@ -29,13 +29,13 @@ fn name_incoming(
 ) -> Response {
   database.write(request, caller, (state, tx) => {
     access.writer_for(state, tx).must_be(:office)
-    move_out = move_outs.before_handover(state, tenancy)
+    move_outs.must_be_in(state, tenancy, :until_handover)
     access.must_name_a_member(tx, new.member)
     if new.member == state.tenancy(tenancy).member {
       fail refuse.field("member", "is the one who's moving out")
     }
 
-    if new.moves_in_on < move_out.moves_out_on {
+    if new.moves_in_on < state.move_out(tenancy).moves_out_on {
       fail refuse.field("moves_in_on", "can't be before the move-out")
     }
 
@@ -48,6 +48,7 @@ fn name_incoming(
 fn drop_incoming(caller: SignedIn<Text>, request: Request, tenancy: Str) -> Response {
   database.write(request, caller, (state, tx) => {
     access.writer_for(state, tx).must_be(:office)
+    move_outs.must_be_in(state, tenancy, :until_handover)
     set_incoming(edit state, tenancy, none, tx.now)
     http.empty(204)
   })
@@ -55,7 +56,7 @@ fn drop_incoming(caller: SignedIn<Text>, request: Request, tenancy: Str) -> Resp
 
 // A consent ends when the one who gave it is no longer moving in.
 fn set_incoming(edit state: State, tenancy: Str, incoming: Incoming?, now: Moment) {
-  var move_out = move_outs.before_handover(state, tenancy)
+  var move_out = state.move_out(tenancy)
   if move_out.incoming?.member != incoming?.member {
     end_consents(edit state, state.tenancy(tenancy).apartment, now)
   }
@@ -160,8 +161,7 @@ fn set_consent(
 ) -> Response {
   database.write(request, caller, (state, tx) => {
     access.writer_for(state, tx).must_be_incoming_after(state, tenancy)
-    _ = move_outs.at_stage(state, tenancy, :reviewing)
-    _ = move_outs.before_handover(state, tenancy)
+    move_outs.must_be_in(state, tenancy, :closing_to_handover)
     apartment = state.tenancy(tenancy).apartment
     var alteration = error.found(state.alterations.get((apartment, id)))
     if not is_on_offer(alteration) {

@@ -19,7 +19,8 @@ pub fn add_routes(edit router: http.Router<Text>) {
 fn close(caller: SignedIn<Text>, request: Request, tenancy: Str) -> Response {
   access.write_showing_charges(request, caller, tenancy, (state, tx) => {
     row = access.writer_for(state, tx).tenancy_to_inspect(state, tenancy)
-    var move_out = move_outs.at_stage(state, tenancy, :inspecting)
+    move_outs.must_be_in(state, tenancy, :until_closing)
+    var move_out = state.move_out(tenancy)
     if calendar.date_of(tx.now) < move_out.moves_out_on {
       fail error.conflict("the member hasn't moved out yet", code: "too_early")
     }

@@ -47,7 +47,7 @@ fn answer(
 ) -> Response {
   access.write_showing_charges(request, caller, tenancy, (state, tx) => {
     access.writer_for(state, tx).must_be_member_of(state, tenancy)
-    _ = move_outs.at_stage(state, tenancy, :reviewing)
+    move_outs.must_be_in(state, tenancy, :closing_to_settlement)
     var charge = error.found(state.charges.get((tenancy, id)))
     if charge.is_final() {
       fail error.conflict("that charge is closed", code: "already_final")
@@ -70,7 +70,7 @@ fn decide(
 ) -> Response {
   access.write_showing_charges(request, caller, tenancy, (state, tx) => {
     access.writer_for(state, tx).must_be_judge_of(state, tenancy, charge)
-    _ = move_outs.at_stage(state, tenancy, :reviewing)
+    move_outs.must_be_in(state, tenancy, :closing_to_settlement)
     var row = error.found(state.charges.get((tenancy, charge)))
     if not may_be_decided(state, tenancy, charge, row, tx.now) {
       fail error.conflict("that charge isn't in dispute", code: "not_disputed")

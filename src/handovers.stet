@@ -24,8 +24,12 @@ fn hand_over(caller: SignedIn<Text>, request: Request, tenancy: Str) -> Response
   database.write(request, caller, (state, tx) => {
     access.writer_for(state, tx).must_be(:office)
     apartment = error.found(state.tenancies.get(tenancy)).apartment
-    move_outs.must_be_at(state, tenancy, :reviewing)
-    incoming = move_outs.before_handover(state, tenancy).incoming
+
+    // Unlike the other steps, a handover acts on the tenancy itself. So one that has no move-out
+    // is found, but isn't ready.
+    if state.stage(tenancy) == :living { fail move_outs.wrong_stage(:living) }
+    move_outs.must_be_in(state, tenancy, :closing_to_handover)
+    incoming = state.move_out(tenancy).incoming
       else fail error.conflict("no incoming member has been named", code: "no_incoming")
 
     rows.copy_all(state.alterations, apartment, edit state.left_alterations, tenancy)

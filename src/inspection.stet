@@ -38,7 +38,7 @@ fn record_room(
 ) -> Response {
   database.write(request, caller, (state, tx) => {
     apartment = access.writer_for(state, tx).tenancy_to_inspect(state, tenancy).apartment
-    _ = move_outs.at_stage(state, tenancy, :inspecting)
+    move_outs.must_be_in(state, tenancy, :until_closing)
     if not state.apartment(apartment).rooms.any(name => name == room) { fail error.not_found() }
 
     findings = checked_findings(state, apartment, room, report.findings)

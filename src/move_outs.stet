@@ -17,26 +17,30 @@ pub fn add_routes(edit router: http.Router<Text>) {
   router.write("DELETE /tenancies/:tenancy/move-out", cancel)
 }
 
-// Returns a tenancy's move-out, and fails unless it has reached just this stage.
-pub fn at_stage(state: State, tenancy: Str, wanted: Stage) -> MoveOut {
-  move_out = error.found(state.move_outs.get(tenancy))
-  must_be_at(state, tenancy, wanted)
-  move_out
+// The part of a move-out in which a step can be taken. A handover leaves the stage at `reviewing`.
+pub table Period        | stages: [Stage]           | ends_at_handover: Bool {
+  until_closing         | [:inspecting]             | false
+  until_handover        | [:inspecting, :reviewing] | true
+  closing_to_handover   | [:reviewing]              | true
+  closing_to_settlement | [:reviewing]              | false
 }
 
-pub fn must_be_at(state: State, tenancy: Str, wanted: Stage) {
+// A step acts on the move-out, so it gets 404 if there's none, and 409 if it's too early or late.
+pub fn must_be_in(state: State, tenancy: Str, period: Period) {
+  if not state.move_outs.has(tenancy) { fail error.not_found() }
+
   stage = state.stage(tenancy)
-  if stage != wanted { fail wrong_stage(stage) }
-}
-
-// Returns a tenancy's move-out, and fails if the apartment has already been passed on.
-pub fn before_handover(state: State, tenancy: Str) -> MoveOut {
-  if state.stage(tenancy) == :settled { fail wrong_stage(:settled) }
-  if state.handovers.has(tenancy) {
+  if not period.stages.has(stage) { fail wrong_stage(stage) }
+  if period.ends_at_handover and state.handovers.has(tenancy) {
     fail error.conflict("the apartment has been handed over", code: "handed_over")
   }
+}
 
-  error.found(state.move_outs.get(tenancy))
+pub table wrong_stage(stage: Stage) -> error.Error {
+  :living     => error.conflict("no move-out has been opened", code: "wrong_stage")
+  :inspecting => error.conflict("the inspection hasn't been closed yet", code: "wrong_stage")
+  :reviewing  => error.conflict("the inspection has been closed", code: "wrong_stage")
+  :settled    => error.conflict("the move-out has been settled", code: "wrong_stage")
 }
 
 // If the tenancy's move-out has been opened, this keeps the inspector from deciding its disputes.
@@ -49,13 +53,6 @@ pub fn list_inspector(edit state: State, tenancy: Str, inspector: Str) {
 // The same for the tenancy of whoever answers for the apartment now.
 pub fn list_inspector_in(edit state: State, apartment: Str, inspector: Str) {
   if state.occupancy(apartment) is some(tenancy) { list_inspector(edit state, tenancy, inspector) }
-}
-
-table wrong_stage(stage: Stage) -> error.Error {
-  :living     => error.conflict("no move-out has been opened", code: "wrong_stage")
-  :inspecting => error.conflict("the inspection hasn't been closed yet", code: "wrong_stage")
-  :reviewing  => error.conflict("the inspection has been closed", code: "wrong_stage")
-  :settled    => error.conflict("the move-out has been settled", code: "wrong_stage")
 }
 
 pub data Progress is Json {
@@ -96,7 +93,8 @@ fn schedule(caller: SignedIn<Text>, request: Request, tenancy: Str, notice: Noti
     var move_out = if state.stage(tenancy) == :living {
       MoveOut { moves_out_on: notice.moves_out_on }
     } else {
-      at_stage(state, tenancy, :inspecting)
+      must_be_in(state, tenancy, :until_closing)
+      state.move_out(tenancy)
     }
 
     if move_out.incoming is some(incoming) and notice.moves_out_on > incoming.moves_in_on {
@@ -122,7 +120,7 @@ pub fn progress_for(state: State, caller: SignedIn<Text>, tenancy: Str) -> Progr
 fn cancel(caller: SignedIn<Text>, request: Request, tenancy: Str) -> Response {
   database.write(request, caller, (state, tx) => {
     access.writer_for(state, tx).must_be(:office)
-    _ = at_stage(state, tenancy, :inspecting)
+    must_be_in(state, tenancy, :until_closing)
     keep_reported_findings(edit state, tenancy, state.tenancy(tenancy).apartment)
     state.move_outs.remove(tenancy)
     _ = state.room_reports.remove_range(:under(tenancy))

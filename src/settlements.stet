@@ -20,7 +20,7 @@ pub fn add_routes(edit router: http.Router<Text>) {
 fn settle(caller: SignedIn<Text>, request: Request, tenancy: Str) -> Response {
   access.write_showing_charges(request, caller, tenancy, (state, tx) => {
     access.writer_for(state, tx).must_be(:office)
-    move_out = move_outs.at_stage(state, tenancy, :reviewing)
+    move_outs.must_be_in(state, tenancy, :closing_to_settlement)
     apartment = state.tenancy(tenancy).apartment
 
     // A removal's status depends on who's responsible, so this comes before that changes.
@@ -32,7 +32,7 @@ fn settle(caller: SignedIn<Text>, request: Request, tenancy: Str) -> Response {
     } else {
       handovers.vacate(edit state, tenancy, apartment)
       settlement.repairs = repairs.waiting(state, apartment)
-      if move_out.incoming is some(incoming) {
+      if state.move_out(tenancy).incoming is some(incoming) {
         settlement.next_tenancy = handovers.move_in(edit state, edit tx, apartment, incoming)
       }
     }

@@ -121,6 +121,11 @@ pub fn State.tenancy(self, id: Str) -> Tenancy {
   @tenancies.get(id) else panic("tenancies are never removed")
 }
 
+// This is for a move-out that's known to be there, as it is after `move_outs.must_be_in`.
+pub fn State.move_out(self, tenancy: Str) -> MoveOut {
+  @move_outs.get(tenancy) else panic("the move-out was checked")
+}
+
 pub type Stage = living | inspecting | reviewing | settled
 
 pub fn State.stage(self, tenancy: Str) -> Stage {
