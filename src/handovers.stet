@@ -8,7 +8,7 @@ import server/verbs { Verbs }
 import ./access
 import ./calendar
 import ./move_outs
-import ./records { Alteration, Handover, Incoming, Tenancy }
+import ./records { Alteration, Handover, Incoming, Repair, Tenancy }
 import ./repairs
 import ./rows
 import ./state { database, State }
@@ -33,32 +33,40 @@ fn hand_over(caller: SignedIn<Text>, request: Request, tenancy: Str) -> Response
       else fail error.conflict("no incoming member has been named", code: "no_incoming")
 
     rows.copy_all(state.alterations, apartment, edit state.left_alterations, tenancy)
-    vacate(edit state, tenancy, apartment)
-    waiting = repairs.waiting(state, apartment)
-    next_tenancy = move_in(edit state, edit tx, apartment, incoming)
-    state.handovers.insert(tenancy, Handover { next_tenancy, repairs: waiting })
+    passed = pass_on(edit state, edit tx, tenancy, apartment, incoming)
+    next_tenancy = passed.next_tenancy else panic("there's an incoming member")
+    state.handovers.insert(tenancy, Handover { next_tenancy, repairs: passed.repairs })
     Created(HandoverJson { next_tenancy }).respond()
   })
 }
 
-// The departing member gives up the apartment, and their alterations in it.
-pub fn vacate(edit state: State, tenancy: Str, apartment: Str) {
+// The repair list as the apartment passed on, and the tenancy that began if someone moved in.
+pub data PassedOn { repairs: List<Repair>, next_tenancy: Text? }
+
+// The departing member gives up the apartment and their alterations, and any incoming member's
+// tenancy begins.
+pub fn pass_on(
+  edit state: State,
+  edit tx: Tx,
+  tenancy: Str,
+  apartment: Str,
+  incoming: Incoming?,
+) -> PassedOn {
   pass_on_alterations(edit state, tenancy, apartment)
   state.current_tenancies.remove(apartment)
-}
+  waiting = repairs.waiting(state, apartment)
+  Incoming { member, moves_in_on } = incoming
+    else return PassedOn { repairs: waiting, next_tenancy: none }
 
-// Begins the incoming member's tenancy, and returns its id.
-pub fn move_in(edit state: State, edit tx: Tx, apartment: Str, incoming: Incoming) -> Text {
-  id = tx.new_id()
-  next = Tenancy {
+  (id, created_on) = (tx.new_id(), calendar.date_of(tx.now))
+  tenancies.begin(edit state, id, Tenancy {
     apartment,
-    member: incoming.member,
-    moved_in_on: incoming.moves_in_on,
-    created_on: calendar.date_of(tx.now),
-  }
+    member,
+    moved_in_on: moves_in_on,
+    created_on,
+  })
 
-  tenancies.begin(edit state, id, next)
-  id
+  PassedOn { repairs: waiting, next_tenancy: id }
 }
 
 // What the incoming member hasn't adopted goes to the cooperative, which is paid to remove it.

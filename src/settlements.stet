@@ -5,10 +5,9 @@ import json { Json }
 import server/http { Created, Reply, Request, Response, SignedIn }
 import server/verbs { Verbs }
 import ./access
-import ./handovers
+import ./handovers { PassedOn }
 import ./move_outs
 import ./records { Line, Repair, Settlement, Status }
-import ./repairs
 import ./standing
 import ./state { database, State }
 
@@ -22,22 +21,16 @@ fn settle(caller: SignedIn<Text>, request: Request, tenancy: Str) -> Response {
     access.writer_for(state, tx).must_be(:office)
     move_outs.must_be_in(state, tenancy, :closing_to_settlement)
     apartment = state.tenancy(tenancy).apartment
+    incoming = state.move_out(tenancy).incoming
 
     // A removal's status depends on who's responsible, so this comes before that changes.
     fix_amounts(edit state, tenancy)
-    var settlement = Settlement { settled_at: tx.now, repairs: [] }
-    if state.handovers.get(tenancy) is some(handover) {
-      settlement.repairs = handover.repairs
-      settlement.next_tenancy = handover.next_tenancy
-    } else {
-      handovers.vacate(edit state, tenancy, apartment)
-      settlement.repairs = repairs.waiting(state, apartment)
-      if state.move_out(tenancy).incoming is some(incoming) {
-        settlement.next_tenancy = handovers.move_in(edit state, edit tx, apartment, incoming)
-      }
+    PassedOn { repairs, next_tenancy } = match state.handovers.get(tenancy) {
+      some(handover) => PassedOn { repairs: handover.repairs, next_tenancy: handover.next_tenancy }
+      none => handovers.pass_on(edit state, edit tx, tenancy, apartment, incoming)
     }
 
-    state.settlements.insert(tenancy, settlement)
+    state.settlements.insert(tenancy, Settlement { settled_at: tx.now, repairs, next_tenancy })
     Created(to_json(state, tenancy)).respond()
   })
 }
