@@ -155,7 +155,7 @@ fn send(
 // Ines, Kai and Ann take her move-out to where it can be settled.
 fn writes_of_a_move_out(case: Case) -> List<Write> {
   home = case.home
-  (floor, ruling) = ("{case.path}/charges/{home.floor}", `{"cents":4000,"reason":"Yes."}`)
+  (floor, decision) = ("{case.path}/charges/{home.floor}", `{"cents":4000,"reason":"Yes."}`)
   var writes = List<Write>()
   hole = `{"kind":"hole","count":1,"repair_cents":0}`
   _ = send(edit writes, home.ines, "POST", "{home.path}/fixtures/{home.floor}/defects", hole)
@@ -167,7 +167,7 @@ fn writes_of_a_move_out(case: Case) -> List<Write> {
   _ = send(edit writes, home.ines, "PUT", "{case.path}/move-out/rooms/hall", report.finish())
   _ = send(edit writes, home.ines, "POST", "{case.path}/move-out/close")
   _ = send(edit writes, home.ann, "POST", "{floor}/contest", `{"reason":"No."}`)
-  _ = send(edit writes, home.kai, "POST", "{floor}/decision", ruling)
+  _ = send(edit writes, home.kai, "POST", "{floor}/decision", decision)
   _ = send(edit writes, home.ann, "POST", "{case.path}/charges/{shelf}/accept")
   expect writes.size == 7
   writes

@@ -103,7 +103,7 @@ fn list_move_ins(caller: SignedIn<Text>, request: Request) -> MoveIns {
 }
 
 pub fn move_ins_for(state: State, caller: SignedIn<Text>) -> MoveIns {
-  MoveIns { move_ins: awaited(state, caller.id).map(tenancy => move_in(state, tenancy)) }
+  MoveIns { move_ins: awaited(state, caller.id).map(tenancy => move_in_json(state, tenancy)) }
 }
 
 // The tenancies that this member is to follow, and that are neither handed over nor settled.
@@ -114,7 +114,7 @@ pub fn awaited(state: State, member: Str) -> List<Text> {
   named.filter(tenancy => not state.handovers.has(tenancy) and not state.settlements.has(tenancy))
 }
 
-pub fn move_in(state: State, tenancy: Str) -> MoveIn {
+pub fn move_in_json(state: State, tenancy: Str) -> MoveIn {
   apartment = state.tenancy(tenancy).apartment
   incoming = state.move_outs.get(tenancy)?.incoming else panic("it's indexed by that")
   MoveIn {

@@ -15,7 +15,7 @@ test "the incoming member adopts an approved alteration, and may change their mi
     expect home.bo.get("/me/move-ins").int_at("move_ins.0.offers.size") == 0
     expect case.adopt(home.bo, case.shelf).text_at("error") == "not_on_offer"
 
-    _ = home.rule_on(case.shelf, "approved")
+    _ = home.set_approval(case.shelf, "approved")
     expect home.bo.get("/me/move-ins").int_at("move_ins.0.offers.0.removal_cents") == 7_000
     expect case.adopt(home.bo, case.shelf).status() == 204
     expect shelf_status(case) == "adopted"
@@ -34,7 +34,7 @@ test "nobody consents for the incoming member, and their consent doesn't bind an
   with_server(() => {
     home = scene.home()
     case = home.review_of(home.ann)
-    _ = home.rule_on(case.shelf, "approved")
+    _ = home.set_approval(case.shelf, "approved")
     _ = case.name_incoming(home.bo)
     for person in [home.ann, home.office, home.ines, home.kai] {
       expect case.adopt(person, case.shelf).status() == 403

@@ -15,7 +15,7 @@ const max_per_apartment = 200
 pub fn add_routes(edit router: http.Router<Text>) {
   router.write("POST /apartments/:apartment/alterations", declare)
   router.read("GET /apartments/:apartment/alterations", list)
-  router.write("PUT /apartments/:apartment/alterations/:alteration/approval", rule_on)
+  router.write("PUT /apartments/:apartment/alterations/:alteration/approval", set_approval)
   router.write("DELETE /apartments/:apartment/alterations/:alteration", record_removal)
 }
 
@@ -87,33 +87,33 @@ pub fn list_for(state: State, caller: SignedIn<Text>, apartment: Str) -> Alterat
   Alterations { alterations: rows.map(row => to_json(row.key().1, row.value())) }
 }
 
-type Verdict = Approval where it != :pending, "must be refused, approved or may_stay"
-data Ruling is Json { approval: Verdict }
+type GivenApproval = Approval where it != :pending, "must be refused, approved or may_stay"
+data NewApproval is Json { approval: GivenApproval }
 
-fn rule_on(
+fn set_approval(
   caller: SignedIn<Text>,
   request: Request,
   apartment: Str,
   alteration: Str,
-  ruling: Ruling,
+  new: NewApproval,
 ) -> Response {
   database.write(request, caller, (state, tx) => {
     access.writer_for(state, tx).must_be(:office)
     var row = error.found(state.alterations.get((apartment, alteration)))
 
     // What a handover or a settlement left for removal can still be kept.
-    calls_off_removal = row.removal_cents is not none and ruling.approval == :may_stay
+    calls_off_removal = row.removal_cents is not none and new.approval == :may_stay
     if row.responsible == :cooperative and not calls_off_removal {
       fail error.conflict("that's already the cooperative's", code: "already_taken_over")
     }
 
     // Members build, and adopt, on the strength of an approval.
-    if row.approval == :approved and ruling.approval == :refused {
+    if row.approval == :approved and new.approval == :refused {
       fail error.conflict("an approval can't be taken back", code: "already_approved")
     }
 
-    row.approval = ruling.approval
-    if ruling.approval == :may_stay {
+    row.approval = new.approval
+    if new.approval == :may_stay {
       row.responsible = :cooperative
       row.adopter = none
       row.removal_cents = none

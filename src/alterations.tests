@@ -32,13 +32,13 @@ test "approval leaves the duty with the member, until the office lets the altera
     shelf = created(home.declare(home.ann, "hall", "Shelf"))
     approval = "{home.path}/alterations/{shelf}/approval"
     expect home.ann.put(approval, `{"approval":"may_stay"}`).status() == 403
-    expect home.rule_on(shelf, "pending").status() == 400
+    expect home.set_approval(shelf, "pending").status() == 400
 
-    expect home.rule_on(shelf, "refused").text_at("approval") == "refused"
-    expect home.rule_on(shelf, "approved").text_at("responsible.member") == id_of(home.ann)
-    expect home.rule_on(shelf, "refused").text_at("error") == "already_approved"
-    expect home.rule_on(shelf, "may_stay").text_at("responsible") == "cooperative"
-    expect home.rule_on(shelf, "approved").text_at("error") == "already_taken_over"
+    expect home.set_approval(shelf, "refused").text_at("approval") == "refused"
+    expect home.set_approval(shelf, "approved").text_at("responsible.member") == id_of(home.ann)
+    expect home.set_approval(shelf, "refused").text_at("error") == "already_approved"
+    expect home.set_approval(shelf, "may_stay").text_at("responsible") == "cooperative"
+    expect home.set_approval(shelf, "approved").text_at("error") == "already_taken_over"
   })
 }
 

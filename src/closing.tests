@@ -114,7 +114,7 @@ test "a member who never moved in is still charged for what they adopted or decl
     home = scene.studio()
     anns = home.move_out_of(home.ann)
     kitchen = created(home.declare(home.ann, "hall", "Kitchen"))
-    _ = home.rule_on(kitchen, "approved")
+    _ = home.set_approval(kitchen, "approved")
     _ = anns.name_incoming(home.bo, "2027-03-24")
     _ = anns.inspect("hall", [], [estimate(kitchen, 50_000)])
     _ = anns.close()

@@ -59,14 +59,14 @@ fn answer(
   })
 }
 
-data Ruling is Json { cents: Cents, reason: Reason }
+data NewDecision is Json { cents: Cents, reason: Reason }
 
 fn decide(
   caller: SignedIn<Text>,
   request: Request,
   tenancy: Str,
   charge: Str,
-  ruling: Ruling,
+  new: NewDecision,
 ) -> Response {
   access.write_showing_charges(request, caller, tenancy, (state, tx) => {
     access.writer_for(state, tx).must_be_judge_of(state, tenancy, charge)
@@ -76,11 +76,11 @@ fn decide(
       fail error.conflict("that charge isn't in dispute", code: "not_disputed")
     }
 
-    if ruling.cents > row.assessed_cents {
+    if new.cents > row.assessed_cents {
       fail refuse.field("cents", "can't be more than was assessed")
     }
 
-    row.decision = Decision { by: tx.user_id, cents: ruling.cents, reason: ruling.reason }
+    row.decision = Decision { by: tx.user_id, cents: new.cents, reason: new.reason }
     state.charges.put((tenancy, charge), row)
     http.json_of(200, charges.to_json(state, tenancy, charge, row))
   })

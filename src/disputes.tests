@@ -108,7 +108,7 @@ fn long_adoption() -> Case {
   home = scene.studio(laid_on: "2010-03-01")
   var case = home.move_out_of(home.ann)
   case.shelf = created(home.declare(home.ann, "hall", "Shelf"))
-  _ = home.rule_on(case.shelf, "approved")
+  _ = home.set_approval(case.shelf, "approved")
   _ = case.name_incoming(home.bo)
   burn = finding(home.floor, [defect("burn", 1, 40_000)])
   _ = case.inspect("hall", [burn], [estimate(case.shelf, 9_000)])
@@ -300,7 +300,7 @@ test "a removal costs nothing once the alteration is gone or may stay" {
     case = home.review_of(home.ann)
     expect case.accept(home.ann, case.shelf).int_at("owed_cents") == 7_000
 
-    _ = home.rule_on(case.shelf, "may_stay")
+    _ = home.set_approval(case.shelf, "may_stay")
     listed = home.ann.get("{case.path}/charges")
     expect listed.text_at("charges.1.status") == "may_stay"
       and listed.int_at("charges.1.owed_cents") == 0
@@ -379,7 +379,7 @@ test "a finder is barred however long ago it was, but not an inspector who decla
     // Bo adopts the shelf, and contests its removal when he leaves in turn.
     _ = anns.schedule("2027-03-01")
     _ = anns.name_incoming(home.bo, "2027-03-01")
-    _ = home.rule_on(shelf, "approved")
+    _ = home.set_approval(shelf, "approved")
     _ = anns.inspect("hall", [], [estimate(shelf, 9_000)])
     _ = anns.close()
     _ = anns.adopt(home.bo, shelf)

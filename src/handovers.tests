@@ -13,7 +13,7 @@ fn inspected() -> Case {
   home = anns.home
   anns.kitchen = created(home.declare(home.ann, "hall", "Kitchen"))
   anns.shelf = created(home.declare(home.ann, "hall", "Shelf"))
-  _ = home.rule_on(anns.kitchen, "approved")
+  _ = home.set_approval(anns.kitchen, "approved")
   _ = anns.schedule("2025-03-01")
   _ = anns.name_incoming(home.bo, "2025-04-01")
   burn = finding(home.floor, [defect("burn", 1, 40_000)])
@@ -141,7 +141,7 @@ test "a removal that the office calls off after the handover costs nothing, for 
     anns = disputed()
     home = anns.home
     _ = anns.hand_over()
-    expect home.rule_on(anns.shelf, "may_stay").status() == 200
+    expect home.set_approval(anns.shelf, "may_stay").status() == 200
     expect anns.home.strike_alteration(anns.shelf).status() == 204
     _ = anns.decide(home.kai, home.floor, 4_000)
 
@@ -158,7 +158,7 @@ test "a removal that's struck after the handover can't be waived" {
     anns = disputed()
     _ = anns.hand_over()
     expect anns.home.strike_alteration(anns.shelf).status() == 204
-    expect anns.home.rule_on(anns.shelf, "may_stay").status() == 404
+    expect anns.home.set_approval(anns.shelf, "may_stay").status() == 404
     expect charges_of(anns).text_at("charges.2.status") == "contested"
   })
 }
@@ -172,7 +172,7 @@ test "what's left twice is only waived for the member who was charged for it" {
     _ = bos.inspect("hall", [], [estimate(anns.kitchen, 50_000)])
     _ = bos.close()
     _ = bos.early_successor()
-    for left in [anns.kitchen, anns.shelf] { _ = home.rule_on(left, "may_stay") }
+    for left in [anns.kitchen, anns.shelf] { _ = home.set_approval(left, "may_stay") }
 
     expect charges_of(bos).text_at("charges.0.status") == "may_stay"
     expect charges_of(anns).text_at("charges.1.status") == "adopted"
@@ -335,7 +335,7 @@ test "a removal's charge agrees with a plain model, before and after a handover"
             if not is_handed_over and waiver == "adopted" { waiver = none }
           }
           :may_stay => {
-            _ = home.rule_on(kitchen, "may_stay")
+            _ = home.set_approval(kitchen, "may_stay")
             if is_there and (not is_handed_over or waiver is none) { waiver = "may_stay" }
           }
           :struck => {

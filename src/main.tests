@@ -37,7 +37,7 @@ fn set_up(name: Str) -> Customer {
     _ = case.schedule("2027-03-01")
     _ = home.correct(home.floor, scene.fixture_values("{name}'s floor", "2011-03-01"))
     shelf = created(home.declare(member, "hall", "{name}'s shelf"))
-    for approval in ["refused", "approved"] { _ = home.rule_on(shelf, approval) }
+    for approval in ["refused", "approved"] { _ = home.set_approval(shelf, approval) }
     _ = case.inspect("hall", [finding(home.floor, [defect("burn", 1, 400)])], [estimate(shelf, 7)])
     _ = case.name_incoming(incoming)
     if stage == :inspecting { continue }
@@ -182,9 +182,9 @@ fn meet_fate(case: Case, alteration: Str, fate: Fate, next: TestClient) {
   match fate {
     :left => {}
     :taken_out => expect home.strike_alteration(alteration).status() == 204
-    :kept_by_cooperative => expect home.rule_on(alteration, "may_stay").status() == 200
+    :kept_by_cooperative => expect home.set_approval(alteration, "may_stay").status() == 200
     :adopted | :adopted_and_withdrawn => {
-      _ = home.rule_on(alteration, "approved")
+      _ = home.set_approval(alteration, "approved")
       expect case.adopt(next, alteration).status() == 204
       if fate != :adopted { _ = case.withdraw(next, alteration) }
     }

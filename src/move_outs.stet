@@ -76,32 +76,32 @@ fn progress(state: State, tenancy: Str) -> Progress {
   }
 }
 
-data Notice is Json { moves_out_on: Date }
+data Schedule is Json { moves_out_on: Date }
 
 // Opens a move-out, or changes its date.
-fn schedule(caller: SignedIn<Text>, request: Request, tenancy: Str, notice: Notice) -> Response {
+fn schedule(caller: SignedIn<Text>, request: Request, tenancy: Str, new: Schedule) -> Response {
   database.write(request, caller, (state, tx) => {
     access.writer_for(state, tx).must_be(:office)
 
     // A tenancy that hasn't begun can end today, so that a member who backs out, or a mistyped
     // year, doesn't hold up the apartment.
     moved_in_on = error.found(state.tenancies.get(tenancy)).moved_in_on
-    if notice.moves_out_on < moved_in_on and notice.moves_out_on < calendar.date_of(tx.now) {
+    if new.moves_out_on < moved_in_on and new.moves_out_on < calendar.date_of(tx.now) {
       fail refuse.field("moves_out_on", "can't be before the member moved in")
     }
 
     var move_out = if state.stage(tenancy) == :living {
-      MoveOut { moves_out_on: notice.moves_out_on }
+      MoveOut { moves_out_on: new.moves_out_on }
     } else {
       must_be_in(state, tenancy, :until_closing)
       state.move_out(tenancy)
     }
 
-    if move_out.incoming is some(incoming) and notice.moves_out_on > incoming.moves_in_on {
+    if move_out.incoming is some(incoming) and new.moves_out_on > incoming.moves_in_on {
       fail refuse.field("moves_out_on", "can't be after the next member moves in")
     }
 
-    move_out.moves_out_on = notice.moves_out_on
+    move_out.moves_out_on = new.moves_out_on
     state.move_outs.put(tenancy, move_out)
     http.json_of(200, progress(state, tenancy))
   })

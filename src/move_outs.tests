@@ -35,7 +35,7 @@ test "a step gets 404 without a move-out, apart from a handover, and 409 before 
     expect is_wrong_stage(anns.hand_over(), "no move-out has been opened")
 
     shelf = created(home.declare(home.ann, "hall", "Shelf"))
-    _ = home.rule_on(shelf, "approved")
+    _ = home.set_approval(shelf, "approved")
     _ = anns.schedule("2025-03-01")
     _ = anns.name_incoming(home.bo)
     for reply in [anns.adopt(home.bo, shelf), anns.settle()] {

@@ -149,8 +149,8 @@ pub fn move_ins_keep_secrets(one: State, other: State, caller: SignedIn<Text>) -
       every i in 0..at { identical(first.move_ins[i], second.move_ins[i]) }
     }
 
-    move_in = adoptions.move_in(one, tenancy)
-    other_move_in = adoptions.move_in(other, tenancy)
+    move_in = adoptions.move_in_json(one, tenancy)
+    other_move_in = adoptions.move_in_json(other, tenancy)
     apartment = one.tenancy(tenancy).apartment
     prove if is_hidden { identical(move_in, other_move_in) } by {
       same_offers(one, other, tenancy, apartment)

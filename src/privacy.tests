@@ -66,7 +66,7 @@ test "no other member can tell whether Ann is charged for damage" {
     case = home.move_out_of(home.ann)
     shelf = created(home.declare(home.ann, "hall", "Shelf"))
     bed = created(home.declare(home.ann, "hall", "Loft bed"))
-    _ = home.rule_on(shelf, "approved")
+    _ = home.set_approval(shelf, "approved")
     _ = case.name_incoming(home.bo)
 
     // Bo is offered the shelf, and so sees its estimate, but not the bed's.
@@ -90,7 +90,7 @@ test "no other member can tell how Ann answers a charge" {
   two_worlds.run(with_server, except: other_writes, scene: worlds => {
     home = scene.home()
     case = home.review_of(home.ann)
-    _ = home.rule_on(case.shelf, "approved")
+    _ = home.set_approval(case.shelf, "approved")
     _ = case.name_incoming(home.bo)
     if is_bo_staff { scene.give_post(home.office, home.bo, "committee") }
     charge = if is_for_shelf { case.shelf } else { home.floor }

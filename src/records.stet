@@ -262,7 +262,11 @@ pub data Split {
   repair_cents: Int,
   wear_cents: Int,
   earlier_damage_cents: Int,
+
+  // All the rest. That's the share that age has taken, but also what the new damage's estimate has
+  // above the fixture's price, so even a brand-new fixture can show some.
   depreciation_cents: Int,
+
   charge_cents: Cents,
   life_months: Int,
   months_left: Int,

@@ -102,9 +102,9 @@ test "the office can keep an alteration that a settlement left for removal" {
     _ = case.accept(home.ann, shelf)
     _ = case.settle()
 
-    expect home.rule_on(shelf, "approved").status() == 409
-    expect home.rule_on(shelf, "may_stay").status() == 200
-    expect home.rule_on(shelf, "may_stay").status() == 409
+    expect home.set_approval(shelf, "approved").status() == 409
+    expect home.set_approval(shelf, "may_stay").status() == 200
+    expect home.set_approval(shelf, "may_stay").status() == 409
     expect home.repairs().int_at("repairs.size") == 0
 
     settled = home.ann.get("{case.path}/settlement")
@@ -126,11 +126,11 @@ test "the office can call off any removal on the list, and that changes nothing 
     shelf = if was_there { found } else { created(home.declare(home.ann, "hall", "Shelf")) }
     bed = created(home.declare(home.ann, "hall", "Loft bed"))
     approval = each("pending", "refused", "approved")
-    if approval != "pending" { _ = home.rule_on(shelf, approval) }
+    if approval != "pending" { _ = home.set_approval(shelf, approval) }
     _ = anns.inspect("hall", [], [scene.estimate(shelf, each(0, 9_000)), scene.estimate(bed, 500)])
     _ = anns.close()
     for charge in [shelf, bed] { _ = anns.accept(home.ann, charge) }
-    if origin == :kept_before_settlement { _ = home.rule_on(shelf, "may_stay") }
+    if origin == :kept_before_settlement { _ = home.set_approval(shelf, "may_stay") }
     _ = anns.name_incoming(home.bo)
     bos = anns.successor()
 
@@ -142,9 +142,9 @@ test "the office can call off any removal on the list, and that changes nothing 
     ]
     before = fixed.map(path => home.office.get(path).body)
     var is_listed = origin == :left
-    for verdict in ["refused", "approved", "may_stay", "refused", "approved", "may_stay"] {
-      is_called_off = is_listed and verdict == "may_stay"
-      expect home.rule_on(shelf, verdict).status() == if is_called_off { 200 } else { 409 }
+    for given in ["refused", "approved", "may_stay", "refused", "approved", "may_stay"] {
+      is_called_off = is_listed and given == "may_stay"
+      expect home.set_approval(shelf, given).status() == if is_called_off { 200 } else { 409 }
       if is_called_off { is_listed = false }
 
       repairs = home.repairs()

@@ -138,7 +138,7 @@ pub fn Home.declare(self, person: TestClient, room: Str, name: Str) -> Reply {
   person.post("{@path}/alterations", json.object().put("room", room).put("name", name).finish())
 }
 
-pub fn Home.rule_on(self, alteration: Str, approval: Str) -> Reply {
+pub fn Home.set_approval(self, alteration: Str, approval: Str) -> Reply {
   body = json.object().put("approval", approval).finish()
   @office.put("{@path}/alterations/{alteration}/approval", body)
 }
@@ -283,7 +283,7 @@ pub fn Case.withdraw(self, person: TestClient, alteration: Str) -> Reply {
 pub fn Home.adoption(self) -> Case {
   case = @review_of(@ann)
   _ = case.accept(@ann, @floor)
-  _ = @rule_on(case.shelf, "approved")
+  _ = @set_approval(case.shelf, "approved")
   _ = case.name_incoming(@bo)
   expect case.adopt(@bo, case.shelf).status() == 204
   case

@@ -204,14 +204,14 @@ fn main() {
   }
 
   objection = json.object().put("reason", longest(2_000)).finish()
-  ruling = json.object().put("cents", 99_000_000).put("reason", longest(2_000)).finish()
+  decision = json.object().put("cents", 99_000_000).put("reason", longest(2_000)).finish()
   for id in fixtures {
     _ = ann.send("POST", "/tenancies/{tenancy}/charges/{id}/contest", objection)
   }
 
   _ = kai.send("GET", "/disputes")
   for id in fixtures {
-    _ = kai.send("POST", "/tenancies/{tenancy}/charges/{id}/decision", ruling)
+    _ = kai.send("POST", "/tenancies/{tenancy}/charges/{id}/decision", decision)
   }
 
   _ = bo.send("GET", "/me/move-ins")
@@ -234,8 +234,8 @@ fn main() {
   // Bo backs out, and the last alteration that fits is found before his move-in day.
   _ = ines.send("DELETE", "/apartments/{flat}/alterations/{alterations.remove(0)}")
   _ = ines.create("/apartments/{flat}/alterations", shelf)
-  notice = json.object().put("moves_out_on", "{calendar.date_of(Clock.now())}").finish()
-  _ = office.send("PUT", "/tenancies/{next}/move-out", notice)
+  leaving = json.object().put("moves_out_on", "{calendar.date_of(Clock.now())}").finish()
+  _ = office.send("PUT", "/tenancies/{next}/move-out", leaving)
   charges = inspect(ines, next, rooms, worst_report(fixtures, alterations))
   var assessed = 0
   for charge in charges.at("charges").items() { assessed += charge.at("assessed_cents").int() }
@@ -246,7 +246,7 @@ fn main() {
   _ = office.send("PUT", "/tenancies/{next}/incoming", naming_ann)
   last = office.send("POST", "/tenancies/{next}/handover").at("next_tenancy").text()
   give_notices(ann, ines, last, fixtures)
-  _ = office.send("PUT", "/tenancies/{last}/move-out", notice)
+  _ = office.send("PUT", "/tenancies/{last}/move-out", leaving)
   _ = inspect(ines, last, rooms, worst_report(fixtures, [], count: 1_000))
 
   // One removal is called off, and he accepts the others.
