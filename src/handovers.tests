@@ -302,8 +302,8 @@ test "whatever fails, an apartment is handed over whole and once" {
 }
 
 // ## A plain model
-// What becomes of the charge for Ann's kitchen. The model is written from NOTES.md, and calls none
-// of the server's code.
+// What becomes of the charge for Ann's kitchen. The model is written from README.md and NOTES.md,
+// and calls none of the server's code.
 
 type Event = adopts | withdraws | may_stay | struck | accepts | contests | decided
 type Events = List<Event> where it.size <= 5

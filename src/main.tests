@@ -100,8 +100,8 @@ test "no sequence of requests breaks a rule or gets a 500" (seed: Seed) {
 }
 
 // ## A plain model
-// Up to four members follow each other in one apartment. The model is written from SPEC.md and
-// NOTES.md, and calls none of the server's code.
+// Up to four members follow each other in one apartment. The model is written from SPEC.md,
+// README.md and NOTES.md, and calls none of the server's code.
 
 type Mark = scuff | scratch | burn
 type Spots = Int where 1 <= it <= 3
@@ -259,7 +259,7 @@ test "successive tenancies agree with a plain model" (stays: Stays) {
 }
 
 // ## The days around a move-in
-// Bo is to move in on the 3rd of March. This model too is written from NOTES.md alone.
+// Bo is to move in on the 3rd of March. This model too is written from those pages alone.
 
 const move_in_day = 3
 const last_day = 5

@@ -121,7 +121,7 @@ test "a cancellation keeps a finding that was struck while its report stood" {
 
 // ## A plain model
 // Ann's move-out is opened and canceled any number of times before she leaves. The model is written
-// from NOTES.md, and calls none of the server's code.
+// from README.md and NOTES.md, and calls none of the server's code.
 
 type Mark = burn | stain
 type Spots = Int where 1 <= it <= 3
